@@ -8,7 +8,10 @@ import server/verbs { Verbs }
 import ./access { Role }
 import ./names { Slug }
 
-pub fn add_routes(edit router: http.Router<Text>) { router.change("POST /accounts", add_account) }
+pub fn add_routes(edit router: http.Router<Text>) {
+  router.change("POST /accounts", add_account)
+  router.change("POST /accounts/:id/token", replace_token)
+}
 
 data NewAccount is Json { id: Slug, role: Role }
 
@@ -22,5 +25,12 @@ fn add_account(admin: Staff<Text>, edit tx: Tx, new: NewAccount) -> http.Respons
     """)
   if added == 0 { fail error.conflict("that id is taken", code: "id_taken") }
 
+  http.json_with_token(201, "token", token)
+}
+
+// The account's last token stops working, so this is also how to shut someone out.
+fn replace_token(admin: Staff<Text>, edit tx: Tx, id: Slug) -> http.Response {
+  token = auth.new_token()
+  tx.must_change("update {access.accounts(admin)} set token_hash = {token.hash} where id = {id}")
   http.json_with_token(201, "token", token)
 }

@@ -42,3 +42,16 @@ test "only the admin adds accounts" {
     expect admin().post("/accounts", account_json("Not A Slug", "ranger")).status() == 400
   })
 }
+
+test "a new token ends the last one" {
+  with_server(() => {
+    sara = add_account("sara", "specialist")
+    expect sara.post("/accounts/sara/token", "").status() == 403
+
+    token = admin().post("/accounts/sara/token", "").text_at("token")
+    expect sara.post("/accounts/sara/token", "").status() == 401
+    expect with_token("sara", token).post("/accounts/sara/token", "").status() == 403
+    expect admin().post("/accounts/nobody/token", "").status() == 404
+    expect admin().post("/accounts/admin/token", "").status() == 404
+  })
+}
