@@ -1,4 +1,5 @@
 // The names that people give things.
+import unicode
 
 const slug_bytes = ascii_set_where(c => c is 'a'..='z' | '0'..='9' | '-')
 
@@ -6,3 +7,26 @@ const slug_bytes = ascii_set_where(c => c is 'a'..='z' | '0'..='9' | '-')
 pub type Slug = Text
   where 1 <= it.size <= 80 and it.bytes.all(byte => slug_bytes.has(byte)),
     "must be 1 to 80 lower-case letters, digits or hyphens"
+
+// A name that people read, such as a key's title or a species.
+pub type Name = Text
+  where it.size <= 300 and is_one_line(it), "must be one line of up to 300 bytes, and not blank"
+
+fn is_one_line(text: Str) -> Bool {
+  not unicode.trim(text).is_empty() and text.bytes.all(byte => byte >= ' ')
+}
+
+// Specialists and rangers type names separately. Two spellings are the same species if they have
+// the same id, which ignores case, extra spaces and how an accent was typed.
+pub fn species_id(name: Str) -> Text {
+  var spaced = ""
+  for char in name.chars {
+    spaced.push_char(if char.is_space() { ' ' } else { char })
+  }
+
+  unicode.name_key(spaced.words().list().join(" "))
+}
+
+expect species_id("  Atta\u{a0} CEPHALOTES ") == "atta cephalotes"
+expect species_id("Isoe\u{308}tes storkii") == species_id("Isoëtes storkii")
+expect species_id("Inga alba") != species_id("Ingaalba")

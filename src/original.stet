@@ -1,0 +1,69 @@
+// An identification key as its specialist wrote it.
+import graph
+import json { Json }
+import unicode
+import ./names { Name, Slug }
+
+pub type Wording = Text where not unicode.trim(it).is_empty(), "can't be blank"
+pub type Number = Int where 1 <= it <= 1_000_000
+
+// An answer leads to a question of the same key, to the start of a key, or to a species.
+pub type Destination = question(Number) | key(Slug) | species(Name)
+pub data Answer { text: Wording, to: Destination }
+pub type Answers = List<Answer> where it.size >= 2, "must have at least two answers"
+
+// Many keys have no text for a question, and only word its answers.
+pub data Question { number: Number, text: Wording? = none, answers: Answers }
+pub Question is Json
+
+// The reader starts at the first of them.
+pub type Questions = List<Question> where it.size >= 1, "must have at least one question"
+
+pub type Flaw =
+  | repeated_number(Int)
+  | missing_question(Int)
+  | unreached_question(Int)
+  | loop_through(Int)
+
+// Returns the questions' positions in an order that has each after all those that it leads to, so
+// the start comes last. Backwards, it reads as a printed key does, with a first answer's questions
+// before a second's. It fails if the key has a flaw.
+pub fn bottom_up(questions: Questions) -> List<Int> {
+  var position_of = Map<Int, Int>()
+  for position, question in questions {
+    if position_of.has(question.number) { fail Flaw.repeated_number(question.number) }
+    position_of[question.number] = position
+  }
+
+  var steps = List<(Int, Int)>()
+  for position, question in questions {
+    for answer in reverse question.answers {
+      :question(number) = answer.to else continue
+      steps.push((position, position_of.get(number) else fail Flaw.missing_question(number)))
+    }
+  }
+
+  order = match take graph.dependency_order<Int>([0], steps) {
+    :sorted(positions) => positions
+    :cycle(positions) => fail Flaw.loop_through(questions[positions[0]].number)
+  }
+
+  reached = Set.of(order)
+  for position, question in questions {
+    if not reached.has(position) { fail Flaw.unreached_question(question.number) }
+  }
+
+  order
+}
+
+// The keys that these questions hand the reader on to, each once, in order of their first mention.
+pub fn linked_keys(questions: [Question]) -> List<Text> {
+  var linked = Set<Text>()
+  for question in questions {
+    for answer in question.answers {
+      if answer.to is :key(id) { _ = linked.add(id) }
+    }
+  }
+
+  linked.keys()
+}
