@@ -19,5 +19,19 @@ pub Migrations is db.Schema {
         insert into account (id, role) values ('admin', 'admin')
         """,
     ),
+    // A key is written and read whole, so its questions are one document. `links` repeats the keys
+    // that they lead to, so that one statement can fetch all that a reader might reach.
+    db.step(
+      "create_original_key",
+      """
+        create table original_key (
+          id text primary key,
+          title text not null,
+          specialist text not null references account,
+          questions json not null,
+          links text[] not null,
+          size bigint not null generated always as (octet_length(questions::text)) stored)
+        """,
+    ),
   ]
 }

@@ -11,12 +11,14 @@ import server/http
 import ./access { Role }
 import ./accounts
 import ./database
+import ./library
 
 fn add_routes(edit router: http.Router<Text>) {
   // Every write can safely be sent again, so no reply needs to be kept for a retry.
   router.ignore_idempotency_keys()
 
   accounts.add_routes(edit router)
+  library.add_routes(edit router)
   router.health("/healthz", () => true)
 }
 
