@@ -6,6 +6,7 @@ import json { Json }
 import keys
 import sql { Row }
 import server/auth
+import server/db { Tx }
 import server/http { SignedIn, Staff }
 import server/rate
 import server/tables
@@ -83,4 +84,41 @@ pub fn all_keys() -> sql.Rows<OriginalKeys> { OriginalKeys.rows().read_only() }
 pub fn keys_kept_by(caller: Specialist) -> sql.Writable<OriginalKeys, sql.Everyone> {
   if caller.is_admin { return OriginalKeys.rows() }
   OriginalKeys.rows().restrict_to("specialist = {caller.id}")
+}
+
+// ## Reserves
+pub type Reserves {}
+Reserves is tables.Shared { name = "reserve" }
+
+pub type LocalSpecies {}
+
+LocalSpecies is tables.Shared {
+  name = "local_species"
+  fixed = ["reserve_id"]
+}
+
+pub data Reserve is Json, Row { id: Text, name: Text, rangers: List<Text> }
+
+pub fn all_reserves() -> sql.Rows<Reserves> { Reserves.rows().read_only() }
+
+pub fn reserves_for_admin(_: Staff<Text>) -> sql.Writable<Reserves, sql.Everyone> {
+  Reserves.rows()
+}
+
+pub fn species_at(reserve_id: Str) -> sql.Rows<LocalSpecies> {
+  LocalSpecies.rows().where("reserve_id = {reserve_id}").read_only()
+}
+
+// A reserve's list, for one of its rangers or the admin to change. It fails for anyone else.
+pub fn species_kept_by(
+  caller: SignedIn<Text>,
+  edit tx: Tx,
+  reserve_id: Str,
+) -> sql.Writable<LocalSpecies, sql.Everyone> {
+  reserve = error.found(tx.find<Reserve>(all_reserves(), reserve_id))
+  if caller.role != Int(Role.admin) and not reserve.rangers.has(caller.id) {
+    fail error.forbidden("only the reserve's rangers keep its list")
+  }
+
+  LocalSpecies.rows().restrict_to("reserve_id = {reserve_id}")
 }

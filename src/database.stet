@@ -33,5 +33,20 @@ pub Migrations is db.Schema {
           size bigint not null generated always as (octet_length(questions::text)) stored)
         """,
     ),
+    // A species' `id` is names.species_id of its `name`, which is as a ranger last typed it.
+    db.step(
+      "create_reserve",
+      """
+        create table reserve (
+          id text primary key,
+          name text not null,
+          rangers text[] not null);
+        create table local_species (
+          reserve_id text not null references reserve on delete cascade,
+          id text not null,
+          name text not null,
+          primary key (reserve_id, id))
+        """,
+    ),
   ]
 }

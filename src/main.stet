@@ -12,6 +12,7 @@ import ./access { Role }
 import ./accounts
 import ./database
 import ./library
+import ./reserves
 
 fn add_routes(edit router: http.Router<Text>) {
   // Every write can safely be sent again, so no reply needs to be kept for a retry.
@@ -19,6 +20,7 @@ fn add_routes(edit router: http.Router<Text>) {
 
   accounts.add_routes(edit router)
   library.add_routes(edit router)
+  reserves.add_routes(edit router)
   router.health("/healthz", () => true)
 }
 

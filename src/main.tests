@@ -143,3 +143,88 @@ test "a full library takes no more keys, but its keys can still be mended" {
     expect put_key(admin(), "k1", "1: Rana | Hyla").status() == 200
   })
 }
+
+// ## Reserves
+fn put_reserve(client: TestClient, id: Str, rangers: List<Text>) -> Reply {
+  client.put(
+    "/reserves/{id}",
+    json.object().put("name", "The {id}").put("rangers", rangers).finish(),
+  )
+}
+
+fn change_list(
+  client: TestClient,
+  id: Str,
+  add: List<Text> = [],
+  remove: List<Text> = [],
+) -> Reply {
+  client.patch(
+    "/reserves/{id}/species",
+    json.object().put("add", add).put("remove", remove).finish(),
+  )
+}
+
+fn list_at(id: Str) -> Text { anonymous().get("/reserves/{id}/species").json_at("species") }
+
+test "only the admin sets up a reserve, and its rangers have to be rangers" {
+  with_server(() => {
+    (rafa, _) = (add_account("rafa", "ranger"), add_account("sara", "specialist"))
+    expect put_reserve(rafa, "selva", ["rafa"]).status() == 403
+    expect put_reserve(admin(), "selva", ["sara"]).status() == 400
+    expect put_reserve(admin(), "selva", ["nobody"]).status() == 400
+    expect put_reserve(admin(), "selva", ["rafa", "rafa"]).status() == 201
+    expect anonymous().get("/reserves").json_at("items")
+      == `[{"id":"selva","name":"The selva","rangers":["rafa"]}]`
+
+    _ = change_list(rafa, "selva", add: ["Hyla"])
+    expect rafa.delete("/reserves/selva").status() == 403
+    expect admin().delete("/reserves/selva").status() == 204
+    expect anonymous().get("/reserves/selva/species").status() == 404
+    expect put_reserve(admin(), "selva", []).status() == 201
+    expect list_at("selva") == "[]"
+  })
+}
+
+test "a list has each species once, however it's typed" {
+  with_server(() => {
+    _ = put_reserve(admin(), "selva", [])
+    added = change_list(admin(), "selva", add: ["Inga alba", "boa  Imperator", "INGA ALBA", "Atta"])
+    expect added.int_at("species_count") == 3
+
+    _ = change_list(admin(), "selva", add: ["Boa imperator", "Inga alba"], remove: [
+      "atta ", "Rana",
+    ])
+    expect list_at("selva") == `["Boa imperator","Inga alba"]`
+    expect change_list(admin(), "selva", add: ["Rana"], remove: ["rana"]).status() == 400
+    expect change_list(admin(), "selva", add: [" "]).status() == 400
+    expect change_list(admin(), "nowhere", add: ["Rana"]).status() == 404
+  })
+}
+
+test "a ranger changes only their own reserve's list, and only while they're posted there" {
+  with_server(() => {
+    (rafa, rita) = (add_account("rafa", "ranger"), add_account("rita", "ranger"))
+    _ = (put_reserve(admin(), "selva", ["rafa"]), put_reserve(admin(), "cahuita", ["rita"]))
+    _ = change_list(rafa, "selva", add: ["Hyla"])
+
+    expect change_list(rita, "cahuita", remove: ["Hyla"]).status() == 200
+    expect change_list(rita, "selva", remove: ["Hyla"]).status() == 403
+    expect change_list(add_account("sara", "specialist"), "selva", remove: ["Hyla"]).status() == 403
+    expect change_list(anonymous(), "selva", remove: ["Hyla"]).status() == 401
+
+    expect put_reserve(admin(), "selva", ["rita"]).status() == 200
+    expect change_list(rafa, "selva", remove: ["Hyla"]).status() == 403
+    expect list_at("selva") == `["Hyla"]`
+  })
+}
+
+test "rangers who add species at once lose none of them" {
+  with_server(() => {
+    rangers = [add_account("rafa", "ranger"), add_account("rita", "ranger")]
+    _ = put_reserve(admin(), "selva", ["rafa", "rita"])
+    statuses =
+      tasks.map_index(2, i => change_list(rangers[i], "selva", add: ["Boa", "Inga {i}"]).status())
+    expect statuses == [200, 200]
+    expect list_at("selva") == `["Boa","Inga 0","Inga 1"]`
+  })
+}
