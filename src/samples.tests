@@ -1,4 +1,6 @@
 // A shorthand for writing keys in tests.
+import ./chart { Chart, Place }
+import ./follow { LinkedKey }
 import ./original { Answer, Destination, Question, Questions }
 
 // Reads a key such as "1: 2 | @frogs; 2: Boa | Iguana". A number is a question, a word after @ is a
@@ -21,4 +23,27 @@ pub fn questions_of(id: Str, shorthand: Str) -> Questions {
 fn destination_of(place: Str) -> Destination {
   if place.to_int() is some(number) { return :question(number) }
   if place.strip_prefix("@") is some(id) { :key(id) } else { :species(place) }
+}
+
+// Reads keys such as "all = 1: @frogs | Boa".
+pub fn keys_of(lines: [Str]) -> List<LinkedKey> {
+  lines.map(line => {
+    (id, shorthand) = line.cut('=')
+    LinkedKey { id: id.trim(), questions: questions_of(id.trim(), shorthand else panic("no =")) }
+  })
+}
+
+// Writes out every route through a chart, as in "k1(Boa, k2(Hyla, -))". A dash leads nowhere.
+pub fn outline(chart: Chart) -> Text { outline_from(chart, chart.start) }
+
+fn outline_from(chart: Chart, place: Place) -> Text {
+  match place {
+    :nowhere => "-"
+    :species(name) => name
+    :fork(at) => {
+      fork = chart.forks[at]
+      branches = fork.branches.map(branch => outline_from(chart, branch.to))
+      "{fork.source.key}{fork.source.question}({branches.join(", ")})"
+    }
+  }
 }
