@@ -1,4 +1,9 @@
 // Follows every branch from one key through the keys that it links to, and draws them as one chart.
+//
+// Keys may link in a circle. A link is cut where the reader has already come through the key that
+// it leads to, and that depends on their route. Say that A and B each link to the other. Someone
+// who enters at A needs the link to B, and someone who enters at B needs the link to A. So each is
+// drawn twice, once with its link and once without.
 import graph { Graph }
 import json { Json }
 import ./chart { Branch, Chart, Fork, Place, Source }
@@ -13,17 +18,42 @@ pub data Link is Json { from: Text, to: Text }
 pub data Followed {
   chart: Chart,
   missing_keys: List<Text>,  // An answer leads to each of these, but nobody has added it.
-  cut_links: List<Link>,     // These were cut for every reader, to break a loop.
+
+  // Usually empty. If the keys are too tangled to draw for each route, each is drawn once, and
+  // these links are cut for every reader. All species are still reached, but not by all of their
+  // routes.
+  cut_links: List<Link>,
 }
 
-// A species that's in `local` is spelled in the chart as it is there.
-pub fn from_key(keys: [LinkedKey], start: Str, local: [Text]) -> Followed {
-  atlas = Atlas.of(keys, local)
-  var walk = Walk { is_on_path: List.filled(keys.size, false) }
-  first = walk.visit(atlas, atlas.position_of.get(start) else panic("the start is one of the keys"))
+// The copies that a tangle needs can double with each key in it. This is roughly the bytes that may
+// go into making them.
+const default_budget = 32_000_000
+const cost_of_a_link = 8
+const cost_of_a_line = 100
 
+// A species that's in `local` is spelled in the chart as it is there.
+pub fn from_key(
+  keys: [LinkedKey],
+  start: Str,
+  local: [Text],
+  budget: Size = default_budget,
+) -> Followed {
+  atlas = Atlas.of(keys, local)
+  first = atlas.position_of.get(start) else panic("the start is one of the keys")
+  walk_from(atlas, first, :for_each_route(budget))
+    else walk_from(atlas, first, :once)
+    else panic("drawing each key once has no budget")
+}
+
+// How often a key is drawn. The first case has what's left of the budget.
+type Drawing = for_each_route(Int) | once
+
+// Returns none if the budget runs out.
+fn walk_from(atlas: Atlas, first: Int, drawing: Drawing) -> Followed? {
+  var walk = Walk { drawing, is_on_path: List.filled(atlas.keys.size, false) }
+  start = try walk.visit(atlas, first)
   Followed {
-    chart: Chart { forks: take walk.forks, start: first },
+    chart: Chart { forks: take walk.forks, start },
     missing_keys: walk.missing_keys.keys().sorted(),
     cut_links: walk.cut_links,
   }
@@ -34,6 +64,7 @@ type Atlas {
   keys: [LinkedKey],
   position_of: Map<Text, Int>,
   links: Graph,
+  circles: List<Int?>,              // Keys that can each reach the other have the same number here.
   local_spelling: Map<Text, Text>,  // By species_id.
 }
 
@@ -48,7 +79,7 @@ fn Atlas.of(keys: [LinkedKey], local: [Text]) -> Atlas {
   })
 
   local_spelling = Map.of(local, name => (names.species_id(name), copy name))
-  Atlas { keys, position_of, links, local_spelling }
+  Atlas { keys, position_of, circles: links.cycles(), links, local_spelling }
 }
 
 fn Atlas.spelling_of(self, species: Str) -> Text {
@@ -56,35 +87,73 @@ fn Atlas.spelling_of(self, species: Str) -> Text {
 }
 
 type Walk {
-  is_on_path: List<Bool>,          // The keys that the reader has come through.
-  drawn: Map<Int, Place> = Map(),  // Where each key starts in `forks`.
+  drawing: Drawing,
+  is_on_path: List<Bool>,  // The keys that the reader has come through.
+
+  // For each key, where each of its copies starts in `forks`, by the keys that were in its way.
+  copies: Map<Int, Map<List<Int>, Place>> = Map(),
   forks: List<Fork> = [],
   missing_keys: Set<Text> = Set(),
   cut_links: List<Link> = [],
 }
 
-// Draws a key after the keys that it links to, and returns its start. The chart is read backwards,
-// so the key that's mentioned first is drawn last.
-fn Walk.visit(edit self, atlas: Atlas, key: Int) -> Place {
-  if @drawn.get(key) is some(start) { return start }
+// Draws a key after the keys that it links to, and returns its start, or none if the budget runs
+// out. The chart is read backwards, so the key that's mentioned first is drawn last.
+fn Walk.visit(edit self, atlas: Atlas, key: Int) -> Place? {
+  in_the_way = if @drawing is :once { List<Int>() } else { @keys_in_the_way(atlas, key) }
+  if @drawing is :for_each_route(left) and left < 0 { return none }
+
+  if @copies.get(key) is some(copies) {
+    if copies.get(in_the_way) is some(start) { return start }
+    @spend(cost_of_a_copy(atlas.keys[key]))
+  }
 
   var starts = Map<Text, Place>()
   @is_on_path[key] = true
   for linked in reverse atlas.links.successors(key) {
     id = atlas.keys[linked].id
     if @is_on_path[linked] {
-      @cut_links.push(Link { from: atlas.keys[key].id, to: id })
+      if @drawing is :once { @cut_links.push(Link { from: atlas.keys[key].id, to: id }) }
       starts[id] = :nowhere
     } else {
-      starts[id] = @visit(atlas, linked)
+      starts[id] = try @visit(atlas, linked)
     }
   }
 
   @is_on_path[key] = false
 
   start = @draw(atlas, atlas.keys[key], starts)
-  @drawn[key] = start
+  @copies.get_or_insert(key, Map())[in_the_way] = start
   start
+}
+
+// The keys on the reader's path that they could run into from this one. Nothing else about the path
+// changes what lies ahead, so two routes with the same keys in their way share a copy.
+fn Walk.keys_in_the_way(edit self, atlas: Atlas, key: Int) -> List<Int> {
+  circle = atlas.circles[key] else return []
+
+  var in_the_way = List<Int>(), seen = Set.of([key]), waiting: List<Int> = [key]
+  while waiting.pop() is some(from) {
+    links = atlas.links.successors(from)
+    @spend(links.size * cost_of_a_link)
+    for linked in links {
+      if atlas.circles[linked] != circle or not seen.add(linked) { continue }
+      if @is_on_path[linked] { in_the_way.push(linked) } else { waiting.push(linked) }
+    }
+  }
+
+  in_the_way.sorted()
+}
+
+fn Walk.spend(edit self, cost: Int) {
+  if edit @drawing is :for_each_route(left) { left -= cost }
+}
+
+fn cost_of_a_copy(key: LinkedKey) -> Int {
+  key.questions.sum(question => {
+    answers = question.answers.sum(answer => cost_of_a_line + answer.text.size)
+    cost_of_a_line + (question.text?.size else 0) + answers
+  })
 }
 
 // Adds a key's own questions, given where each key that it links to starts.

@@ -29,3 +29,27 @@ test "a link back to a key that the reader has come through leads nowhere" {
   followed = from_a(["a = 1: @b | Boa | @a", "b = 1: Hyla | @a"])
   expect outline(followed.chart) == "a1(b1(Hyla, -), Boa, -)"
 }
+
+const mutual: List<Str> = ["a = 1: @b | @c", "b = 1: Boa | @c", "c = 1: Hyla | @b"]
+
+test "keys that link to each other keep each link for the readers who need it" {
+  followed = from_a(mutual)
+  expect outline(followed.chart) == "a1(b1(Boa, c1(Hyla, -)), c1(Hyla, b1(Boa, -)))"
+  expect followed.cut_links.is_empty()
+}
+
+test "links back to the first key need no copies" {
+  followed = from_a(["a = 1: @b | @c", "b = 1: @c | @a", "c = 1: Hyla | @a"])
+  expect followed.chart.forks.size == 3
+}
+
+test "past the budget, each key is drawn once and the links that were cut are reported" {
+  followed = from_key(keys_of(mutual), "a", [], budget: 100)
+  expect outline(followed.chart) == "a1(b1(Boa, -), c1(Hyla, b1(Boa, -)))"
+  expect followed.cut_links == [Link { from: "b", to: "c" }]
+}
+
+test "keys with no circle need no budget" {
+  keys = keys_of(["a = 1: @b | @c", "b = 1: @c | Boa", "c = 1: Hyla | Rana"])
+  expect from_key(keys, "a", [], budget: 0) == from_key(keys, "a", [])
+}
