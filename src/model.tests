@@ -1,0 +1,149 @@
+// Tries the whole of following, pruning and numbering on made-up libraries, against a slow model
+// that lists every route a reader could take.
+import random { Rng }
+import ./follow { LinkedKey }
+import ./samples { keys_of }
+import ./short_key { Next, ShortKey }
+
+// ## Made-up libraries
+// There are few keys and species, so that circles, shared questions and repeated species are
+// common.
+const key_ids: List<Text> = ["a", "b", "c", "d"]
+const species: List<Text> = ["Atta", "Boa", "Hyla", "Inga", "Puma", "Rana"]
+
+data World { keys: List<LinkedKey>, local: List<Text> }
+
+fn make_world(edit rng: Rng) -> World {
+  var lines = List<Text>()
+  for id in key_ids {
+    if id == "a" or rng.below(8) > 0 { lines.push("{id} = {make_questions(edit rng)}") }
+  }
+
+  var local = List<Text>()
+  for name in species {
+    if rng.below(2) == 0 { local.push(name) }
+  }
+
+  World { keys: keys_of(lines.map(line => line[..])), local }
+}
+
+fn make_questions(edit rng: Rng) -> Text {
+  count = 1 + rng.below(4)
+  var places = List<List<Text>>()
+  for number in 1..=count {
+    places.push([])
+    if number > 1 { places[rng.below(number - 1)].push("{number}") }
+  }
+
+  var questions = List<Text>()
+  for number in 1..=count {
+    edit own = places[number - 1]
+    while own.size < 2 or rng.below(6) == 0 {
+      own.push(match rng.below(6) {
+        0 if number < count => "{number + 1 + rng.below(count - number)}"
+        1 | 2 => "@{key_ids[rng.below(key_ids.size)]}"
+        else => species[rng.below(species.size)]
+      })
+    }
+
+    rng.shuffle(edit own)
+    questions.push("{number}: {own.join(" | ")}")
+  }
+
+  questions.join("; ")
+}
+
+// ## Routes
+// The answers that a reader gives, and the species that they come to. No two answers read the same.
+data Route { answers: List<Text>, species: Text }
+
+// Every route through the original keys that asks no question twice and ends at a local species.
+fn original_routes(world: World, id: Str, number: Int?, asked: List<(Text, Int)>) -> List<Route> {
+  key = world.keys.first_where(each => each.id == id) else return []
+  question =
+    key.questions.first_where(each => number is none or each.number == number) else return []
+  here = (copy id, Int(question.number))
+  if asked.has(here) { return [] }
+
+  question.answers.flat_map(answer => {
+    onward: List<Route> = match answer.to {
+      :question(next) => original_routes(world, id, next, asked + [here])
+      :key(next) => original_routes(world, next, none, asked + [here])
+      :species(name) => if world.local.has(name) {
+        [Route { answers: [], species: name }]
+      } else {
+        []
+      }
+    }
+
+    onward.map(route => Route { ..route, answers: [copy answer.text] + route.answers })
+  })
+}
+
+fn short_routes(key: ShortKey, from: Next?) -> List<Route> {
+  match from else return [] {
+    :species(name) => [Route { answers: [], species: name }]
+    :question(number) => key.questions[number - 1].answers.flat_map(answer => {
+      short_routes(key, answer.to)
+        .map(route => Route { ..route, answers: [copy answer.text] + route.answers })
+    })
+  }
+}
+
+// Whether `short` is `long` with some of its answers left out.
+fn is_shortcut(short: Route, long: Route) -> Bool {
+  short.species == long.species
+    and long.answers.filter(answer => short.answers.has(answer)) == short.answers
+}
+
+// ## The spec's rules
+fn expect_species_accounted_for(world: World, key: ShortKey, originals: [Route]) {
+  reached = Set.of(originals.map(route => copy route.species))
+  expect Set.of(short_routes(key, key.start).map(route => copy route.species)) == reached
+  expect key.unreachable == world.local.filter(name => not reached.has(name))
+}
+
+fn expect_well_formed(world: World, key: ShortKey) {
+  expect (key.start == some(:question(1))) == (key.questions.size > 0)
+  for at, question in key.questions {
+    expect question.number == at + 1
+    expect question.answers.any(answer => answer.to != question.answers[0].to)
+    expect question.answers.all(
+      answer => answer.to is not :question(next) or next > question.number
+    )
+    expect at == 0
+      or key.questions.any(other => other.answers.any(answer => answer.to == :question(at + 1)))
+    expect not key.questions[..at].any(other => other.answers == question.answers)
+
+    source =
+      world.keys.first_where(each => each.id == question.source.key) else panic("no such key")
+    written = source.questions.first_where(each => each.number == question.source.question)
+      else panic("no such question")
+    texts = question.answers.map(answer => copy answer.text)
+    expect question.text == written.text
+    expect texts == written.answers.map(answer => copy answer.text).filter(text => texts.has(text))
+  }
+}
+
+// The budget is usually ample. When it isn't, only the rule about specimens may give way.
+test "a short key agrees with the routes through the original keys" (seed: u64) {
+  var rng = random.new(seed)
+  for budget in [1_000_000, 1_000_000, 1_000_000, 1_000, 0] {
+    world = make_world(edit rng)
+    followed = follow.from_key(world.keys, "a", world.local, budget)
+    key = short_key.of(followed.chart, world.local)
+    (originals, shorts) = (original_routes(world, "a", none, []), short_routes(key, key.start))
+
+    expect_well_formed(world, key)
+    expect_species_accounted_for(world, key, originals)
+
+    // It makes up no route, and so asks no question twice.
+    expect shorts.all(short => originals.any(long => is_shortcut(short, long)))
+
+    // Each specimen keeps its name.
+    expect budget < 1_000_000 or followed.cut_links.is_empty()
+    if followed.cut_links.is_empty() {
+      expect originals.all(long => shorts.any(short => is_shortcut(short, long)))
+    }
+  }
+}
