@@ -8,6 +8,7 @@ import server/owned
 import server/row
 import server/verbs { Verbs }
 import ./access { Reader, Specialist }
+import ./follow { LinkedKey }
 import ./names { Name, Slug }
 import ./original { Flaw, Questions }
 
@@ -39,6 +40,28 @@ data WholeKey is Json, Row {
 
 fn show_key(_: Reader, id: Slug) -> WholeKey {
   error.found(db.find<WholeKey>(access.all_keys(), id))
+}
+
+// A key whose questions are still JSON. Reading a whole library's takes too long to do while
+// holding a connection.
+pub data SavedKey is Row { id: Text, questions: Text }
+
+pub fn SavedKey.decoded(self) -> LinkedKey {
+  questions = json.decode<Questions>(@questions) catch _ { panic("a saved key reads back") }
+  LinkedKey { id: @id, questions }
+}
+
+// A key and all those that its links can lead to. It fails with 404 if there's no such key.
+pub fn keys_reached_from(edit tx: Tx, start: Str) -> List<SavedKey> {
+  if not has_key(edit tx, start) { fail error.not_found("there's no such key") }
+
+  tx.all<SavedKey>("""
+    with recursive reached (id) as (
+      select {start}::text
+      union
+      select unnest(source.links) from reached join {access.all_keys()} source using (id))
+    select id, questions::text from {access.all_keys()} where id in (select id from reached)
+    """)
 }
 
 data NewKey is Json { title: Name, questions: Questions }

@@ -11,6 +11,7 @@ import server/http
 import ./access { Role }
 import ./accounts
 import ./database
+import ./field_keys
 import ./library
 import ./reserves
 
@@ -21,6 +22,7 @@ fn add_routes(edit router: http.Router<Text>) {
   accounts.add_routes(edit router)
   library.add_routes(edit router)
   reserves.add_routes(edit router)
+  field_keys.add_routes(edit router)
   router.health("/healthz", () => true)
 }
 

@@ -4,7 +4,7 @@ import keys { FakeKeys }
 import sql
 import tasks
 import server/db { Schema }
-import server/scenarios { Reply, TestClient, anonymous, as_user }
+import server/scenarios { Reply, TestClient, anonymous, as_user, kill, start }
 import server/test_db
 import ./samples { questions_of }
 
@@ -226,5 +226,71 @@ test "rangers who add species at once lose none of them" {
       tasks.map_index(2, i => change_list(rangers[i], "selva", add: ["Boa", "Inga {i}"]).status())
     expect statuses == [200, 200]
     expect list_at("selva") == `["Boa","Inga 0","Inga 1"]`
+  })
+}
+
+// ## Short keys
+// The key to toads isn't there, and the key to frogs links back to the start.
+fn set_up_selva() {
+  _ = put_key(admin(), "animals", "1: @frogs | 2; 2: Atta | Boa")
+  _ = put_key(admin(), "frogs", "1: 2 | @toads | @animals; 2: hyla | Rana")
+  _ = put_reserve(admin(), "selva", [])
+  _ = change_list(admin(), "selva", add: ["Boa", "Bufo", "Hyla", "Rana"])
+}
+
+fn animals_at_selva() -> Reply { anonymous().get("/reserves/selva/keys/animals") }
+
+test "anyone gets a reserve's short key" {
+  with_server(() => {
+    set_up_selva()
+    expect animals_at_selva().body
+      == [
+        `{"start":{"question":1},"questions":[`,
+        `{"number":1,"text":"animals1?","source":{"key":"animals","question":1},"answers":[`,
+        `{"text":"animals1a","to":{"question":2}},{"text":"animals1b","to":{"species":"Boa"}}]},`,
+        `{"number":2,"text":"frogs2?","source":{"key":"frogs","question":2},"answers":[`,
+        `{"text":"frogs2a","to":{"species":"Hyla"}},{"text":"frogs2b","to":{"species":"Rana"}}]}],`,
+        `"unreachable":["Bufo"],"missing_keys":["toads"],"cut_links":[]}`,
+      ].join("")
+
+    expect anonymous().get("/reserves/selva/keys/toads").text_at("error") == "there's no such key"
+    expect anonymous().get("/reserves/mars/keys/frogs").text_at("error")
+      == "there's no such reserve"
+  })
+}
+
+test "a short key follows each change to the keys and the list, and outlasts a restart" {
+  with_server(() => {
+    set_up_selva()
+    _ = put_key(admin(), "toads", "1: Bufo | Rhinella")
+    kill()
+    start([])
+    expect animals_at_selva().json_at("unreachable") == "[]"
+    expect animals_at_selva().int_at("questions.size") == 3
+
+    _ = admin().delete("/keys/frogs")
+    expect animals_at_selva().json_at("start") == `{"species":"Boa"}`
+    expect animals_at_selva().json_at("missing_keys") == `["frogs"]`
+
+    _ = change_list(admin(), "selva", remove: ["Boa"])
+    expect animals_at_selva().json_at("start") == "null"
+  })
+}
+
+test "wording comes back exactly as it was written" {
+  with_server(() => {
+    wording = " Hojas ≥ 5 cm,\n\"pecíolo\" \\ <b>\u{1} e\u{301} 🌿 "
+    var questions = questions_of("animals", "1: Boa | Hyla")
+    questions[0].text = wording
+    questions[0].answers[1].text = wording
+
+    set_up_selva()
+    body = json.object().put("title", "Animales").put("questions", questions).finish()
+    expect admin().put("/keys/animals", body).status() == 200
+    expect animals_at_selva().text_at("questions.0.text") == wording
+    expect animals_at_selva().text_at("questions.0.answers.1.text") == wording
+
+    refused = admin().put("/keys/animals", body.replace(`\u0001`, `\u0000`))
+    expect refused.status() == 400 and refused.contains("NUL character")
   })
 }

@@ -4,7 +4,11 @@ import json { Json }
 import unicode
 import ./names { Name, Slug }
 
-pub type Wording = Text where not unicode.trim(it).is_empty(), "can't be blank"
+// Postgres can't store a NUL.
+pub type Wording = Text
+  where not unicode.trim(it).is_empty() and not it.bytes.has(0),
+    "can't be blank or have a NUL character"
+
 pub type Number = Int where 1 <= it <= 1_000_000
 
 // An answer leads to a question of the same key, to the start of a key, or to a species.

@@ -54,7 +54,10 @@ fn delete_reserve(admin: Staff<Text>, edit tx: Tx, id: Slug) {
 
 // A reserve's species in alphabetical order. It fails with 404 if there's no such reserve.
 pub fn species_of(edit tx: Tx, reserve_id: Str) -> List<Text> {
-  _ = error.found(tx.find<Reserve>(access.all_reserves(), reserve_id))
+  if tx.find<Reserve>(access.all_reserves(), reserve_id) is none {
+    fail error.not_found("there's no such reserve")
+  }
+
   tx.all<Text>("select name from {access.species_at(reserve_id)} order by id collate \"C\"")
 }
 

@@ -1,0 +1,49 @@
+// The routes for students. A short key is worked out for each request, so it's never out of date.
+import format
+import json { Json }
+import server/db
+import server/http
+import server/verbs { Verbs }
+import ./access { Reader }
+import ./follow { Link }
+import ./library { SavedKey }
+import ./names { Slug }
+import ./reserves
+import ./short_key { ShortKey }
+
+pub fn add_routes(edit router: http.Router<Text>) {
+  router.with(http.Options { cpu: 2s, memory: 1 << 30 }, group => {
+    group.read("GET /reserves/:reserve/keys/:key", show_short_key)
+  })
+}
+
+// The keys and the list as they were at one moment.
+data Sources { start: Text, keys: List<SavedKey>, local: List<Text> }
+
+fn read_sources(reserve: Str, key: Str) -> Sources {
+  db.snapshot(tx => Sources {
+    start: key,
+    local: reserves.species_of(edit tx, reserve),
+    keys: library.keys_reached_from(edit tx, key),
+  })
+}
+
+data FieldKey is Json {
+  short: format.Flat<ShortKey>,
+  missing_keys: List<Text>,
+  cut_links: List<Link>,
+}
+
+fn Sources.field_key(self) -> FieldKey {
+  followed = follow.from_key(@keys.map(key => key.decoded()), @start, @local)
+  FieldKey {
+    short: format.Flat(short_key.of(followed.chart, @local)),
+    missing_keys: followed.missing_keys,
+    cut_links: followed.cut_links,
+  }
+}
+
+fn show_short_key(_: Reader, request: http.Request, reserve: Slug, key: Slug) -> http.Response {
+  sources = read_sources(reserve, key)
+  http.json(200, request.compute(() => json.encode(sources.field_key())))
+}
