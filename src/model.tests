@@ -3,6 +3,7 @@
 import random { Rng }
 import ./follow { LinkedKey }
 import ./samples { keys_of }
+import ./separate
 import ./short_key { Next, ShortKey }
 
 // ## Made-up libraries
@@ -144,6 +145,55 @@ test "a short key agrees with the routes through the original keys" (seed: u64) 
     expect budget < 1_000_000 or followed.cut_links.is_empty()
     if followed.cut_links.is_empty() {
       expect originals.all(long => shorts.any(short => is_shortcut(short, long)))
+    }
+  }
+}
+
+// The answers of a question that are on some route to this species.
+fn answers_toward(name: Str, key: ShortKey, number: Int) -> List<Text> {
+  key.questions[number - 1].answers
+    .filter(answer => short_routes(key, answer.to).any(route => route.species == name))
+    .map(answer => copy answer.text)
+}
+
+fn distance_to(key: ShortKey, number: Int) -> Int {
+  before =
+    key.questions.filter(other => other.answers.any(answer => answer.to == :question(number)))
+  before.map(other => distance_to(key, other.number) + 1).min() else 0
+}
+
+test "two species get the nearest question that tells them apart" (seed: u64) {
+  var rng = random.new(seed)
+  world = make_world(edit rng)
+  key = short_key.of(follow.from_key(world.keys, "a", world.local).chart, world.local)
+
+  for first in world.local {
+    for second in world.local {
+      separating = key.questions.map(question => question.number).filter(number => {
+        (ones, others) = (answers_toward(first, key, number), answers_toward(second, key, number))
+        ones.size > 0 and others.size > 0 and not ones.any(text => others.has(text))
+      })
+
+      found = separate.best(key, first, second)
+      expect found?.question.number
+        == separating.min_by(number => (distance_to(key, number), number))
+      expect (found is none)
+        == (first == second or key.unreachable.has(first) or key.unreachable.has(second))
+
+      separation = found else continue
+      number = separation.question.number
+      expect separation.answers_for_first == answers_toward(first, key, number)
+      expect separation.answers_for_second == answers_toward(second, key, number)
+
+      var at: Next? = key.start
+      for step in separation.route {
+        expect at == some(:question(step.question))
+        at = key.questions[step.question - 1].answers.first_where(
+          answer => answer.text == step.answer
+        )?.to
+      }
+
+      expect at == some(:question(number)) and separation.route.size == distance_to(key, number)
     }
   }
 }
