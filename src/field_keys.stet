@@ -1,4 +1,5 @@
 // The routes for students. A short key is worked out for each request, so it's never out of date.
+import error
 import format
 import json { Json }
 import server/db
@@ -7,13 +8,15 @@ import server/verbs { Verbs }
 import ./access { Reader }
 import ./follow { Link }
 import ./library { SavedKey }
-import ./names { Slug }
+import ./names { Name, Slug }
 import ./reserves
+import ./separate { Separation }
 import ./short_key { ShortKey }
 
 pub fn add_routes(edit router: http.Router<Text>) {
   router.with(http.Options { cpu: 2s, memory: 1 << 30 }, group => {
     group.read("GET /reserves/:reserve/keys/:key", show_short_key)
+    group.read("GET /reserves/:reserve/keys/:key/separate", show_separation)
   })
 }
 
@@ -46,4 +49,38 @@ fn Sources.field_key(self) -> FieldKey {
 fn show_short_key(_: Reader, request: http.Request, reserve: Slug, key: Slug) -> http.Response {
   sources = read_sources(reserve, key)
   http.json(200, request.compute(() => json.encode(sources.field_key())))
+}
+
+data Confused is http.Query { first: Name, second: Name }
+
+fn show_separation(
+  _: Reader,
+  request: http.Request,
+  reserve: Slug,
+  key: Slug,
+  confused: Confused,
+) -> Separation {
+  sources = read_sources(reserve, key)
+  request.compute(() => sources.separation(confused))
+}
+
+fn Sources.separation(self, confused: Confused) -> Separation {
+  (first, second) = (@as_listed(confused.first, "first"), @as_listed(confused.second, "second"))
+  error.check(first != second, "those are the same species", code: "same_species")
+
+  short = @field_key().short.value
+  if short.unreachable.has(first) { fail unreachable("first") }
+  if short.unreachable.has(second) { fail unreachable("second") }
+
+  separate.best(short, first, second) else panic("some question separates any two that are reached")
+}
+
+fn Sources.as_listed(self, name: Str, which: Literal) -> Text {
+  wanted = names.species_id(name)
+  @local.first_where(listed => names.species_id(listed) == wanted)
+    else fail error.new(422, "the {which} species isn't on the reserve's list", code: "not_local")
+}
+
+fn unreachable(which: Literal) -> error.Error {
+  error.new(422, "this key doesn't reach the {which} species", code: "unreachable")
 }

@@ -294,3 +294,30 @@ test "wording comes back exactly as it was written" {
     expect refused.status() == 400 and refused.contains("NUL character")
   })
 }
+
+fn separate_at_selva(query: Str) -> Reply {
+  anonymous().get("/reserves/selva/keys/animals/separate?{query}")
+}
+
+test "anyone gets the question that separates two species, numbered as in the short key" {
+  with_server(() => {
+    set_up_selva()
+    found = separate_at_selva("first=RANA&second=hyla")
+    expect found.json_at("question") == animals_at_selva().json_at("questions.1")
+    expect found.json_at("answers_for_first") == `["frogs2b"]`
+    expect found.json_at("answers_for_second") == `["frogs2a"]`
+    expect found.json_at("route") == `[{"question":1,"answer":"animals1a"}]`
+  })
+}
+
+test "when no question separates two species, the reply says why" {
+  with_server(() => {
+    set_up_selva()
+    expect separate_at_selva("first=Boa").status() == 400
+    expect separate_at_selva("first=Boa&second=boa").text_at("code") == "same_species"
+    expect separate_at_selva("first=Atta&second=Boa").text_at("error")
+      == "the first species isn't on the reserve's list"
+    expect separate_at_selva("first=Boa&second=Bufo").text_at("error")
+      == "this key doesn't reach the second species"
+  })
+}
