@@ -1,0 +1,146 @@
+#!/usr/bin/env python3
+"""Runs the built server on the largest and most awkward libraries that its limits allow."""
+import http.client, json, os, subprocess, time
+
+ADMIN_TOKEN = "the admin's token for this script"
+MAX_KEYS, MAX_LIBRARY_BYTES, MAX_SPECIES, MAX_BODY = 10_000, 32_000_000, 50_000, 2_000_000
+
+
+def encode(value):
+    return json.dumps(value, separators=(",", ":"))
+
+
+def call(method, path, body=None, expect=200):
+    connection = http.client.HTTPConnection("127.0.0.1", int(os.environ["PORT"]), timeout=60)
+    headers = {"Authorization": f"Bearer {ADMIN_TOKEN}", "Content-Type": "application/json"}
+    began = time.monotonic()
+    connection.request(method, path, body and encode(body), headers)
+    reply = connection.getresponse()
+    data = reply.read()
+    connection.close()
+    print(f"{time.monotonic() - began:5.2f} s  {method} {path}: {reply.status}, {len(data)} bytes")
+    assert reply.status == expect, data[:300]
+    return json.loads(data or "null")
+
+
+def psql(statement, rows=""):
+    command = ["psql", "-q", "-v", "ON_ERROR_STOP=1", os.environ["DATABASE_URL"], "-c", statement]
+    subprocess.run(command, input=rows, text=True, check=True)
+
+
+def load(keys):
+    """Replaces the library. Adding thousands of keys a request at a time would be slow."""
+    rows = []
+    for key, questions in keys.items():
+        links = {a["to"]["key"] for q in questions for a in q["answers"] if "key" in a["to"]}
+        rows.append(f"{key}\t{key}\tadmin\t{encode(questions)}\t{{{','.join(links)}}}\n")
+    psql("delete from original_key")
+    psql("copy original_key (id, title, specialist, questions, links) from stdin", "".join(rows))
+    psql("analyze original_key")
+
+
+def question(number, *places):
+    return {"number": number, "answers": [{"text": f"{i}", "to": to} for i, to in enumerate(places)]}
+
+
+def species(n):
+    return {"species": f"Inga {n % MAX_SPECIES}"}
+
+
+def comb(count, first_species, last):
+    """A key whose questions each name a species or go on to the next."""
+    return [
+        question(n, species(first_species + n), {"question": n + 1} if n < count else last)
+        for n in range(1, count + 1)
+    ]
+
+
+def short_key(start):
+    """Fetches a short key and checks its shape. Returns it, and the species that it names."""
+    key = call("GET", f"/reserves/selva/keys/{start}")
+    named = set()
+    for number, asked in enumerate(key["questions"], 1):
+        assert asked["number"] == number and len(asked["answers"]) >= 2
+        for to in (answer["to"] for answer in asked["answers"]):
+            if "species" in to:
+                named.add(to["species"])
+            else:
+                assert number < to["question"] <= len(key["questions"])
+    assert len(named) + len(key["unreachable"]) == MAX_SPECIES
+    return key, named
+
+
+def separate(start, first, second):
+    return call("GET", f"/reserves/selva/keys/{start}/separate?first=Inga+{first}&second=Inga+{second}")
+
+
+def fullest_list():
+    call("PUT", "/reserves/selva", {"name": "La Selva", "rangers": []}, 201)
+    everything = {"add": [species(n)["species"] for n in range(MAX_SPECIES)]}
+    call("PATCH", "/reserves/selva/species", everything)
+    assert call("PATCH", "/reserves/selva/species", everything) == {"species_count": MAX_SPECIES}
+    assert call("PATCH", "/reserves/selva/species", {"add": ["Boa"]}, 409)["code"] == "list_full"
+    assert len(call("GET", "/reserves/selva/species")["species"]) == MAX_SPECIES
+
+
+def fullest_library():
+    """Sixteen of the largest keys, end to end, with the shortest wording."""
+    count = 18_300
+    for n in range(17):
+        key = {"title": "Large", "questions": comb(count, n * count, {"key": f"k{n + 1}"})}
+        assert 0.97 * MAX_BODY < len(encode(key)) <= MAX_BODY, len(encode(key))
+        reply = call("PUT", f"/keys/k{n}", key, 201 if n < MAX_LIBRARY_BYTES // MAX_BODY else 409)
+    assert reply["code"] == "library_full"
+    assert len(call("GET", "/keys/k0")["questions"]) == count
+
+    key, named = short_key("k0")
+    assert len(key["questions"]) == 16 * count - 1 and len(named) == MAX_SPECIES
+    assert key["missing_keys"] == ["k16"]
+    assert len(separate("k0", 1, 2)["route"]) == 5 * MAX_SPECIES
+
+
+def longest_chain():
+    """Each key hands on to the next, and the last to the first."""
+    load({f"k{n}": comb(1, n, {"key": f"k{(n + 1) % MAX_KEYS}"}) for n in range(MAX_KEYS)})
+    assert len(short_key("k0")[1]) == MAX_KEYS
+    assert len(separate("k0", MAX_KEYS - 1, MAX_KEYS)["route"]) == MAX_KEYS - 2
+
+
+def most_routes():
+    """A ladder with 2^5000 routes down it."""
+    def rung(n):
+        return [question(1, {"key": f"l{n + 1}"}, {"key": f"r{n + 1}"}, species(n))]
+
+    load({f"{side}{n}": rung(n) for n in range(MAX_KEYS // 2) for side in "lr"})
+    key, named = short_key("l0")
+    assert len(named) == MAX_KEYS // 2 and not key["cut_links"]
+
+
+def tangles():
+    """Every key links to every other. A few are drawn for each route, and many are drawn once."""
+    for count, is_cut in [(10, False), (30, True), (900, True)]:
+        links = [{"key": f"k{n}"} for n in range(count)]
+        load({f"k{n}": [question(1, species(n), *links)] for n in range(count)})
+        key, named = short_key("k0")
+        assert len(named) == count and bool(key["cut_links"]) == is_cut
+
+
+def wait_for(server):
+    for _ in range(600):
+        assert server.poll() is None, "the server stopped"
+        try:
+            return http.client.HTTPConnection("127.0.0.1", int(os.environ["PORT"])).connect()
+        except ConnectionRefusedError:
+            time.sleep(0.1)
+    raise TimeoutError("the server didn't start")
+
+
+server = subprocess.Popen([os.environ["PROGRAM"]], env={**os.environ, "ADMIN_TOKEN": ADMIN_TOKEN})
+try:
+    wait_for(server)
+    for case in [fullest_list, fullest_library, longest_chain, most_routes, tangles]:
+        print(case.__name__)
+        case()
+finally:
+    server.terminate()
+    server.wait()
