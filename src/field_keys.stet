@@ -2,6 +2,8 @@
 import error
 import format
 import json { Json }
+import semaphore { Semaphore }
+import tasks
 import server/db
 import server/http
 import server/verbs { Verbs }
@@ -18,6 +20,17 @@ pub fn add_routes(edit router: http.Router<Text>) {
     group.read("GET /reserves/:reserve/keys/:key", show_short_key)
     group.read("GET /reserves/:reserve/keys/:key/separate", show_separation)
   })
+}
+
+// A request holds all of its keys in memory, so a crowd has to take turns before it reads them.
+pub locked port Turns = Semaphore
+
+pub fn new_turns() -> Semaphore { Semaphore.new(6) }
+
+fn in_turn<R>(work: fn() -> R fails error.Error) -> R {
+  semaphore.with_permit(Turns, work) catch tasks.CancelReason(_) {
+    fail error.unavailable("too many short keys are waiting")
+  }
 }
 
 // The keys and the list as they were at one moment.
@@ -47,8 +60,10 @@ fn Sources.field_key(self) -> FieldKey {
 }
 
 fn show_short_key(_: Reader, request: http.Request, reserve: Slug, key: Slug) -> http.Response {
-  sources = read_sources(reserve, key)
-  http.json(200, request.compute(() => json.encode(sources.field_key())))
+  in_turn(() => {
+    sources = read_sources(reserve, key)
+    http.json(200, request.compute(() => json.encode(sources.field_key())))
+  })
 }
 
 data Confused is http.Query { first: Name, second: Name }
@@ -60,8 +75,10 @@ fn show_separation(
   key: Slug,
   confused: Confused,
 ) -> Separation {
-  sources = read_sources(reserve, key)
-  request.compute(() => sources.separation(confused))
+  in_turn(() => {
+    sources = read_sources(reserve, key)
+    request.compute(() => sources.separation(confused))
+  })
 }
 
 fn Sources.separation(self, confused: Confused) -> Separation {

@@ -277,6 +277,23 @@ test "a short key follows each change to the keys and the list, and outlasts a r
   })
 }
 
+test "a class that asks while a ranger changes the list gets whole keys, from before or after" {
+  with_server(() => {
+    set_up_selva()
+    before = animals_at_selva().body
+    replies = tasks.map_index(20, i => {
+      if i == 10 {
+        _ = change_list(admin(), "selva", add: ["Atta"], remove: ["Rana"])
+      }
+
+      animals_at_selva().body
+    })
+
+    after = animals_at_selva().body
+    expect before != after and replies.all(body => body == before or body == after)
+  })
+}
+
 test "wording comes back exactly as it was written" {
   with_server(() => {
     wording = " Hojas ≥ 5 cm,\n\"pecíolo\" \\ <b>\u{1} e\u{301} 🌿 "
