@@ -20,3 +20,23 @@ pub data Chart { forks: List<Fork>, start: Place }
     every at, fork in forks {
       every branch in fork.branches { branch.to.is_below(at) }
     }
+
+// ## Terms for claims
+// Something that a reader has in hand: what it really is, and the answers that aren't true of it.
+// With no such answers, it can take any route.
+pub data Specimen { species: Text, false_answers: List<(Source, Text)> }
+
+pub spec fn Specimen.fits(self, source: Source, answer: Text) -> Bool {
+  not @false_answers.has((source, answer))
+}
+
+// Whether true answers can take the reader from this place to the specimen's name.
+pub spec fn identifies(forks: [Fork], place: Place, specimen: Specimen) -> Bool {
+  match place {
+    :nowhere => false
+    :species(name) => name == specimen.species
+    :fork(at) => at < forks.size and any branch in forks[at].branches {
+      specimen.fits(forks[at].source, branch.text) and identifies(forks[..at], branch.to, specimen)
+    }
+  }
+}

@@ -99,6 +99,7 @@ type Walk {
 
 // Draws a key after the keys that it links to, and returns its start, or none if the budget runs
 // out. The chart is read backwards, so the key that's mentioned first is drawn last.
+// allow(may-not-terminate): each call puts another key on the path, and a library has up to 10,000.
 fn Walk.visit(edit self, atlas: Atlas, key: Int) -> Place? {
   in_the_way = if @drawing is :once { List<Int>() } else { @keys_in_the_way(atlas, key) }
   if @drawing is :for_each_route(left) and left < 0 { return none }

@@ -1,13 +1,63 @@
 // Cuts a chart down to what one reserve needs.
-import ./chart { Branch, Chart, Fork, Place }
+import ./chart { Branch, Chart, Fork, Place, Specimen, identifies }
+
+// A chart whose every branch is live has no loop, so each of them ends at a local species.
+pub spec fn is_live(place: Place, local: Set<Text>) -> Bool {
+  match place {
+    :fork(_) => true
+    :species(name) => local.has(name)
+    :nowhere => false
+  }
+}
+
+// It has at least two answers, all live, and they don't all lead to one place.
+pub spec fn is_useful(fork: Fork, local: Set<Text>) -> Bool {
+  fork.branches.size >= 2
+    and every branch in fork.branches { is_live(branch.to, local) }
+    and any branch in fork.branches { branch.to != fork.branches[0].to }
+}
+
+pub spec fn is_worded_as(fork: Fork, written: Fork) -> Bool {
+  fork.source == written.source and fork.text == written.text and every branch in fork.branches {
+    any other in written.branches { other.text == branch.text }
+  }
+}
 
 // Removes the branches that lead to no local species, and the forks that then separate nothing.
 pub fn to_local(whole: Chart, local: Set<Text>) -> Chart {
+  claim every specimen: Specimen {
+    if local.has(specimen.species) and identifies(whole.forks, whole.start, specimen) {
+      identifies(result.forks, result.start, specimen)
+    }
+  }
+
+  claim result.start is :nowhere or is_live(result.start, local)
+  claim every fork in result.forks { is_useful(fork, local) }
+  claim every fork in result.forks {
+    any written in whole.forks { is_worded_as(fork, written) }
+  }
+
   var kept = Kept {}
 
   // For each fork so far, where a branch that led to it now leads.
   var stand_ins = List<Place>()
-  for fork in whole.forks {
+  for at, fork in whole.forks {
+    invariant stand_ins.size == at
+    invariant every place in stand_ins { place is :nowhere or is_live(place, local) }
+    invariant every each in kept.forks { is_useful(each, local) }
+    invariant every each in kept.forks {
+      any written in whole.forks { is_worded_as(each, written) }
+    }
+
+    invariant every place in stand_ins { place.is_below(kept.forks.size) }
+    invariant every i in 0..at {
+      every specimen: Specimen {
+        if local.has(specimen.species) and identifies(whole.forks, :fork(i), specimen) {
+          identifies(kept.forks, stand_ins[i], specimen)
+        }
+      }
+    }
+
     live = live_branches(fork.branches, stand_ins, local)
     stand_ins.push(kept.place_for(Fork { source: fork.source, text: fork.text, branches: live }))
   }
@@ -24,6 +74,17 @@ fn redirect(place: Place, stand_ins: [Place], local: Set<Text>) -> Place {
 }
 
 fn live_branches(branches: [Branch], stand_ins: [Place], local: Set<Text>) -> List<Branch> {
+  claim every branch in branches {
+    to = redirect(branch.to, stand_ins, local)
+    to is :nowhere or any kept in result { kept.text == branch.text and kept.to == to }
+  }
+
+  claim every kept in result {
+    kept.to is not :nowhere and any branch in branches {
+      kept.text == branch.text and kept.to == redirect(branch.to, stand_ins, local)
+    }
+  }
+
   var live = List<Branch>()
   for branch in branches {
     to = redirect(branch.to, stand_ins, local)
@@ -35,9 +96,29 @@ fn live_branches(branches: [Branch], stand_ins: [Place], local: Set<Text>) -> Li
 
 // Copies of one question can turn out the same once they're pruned, and are then kept once.
 type Kept { forks: List<Fork> = [], position_of: Map<Fork, Size> = Map() }
+  claim every fork, at in @position_of { at < @forks.size and @forks[at] == fork }
+  claim every at, fork in @forks {
+    every branch in fork.branches { branch.to.is_below(at) }
+  }
 
 // Keeps a fork if it separates anything. Returns where the branches that led to it should lead.
-fn Kept.place_for(edit self, take fork: Fork) -> Place {
+fn Kept.place_for(edit self, fork: Fork) -> Place {
+  proved require every branch in fork.branches { branch.to.is_below(@forks.size) }
+  claim @forks == old @forks
+    or (@forks == old @forks + [fork]
+      and any branch in fork.branches { branch.to != fork.branches[0].to })
+  claim result.is_below(@forks.size)
+  claim result is :fork(_)
+    or result is :nowhere
+    or any branch in fork.branches { branch.to == result }
+  claim every specimen: Specimen {
+    every branch in fork.branches {
+      if specimen.fits(fork.source, branch.text) and identifies(old @forks, branch.to, specimen) {
+        identifies(@forks, result, specimen)
+      }
+    }
+  }
+
   first = fork.branches.first() else return :nowhere
   if fork.branches.all(branch => branch.to == first.to) { return first.to }
   if @position_of.get(fork) is some(at) { return :fork(at) }
