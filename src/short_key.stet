@@ -1,6 +1,8 @@
 // A reserve's short key, as its readers get it.
+part proofs/short_key
+
 import json { Json }
-import ./chart { Chart, Fork, Place, Source }
+import ./chart { Chart, Fork, Place, Source, Specimen }
 import ./prune
 
 pub type Next = question(Int) | species(Text)
@@ -15,22 +17,119 @@ pub data ShortKey {
 
 pub ShortKey is Json { writes_null = true }
 
+// ## Terms for claims
+pub spec fn Next.is_after(self, number: Int) -> Bool {
+  self is not :question(next) or next > number
+}
+
+// Whether true answers can take the reader from here to the specimen's name.
+pub spec fn identifies(questions: [Question], next: Next, specimen: Specimen) -> Bool {
+  decreases if next is :question(number) { max(questions.size + 1 - number, 0) } else { 0 }
+
+  match next {
+    :species(name) => name == specimen.species
+    :question(number) => 1 <= number <= questions.size
+      and any answer in questions[number - 1].answers {
+        answer.to.is_after(number)
+          and specimen.fits(questions[number - 1].source, answer.text)
+          and identifies(questions, answer.to, specimen)
+      }
+  }
+}
+
+// It's a later question that's there, or a local species.
+spec fn leads_on(next: Next, number: Int, count: Int, local: [Text]) -> Bool {
+  match next {
+    :question(later) => number < later <= count
+    :species(name) => local.has(name)
+  }
+}
+
+spec fn is_worded_as(question: Question, written: Fork) -> Bool {
+  question.source == written.source
+    and question.text == written.text
+    and every answer in question.answers {
+      any branch in written.branches { branch.text == answer.text }
+    }
+}
+
+spec fn is_named(name: Text, start: Next?, questions: [Question]) -> Bool {
+  (start is some(:species(only)) and only == name) or any question in questions {
+    any answer in question.answers { answer.to is :species(found) and found == name }
+  }
+}
+
+// ## Making one
 pub fn of(whole: Chart, local: [Text]) -> ShortKey {
+  // A specimen of a local species keeps its name, and that species isn't called unreachable.
+  claim every specimen: Specimen {
+    if local.has(specimen.species) and chart.identifies(whole.forks, whole.start, specimen) {
+      result.start is some(start)
+        and identifies(result.questions, start, specimen)
+        and not result.unreachable.has(specimen.species)
+    }
+  }
+
+  // Each local species is either in the key or called unreachable.
+  claim every name in local {
+    result.unreachable.has(name) != is_named(name, result.start, result.questions)
+  }
+
+  claim every name in result.unreachable { local.has(name) }
+
+  // The numbers have no gaps, and each answer leads to a higher one or to a local species.
+  claim result.start is not some(start) or leads_on(start, 0, result.questions.size, local)
+  claim every at, question in result.questions {
+    question.number == at + 1 and every answer in question.answers {
+      leads_on(answer.to, question.number, result.questions.size, local)
+    }
+  }
+
+  // Each question separates something, and reads as it did.
+  claim every question in result.questions {
+    question.answers.size >= 2
+      and any answer in question.answers { answer.to != question.answers[0].to }
+  }
+
+  claim every question in result.questions {
+    any written in whole.forks { is_worded_as(question, written) }
+  }
+
   short = prune.to_local(whole, Set.of(local))
   count = short.forks.size
 
   // A chart has its start last, so it's numbered backwards.
   var questions = List<Question>()
-  for number in 1..=count {
-    questions.push(question_of(short.forks[count - number], number, count))
+  for at in 0..count {
+    invariant questions.size == at
+    invariant every i, question in questions {
+      question.number == i + 1 and is_copy(question, short.forks[count - 1 - i], count)
+    }
+
+    questions.push(question_of(short.forks[count - 1 - at], at + 1, count))
   }
 
   start = next_of(short.start, count)
   named = species_named(start, questions)
+  prove every specimen: Specimen {
+    if chart.identifies(short.forks, short.start, specimen) {
+      start is some(next)
+        and identifies(questions, next, specimen)
+        and is_named(specimen.species, start, questions)
+    }
+  } by {
+    if start is some(next) {
+      numbering_keeps_names(short.forks, questions, count, short.start, next, specimen)
+      identified_is_named(questions, next, specimen)
+    }
+  }
+
   ShortKey { start, questions, unreachable: local.filter(name => not named.has(name)) }
 }
 
 fn question_of(fork: Fork, number: Int, count: Size) -> Question {
+  claim result.number == number and is_copy(result, fork, count)
+
   answers = fork.branches.map(branch => Answer {
     text: branch.text,
     to: next_of(branch.to, count) else panic("pruning leaves no branch that leads nowhere"),
@@ -48,6 +147,8 @@ fn next_of(place: Place, count: Size) -> Next? {
 }
 
 fn species_named(start: Next?, questions: [Question]) -> Set<Text> {
+  claim every name: Text { result.has(name) == is_named(name, start, questions) }
+
   var named = Set<Text>()
   if start is some(:species(name)) { _ = named.add(name) }
   for question in questions {

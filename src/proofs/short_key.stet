@@ -1,0 +1,66 @@
+// Why numbering a chart changes none of its routes.
+part of short_key
+
+spec fn is_numbering(next: Next, place: Place, count: Int) -> Bool {
+  match place {
+    :fork(at) => next is :question(number) and number == count - at
+    :species(name) => next is :species(same) and same == name
+    :nowhere => false
+  }
+}
+
+spec fn is_copy(question: Question, fork: Fork, count: Int) -> Bool {
+  question.source == fork.source
+    and question.text == fork.text
+    and question.answers.size == fork.branches.size
+    and every i, branch in fork.branches {
+      question.answers[i].text == branch.text
+        and is_numbering(question.answers[i].to, branch.to, count)
+    }
+}
+
+proof fn numbering_keeps_names(
+  forks: [Fork],
+  questions: [Question],
+  limit: Int,
+  place: Place,
+  next: Next,
+  specimen: Specimen,
+) {
+  require questions.size == forks.size, 0 <= limit <= forks.size
+  require every i, question in questions {
+    is_copy(question, forks[forks.size - 1 - i], forks.size)
+  }
+
+  require is_numbering(next, place, forks.size), chart.identifies(forks[..limit], place, specimen)
+  decreases limit
+  claim identifies(questions, next, specimen)
+
+  if place is :fork(at) {
+    question = questions[forks.size - 1 - at]
+    prove forks[..limit][..at] == forks[..at]
+    prove every i, branch in forks[at].branches {
+      if chart.identifies(forks[..at], branch.to, specimen) {
+        question.answers[i].to.is_after(forks.size - at)
+          and identifies(questions, question.answers[i].to, specimen)
+      }
+    } by {
+      numbering_keeps_names(forks, questions, at, branch.to, question.answers[i].to, specimen)
+    }
+  }
+}
+
+proof fn identified_is_named(questions: [Question], next: Next, specimen: Specimen) {
+  require identifies(questions, next, specimen)
+  decreases if next is :question(number) { max(questions.size + 1 - number, 0) } else { 0 }
+  claim is_named(specimen.species, next, questions)
+
+  if next is :question(number) {
+    answers = questions[number - 1].answers
+    if answers.first_where(
+      each => each.to.is_after(number) and identifies(questions, each.to, specimen)
+    ) is some(answer) {
+      identified_is_named(questions, answer.to, specimen)
+    }
+  }
+}
