@@ -1,4 +1,6 @@
 // Finds the question of a short key that best tells two species apart.
+part proofs/separate
+
 import json { Json }
 import ./short_key { Next, Question, ShortKey }
 
@@ -17,15 +19,82 @@ pub data Separation {
 
 pub Separation is Json { writes_null = true }
 
+// ## Terms for claims
+// Whether any route from here ends at this species.
+pub spec fn reaches(questions: [Question], next: Next, species: Str) -> Bool {
+  decreases if next is :question(number) { max(questions.size + 1 - number, 0) } else { 0 }
+
+  match next {
+    :species(name) => name == species
+    :question(number) => 1 <= number <= questions.size
+      and any answer in questions[number - 1].answers {
+        answer.to.is_after(number) and reaches(questions, answer.to, species)
+      }
+  }
+}
+
+spec fn has_no_loop(questions: [Question]) -> Bool {
+  every at, question in questions {
+    every answer in question.answers { answer.to.is_after(at + 1) }
+  }
+}
+
+spec fn tells_apart(questions: [Question], question: Question, first: Str, second: Str) -> Bool {
+  (any answer in question.answers { reaches(questions, answer.to, first) })
+    and (any answer in question.answers { reaches(questions, answer.to, second) })
+    and every answer in question.answers {
+      not (reaches(questions, answer.to, first) and reaches(questions, answer.to, second))
+    }
+}
+
+spec fn are_answers_toward(
+  species: Str,
+  texts: [Text],
+  questions: [Question],
+  question: Question,
+) -> Bool {
+  texts.size > 0 and every text in texts {
+    any answer in question.answers {
+      answer.text == text and reaches(questions, answer.to, species)
+    }
+  }
+}
+
+// ## The search
 // A question separates two species if it has an answer for each, and none that leads to both. The
 // best is the nearest to the start, since it takes the least for granted, and then the first.
 // Returns none if they're the same species, or the key doesn't reach both.
 pub fn best(key: ShortKey, first: Str, second: Str) -> Separation? {
+  proved require has_no_loop(key.questions)
+  claim if result is some(found) {
+    key.questions.has(found.question)
+      and tells_apart(key.questions, found.question, first, second)
+      and are_answers_toward(first, found.answers_for_first, key.questions, found.question)
+      and are_answers_toward(second, found.answers_for_second, key.questions, found.question)
+  }
+
+  claim if first != second
+      and key.start is some(start)
+      and reaches(key.questions, start, first)
+      and reaches(key.questions, start, second) {
+    result is not none
+  } by {
+    if key.start is some(start) { routes_part_somewhere(key.questions, start, first, second) }
+  }
+
   (to_first, to_second) = (Leads.to(first, key.questions), Leads.to(second, key.questions))
   arrivals = arrivals_at(key.questions)
 
   var candidates = List<Int>()
   for at, question in key.questions {
+    invariant every each in candidates {
+      0 <= each < at and tells_apart(key.questions, key.questions[each], first, second)
+    }
+
+    invariant every each in 0..at {
+      if tells_apart(key.questions, key.questions[each], first, second) { candidates.size > 0 }
+    }
+
     if separates(question, to_first, to_second) { candidates.push(at) }
   }
 
@@ -49,8 +118,19 @@ fn separates(question: Question, to_first: Leads, to_second: Leads) -> Bool {
 type Leads { species: Text, from_question: List<Bool> }
 
 fn Leads.to(species: Str, questions: [Question]) -> Leads {
+  claim result.species == species and result.from_question.size == questions.size
+  claim every at in 0..questions.size {
+    result.from_question[at] == reaches(questions, :question(at + 1), species)
+  }
+
   var leads = Leads { species, from_question: List.filled(questions.size, false) }
   for at, question in reverse questions {
+    invariant leads.species == species and leads.from_question.size == questions.size
+    invariant every i in 0..at { not leads.from_question[i] }
+    invariant every i in at..questions.size {
+      leads.from_question[i] == reaches(questions, :question(i + 1), species)
+    }
+
     can_lead = question.answers.any(answer => leads.has(answer.to))
     leads.from_question[at] = can_lead
   }
