@@ -4,7 +4,9 @@ import keys { FakeKeys }
 import sql
 import tasks
 import server/db { Schema }
-import server/scenarios { Reply, TestClient, anonymous, as_user, kill, start }
+import server/scenarios {
+  Reply, TestClient, anonymous, as_user, becomes_true, kill, set_peer, start,
+}
 import server/test_db
 import ./samples { questions_of }
 
@@ -336,5 +338,34 @@ test "when no question separates two species, the reply says why" {
       == "the first species isn't on the reserve's list"
     expect separate_at_selva("first=Boa&second=Bufo").text_at("error")
       == "this key doesn't reach the second species"
+  })
+}
+
+// ## Failures
+test "a change to a list is saved whole or not at all, and is safe to send again" {
+  set_time_limit(120s)
+  with_server(() => {
+    _ = put_reserve(admin(), "selva", [])
+    _ = change_list(admin(), "selva", add: ["Atta", "Boa"])
+
+    reply = simulate(() => change_list(admin(), "selva", add: ["Boa", "Hyla"], remove: ["Atta"]))
+    list = list_at("selva")
+    expect list == `["Boa","Hyla"]` or (list == `["Atta","Boa"]` and reply.end is not :status(200))
+
+    expect change_list(admin(), "selva", add: ["Boa", "Hyla"], remove: ["Atta"]).status() == 200
+    expect list_at("selva") == `["Boa","Hyla"]`
+  })
+}
+
+test "short keys come back after the database has been down" {
+  with_server(() => {
+    set_up_selva()
+    before = animals_at_selva().body
+
+    // That's more requests than there are turns, so none may keep its turn when it fails.
+    set_peer("sql", :down)
+    expect tasks.map_index(8, _ => animals_at_selva().status()).all(status => status == 503)
+    set_peer("sql", :ok)
+    expect becomes_true(1m, () => animals_at_selva().body == before)
   })
 }
