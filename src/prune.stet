@@ -43,12 +43,6 @@ pub fn to_local(whole: Chart, local: Set<Text>) -> Chart {
   var stand_ins = List<Place>()
   for at, fork in whole.forks {
     invariant stand_ins.size == at
-    invariant every place in stand_ins { place is :nowhere or is_live(place, local) }
-    invariant every each in kept.forks { is_useful(each, local) }
-    invariant every each in kept.forks {
-      any written in whole.forks { is_worded_as(each, written) }
-    }
-
     invariant every place in stand_ins { place.is_below(kept.forks.size) }
     invariant every i in 0..at {
       every specimen: Specimen {

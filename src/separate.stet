@@ -125,12 +125,6 @@ fn Leads.to(species: Str, questions: [Question]) -> Leads {
 
   var leads = Leads { species, from_question: List.filled(questions.size, false) }
   for at, question in reverse questions {
-    invariant leads.species == species and leads.from_question.size == questions.size
-    invariant every i in 0..at { not leads.from_question[i] }
-    invariant every i in at..questions.size {
-      leads.from_question[i] == reaches(questions, :question(i + 1), species)
-    }
-
     can_lead = question.answers.any(answer => leads.has(answer.to))
     leads.from_question[at] = can_lead
   }

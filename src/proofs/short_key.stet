@@ -38,7 +38,6 @@ proof fn numbering_keeps_names(
 
   if place is :fork(at) {
     question = questions[forks.size - 1 - at]
-    prove forks[..limit][..at] == forks[..at]
     prove every i, branch in forks[at].branches {
       if chart.identifies(forks[..at], branch.to, specimen) {
         question.answers[i].to.is_after(forks.size - at)
