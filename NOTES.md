@@ -5,6 +5,10 @@
   doesn't say which answer gives way. If key A says "see B" and B says "see A", cutting one of the
   two for everybody would give some readers the wrong species. So an answer is removed only for
   readers who have already been through that key, and a question may then appear under two numbers.
+- **And where they're too tangled for that?** The copies can double with each key in a tangle. Past
+  about 32 MB of them, as when a dozen or more keys all link to each other, each key is used once,
+  and the links that were cut for everybody are listed in `cut_links`. That keeps all of the spec's
+  promises but not rule 2. We chose it over refusing to give a key.
 - **Which question "best" separates two species?** We take one that has an answer for each and no
   answer that could still be either. Of several, it's the one that's fewest answers from question 1,
   and then the one with the lowest number.
@@ -15,7 +19,7 @@
 1. Every species on my reserve's list that the original keys reach is in the short key, and each
    other species on the list is reported as unreachable. No species from elsewhere is in it.
 2. If the original keys name my specimen as a local species, the same answers give it the same name
-   in the short key.
+   in the short key, unless it warns me of `cut_links`.
 3. Every question that I'm asked has at least two answers that lead to local species, and they don't
    all lead to the same place.
 4. Questions and answers read exactly as the specialist wrote them.
@@ -23,3 +27,20 @@
 6. The question that I'm given for two species really does tell them apart.
 7. Only a key's specialist can change the key, and only a reserve's rangers can change its list,
    apart from the admin.
+
+## Other rules
+- A key starts at the first question in its list, and a link to a key always leads to that start.
+- A question has two or more answers. Its own text is optional, and its number is 1 to 1,000,000,
+  with gaps allowed. Wording can't be blank or have a NUL, and a name is one line of up to 300 bytes.
+- A key is refused if it repeats a number, leads to a question that it lacks, has one that can't be
+  reached, or loops within itself. Loops between keys are allowed, since nobody owns all of one.
+- A key may link to one that isn't there yet, and may be deleted while others link to it. Such an
+  answer leads to no local species, so it's removed. A specimen of an unreachable species may
+  therefore key out as another, and the short key should be handed out with its `unreachable` list.
+- Names match whatever their case and spacing. Synonyms, authors' names and subspecies don't match.
+  A short key spells a species as the reserve's list does, which is as it was last added.
+- A short key has a key's questions before those of the keys that it links to.
+- Removing a species that isn't listed does nothing. One request can't both add and remove a species.
+- Saving a key replaces all of it, and the last save wins. It keeps its specialist.
+- An account's role never changes. To shut someone out, replace their token. That's also how to get
+  a token if the reply that had it was lost.
