@@ -17,7 +17,7 @@ pub data Separation {
   route: List<Step>,
 }
 
-pub Separation is Json { writes_null = true }
+pub Separation is Json
 
 // ## Terms for claims
 // Whether any route from here ends at this species.
