@@ -55,7 +55,7 @@ curl -s '127.0.0.1:8080/reserves/la-selva/keys/frogs/separate?first=Oophaga+pumi
 - `missing_keys` are linked to, but aren't in the library.
 - `cut_links` is empty unless the keys link in a great tangle of circles. If it isn't, all species are still reached, but a specimen that needed one of those links may get the wrong name (see NOTES.md).
 
-The second reply has question 2, with `answers_for_first`, `answers_for_second`, and the shortest `route` of answers that leads to it.
+The second reply has question 2, with `answers_for_first`, `answers_for_second`, the shortest `route` of answers that leads to it, and the same `cut_links`.
 
 ## Routes
 | Route | Who | What |

@@ -67,6 +67,7 @@ fn show_short_key(_: Reader, request: http.Request, reserve: Slug, key: Slug) ->
 }
 
 data Confused is http.Query { first: Name, second: Name }
+data Advice is Json { separation: format.Flat<Separation>, cut_links: List<Link> }
 
 fn show_separation(
   _: Reader,
@@ -74,22 +75,25 @@ fn show_separation(
   reserve: Slug,
   key: Slug,
   confused: Confused,
-) -> Separation {
+) -> Advice {
   in_turn(() => {
     sources = read_sources(reserve, key)
-    request.compute(() => sources.separation(confused))
+    request.compute(() => sources.advice(confused))
   })
 }
 
-fn Sources.separation(self, confused: Confused) -> Separation {
+fn Sources.advice(self, confused: Confused) -> Advice {
   (first, second) = (@as_listed(confused.first, "first"), @as_listed(confused.second, "second"))
   error.check(first != second, "those are the same species", code: "same_species")
 
-  short = @field_key().short.value
+  key = @field_key()
+  short = key.short.value
   if short.unreachable.has(first) { fail unreachable("first") }
   if short.unreachable.has(second) { fail unreachable("second") }
 
-  separate.best(short, first, second) else panic("some question separates any two that are reached")
+  found = separate.best(short, first, second)
+    else panic("some question separates any two that are reached")
+  Advice { separation: format.Flat(found), cut_links: key.cut_links }
 }
 
 fn Sources.as_listed(self, name: Str, which: Literal) -> Text {

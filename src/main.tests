@@ -326,6 +326,7 @@ test "anyone gets the question that separates two species, numbered as in the sh
     expect found.json_at("answers_for_first") == `["frogs2b"]`
     expect found.json_at("answers_for_second") == `["frogs2a"]`
     expect found.json_at("route") == `[{"question":1,"answer":"animals1a"}]`
+    expect found.json_at("cut_links") == "[]"
   })
 }
 

@@ -123,6 +123,7 @@ def tangles():
         load({f"k{n}": [question(1, species(n), *links)] for n in range(count)})
         key, named = short_key("k0")
         assert len(named) == count and bool(key["cut_links"]) == is_cut
+        assert separate("k0", 1, 2)["cut_links"] == key["cut_links"]
 
 
 def wait_for(server):
