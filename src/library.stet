@@ -69,6 +69,9 @@ data NewKey is Json { title: Name, questions: Questions }
 // Adds a key or replaces it. It may link to keys that nobody has added yet.
 fn save_key(caller: Specialist, edit tx: Tx, id: Slug, new: NewKey) -> http.Response {
   _ = original.bottom_up(new.questions) catch flaw { fail refusal_of(flaw) }
+  if original.ambiguous_question(new.questions) is some(number) {
+    fail error.bad_request("two answers of question {number} read the same", code: "flawed_key")
+  }
 
   kept = access.keys_kept_by(caller)
   (questions, links) = (json.AsText(new.questions), original.linked_keys(new.questions))

@@ -134,6 +134,22 @@ test "a flawed key is refused, and the reply says why" {
   })
 }
 
+const hairy_twice: Str = """
+  [\{"number":1,"answers":[
+    \{"text":"Leaves hairy","to":\{"species":"Inga"}},
+    \{"text":"Leaves hairy","to":\{"species":"Piper"}},
+    \{"text":"Leaves smooth","to":\{"species":"Ficus"}}]}]
+  """
+
+test "a key is refused if two answers of a question read the same" {
+  with_server(() => {
+    refused = admin().put("/keys/trees", `{"title":"Trees","questions":` + hairy_twice + "}")
+    expect refused.status() == 400
+    expect refused.text_at("error") == "two answers of question 1 read the same"
+    expect anonymous().get("/keys/trees").status() == 404
+  })
+}
+
 test "a full library takes no more keys, but its keys can still be mended" {
   full: Sql = """
     insert into original_key (id, title, specialist, questions, links)

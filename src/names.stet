@@ -16,16 +16,20 @@ fn is_one_line(text: Str) -> Bool {
   not unicode.trim(text).is_empty() and text.bytes.all(byte => byte >= ' ')
 }
 
-// Specialists and rangers type names separately. Two spellings are the same species if they have
-// the same id, which ignores case, extra spaces and how an accent was typed.
-pub fn species_id(name: Str) -> Text {
+// Two texts read the same if they have the same reading, which ignores case, extra spaces and how
+// an accent was typed.
+pub fn reading(text: Str) -> Text {
   var spaced = ""
-  for char in name.chars {
+  for char in text.chars {
     spaced.push_char(if char.is_space() { ' ' } else { char })
   }
 
   unicode.name_key(spaced.words().list().join(" "))
 }
+
+// Specialists and rangers type names separately. Two spellings are the same species if they have
+// the same id. Reserves' lists are stored by it, so a change to it needs a migration.
+pub fn species_id(name: Str) -> Text { reading(name) }
 
 expect species_id("  Atta\u{a0} CEPHALOTES ") == "atta cephalotes"
 expect species_id("Isoe\u{308}tes storkii") == species_id("Isoëtes storkii")

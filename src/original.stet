@@ -60,6 +60,21 @@ pub fn bottom_up(questions: Questions) -> List<Int> {
   order
 }
 
+// Finds a question that has two answers which read the same, so that a reader couldn't choose
+// between them. It isn't a Flaw, because keys that were saved with one still have to be followed.
+pub fn ambiguous_question(questions: [Question]) -> Number? {
+  claim (result is none) == every question in questions {
+    question.answers.all_distinct(answer => names.reading(answer.text))
+  }
+
+  for question in questions {
+    readings = Map.of(question.answers, answer => (names.reading(answer.text), ()))
+    if readings.size < question.answers.size { return question.number }
+  }
+
+  none
+}
+
 // The keys that these questions hand the reader on to, each once, in order of their first mention.
 pub fn linked_keys(questions: [Question]) -> List<Text> {
   var linked = Set<Text>()

@@ -19,6 +19,21 @@ test "a key with a flaw is refused" {
   expect order_of("1: 2 | A; 2: 3 | B; 3: 2 | C") fails Flaw.loop_through(2)
 }
 
+fn ambiguous_with(first: Wording, last: Wording) -> Number? {
+  var questions = questions_of("k", "1: 5 | A; 5: B | C | D")
+  questions[1].answers[0].text = first
+  questions[1].answers[2].text = last
+  ambiguous_question(questions)
+}
+
+test "a question is ambiguous if two of its own answers read the same" {
+  expect ambiguous_with("Leaves hairy", "Leaves hairy") == 5
+  expect ambiguous_with("Pecíolo largo", " peci\u{301}olo\nLARGO") == 5
+  expect ambiguous_with("Leaves hairy", "Leaves not hairy") is none
+  expect ambiguous_with("Leaves < 5 cm", "Leaves > 5 cm") is none
+  expect ambiguous_with("k1a", "k5?") is none  // Another question's answer, and its own text.
+}
+
 test "each linked key is listed once" {
   expect linked_keys(questions_of("k", "1: @b | 2; 2: @a | @b | C")) == ["b", "a"]
 }
