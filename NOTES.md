@@ -35,6 +35,8 @@
 - A key is refused if it repeats a number, leads to a question that it lacks, has one that can't be
   reached, or loops within itself. Loops between keys are allowed, since nobody owns all of one.
 - A key is also refused if two answers of one question read the same, whatever their case and spacing.
+  One that was saved before that rule is still followed, but such a question isn't given for two
+  species that it has the same words for. If no other question separates them, the reply says so.
 - A key may link to one that isn't there yet, and may be deleted while others link to it. Such an
   answer leads to no local species, so it's removed. A specimen of an unreachable species may
   therefore key out as another, and the short key should be handed out with its `unreachable` list.

@@ -61,7 +61,7 @@ The second reply has question 2, with `answers_for_first`, `answers_for_second`,
 | Route | Who | What |
 |-|-|-|
 | `GET /reserves/:reserve/keys/:key` | Anyone | The reserve's short key, starting from that key |
-| `GET /reserves/:reserve/keys/:key/separate?first=…&second=…` | Anyone | Its question that best separates two species, or 422 if one is `not_local` or `unreachable` |
+| `GET /reserves/:reserve/keys/:key/separate?first=…&second=…` | Anyone | Its question that best separates two species, or 422 if one is `not_local` or `unreachable`, or an older key has the `same_wording` for both |
 | `GET /keys`, `GET /reserves` | Anyone | A page of `items`. Pass its `next` as `?after=` |
 | `GET /keys/:id`, `GET /reserves/:id/species` | Anyone | An original key, or a reserve's list |
 | `PUT /keys/:id`, `DELETE /keys/:id` | A specialist | Adds a key, or replaces or deletes one of their own |

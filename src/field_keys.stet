@@ -91,8 +91,9 @@ fn Sources.advice(self, confused: Confused) -> Advice {
   if short.unreachable.has(first) { fail unreachable("first") }
   if short.unreachable.has(second) { fail unreachable("second") }
 
+  // The library refuses answers that read the same, but may have older keys with them.
   found = separate.best(short, first, second)
-    else panic("some question separates any two that are reached")
+    else fail error.new(422, "this key has the same words for both", code: "same_wording")
   Advice { separation: format.Flat(found), cut_links: key.cut_links }
 }
 

@@ -358,6 +358,25 @@ test "when no question separates two species, the reply says why" {
   })
 }
 
+test "an older key with the same words for two species is served, but doesn't separate them" {
+  older: Sql = """
+    insert into original_key (id, title, specialist, links, questions)
+    values ('animals', 'Animals', 'admin', array[]::text[], '[\{"number":1,"answers":[
+      \{"text":"Green","to":\{"species":"Hyla"}},
+      \{"text":"Green","to":\{"species":"Rana"}},
+      \{"text":"Brown","to":\{"species":"Bufo"}}]}]')
+    """
+  test_db.run(main, database.Migrations.steps, inserts: [older], () => {
+    _ = put_reserve(admin(), "selva", [])
+    _ = change_list(admin(), "selva", add: ["Bufo", "Hyla", "Rana"])
+    expect animals_at_selva().int_at("questions.0.answers.size") == 3
+
+    refused = separate_at_selva("first=Hyla&second=Rana")
+    expect refused.status() == 422 and refused.text_at("code") == "same_wording"
+    expect separate_at_selva("first=Hyla&second=Bufo").json_at("answers_for_first") == `["Green"]`
+  })
+}
+
 // ## Failures
 test "a change to a list is saved whole or not at all, and is safe to send again" {
   set_time_limit(120s)

@@ -3,6 +3,7 @@ part proofs/separate
 
 import json { Json }
 import ./short_key { Next, Question, ShortKey }
+import ./names
 
 // An answer that's given on the way to a question.
 pub data Step { question: Int, answer: Text }
@@ -33,17 +34,35 @@ pub spec fn reaches(questions: [Question], next: Next, species: Str) -> Bool {
   }
 }
 
+// Each answer that leads to a question leads to a later one that's there.
 spec fn has_no_loop(questions: [Question]) -> Bool {
   every at, question in questions {
-    every answer in question.answers { answer.to.is_after(at + 1) }
+    every answer in question.answers {
+      answer.to is not :question(next) or at + 1 < next <= questions.size
+    }
   }
 }
 
+spec fn is_unambiguous(questions: [Question]) -> Bool {
+  every question in questions {
+    question.answers.all_distinct(answer => names.reading(answer.text))
+  }
+}
+
+// It has an answer for each species. None leads to both, and none for one reads like one for the
+// other.
 spec fn tells_apart(questions: [Question], question: Question, first: Str, second: Str) -> Bool {
   (any answer in question.answers { reaches(questions, answer.to, first) })
     and (any answer in question.answers { reaches(questions, answer.to, second) })
     and every answer in question.answers {
       not (reaches(questions, answer.to, first) and reaches(questions, answer.to, second))
+    }
+    and every one in question.answers {
+      every other in question.answers {
+        if reaches(questions, one.to, first) and reaches(questions, other.to, second) {
+          names.reading(one.text) != names.reading(other.text)
+        }
+      }
     }
 }
 
@@ -53,17 +72,21 @@ spec fn are_answers_toward(
   questions: [Question],
   question: Question,
 ) -> Bool {
-  texts.size > 0 and every text in texts {
-    any answer in question.answers {
-      answer.text == text and reaches(questions, answer.to, species)
+  texts.size > 0
+    and every text in texts {
+      any answer in question.answers {
+        answer.text == text and reaches(questions, answer.to, species)
+      }
     }
-  }
+    and every answer in question.answers {
+      if reaches(questions, answer.to, species) { texts.has(answer.text) }
+    }
 }
 
 // ## The search
-// A question separates two species if it has an answer for each, and none that leads to both. The
-// best is the nearest to the start, since it takes the least for granted, and then the first.
-// Returns none if they're the same species, or the key doesn't reach both.
+// The best of the questions that tell two species apart is the nearest to the start, since it takes
+// the least for granted, and then the first. Returns none if they're the same species, if the key
+// doesn't reach both, or if they only part at answers that read the same.
 pub fn best(key: ShortKey, first: Str, second: Str) -> Separation? {
   proved require has_no_loop(key.questions)
   claim if result is some(found) {
@@ -73,7 +96,17 @@ pub fn best(key: ShortKey, first: Str, second: Str) -> Separation? {
       and are_answers_toward(second, found.answers_for_second, key.questions, found.question)
   }
 
+  // The student is never given the same words for both.
+  claim if result is some(found) {
+    every text in found.answers_for_first { not found.answers_for_second.has(text) }
+  }
+
+  claim if any question in key.questions { tells_apart(key.questions, question, first, second) } {
+    result is not none
+  }
+
   claim if first != second
+      and is_unambiguous(key.questions)
       and key.start is some(start)
       and reaches(key.questions, start, first)
       and reaches(key.questions, start, second) {
@@ -85,19 +118,7 @@ pub fn best(key: ShortKey, first: Str, second: Str) -> Separation? {
   (to_first, to_second) = (Leads.to(first, key.questions), Leads.to(second, key.questions))
   arrivals = arrivals_at(key.questions)
 
-  var candidates = List<Int>()
-  for at, question in key.questions {
-    invariant every each in candidates {
-      0 <= each < at and tells_apart(key.questions, key.questions[each], first, second)
-    }
-
-    invariant every each in 0..at {
-      if tells_apart(key.questions, key.questions[each], first, second) { candidates.size > 0 }
-    }
-
-    if separates(question, to_first, to_second) { candidates.push(at) }
-  }
-
+  candidates = separating(key.questions, to_first, to_second)
   at = try candidates.min_by(each => arrivals[each]?.steps else 0)
   question = key.questions[at]
   Separation {
@@ -108,20 +129,61 @@ pub fn best(key: ShortKey, first: Str, second: Str) -> Separation? {
   }
 }
 
+// The positions of the questions that tell the two species apart.
+fn separating(questions: [Question], to_first: Leads, to_second: Leads) -> List<Int> {
+  proved require has_no_loop(questions), to_first.is_of(questions), to_second.is_of(questions)
+  claim every at in result { 0 <= at < questions.size }
+  claim every at, question in questions {
+    result.has(at) == tells_apart(questions, question, to_first.species, to_second.species)
+  }
+
+  var found = List<Int>()
+  for at, question in questions {
+    invariant every each in found { 0 <= each < at }
+    invariant every each in 0..at {
+      found.has(each)
+        == tells_apart(questions, questions[each], to_first.species, to_second.species)
+    }
+
+    is_found = separates(question, to_first, to_second)
+    prove every answer in question.answers {
+      to_first.has(answer.to) == reaches(questions, answer.to, to_first.species)
+        and to_second.has(answer.to) == reaches(questions, answer.to, to_second.species)
+    }
+
+    prove is_found == tells_apart(questions, question, to_first.species, to_second.species)
+    if is_found { found.push(at) }
+  }
+
+  found
+}
+
 fn separates(question: Question, to_first: Leads, to_second: Leads) -> Bool {
   question.answers.any(answer => to_first.has(answer.to))
     and question.answers.any(answer => to_second.has(answer.to))
-    and not question.answers.any(answer => to_first.has(answer.to) and to_second.has(answer.to))
+    and not share_wording(to_first.answers_of(question), to_second.answers_of(question))
+}
+
+fn share_wording(ones: [Text], others: [Text]) -> Bool {
+  claim result == any one in ones {
+    any other in others { names.reading(one) == names.reading(other) }
+  }
+
+  readings = Set.of(ones.map(one => names.reading(one)))
+  others.any(other => readings.has(names.reading(other)))
 }
 
 // Which questions can lead to one species, by their position.
 type Leads { species: Text, from_question: List<Bool> }
 
-fn Leads.to(species: Str, questions: [Question]) -> Leads {
-  claim result.species == species and result.from_question.size == questions.size
-  claim every at in 0..questions.size {
-    result.from_question[at] == reaches(questions, :question(at + 1), species)
+spec fn Leads.is_of(self, questions: [Question]) -> Bool {
+  @from_question.size == questions.size and every at in 0..questions.size {
+    @from_question[at] == reaches(questions, :question(at + 1), @species)
   }
+}
+
+fn Leads.to(species: Str, questions: [Question]) -> Leads {
+  claim result.species == species and result.is_of(questions)
 
   var leads = Leads { species, from_question: List.filled(questions.size, false) }
   for at, question in reverse questions {

@@ -31,3 +31,25 @@ test "nothing separates a species from itself, or from one that isn't reached" {
   expect between("Boa", "Puma", "1: Boa | Hyla") is none
   expect between("Boa", "Puma", "1: Boa | Rana") is none
 }
+
+// Each pair gives an answer other words, as ("a1b", "a1a") makes it read like the one before it.
+fn number_if_worded(shorthand: Str, changes: [(Str, Str)]) -> Int? {
+  var key = short_key_of(["a = {shorthand}"], ["Atta", "Boa", "Hyla"])
+  for edit question in key.questions {
+    for edit answer in question.answers {
+      for (before, after) in changes {
+        if answer.text == before { answer.text = after }
+      }
+    }
+  }
+
+  best(key, "Boa", "Hyla")?.question.number
+}
+
+test "a question is passed over if it has the same words for both species" {
+  expect number_if_worded("1: Boa | Hyla", [("a1b", "a1a")]) is none
+  expect number_if_worded("1: Boa | Hyla", [("a1b", " A1A ")]) is none
+  expect number_if_worded("1: 2 | 3; 2: Boa | Hyla; 3: Hyla | Boa", [("a2b", "a2a")]) == 3
+  expect number_if_worded("1: Boa | Hyla | Atta", [("a1c", "a1a")]) == 1
+  expect number_if_worded("1: Boa | Hyla | Boa", [("a1c", "a1a")]) == 1
+}

@@ -7,6 +7,7 @@ proof fn routes_part_somewhere(questions: [Question], next: Next, first: Str, se
   require has_no_loop(questions)
   decreases if next is :question(number) { max(questions.size + 1 - number, 0) } else { 0 }
   claim if first != second
+      and is_unambiguous(questions)
       and reaches(questions, next, first)
       and reaches(questions, next, second) {
     any question in questions { tells_apart(questions, question, first, second) }
