@@ -8,50 +8,76 @@ import ./short_key { Next, ShortKey }
 
 // ## Made-up libraries
 // There are few keys and species, so that circles, shared questions and repeated species are
-// common.
-const key_ids: List<Text> = ["a", "b", "c", "d"]
-const species: List<Text> = ["Atta", "Boa", "Hyla", "Inga", "Puma", "Rana"]
+// common. A library with more keys has smaller ones, so that its routes can still be listed.
+const key_ids: List<Text> = ["a", "b", "c", "d", "e", "f", "g", "h", "i"]
+
+// Each row has the ways to spell one species. Some rows differ only by a space or an accent.
+const spellings: List<List<Text>> = [
+  ["Atta", "ATTA", " atta "],
+  ["Inga alba", "inga  ALBA", "Inga\u{a0}alba"],
+  ["Ingaalba", "IngaAlba"],
+  ["Inga alba minor", "INGA alba  Minor"],
+  ["Isoëtes", "Isoe\u{308}tes", "ISOËTES"],
+  ["Isoetes", "isoetes"],
+]
 
 data World { keys: List<LinkedKey>, local: List<Text> }
 
 fn make_world(edit rng: Rng) -> World {
+  ids = key_ids[..2 + rng.below(key_ids.size - 1)]
   var lines = List<Text>()
-  for id in key_ids {
-    if id == "a" or rng.below(8) > 0 { lines.push("{id} = {make_questions(edit rng)}") }
+  for id in ids {
+    if id == "a" or rng.below(8) > 0 { lines.push("{id} = {make_questions(edit rng, ids)}") }
   }
 
+  rng.shuffle(edit lines)
+
   var local = List<Text>()
-  for name in species {
-    if rng.below(2) == 0 { local.push(name) }
+  for ways in spellings {
+    if rng.below(2) == 0 { local.push(ways[rng.below(ways.size)]) }
   }
 
   World { keys: keys_of(lines.map(line => line[..])), local }
 }
 
-fn make_questions(edit rng: Rng) -> Text {
-  count = 1 + rng.below(4)
+// The numbers have gaps and are in no order, and nor are the questions after the first.
+fn make_questions(edit rng: Rng, ids: [Text]) -> Text {
+  count = 1 + rng.below(if ids.size <= 4 { 4 } else { 2 })
+  var numbers = [1, 2, 3, 5, 40]
+  rng.shuffle(edit numbers)
+
   var places = List<List<Text>>()
-  for number in 1..=count {
+  for at in 0..count {
     places.push([])
-    if number > 1 { places[rng.below(number - 1)].push("{number}") }
+    if at > 0 { places[rng.below(at)].push("{numbers[at]}") }
   }
 
   var questions = List<Text>()
-  for number in 1..=count {
-    edit own = places[number - 1]
+  for at in 0..count {
+    edit own = places[at]
     while own.size < 2 or rng.below(6) == 0 {
+      ways = spellings[rng.below(spellings.size)]
       own.push(match rng.below(6) {
-        0 if number < count => "{number + 1 + rng.below(count - number)}"
-        1 | 2 => "@{key_ids[rng.below(key_ids.size)]}"
-        else => species[rng.below(species.size)]
+        0 if at < count - 1 => "{numbers[at + 1 + rng.below(count - 1 - at)]}"
+        1 | 2 => "@{ids[rng.below(ids.size)]}"
+        3 if ids.size > 4 => "@{ids[rng.below(ids.size)]}"
+        else => ways[rng.below(ways.size)]
       })
     }
 
     rng.shuffle(edit own)
-    questions.push("{number}: {own.join(" | ")}")
+    questions.push("{numbers[at]}: {own.join(" | ")}")
   }
 
+  rng.shuffle(edit questions[1..])
   questions.join("; ")
+}
+
+// How the reserve's list spells a species, if it has it. The shorthand trims a key's names.
+fn World.listed(self, name: Str) -> Text? {
+  ways =
+    spellings.first_where(row => row.any(way => way.trim() == name)) else panic("no such species")
+  @local.first_where(listed => ways.has(listed))
 }
 
 // ## Routes
@@ -70,8 +96,8 @@ fn original_routes(world: World, id: Str, number: Int?, asked: List<(Text, Int)>
     onward: List<Route> = match answer.to {
       :question(next) => original_routes(world, id, next, asked + [here])
       :key(next) => original_routes(world, next, none, asked + [here])
-      :species(name) => if world.local.has(name) {
-        [Route { answers: [], species: name }]
+      :species(name) => if world.listed(name) is some(species) {
+        [Route { answers: [], species }]
       } else {
         []
       }
@@ -126,6 +152,20 @@ fn expect_well_formed(world: World, key: ShortKey) {
   }
 }
 
+// A key that isn't there is reported if a key that the reader can come to links to it.
+fn missing_keys(world: World) -> List<Text> {
+  var reached: List<Text> = ["a"]
+  for _ in world.keys {
+    for key in world.keys.filter(each => reached.has(each.id)) {
+      for answer in key.questions.flat_map(question => copy question.answers) {
+        if answer.to is :key(id) { _ = reached.push_unique(id) }
+      }
+    }
+  }
+
+  reached.filter(id => not world.keys.any(key => key.id == id)).sorted()
+}
+
 // The budget is usually ample. When it isn't, only the rule about specimens may give way.
 test "a short key agrees with the routes through the original keys" (seed: u64) {
   var rng = random.new(seed)
@@ -137,6 +177,7 @@ test "a short key agrees with the routes through the original keys" (seed: u64) 
 
     expect_well_formed(world, key)
     expect_species_accounted_for(world, key, originals)
+    expect followed.missing_keys == missing_keys(world)
 
     // It makes up no route, and so asks no question twice.
     expect shorts.all(short => originals.any(long => is_shortcut(short, long)))
@@ -162,38 +203,53 @@ fn distance_to(key: ShortKey, number: Int) -> Int {
   before.map(other => distance_to(key, other.number) + 1).min() else 0
 }
 
-test "two species get the nearest question that tells them apart" (seed: u64) {
+// Has some answers read like their question's first, as they may in an older key.
+fn repeat_wording(edit keys: List<LinkedKey>, edit rng: Rng) {
+  for edit key in keys {
+    for edit question in key.questions {
+      for at in 1..question.answers.size {
+        first = copy question.answers[0].text
+        if rng.below(3) > 0 { continue }
+        question.answers[at].text = if rng.below(2) == 0 { first } else { first.upper_ascii() }
+      }
+    }
+  }
+}
+
+test "two species get the nearest question that tells them apart" (seed: u64, is_ambiguous: Bool) {
   var rng = random.new(seed)
-  world = make_world(edit rng)
+  var world = make_world(edit rng)
+  if is_ambiguous { repeat_wording(edit world.keys, edit rng) }
   key = short_key.of(follow.from_key(world.keys, "a", world.local).chart, world.local)
 
   for first in world.local {
     for second in world.local {
       separating = key.questions.map(question => question.number).filter(number => {
         (ones, others) = (answers_toward(first, key, number), answers_toward(second, key, number))
-        ones.size > 0 and others.size > 0 and not ones.any(text => others.has(text))
+        ones.size > 0
+          and others.size > 0
+          and not ones.any(one => others.any(other => one.equals_no_case_ascii(other)))
       })
 
       found = separate.best(key, first, second)
       expect found?.question.number
         == separating.min_by(number => (distance_to(key, number), number))
-      expect (found is none)
-        == (first == second or key.unreachable.has(first) or key.unreachable.has(second))
+      is_hopeless = first == second or key.unreachable.has(first) or key.unreachable.has(second)
+      expect (found is none) == is_hopeless or (is_ambiguous and found is none)
 
       separation = found else continue
       number = separation.question.number
       expect separation.answers_for_first == answers_toward(first, key, number)
       expect separation.answers_for_second == answers_toward(second, key, number)
 
-      var at: Next? = key.start
-      for step in separation.route {
-        expect at == some(:question(step.question))
-        at = key.questions[step.question - 1].answers.first_where(
-          answer => answer.text == step.answer
-        )?.to
+      stops = separation.route.map(step => step.question) + [number]
+      expect key.start == some(:question(stops[0]))
+      expect separation.route.size == distance_to(key, number)
+      for at, step in separation.route {
+        expect key.questions[step.question - 1].answers.any(
+          answer => answer.text == step.answer and answer.to == :question(stops[at + 1])
+        )
       }
-
-      expect at == some(:question(number)) and separation.route.size == distance_to(key, number)
     }
   }
 }
