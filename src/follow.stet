@@ -4,11 +4,14 @@
 // it leads to, and that depends on their route. Say that A and B each link to the other. Someone
 // who enters at A needs the link to B, and someone who enters at B needs the link to A. So each is
 // drawn twice, once with its link and once without.
+part proofs/follow
+
 import graph { Graph }
 import json { Json }
 import ./chart { Branch, Chart, Fork, Place, Source }
+import ./keying { Spot }
 import ./names
-import ./original { Questions }
+import ./original { Destination, Question, Questions }
 
 // It has no flaw, since the library refuses those.
 pub data LinkedKey { id: Text, questions: Questions }
@@ -38,6 +41,14 @@ pub fn from_key(
   local: [Text],
   budget: Size = default_budget,
 ) -> Followed {
+  // Each fork is one of the keys' questions, with all of its answers, and reads as it does.
+  claim every fork in result.chart.forks {
+    keying.question_at(keys, fork.source) is some(written)
+      and fork.text == written.text
+      and fork.branches.size == written.answers.size
+      and every i, answer in written.answers { fork.branches[i].text == answer.text }
+  }
+
   atlas = Atlas.of(keys, local)
   first = atlas.position_of.get(start) else panic("the start is one of the keys")
   walk_from(atlas, first, :for_each_route(budget))
@@ -50,8 +61,14 @@ type Drawing = for_each_route(Int) | once
 
 // Returns none if the budget runs out.
 fn walk_from(atlas: Atlas, first: Int, drawing: Drawing) -> Followed? {
+  claim if result is some(followed) {
+    are_copies(atlas, followed.chart.forks)
+      and followed.chart.start is :fork(at)
+      and is_start(atlas, followed.chart.forks, at, first)
+  }
+
   var walk = Walk { drawing, is_on_path: List.filled(atlas.keys.size, false) }
-  start = try walk.visit(atlas, first)
+  start = Place.fork(try walk.visit(atlas, first))
   Followed {
     chart: Chart { forks: take walk.forks, start },
     missing_keys: walk.missing_keys.keys().sorted(),
@@ -59,30 +76,46 @@ fn walk_from(atlas: Atlas, first: Int, drawing: Drawing) -> Followed? {
   }
 }
 
-// What a walk looks things up in. Its lists and its graph go by a key's position in `keys`.
+// What a walk looks things up in. Its lists go by a key's position in `keys`.
 type Atlas {
   keys: [LinkedKey],
   position_of: Map<Text, Int>,
-  links: Graph,
+  links: List<List<Int>>,
   circles: List<Int?>,              // Keys that can each reach the other have the same number here.
   local_spelling: Map<Text, Text>,  // By species_id.
 }
+  claim every id: Text { @position_of.get(id) == keying.position_of(@keys, id) }
+  claim every at, key in @keys { keying.position_of(@keys, key.id) == some(at) }
+  claim every id, name in @local_spelling { names.species_id(name) == id }
 
 fn Atlas.of(keys: [LinkedKey], local: [Text]) -> Atlas {
-  var position_of = Map<Text, Int>()
-  for position, key in keys { position_of[key.id] = position }
+  claim result.keys == keys
 
-  links = Graph.of(keys, (edges, key) => {
-    for id in original.linked_keys(key.questions) {
-      if position_of.get(id) is some(position) { edges.add(position) }
-    }
-  })
-
+  position_of = positions_of(keys)
+  links = keys.map(key => original.linked_keys(key.questions).filter_map(id => position_of.get(id)))
   local_spelling = Map.of(local, name => (names.species_id(name), copy name))
-  Atlas { keys, position_of, circles: links.cycles(), links, local_spelling }
+  Atlas { keys, position_of, circles: Graph.of_lists(links).cycles(), links, local_spelling }
 }
 
-fn Atlas.spelling_of(self, species: Str) -> Text {
+fn positions_of(keys: [LinkedKey]) -> Map<Text, Int> {
+  claim every id: Text { result.get(id) == keying.position_of(keys, id) }
+  claim every at, key in keys { keying.position_of(keys, key.id) == some(at) }
+
+  var position_of = Map<Text, Int>()
+  for position, key in keys {
+    invariant every at in 0..position { position_of.get(keys[at].id) == some(at) }
+    invariant every id, at in position_of { 0 <= at < position and keys[at].id == id }
+
+    if position_of.has(key.id) { panic("no two keys have the same id") }
+    position_of[key.id] = position
+  }
+
+  position_of
+}
+
+fn Atlas.spelling_of(self, species: Text) -> Text {
+  claim @spells(species, result)
+
   @local_spelling.get(names.species_id(species)) else species
 }
 
@@ -91,7 +124,7 @@ type Walk {
   is_on_path: List<Bool>,  // The keys that the reader has come through.
 
   // For each key, where each of its copies starts in `forks`, by the keys that were in its way.
-  copies: Map<Int, Map<List<Int>, Place>> = Map(),
+  copies: Map<Int, Map<List<Int>, Size>> = Map(),
   forks: List<Fork> = [],
   missing_keys: Set<Text> = Set(),
   cut_links: List<Link> = [],
@@ -100,7 +133,14 @@ type Walk {
 // Draws a key after the keys that it links to, and returns its start, or none if the budget runs
 // out. The chart is read backwards, so the key that's mentioned first is drawn last.
 // allow(may-not-terminate): each call puts another key on the path, and a library has up to 10,000.
-fn Walk.visit(edit self, atlas: Atlas, key: Int) -> Place? {
+fn Walk.visit(edit self, atlas: Atlas, key: Int) -> Size? {
+  proved require @is_faithful(atlas)
+  claim if result is some(start) {
+    @is_faithful(atlas)
+      and (old @forks).is_prefix_of(@forks)
+      and is_start(atlas, @forks, start, key)
+  }
+
   in_the_way = if @drawing is :once { List<Int>() } else { @keys_in_the_way(atlas, key) }
   if @drawing is :for_each_route(left) and left < 0 { return none }
 
@@ -111,19 +151,25 @@ fn Walk.visit(edit self, atlas: Atlas, key: Int) -> Place? {
 
   var starts = Map<Text, Place>()
   @is_on_path[key] = true
-  for linked in reverse atlas.links.successors(key) {
+  for linked in reverse atlas.links[key] {
+    invariant @is_faithful(atlas) and (old @forks).is_prefix_of(@forks)
+    invariant are_starts(atlas, @forks, starts)
+
     id = atlas.keys[linked].id
     if @is_on_path[linked] {
       if @drawing is :once { @cut_links.push(Link { from: atlas.keys[key].id, to: id }) }
       starts[id] = :nowhere
     } else {
-      starts[id] = try @visit(atlas, linked)
+      starts[id] = :fork(try @visit(atlas, linked))
     }
   }
 
   @is_on_path[key] = false
 
-  start = @draw(atlas, atlas.keys[key], starts)
+  spec before = @forks
+  draw(atlas, key, starts, edit @forks, edit @missing_keys)
+  proof drawing_makes_copies(atlas, key, starts, before, @forks)
+  start = @forks.size - 1
   @copies.get_or_insert(key, Map())[in_the_way] = start
   start
 }
@@ -135,7 +181,7 @@ fn Walk.keys_in_the_way(edit self, atlas: Atlas, key: Int) -> List<Int> {
 
   var in_the_way = List<Int>(), seen = Set.of([key]), waiting: List<Int> = [key]
   while waiting.pop() is some(from) {
-    links = atlas.links.successors(from)
+    links = atlas.links[from]
     @spend(links.size * cost_of_a_link)
     for linked in links {
       if atlas.circles[linked] != circle or not seen.add(linked) { continue }
@@ -157,30 +203,84 @@ fn cost_of_a_copy(key: LinkedKey) -> Int {
   })
 }
 
-// Adds a key's own questions, given where each key that it links to starts.
-fn Walk.draw(edit self, atlas: Atlas, key: LinkedKey, starts: Map<Text, Place>) -> Place {
-  var place_of = Map<Int, Place>()
-  for position in original.bottom_up(key.questions) catch _ { panic("a saved key has no flaw") } {
-    question = key.questions[position]
+// Adds a key's own questions, given where each key that it links to starts. Its start comes last.
+fn draw(
+  atlas: Atlas,
+  key: Int,
+  starts: Map<Text, Place>,
+  edit forks: List<Fork>,
+  edit missing_keys: Set<Text>,
+) {
+  claim (old forks).is_prefix_of(forks) and is_drawing(atlas, key, starts, (old forks).size, forks)
 
-    var branches = List<Branch>()
-    for answer in question.answers {
-      to: Place = match answer.to {
-        :question(number) => place_of.get(number) else panic("it was drawn before this one")
-        :species(name) => :species(atlas.spelling_of(name))
-        :key(id) => starts.get(id) else {
-          _ = @missing_keys.add(id)
-          :nowhere
-        }
-      }
-
-      branches.push(Branch { text: answer.text, to })
-    }
-
-    place_of[question.number] = :fork(@forks.size)
-    source = Source { key: key.id, question: question.number }
-    @forks.push(Fork { source, text: question.text, branches })
+  LinkedKey { id, questions } = atlas.keys[key]
+  order = original.bottom_up(questions) catch _ { panic("a saved key has no flaw") }
+  prove every question in questions {
+    keying.question_at(atlas.keys, Source { key: id, question: question.number }) == some(question)
   }
 
-  :fork(@forks.size - 1)
+  spec base = forks.size
+  var fork_of = Map<Int, Size>()
+  for done, position in order {
+    invariant (old forks).is_prefix_of(forks) and forks.size == base + done
+    invariant every i in 0..done {
+      0 <= order[i] < questions.size
+        and forks[base + i].source == Source { key: id, question: questions[order[i]].number }
+    }
+
+    invariant every number, at in fork_of {
+      base <= at < forks.size and forks[at].source == Source { key: id, question: number }
+    }
+
+    invariant every at in base..forks.size {
+      forks[at].source.key == id and is_drawn(atlas, starts, base, forks[..at], forks[at])
+    }
+
+    question = questions[position]
+    branches = branches_of(question, atlas, fork_of, starts, edit missing_keys)
+    fork = Fork {
+      source: Source { key: id, question: question.number },
+      text: question.text,
+      branches,
+    }
+
+    prove is_drawn(atlas, starts, base, forks, fork)
+    fork_of[question.number] = forks.size
+    forks.push(fork)
+  }
+}
+
+fn branches_of(
+  question: Question,
+  atlas: Atlas,
+  fork_of: Map<Int, Size>,
+  starts: Map<Text, Place>,
+  edit missing_keys: Set<Text>,
+) -> List<Branch> {
+  claim result.size == question.answers.size
+  claim every i, answer in question.answers {
+    result[i].text == answer.text and is_looked_up(atlas, fork_of, starts, answer.to, result[i].to)
+  }
+
+  var branches = List<Branch>()
+  for done, answer in question.answers {
+    invariant branches.size == done
+    invariant every i in 0..done {
+      branches[i].text == question.answers[i].text
+        and is_looked_up(atlas, fork_of, starts, question.answers[i].to, branches[i].to)
+    }
+
+    to: Place = match answer.to {
+      :question(number) => :fork(fork_of.get(number) else panic("it was drawn before this one"))
+      :species(name) => :species(atlas.spelling_of(name))
+      :key(id) => starts.get(id) else {
+        _ = missing_keys.add(id)
+        :nowhere
+      }
+    }
+
+    branches.push(Branch { text: answer.text, to })
+  }
+
+  branches
 }

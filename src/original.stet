@@ -33,8 +33,15 @@ pub type Flaw =
 // the start comes last. Backwards, it reads as a printed key does, with a first answer's questions
 // before a second's. It fails if the key has a flaw.
 pub fn bottom_up(questions: Questions) -> List<Int> {
+  claim if succeeds { questions.all_distinct(question => question.number) }
+  claim if succeeds { result.last() == some(0) }
+
   var position_of = Map<Int, Int>()
   for position, question in questions {
+    invariant every before in 0..position {
+      position_of.get(questions[before].number) == some(before)
+    }
+
     if position_of.has(question.number) { fail Flaw.repeated_number(question.number) }
     position_of[question.number] = position
   }
@@ -57,6 +64,8 @@ pub fn bottom_up(questions: Questions) -> List<Int> {
     if not reached.has(position) { fail Flaw.unreached_question(question.number) }
   }
 
+  // The graph library's sort isn't proved, so what the proofs need of it is checked.
+  if order.last() != some(0) { panic("the start comes last") }
   order
 }
 

@@ -1,0 +1,122 @@
+// Why the chart says what the original keys do.
+part of follow
+
+// ## Each fork is a copy of a question
+// A species that's on the list is spelled as it is there.
+spec fn Atlas.spells(self, written: Text, spelled: Text) -> Bool {
+  keying.is_same_species(written, spelled)
+    and (@local_spelling.get(names.species_id(written)) is not some(listed) or spelled == listed)
+}
+
+// Whether this place in the chart is that spot in the keys.
+spec fn stands_for(atlas: Atlas, forks: [Fork], place: Place, spot: Spot) -> Bool {
+  match spot {
+    :question(source) => place is :fork(at) and at < forks.size and forks[at].source == source
+    :species(written) => place is :species(spelled) and atlas.spells(written, spelled)
+    :lost => place is :nowhere
+  }
+}
+
+// Each branch leads where its answer does, unless it's a link that has been cut.
+spec fn is_copy(atlas: Atlas, earlier: [Fork], fork: Fork) -> Bool {
+  keying.question_at(atlas.keys, fork.source) is some(question)
+    and fork.text == question.text
+    and fork.branches.size == question.answers.size
+    and every i, answer in question.answers {
+      to = fork.branches[i].to
+      fork.branches[i].text == answer.text
+        and (stands_for(atlas, earlier, to, keying.spot_of(atlas.keys, fork.source.key, answer.to))
+          or (answer.to is :key(_) and to is :nowhere))
+    }
+}
+
+spec fn are_copies(atlas: Atlas, forks: [Fork]) -> Bool {
+  every at, fork in forks { is_copy(atlas, forks[..at], fork) }
+}
+
+// Each link leads to the start of a copy of its key, or has been cut.
+spec fn are_starts(atlas: Atlas, forks: [Fork], starts: Map<Text, Place>) -> Bool {
+  every id, place in starts {
+    place is :nowhere or stands_for(atlas, forks, place, keying.start_of(atlas.keys, id))
+  }
+}
+
+spec fn is_start(atlas: Atlas, forks: [Fork], at: Int, key: Int) -> Bool {
+  0 <= key < atlas.keys.size
+    and 0 <= at < forks.size
+    and forks[at].source == keying.first_question(atlas.keys[key])
+}
+
+spec fn Walk.is_faithful(self, atlas: Atlas) -> Bool {
+  are_copies(atlas, @forks) and every key, copies in @copies {
+    every _, at in copies { is_start(atlas, @forks, at, key) }
+  }
+}
+
+spec fn is_looked_up(
+  atlas: Atlas,
+  fork_of: Map<Int, Size>,
+  starts: Map<Text, Place>,
+  to: Destination,
+  place: Place,
+) -> Bool {
+  match to {
+    :question(number) => place is :fork(at) and fork_of.get(number) == some(at)
+    :species(written) => place is :species(spelled) and atlas.spells(written, spelled)
+    :key(id) => place == (starts.get(id) else :nowhere)
+  }
+}
+
+// What `draw` makes of one question, in a copy of its key that begins at `base`.
+spec fn is_drawn(
+  atlas: Atlas,
+  starts: Map<Text, Place>,
+  base: Int,
+  earlier: [Fork],
+  fork: Fork,
+) -> Bool {
+  keying.question_at(atlas.keys, fork.source) is some(question)
+    and fork.text == question.text
+    and fork.branches.size == question.answers.size
+    and every i, answer in question.answers {
+      to = fork.branches[i].to
+      fork.branches[i].text == answer.text and match answer.to {
+        :question(number) => to is :fork(at)
+          and base <= at < earlier.size
+          and earlier[at].source == Source { key: fork.source.key, question: number }
+        :species(written) => to is :species(spelled) and atlas.spells(written, spelled)
+        :key(id) => to == (starts.get(id) else :nowhere)
+      }
+    }
+}
+
+// The forks from `base` on are one copy of this key, and its start is the last.
+spec fn is_drawing(
+  atlas: Atlas,
+  key: Int,
+  starts: Map<Text, Place>,
+  base: Int,
+  forks: [Fork],
+) -> Bool {
+  0 <= base < forks.size
+    and is_start(atlas, forks, forks.size - 1, key)
+    and every at in base..forks.size {
+      forks[at].source.key == atlas.keys[key].id
+        and is_drawn(atlas, starts, base, forks[..at], forks[at])
+    }
+}
+
+proof fn drawing_makes_copies(
+  atlas: Atlas,
+  key: Int,
+  starts: Map<Text, Place>,
+  before: [Fork],
+  forks: [Fork],
+) {
+  require before.is_prefix_of(forks), is_drawing(atlas, key, starts, before.size, forks)
+  require are_copies(atlas, before), are_starts(atlas, before, starts)
+  claim are_copies(atlas, forks)
+
+  prove every at in before.size..forks.size { is_copy(atlas, forks[..at], forks[at]) }
+  prove every at in 0..before.size { forks[..at] == before[..at] and forks[at] == before[at] }
+}
