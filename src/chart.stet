@@ -40,3 +40,24 @@ pub spec fn identifies(forks: [Fork], place: Place, specimen: Specimen) -> Bool 
     }
   }
 }
+
+// An answer that a reader gives, and the question that it's given to.
+pub data Choice { source: Source, answer: Text }
+
+// Whether some route from this place to the species makes these choices in this order. It may make
+// others between them.
+pub spec fn has_route(forks: [Fork], place: Place, choices: [Choice], species: Text) -> Bool {
+  match place {
+    :nowhere => false
+    :species(name) => choices.is_empty() and name == species
+    :fork(at) => at < forks.size and any branch in forks[at].branches {
+      has_route(forks[..at], branch.to, choices, species)
+        or (begins_with(choices, forks[at].source, branch.text)
+          and has_route(forks[..at], branch.to, choices[1..], species))
+    }
+  }
+}
+
+pub spec fn begins_with(choices: [Choice], source: Source, answer: Text) -> Bool {
+  choices.size > 0 and choices[0].source == source and choices[0].answer == answer
+}

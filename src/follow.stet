@@ -8,7 +8,7 @@ part proofs/follow
 
 import graph { Graph }
 import json { Json }
-import ./chart { Branch, Chart, Fork, Place, Source }
+import ./chart { Branch, Chart, Choice, Fork, Place, Source }
 import ./keying { Spot }
 import ./names
 import ./original { Destination, Question, Questions }
@@ -37,7 +37,7 @@ const cost_of_a_line = 100
 // A species that's in `local` is spelled in the chart as it is there.
 pub fn from_key(
   keys: [LinkedKey],
-  start: Str,
+  start: Text,
   local: [Text],
   budget: Size = default_budget,
 ) -> Followed {
@@ -49,11 +49,28 @@ pub fn from_key(
       and every i, answer in written.answers { fork.branches[i].text == answer.text }
   }
 
+  // No route is made up.
+  claim every choices: List<Choice> {
+    every species: Text {
+      if chart.has_route(result.chart.forks, result.chart.start, choices, species) {
+        keying.has_route(
+          keys,
+          keying.start_of(keys, start),
+          choices,
+          species,
+          result.chart.forks.size,
+        )
+      }
+    }
+  }
+
   atlas = Atlas.of(keys, local)
   first = atlas.position_of.get(start) else panic("the start is one of the keys")
-  walk_from(atlas, first, :for_each_route(budget))
+  followed = walk_from(atlas, first, :for_each_route(budget))
     else walk_from(atlas, first, :once)
     else panic("drawing each key once has no budget")
+  proof routes_are_real(atlas, followed.chart, keying.start_of(keys, start))
+  followed
 }
 
 // How often a key is drawn. The first case has what's left of the budget.

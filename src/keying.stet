@@ -1,5 +1,5 @@
 // Terms for claims: how a reader gets through the original keys, by following their links.
-import ./chart { Source }
+import ./chart { Choice, Source, begins_with }
 import ./follow { LinkedKey }
 import ./names
 import ./original { Destination, Question }
@@ -33,6 +33,32 @@ pub spec fn spot_of(keys: [LinkedKey], from: Text, to: Destination) -> Spot {
   }
 }
 
+// A proof's texts have no limit on their size, but real ones do.
 pub spec fn is_same_species(one: Text, other: Text) -> Bool {
-  names.species_id(one) == names.species_id(other)
+  max(one.size, other.size) <= Size.max_items() and names.species_id(one) == names.species_id(other)
+}
+
+// Whether some route from here to the species makes these choices in this order, and asks at most
+// `limit` questions. It may make other choices between them.
+pub spec fn has_route(
+  keys: [LinkedKey],
+  spot: Spot,
+  choices: [Choice],
+  species: Text,
+  limit: Int,
+) -> Bool {
+  decreases max(limit, 0)
+
+  match spot {
+    :lost => false
+    :species(name) => choices.is_empty() and is_same_species(name, species)
+    :question(source) => limit > 0
+      and question_at(keys, source) is some(question)
+      and any answer in question.answers {
+        next = spot_of(keys, source.key, answer.to)
+        has_route(keys, next, choices, species, limit - 1)
+          or (begins_with(choices, source, answer.text)
+            and has_route(keys, next, choices[1..], species, limit - 1))
+      }
+  }
 }

@@ -1,5 +1,7 @@
 // Cuts a chart down to what one reserve needs.
-import ./chart { Branch, Chart, Fork, Place, Specimen, identifies }
+part proofs/prune
+
+import ./chart { Branch, Chart, Choice, Fork, Place, Specimen, has_route, identifies }
 
 // A chart whose every branch is live has no loop, so each of them ends at a local species.
 pub spec fn is_live(place: Place, local: Set<Text>) -> Bool {
@@ -31,6 +33,15 @@ pub fn to_local(whole: Chart, local: Set<Text>) -> Chart {
     }
   }
 
+  // No route is made up.
+  claim every choices: List<Choice> {
+    every species: Text {
+      if has_route(result.forks, result.start, choices, species) {
+        has_route(whole.forks, whole.start, choices, species)
+      }
+    }
+  }
+
   claim result.start is :nowhere or is_live(result.start, local)
   claim every fork in result.forks { is_useful(fork, local) }
   claim every fork in result.forks {
@@ -52,8 +63,16 @@ pub fn to_local(whole: Chart, local: Set<Text>) -> Chart {
       }
     }
 
+    invariant every i in 0..at {
+      invents_nothing(kept.forks, stand_ins[i], whole.forks, :fork(i))
+    }
+
     live = live_branches(fork.branches, stand_ins, local)
-    stand_ins.push(kept.place_for(Fork { source: fork.source, text: fork.text, branches: live }))
+    pruned = Fork { source: fork.source, text: fork.text, branches: live }
+    spec before = kept.forks
+    stand_in = kept.place_for(pruned)
+    proof pruning_invents_nothing(whole, stand_ins, local, before, kept.forks, pruned, stand_in)
+    stand_ins.push(stand_in)
   }
 
   Chart { forks: take kept.forks, start: redirect(whole.start, stand_ins, local) }
@@ -101,10 +120,7 @@ fn Kept.place_for(edit self, fork: Fork) -> Place {
   claim @forks == old @forks
     or (@forks == old @forks + [fork]
       and any branch in fork.branches { branch.to != fork.branches[0].to })
-  claim result.is_below(@forks.size)
-  claim result is :fork(_)
-    or result is :nowhere
-    or any branch in fork.branches { branch.to == result }
+  claim result.is_below(@forks.size) and stands_in(@forks, result, fork)
   claim every specimen: Specimen {
     every branch in fork.branches {
       if specimen.fits(fork.source, branch.text) and identifies(old @forks, branch.to, specimen) {

@@ -2,7 +2,7 @@
 part proofs/short_key
 
 import json { Json }
-import ./chart { Chart, Fork, Place, Source, Specimen }
+import ./chart { Chart, Choice, Fork, Place, Source, Specimen }
 import ./prune
 
 pub type Next = question(Int) | species(Text)
@@ -37,6 +37,23 @@ pub spec fn identifies(questions: [Question], next: Next, specimen: Specimen) ->
   }
 }
 
+// Whether some route from here to the species makes these choices in this order. It may make others
+// between them.
+pub spec fn has_route(questions: [Question], next: Next, choices: [Choice], species: Text) -> Bool {
+  decreases if next is :question(number) { max(questions.size + 1 - number, 0) } else { 0 }
+
+  match next {
+    :species(name) => choices.is_empty() and name == species
+    :question(number) => 1 <= number <= questions.size
+      and any answer in questions[number - 1].answers {
+        answer.to.is_after(number)
+          and (has_route(questions, answer.to, choices, species)
+            or (chart.begins_with(choices, questions[number - 1].source, answer.text)
+              and has_route(questions, answer.to, choices[1..], species)))
+      }
+  }
+}
+
 // It's a later question that's there, or a local species.
 spec fn leads_on(next: Next, number: Int, count: Int, local: [Text]) -> Bool {
   match next {
@@ -67,6 +84,15 @@ pub fn of(whole: Chart, local: [Text]) -> ShortKey {
       result.start is some(start)
         and identifies(result.questions, start, specimen)
         and not result.unreachable.has(specimen.species)
+    }
+  }
+
+  // No route is made up: each is one of the chart's, with some questions left out.
+  claim every choices: List<Choice> {
+    every species: Text {
+      if result.start is some(start) and has_route(result.questions, start, choices, species) {
+        chart.has_route(whole.forks, whole.start, choices, species)
+      }
     }
   }
 
@@ -121,6 +147,18 @@ pub fn of(whole: Chart, local: [Text]) -> ShortKey {
     if start is some(next) {
       numbering_keeps_names(short.forks, questions, count, short.start, next, specimen)
       identified_is_named(questions, next, specimen)
+    }
+  }
+
+  prove every choices: List<Choice> {
+    every species: Text {
+      if start is some(next) and has_route(questions, next, choices, species) {
+        chart.has_route(short.forks, short.start, choices, species)
+      }
+    }
+  } by {
+    if start is some(next) {
+      numbering_invents_nothing(short, questions, count, short.start, next, choices, species)
     }
   }
 

@@ -120,3 +120,55 @@ proof fn drawing_makes_copies(
   prove every at in before.size..forks.size { is_copy(atlas, forks[..at], forks[at]) }
   prove every at in 0..before.size { forks[..at] == before[..at] and forks[at] == before[at] }
 }
+
+// ## No route is made up
+proof fn routes_are_real(atlas: Atlas, whole: Chart, start: Spot) {
+  require are_copies(atlas, whole.forks), stands_for(atlas, whole.forks, whole.start, start)
+  claim every choices: List<Choice> {
+    every species: Text {
+      if chart.has_route(whole.forks, whole.start, choices, species) {
+        keying.has_route(atlas.keys, start, choices, species, whole.forks.size)
+      }
+    }
+  } by {
+    route_is_real(atlas, whole.forks, whole.start, start, choices, species, whole.forks.size)
+  }
+}
+
+proof fn route_is_real(
+  atlas: Atlas,
+  forks: [Fork],
+  place: Place,
+  spot: Spot,
+  choices: [Choice],
+  species: Text,
+  limit: Int,
+) {
+  require are_copies(atlas, forks), stands_for(atlas, forks, place, spot), forks.size <= limit
+  decreases forks.size
+  claim if chart.has_route(forks, place, choices, species) {
+    keying.has_route(atlas.keys, spot, choices, species, limit)
+  }
+
+  if place is :fork(at) and keying.question_at(atlas.keys, forks[at].source) is some(question) {
+    earlier = forks[..at]
+    prove is_copy(atlas, earlier, forks[at])
+    prove are_copies(atlas, earlier)
+    prove every i, branch in forks[at].branches {
+      next = keying.spot_of(atlas.keys, forks[at].source.key, question.answers[i].to)
+      (not chart.has_route(earlier, branch.to, choices, species)
+          or keying.has_route(atlas.keys, next, choices, species, limit - 1))
+        and (choices.is_empty()
+          or not chart.has_route(earlier, branch.to, choices[1..], species)
+          or keying.has_route(atlas.keys, next, choices[1..], species, limit - 1))
+    } by {
+      onward = keying.spot_of(atlas.keys, forks[at].source.key, question.answers[i].to)
+      if branch.to is not :nowhere {
+        route_is_real(atlas, earlier, branch.to, onward, choices, species, limit - 1)
+        if choices.size > 0 {
+          route_is_real(atlas, earlier, branch.to, onward, choices[1..], species, limit - 1)
+        }
+      }
+    }
+  }
+}

@@ -49,6 +49,45 @@ proof fn numbering_keeps_names(
   }
 }
 
+proof fn numbering_invents_nothing(
+  short: Chart,
+  questions: [Question],
+  limit: Int,
+  place: Place,
+  next: Next,
+  choices: [Choice],
+  species: Text,
+) {
+  require questions.size == short.forks.size, 0 <= limit <= short.forks.size
+  require every i, question in questions {
+    is_copy(question, short.forks[short.forks.size - 1 - i], short.forks.size)
+  }
+
+  require is_numbering(next, place, short.forks.size), place.is_below(limit)
+  decreases limit
+  claim if has_route(questions, next, choices, species) {
+    chart.has_route(short.forks[..limit], place, choices, species)
+  }
+
+  if place is :fork(at) {
+    question = questions[short.forks.size - 1 - at]
+    prove every i, answer in question.answers {
+      to = short.forks[at].branches[i].to
+      (not has_route(questions, answer.to, choices, species)
+          or chart.has_route(short.forks[..at], to, choices, species))
+        and (choices.is_empty()
+          or not has_route(questions, answer.to, choices[1..], species)
+          or chart.has_route(short.forks[..at], to, choices[1..], species))
+    } by {
+      onward = short.forks[at].branches[i].to
+      numbering_invents_nothing(short, questions, at, onward, answer.to, choices, species)
+      if choices.size > 0 {
+        numbering_invents_nothing(short, questions, at, onward, answer.to, choices[1..], species)
+      }
+    }
+  }
+}
+
 proof fn identified_is_named(questions: [Question], next: Next, specimen: Specimen) {
   require identifies(questions, next, specimen)
   decreases if next is :question(number) { max(questions.size + 1 - number, 0) } else { 0 }
