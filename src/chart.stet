@@ -22,6 +22,21 @@ pub data Chart { forks: List<Fork>, start: Place }
     }
 
 // ## Terms for claims
+pub spec fn Fork.leads_to(self, at: Int) -> Bool {
+  any branch in @branches { branch.to is :fork(next) and next == at }
+}
+
+pub spec fn is_led_to(forks: [Fork], at: Int) -> Bool {
+  any fork in forks { fork.leads_to(at) }
+}
+
+// Each fork but the start has a branch that leads to it. There's no loop, so all can be reached.
+pub spec fn Chart.has_no_stray(self) -> Bool {
+  every at in 0..@forks.size {
+    (@start is :fork(first) and first == at) or is_led_to(@forks, at)
+  }
+}
+
 // Something that a reader has in hand: what it really is, and the answers that aren't true of it.
 // With no such answers, it can take any route.
 pub data Specimen { species: Text, false_answers: List<(Source, Text)> }

@@ -49,6 +49,8 @@ pub fn from_key(
       and every i, answer in written.answers { fork.branches[i].text == answer.text }
   }
 
+  claim result.chart.has_no_stray()
+
   // No route is made up.
   claim every choices: List<Choice> {
     every species: Text {
@@ -80,6 +82,7 @@ type Drawing = for_each_route(Int) | once
 fn walk_from(atlas: Atlas, first: Int, drawing: Drawing) -> Followed? {
   claim if result is some(followed) {
     are_copies(atlas, followed.chart.forks)
+      and followed.chart.has_no_stray()
       and followed.chart.start is :fork(at)
       and is_start(atlas, followed.chart.forks, at, first)
   }
@@ -103,13 +106,15 @@ type Atlas {
 }
   claim every id: Text { @position_of.get(id) == keying.position_of(@keys, id) }
   claim every at, key in @keys { keying.position_of(@keys, key.id) == some(at) }
+  claim @links.size == @keys.size
+  claim every at, key in @keys { are_links(@keys, key, @links[at]) }
   claim every id, name in @local_spelling { names.species_id(name) == id }
 
 fn Atlas.of(keys: [LinkedKey], local: [Text]) -> Atlas {
   claim result.keys == keys
 
   position_of = positions_of(keys)
-  links = keys.map(key => original.linked_keys(key.questions).filter_map(id => position_of.get(id)))
+  links = keys.map(key => links_of(key, keys, position_of))
   local_spelling = Map.of(local, name => (names.species_id(name), copy name))
   Atlas { keys, position_of, circles: Graph.of_lists(links).cycles(), links, local_spelling }
 }
@@ -128,6 +133,25 @@ fn positions_of(keys: [LinkedKey]) -> Map<Text, Int> {
   }
 
   position_of
+}
+
+fn links_of(key: LinkedKey, keys: [LinkedKey], position_of: Map<Text, Int>) -> List<Int> {
+  proved require every id: Text { position_of.get(id) == keying.position_of(keys, id) }
+  claim are_links(keys, key, result)
+
+  ids = original.linked_keys(key.questions)
+  var links = List<Int>()
+  for done, id in ids {
+    invariant links.all_distinct(linked => linked)
+    invariant every linked in links { 0 <= linked < keys.size and ids[..done].has(keys[linked].id) }
+    invariant every i in 0..done {
+      position_of.get(ids[i]) is not some(linked) or links.has(linked)
+    }
+
+    if position_of.get(id) is some(linked) { links.push(linked) }
+  }
+
+  links
 }
 
 fn Atlas.spelling_of(self, species: Text) -> Text {
@@ -158,6 +182,10 @@ fn Walk.visit(edit self, atlas: Atlas, key: Int) -> Size? {
       and is_start(atlas, @forks, start, key)
   }
 
+  claim if result is some(start) {
+    every at in (old @forks).size..@forks.size { at == start or chart.is_led_to(@forks, at) }
+  }
+
   in_the_way = if @drawing is :once { List<Int>() } else { @keys_in_the_way(atlas, key) }
   if @drawing is :for_each_route(left) and left < 0 { return none }
 
@@ -168,7 +196,15 @@ fn Walk.visit(edit self, atlas: Atlas, key: Int) -> Size? {
 
   var starts = Map<Text, Place>()
   @is_on_path[key] = true
-  for linked in reverse atlas.links[key] {
+  for left, linked in reverse atlas.links[key] {
+    invariant every at in (old @forks).size..@forks.size {
+      chart.is_led_to(@forks, at) or is_linked_start(atlas.keys[key], starts, at)
+    }
+
+    invariant every id, _ in starts {
+      any i in left..atlas.links[key].size { atlas.keys[atlas.links[key][i]].id == id }
+    }
+
     invariant @is_faithful(atlas) and (old @forks).is_prefix_of(@forks)
     invariant are_starts(atlas, @forks, starts)
 
@@ -186,6 +222,7 @@ fn Walk.visit(edit self, atlas: Atlas, key: Int) -> Size? {
   spec before = @forks
   draw(atlas, key, starts, edit @forks, edit @missing_keys)
   proof drawing_makes_copies(atlas, key, starts, before, @forks)
+  proof drawing_has_no_stray(atlas, key, starts, before, @forks)
   start = @forks.size - 1
   @copies.get_or_insert(key, Map())[in_the_way] = start
   start
@@ -229,6 +266,7 @@ fn draw(
   edit missing_keys: Set<Text>,
 ) {
   claim (old forks).is_prefix_of(forks) and is_drawing(atlas, key, starts, (old forks).size, forks)
+  claim is_whole_key(atlas.keys[key], (old forks).size, forks)
 
   LinkedKey { id, questions } = atlas.keys[key]
   order = original.bottom_up(questions) catch _ { panic("a saved key has no flaw") }

@@ -29,17 +29,40 @@ pub type Flaw =
   | unreached_question(Int)
   | loop_through(Int)
 
+// Whether an answer of one of these questions leads there.
+pub spec fn has_answer_to(questions: [Question], to: Destination) -> Bool {
+  any question in questions {
+    any answer in question.answers { answer.to == to }
+  }
+}
+
 // Returns the questions' positions in an order that has each after all those that it leads to, so
 // the start comes last. Backwards, it reads as a printed key does, with a first answer's questions
 // before a second's. It fails if the key has a flaw.
 pub fn bottom_up(questions: Questions) -> List<Int> {
   claim if succeeds { questions.all_distinct(question => question.number) }
-  claim if succeeds { result.last() == some(0) }
+  claim if succeeds {
+    result.last() == some(0) and result.all_distinct(position => position)
+  }
+
+  claim if succeeds {
+    every position in 0..questions.size { result.has(position) }
+  }
+
+  claim if succeeds {
+    every position in 1..questions.size {
+      has_answer_to(questions, :question(questions[position].number))
+    }
+  }
 
   var position_of = Map<Int, Int>()
   for position, question in questions {
     invariant every before in 0..position {
       position_of.get(questions[before].number) == some(before)
+    }
+
+    invariant every number, at in position_of {
+      0 <= at < position and questions[at].number == number
     }
 
     if position_of.has(question.number) { fail Flaw.repeated_number(question.number) }
@@ -48,7 +71,11 @@ pub fn bottom_up(questions: Questions) -> List<Int> {
 
   var steps = List<(Int, Int)>()
   for position, question in questions {
+    invariant every step in steps { is_step(questions, step.1) }
+
     for answer in reverse question.answers {
+      invariant every step in steps { is_step(questions, step.1) }
+
       :question(number) = answer.to else continue
       steps.push((position, position_of.get(number) else fail Flaw.missing_question(number)))
     }
@@ -66,7 +93,17 @@ pub fn bottom_up(questions: Questions) -> List<Int> {
 
   // The graph library's sort isn't proved, so what the proofs need of it is checked.
   if order.last() != some(0) { panic("the start comes last") }
+  if reached.size != order.size { panic("no question comes twice") }
+  led_to = Set.of(steps.map(step => step.1))
+  for position in 1..questions.size {
+    if not led_to.has(position) { panic("an answer leads to each question that was reached") }
+  }
+
   order
+}
+
+spec fn is_step(questions: [Question], to: Int) -> Bool {
+  0 <= to < questions.size and has_answer_to(questions, :question(questions[to].number))
 }
 
 // Finds a question that has two answers which read the same, so that a reader couldn't choose
@@ -84,11 +121,28 @@ pub fn ambiguous_question(questions: [Question]) -> Number? {
   none
 }
 
+pub spec fn links_to(questions: [Question], id: Text) -> Bool {
+  any question in questions {
+    any answer in question.answers { answer.to is :key(to) and to == id }
+  }
+}
+
 // The keys that these questions hand the reader on to, each once, in order of their first mention.
 pub fn linked_keys(questions: [Question]) -> List<Text> {
+  claim every id: Text { result.has(id) == links_to(questions, id) }
+  claim result.all_distinct(id => id)
+
   var linked = Set<Text>()
-  for question in questions {
-    for answer in question.answers {
+  for done, question in questions {
+    invariant every id: Text { linked.has(id) == links_to(questions[..done], id) }
+
+    for seen, answer in question.answers {
+      invariant every id: Text {
+        linked.has(id)
+          == (links_to(questions[..done], id)
+            or any other in question.answers[..seen] { other.to is :key(to) and to == id })
+      }
+
       if answer.to is :key(id) { _ = linked.add(id) }
     }
   }

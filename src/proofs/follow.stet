@@ -172,3 +172,80 @@ proof fn route_is_real(
     }
   }
 }
+
+// ## No fork is a stray
+// These are the positions of the keys that it links to, each once.
+spec fn are_links(keys: [LinkedKey], key: LinkedKey, links: [Int]) -> Bool {
+  links.all_distinct(linked => linked)
+    and every linked in links {
+      0 <= linked < keys.size and original.links_to(key.questions, keys[linked].id)
+    }
+    and every question in key.questions {
+      every answer in question.answers {
+        if answer.to is :key(id) and keying.position_of(keys, id) is some(linked) {
+          links.has(linked)
+        }
+      }
+    }
+}
+
+// One of the key's links will lead to this fork.
+spec fn is_linked_start(key: LinkedKey, starts: Map<Text, Place>, at: Int) -> Bool {
+  any id, place in starts {
+    place is :fork(start) and start == at and original.links_to(key.questions, id)
+  }
+}
+
+// The forks from `base` on have each of the key's questions once, and the key has no flaw.
+spec fn is_whole_key(key: LinkedKey, base: Int, forks: [Fork]) -> Bool {
+  0 <= base
+    and key.questions.all_distinct(question => question.number)
+    and every position in 1..key.questions.size {
+      original.has_answer_to(key.questions, :question(key.questions[position].number))
+    }
+    and every question in key.questions {
+      any at in base..forks.size { forks[at].source.question == question.number }
+    }
+    and every at in base..forks.size {
+      every other in base..at { forks[other].source != forks[at].source }
+    }
+}
+
+proof fn drawing_has_no_stray(
+  atlas: Atlas,
+  key: Int,
+  starts: Map<Text, Place>,
+  before: [Fork],
+  forks: [Fork],
+) {
+  require before.is_prefix_of(forks), is_drawing(atlas, key, starts, before.size, forks)
+  require is_whole_key(atlas.keys[key], before.size, forks)
+  claim every at in before.size..forks.size - 1 { chart.is_led_to(forks, at) }
+  claim every at in 0..before.size {
+    if chart.is_led_to(before, at) or is_linked_start(atlas.keys[key], starts, at) {
+      chart.is_led_to(forks, at)
+    }
+  }
+
+  LinkedKey { id, questions } = atlas.keys[key]
+  prove every question in questions {
+    keying.question_at(atlas.keys, Source { key: id, question: question.number }) == some(question)
+  }
+
+  prove every at in before.size..forks.size - 1 { chart.is_led_to(forks, at) } by {
+    number = forks[at].source.question
+    prove forks[at].source != forks[forks.size - 1].source
+    prove any position in 1..questions.size { questions[position].number == number }
+    prove every question in questions {
+      every i, answer in question.answers {
+        if answer.to is :question(to) and to == number { chart.is_led_to(forks, at) }
+      }
+    } by {
+      prove every from in before.size..forks.size {
+        if forks[from].source.question == question.number {
+          forks[from].branches[i].to is :fork(next) and next == at
+        }
+      }
+    }
+  }
+}
