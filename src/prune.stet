@@ -27,6 +27,8 @@ pub spec fn is_worded_as(fork: Fork, written: Fork) -> Bool {
 
 // Removes the branches that lead to no local species, and the forks that then separate nothing.
 pub fn to_local(whole: Chart, local: Set<Text>) -> Chart {
+  proved require whole.has_no_stray()
+  claim result.has_no_stray()
   claim every specimen: Specimen {
     if local.has(specimen.species) and identifies(whole.forks, whole.start, specimen) {
       identifies(result.forks, result.start, specimen)
@@ -55,6 +57,8 @@ pub fn to_local(whole: Chart, local: Set<Text>) -> Chart {
   for at, fork in whole.forks {
     invariant stand_ins.size == at
     invariant every place in stand_ins { place.is_below(kept.forks.size) }
+    invariant every place in stand_ins { place is :nowhere or is_live(place, local) }
+    invariant every each in kept.forks { is_useful(each, local) }
     invariant every i in 0..at {
       every specimen: Specimen {
         if local.has(specimen.species) and identifies(whole.forks, :fork(i), specimen) {
@@ -67,11 +71,26 @@ pub fn to_local(whole: Chart, local: Set<Text>) -> Chart {
       invents_nothing(kept.forks, stand_ins[i], whole.forks, :fork(i))
     }
 
+    invariant is_none_stranded(whole, stand_ins, kept.forks)
+
     live = live_branches(fork.branches, stand_ins, local)
     pruned = Fork { source: fork.source, text: fork.text, branches: live }
     spec before = kept.forks
     stand_in = kept.place_for(pruned)
+    prove every specimen: Specimen {
+      if local.has(specimen.species) and identifies(whole.forks, :fork(at), specimen) {
+        identifies(kept.forks, stand_in, specimen)
+      }
+    }
+
+    prove every place in stand_ins {
+      every specimen: Specimen {
+        identifies(kept.forks, place, specimen) == identifies(before, place, specimen)
+      }
+    }
+
     proof pruning_invents_nothing(whole, stand_ins, local, before, kept.forks, pruned, stand_in)
+    proof pruning_strands_nothing(whole, stand_ins, local, before, kept.forks, pruned, stand_in)
     stand_ins.push(stand_in)
   }
 
@@ -119,6 +138,7 @@ fn Kept.place_for(edit self, fork: Fork) -> Place {
   proved require every branch in fork.branches { branch.to.is_below(@forks.size) }
   claim @forks == old @forks
     or (@forks == old @forks + [fork]
+      and result == :fork((old @forks).size)
       and any branch in fork.branches { branch.to != fork.branches[0].to })
   claim result.is_below(@forks.size) and stands_in(@forks, result, fork)
   claim every specimen: Specimen {

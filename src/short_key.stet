@@ -54,6 +54,17 @@ pub spec fn has_route(questions: [Question], next: Next, choices: [Choice], spec
   }
 }
 
+pub spec fn Question.leads_to(self, number: Int) -> Bool {
+  any answer in @answers { answer.to is :question(next) and next == number }
+}
+
+// An earlier question leads to each but the first.
+pub spec fn has_no_stray(questions: [Question]) -> Bool {
+  every at in 1..questions.size {
+    any earlier in 0..at { questions[earlier].leads_to(at + 1) }
+  }
+}
+
 // It's a later question that's there, or a local species.
 spec fn leads_on(next: Next, number: Int, count: Int, local: [Text]) -> Bool {
   match next {
@@ -78,6 +89,8 @@ spec fn is_named(name: Text, start: Next?, questions: [Question]) -> Bool {
 
 // ## Making one
 pub fn of(whole: Chart, local: [Text]) -> ShortKey {
+  proved require whole.has_no_stray()
+
   // A specimen of a local species keeps its name, and that species isn't called unreachable.
   claim every specimen: Specimen {
     if local.has(specimen.species) and chart.identifies(whole.forks, whole.start, specimen) {
@@ -102,6 +115,15 @@ pub fn of(whole: Chart, local: [Text]) -> ShortKey {
   }
 
   claim every name in result.unreachable { local.has(name) }
+
+  // The reader starts at question 1, and can get from there to each question, and to each local
+  // species that isn't called unreachable.
+  claim result.questions.is_empty() or result.start == some(:question(1))
+  claim has_no_stray(result.questions)
+  claim every name in local {
+    result.unreachable.has(name)
+      or (result.start is some(start) and has_route(result.questions, start, [], name))
+  }
 
   // The numbers have no gaps, and each answer leads to a higher one or to a local species.
   claim result.start is not some(start) or leads_on(start, 0, result.questions.size, local)
@@ -136,6 +158,30 @@ pub fn of(whole: Chart, local: [Text]) -> ShortKey {
   }
 
   start = next_of(short.start, count)
+  proof numbering_leaves_no_stray(short, questions)
+  prove every name in local {
+    if is_named(name, start, questions) {
+      start is some(next) and has_route(questions, next, [], name)
+    }
+  } by {
+    prove every at in 0..questions.size {
+      if has_route(questions, :question(at + 1), [], name) {
+        has_route(questions, :question(1), [], name)
+      }
+    } by {
+      route_goes_back_to_start(questions, at + 1, name)
+    }
+
+    prove every at, question in questions {
+      every answer in question.answers {
+        if answer.to is :species(found) and found == name {
+          has_route(questions, answer.to, [], name)
+            and has_route(questions, :question(at + 1), [], name)
+        }
+      }
+    }
+  }
+
   named = species_named(start, questions)
   prove every specimen: Specimen {
     if chart.identifies(short.forks, short.start, specimen) {
