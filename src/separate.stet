@@ -43,6 +43,26 @@ spec fn has_no_loop(questions: [Question]) -> Bool {
   }
 }
 
+spec fn is_numbered(questions: [Question]) -> Bool {
+  every at, question in questions { question.number == at + 1 }
+}
+
+// The step's question has an answer with those words, which leads to this question.
+spec fn is_step_to(questions: [Question], step: Step, number: Int) -> Bool {
+  1 <= step.question <= questions.size and any answer in questions[step.question - 1].answers {
+    answer.text == step.answer and answer.to is :question(next) and next == number
+  }
+}
+
+// These answers take the reader from question 1 to this one.
+spec fn is_route_to(questions: [Question], route: [Step], number: Int) -> Bool {
+  decreases route.size
+
+  last = route.last() else return number == 1
+  is_step_to(questions, last, number)
+    and is_route_to(questions, route[..route.size - 1], last.question)
+}
+
 spec fn is_unambiguous(questions: [Question]) -> Bool {
   every question in questions {
     question.answers.all_distinct(answer => names.reading(answer.text))
@@ -88,12 +108,29 @@ spec fn are_answers_toward(
 // the least for granted, and then the first. Returns none if they're the same species, if the key
 // doesn't reach both, or if they only part at answers that read the same.
 pub fn best(key: ShortKey, first: Str, second: Str) -> Separation? {
-  proved require has_no_loop(key.questions)
+  proved require is_numbered(key.questions), has_no_loop(key.questions)
+  proved require short_key.has_no_stray(key.questions)
   claim if result is some(found) {
     key.questions.has(found.question)
       and tells_apart(key.questions, found.question, first, second)
       and are_answers_toward(first, found.answers_for_first, key.questions, found.question)
       and are_answers_toward(second, found.answers_for_second, key.questions, found.question)
+  }
+
+  // The route leads to the question, and no question that tells them apart has a shorter one.
+  claim if result is some(found) {
+    is_route_to(key.questions, found.route, found.question.number)
+  }
+
+  claim if result is some(found) {
+    every other in key.questions {
+      every route: List<Step> {
+        if tells_apart(key.questions, other, first, second)
+            and is_route_to(key.questions, route, other.number) {
+          found.route.size <= route.size
+        }
+      }
+    }
   }
 
   // The student is never given the same words for both.
@@ -119,7 +156,15 @@ pub fn best(key: ShortKey, first: Str, second: Str) -> Separation? {
   arrivals = arrivals_at(key.questions)
 
   candidates = separating(key.questions, to_first, to_second)
-  at = try candidates.min_by(each => arrivals[each]?.steps else 0)
+  at = try nearest(candidates, arrivals)
+  prove every route: List<Step> {
+    every i in 0..key.questions.size {
+      if is_route_to(key.questions, route, i + 1) { steps_to(arrivals, i) <= route.size }
+    }
+  } by {
+    no_route_is_shorter(key.questions, arrivals, route)
+  }
+
   question = key.questions[at]
   Separation {
     question,
@@ -208,12 +253,35 @@ fn Leads.answers_of(self, question: Question) -> List<Text> {
 // The last step of a shortest route to a question, as the positions of a question and its answer.
 data Arrival { steps: Int, from: Int, answer: Int }
 
+fn steps_to(arrivals: [Arrival?], at: Int) -> Int { arrivals[at]?.steps else 0 }
+
+fn nearest(candidates: [Int], arrivals: [Arrival?]) -> Int? {
+  proved require every at in candidates { 0 <= at < arrivals.size }
+  claim (result is none) == candidates.is_empty()
+  claim if result is some(at) {
+    candidates.has(at)
+      and every other in candidates { steps_to(arrivals, at) <= steps_to(arrivals, other) }
+  }
+
+  candidates.min_by(at => steps_to(arrivals, at))
+}
+
 // The first question has none.
 fn arrivals_at(questions: [Question]) -> List<Arrival?> {
+  proved require has_no_loop(questions)
+  claim are_arrivals(questions, result, questions.size)
+
   var arrivals = List<Arrival?>.filled(questions.size, none)
   for from, question in questions {
-    steps = (arrivals[from]?.steps else 0) + 1
+    invariant are_arrivals(questions, arrivals, from)
+
+    steps = steps_to(arrivals, from) + 1
     for position, answer in question.answers {
+      invariant are_arrivals_from(questions, arrivals, from + 1)
+        and are_relaxed(questions, arrivals, from)
+      invariant steps == steps_to(arrivals, from) + 1
+      invariant every i in 0..position { arrives_within(arrivals, question.answers[i].to, steps) }
+
       :question(number) = answer.to else continue
       if arrivals[number - 1] is some(known) and known.steps <= steps { continue }
       arrivals[number - 1] = Arrival { steps, from, answer: position }
@@ -224,8 +292,19 @@ fn arrivals_at(questions: [Question]) -> List<Arrival?> {
 }
 
 fn route_to(goal: Int, questions: [Question], arrivals: [Arrival?]) -> List<Step> {
+  proved require is_numbered(questions), short_key.has_no_stray(questions)
+  proved require 0 <= goal < questions.size, are_arrivals(questions, arrivals, questions.size)
+  claim is_route_to(questions, result, goal + 1) and result.size == steps_to(arrivals, goal)
+
   var route = List<Step>(), at = goal
   while arrivals[at] is some(arrival) {
+    invariant 0 <= at < questions.size
+      and route.size + steps_to(arrivals, at) == steps_to(arrivals, goal)
+    invariant at + 1 == (route.last()?.question else goal + 1)
+    invariant every i, step in route {
+      is_step_to(questions, step, if i == 0 { goal + 1 } else { route[i - 1].question })
+    }
+
     at = arrival.from
     route.push(Step {
       question: questions[at].number,
@@ -233,5 +312,7 @@ fn route_to(goal: Int, questions: [Question], arrivals: [Arrival?]) -> List<Step
     })
   }
 
+  prove at == 0
+  proof steps_make_a_route(questions, route.reversed(), goal + 1)
   route.reversed()
 }
