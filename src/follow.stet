@@ -8,7 +8,7 @@ part proofs/follow
 
 import graph { Graph }
 import json { Json }
-import ./chart { Branch, Chart, Choice, Fork, Place, Source }
+import ./chart { Branch, Chart, Choice, Fork, Place, Source, Specimen }
 import ./keying { Spot }
 import ./names
 import ./original { Destination, Question, Questions }
@@ -51,6 +51,16 @@ pub fn from_key(
 
   claim result.chart.has_no_stray()
 
+  // Each local species that the keys reach is reached, even if links were cut.
+  claim every species in local {
+    if keying.has_each_once(local) and keying.reaches(keys, start, species) {
+      chart.identifies(result.chart.forks, result.chart.start, Specimen {
+        species,
+        false_answers: [],
+      })
+    }
+  }
+
   // No route is made up.
   claim every choices: List<Choice> {
     every species: Text {
@@ -72,6 +82,17 @@ pub fn from_key(
     else walk_from(atlas, first, :once)
     else panic("drawing each key once has no budget")
   proof routes_are_real(atlas, followed.chart, keying.start_of(keys, start))
+  prove every species in local {
+    if keying.has_each_once(local) and keying.reaches(keys, start, species) {
+      chart.identifies(followed.chart.forks, followed.chart.start, Specimen {
+        species,
+        false_answers: [],
+      })
+    }
+  } by {
+    stays_reached(atlas, followed.chart, start, Specimen { species, false_answers: [] })
+  }
+
   followed
 }
 
@@ -80,9 +101,11 @@ type Drawing = for_each_route(Int) | once
 
 // Returns none if the budget runs out.
 fn walk_from(atlas: Atlas, first: Int, drawing: Drawing) -> Followed? {
+  proved require 0 <= first < atlas.keys.size
   claim if result is some(followed) {
     are_copies(atlas, followed.chart.forks)
       and followed.chart.has_no_stray()
+      and has_linked_keys(atlas, followed.chart.forks)
       and followed.chart.start is :fork(at)
       and is_start(atlas, followed.chart.forks, at, first)
   }
@@ -112,6 +135,9 @@ type Atlas {
 
 fn Atlas.of(keys: [LinkedKey], local: [Text]) -> Atlas {
   claim result.keys == keys
+  claim if keying.has_each_once(local) {
+    every name in local { result.lists(name) }
+  }
 
   position_of = positions_of(keys)
   links = keys.map(key => links_of(key, keys, position_of))
@@ -175,7 +201,14 @@ type Walk {
 // out. The chart is read backwards, so the key that's mentioned first is drawn last.
 // allow(may-not-terminate): each call puts another key on the path, and a library has up to 10,000.
 fn Walk.visit(edit self, atlas: Atlas, key: Int) -> Size? {
-  proved require @is_faithful(atlas)
+  proved require 0 <= key < atlas.keys.size,
+    @is_on_path.size == atlas.keys.size,
+    not @is_on_path[key]
+  proved require @is_faithful(atlas), is_closed(atlas, @forks, @is_on_path)
+  claim if result is not none {
+    @is_on_path == old @is_on_path and is_closed(atlas, @forks, @is_on_path)
+  }
+
   claim if result is some(start) {
     @is_faithful(atlas)
       and (old @forks).is_prefix_of(@forks)
@@ -196,6 +229,7 @@ fn Walk.visit(edit self, atlas: Atlas, key: Int) -> Size? {
 
   var starts = Map<Text, Place>()
   @is_on_path[key] = true
+  spec path = @is_on_path
   for left, linked in reverse atlas.links[key] {
     invariant every at in (old @forks).size..@forks.size {
       chart.is_led_to(@forks, at) or is_linked_start(atlas.keys[key], starts, at)
@@ -207,6 +241,10 @@ fn Walk.visit(edit self, atlas: Atlas, key: Int) -> Size? {
 
     invariant @is_faithful(atlas) and (old @forks).is_prefix_of(@forks)
     invariant are_starts(atlas, @forks, starts)
+    invariant @is_on_path == path and is_closed(atlas, @forks, path)
+    invariant every i in left..atlas.links[key].size {
+      is_begun(atlas, @forks, path, atlas.links[key][i])
+    }
 
     id = atlas.keys[linked].id
     if @is_on_path[linked] {
@@ -223,6 +261,7 @@ fn Walk.visit(edit self, atlas: Atlas, key: Int) -> Size? {
   draw(atlas, key, starts, edit @forks, edit @missing_keys)
   proof drawing_makes_copies(atlas, key, starts, before, @forks)
   proof drawing_has_no_stray(atlas, key, starts, before, @forks)
+  proof drawing_stays_closed(atlas, key, starts, before, @forks, path, @is_on_path)
   start = @forks.size - 1
   @copies.get_or_insert(key, Map())[in_the_way] = start
   start

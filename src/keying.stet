@@ -38,6 +38,15 @@ pub spec fn is_same_species(one: Text, other: Text) -> Bool {
   max(one.size, other.size) <= Size.max_items() and names.species_id(one) == names.species_id(other)
 }
 
+// A reserve's list is like this, since its rows are stored by species_id.
+pub spec fn has_each_once(local: [Text]) -> Bool {
+  every one in local {
+    every other in local {
+      if is_same_species(one, other) { one == other }
+    }
+  }
+}
+
 // Whether some route from here to the species makes these choices in this order, and asks at most
 // `limit` questions. It may make other choices between them.
 pub spec fn has_route(
@@ -61,4 +70,9 @@ pub spec fn has_route(
             and has_route(keys, next, choices[1..], species, limit - 1))
       }
   }
+}
+
+// Whether any answers lead from the start of this key to the species.
+pub spec fn reaches(keys: [LinkedKey], start: Text, species: Text) -> Bool {
+  any limit: Int { has_route(keys, start_of(keys, start), [], species, limit) }
 }

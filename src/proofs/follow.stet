@@ -249,3 +249,161 @@ proof fn drawing_has_no_stray(
     }
   }
 }
+
+// ## Each species is reached
+spec fn Atlas.lists(self, name: Text) -> Bool {
+  keying.is_same_species(name, name) and @local_spelling.get(names.species_id(name)) == some(name)
+}
+
+spec fn has_start(atlas: Atlas, forks: [Fork], key: Int) -> Bool {
+  any at in 0..forks.size { is_start(atlas, forks, at, key) }
+}
+
+// The key has been drawn, or will be when the walk comes back to it.
+spec fn is_begun(atlas: Atlas, forks: [Fork], is_on_path: [Bool], key: Int) -> Bool {
+  (0 <= key < is_on_path.size and is_on_path[key]) or has_start(atlas, forks, key)
+}
+
+// So has each key that a drawn one links to, even by a link that was cut.
+spec fn is_closed(atlas: Atlas, forks: [Fork], is_on_path: [Bool]) -> Bool {
+  every fork in forks {
+    if keying.position_of(atlas.keys, fork.source.key) is some(key) {
+      every linked in atlas.links[key] { is_begun(atlas, forks, is_on_path, linked) }
+    }
+  }
+}
+
+// The same, once the walk is over.
+spec fn has_linked_keys(atlas: Atlas, forks: [Fork]) -> Bool {
+  every fork in forks {
+    if keying.position_of(atlas.keys, fork.source.key) is some(key) {
+      every linked in atlas.links[key] { has_start(atlas, forks, linked) }
+    }
+  }
+}
+
+proof fn drawing_stays_closed(
+  atlas: Atlas,
+  key: Int,
+  starts: Map<Text, Place>,
+  before: [Fork],
+  forks: [Fork],
+  with_key: [Bool],
+  without_key: [Bool],
+) {
+  require before.is_prefix_of(forks), is_drawing(atlas, key, starts, before.size, forks)
+  require with_key.size == atlas.keys.size, without_key == with_key.with_item_at(key, false)
+  require is_closed(atlas, before, with_key)
+  require every linked in atlas.links[key] { is_begun(atlas, before, with_key, linked) }
+  claim is_closed(atlas, forks, without_key)
+
+  prove every other in 0..atlas.keys.size {
+    if is_begun(atlas, before, with_key, other) { is_begun(atlas, forks, without_key, other) }
+  }
+}
+
+proof fn stays_reached(atlas: Atlas, whole: Chart, start: Text, specimen: Specimen) {
+  require are_copies(atlas, whole.forks), has_linked_keys(atlas, whole.forks), whole.has_no_stray()
+  require stands_for(atlas, whole.forks, whole.start, keying.start_of(atlas.keys, start))
+  require atlas.lists(specimen.species), specimen.false_answers.is_empty()
+  require keying.reaches(atlas.keys, start, specimen.species)
+  claim chart.identifies(whole.forks, whole.start, specimen)
+
+  prove every limit: Int {
+    if keying.has_route(
+      atlas.keys,
+      keying.start_of(atlas.keys, start),
+      [],
+      specimen.species,
+      limit,
+    ) {
+      chart.identifies(whole.forks, whole.start, specimen)
+    }
+  } by {
+    if whole.start is :fork(at) { species_is_reached(atlas, whole, at, specimen, limit) }
+  }
+}
+
+// Follow the route through the keys. Each of its questions is somewhere in the chart, so the last
+// one is, and there's a way to that from the start.
+proof fn species_is_reached(atlas: Atlas, whole: Chart, at: Size, specimen: Specimen, limit: Int) {
+  require are_copies(atlas, whole.forks), has_linked_keys(atlas, whole.forks), whole.has_no_stray()
+  require atlas.lists(specimen.species), specimen.false_answers.is_empty(), at < whole.forks.size
+  decreases max(limit, 0)
+  claim if keying.has_route(
+    atlas.keys,
+    :question(whole.forks[at].source),
+    [],
+    specimen.species,
+    limit,
+  ) {
+    chart.identifies(whole.forks, whole.start, specimen)
+  }
+
+  (keys, fork, species) = (atlas.keys, whole.forks[at], specimen.species)
+  prove is_copy(atlas, whole.forks[..at], fork)
+  if limit > 0 and keying.question_at(keys, fork.source) is some(question) {
+    prove every i, answer in question.answers {
+      if keying.has_route(
+        keys,
+        keying.spot_of(keys, fork.source.key, answer.to),
+        [],
+        species,
+        limit - 1,
+      ) {
+        chart.identifies(whole.forks, whole.start, specimen)
+      }
+    } by {
+      match keying.spot_of(keys, fork.source.key, answer.to) {
+        :lost => {}
+        :species(_) => {
+          prove fork.branches[i].to is :species(name) and name == species
+          prove chart.identifies(whole.forks, :fork(at), specimen)
+          route_goes_back_to_start(whole, at, specimen)
+        }
+        :question(source) => {
+          next_is_drawn(atlas, whole.forks, at, question, i, source)
+          if whole.forks.find_where(other => other.source == source) is some(next) {
+            species_is_reached(atlas, whole, next, specimen, limit - 1)
+          }
+        }
+      }
+    }
+  }
+}
+
+proof fn next_is_drawn(
+  atlas: Atlas,
+  forks: [Fork],
+  at: Size,
+  question: Question,
+  i: Int,
+  next: Source,
+) {
+  require at < forks.size, is_copy(atlas, forks[..at], forks[at]), has_linked_keys(atlas, forks)
+  require keying.question_at(atlas.keys, forks[at].source) == some(question),
+    0 <= i < question.answers.size
+  require keying.spot_of(atlas.keys, forks[at].source.key, question.answers[i].to)
+    == :question(next)
+  claim any fork in forks { fork.source == next }
+
+  if question.answers[i].to is :key(id)
+      and keying.position_of(atlas.keys, id) is some(linked)
+      and keying.position_of(atlas.keys, forks[at].source.key) is some(key) {
+    prove atlas.keys[key].questions.has(question)
+    prove atlas.links[key].has(linked)
+    prove has_start(atlas, forks, linked)
+  }
+}
+
+proof fn route_goes_back_to_start(whole: Chart, at: Size, specimen: Specimen) {
+  require whole.has_no_stray(), specimen.false_answers.is_empty(), at < whole.forks.size
+  require chart.identifies(whole.forks, :fork(at), specimen)
+  decreases whole.forks.size - at
+  claim chart.identifies(whole.forks, whole.start, specimen)
+
+  if whole.forks.find_where(fork => fork.leads_to(at)) is some(from) {
+    prove at < from and chart.identifies(whole.forks[..from], :fork(at), specimen)
+    route_goes_back_to_start(whole, from, specimen)
+  }
+}
