@@ -4,7 +4,7 @@
 // it leads to, and that depends on their route. Say that A and B each link to the other. Someone
 // who enters at A needs the link to B, and someone who enters at B needs the link to A. So each is
 // drawn twice, once with its link and once without.
-part proofs/follow
+part proofs/follow, proofs/circles
 
 import graph { Graph }
 import json { Json }
@@ -51,6 +51,16 @@ pub fn from_key(
 
   claim result.chart.has_no_stray()
 
+  // A specimen of a local species keeps its name, unless links were cut for every reader.
+  claim every specimen: Specimen {
+    if keying.has_each_once(local)
+        and local.has(specimen.species)
+        and result.cut_links.is_empty()
+        and keying.keys_out(keys, start, specimen) {
+      chart.identifies(result.chart.forks, result.chart.start, specimen)
+    }
+  }
+
   // Each local species that the keys reach is reached, even if links were cut.
   claim every species in local {
     if keying.has_each_once(local) and keying.reaches(keys, start, species) {
@@ -82,6 +92,17 @@ pub fn from_key(
     else walk_from(atlas, first, :once)
     else panic("drawing each key once has no budget")
   proof routes_are_real(atlas, followed.chart, keying.start_of(keys, start))
+  prove every specimen: Specimen {
+    if keying.has_each_once(local)
+        and local.has(specimen.species)
+        and followed.cut_links.is_empty()
+        and keying.keys_out(keys, start, specimen) {
+      chart.identifies(followed.chart.forks, followed.chart.start, specimen)
+    }
+  } by {
+    keeps_its_name(atlas, followed.chart, start, specimen)
+  }
+
   prove every species in local {
     if keying.has_each_once(local) and keying.reaches(keys, start, species) {
       chart.identifies(followed.chart.forks, followed.chart.start, Specimen {
@@ -108,9 +129,12 @@ fn walk_from(atlas: Atlas, first: Int, drawing: Drawing) -> Followed? {
       and has_linked_keys(atlas, followed.chart.forks)
       and followed.chart.start is :fork(at)
       and is_start(atlas, followed.chart.forks, at, first)
+      and (followed.cut_links.size > 0 or is_complete(atlas, followed.chart.forks[..at + 1], []))
   }
 
   var walk = Walk { drawing, is_on_path: List.filled(atlas.keys.size, false) }
+  prove barred_by(drawing is :once, walk.is_on_path).size == 0
+  prove barred_by(drawing is :once, walk.is_on_path) == []
   start = Place.fork(try walk.visit(atlas, first))
   Followed {
     chart: Chart { forks: take walk.forks, start },
@@ -124,13 +148,24 @@ type Atlas {
   keys: [LinkedKey],
   position_of: Map<Text, Int>,
   links: List<List<Int>>,
-  circles: List<Int?>,              // Keys that can each reach the other have the same number here.
+
+  // No link leads to a higher level, and keys that can each reach the other have the same one.
+  levels: List<u32>,
+  is_in_circle: List<Bool>,
   local_spelling: Map<Text, Text>,  // By species_id.
 }
   claim every id: Text { @position_of.get(id) == keying.position_of(@keys, id) }
   claim every at, key in @keys { keying.position_of(@keys, key.id) == some(at) }
   claim @links.size == @keys.size
+    and @levels.size == @keys.size
+    and @is_in_circle.size == @keys.size
   claim every at, key in @keys { are_links(@keys, key, @links[at]) }
+  claim every at, links in @links {
+    every linked in links {
+      @levels[linked] < @levels[at] or (@levels[linked] == @levels[at] and @is_in_circle[at])
+    }
+  }
+
   claim every id, name in @local_spelling { names.species_id(name) == id }
 
 fn Atlas.of(keys: [LinkedKey], local: [Text]) -> Atlas {
@@ -142,7 +177,28 @@ fn Atlas.of(keys: [LinkedKey], local: [Text]) -> Atlas {
   position_of = positions_of(keys)
   links = keys.map(key => links_of(key, keys, position_of))
   local_spelling = Map.of(local, name => (names.species_id(name), copy name))
-  Atlas { keys, position_of, circles: Graph.of_lists(links).cycles(), links, local_spelling }
+  levels = levels_of(links)
+  is_in_circle =
+    List.filled_by(keys.size, at => links[at].any(linked => levels[linked] == levels[at]))
+  Atlas { keys, position_of, links, levels, is_in_circle, local_spelling }
+}
+
+fn levels_of(links: [List<Int>]) -> List<u32> {
+  claim result.size == links.size
+  claim every at, of_key in links {
+    every linked in of_key { 0 <= linked < links.size and result[linked] <= result[at] }
+  }
+
+  levels = Graph.of_lists(links).strongly_connected_components().labels
+
+  // The graph library's numbering isn't proved, so what the proofs need of it is checked.
+  for at, of_key in links {
+    if of_key.any(linked => levels[linked] > levels[at]) {
+      panic("no link leads to a higher level")
+    }
+  }
+
+  levels
 }
 
 fn positions_of(keys: [LinkedKey]) -> Map<Text, Int> {
@@ -201,9 +257,7 @@ type Walk {
 // out. The chart is read backwards, so the key that's mentioned first is drawn last.
 // allow(may-not-terminate): each call puts another key on the path, and a library has up to 10,000.
 fn Walk.visit(edit self, atlas: Atlas, key: Int) -> Size? {
-  proved require 0 <= key < atlas.keys.size,
-    @is_on_path.size == atlas.keys.size,
-    not @is_on_path[key]
+  proved require can_enter(atlas, @is_on_path, key)
   proved require @is_faithful(atlas), is_closed(atlas, @forks, @is_on_path)
   claim if result is not none {
     @is_on_path == old @is_on_path and is_closed(atlas, @forks, @is_on_path)
@@ -219,17 +273,33 @@ fn Walk.visit(edit self, atlas: Atlas, key: Int) -> Size? {
     every at in (old @forks).size..@forks.size { at == start or chart.is_led_to(@forks, at) }
   }
 
-  in_the_way = if @drawing is :once { List<Int>() } else { @keys_in_the_way(atlas, key) }
+  proved require @cut_links.size > 0 or are_complete(atlas, @forks, @copies)
+  claim (@drawing is :once) == (old @drawing is :once) and @cut_links.size >= (old @cut_links).size
+  claim if result is some(start) and @cut_links.is_empty() {
+    are_complete(atlas, @forks, @copies)
+      and is_complete(atlas, @forks[..start + 1], barred_by(@drawing is :once, @is_on_path))
+  }
+
+  spec without_key = barred_by(@drawing is :once, @is_on_path)
+  in_the_way = keys_in_the_way(atlas, key, @is_on_path, edit @drawing)
   if @drawing is :for_each_route(left) and left < 0 { return none }
 
   if @copies.get(key) is some(copies) {
-    if copies.get(in_the_way) is some(start) { return start }
-    @spend(cost_of_a_copy(atlas.keys[key]))
+    if copies.get(in_the_way) is some(start) {
+      prove if @cut_links.is_empty() { is_complete(atlas, @forks[..start + 1], without_key) } by {
+        copy_can_be_shared(atlas, @forks[..start + 1], in_the_way, without_key)
+      }
+
+      return start
+    }
+
+    @drawing.spend(cost_of_a_copy(atlas.keys[key]))
   }
 
   var starts = Map<Text, Place>()
   @is_on_path[key] = true
   spec path = @is_on_path
+  spec with_key = barred_by(@drawing is :once, path)
   for left, linked in reverse atlas.links[key] {
     invariant every at in (old @forks).size..@forks.size {
       chart.is_led_to(@forks, at) or is_linked_start(atlas.keys[key], starts, at)
@@ -241,6 +311,13 @@ fn Walk.visit(edit self, atlas: Atlas, key: Int) -> Size? {
 
     invariant @is_faithful(atlas) and (old @forks).is_prefix_of(@forks)
     invariant are_starts(atlas, @forks, starts)
+    invariant (@drawing is :once) == (old @drawing is :once)
+      and @cut_links.size >= (old @cut_links).size
+    invariant @cut_links.size > 0 or are_complete(atlas, @forks, @copies)
+    invariant @cut_links.size > 0 or every i in left..atlas.links[key].size {
+      is_served(atlas, @forks, starts, with_key, atlas.links[key][i])
+    }
+
     invariant @is_on_path == path and is_closed(atlas, @forks, path)
     invariant every i in left..atlas.links[key].size {
       is_begun(atlas, @forks, path, atlas.links[key][i])
@@ -262,6 +339,13 @@ fn Walk.visit(edit self, atlas: Atlas, key: Int) -> Size? {
   proof drawing_makes_copies(atlas, key, starts, before, @forks)
   proof drawing_has_no_stray(atlas, key, starts, before, @forks)
   proof drawing_stays_closed(atlas, key, starts, before, @forks, path, @is_on_path)
+  prove if @cut_links.is_empty() {
+    is_complete(atlas, @forks, without_key) and is_complete(atlas, @forks, in_the_way)
+  } by {
+    drawing_is_complete(atlas, key, starts, before, @forks, without_key, with_key)
+    copy_is_fenced(atlas, key, @forks, in_the_way, without_key)
+  }
+
   start = @forks.size - 1
   @copies.get_or_insert(key, Map())[in_the_way] = start
   start
@@ -269,24 +353,63 @@ fn Walk.visit(edit self, atlas: Atlas, key: Int) -> Size? {
 
 // The keys on the reader's path that they could run into from this one. Nothing else about the path
 // changes what lies ahead, so two routes with the same keys in their way share a copy.
-fn Walk.keys_in_the_way(edit self, atlas: Atlas, key: Int) -> List<Int> {
-  circle = atlas.circles[key] else return []
+fn keys_in_the_way(atlas: Atlas, key: Int, is_on_path: [Bool], edit drawing: Drawing) -> List<Int> {
+  proved require can_enter(atlas, is_on_path, key)
+  claim (drawing is :once) == (old drawing is :once)
+  claim every other in result { barred_by(drawing is :once, is_on_path).has(other) }
+  claim is_fence(atlas, key, result, barred_by(drawing is :once, is_on_path))
 
+  spec barred = barred_by(drawing is :once, is_on_path)
+  if drawing is :once or not atlas.is_in_circle[key] {
+    proof nothing_is_in_the_way(atlas, key, barred)
+    return []
+  }
+
+  level = atlas.levels[key]
   var in_the_way = List<Int>(), seen = Set.of([key]), waiting: List<Int> = [key]
   while waiting.pop() is some(from) {
+    invariant drawing is not :once and seen.has(key)
+    invariant every other in in_the_way { barred.has(other) }
+    invariant every other in waiting {
+      0 <= other < atlas.keys.size and atlas.levels[other] == level and not barred.has(other)
+    }
+
+    invariant every other in seen {
+      in_the_way.has(other)
+        or waiting.has(other)
+        or (not barred.has(other) and is_searched(atlas, level, seen.keys(), other))
+    }
+
     links = atlas.links[from]
-    @spend(links.size * cost_of_a_link)
-    for linked in links {
-      if atlas.circles[linked] != circle or not seen.add(linked) { continue }
-      if @is_on_path[linked] { in_the_way.push(linked) } else { waiting.push(linked) }
+    drawing.spend(links.size * cost_of_a_link)
+    for done, linked in links {
+      invariant seen.has(key)
+      invariant every other in in_the_way { barred.has(other) }
+      invariant every other in waiting {
+        0 <= other < atlas.keys.size and atlas.levels[other] == level and not barred.has(other)
+      }
+
+      invariant every other in seen {
+        other == from
+          or in_the_way.has(other)
+          or waiting.has(other)
+          or (not barred.has(other) and is_searched(atlas, level, seen.keys(), other))
+      }
+
+      invariant every i in 0..done { is_ahead(atlas, level, seen.keys(), links[i]) }
+
+      if atlas.levels[linked] != level or not seen.add(linked) { continue }
+      if is_on_path[linked] { in_the_way.push(linked) } else { waiting.push(linked) }
     }
   }
 
-  in_the_way.sorted()
+  in_the_way.sort()
+  proof enclosure_is_fence(atlas, key, seen.keys(), in_the_way, barred)
+  in_the_way
 }
 
-fn Walk.spend(edit self, cost: Int) {
-  if edit @drawing is :for_each_route(left) { left -= cost }
+fn Drawing.spend(edit self, cost: Int) {
+  if edit self is :for_each_route(left) { left -= cost }
 }
 
 fn cost_of_a_copy(key: LinkedKey) -> Int {

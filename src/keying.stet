@@ -1,5 +1,5 @@
 // Terms for claims: how a reader gets through the original keys, by following their links.
-import ./chart { Choice, Source, begins_with }
+import ./chart { Choice, Source, Specimen, begins_with }
 import ./follow { LinkedKey }
 import ./names
 import ./original { Destination, Question }
@@ -75,4 +75,26 @@ pub spec fn has_route(
 // Whether any answers lead from the start of this key to the species.
 pub spec fn reaches(keys: [LinkedKey], start: Text, species: Text) -> Bool {
   any limit: Int { has_route(keys, start_of(keys, start), [], species, limit) }
+}
+
+// Whether true answers can take the reader from here to the specimen's name, by at most this many
+// questions. They may go round a circle of keys on the way.
+pub spec fn identifies(keys: [LinkedKey], spot: Spot, specimen: Specimen, limit: Int) -> Bool {
+  decreases max(limit, 0)
+
+  match spot {
+    :lost => false
+    :species(name) => is_same_species(name, specimen.species)
+    :question(source) => limit > 0
+      and question_at(keys, source) is some(question)
+      and any answer in question.answers {
+        specimen.fits(source, answer.text)
+          and identifies(keys, spot_of(keys, source.key, answer.to), specimen, limit - 1)
+      }
+  }
+}
+
+// Whether true answers lead from the start of this key to the specimen's name.
+pub spec fn keys_out(keys: [LinkedKey], start: Text, specimen: Specimen) -> Bool {
+  any limit: Int { identifies(keys, start_of(keys, start), specimen, limit) }
 }
