@@ -20,8 +20,24 @@ pub spec fn is_useful(fork: Fork, local: Set<Text>) -> Bool {
 }
 
 pub spec fn is_worded_as(fork: Fork, written: Fork) -> Bool {
-  fork.source == written.source and fork.text == written.text and every branch in fork.branches {
-    any other in written.branches { other.text == branch.text }
+  fork.source == written.source
+    and fork.text == written.text
+    and every branch in fork.branches {
+      any other in written.branches { other.text == branch.text }
+    }
+    and are_in_order(fork.branches, written.branches)
+}
+
+// Any two of the branches read as two written ones do, in the same order. So none is an extra.
+pub spec fn are_in_order(branches: [Branch], written: [Branch]) -> Bool {
+  every i, branch in branches {
+    every earlier in 0..i { has_pair(written, branches[earlier].text, branch.text) }
+  }
+}
+
+pub spec fn has_pair(written: [Branch], first: Text, second: Text) -> Bool {
+  any i, branch in written {
+    branch.text == second and any earlier in 0..i { written[earlier].text == first }
   }
 }
 
@@ -59,6 +75,10 @@ pub fn to_local(whole: Chart, local: Set<Text>) -> Chart {
     invariant every place in stand_ins { place.is_below(kept.forks.size) }
     invariant every place in stand_ins { place is :nowhere or is_live(place, local) }
     invariant every each in kept.forks { is_useful(each, local) }
+    invariant every each in kept.forks {
+      any written in whole.forks { is_worded_as(each, written) }
+    }
+
     invariant every i in 0..at {
       every specimen: Specimen {
         if local.has(specimen.species) and identifies(whole.forks, :fork(i), specimen) {
@@ -117,8 +137,15 @@ fn live_branches(branches: [Branch], stand_ins: [Place], local: Set<Text>) -> Li
     }
   }
 
+  claim are_in_order(result, branches)
+
   var live = List<Branch>()
-  for branch in branches {
+  for done, branch in branches {
+    invariant are_in_order(live, branches)
+    invariant every kept in live {
+      any i in 0..done { branches[i].text == kept.text }
+    }
+
     to = redirect(branch.to, stand_ins, local)
     if to is not :nowhere { live.push(Branch { text: branch.text, to }) }
   }

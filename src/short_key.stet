@@ -79,6 +79,11 @@ spec fn is_worded_as(question: Question, written: Fork) -> Bool {
     and every answer in question.answers {
       any branch in written.branches { branch.text == answer.text }
     }
+    and every i, answer in question.answers {
+      every earlier in 0..i {
+        prune.has_pair(written.branches, question.answers[earlier].text, answer.text)
+      }
+    }
 }
 
 spec fn is_named(name: Text, start: Next?, questions: [Question]) -> Bool {
