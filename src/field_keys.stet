@@ -11,6 +11,7 @@ import ./access { Reader }
 import ./follow { Link }
 import ./library { SavedKey }
 import ./names { Name, Slug }
+import ./reserve_key { ReserveKey }
 import ./reserves
 import ./separate { Separation }
 import ./short_key { ShortKey }
@@ -44,6 +45,10 @@ fn read_sources(reserve: Str, key: Str) -> Sources {
   })
 }
 
+fn Sources.reserve_key(self) -> ReserveKey {
+  reserve_key.of(@keys.map(key => key.decoded()), @start, @local)
+}
+
 data FieldKey is Json {
   short: format.Flat<ShortKey>,
   missing_keys: List<Text>,
@@ -51,12 +56,8 @@ data FieldKey is Json {
 }
 
 fn Sources.field_key(self) -> FieldKey {
-  followed = follow.from_key(@keys.map(key => key.decoded()), @start, @local)
-  FieldKey {
-    short: format.Flat(short_key.of(followed.chart, @local)),
-    missing_keys: followed.missing_keys,
-    cut_links: followed.cut_links,
-  }
+  ReserveKey { short, missing_keys, cut_links } = take @reserve_key()
+  FieldKey { short: format.Flat(short), missing_keys, cut_links }
 }
 
 fn show_short_key(_: Reader, request: http.Request, reserve: Slug, key: Slug) -> http.Response {
@@ -86,8 +87,8 @@ fn Sources.advice(self, confused: Confused) -> Advice {
   (first, second) = (@as_listed(confused.first, "first"), @as_listed(confused.second, "second"))
   error.check(first != second, "those are the same species", code: "same_species")
 
-  key = @field_key()
-  short = key.short.value
+  key = @reserve_key()
+  short = key.short
   if short.unreachable.has(first) { fail unreachable("first") }
   if short.unreachable.has(second) { fail unreachable("second") }
 

@@ -30,7 +30,7 @@ pub data Followed {
 
 // The copies that a tangle needs can double with each key in it. This is roughly the bytes that may
 // go into making them.
-const default_budget = 32_000_000
+pub const default_budget = 32_000_000
 const cost_of_a_link = 8
 const cost_of_a_line = 100
 

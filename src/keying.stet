@@ -98,3 +98,18 @@ pub spec fn identifies(keys: [LinkedKey], spot: Spot, specimen: Specimen, limit:
 pub spec fn keys_out(keys: [LinkedKey], start: Text, specimen: Specimen) -> Bool {
   any limit: Int { identifies(keys, start_of(keys, start), specimen, limit) }
 }
+
+// No question has two answers that are both true of the specimen.
+pub spec fn has_one_true_answer(keys: [LinkedKey], specimen: Specimen) -> Bool {
+  every key in keys {
+    every question in key.questions {
+      source = Source { key: key.id, question: question.number }
+      every i, answer in question.answers {
+        every earlier in 0..i {
+          not (specimen.fits(source, answer.text)
+            and specimen.fits(source, question.answers[earlier].text))
+        }
+      }
+    }
+  }
+}

@@ -5,6 +5,7 @@ import ./follow { LinkedKey }
 import ./samples { keys_of }
 import ./separate
 import ./short_key { Next, ShortKey }
+import ./reserve_key
 
 // ## Made-up libraries
 // There are few keys and species, so that circles, shared questions and repeated species are
@@ -171,20 +172,20 @@ test "a short key agrees with the routes through the original keys" (seed: u64) 
   var rng = random.new(seed)
   for budget in [1_000_000, 1_000_000, 1_000_000, 1_000, 0] {
     world = make_world(edit rng)
-    followed = follow.from_key(world.keys, "a", world.local, budget)
-    key = short_key.of(followed.chart, world.local)
+    made = reserve_key.of(world.keys, "a", world.local, budget)
+    key = made.short
     (originals, shorts) = (original_routes(world, "a", none, []), short_routes(key, key.start))
 
     expect_well_formed(world, key)
     expect_species_accounted_for(world, key, originals)
-    expect followed.missing_keys == missing_keys(world)
+    expect made.missing_keys == missing_keys(world)
 
     // It makes up no route, and so asks no question twice.
     expect shorts.all(short => originals.any(long => is_shortcut(short, long)))
 
     // Each specimen keeps its name.
-    expect budget < 1_000_000 or followed.cut_links.is_empty()
-    if followed.cut_links.is_empty() {
+    expect budget < 1_000_000 or made.cut_links.is_empty()
+    if made.cut_links.is_empty() {
       expect originals.all(long => shorts.any(short => is_shortcut(short, long)))
     }
   }
@@ -220,7 +221,7 @@ test "two species get the nearest question that tells them apart" (seed: u64, is
   var rng = random.new(seed)
   var world = make_world(edit rng)
   if is_ambiguous { repeat_wording(edit world.keys, edit rng) }
-  key = short_key.of(follow.from_key(world.keys, "a", world.local).chart, world.local)
+  key = reserve_key.of(world.keys, "a", world.local).short
 
   for first in world.local {
     for second in world.local {

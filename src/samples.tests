@@ -3,6 +3,7 @@ import ./chart { Chart, Place }
 import ./follow { LinkedKey }
 import ./original { Answer, Destination, Question, Questions }
 import ./short_key { ShortKey }
+import ./reserve_key
 
 // Reads a key such as "1: 2 | @frogs; 2: Boa | Iguana". A number is a question, a word after @ is a
 // key, and anything else is a species. The answers of question 2 of key k read "k2a" and "k2b".
@@ -51,5 +52,5 @@ fn outline_from(chart: Chart, place: Place) -> Text {
 
 // The short key that starts from the key "a".
 pub fn short_key_of(lines: [Str], local: [Text]) -> ShortKey {
-  short_key.of(follow.from_key(keys_of(lines), "a", local).chart, local)
+  reserve_key.of(keys_of(lines), "a", local).short
 }

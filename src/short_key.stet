@@ -54,6 +54,14 @@ pub spec fn has_route(questions: [Question], next: Next, choices: [Choice], spec
   }
 }
 
+pub spec fn ShortKey.names(self, specimen: Specimen) -> Bool {
+  @start is some(first) and identifies(@questions, first, specimen)
+}
+
+pub spec fn ShortKey.reaches(self, species: Text) -> Bool {
+  @start is some(first) and has_route(@questions, first, [], species)
+}
+
 pub spec fn Question.leads_to(self, number: Int) -> Bool {
   any answer in @answers { answer.to is :question(next) and next == number }
 }
@@ -71,6 +79,21 @@ spec fn leads_on(next: Next, number: Int, count: Int, local: [Text]) -> Bool {
     :question(later) => number < later <= count
     :species(name) => local.has(name)
   }
+}
+
+// The reader starts at question 1, and can get from there to each of the others. The numbers have
+// no gaps, and each answer leads to a higher one or to a local species. Each question separates
+// something.
+pub spec fn ShortKey.is_well_formed(self, local: [Text]) -> Bool {
+  (@questions.is_empty() or @start == some(:question(1)))
+    and (@start is not some(first) or leads_on(first, 0, @questions.size, local))
+    and has_no_stray(@questions)
+    and every at, question in @questions {
+      question.number == at + 1
+        and question.answers.size >= 2
+        and every answer in question.answers { leads_on(answer.to, at + 1, @questions.size, local) }
+        and any answer in question.answers { answer.to != question.answers[0].to }
+    }
 }
 
 spec fn is_worded_as(question: Question, written: Fork) -> Bool {
@@ -99,9 +122,7 @@ pub fn of(whole: Chart, local: [Text]) -> ShortKey {
   // A specimen of a local species keeps its name, and that species isn't called unreachable.
   claim every specimen: Specimen {
     if local.has(specimen.species) and chart.identifies(whole.forks, whole.start, specimen) {
-      result.start is some(start)
-        and identifies(result.questions, start, specimen)
-        and not result.unreachable.has(specimen.species)
+      result.names(specimen) and not result.unreachable.has(specimen.species)
     }
   }
 
@@ -121,29 +142,8 @@ pub fn of(whole: Chart, local: [Text]) -> ShortKey {
 
   claim every name in result.unreachable { local.has(name) }
 
-  // The reader starts at question 1, and can get from there to each question, and to each local
-  // species that isn't called unreachable.
-  claim result.questions.is_empty() or result.start == some(:question(1))
-  claim has_no_stray(result.questions)
-  claim every name in local {
-    result.unreachable.has(name)
-      or (result.start is some(start) and has_route(result.questions, start, [], name))
-  }
-
-  // The numbers have no gaps, and each answer leads to a higher one or to a local species.
-  claim result.start is not some(start) or leads_on(start, 0, result.questions.size, local)
-  claim every at, question in result.questions {
-    question.number == at + 1 and every answer in question.answers {
-      leads_on(answer.to, question.number, result.questions.size, local)
-    }
-  }
-
-  // Each question separates something, and reads as it did.
-  claim every question in result.questions {
-    question.answers.size >= 2
-      and any answer in question.answers { answer.to != question.answers[0].to }
-  }
-
+  claim every name in local { result.unreachable.has(name) or result.reaches(name) }
+  claim result.is_well_formed(local)
   claim every question in result.questions {
     any written in whole.forks { is_worded_as(question, written) }
   }

@@ -1,0 +1,117 @@
+// A reserve's short key, from the original keys and its list. The claims here are the spec's
+// promises, and don't mention the chart that's made on the way.
+part proofs/reserve_key
+
+import ./chart { Choice, Specimen }
+import ./follow { Link, LinkedKey }
+import ./keying
+import ./original
+import ./short_key { Question, ShortKey }
+
+pub data ReserveKey { short: ShortKey, missing_keys: List<Text>, cut_links: List<Link> }
+
+// ## Terms for claims
+// It has the text of the question that it came from, and some of that one's answers, in their
+// order.
+spec fn reads_as(question: Question, written: original.Question) -> Bool {
+  question.text == written.text and every i, answer in question.answers {
+    any same in written.answers { same.text == answer.text } and every earlier in 0..i {
+      any at, same in written.answers {
+        same.text == answer.text and any before in 0..at {
+          written.answers[before].text == question.answers[earlier].text
+        }
+      }
+    }
+  }
+}
+
+spec fn is_rightly_named(
+  keys: [LinkedKey],
+  start: Text,
+  local: [Text],
+  specimen: Specimen,
+) -> Bool {
+  keying.has_each_once(local)
+    and local.has(specimen.species)
+    and keying.keys_out(keys, start, specimen)
+}
+
+// ## Making one
+pub fn of(
+  keys: [LinkedKey],
+  start: Text,
+  local: [Text],
+  budget: Size = follow.default_budget,
+) -> ReserveKey {
+  // A local species is called unreachable just if the original keys don't reach it. Otherwise the
+  // short key reaches it, even if links were cut.
+  claim every species in local {
+    if keying.has_each_once(local) {
+      result.short.unreachable.has(species) != keying.reaches(keys, start, species)
+        and result.short.unreachable.has(species) != result.short.reaches(species)
+    }
+  }
+
+  claim every species in result.short.unreachable { local.has(species) }
+
+  // Unless links were cut, a specimen of a local species keeps its name.
+  claim every specimen: Specimen {
+    if result.cut_links.is_empty() and is_rightly_named(keys, start, local, specimen) {
+      result.short.names(specimen)
+    }
+  }
+
+  // It isn't given another name too, unless two answers of an original question are true of it.
+  claim every specimen: Specimen {
+    every mistaken: Specimen {
+      if result.cut_links.is_empty()
+          and is_rightly_named(keys, start, local, specimen)
+          and keying.has_one_true_answer(keys, specimen)
+          and mistaken.false_answers == specimen.false_answers
+          and result.short.names(mistaken) {
+        mistaken.species == specimen.species
+      }
+    }
+  }
+
+  // No route is made up: each is one through the original keys, with some questions left out.
+  claim every choices: List<Choice> {
+    every species: Text {
+      if result.short.start is some(first)
+          and short_key.has_route(result.short.questions, first, choices, species) {
+        any limit: Int {
+          keying.has_route(keys, keying.start_of(keys, start), choices, species, limit)
+        }
+      }
+    }
+  }
+
+  claim every question in result.short.questions {
+    keying.question_at(keys, question.source) is some(written) and reads_as(question, written)
+  }
+
+  claim result.short.is_well_formed(local)
+
+  followed = follow.from_key(keys, start, local, budget)
+  short = short_key.of(followed.chart, local)
+  prove every question in short.questions {
+    keying.question_at(keys, question.source) is some(written) and reads_as(question, written)
+  }
+
+  prove every specimen: Specimen {
+    every mistaken: Specimen {
+      if keying.has_one_true_answer(keys, specimen)
+          and mistaken.false_answers == specimen.false_answers
+          and short.names(specimen)
+          and short.names(mistaken) {
+        mistaken.species == specimen.species
+      }
+    }
+  } by {
+    if short.start is some(first) {
+      has_one_name(keys, short.questions, first, specimen, mistaken)
+    }
+  }
+
+  ReserveKey { short, missing_keys: followed.missing_keys, cut_links: followed.cut_links }
+}
