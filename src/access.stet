@@ -51,6 +51,11 @@ pub check Specialist { pub readonly id: Text, is_admin: Bool }
 pub Specialist is verbs.Caller<Text> {
   checks = ["not a ranger"]
   fn admit(take by: SignedIn<Text>, _given: (), edit _tx: verbs.NoDatabase) -> Specialist {
+    claim succeeds == (old by.role == Int(Role.specialist) or old by.role == Int(Role.admin))
+    claim if succeeds {
+      result.id == old by.id and result.is_admin == (old by.role == Int(Role.admin))
+    }
+
     is_admin = by.role == Int(Role.admin)
     if by.role != Int(Role.specialist) and not is_admin { fail error.forbidden() }
     Specialist { id: by.id, is_admin }
@@ -115,10 +120,18 @@ pub fn species_kept_by(
   edit tx: Tx,
   reserve_id: Str,
 ) -> sql.Writable<LocalSpecies, sql.Everyone> {
-  reserve = error.found(tx.find<Reserve>(all_reserves(), reserve_id))
+  claim if succeeds and caller.role != Int(Role.admin) {
+    any find_reserve(_, id) returned found { id == reserve_id and found.rangers.has(caller.id) }
+  }
+
+  reserve = find_reserve(edit tx, reserve_id)
   if caller.role != Int(Role.admin) and not reserve.rangers.has(caller.id) {
     fail error.forbidden("only the reserve's rangers keep its list")
   }
 
   LocalSpecies.rows().restrict_to("reserve_id = {reserve_id}")
+}
+
+fn find_reserve(edit tx: Tx, id: Str) -> Reserve {
+  error.found(tx.find<Reserve>(all_reserves(), id))
 }

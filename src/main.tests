@@ -3,6 +3,7 @@ import json
 import keys { FakeKeys }
 import sql
 import tasks
+import server/access_test { Customer }
 import server/db { Schema }
 import server/scenarios {
   Reply, TestClient, anonymous, as_user, becomes_true, kill, set_peer, start,
@@ -404,4 +405,49 @@ test "short keys come back after the database has been down" {
     set_peer("sql", :ok)
     expect becomes_true(1m, () => animals_at_selva().body == before)
   })
+}
+
+// ## Who may change what, on every route
+// A reserve and a key, and people who have no right to one or both of them.
+fn set_up_reserve(name: Str) -> Customer {
+  (author, keeper) =
+    (add_account("{name}-author", "specialist"), add_account("{name}-keeper", "ranger"))
+  (rival, visitor) =
+    (add_account("{name}-rival", "specialist"), add_account("{name}-visitor", "ranger"))
+  (key, reserve) = ("{name}-frogs", "{name}-selva")
+  _ = put_key(author, key, "1: 2 | @toads; 2: Hyla | Rana")
+  _ = put_reserve(admin(), reserve, ["{name}-keeper"])
+  _ = put_reserve(admin(), "{name}-cahuita", ["{name}-visitor"])
+  _ = change_list(keeper, reserve, add: ["Atta", "Hyla", "Rana"])
+  _ = change_list(keeper, reserve, add: ["Boa"], remove: ["Atta"])
+  _ = anonymous().get("/reserves/{reserve}/keys/{key}/separate?first=Hyla&second=Rana")
+
+  Customer {
+    people: [author, keeper, rival, visitor],
+    staff: [admin()],
+    staff_only: ["/accounts/*", "PUT DELETE /reserves/:id"],
+    never_changes: [
+      (
+        [keeper, rival, visitor],
+        "select id, title, specialist, questions::text, links from original_key where id = {key}",
+      ),
+      ([keeper, visitor], "select id, title, specialist, questions::text, links from original_key"),
+      ([author, rival, visitor], "select * from local_species where reserve_id = {reserve}"),
+      ([author, rival], "select * from local_species"),
+      ([author, keeper, rival, visitor], "select * from reserve"),
+      ([author, keeper, rival, visitor], "select id, role, token_hash::text from account"),
+    ],
+  }
+}
+
+test "no route lets anyone change a key, a list, a reserve or an account that isn't theirs" {
+  set_time_limit(5m)
+
+  // Everyone uses one library, and anyone may read the keys and the lists (NOTES.md).
+  access_test.run(
+    with_server,
+    set_up_reserve,
+    [:shared("/*"), :shared_reply("GET /keys/*"), :shared_reply("GET /reserves/*")],
+    read_rows: test_db.rows,
+  )
 }
