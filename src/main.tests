@@ -1,6 +1,7 @@
 // These tests run the real server beside an empty database, on a simulated network and clock.
 import json
 import keys { FakeKeys }
+import random { Rng }
 import sql
 import tasks
 import server/access_test { Customer }
@@ -9,7 +10,11 @@ import server/scenarios {
   Reply, TestClient, anonymous, as_user, becomes_true, kill, set_peer, start,
 }
 import server/test_db
+import ./follow { LinkedKey }
 import ./samples { questions_of }
+import ./reserve_key
+import ./separate { Separation }
+import ./short_key { ShortKey }
 
 with scenarios
 
@@ -450,4 +455,131 @@ test "no route lets anyone change a key, a list, a reserve or an account that is
     [:shared("/*"), :shared_reply("GET /keys/*"), :shared_reply("GET /reserves/*")],
     read_rows: test_db.rows,
   )
+}
+
+// ## The server against a model
+// What has been saved so far. The proofs start from these, so this tests the way to and from them:
+// who may save what, fetching the keys that a reader can come to, and the reply's JSON.
+data Saved {
+  specialist_of: Map<Text, Text> = Map(),  // By key.
+  keys: Map<Text, LinkedKey> = Map(),
+  ranger_at: Map<Text, Text> = Map(),         // By reserve.
+  lists: Map<Text, Map<Text, Text>> = Map(),  // By reserve, and then by the name in lower case.
+}
+
+const model_keys: List<Text> = ["a", "b", "c", "d"]
+const model_reserves: List<Text> = ["selva", "cahuita"]
+const model_species: List<Text> = ["Atta", "ATTA", "Boa", "boa", "Hyla", "Inga alba", "Inga Alba"]
+
+fn pick(edit rng: Rng, choices: [Text]) -> Text { choices[rng.below(choices.size)] }
+
+fn Saved.save_key(edit self, edit rng: Rng, who: Str, client: TestClient) {
+  id = pick(edit rng, model_keys)
+  var places = List<Text>()
+  for _ in 0..3 {
+    is_link = rng.below(2) == 0
+    places.push(
+      if is_link { "@{pick(edit rng, model_keys)}" } else { pick(edit rng, model_species) }
+    )
+  }
+
+  shorthand = "1: {places[0]} | 2; 2: {places[1]} | {places[2]}"
+  status = put_key(client, id, shorthand).status()
+  if not @may_change_key(who, id) {
+    expect status == 403
+    return
+  }
+
+  expect status == if @keys.has(id) { 200 } else { 201 }
+  _ = @specialist_of.get_or_insert(id, who)
+  @keys[id] = LinkedKey { id, questions: questions_of(id, shorthand) }
+}
+
+fn Saved.may_change_key(self, who: Str, id: Str) -> Bool {
+  who == "admin" or (who is "sara" | "sol" and (@specialist_of.get(id) else who) == who)
+}
+
+fn Saved.delete_key(edit self, edit rng: Rng, who: Str, client: TestClient) {
+  id = pick(edit rng, model_keys)
+  status = client.delete("/keys/{id}").status()
+  if not @may_change_key(who, id) {
+    expect status == 403
+    return
+  }
+
+  expect status == if @keys.has(id) { 204 } else { 404 }
+  _ = (@keys.swap_remove(id), @specialist_of.swap_remove(id))
+}
+
+fn Saved.change_species(edit self, edit rng: Rng, who: Str, client: TestClient) {
+  (reserve, name) = (pick(edit rng, model_reserves), pick(edit rng, model_species))
+  is_added = rng.below(4) > 0
+  reply = if is_added {
+    change_list(client, reserve, add: [name])
+  } else {
+    change_list(client, reserve, remove: [name])
+  }
+
+  is_allowed = who == "admin" or @ranger_at[reserve] == who
+  expect reply.status() == if is_allowed { 200 } else { 403 }
+  if not is_allowed { return }
+
+  edit list = @lists[reserve]
+  if is_added { list[name.lower_ascii()] = name } else { _ = list.swap_remove(name.lower_ascii()) }
+}
+
+fn Saved.post_ranger(edit self, reserve: Text, ranger: Text) {
+  expect put_reserve(admin(), reserve, [ranger]).status()
+    == if @lists.has(reserve) { 200 } else { 201 }
+  @ranger_at[reserve] = ranger
+  _ = @lists.get_or_insert(reserve, Map())
+}
+
+fn Saved.expect_short_key(self, reserve: Text, start: Text) {
+  path = "/reserves/{reserve}/keys/{start}"
+  reply = anonymous().get(path)
+  if not @keys.has(start) {
+    expect reply.status() == 404
+    return
+  }
+
+  local = @lists[reserve].values().sorted_by(name => name.lower_ascii())
+  made = reserve_key.of(@keys.values(), start, local)
+  expect json.decode<ShortKey>(reply.body) == made.short
+  expect reply.json_at("missing_keys") == json.encode(made.missing_keys)
+  if local.size < 2 { return }
+
+  (first, second) = (local[0], local[local.size - 1])
+  query = "first={first.upper_ascii().percent_encode()}&second={second.percent_encode()}"
+  advice = anonymous().get("{path}/separate?{query}")
+  if separate.best(made.short, first, second) is some(found) {
+    expect json.decode<Separation>(advice.body) == found
+  } else {
+    expect advice.text_at("code") == "unreachable"
+  }
+}
+
+test "each short key is made from what those with the right have saved" (seed: u64) {
+  set_time_limit(120s)
+  with_server(() => {
+    var rng = random.new(seed), saved = Saved {}, clients = Map.of_pairs([(copy "admin", admin())])
+    for id in ["sara", "sol"] { clients[id] = add_account(id, "specialist") }
+    for id in ["rafa", "rita"] { clients[id] = add_account(id, "ranger") }
+    saved.post_ranger("selva", "rafa")
+    saved.post_ranger("cahuita", "rita")
+
+    for step in 1..=40 {
+      who = pick(edit rng, clients.keys())
+      match rng.below(12) {
+        0 => saved.post_ranger(pick(edit rng, model_reserves), pick(edit rng, ["rafa", "rita"]))
+        1 => saved.delete_key(edit rng, who, clients[who])
+        2..=5 => saved.save_key(edit rng, who, clients[who])
+        else => saved.change_species(edit rng, who, clients[who])
+      }
+
+      if step % 4 == 0 {
+        saved.expect_short_key(pick(edit rng, model_reserves), pick(edit rng, model_keys))
+      }
+    }
+  })
 }
