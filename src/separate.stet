@@ -206,6 +206,7 @@ fn separating(questions: [Question], to_first: Leads, to_second: Leads) -> List<
 fn separates(question: Question, to_first: Leads, to_second: Leads) -> Bool {
   question.answers.any(answer => to_first.has(answer.to))
     and question.answers.any(answer => to_second.has(answer.to))
+    and not question.answers.any(answer => to_first.has(answer.to) and to_second.has(answer.to))
     and not share_wording(to_first.answers_of(question), to_second.answers_of(question))
 }
 

@@ -7,14 +7,14 @@ MAX_KEYS, MAX_LIBRARY_BYTES, MAX_SPECIES, MAX_BODY = 10_000, 32_000_000, 50_000,
 
 
 def encode(value):
-    return json.dumps(value, separators=(",", ":"))
+    return json.dumps(value, separators=(",", ":"), ensure_ascii=False)
 
 
 def call(method, path, body=None, expect=200):
     connection = http.client.HTTPConnection("127.0.0.1", int(os.environ["PORT"]), timeout=60)
     headers = {"Authorization": f"Bearer {ADMIN_TOKEN}", "Content-Type": "application/json"}
     began = time.monotonic()
-    connection.request(method, path, body and encode(body), headers)
+    connection.request(method, path, body and encode(body).encode(), headers)
     reply = connection.getresponse()
     data = reply.read()
     connection.close()
@@ -99,6 +99,18 @@ def fullest_library():
     assert len(separate("k0", 1, 2)["route"]) == 5 * MAX_SPECIES
 
 
+def longest_wording():
+    """Answers are compared by how they read, and a long run of accents is the slowest to read."""
+    def answer(text, n):
+        return {"text": text + "\u0301\u0316" * (MAX_BODY // 9), "to": species(n)}
+
+    load({"all": [question(1, *[{"key": f"k{n}"} for n in range(16)])]})
+    for n in range(16):
+        key = {"title": "Long", "questions": [{"number": 1, "answers": [answer("a", 1), answer("b", 2)]}]}
+        call("PUT", f"/keys/k{n}", key, 201)
+    assert separate("all", 1, 2)["question"]["number"] == 2
+
+
 def longest_chain():
     """Each key hands on to the next, and the last to the first."""
     load({f"k{n}": comb(1, n, {"key": f"k{(n + 1) % MAX_KEYS}"}) for n in range(MAX_KEYS)})
@@ -139,7 +151,7 @@ def wait_for(server):
 server = subprocess.Popen([os.environ["PROGRAM"]], env={**os.environ, "ADMIN_TOKEN": ADMIN_TOKEN})
 try:
     wait_for(server)
-    for case in [fullest_list, fullest_library, longest_chain, most_routes, tangles]:
+    for case in [fullest_list, fullest_library, longest_wording, longest_chain, most_routes, tangles]:
         print(case.__name__)
         case()
 finally:
