@@ -134,7 +134,6 @@ fn walk_from(atlas: Atlas, first: Int, drawing: Drawing) -> Followed? {
 
   var walk = Walk { drawing, is_on_path: List.filled(atlas.keys.size, false) }
   prove barred_by(drawing is :once, walk.is_on_path).size == 0
-  prove barred_by(drawing is :once, walk.is_on_path) == []
   start = Place.fork(try walk.visit(atlas, first))
   Followed {
     chart: Chart { forks: take walk.forks, start },
@@ -207,9 +206,6 @@ fn positions_of(keys: [LinkedKey]) -> Map<Text, Int> {
 
   var position_of = Map<Text, Int>()
   for position, key in keys {
-    invariant every at in 0..position { position_of.get(keys[at].id) == some(at) }
-    invariant every id, at in position_of { 0 <= at < position and keys[at].id == id }
-
     if position_of.has(key.id) { panic("no two keys have the same id") }
     position_of[key.id] = position
   }
@@ -224,7 +220,6 @@ fn links_of(key: LinkedKey, keys: [LinkedKey], position_of: Map<Text, Int>) -> L
   ids = original.linked_keys(key.questions)
   var links = List<Int>()
   for done, id in ids {
-    invariant links.all_distinct(linked => linked)
     invariant every linked in links { 0 <= linked < keys.size and ids[..done].has(keys[linked].id) }
     invariant every i in 0..done {
       position_of.get(ids[i]) is not some(linked) or links.has(linked)
@@ -259,22 +254,27 @@ type Walk {
 fn Walk.visit(edit self, atlas: Atlas, key: Int) -> Size? {
   proved require can_enter(atlas, @is_on_path, key)
   proved require @is_faithful(atlas), is_closed(atlas, @forks, @is_on_path)
-  claim if result is not none {
-    @is_on_path == old @is_on_path and is_closed(atlas, @forks, @is_on_path)
-  }
+  proved require @cut_links.size > 0 or are_complete(atlas, @forks, @copies)
+  claim (@drawing is :once) == (old @drawing is :once) and @cut_links.size >= (old @cut_links).size
 
+  // It only adds forks, and each is a copy of a question.
   claim if result is some(start) {
     @is_faithful(atlas)
       and (old @forks).is_prefix_of(@forks)
       and is_start(atlas, @forks, start, key)
   }
 
+  // Each of those but the start has a branch that leads to it.
   claim if result is some(start) {
     every at in (old @forks).size..@forks.size { at == start or chart.is_led_to(@forks, at) }
   }
 
-  proved require @cut_links.size > 0 or are_complete(atlas, @forks, @copies)
-  claim (@drawing is :once) == (old @drawing is :once) and @cut_links.size >= (old @cut_links).size
+  // Each key that they link to has been drawn, or is still on the path.
+  claim if result is not none {
+    @is_on_path == old @is_on_path and is_closed(atlas, @forks, @is_on_path)
+  }
+
+  // The copy names each specimen that the key does without going back to the path.
   claim if result is some(start) and @cut_links.is_empty() {
     are_complete(atlas, @forks, @copies)
       and is_complete(atlas, @forks[..start + 1], barred_by(@drawing is :once, @is_on_path))
@@ -368,7 +368,6 @@ fn keys_in_the_way(atlas: Atlas, key: Int, is_on_path: [Bool], edit drawing: Dra
   level = atlas.levels[key]
   var in_the_way = List<Int>(), seen = Set.of([key]), waiting: List<Int> = [key]
   while waiting.pop() is some(from) {
-    invariant drawing is not :once and seen.has(key)
     invariant every other in in_the_way { barred.has(other) }
     invariant every other in waiting {
       0 <= other < atlas.keys.size and atlas.levels[other] == level and not barred.has(other)
@@ -384,10 +383,6 @@ fn keys_in_the_way(atlas: Atlas, key: Int, is_on_path: [Bool], edit drawing: Dra
     drawing.spend(links.size * cost_of_a_link)
     for done, linked in links {
       invariant seen.has(key)
-      invariant every other in in_the_way { barred.has(other) }
-      invariant every other in waiting {
-        0 <= other < atlas.keys.size and atlas.levels[other] == level and not barred.has(other)
-      }
 
       invariant every other in seen {
         other == from

@@ -134,8 +134,6 @@ pub fn linked_keys(questions: [Question]) -> List<Text> {
 
   var linked = Set<Text>()
   for done, question in questions {
-    invariant every id: Text { linked.has(id) == links_to(questions[..done], id) }
-
     for seen, answer in question.answers {
       invariant every id: Text {
         linked.has(id)

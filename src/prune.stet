@@ -87,6 +87,7 @@ pub fn to_local(whole: Chart, local: Set<Text>) -> Chart {
       }
     }
 
+    // So far no route has been made up, and each kept fork can still be reached from the start.
     invariant every i in 0..at {
       invents_nothing(kept.forks, stand_ins[i], whole.forks, :fork(i))
     }
@@ -140,12 +141,7 @@ fn live_branches(branches: [Branch], stand_ins: [Place], local: Set<Text>) -> Li
   claim are_in_order(result, branches)
 
   var live = List<Branch>()
-  for done, branch in branches {
-    invariant are_in_order(live, branches)
-    invariant every kept in live {
-      any i in 0..done { branches[i].text == kept.text }
-    }
-
+  for branch in branches {
     to = redirect(branch.to, stand_ins, local)
     if to is not :nowhere { live.push(Branch { text: branch.text, to }) }
   }

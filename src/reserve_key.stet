@@ -86,6 +86,7 @@ pub fn of(
     }
   }
 
+  // Each question reads as its specialist wrote it, and has no answer that they didn't write.
   claim every question in result.short.questions {
     keying.question_at(keys, question.source) is some(written) and reads_as(question, written)
   }

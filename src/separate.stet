@@ -274,8 +274,6 @@ fn arrivals_at(questions: [Question]) -> List<Arrival?> {
 
   var arrivals = List<Arrival?>.filled(questions.size, none)
   for from, question in questions {
-    invariant are_arrivals(questions, arrivals, from)
-
     steps = steps_to(arrivals, from) + 1
     for position, answer in question.answers {
       invariant are_arrivals_from(questions, arrivals, from + 1)
@@ -302,9 +300,6 @@ fn route_to(goal: Int, questions: [Question], arrivals: [Arrival?]) -> List<Step
     invariant 0 <= at < questions.size
       and route.size + steps_to(arrivals, at) == steps_to(arrivals, goal)
     invariant at + 1 == (route.last()?.question else goal + 1)
-    invariant every i, step in route {
-      is_step_to(questions, step, if i == 0 { goal + 1 } else { route[i - 1].question })
-    }
 
     at = arrival.from
     route.push(Step {
@@ -313,7 +308,6 @@ fn route_to(goal: Int, questions: [Question], arrivals: [Arrival?]) -> List<Step
     })
   }
 
-  prove at == 0
   proof steps_make_a_route(questions, route.reversed(), goal + 1)
   route.reversed()
 }

@@ -154,7 +154,6 @@ pub fn of(whole: Chart, local: [Text]) -> ShortKey {
   // A chart has its start last, so it's numbered backwards.
   var questions = List<Question>()
   for at in 0..count {
-    invariant questions.size == at
     invariant every i, question in questions {
       question.number == i + 1 and is_copy(question, short.forks[count - 1 - i], count)
     }

@@ -181,9 +181,6 @@ proof fn keeps_its_name(atlas: Atlas, whole: Chart, start: Text, specimen: Speci
     }
   } by {
     nothing_is_barred(atlas.keys, [], spot, specimen, limit)
-    if limit > 0 and whole.start is :fork(first) {
-      complete_copy_names(atlas, whole.forks[..first + 1], [], specimen, limit)
-    }
   }
 }
 
@@ -196,10 +193,6 @@ proof fn link_is_listed(atlas: Atlas, source: Source, question: Question) {
         atlas.links[key].has(linked)
       }
     }
-
-  if keying.position_of(atlas.keys, source.key) is some(key) {
-    prove atlas.keys[key].questions.has(question)
-  }
 }
 
 proof fn drawing_names_specimen(
@@ -304,7 +297,6 @@ proof fn circle_is_needless(
   if limit > 0
       and spot is :question(source)
       and keying.question_at(keys, source) is some(question) {
-    complete_copy_names(atlas, forks, with_key, specimen, limit - 1)
     prove every answer in question.answers {
       next = keying.spot_of(keys, source.key, answer.to)
       if identifies_without(keys, without_key, next, specimen, limit - 1) {
@@ -422,9 +414,6 @@ proof fn route_stays_enclosed(
       and spot is :question(source)
       and keying.question_at(keys, source) is some(question) {
     link_is_listed(atlas, source, question)
-    if keying.position_of(keys, source.key) is some(key) {
-      prove is_searched(atlas, level, seen, key)
-    }
 
     prove every answer in question.answers {
       next = keying.spot_of(keys, source.key, answer.to)
@@ -482,9 +471,5 @@ proof fn nothing_is_in_the_way(atlas: Atlas, key: Int, barred: [Int]) {
 
   claim is_fence(atlas, key, [], barred)
 
-  if barred.is_empty() {
-    prove barred == []
-  } else {
-    enclosure_is_fence(atlas, key, [key], [], barred)
-  }
+  if barred.size > 0 { enclosure_is_fence(atlas, key, [key], [], barred) }
 }

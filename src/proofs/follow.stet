@@ -117,7 +117,6 @@ proof fn drawing_makes_copies(
   require are_copies(atlas, before), are_starts(atlas, before, starts)
   claim are_copies(atlas, forks)
 
-  prove every at in before.size..forks.size { is_copy(atlas, forks[..at], forks[at]) }
   prove every at in 0..before.size { forks[..at] == before[..at] and forks[at] == before[at] }
 }
 
@@ -152,8 +151,6 @@ proof fn route_is_real(
 
   if place is :fork(at) and keying.question_at(atlas.keys, forks[at].source) is some(question) {
     earlier = forks[..at]
-    prove is_copy(atlas, earlier, forks[at])
-    prove are_copies(atlas, earlier)
     prove every i, branch in forks[at].branches {
       next = keying.spot_of(atlas.keys, forks[at].source.key, question.answers[i].to)
       (not chart.has_route(earlier, branch.to, choices, species)
@@ -234,7 +231,6 @@ proof fn drawing_has_no_stray(
 
   prove every at in before.size..forks.size - 1 { chart.is_led_to(forks, at) } by {
     number = forks[at].source.question
-    prove forks[at].source != forks[forks.size - 1].source
     prove any position in 1..questions.size { questions[position].number == number }
     prove every question in questions {
       every i, answer in question.answers {
@@ -296,10 +292,6 @@ proof fn drawing_stays_closed(
   require is_closed(atlas, before, with_key)
   require every linked in atlas.links[key] { is_begun(atlas, before, with_key, linked) }
   claim is_closed(atlas, forks, without_key)
-
-  prove every other in 0..atlas.keys.size {
-    if is_begun(atlas, before, with_key, other) { is_begun(atlas, forks, without_key, other) }
-  }
 }
 
 proof fn stays_reached(atlas: Atlas, whole: Chart, start: Text, specimen: Specimen) {
@@ -341,7 +333,6 @@ proof fn species_is_reached(atlas: Atlas, whole: Chart, at: Size, specimen: Spec
   }
 
   (keys, fork, species) = (atlas.keys, whole.forks[at], specimen.species)
-  prove is_copy(atlas, whole.forks[..at], fork)
   if limit > 0 and keying.question_at(keys, fork.source) is some(question) {
     prove every i, answer in question.answers {
       if keying.has_route(
@@ -356,11 +347,7 @@ proof fn species_is_reached(atlas: Atlas, whole: Chart, at: Size, specimen: Spec
     } by {
       match keying.spot_of(keys, fork.source.key, answer.to) {
         :lost => {}
-        :species(_) => {
-          prove fork.branches[i].to is :species(name) and name == species
-          prove chart.identifies(whole.forks, :fork(at), specimen)
-          route_goes_back_to_start(whole, at, specimen)
-        }
+        :species(_) => { route_goes_back_to_start(whole, at, specimen) }
         :question(source) => {
           next_is_drawn(atlas, whole.forks, at, question, i, source)
           if whole.forks.find_where(other => other.source == source) is some(next) {
@@ -390,9 +377,7 @@ proof fn next_is_drawn(
   if question.answers[i].to is :key(id)
       and keying.position_of(atlas.keys, id) is some(linked)
       and keying.position_of(atlas.keys, forks[at].source.key) is some(key) {
-    prove atlas.keys[key].questions.has(question)
     prove atlas.links[key].has(linked)
-    prove has_start(atlas, forks, linked)
   }
 }
 
@@ -403,7 +388,6 @@ proof fn route_goes_back_to_start(whole: Chart, at: Size, specimen: Specimen) {
   claim chart.identifies(whole.forks, whole.start, specimen)
 
   if whole.forks.find_where(fork => fork.leads_to(at)) is some(from) {
-    prove at < from and chart.identifies(whole.forks[..from], :fork(at), specimen)
     route_goes_back_to_start(whole, from, specimen)
   }
 }

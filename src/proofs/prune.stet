@@ -83,15 +83,4 @@ proof fn pruning_strands_nothing(
   }
 
   claim is_none_stranded(whole, stand_ins + [stand_in], kept)
-
-  done = stand_ins.size
-  prove is_awaited(whole, done, done + 1)
-  prove every i, place in stand_ins {
-    if place is :fork(at) and is_awaited(whole, i, done) {
-      is_awaited(whole, i, done + 1) or chart.is_led_to(kept, at) or stand_in == place
-    }
-  }
-
-  prove (stand_ins + [stand_in])[done] == stand_in
-  prove every i, place in stand_ins { (stand_ins + [stand_in])[i] == place }
 }

@@ -21,27 +21,9 @@ proof fn has_one_name(
 
   if next is :question(number) {
     question = questions[number - 1]
-    one_answer_fits(keys, question, specimen)
     if question.answers.first_where(each => specimen.fits(question.source, each.text))
         is some(answer) {
       has_one_name(keys, questions, answer.to, specimen, mistaken)
     }
-  }
-}
-
-proof fn one_answer_fits(keys: [LinkedKey], question: Question, specimen: Specimen) {
-  require keying.question_at(keys, question.source) is some(written) and reads_as(question, written)
-  require keying.has_one_true_answer(keys, specimen)
-  claim every i, answer in question.answers {
-    every earlier in 0..i {
-      not (specimen.fits(question.source, answer.text)
-        and specimen.fits(question.source, question.answers[earlier].text))
-    }
-  }
-
-  if keying.position_of(keys, question.source.key) is some(at)
-      and keying.question_at(keys, question.source) is some(same) {
-    prove keys[at].questions.has(same)
-      and question.source == chart.Source { key: keys[at].id, question: same.number }
   }
 }

@@ -113,16 +113,10 @@ proof fn numbering_leaves_no_stray(short: Chart, questions: [Question]) {
   claim questions.is_empty() or (short.start is :fork(at) and at == short.forks.size - 1)
 
   count = short.forks.size
-  prove not chart.is_led_to(short.forks, count - 1)
   prove every at in 1..count {
     any earlier in 0..at { questions[earlier].leads_to(at + 1) }
   } by {
     prove chart.is_led_to(short.forks, count - 1 - at)
-    prove every from, fork in short.forks {
-      if fork.leads_to(count - 1 - at) {
-        count - 1 - from < at and questions[count - 1 - from].leads_to(at + 1)
-      }
-    }
   }
 }
 
@@ -139,7 +133,6 @@ proof fn route_goes_back_to_start(questions: [Question], number: Int, species: T
       has_route(questions, :question(1), [], species)
     }
   } by {
-    prove has_route(questions, :question(earlier + 1), [], species)
     route_goes_back_to_start(questions, earlier + 1, species)
   }
 }
