@@ -1,7 +1,7 @@
 // Tries the whole of following, pruning and numbering on made-up libraries, against a slow model
 // that lists every route a reader could take.
 import random { Rng }
-import ./follow { LinkedKey }
+import ./follow { Link, LinkedKey }
 import ./samples { keys_of }
 import ./separate
 import ./short_key { Next, ShortKey }
@@ -183,12 +183,26 @@ test "a short key agrees with the routes through the original keys" (seed: u64) 
     // It makes up no route, and so asks no question twice.
     expect shorts.all(short => originals.any(long => is_shortcut(short, long)))
 
-    // Each specimen keeps its name.
+    // Each specimen keeps its name, unless it needs a link that's reported as cut.
     expect budget < 1_000_000 or made.cut_links.is_empty()
-    if made.cut_links.is_empty() {
-      expect originals.all(long => shorts.any(short => is_shortcut(short, long)))
+    uncut = original_routes(world.without(made.cut_links), "a", none, [])
+    expect uncut.all(long => shorts.any(short => is_shortcut(short, long)))
+  }
+}
+
+fn World.without(self, links: [Link]) -> World {
+  var world = copy self
+  for edit key in world.keys {
+    for edit question in key.questions {
+      for edit answer in question.answers {
+        if answer.to is :key(to) and links.has(Link { from: key.id, to }) {
+          answer.to = :key("cut")
+        }
+      }
     }
   }
+
+  world
 }
 
 // The answers of a question that are on some route to this species.
