@@ -12,6 +12,9 @@
 - **Which question "best" separates two species?** We take one that has an answer for each and no
   answer that could still be either. Of several, it's the one that's fewest answers from question 1,
   and then the one with the lowest number.
+- **May two answers of a question read the same?** We refuse such a key, since a reader couldn't
+  choose between them. Case doesn't count as a difference, so a specialist who means "P3" and "p3"
+  as different teeth has to say so in words.
 - **Are species lists public?** Students have no accounts, so anyone may read keys, lists and short
   keys. A reserve that keeps a poached species secret has to leave it off its list.
 
@@ -19,12 +22,14 @@
 1. Every species on my reserve's list that the original keys reach is in the short key, and each
    other species on the list is reported as unreachable. No species from elsewhere is in it.
 2. If the original keys name my specimen as a local species, the same answers give it the same name
-   in the short key, unless it warns me of `cut_links`.
+   in the short key, unless it warns me of `cut_links`. The short key makes up no route.
 3. Every question that I'm asked has at least two answers that lead to local species, and they don't
    all lead to the same place.
 4. Questions and answers read exactly as the specialist wrote them.
-5. Questions are numbered from 1 without gaps, and no answer takes me back to an earlier point.
-6. The question that I'm given for two species really does tell them apart.
+5. I start at question 1, and can get to each of the others. They're numbered without gaps, and no
+   answer takes me back to an earlier point.
+6. The question that I'm given for two species really does tell them apart, in different words, and
+   the route that I'm given leads to it.
 7. Only a key's specialist can change the key, and only a reserve's rangers can change its list,
    apart from the admin.
 
@@ -34,8 +39,8 @@
   with gaps allowed. Wording can't be blank or have a NUL, and a name is one line of up to 300 bytes.
 - A key is refused if it repeats a number, leads to a question that it lacks, has one that can't be
   reached, or loops within itself. Loops between keys are allowed, since nobody owns all of one.
-- A key is also refused if two answers of one question read the same, whatever their case and spacing.
-  One that was saved before that rule is still followed, but such a question isn't given for two
+- A key is also refused if two answers of one question read the same, whatever their case and
+  spacing. An older key with such a question is still followed, but the question isn't given for two
   species that it has the same words for. If no other question separates them, the reply says so.
 - A key may link to one that isn't there yet, and may be deleted while others link to it. Such an
   answer leads to no local species, so it's removed. A specimen of an unreachable species may

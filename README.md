@@ -75,16 +75,33 @@ The admin may also change any key or list. An id is 1 to 80 lower-case letters, 
 The library holds up to 10,000 keys and 32 MB, a key up to 2 MB, and a list up to 50,000 species. An address may make 600 reads a minute. A short key from 12,000 questions takes about 0.1 s. One from a full library takes about 1 s, and 60 of those at once took 2 GB of memory.
 
 ## What's proved, and what's tested
-The service first joins the linked keys into one chart (src/follow.stet), and then prunes and numbers that. These are **proved** for every chart and list:
-- If a specimen's true answers lead through the chart to its name, and it's a local species, they lead to that name in the short key too. So every local species that the chart reaches is reached, and isn't called unreachable.
-- Each species on the list is either named in the short key or called unreachable. No other species is either.
-- Questions are numbered from 1 without gaps. Each answer leads to a local species or to a question with a higher number, so none is dead and none leads back.
-- Each question has at least two answers, which don't all lead to one place. Its wording and theirs are those of the chart's question.
-- Any two different species that the short key reaches get a question. It has an answer that leads to each and none that leads to both, and the answers given for a species do lead to it.
+The proofs start from the keys and the list once they've been read from the database, and end at the short key before it's written as JSON.
 
-That the chart has no loop is **checked on every call**.
+**Proved** of the short key, for every set of original keys and every list (src/reserve_key.stet):
+- Each species on the list that the original keys reach is reached from the start of the short key, however the keys spell it and however tangled they are. Just the others are called unreachable, and no species from elsewhere is named.
+- If `cut_links` is empty, and a specimen's true answers lead through the original keys to its name, and it's a local species, they lead to that name in the short key too. If it has at most one true answer to each question, they lead to no other name.
+- No route is made up. Each is a route through the original keys to the same species, with some questions left out.
+- Each question has the text of the original that it names as its `source`, and some of that one's answers, in their order and unchanged. It has at least two, which don't all lead to one place.
+- The reader starts at question 1, and can get to every other. The numbers have no gaps, and each answer leads to a local species or to a higher number, so none is dead and none leads back.
+
+The first two suppose that the list has each species once, which its table's primary key sees to.
+
+**Proved** of the question for two species (src/separate.stet):
+- It has an answer that leads to each, and none that leads to both. The answers given for a species are just those that lead to it, and none for one reads the same as one for the other.
+- Its `route` leads to it from question 1, and no question that tells the two apart has a shorter one.
+- If any question tells them apart, one is found. There is one for any two different species that the short key reaches, unless a question has two answers that read the same. The check that keeps such a key out of the library is proved to find them all, and nothing else.
+
+**Proved** of callers (src/access.stet): a route that asks for a specialist admits just specialists and the admin, and `species_kept_by` only gives a list to the admin or to someone among that reserve's rangers. Which rows a statement then changes is only tested.
+
+These are **checked on every call**, and the proofs rely on them. A request that failed one would get a 500:
+- The graph library has put a key's questions, and the circles of keys, in a sound order.
+- The keys have different ids, and none has a flaw. The chart that they're joined into has no loop.
 
 The rest is **only tested**:
-- Against a model that lists every route through made-up libraries: that joining the keys keeps their routes and their wording, that the short key starts at question 1 and has no made-up route or stray question, and that the separating question is the nearest one.
-- By examples, and by the real server on a simulated network: matching species' names, refusing flawed keys, storage, JSON, who may change what, callers who act at once, crashes and outages.
-- By test/largest.py, on the built program: the largest library and list, the longest chain of keys, and tangles.
+- Which names are one species and which answers read the same. The proofs take both from src/names.stet, which is tried on generated spellings.
+- That a request ends, and gets a key. The proofs are about the calls that return.
+- Against a model that lists every route through made-up libraries of up to nine keys: that `cut_links` is empty unless the budget runs out and lists each link that was cut for everyone, that `missing_keys` is right, and that the lowest number wins among equally near questions.
+- Against a model of what's been saved, on the real server: storage, fetching the linked keys, and JSON.
+- On every route, including any that's added: that nobody but the admin changes a key, a list, a reserve or an account that isn't theirs. The test makes up its requests, and prints a note if it can't get a route to work.
+- By examples, on a simulated network: refusing flawed keys, tokens, callers who act at once, crashes and outages.
+- By test/largest.py, on the built program: the largest library and list, the longest wording, the longest chain of keys, and tangles.
