@@ -7,7 +7,7 @@ import tasks
 import server/access_test { Customer }
 import server/db { Schema }
 import server/scenarios {
-  Reply, TestClient, anonymous, as_user, becomes_true, kill, set_peer, start,
+  Reply, TestClient, anonymous, as_user, becomes_true, kill, set_peer, start, wait,
 }
 import server/test_db
 import ./follow { LinkedKey }
@@ -410,6 +410,38 @@ test "short keys come back after the database has been down" {
     set_peer("sql", :ok)
     expect becomes_true(1m, () => animals_at_selva().body == before)
   })
+}
+
+// ## Crowds
+fn from_address(address: Str) -> TestClient { anonymous().with_header("x-forwarded-for", address) }
+
+// How long it takes to get a good reply from an address that has asked for nothing else.
+fn time_to_get(path: Str) -> Duration {
+  began = Clock.monotonic()
+  expect from_address("203.0.113.1").get(path).status() == 200
+  Clock.monotonic() - began
+}
+
+// Computing takes none of a scene's time, so a slow database stands in for a large library.
+fn expect_no_hold_up(crowded: Str, wanted: Str) {
+  test_db.run(main, database.Migrations.steps, behind_proxy: true, () => {
+    set_up_selva()
+    set_peer("sql", :slow(100ms))
+    alone = time_to_get(wanted)
+
+    _ = tasks.map_index(101, i => {
+      if i < 100 {
+        expect from_address("198.51.100.1").get(crowded).status() == 200
+      } else {
+        wait(500ms)
+        expect time_to_get(wanted) <= alone + 1s
+      }
+    })
+  })
+}
+
+test "a crowd at one address gets its short keys, and doesn't hold up another's" {
+  expect_no_hold_up("/reserves/selva/keys/animals", "/reserves/selva/keys/frogs")
 }
 
 // ## Who may change what, on every route
