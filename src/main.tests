@@ -422,8 +422,19 @@ fn time_to_get(path: Str) -> Duration {
   Clock.monotonic() - began
 }
 
+const public_reads: List<Text> = [
+  "/keys",
+  "/keys/frogs",
+  "/reserves",
+  "/reserves/selva/species",
+  "/reserves/selva/keys/animals",
+  "/reserves/selva/keys/animals/separate?first=Hyla&second=Rana",
+]
+
 // Computing takes none of a scene's time, so a slow database stands in for a large library.
-fn expect_no_hold_up(crowded: Str, wanted: Str) {
+test "a crowd at one address is served, and doesn't hold up another, whatever either reads" {
+  set_time_limit(120s)
+  (crowded, wanted) = (each(public_reads), each(public_reads))
   test_db.run(main, database.Migrations.steps, behind_proxy: true, () => {
     set_up_selva()
     set_peer("sql", :slow(100ms))
@@ -438,10 +449,6 @@ fn expect_no_hold_up(crowded: Str, wanted: Str) {
       }
     })
   })
-}
-
-test "a crowd at one address gets its short keys, and doesn't hold up another's" {
-  expect_no_hold_up("/reserves/selva/keys/animals", "/reserves/selva/keys/frogs")
 }
 
 // ## Who may change what, on every route
