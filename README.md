@@ -8,7 +8,7 @@ Build it with `stet build`, which writes tmp/main. It needs Postgres 14 or later
     export ADMIN_TOKEN=$(openssl rand -hex 16)
     DATABASE_URL=postgres://user:password@localhost/field_keys tmp/main
 
-To try it on a development database, run `sh kit/bin/with-database tmp/main` instead. It listens on 127.0.0.1:8080, unless you set `HOST` and `PORT`. Set `HOSTS` to the names that it's served under.
+To try it on a development database, run `sh kit/bin/with-database tmp/main` instead. It listens on 127.0.0.1:8080, unless you set `HOST` and `PORT`. Set `HOSTS` to the names that it's served under. Behind a proxy, set `STET_BEHIND_PROXY=https` (or `http`), or all readers count as one address.
 
 ## An example
 The admin adds a specialist, a ranger and a reserve. The specialist adds two linked keys, and the ranger lists what lives there.
@@ -72,7 +72,7 @@ The second reply has question 2, with `answers_for_first`, `answers_for_second`,
 
 The admin may also change any key or list. An id is 1 to 80 lower-case letters, digits or hyphens.
 
-The library holds up to 10,000 keys and 32 MB, a key up to 2 MB, and a list up to 50,000 species. An address may make 600 reads a minute. A short key from 12,000 questions takes about 0.1 s. One from a full library takes about 1 s, and 60 of those at once took 2 GB of memory.
+The library holds up to 10,000 keys and 32 MB, a key up to 2 MB, and a list up to 50,000 species. An address may make 600 reads a minute. Eight short keys are made at once, and at most six of them for one address. A short key from 12,000 questions takes about 0.1 s. One from a full library takes about 1 s, and 60 of those at once took 2 GB of memory.
 
 ## What's proved, and what's tested
 The proofs start from the keys and the list once they've been read from the database, and end at the short key before it's written as JSON.
@@ -103,5 +103,5 @@ The rest is **only tested**:
 - Against a model that lists every route through made-up libraries of up to nine keys: that `cut_links` is empty unless the budget runs out and lists each link that was cut for everyone, that `missing_keys` is right, and that the lowest number wins among equally near questions.
 - Against a model of what's been saved, on the real server: storage, fetching the linked keys, and JSON.
 - On every route, including any that's added: that nobody but the admin changes a key, a list, a reserve or an account that isn't theirs. The test makes up its requests, and prints a note if it can't get a route to work.
-- By examples, on a simulated network: refusing flawed keys, tokens, callers who act at once, crashes and outages.
-- By test/largest.py, on the built program: the largest library and list, the longest wording, the longest chain of keys, and tangles.
+- By examples, on a simulated network: refusing flawed keys, tokens, callers who act at once, a crowd at one address, crashes and outages.
+- By test/largest.py, on the built program: the largest library and list, the longest wording and names, the longest chain of keys, and tangles.

@@ -2,10 +2,9 @@
 import error
 import format
 import json { Json }
-import semaphore { Semaphore }
-import tasks
 import server/db
 import server/http
+import server/slots
 import server/verbs { Verbs }
 import ./access { Reader }
 import ./follow { Link }
@@ -17,21 +16,23 @@ import ./separate { Separation }
 import ./short_key { ShortKey }
 
 pub fn add_routes(edit router: http.Router<Text>) {
-  router.with(http.Options { cpu: 2s, memory: 1 << 30 }, group => {
+  // A request that holds a turn can't run past `cpu`, so that's as long as its time limit. The long
+  // work is in `compute`, and doesn't hold up its core.
+  router.with(http.Options { cpu: 30s, memory: 1 << 30 }, group => {
     group.read("GET /reserves/:reserve/keys/:key", show_short_key)
     group.read("GET /reserves/:reserve/keys/:key/separate", show_separation)
   })
 }
 
-// A request holds all of its keys in memory, so a crowd has to take turns before it reads them.
-pub locked port Turns = Semaphore
+// A request holds all of its keys in memory, so a crowd has to take turns before it reads them. One
+// address can't have every turn, so its crowd doesn't keep the others waiting.
+const max_turns = 8
+const max_turns_per_address = 6
 
-pub fn new_turns() -> Semaphore { Semaphore.new(6) }
-
+// The wait ends at the request's own time limit.
 fn in_turn<R>(work: fn() -> R fails error.Error) -> R {
-  semaphore.with_permit(Turns, work) catch tasks.CancelReason(_) {
-    fail error.unavailable("too many short keys are waiting")
-  }
+  slots.run_when_free("short_keys", () => max_turns, forever, max_turns_per_address, work)
+    else fail error.unavailable("too many short keys are waiting")
 }
 
 // The keys and the list as they were at one moment.

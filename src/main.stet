@@ -8,6 +8,7 @@ import system
 import server/config
 import server/db { Db, Tx }
 import server/http
+import server/slots
 import ./access { Role }
 import ./accounts
 import ./database
@@ -49,7 +50,7 @@ fn main() {
   // Up to four cores serve requests. They share what's created above, and the database's
   // connections. Each has its own copy of anything that's created inside this call
   // (`stet doc SERVICE.cores`).
-  with field_keys.Turns = field_keys.new_turns() {
+  with slots.Slots = slots.SlotTable.new() {
     cores.each(config.core_count(port), _ => {
       with Db = opened {
         http.serve(

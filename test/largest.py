@@ -111,6 +111,20 @@ def longest_wording():
     assert separate("all", 1, 2)["question"]["number"] == 2
 
 
+def slowest_names():
+    """The longest names, all accents, in a tangle that's copied until the budget is nearly spent."""
+    names = [f"{n:05}" + "\u0301\u0316" * 73 for n in range(MAX_SPECIES + 8_000)]
+    call("PUT", "/reserves/accents", {"name": "Accents", "rangers": []}, 201)
+    for first in range(8_000, len(names), 6_250):
+        call("PATCH", "/reserves/accents/species", {"add": names[first : first + 6_250]})
+
+    links = [{"key": f"k{n}"} for n in range(6)]
+    own = [[{"species": name} for name in names[n:9_000:6]] for n in range(6)]
+    load({"all": [question(1, *links)]} | {f"k{n}": [question(1, *own[n], *links)] for n in range(6)})
+    key = call("GET", "/reserves/accents/keys/all")
+    assert key["unreachable"] == names[9_000:] and not key["cut_links"]
+
+
 def longest_chain():
     """Each key hands on to the next, and the last to the first."""
     load({f"k{n}": comb(1, n, {"key": f"k{(n + 1) % MAX_KEYS}"}) for n in range(MAX_KEYS)})
@@ -151,7 +165,9 @@ def wait_for(server):
 server = subprocess.Popen([os.environ["PROGRAM"]], env={**os.environ, "ADMIN_TOKEN": ADMIN_TOKEN})
 try:
     wait_for(server)
-    for case in [fullest_list, fullest_library, longest_wording, longest_chain, most_routes, tangles]:
+    for case in [
+        fullest_list, fullest_library, longest_wording, slowest_names, longest_chain, most_routes, tangles
+    ]:
         print(case.__name__)
         case()
 finally:
