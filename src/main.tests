@@ -336,6 +336,17 @@ test "wording comes back exactly as it was written" {
   })
 }
 
+// A spreadsheet's export begins with a byte order mark, and text from a PDF has soft hyphens.
+test "a species stays in the short key if its name has a character that nobody can see" {
+  with_server(() => {
+    _ = put_key(admin(), "animals", "1: Boa | Hy\u{ad}la | Rana")
+    _ = put_reserve(admin(), "selva", [])
+    _ = change_list(admin(), "selva", add: ["\u{feff}Boa", "Hyla", "Rana"])
+    expect animals_at_selva().json_at("unreachable") == "[]"
+    expect animals_at_selva().int_at("questions.0.answers.size") == 3
+  })
+}
+
 fn separate_at_selva(query: Str) -> Reply {
   anonymous().get("/reserves/selva/keys/animals/separate?{query}")
 }

@@ -29,6 +29,7 @@ fn ambiguous_with(first: Wording, last: Wording) -> Number? {
 test "a question is ambiguous if two of its own answers read the same" {
   expect ambiguous_with("Leaves hairy", "Leaves hairy") == 5
   expect ambiguous_with("Pecíolo largo", " peci\u{301}olo\nLARGO") == 5
+  expect ambiguous_with("Leaves hairy", "Leaves hai\u{ad}ry\u{200b}") == 5
   expect ambiguous_with("Leaves hairy", "Leaves not hairy") is none
   expect ambiguous_with("Leaves < 5 cm", "Leaves > 5 cm") is none
   expect ambiguous_with("k1a", "k5?") is none  // Another question's answer, and its own text.
