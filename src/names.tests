@@ -1,4 +1,5 @@
 import sim
+import unicode
 
 // The proofs take species_id as the meaning of "the same species", so only tests can judge it.
 type Letter = a | e | accented_e | n | n_with_tilde | hyphen
@@ -17,10 +18,11 @@ fn ways_to_type(letter: Letter) -> List<Text> {
 }
 
 fn typed(words: Words) -> Text {
-  var text: Text = sim.one_of(["", " "])
+  var text: Text = sim.one_of(["", " ", "\u{feff}"])
   for at, word in words {
     if at > 0 { text.add(sim.one_of([" ", "   ", "\u{a0}", " \u{2003}"])) }
     for letter in word { text.add(sim.one_of(ways_to_type(letter))) }
+    text.add(sim.one_of(["", "\u{ad}", "\u{200b}"]))
   }
 
   text + sim.one_of(["", "\u{a0}"])
@@ -29,4 +31,16 @@ fn typed(words: Words) -> Text {
 test "two names are one species just if they have the same words" (one: Words, other: Words) {
   expect species_id(typed(one)) == species_id(typed(one))
   expect (species_id(typed(one)) == species_id(typed(other))) == (one == other)
+}
+
+test "a name ignores each invisible character wherever it is, and extra spaces, and nothing else" {
+  for code in 0..0xe_2000 {
+    char = Char.of(u32(code)) else continue
+    is_invisible = unicode.is_default_ignorable(char)
+    expect (species_id("In{char}ga") == "inga") == is_invisible
+    if not is_invisible and not char.is_space() { continue }
+
+    expect species_id("{char} Inga {char} alba {char}") == "inga alba"
+    expect (species_id("Isoe{char}\u{308}tes") == "isoëtes") == is_invisible
+  }
 }
