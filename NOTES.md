@@ -39,14 +39,15 @@
   with gaps allowed. Wording can't be blank or have a NUL, and a name is one line of up to 300 bytes.
 - A key is refused if it repeats a number, leads to a question that it lacks, has one that can't be
   reached, or loops within itself. Loops between keys are allowed, since nobody owns all of one.
-- A key is also refused if two answers of one question read the same, whatever their case and
-  spacing. An older key with such a question is still followed, but the question isn't given for two
-  species that it has the same words for. If no other question separates them, the reply says so.
+- A key is also refused if two answers of one question read the same, matched as names are. An older
+  key with such a question is still followed, but the question isn't given for two species that it
+  has the same words for. If no other question separates them, the reply says so.
 - A key may link to one that isn't there yet, and may be deleted while others link to it. Such an
   answer leads to no local species, so it's removed. A specimen of an unreachable species may
   therefore key out as another, and the short key should be handed out with its `unreachable` list.
-- Names match whatever their case and spacing. Synonyms, authors' names and subspecies don't match.
-  A short key spells a species as the reserve's list does, which is as it was last added.
+- Names match whatever their case, spacing and invisible characters, such as soft hyphens. Synonyms,
+  authors' names and subspecies don't match. A short key spells a species as the reserve's list
+  does, which is as it was last added.
 - A short key has a key's questions before those of the keys that it links to.
 - Removing a species that isn't listed does nothing. One request can't both add and remove a species.
 - Saving a key replaces all of it, and the last save wins. It keeps its specialist.

@@ -1,5 +1,14 @@
 // The tables.
+import sql
 import server/db
+
+// A regular expression for the characters that names.reading leaves out. A migration uses it, so it
+// can't change.
+pub const invisible: Sql = """
+  '[\\u00ad\\u034f\\u061c\\u115f\\u1160\\u17b4\\u17b5\\u180b-\\u180f\\u200b-\\u200f\\u202a-\\u202e'
+  '\\u2060-\\u206f\\u3164\\ufe00-\\ufe0f\\ufeff\\uffa0\\ufff0-\\ufff8'
+  '\\U0001bca0-\\U0001bca3\\U0001d173-\\U0001d17a\\U000e0000-\\U000e0fff]'
+  """
 
 pub type Migrations {}
 
@@ -46,6 +55,20 @@ pub Migrations is db.Schema {
           id text not null,
           name text not null,
           primary key (reserve_id, id))
+        """,
+    ),
+    // Where a list then has a species twice, a spelling with nothing invisible wins.
+    db.step(
+      "drop_invisible_characters_from_species_ids",
+      """
+        with stale as (
+          delete from local_species
+          where current_setting('server_encoding') = 'UTF8' and id ~ {invisible}
+          returning reserve_id, regexp_replace(id, {invisible}, '', 'g') as visible, name)
+        insert into local_species (reserve_id, id, name)
+        select reserve_id, normalize(trim(regexp_replace(visible, ' +', ' ', 'g')), nfc), name
+        from stale order by name collate "C"
+        on conflict do nothing
         """,
     ),
   ]

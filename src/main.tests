@@ -4,6 +4,7 @@ import keys { FakeKeys }
 import random { Rng }
 import sql
 import tasks
+import unicode
 import server/access_test { Customer }
 import server/db { Schema }
 import server/scenarios {
@@ -11,6 +12,7 @@ import server/scenarios {
 }
 import server/test_db
 import ./follow { LinkedKey }
+import ./names
 import ./samples { questions_of }
 import ./reserve_key
 import ./separate { Separation }
@@ -222,6 +224,42 @@ test "a list has each species once, however it's typed" {
     expect change_list(admin(), "selva", add: ["Rana"], remove: ["rana"]).status() == 400
     expect change_list(admin(), "selva", add: [" "]).status() == 400
     expect change_list(admin(), "nowhere", add: ["Rana"]).status() == 404
+  })
+}
+
+test "an older list's species get the ids that they'd have now, and each is listed once" {
+  older: Sql = """
+    insert into reserve values ('selva', 'Selva', array[]::text[]), ('osa', 'Osa', array[]::text[]);
+    insert into local_species values
+      ('osa', '\u{feff}boa', '\u{feff}Boa'),
+      ('selva', '\u{feff}boa', '\u{feff}Boa'),
+      ('selva', 'boa', 'BOA'),
+      ('selva', 'hy\u{ad}la', 'Hy\u{ad}la'),
+      ('selva', 'hyla\u{200b}', 'Hyla\u{200b}'),
+      ('selva', '\u{200b} inga \u{200b} alba', '\u{200b} Inga \u{200b} alba'),
+      ('selva', 'isoe\u{ad}\u{308}tes', 'Isoe\u{ad}\u{308}tes')
+    """
+  test_db.run(main, database.Migrations.steps[..4], inserts: [older], () => {
+    for row in test_db.rows("select id, name from local_species") {
+      expect row[0] == row[1].map(name => names.species_id(name))
+    }
+
+    expect list_at("osa") == json.encode(["\u{feff}Boa"])
+    expect change_list(admin(), "selva", remove: ["Hyla", "Isoëtes"]).status() == 200
+    expect list_at("selva") == json.encode(["BOA", "\u{200b} Inga \u{200b} alba"])
+
+    matched = test_db.rows("""
+      select code from generate_series(1, 1114111) code
+      where code not between 55296 and 57343 and chr(code) ~ {database.invisible} order by code
+      """)
+    var ignored = List<List<Text?>>()
+    for code in 1..=1_114_111 {
+      if Char.of(u32(code)) is some(char) and unicode.is_default_ignorable(char) {
+        ignored.push(["{code}"])
+      }
+    }
+
+    expect matched == ignored
   })
 }
 

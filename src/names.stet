@@ -16,11 +16,12 @@ fn is_one_line(text: Str) -> Bool {
   not unicode.trim(text).is_empty() and text.bytes.all(byte => byte >= ' ')
 }
 
-// Two texts read the same if they have the same reading, which ignores case, extra spaces and how
-// an accent was typed.
+// Two texts read the same if they have the same reading, which ignores case, extra spaces, how an
+// accent was typed, and invisible characters such as a soft hyphen.
 pub fn reading(text: Str) -> Text {
   var spaced = ""
   for char in text.chars {
+    if unicode.is_default_ignorable(char) { continue }
     spaced.push_char(if char.is_space() { ' ' } else { char })
   }
 
