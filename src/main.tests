@@ -401,6 +401,21 @@ test "anyone gets the question that separates two species, numbered as in the sh
   })
 }
 
+// Without the key to snakes, the first answer seems to rule out a boa.
+test "the question for two species warns of a missing key, which could lead to either" {
+  with_server(() => {
+    set_up_selva()
+    _ = put_key(admin(), "animals", "1: 2 | Boa; 2: Hyla | @snakes")
+    _ = put_key(admin(), "snakes", "1: Boa | Bothrops")
+    expect separate_at_selva("first=Hyla&second=Boa").int_at("question.source.question") == 2
+
+    _ = admin().delete("/keys/snakes")
+    found = separate_at_selva("first=Hyla&second=Boa")
+    expect found.json_at("answers_for_first") == `["animals1a"]`
+    expect found.json_at("missing_keys") == `["snakes"]`
+  })
+}
+
 test "when no question separates two species, the reply says why" {
   with_server(() => {
     set_up_selva()
