@@ -657,6 +657,12 @@ fn Saved.expect_short_key(self, reserve: Text, start: Text) {
   advice = anonymous().get("{path}/separate?{query}")
   if separate.best(made.short, first, second) is some(found) {
     expect json.decode<Separation>(advice.body) == found
+
+    // Any other field of a short key is a warning, which applies to its questions too.
+    for field in json.parse(reply.body).root().entries() {
+      if field.name is "start" | "questions" | "unreachable" { continue }
+      expect advice.json_at(field.name) == field.value.json()
+    }
   } else {
     expect advice.text_at("code") == "unreachable"
   }
