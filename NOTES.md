@@ -43,8 +43,9 @@
   key with such a question is still followed, but the question isn't given for two species that it
   has the same words for. If no other question separates them, the reply says so.
 - A key may link to one that isn't there yet, and may be deleted while others link to it. Such an
-  answer leads to no local species, so it's removed. A specimen of an unreachable species may
-  therefore key out as another, and the short key should be handed out with its `unreachable` list.
+  answer leads to no local species, so it's removed. A specimen that needed it, or whose species is
+  unreachable, may therefore key out as another. So a short key should be handed out with its
+  `unreachable` and `missing_keys`.
 - Names match whatever their case, spacing and invisible characters, such as soft hyphens. Synonyms,
   authors' names and subspecies don't match. A short key spells a species as the reserve's list
   does, which is as it was last added.

@@ -52,10 +52,10 @@ curl -s '127.0.0.1:8080/reserves/la-selva/keys/frogs/separate?first=Oophaga+pumi
 ```
 
 - `start` is question 1. If only one local species is reached it's that species, and if none is it's null.
-- `missing_keys` are linked to, but aren't in the library.
+- `missing_keys` are linked to, but aren't in the library. A specimen that needed one may get the wrong name, even if its species isn't `unreachable`.
 - `cut_links` is empty unless the keys link in a great tangle of circles. If it isn't, all species are still reached, but a specimen that needed one of those links may get the wrong name (see NOTES.md).
 
-The second reply has question 2, with `answers_for_first`, `answers_for_second`, the shortest `route` of answers that leads to it, and the same `cut_links`.
+The second reply has question 2, with `answers_for_first`, `answers_for_second`, the shortest `route` of answers that leads to it, and the same `missing_keys` and `cut_links`.
 
 ## Routes
 | Route | Who | What |

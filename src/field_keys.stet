@@ -69,7 +69,12 @@ fn show_short_key(_: Reader, request: http.Request, reserve: Slug, key: Slug) ->
 }
 
 data Confused is http.Query { first: Name, second: Name }
-data Advice is Json { separation: format.Flat<Separation>, cut_links: List<Link> }
+
+data Advice is Json {
+  separation: format.Flat<Separation>,
+  missing_keys: List<Text>,
+  cut_links: List<Link>,
+}
 
 fn show_separation(
   _: Reader,
@@ -96,7 +101,11 @@ fn Sources.advice(self, confused: Confused) -> Advice {
   // The library refuses answers that read the same, but may have older keys with them.
   found = separate.best(short, first, second)
     else fail error.new(422, "this key has the same words for both", code: "same_wording")
-  Advice { separation: format.Flat(found), cut_links: key.cut_links }
+  Advice {
+    separation: format.Flat(found),
+    missing_keys: key.missing_keys,
+    cut_links: key.cut_links,
+  }
 }
 
 fn Sources.as_listed(self, name: Str, which: Literal) -> Text {
