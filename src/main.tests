@@ -93,6 +93,8 @@ test "a specialist adds, replaces and deletes a key, and anyone reads it" {
 }
 
 test "only a key's specialist or the admin changes it" {
+  // The access test below only gets one of these kinds of answer through.
+  other = each("1: Boa | Hyla", "1: @toads | Hyla", "1: 2 | Hyla; 2: Boa | Rana")
   with_server(() => {
     (sara, rafa) = (add_account("sara", "specialist"), add_account("rafa", "ranger"))
     _ = put_key(sara, "frogs", "1: Rana | Hyla")
@@ -103,7 +105,7 @@ test "only a key's specialist or the admin changes it" {
       (rafa, 403),
       (add_account("sol", "specialist"), 403),
     ] {
-      expect put_key(client, "frogs", "1: Boa | Hyla").status() == status
+      expect put_key(client, "frogs", other).status() == status
       expect client.delete("/keys/frogs").status() == status
     }
 
