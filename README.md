@@ -53,7 +53,7 @@ curl -s '127.0.0.1:8080/reserves/la-selva/keys/frogs/separate?first=Oophaga+pumi
 
 - `start` is question 1. If only one local species is reached it's that species, and if none is it's null.
 - `missing_keys` are linked to, but aren't in the library. A specimen that needed one may get the wrong name, even if its species isn't `unreachable`.
-- `cut_links` is empty unless the keys link in a great tangle of circles. If it isn't, all species are still reached, but a specimen that needed one of those links may get the wrong name (see NOTES.md).
+- `cut_links` is empty unless the keys link in too many circles, as 30 keys that each link to two others can. If it isn't, all species are still reached, but a specimen that needed one of those links may get the wrong name (see NOTES.md).
 
 The second reply has question 2, with `answers_for_first`, `answers_for_second`, the shortest `route` of answers that leads to it, and the same `missing_keys` and `cut_links`.
 
@@ -72,7 +72,7 @@ The second reply has question 2, with `answers_for_first`, `answers_for_second`,
 
 The admin may also change any key or list. An id is 1 to 80 lower-case letters, digits or hyphens.
 
-The library holds up to 10,000 keys and 32 MB, a key up to 2 MB, and a list up to 50,000 species. An address may make 600 reads a minute. Eight short keys are made at once, and at most six of them for one address. A short key from 12,000 questions takes about 0.1 s. One from a full library takes about 1 s, and 60 of those at once took 2 GB of memory.
+The library holds up to 10,000 keys and 32 MB, a key up to 2 MB, and a list up to 50,000 species. An address may make 600 reads a minute. Eight short keys are made at once, and at most six of them for one address. A short key from 12,000 questions takes about 0.1 s. One from a full library takes about 1 s, and 60 of those at once took 2 GB of memory. A request may use up to 1 GB, so eight of the very worst could take 8 GB.
 
 ## What's proved, and what's tested
 The proofs start from the keys and the list once they've been read from the database, and end at the short key before it's written as JSON.
@@ -82,9 +82,9 @@ The proofs start from the keys and the list once they've been read from the data
 - If `cut_links` is empty, and a specimen's true answers lead through the original keys to its name, and it's a local species, they lead to that name in the short key too. If it has at most one true answer to each question, they lead to no other name.
 - No route is made up. Each is a route through the original keys to the same species, with some questions left out.
 - Each question has the text of the original that it names as its `source`, and some of that one's answers, in their order and unchanged. It has at least two, which don't all lead to one place.
-- The reader starts at question 1, and can get to every other. The numbers have no gaps, and each answer leads to a local species or to a higher number, so none is dead and none leads back.
+- The reader starts at question 1, and can get to every other. The numbers have no gaps, and each answer leads to a local species or to a higher number, so none is dead and none leads back to an earlier number. An original question may have several numbers, and that no route meets it twice is only tested.
 
-The first two suppose that the list has each species once, which its table's primary key sees to.
+The first two suppose that the list has each species once, which its table's primary key sees to as long as the saved ids are those that src/names.stet gives.
 
 **Proved** of the question for two species (src/separate.stet):
 - It has an answer that leads to each, and none that leads to both. The answers given for a species are just those that lead to it, and none for one reads the same as one for the other.
@@ -100,8 +100,8 @@ These are **checked on every call**, and the proofs rely on them. A request that
 The rest is **only tested**:
 - Which names are one species and which answers read the same. The proofs take both from src/names.stet, which is tried on generated spellings.
 - That a request ends, and gets a key. The proofs are about the calls that return.
-- Against a model that lists every route through made-up libraries of up to nine keys: that `cut_links` is empty unless the budget runs out and lists each link that was cut for everyone, that `missing_keys` is right, and that the lowest number wins among equally near questions.
-- Against a model of what's been saved, on the real server: storage, fetching the linked keys, and JSON.
+- Against a model that lists every route through made-up libraries of up to nine keys: that `cut_links` is empty unless the budget runs out and lists each link that was cut for everyone, that `missing_keys` is right, that no route asks a question twice, that copies of a question which end up alike are merged, and that the lowest number wins among equally near questions.
+- Against a model of what's been saved, on the real server: storage, fetching the linked keys, JSON, and that both replies have the same warnings.
 - On every route, including any that's added: that nobody but the admin changes a key, a list, a reserve or an account that isn't theirs. The test makes up its requests, and prints a note if it can't get a route to work.
-- By examples, on a simulated network: refusing flawed keys, tokens, callers who act at once, a crowd at one address, crashes and outages.
+- By examples, on a simulated network: refusing flawed keys, migrating an older list, tokens, callers who act at once, a crowd at one address, crashes and outages.
 - By test/largest.py, on the built program: the largest library and list, the longest wording and names, the longest chain of keys, and tangles.
