@@ -1,34 +1,7 @@
 # Notes
 
 ## Open questions
-- **What should happen where keys refer to each other?** The spec forbids loops in the short key,
-  but doesn't say which answer gives way. If key A says "see B" and B says "see A", cutting one of
-  the two for everybody would give some readers the wrong species. So an answer is removed only for
-  readers who have already been through that key, and a question may then appear under two numbers.
-  That can make a "short" key longer than the originals: 20 keys of 31 questions, each linking to
-  two others, gave 5,257 questions for 200 species. The alternative is to let an answer say "see key
-  B".
-- **And where they're too tangled for that?** The copies can double with each key in a tangle. Once
-  about 32 MB has gone into finding and making them, each key is used once, and the links that were
-  cut for everybody are listed in `cut_links`. Every species is still reached, but some specimens
-  get the wrong name (rule 2). It takes little: 30 keys that each link to two others, or 15 that
-  link to three. And a tangle cuts every circle that's reached from the same start, even if it has
-  no local species itself. We chose this over refusing to give a key. We could instead refuse to
-  save the link that makes a tangle, or keep each cut answer as "see key B".
-- **Who may add a key that others link to?** Any specialist may take an id that's free, even one
-  that was just deleted, and so decide where other people's links lead. The alternative is for the
-  admin to assign ids. Nor does a specialist have a quota, so one can fill the library.
-- **Which question "best" separates two species?** We take one that has an answer for each and no
-  answer that could still be either. Of several, it's the one that's fewest answers from question 1,
-  and then the one with the lowest number.
-- **May two answers of a question read the same?** We refuse such a key, since a reader couldn't
-  choose between them. Case doesn't count as a difference, so a specialist who means "P3" and "p3"
-  as different teeth has to say so in words.
-- **Are species lists public?** Students have no accounts, so anyone may read keys, lists and short
-  keys. A reserve that keeps a poached species secret has to leave it off its list.
-- **Must every library that fits get a key?** A request may use 1 GB, and gets 507 past that. We
-  only got there with 850,000 answers whose species the list padded to 300 bytes with spaces. Lower
-  limits on the library or on names would rule it out.
+None.
 
 ## Rules that must always hold
 1. Every species on my reserve's list that the original keys reach is in the short key, and each
@@ -53,9 +26,20 @@
   bytes.
 - A key is refused if it repeats a number, leads to a question that it lacks, has one that can't be
   reached, or loops within itself. Loops between keys are allowed, since nobody owns all of one.
-- A key is also refused if two answers of one question read the same, matched as names are. An older
-  key with such a question is still followed, but the question isn't given for two species that it
-  has the same words for. If no other question separates them, the reply says so.
+- No answer of a short key says "see key B", and no link is refused for making a tangle. Where keys
+  refer to each other, an answer is removed for the readers who have already been through its key.
+  So a question may have several numbers, even if that makes the short key longer than the originals.
+- A key is also refused if two answers of one question read the same, matched as names are, so "P3"
+  and "p3" are the same. An older key with such a question is still followed, but the question isn't
+  given for two species that it has the same words for. If no other question separates them, the
+  reply says so.
+- The question that best separates two species has an answer for each, and no answer that could
+  still be either. Of several, it's the one that's fewest answers from question 1, and then the one
+  with the lowest number.
+- Any specialist may take an id that's free or was deleted, even if others link to it. That's how a
+  key is handed over. A specialist has no quota.
+- Keys, lists and short keys are public.
+- A request that needs over 1 GB gets 507, even if the library and the list are within their limits.
 - A key may link to one that isn't there yet, and may be deleted while others link to it. Such an
   answer leads to no local species, so it's removed. A specimen that needed it, or whose species is
   unreachable, may therefore key out as another. So a short key should be handed out with its
