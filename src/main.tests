@@ -449,6 +449,70 @@ test "an older key with the same words for two species is served, but doesn't se
   })
 }
 
+// ## Blank text
+test "text that nobody can see is refused, and changes nothing" {
+  with_server(() => {
+    set_up_selva()
+    (list, key) = (list_at("selva"), anonymous().get("/keys/animals").body)
+
+    added = change_list(admin(), "selva", add: ["Inga alba", "\u{feff}"])
+    expect added.status() == 400 and added.text_at("field") == "add[1]"
+    expect list_at("selva") == list
+
+    var questions = questions_of("animals", "1: Boa | Hyla")
+    questions[0].answers[0].text = " \u{200b} "
+    body = json.object().put("title", "Animals").put("questions", questions).finish()
+    saved = admin().put("/keys/animals", body)
+    expect saved.status() == 400 and saved.text_at("field") == "questions[0].answers[0].text"
+    expect anonymous().get("/keys/animals").body == key
+
+    expect change_list(admin(), "selva", add: ["\u{feff}Inga alba"]).status() == 200
+  })
+}
+
+test "blank text that was saved earlier is still served, and a ranger can remove it" {
+  older: Sql = """
+    insert into reserve values ('selva', '\u{200b}', array[]::text[]);
+    insert into local_species values
+      ('selva', '', '\u{feff}'),
+      ('selva', 'inga alba', 'Inga alba'),
+      ('selva', 'inga vera', 'Inga vera');
+    insert into original_key (id, title, specialist, links, questions)
+    values ('inga', '\u{ad}', 'admin', array[]::text[], '[\{"number":1,"text":"\u{2060}","answers":[
+      \{"text":"\u{200b}","to":\{"species":"Inga alba"}},
+      \{"text":"Hairy","to":\{"species":"Inga vera"}},
+      \{"text":"Winged","to":\{"species":"\u{ad}"}}]}]')
+    """
+  test_db.run(main, database.Migrations.steps, inserts: [older], () => {
+    expect anonymous().get("/reserves").text_at("items.0.name") == "\u{200b}"
+    expect list_at("selva") == json.encode(["\u{feff}", "Inga alba", "Inga vera"])
+    expect anonymous().get("/keys/inga").text_at("title") == "\u{ad}"
+    expect anonymous().get("/keys/inga").text_at("questions.0.answers.0.text") == "\u{200b}"
+
+    short = anonymous().get("/reserves/selva/keys/inga")
+    expect short.text_at("questions.0.text") == "\u{2060}"
+    expect short.text_at("questions.0.answers.0.text") == "\u{200b}"
+    expect short.text_at("questions.0.answers.0.to.species") == "Inga alba"
+    expect short.text_at("questions.0.answers.2.to.species") == "\u{feff}"
+    found = anonymous().get("/reserves/selva/keys/inga/separate?first=%EF%BB%BF&second=Inga+alba")
+    expect found.text_at("answers_for_second.0") == "\u{200b}"
+
+    rafa = add_account("rafa", "ranger")
+    _ = put_reserve(admin(), "selva", ["rafa"])
+    expect change_list(rafa, "selva", remove: ["\u{feff}"]).int_at("species_count") == 2
+  })
+}
+
+test "a name may have one of Unicode's own line breaks, which matches as a space" {
+  name = "Inga{each("\u{85}", "\u{2028}", "\u{2029}")}alba"
+  with_server(() => {
+    _ = put_reserve(admin(), "selva", [])
+    expect put_key(admin(), "inga", "1: {name} | Inga vera").status() == 201
+    expect change_list(admin(), "selva", add: ["Inga alba", name]).int_at("species_count") == 1
+    expect anonymous().get("/reserves/selva/keys/inga").text_at("start.species") == name
+  })
+}
+
 // ## Failures
 test "a change to a list is saved whole or not at all, and is safe to send again" {
   set_time_limit(120s)
