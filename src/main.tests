@@ -470,6 +470,54 @@ test "text that nobody can see is refused, and changes nothing" {
   })
 }
 
+// Each body has every text that its route takes for people to read, and each text has its own word.
+const worded_writes: List<(Text, Text, Text)> = [
+  ("PUT", "/reserves/selva", `{"name":"Name","rangers":[]}`),
+  ("PATCH", "/reserves/selva/species", `{"add":["First","Second"]}`),
+  (
+    "PUT",
+    "/keys/animals",
+    `{"title":"Title","questions":[{"number":1,"text":"Ask","answers":[`
+      + `{"text":"Yes","to":{"species":"Boa"}},{"text":"No","to":{"question":2}}]},`
+      + `{"number":2,"text":"Again","answers":[`
+      + `{"text":"Up","to":{"key":"frogs"}},{"text":"Down","to":{"species":"Hyla"}}]}]}`,
+  ),
+]
+
+// Matching says which characters count for nothing, so this doesn't ask the types that it judges.
+fn unseen_character(edit rng: Rng) -> Char {
+  end = [0x100, 0x3200, 0x1_0000, 0xe_2000][rng.below(4)]
+  loop {
+    char = Char.of(u32(32 + rng.below(end))) else continue
+    if names.reading("{char}").is_empty() { return char }
+  }
+}
+
+fn all_that_is_saved() -> List<Text> {
+  ["/reserves", "/reserves/selva/species", "/keys/animals"].map(path => anonymous().get(path).body)
+}
+
+test "each text is refused just as a space is, unless some of it can be seen" (seed: u64) {
+  set_time_limit(120s)
+  with_server(() => {
+    set_up_selva()
+    var rng = random.new(seed)
+    for (method, path, body) in worded_writes {
+      for word in body.split('"').filter(part => part.get(0) is some('A'..='Z')) {
+        var blank = ""
+        for _ in 0..=rng.below(3) { blank.push_char(unseen_character(edit rng)) }
+
+        before = all_that_is_saved()
+        as_space = admin().call(method, path, body.replace(word, " "))
+        refused = admin().call(method, path, body.replace(word, blank))
+        expect refused.status() == 400 and refused.body == as_space.body
+        expect refused.text_at("field") != "" and all_that_is_saved() == before
+        expect admin().call(method, path, body.replace(word, "{blank}x{blank}")).status() == 200
+      }
+    }
+  })
+}
+
 test "blank text that was saved earlier is still served, and a ranger can remove it" {
   older: Sql = """
     insert into reserve values ('selva', '\u{200b}', array[]::text[]);
