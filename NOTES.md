@@ -22,8 +22,12 @@ None.
 ## Other rules
 - A key starts at the first question in its list, and a link to a key always leads to that start.
 - A question has two or more answers. Its own text is optional, and its number is 1 to 1,000,000,
-  with gaps allowed. Wording can't be all spaces or have a NUL, and a name is one line of up to 300
-  bytes.
+  with gaps allowed. Wording can't have a NUL, and a name is one line of up to 300 bytes. U+0085,
+  U+2028 and U+2029 within a name are accepted, and match as spaces.
+- Text is blank if it has only spaces and the invisible characters that matching ignores. It gets
+  400, which names the field, as a key's title, question, answer or species, a reserve's name, or a
+  name that's added to a list. Blank text that's already saved is still served and followed, and a
+  ranger can remove such a name.
 - A key is refused if it repeats a number, leads to a question that it lacks, has one that can't be
   reached, or loops within itself. Loops between keys are allowed, since nobody owns all of one.
 - No answer of a short key says "see key B", and no link is refused for making a tangle. Where keys

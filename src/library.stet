@@ -9,8 +9,8 @@ import server/row
 import server/verbs { Verbs }
 import ./access { Reader, Specialist }
 import ./follow { LinkedKey }
-import ./names { Name, Slug }
-import ./original { Flaw, Questions }
+import ./names { NewName, Slug }
+import ./original { Flaw, NewQuestions, Questions }
 
 // One request for a short key may have to read the whole library, so these bound its work.
 const max_keys = 10_000
@@ -64,17 +64,18 @@ pub fn keys_reached_from(edit tx: Tx, start: Str) -> List<SavedKey> {
     """)
 }
 
-data NewKey is Json { title: Name, questions: Questions }
+data NewKey is Json { title: NewName, questions: NewQuestions }
 
 // Adds a key or replaces it. It may link to keys that nobody has added yet.
 fn save_key(caller: Specialist, edit tx: Tx, id: Slug, new: NewKey) -> http.Response {
-  _ = original.bottom_up(new.questions) catch flaw { fail refusal_of(flaw) }
-  if original.ambiguous_question(new.questions) is some(number) {
+  written: Questions = new.questions.map(question => question.to_saved())
+  _ = original.bottom_up(written) catch flaw { fail refusal_of(flaw) }
+  if original.ambiguous_question(written) is some(number) {
     fail error.bad_request("two answers of question {number} read the same", code: "flawed_key")
   }
 
   kept = access.keys_kept_by(caller)
-  (questions, links) = (json.AsText(new.questions), original.linked_keys(new.questions))
+  (questions, links) = (json.AsText(written), original.linked_keys(written))
   is_new = not has_key(edit tx, id)
   saved = if is_new {
     tx.execute_one<Summary>("""

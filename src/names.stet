@@ -8,12 +8,20 @@ pub type Slug = Text
   where 1 <= it.size <= 80 and it.bytes.all(byte => slug_bytes.has(byte)),
     "must be 1 to 80 lower-case letters, digits or hyphens"
 
-// A name that people read, such as a key's title or a species.
+// A name that people read, such as a key's title or a species. Some that were saved are all
+// invisible characters, and have to fit it too. So a route takes a NewName for what it will save.
 pub type Name = Text
   where it.size <= 300 and is_one_line(it), "must be one line of up to 300 bytes, and not blank"
 
 fn is_one_line(text: Str) -> Bool {
   not unicode.trim(text).is_empty() and text.bytes.all(byte => byte >= ' ')
+}
+
+pub type NewName = Name where is_visible(it), "must be one line of up to 300 bytes, and not blank"
+
+// Whether it has more than spaces and the invisible characters that `reading` ignores.
+pub fn is_visible(text: Str) -> Bool {
+  text.chars.any(char => not char.is_space() and not unicode.is_default_ignorable(char))
 }
 
 // Two texts read the same if they have the same reading, which ignores case, extra spaces, how an

@@ -2,7 +2,7 @@
 import graph
 import json { Json }
 import unicode
-import ./names { Name, Slug }
+import ./names { Name, NewName, Slug }
 
 // Postgres can't store a NUL.
 pub type Wording = Text
@@ -22,6 +22,29 @@ pub Question is Json
 
 // The reader starts at the first of them.
 pub type Questions = List<Question> where it.size >= 1, "must have at least one question"
+
+// The same again, for a key that's about to be saved. Older keys may have text that nobody can see,
+// and are read with the types above, so those can't refuse it.
+pub type NewWording = Wording where names.is_visible(it), "can't be blank or have a NUL character"
+pub type NewDestination = question(Number) | key(Slug) | species(NewName)
+pub data NewAnswer { text: NewWording, to: NewDestination }
+pub type NewAnswers = List<NewAnswer> where it.size >= 2, "must have at least two answers"
+pub data NewQuestion { number: Number, text: NewWording? = none, answers: NewAnswers }
+pub NewQuestion is Json
+pub type NewQuestions = List<NewQuestion> where it.size >= 1, "must have at least one question"
+
+pub fn NewQuestion.to_saved(self) -> Question {
+  answers = @answers.map(answer => Answer {
+    text: answer.text,
+    to: match answer.to {
+      :question(number) => :question(number)
+      :key(id) => :key(id)
+      :species(name) => :species(name)
+    },
+  })
+
+  Question { number: @number, text: @text, answers }
+}
 
 pub type Flaw =
   | repeated_number(Int)

@@ -8,7 +8,7 @@ import server/owned
 import server/row
 import server/verbs { Verbs }
 import ./access { Reader, Reserve }
-import ./names { Name, Slug }
+import ./names { Name, NewName, Slug }
 
 const max_species = 50_000
 
@@ -26,7 +26,7 @@ fn list_reserves(_: Reader, paging: owned.Wanted<100>) -> Page<Reserve> {
   db.page<Reserve>(access.all_reserves(), "id", paging.page())
 }
 
-data NewReserve is Json { name: Name, rangers: List<Slug> }
+data NewReserve is Json { name: NewName, rangers: List<Slug> }
 
 // Adds a reserve, or replaces its name and its rangers and keeps its list.
 fn save_reserve(admin: Staff<Text>, edit tx: Tx, id: Slug, new: NewReserve) -> http.Response {
@@ -67,7 +67,7 @@ fn list_species(_: Reader, edit tx: Tx, id: Slug) -> SpeciesList {
   SpeciesList { species: species_of(edit tx, id) }
 }
 
-data ListChange is Json { add: List<Name> = [], remove: List<Name> = [] }
+data ListChange is Json { add: List<NewName> = [], remove: List<Name> = [] }
 data ListSize is Json { species_count: Int }
 data Listed is Row { reserve_id: Text, id: Text, name: Text }
 
