@@ -1,0 +1,88 @@
+// A circle of two frog keys, in a library that also has tangled keys to grasses.
+import ./samples { keys_of }
+import ./separate { Step }
+import ./short_key { Next }
+
+const frogs: List<Text> = ["Craugastor mimus", "Smilisca baudinii"]
+
+// Each grass key names one species and links to all the others. `also` has any more answers, by
+// key.
+fn library(life: Str, grass_count: Int, also: fn(Str) -> Text) -> List<LinkedKey> {
+  var lines: List<Text> = [
+    "life = 1: {life}",
+    "frogs = 1: @tree-frogs | @ground-frogs",
+    "tree-frogs = 1: Smilisca baudinii | @ground-frogs{also("tree-frogs")}",
+    "ground-frogs = 1: Craugastor mimus | @tree-frogs{also("ground-frogs")}",
+  ]
+
+  for i in 1..=grass_count {
+    var line = "grass-{i} = 1: Grass sp{i}"
+    for j in 1..=grass_count {
+      if j != i { line.add(" | @grass-{j}") }
+    }
+
+    lines.push(line + also("grass-{i}"))
+  }
+
+  keys_of(lines.map(line => line[..]))
+}
+
+fn only_at_grass_7(id: Str, answer: Str) -> Text {
+  if id == "grass-7" { answer } else { "" }
+}
+
+fn expect_frog_questions(short: ShortKey, at: Next) {
+  :question(first) = at else panic("it leads to a question")
+  (mimus, baudinii) = (Next.species(frogs[0]), Next.species(frogs[1]))
+  found = short.questions[first - 1..first + 2].map(question => {
+    (copy question.source.key, question.answers.map(answer => copy answer.to))
+  })
+
+  expect found[0] == ("frogs", [:question(first + 1), :question(first + 2)])
+  expect found[1] == ("tree-frogs", [baudinii, mimus])
+  expect found[2] == ("ground-frogs", [mimus, baudinii])
+}
+
+test "tangled keys with no local species change nothing, but for the keys that they miss" {
+  (count, sedge) = each((12, ""), (20, " | @sedges"))
+  made = of(library("@frogs | @grass-1", count, id => only_at_grass_7(id, sedge)), "life", frogs)
+
+  expect made.short.questions.size == 3
+  expect_frog_questions(made.short, :question(1))
+  expect made.short.unreachable.is_empty() and made.cut_links.is_empty()
+  expect made.missing_keys.join(" ") == if sedge == "" { "" } else { "sedges" }
+
+  found = separate.best(made.short, frogs[0], frogs[1]) else panic("a question separates them")
+  expect found.question.number == 2 and found.route == [Step { question: 1, answer: "frogs1a" }]
+}
+
+// With 20 grasses, all local, only they lose links. Returns the short key.
+fn expect_only_grasses_cut(is_animal_first: Bool, also: fn(Str) -> Text) -> ShortKey {
+  life = if is_animal_first { "@frogs | @grass-1" } else { "@grass-1 | @frogs" }
+  local = frogs + List.filled_by(20, i => "Grass sp{i + 1}")
+  made = of(library(life, 20, also), "life", local)
+
+  first = made.short.questions[0]
+  expect first.source.key == "life" and made.short.unreachable.is_empty()
+  expect_frog_questions(made.short, first.answers[if is_animal_first { 0 } else { 1 }].to)
+  expect made.cut_links.size > 0
+  expect made.cut_links.all(link => link.from.starts_with("grass") and link.to.starts_with("grass"))
+  made.short
+}
+
+test "a circle beside a tangle keeps its links" {
+  _ = expect_only_grasses_cut(each(true, false), _ => "")
+}
+
+test "links back to the start don't join a circle to a tangle, and aren't reported" {
+  is_animal_first = each(true, false)
+  expect expect_only_grasses_cut(is_animal_first, _ => " | @life")
+    == expect_only_grasses_cut(is_animal_first, _ => "")
+}
+
+test "a circle after a tangle keeps its links" {
+  short = expect_only_grasses_cut(each(true, false), id => only_at_grass_7(id, " | @frogs"))
+  grass = short.questions.first_where(question => question.source.key == "grass-7")
+    else panic("it separates a grass from the frogs")
+  expect_frog_questions(short, grass.answers[grass.answers.size - 1].to)
+}
