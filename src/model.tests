@@ -2,6 +2,7 @@
 // that lists every route a reader could take.
 import random { Rng }
 import ./follow { Link, LinkedKey }
+import ./original { Answer }
 import ./samples { keys_of }
 import ./separate
 import ./short_key { Next, ShortKey }
@@ -153,24 +154,48 @@ fn expect_well_formed(world: World, key: ShortKey) {
   }
 }
 
-// A key that isn't there is reported if a key that the reader can come to links to it.
-fn missing_keys(world: World) -> List<Text> {
-  var reached: List<Text> = ["a"]
-  for _ in world.keys {
-    for key in world.keys.filter(each => reached.has(each.id)) {
+// The ids that links can take a reader to from this key, with its own. None follows a link to "a".
+fn World.reached_from(self, start: Text) -> List<Text> {
+  var reached: List<Text> = [start]
+  for _ in @keys {
+    for key in @keys.filter(each => reached.has(each.id)) {
       for answer in key.questions.flat_map(question => copy question.answers) {
-        if answer.to is :key(id) { _ = reached.push_unique(id) }
+        if answer.to is :key(id) and id != "a" { _ = reached.push_unique(id) }
       }
     }
   }
 
-  reached.filter(id => not world.keys.any(key => key.id == id)).sorted()
+  reached
+}
+
+// A key that isn't there is reported if a key that the reader can come to links to it.
+fn missing_keys(world: World) -> List<Text> {
+  world.reached_from("a").filter(id => not world.keys.any(key => key.id == id)).sorted()
+}
+
+fn World.circle_of(self, id: Text) -> List<Text> {
+  @reached_from(id).filter(other => @reached_from(other).has(id))
+}
+
+fn World.leads_to_local_species(self, id: Text) -> Bool {
+  reached = @reached_from(id)
+  @keys.filter(key => reached.has(key.id)).any(key => key.questions.any(question => {
+    question.answers.any(answer => answer.to is :species(name) and @listed(name) is not none)
+  }))
+}
+
+fn expect_cut_within_live_circles(world: World, cut_links: [Link]) {
+  for link in cut_links {
+    circle = world.circle_of(link.from)
+    expect circle.size > 1 and circle.has(link.to)
+    expect world.leads_to_local_species(link.from)
+  }
 }
 
 // The budget is usually ample. When it isn't, only the rule about specimens may give way.
 test "a short key agrees with the routes through the original keys" (seed: u64) {
   var rng = random.new(seed)
-  for budget in [1_000_000, 1_000_000, 1_000_000, 1_000, 0] {
+  for budget in [1_000_000, 1_000_000, 1_000_000, 3_000, 1_000, 0] {
     world = make_world(edit rng)
     made = reserve_key.of(world.keys, "a", world.local, budget)
     key = made.short
@@ -187,7 +212,32 @@ test "a short key agrees with the routes through the original keys" (seed: u64) 
     expect budget < 1_000_000 or made.cut_links.is_empty()
     uncut = original_routes(world.without(made.cut_links), "a", none, [])
     expect uncut.all(long => shorts.any(short => is_shortcut(short, long)))
+    expect_cut_within_live_circles(world, made.cut_links)
   }
+}
+
+// Adds ten keys that all link to each other. A link to them and one from them go anywhere, so they
+// may come before other circles, after them or beside them, or be joined with some.
+fn World.add_tangle(edit self, edit rng: Rng) {
+  entry = rng.below(@keys.size)
+  @keys[entry].questions[0].answers.push(Answer { text: "tangle", to: :key("t0") })
+
+  links = List.filled_by(10, i => "@t{i}").join(" | ")
+  (species, exit) = (spellings[rng.below(spellings.size)][0], key_ids[rng.below(key_ids.size)])
+  lines = List.filled_by(10, i => "t{i} = 1: {links} | {species} | @{exit}")
+  @keys += keys_of(lines.map(line => line[..]))
+}
+
+test "a tangle costs no other circle a link, wherever it is" (seed: u64) {
+  var rng = random.new(seed)
+  var world = make_world(edit rng)
+  world.add_tangle(edit rng)
+  cut_links = reserve_key.of(world.keys, "a", world.local, budget: 1_250_000).cut_links
+
+  tangle = world.circle_of("t0")
+  expect cut_links.all(link => tangle.has(link.from) and tangle.has(link.to))
+  expect (cut_links.size > 0)
+    == (world.reached_from("a").has("t0") and world.leads_to_local_species("t0"))
 }
 
 fn World.without(self, links: [Link]) -> World {
