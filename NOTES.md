@@ -4,10 +4,12 @@
 None.
 
 ## Rules that must always hold
-1. Every species on my reserve's list that the original keys reach is in the short key, and each
-   other species on the list is reported as unreachable. No species from elsewhere is in it.
+1. Every species on my reserve's list that the original keys reach is in the short key, however
+   tangled they are, and each other species on the list is reported as unreachable. No species from
+   elsewhere is in it.
 2. If the original keys name my specimen as a local species, the same answers give it the same name
-   in the short key, unless it warns me of `cut_links`. The short key makes up no route.
+   in the short key, unless its own route needs a link that's listed in `cut_links`. The short key
+   makes up no route.
 3. Every question that I'm asked has at least two answers that lead to local species, and they don't
    all lead to the same place.
 4. Questions and answers read exactly as the specialist wrote them.
@@ -18,6 +20,8 @@ None.
 7. Only a key's specialist can change the key, and only a reserve's rangers can change its list,
    apart from the admin.
 8. A crowd at another address doesn't keep me waiting behind all of its requests.
+9. A link is cut for everybody only within a circle that leads to a local species. README.md says
+   what a circle is, and which ones are cut.
 
 ## Other rules
 - A key starts at the first question in its list, and a link to a key always leads to that start.

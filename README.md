@@ -53,9 +53,20 @@ curl -s '127.0.0.1:8080/reserves/la-selva/keys/frogs/separate?first=Oophaga+pumi
 
 - `start` is question 1. If only one local species is reached it's that species, and if none is it's null.
 - `missing_keys` are linked to, but aren't in the library. A specimen that needed one may get the wrong name, even if its species isn't `unreachable`.
-- `cut_links` is empty unless the keys link in too many circles, as 30 keys that each link to two others can. If it isn't, all species are still reached, but a specimen that needed one of those links may get the wrong name (see NOTES.md).
+- `cut_links` is empty unless a circle of keys is too tangled (see below). All species are still reached, but a specimen whose own route needs one of those links may get the wrong name.
 
 The second reply has question 2, with `answers_for_first`, `answers_for_second`, the shortest `route` of answers that leads to it, and the same `missing_keys` and `cut_links`.
+
+## Circles and tangles
+A *circle* is a largest group of keys that can each reach the others by links. Links to the key that the short key starts from don't count, since no reader follows one. Within a circle, a link is only removed for the readers who have already been through the key that it leads to. That takes extra copies of its keys, and their number can double with each key.
+
+A circle's *cost* is roughly the bytes that go into finding and making those copies: 8 for each link that's searched, and for each question and answer of an extra copy, 100 and the size of its text. One rule says which circles are too tangled:
+
+> Take the circles that lead to a local species, cheapest first, with ties going to the one that has the lowest key id. Keep each as long as its cost, the costs of those already kept, and a quarter of its cost for each circle still to come add up to at most 40 MB. The first that doesn't fit, and all after it, are too tangled.
+
+The quarter pays for finding out that the others cost more, which bounds a request's time however many circles there are. On its own, a circle of 12 keys that all link to each other is too tangled, and one of 40 keys that each link to two or three others can be.
+
+Each key of such a circle is drawn once. The links within it that would then lead back are cut for every reader, and are the `cut_links`. Every other circle keeps its links, whether it's before a tangle, after it or beside it. A circle that leads to no local species costs nothing and is never in `cut_links`, though absent keys that it links to are in `missing_keys`.
 
 ## Routes
 | Route | Who | What |
@@ -104,4 +115,4 @@ The rest is **only tested**:
 - Against a model of what's been saved, on the real server: storage, fetching the linked keys, JSON, and that both replies have the same warnings.
 - On every route, including any that's added: that nobody but the admin changes a key, a list, a reserve or an account that isn't theirs. The test makes up its requests, and prints a note if it can't get a route to work.
 - By examples, on a simulated network: refusing flawed keys, migrating an older list, tokens, callers who act at once, a crowd at one address, crashes and outages.
-- By test/largest.py, on the built program: the largest library and list, the longest wording and names, the longest chain of keys, and tangles.
+- By test/largest.py, on the built program: the largest library and list, the longest wording and names, the longest chain of keys, single tangles, and 400 at once.

@@ -4,7 +4,10 @@
 // it leads to, and that depends on their route. Say that A and B each link to the other. Someone
 // who enters at A needs the link to B, and someone who enters at B needs the link to A. So each is
 // drawn twice, once with its link and once without.
-part proofs/follow, proofs/circles
+//
+// A circle is a largest group of keys that can each reach the others. No reader follows a link to
+// the key that they started from, so those don't count.
+part tangles, proofs/follow, proofs/circles
 
 import graph { Graph }
 import json { Json }
@@ -22,17 +25,11 @@ pub data Followed {
   chart: Chart,
   missing_keys: List<Text>,  // An answer leads to each of these, but nobody has added it.
 
-  // Usually empty. If the keys are too tangled to draw for each route, each is drawn once, and
-  // these links are cut for every reader. All species are still reached, but not by all of their
-  // routes.
+  // Usually empty. If a circle is too tangled to draw for each route, each of its keys is drawn
+  // once, and these links within it are cut for every reader. All species are still reached, but
+  // not by all of their routes.
   cut_links: List<Link>,
 }
-
-// The copies that a tangle needs can double with each key in it. This is roughly the bytes that may
-// go into making them.
-pub const default_budget = 32_000_000
-const cost_of_a_link = 8
-const cost_of_a_line = 100
 
 // A species that's in `local` is spelled in the chart as it is there.
 pub fn from_key(
@@ -86,11 +83,9 @@ pub fn from_key(
     }
   }
 
-  atlas = Atlas.of(keys, local)
-  first = atlas.position_of.get(start) else panic("the start is one of the keys")
-  followed = walk_from(atlas, first, :for_each_route(budget))
-    else walk_from(atlas, first, :once)
-    else panic("drawing each key once has no budget")
+  var atlas = Atlas.of(keys, start, local)
+  atlas.tangled = too_tangled(atlas, budget)
+  followed = walk_through(atlas)
   proof routes_are_real(atlas, followed.chart, keying.start_of(keys, start))
   prove every specimen: Specimen {
     if keying.has_each_once(local)
@@ -117,24 +112,17 @@ pub fn from_key(
   followed
 }
 
-// How often a key is drawn. The first case has what's left of the budget.
-type Drawing = for_each_route(Int) | once
+fn walk_through(atlas: Atlas) -> Followed {
+  claim are_copies(atlas, result.chart.forks)
+    and result.chart.has_no_stray()
+    and has_linked_keys(atlas, result.chart.forks)
+    and result.chart.start is :fork(at)
+    and is_start(atlas, result.chart.forks, at, atlas.first)
+    and (result.cut_links.size > 0 or is_complete(atlas, result.chart.forks[..at + 1], []))
 
-// Returns none if the budget runs out.
-fn walk_from(atlas: Atlas, first: Int, drawing: Drawing) -> Followed? {
-  proved require 0 <= first < atlas.keys.size
-  claim if result is some(followed) {
-    are_copies(atlas, followed.chart.forks)
-      and followed.chart.has_no_stray()
-      and has_linked_keys(atlas, followed.chart.forks)
-      and followed.chart.start is :fork(at)
-      and is_start(atlas, followed.chart.forks, at, first)
-      and (followed.cut_links.size > 0 or is_complete(atlas, followed.chart.forks[..at + 1], []))
-  }
-
-  var walk = Walk { drawing, is_on_path: List.filled(atlas.keys.size, false) }
-  prove barred_by(drawing is :once, walk.is_on_path).size == 0
-  start = Place.fork(try walk.visit(atlas, first))
+  var walk = Walk { is_on_path: List.filled(atlas.keys.size, false) }
+  prove barred_by(atlas, walk.is_on_path).size == 0
+  start = Place.fork(walk.visit(atlas, atlas.first, is_entry: true))
   Followed {
     chart: Chart { forks: take walk.forks, start },
     missing_keys: walk.missing_keys.keys().sorted(),
@@ -146,40 +134,43 @@ fn walk_from(atlas: Atlas, first: Int, drawing: Drawing) -> Followed? {
 type Atlas {
   keys: [LinkedKey],
   position_of: Map<Text, Int>,
+  first: Int,  // The key that every reader starts from.
   links: List<List<Int>>,
 
-  // No link leads to a higher level, and keys that can each reach the other have the same one.
+  // Each circle has a level of its own, and only a link to the first key leads to a higher one.
   levels: List<u32>,
-  is_in_circle: List<Bool>,
+  tangled: Set<u32> = Set(),  // The levels of the circles that are too tangled.
+
+  // A barren key leads to no local species. It will all be pruned, so one copy is enough.
+  is_barren: List<Bool>,
   local_spelling: Map<Text, Text>,  // By species_id.
 }
   claim every id: Text { @position_of.get(id) == keying.position_of(@keys, id) }
   claim every at, key in @keys { keying.position_of(@keys, key.id) == some(at) }
-  claim @links.size == @keys.size
-    and @levels.size == @keys.size
-    and @is_in_circle.size == @keys.size
+  claim 0 <= @first < @keys.size
+  claim @links.size == @keys.size and @levels.size == @keys.size and @is_barren.size == @keys.size
   claim every at, key in @keys { are_links(@keys, key, @links[at]) }
   claim every at, links in @links {
-    every linked in links {
-      @levels[linked] < @levels[at] or (@levels[linked] == @levels[at] and @is_in_circle[at])
-    }
+    every linked in links { linked == @first or @levels[linked] <= @levels[at] }
   }
 
   claim every id, name in @local_spelling { names.species_id(name) == id }
 
-fn Atlas.of(keys: [LinkedKey], local: [Text]) -> Atlas {
-  claim result.keys == keys
+fn Atlas.of(keys: [LinkedKey], start: Text, local: [Text]) -> Atlas {
+  claim result.keys == keys and keying.position_of(keys, start) == some(result.first)
   claim if keying.has_each_once(local) {
     every name in local { result.lists(name) }
   }
 
   position_of = positions_of(keys)
+  first = position_of.get(start) else panic("the start is one of the keys")
   links = keys.map(key => links_of(key, keys, position_of))
   local_spelling = Map.of(local, name => (names.species_id(name), copy name))
-  levels = levels_of(links)
-  is_in_circle =
-    List.filled_by(keys.size, at => links[at].any(linked => levels[linked] == levels[at]))
-  Atlas { keys, position_of, links, levels, is_in_circle, local_spelling }
+
+  onward = links.map(of_key => of_key.filter(linked => linked != first))
+  levels = levels_of(onward)
+  is_barren = barren_keys(keys, onward, levels, local_spelling)
+  Atlas { keys, position_of, first, links, levels, is_barren, local_spelling }
 }
 
 fn levels_of(links: [List<Int>]) -> List<u32> {
@@ -198,6 +189,31 @@ fn levels_of(links: [List<Int>]) -> List<u32> {
   }
 
   levels
+}
+
+// Matching names is slow, and only a circle is ever copied. So this only looks at the keys that are
+// in a circle or come after one, and calls no other barren.
+fn barren_keys(
+  keys: [LinkedKey],
+  links: [List<Int>],
+  levels: [u32],
+  local_spelling: Map<Text, Text>,
+) -> List<Bool> {
+  network = Graph.of_lists(links)
+  is_in_circle =
+    List.filled_by(keys.size, at => links[at].any(linked => levels[linked] == levels[at]))
+  is_looked_at = network.descendants(is_in_circle)
+  is_needed = List.filled_by(keys.size, at => {
+    not is_looked_at[at] or names_local_species(keys[at], local_spelling)
+  })
+
+  network.ancestors(is_needed).map(leads_to_needed => not leads_to_needed)
+}
+
+fn names_local_species(key: LinkedKey, local_spelling: Map<Text, Text>) -> Bool {
+  key.questions.any(question => question.answers.any(answer => {
+    answer.to is :species(name) and local_spelling.has(names.species_id(name))
+  }))
 }
 
 fn positions_of(keys: [LinkedKey]) -> Map<Text, Int> {
@@ -238,7 +254,6 @@ fn Atlas.spelling_of(self, species: Text) -> Text {
 }
 
 type Walk {
-  drawing: Drawing,
   is_on_path: List<Bool>,  // The keys that the reader has come through.
 
   // For each key, where each of its copies starts in `forks`, by the keys that were in its way.
@@ -248,41 +263,35 @@ type Walk {
   cut_links: List<Link> = [],
 }
 
-// Draws a key after the keys that it links to, and returns its start, or none if the budget runs
-// out. The chart is read backwards, so the key that's mentioned first is drawn last.
+// Draws a key after the keys that it links to, and returns its start. The chart is read backwards,
+// so the key that's mentioned first is drawn last. `is_entry` says that the reader has just come to
+// the key's circle.
 // allow(may-not-terminate): each call puts another key on the path, and a library has up to 10,000.
-fn Walk.visit(edit self, atlas: Atlas, key: Int) -> Size? {
+fn Walk.visit(edit self, atlas: Atlas, key: Int, is_entry: Bool) -> Size {
   proved require can_enter(atlas, @is_on_path, key)
   proved require @is_faithful(atlas), is_closed(atlas, @forks, @is_on_path)
   proved require @cut_links.size > 0 or are_complete(atlas, @forks, @copies)
-  claim (@drawing is :once) == (old @drawing is :once) and @cut_links.size >= (old @cut_links).size
+  claim @cut_links.size >= (old @cut_links).size
 
   // It only adds forks, and each is a copy of a question.
-  claim if result is some(start) {
-    @is_faithful(atlas)
-      and (old @forks).is_prefix_of(@forks)
-      and is_start(atlas, @forks, start, key)
-  }
+  claim @is_faithful(atlas)
+    and (old @forks).is_prefix_of(@forks)
+    and is_start(atlas, @forks, result, key)
 
   // Each of those but the start has a branch that leads to it.
-  claim if result is some(start) {
-    every at in (old @forks).size..@forks.size { at == start or chart.is_led_to(@forks, at) }
-  }
+  claim every at in (old @forks).size..@forks.size { at == result or chart.is_led_to(@forks, at) }
 
   // Each key that they link to has been drawn, or is still on the path.
-  claim if result is not none {
-    @is_on_path == old @is_on_path and is_closed(atlas, @forks, @is_on_path)
-  }
+  claim @is_on_path == old @is_on_path and is_closed(atlas, @forks, @is_on_path)
 
   // The copy names each specimen that the key does without going back to the path.
-  claim if result is some(start) and @cut_links.is_empty() {
+  claim if @cut_links.is_empty() {
     are_complete(atlas, @forks, @copies)
-      and is_complete(atlas, @forks[..start + 1], barred_by(@drawing is :once, @is_on_path))
+      and is_complete(atlas, @forks[..result + 1], barred_by(atlas, @is_on_path))
   }
 
-  spec without_key = barred_by(@drawing is :once, @is_on_path)
-  in_the_way = keys_in_the_way(atlas, key, @is_on_path, edit @drawing)
-  if @drawing is :for_each_route(left) and left < 0 { return none }
+  spec without_key = barred_by(atlas, @is_on_path)
+  (in_the_way, _) = keys_in_the_way(atlas, key, is_entry, @is_on_path)
 
   if @copies.get(key) is some(copies) {
     if copies.get(in_the_way) is some(start) {
@@ -292,14 +301,12 @@ fn Walk.visit(edit self, atlas: Atlas, key: Int) -> Size? {
 
       return start
     }
-
-    @drawing.spend(cost_of_a_copy(atlas.keys[key]))
   }
 
   var starts = Map<Text, Place>()
   @is_on_path[key] = true
   spec path = @is_on_path
-  spec with_key = barred_by(@drawing is :once, path)
+  spec with_key = barred_by(atlas, path)
   for left, linked in reverse atlas.links[key] {
     invariant every at in (old @forks).size..@forks.size {
       chart.is_led_to(@forks, at) or is_linked_start(atlas.keys[key], starts, at)
@@ -311,8 +318,7 @@ fn Walk.visit(edit self, atlas: Atlas, key: Int) -> Size? {
 
     invariant @is_faithful(atlas) and (old @forks).is_prefix_of(@forks)
     invariant are_starts(atlas, @forks, starts)
-    invariant (@drawing is :once) == (old @drawing is :once)
-      and @cut_links.size >= (old @cut_links).size
+    invariant @cut_links.size >= (old @cut_links).size
     invariant @cut_links.size > 0 or are_complete(atlas, @forks, @copies)
     invariant @cut_links.size > 0 or every i in left..atlas.links[key].size {
       is_served(atlas, @forks, starts, with_key, atlas.links[key][i])
@@ -323,12 +329,12 @@ fn Walk.visit(edit self, atlas: Atlas, key: Int) -> Size? {
       is_begun(atlas, @forks, path, atlas.links[key][i])
     }
 
-    id = atlas.keys[linked].id
+    (id, level) = (atlas.keys[linked].id, atlas.levels[linked])
     if @is_on_path[linked] {
-      if @drawing is :once { @cut_links.push(Link { from: atlas.keys[key].id, to: id }) }
+      if atlas.tangled.has(level) { @cut_links.push(Link { from: atlas.keys[key].id, to: id }) }
       starts[id] = :nowhere
     } else {
-      starts[id] = :fork(try @visit(atlas, linked))
+      starts[id] = :fork(@visit(atlas, linked, is_entry: level != atlas.levels[key]))
     }
   }
 
@@ -352,20 +358,20 @@ fn Walk.visit(edit self, atlas: Atlas, key: Int) -> Size? {
 }
 
 // The keys on the reader's path that they could run into from this one. Nothing else about the path
-// changes what lies ahead, so two routes with the same keys in their way share a copy.
-fn keys_in_the_way(atlas: Atlas, key: Int, is_on_path: [Bool], edit drawing: Drawing) -> List<Int> {
-  proved require can_enter(atlas, is_on_path, key)
-  claim (drawing is :once) == (old drawing is :once)
-  claim every other in result { barred_by(drawing is :once, is_on_path).has(other) }
-  claim is_fence(atlas, key, result, barred_by(drawing is :once, is_on_path))
+// changes what lies ahead, so two routes with the same keys in their way share a copy. It also
+// returns how many links it searched.
+fn keys_in_the_way(atlas: Atlas, key: Int, is_entry: Bool, is_on_path: [Bool]) -> (List<Int>, Int) {
+  claim every other in result.0 { barred_by(atlas, is_on_path).has(other) }
+  claim is_fence(atlas, key, result.0, barred_by(atlas, is_on_path))
 
-  spec barred = barred_by(drawing is :once, is_on_path)
-  if drawing is :once or not atlas.is_in_circle[key] {
+  spec barred = barred_by(atlas, is_on_path)
+  level = atlas.levels[key]
+  if is_entry or atlas.is_barren[key] or atlas.tangled.has(level) {
     proof nothing_is_in_the_way(atlas, key, barred)
-    return []
+    return ([], 0)
   }
 
-  level = atlas.levels[key]
+  var links_searched = 0
   var in_the_way = List<Int>(), seen = Set.of([key]), waiting: List<Int> = [key]
   while waiting.pop() is some(from) {
     invariant every other in in_the_way { barred.has(other) }
@@ -380,7 +386,7 @@ fn keys_in_the_way(atlas: Atlas, key: Int, is_on_path: [Bool], edit drawing: Dra
     }
 
     links = atlas.links[from]
-    drawing.spend(links.size * cost_of_a_link)
+    links_searched += links.size
     for done, linked in links {
       invariant seen.has(key)
 
@@ -400,18 +406,7 @@ fn keys_in_the_way(atlas: Atlas, key: Int, is_on_path: [Bool], edit drawing: Dra
 
   in_the_way.sort()
   proof enclosure_is_fence(atlas, key, seen.keys(), in_the_way, barred)
-  in_the_way
-}
-
-fn Drawing.spend(edit self, cost: Int) {
-  if edit self is :for_each_route(left) { left -= cost }
-}
-
-fn cost_of_a_copy(key: LinkedKey) -> Int {
-  key.questions.sum(question => {
-    answers = question.answers.sum(answer => cost_of_a_line + answer.text.size)
-    cost_of_a_line + (question.text?.size else 0) + answers
-  })
+  (in_the_way, links_searched)
 }
 
 // Adds a key's own questions, given where each key that it links to starts. Its start comes last.

@@ -152,6 +152,39 @@ def tangles():
         assert separate("k0", 1, 2)["cut_links"] == key["cut_links"]
 
 
+def many_tangles():
+    """A circle of two frog keys beside 400 tangles, each of 20 keys with species of their own."""
+    def link(key):
+        return {"key": key}
+
+    def tangle(t):
+        links = [link(f"t{t}-{n}") for n in range(20)]
+        return {
+            f"t{t}-{n}": [question(1, species(2 + 20 * t + n), *links[:n], *links[n + 1 :])]
+            for n in range(20)
+        }
+
+    keys = {
+        "life": [question(1, link("frogs"), *[link(f"t{t}-0") for t in range(400)])],
+        "frogs": [question(1, link("tree-frogs"), link("ground-frogs"))],
+        "tree-frogs": [question(1, species(0), link("ground-frogs"))],
+        "ground-frogs": [question(1, species(1), link("tree-frogs"))],
+    }
+    for t in range(400):
+        keys |= tangle(t)
+    load(keys)
+
+    key, named = short_key("life")
+    assert len(named) == 8_002 and key["questions"][0]["answers"][0]["to"] == {"question": 2}
+    assert [[answer["to"] for answer in asked["answers"]] for asked in key["questions"][1:4]] == [
+        [{"question": 3}, {"question": 4}], [species(0), species(1)], [species(1), species(0)]
+    ]
+    assert key["cut_links"] and not any("frogs" in cut["from"] + cut["to"] for cut in key["cut_links"])
+
+    found = separate("life", 0, 1)
+    assert found["question"]["number"] == 3 and found["cut_links"] == key["cut_links"]
+
+
 def wait_for(server):
     for _ in range(600):
         assert server.poll() is None, "the server stopped"
@@ -166,7 +199,8 @@ server = subprocess.Popen([os.environ["PROGRAM"]], env={**os.environ, "ADMIN_TOK
 try:
     wait_for(server)
     for case in [
-        fullest_list, fullest_library, longest_wording, slowest_names, longest_chain, most_routes, tangles
+        fullest_list, fullest_library, longest_wording, slowest_names, longest_chain, most_routes,
+        tangles, many_tangles,
     ]:
         print(case.__name__)
         case()

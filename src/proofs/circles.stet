@@ -46,18 +46,23 @@ spec fn is_complete(atlas: Atlas, forks: [Fork], barred: [Int]) -> Bool {
   }
 }
 
-// The keys that a reader has no need to enter again. When each key is drawn once, it has to serve
-// every reader, so there are none.
-spec fn barred_by(is_once: Bool, is_on_path: [Bool]) -> [Int] {
+// The keys that a reader has no need to enter again. A tangle's keys are drawn once, and have to
+// serve every reader, so none of those is among them.
+spec fn barred_by(atlas: Atlas, is_on_path: [Bool]) -> [Int] {
   opaque
 
-  claim every key in result {
-    not is_once and 0 <= key < is_on_path.size and is_on_path[key]
+  claim every key in result { is_barring(atlas, is_on_path, key) }
+  claim every key in 0..is_on_path.size {
+    not is_barring(atlas, is_on_path, key) or result.has(key)
   }
 
-  claim every key, is_on in is_on_path { is_once or not is_on or result.has(key) }
+  range_list(0, is_on_path.size).filter(key => is_barring(atlas, is_on_path, key))
+}
 
-  range_list(0, is_on_path.size).filter(key => not is_once and is_on_path[key])
+spec fn is_barring(atlas: Atlas, is_on_path: [Bool], key: Int) -> Bool {
+  0 <= key < min(is_on_path.size, atlas.keys.size)
+    and is_on_path[key]
+    and not atlas.tangled.has(atlas.levels[key])
 }
 
 spec fn are_complete(atlas: Atlas, forks: [Fork], copies: Map<Int, Map<List<Int>, Size>>) -> Bool {
@@ -464,7 +469,6 @@ spec fn can_enter(atlas: Atlas, is_on_path: [Bool], key: Int) -> Bool {
 
 proof fn nothing_is_in_the_way(atlas: Atlas, key: Int, barred: [Int]) {
   require 0 <= key < atlas.keys.size, not barred.has(key)
-  require barred.is_empty() or not atlas.is_in_circle[key]
   require every other in barred {
     0 <= other < atlas.keys.size and atlas.levels[other] >= atlas.levels[key]
   }
