@@ -48,12 +48,11 @@ pub fn from_key(
 
   claim result.chart.has_no_stray()
 
-  // A specimen of a local species keeps its name, unless links were cut for every reader.
+  // A specimen of a local species keeps its name, unless its own route needs a link that was cut.
   claim every specimen: Specimen {
     if keying.has_each_once(local)
         and local.has(specimen.species)
-        and result.cut_links.is_empty()
-        and keying.keys_out(keys, start, specimen) {
+        and keying.keys_out(keys, result.cut_links, start, specimen) {
       chart.identifies(result.chart.forks, result.chart.start, specimen)
     }
   }
@@ -90,12 +89,11 @@ pub fn from_key(
   prove every specimen: Specimen {
     if keying.has_each_once(local)
         and local.has(specimen.species)
-        and followed.cut_links.is_empty()
-        and keying.keys_out(keys, start, specimen) {
+        and keying.keys_out(keys, followed.cut_links, start, specimen) {
       chart.identifies(followed.chart.forks, followed.chart.start, specimen)
     }
   } by {
-    keeps_its_name(atlas, followed.chart, start, specimen)
+    keeps_its_name(atlas, followed.cut_links, followed.chart, start, specimen)
   }
 
   prove every species in local {
@@ -118,7 +116,7 @@ fn walk_through(atlas: Atlas) -> Followed {
     and has_linked_keys(atlas, result.chart.forks)
     and result.chart.start is :fork(at)
     and is_start(atlas, result.chart.forks, at, atlas.first)
-    and (result.cut_links.size > 0 or is_complete(atlas, result.chart.forks[..at + 1], []))
+    and is_complete(atlas, result.cut_links, result.chart.forks[..at + 1], [])
 
   var walk = Walk { is_on_path: List.filled(atlas.keys.size, false) }
   prove barred_by(atlas, walk.is_on_path).size == 0
@@ -152,6 +150,13 @@ type Atlas {
   claim every at, key in @keys { are_links(@keys, key, @links[at]) }
   claim every at, links in @links {
     every linked in links { linked == @first or @levels[linked] <= @levels[at] }
+  }
+
+  claim every at, key in @keys {
+    if @is_barren[at] {
+      names_none_of(key, @local_spelling)
+        and every linked in @links[at] { linked == @first or @is_barren[linked] }
+    }
   }
 
   claim every id, name in @local_spelling { names.species_id(name) == id }
@@ -199,6 +204,15 @@ fn barren_keys(
   levels: [u32],
   local_spelling: Map<Text, Text>,
 ) -> List<Bool> {
+  proved require links.size == keys.size
+  claim result.size == keys.size
+  claim every at, key in keys {
+    if result[at] {
+      names_none_of(key, local_spelling)
+        and every linked in links[at] { 0 <= linked < keys.size and result[linked] }
+    }
+  }
+
   network = Graph.of_lists(links)
   is_in_circle =
     List.filled_by(keys.size, at => links[at].any(linked => levels[linked] == levels[at]))
@@ -207,10 +221,21 @@ fn barren_keys(
     not is_looked_at[at] or names_local_species(keys[at], local_spelling)
   })
 
-  network.ancestors(is_needed).map(leads_to_needed => not leads_to_needed)
+  is_barren = network.ancestors(is_needed).map(leads_to_needed => not leads_to_needed)
+
+  // The graph library's search isn't proved either.
+  for at, of_key in links {
+    if is_barren[at] and (is_needed[at] or of_key.any(linked => not is_barren[linked])) {
+      panic("a barren key leads to no local species")
+    }
+  }
+
+  is_barren
 }
 
 fn names_local_species(key: LinkedKey, local_spelling: Map<Text, Text>) -> Bool {
+  claim result or names_none_of(key, local_spelling)
+
   key.questions.any(question => question.answers.any(answer => {
     answer.to is :species(name) and local_spelling.has(names.species_id(name))
   }))
@@ -268,10 +293,11 @@ type Walk {
 // the key's circle.
 // allow(may-not-terminate): each call puts another key on the path, and a library has up to 10,000.
 fn Walk.visit(edit self, atlas: Atlas, key: Int, is_entry: Bool) -> Size {
-  proved require can_enter(atlas, @is_on_path, key)
+  proved require can_enter(atlas, @is_on_path, key, is_entry)
+  proved require key == atlas.first or @is_on_path[atlas.first]
   proved require @is_faithful(atlas), is_closed(atlas, @forks, @is_on_path)
-  proved require @cut_links.size > 0 or are_complete(atlas, @forks, @copies)
-  claim @cut_links.size >= (old @cut_links).size
+  proved require are_complete(atlas, @cut_links, @forks, @copies)
+  claim every link in old @cut_links { @cut_links.has(link) }
 
   // It only adds forks, and each is a copy of a question.
   claim @is_faithful(atlas)
@@ -284,21 +310,17 @@ fn Walk.visit(edit self, atlas: Atlas, key: Int, is_entry: Bool) -> Size {
   // Each key that they link to has been drawn, or is still on the path.
   claim @is_on_path == old @is_on_path and is_closed(atlas, @forks, @is_on_path)
 
-  // The copy names each specimen that the key does without going back to the path.
-  claim if @cut_links.is_empty() {
-    are_complete(atlas, @forks, @copies)
-      and is_complete(atlas, @forks[..result + 1], barred_by(atlas, @is_on_path))
-  }
+  // The copy names each specimen that the key does without a cut link or going back to the path.
+  claim are_complete(atlas, @cut_links, @forks, @copies)
+    and is_complete(atlas, @cut_links, @forks[..result + 1], barred_by(atlas, @is_on_path))
 
   spec without_key = barred_by(atlas, @is_on_path)
   (in_the_way, _) = keys_in_the_way(atlas, key, is_entry, @is_on_path)
 
   if @copies.get(key) is some(copies) {
     if copies.get(in_the_way) is some(start) {
-      prove if @cut_links.is_empty() { is_complete(atlas, @forks[..start + 1], without_key) } by {
-        copy_can_be_shared(atlas, @forks[..start + 1], in_the_way, without_key)
-      }
-
+      spec cut = @cut_links
+      proof stays_complete(atlas, @forks[..start + 1], cut, cut, in_the_way, without_key)
       return start
     }
   }
@@ -318,10 +340,10 @@ fn Walk.visit(edit self, atlas: Atlas, key: Int, is_entry: Bool) -> Size {
 
     invariant @is_faithful(atlas) and (old @forks).is_prefix_of(@forks)
     invariant are_starts(atlas, @forks, starts)
-    invariant @cut_links.size >= (old @cut_links).size
-    invariant @cut_links.size > 0 or are_complete(atlas, @forks, @copies)
-    invariant @cut_links.size > 0 or every i in left..atlas.links[key].size {
-      is_served(atlas, @forks, starts, with_key, atlas.links[key][i])
+    invariant every link in old @cut_links { @cut_links.has(link) }
+    invariant are_complete(atlas, @cut_links, @forks, @copies)
+    invariant every i in left..atlas.links[key].size {
+      is_served(atlas, @cut_links, @forks, starts, with_key, key, atlas.links[key][i])
     }
 
     invariant @is_on_path == path and is_closed(atlas, @forks, path)
@@ -329,6 +351,8 @@ fn Walk.visit(edit self, atlas: Atlas, key: Int, is_entry: Bool) -> Size {
       is_begun(atlas, @forks, path, atlas.links[key][i])
     }
 
+    spec earlier = self
+    spec earlier_starts = starts
     (id, level) = (atlas.keys[linked].id, atlas.levels[linked])
     if @is_on_path[linked] {
       if atlas.tangled.has(level) { @cut_links.push(Link { from: atlas.keys[key].id, to: id }) }
@@ -336,6 +360,8 @@ fn Walk.visit(edit self, atlas: Atlas, key: Int, is_entry: Bool) -> Size {
     } else {
       starts[id] = :fork(@visit(atlas, linked, is_entry: level != atlas.levels[key]))
     }
+
+    proof cutting_more_loses_nothing(atlas, earlier, @cut_links, earlier_starts, with_key, key)
   }
 
   @is_on_path[key] = false
@@ -345,12 +371,8 @@ fn Walk.visit(edit self, atlas: Atlas, key: Int, is_entry: Bool) -> Size {
   proof drawing_makes_copies(atlas, key, starts, before, @forks)
   proof drawing_has_no_stray(atlas, key, starts, before, @forks)
   proof drawing_stays_closed(atlas, key, starts, before, @forks, path, @is_on_path)
-  prove if @cut_links.is_empty() {
-    is_complete(atlas, @forks, without_key) and is_complete(atlas, @forks, in_the_way)
-  } by {
-    drawing_is_complete(atlas, key, starts, before, @forks, without_key, with_key)
-    copy_is_fenced(atlas, key, @forks, in_the_way, without_key)
-  }
+  proof drawing_is_complete(atlas, @cut_links, key, starts, before, @forks, without_key, with_key)
+  proof copy_is_fenced(atlas, @cut_links, key, @forks, in_the_way, without_key)
 
   start = @forks.size - 1
   @copies.get_or_insert(key, Map())[in_the_way] = start
@@ -361,13 +383,16 @@ fn Walk.visit(edit self, atlas: Atlas, key: Int, is_entry: Bool) -> Size {
 // changes what lies ahead, so two routes with the same keys in their way share a copy. It also
 // returns how many links it searched.
 fn keys_in_the_way(atlas: Atlas, key: Int, is_entry: Bool, is_on_path: [Bool]) -> (List<Int>, Int) {
+  require not is_on_path[key]
   claim every other in result.0 { barred_by(atlas, is_on_path).has(other) }
-  claim is_fence(atlas, key, result.0, barred_by(atlas, is_on_path))
+  claim if can_enter(atlas, is_on_path, key, is_entry) {
+    is_fence(atlas, key, result.0, barred_by(atlas, is_on_path))
+  }
 
   spec barred = barred_by(atlas, is_on_path)
   level = atlas.levels[key]
   if is_entry or atlas.is_barren[key] or atlas.tangled.has(level) {
-    proof nothing_is_in_the_way(atlas, key, barred)
+    proof nothing_is_in_the_way(atlas, key, is_entry, is_on_path)
     return ([], 0)
   }
 
@@ -397,7 +422,9 @@ fn keys_in_the_way(atlas: Atlas, key: Int, is_entry: Bool, is_on_path: [Bool]) -
           or (not barred.has(other) and is_searched(atlas, level, seen.keys(), other))
       }
 
-      invariant every i in 0..done { is_ahead(atlas, level, seen.keys(), links[i]) }
+      invariant every i in 0..done {
+        atlas.is_dead_end(links[i]) or is_ahead(atlas, level, seen.keys(), links[i])
+      }
 
       if atlas.levels[linked] != level or not seen.add(linked) { continue }
       if is_on_path[linked] { in_the_way.push(linked) } else { waiting.push(linked) }
@@ -405,7 +432,12 @@ fn keys_in_the_way(atlas: Atlas, key: Int, is_entry: Bool, is_on_path: [Bool]) -
   }
 
   in_the_way.sort()
-  proof enclosure_is_fence(atlas, key, seen.keys(), in_the_way, barred)
+  prove if can_enter(atlas, is_on_path, key, is_entry) {
+    is_fence(atlas, key, in_the_way, barred)
+  } by {
+    enclosure_is_fence(atlas, key, level, seen.keys(), in_the_way, barred)
+  }
+
   (in_the_way, links_searched)
 }
 

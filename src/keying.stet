@@ -1,6 +1,6 @@
 // Terms for claims: how a reader gets through the original keys, by following their links.
 import ./chart { Choice, Source, Specimen, begins_with }
-import ./follow { LinkedKey }
+import ./follow { Link, LinkedKey }
 import ./names
 import ./original { Destination, Question }
 
@@ -77,9 +77,20 @@ pub spec fn reaches(keys: [LinkedKey], start: Text, species: Text) -> Bool {
   any limit: Int { has_route(keys, start_of(keys, start), [], species, limit) }
 }
 
+// Whether an answer of the key `from` follows one of these links.
+pub spec fn is_cut(cut: [Link], from: Text, to: Destination) -> Bool {
+  to is :key(id) and any link in cut { link.from == from and link.to == id }
+}
+
 // Whether true answers can take the reader from here to the specimen's name, by at most this many
-// questions. They may go round a circle of keys on the way.
-pub spec fn identifies(keys: [LinkedKey], spot: Spot, specimen: Specimen, limit: Int) -> Bool {
+// questions and no link in `cut`. They may go round a circle of keys on the way.
+pub spec fn identifies(
+  keys: [LinkedKey],
+  cut: [Link],
+  spot: Spot,
+  specimen: Specimen,
+  limit: Int,
+) -> Bool {
   decreases max(limit, 0)
 
   match spot {
@@ -89,14 +100,17 @@ pub spec fn identifies(keys: [LinkedKey], spot: Spot, specimen: Specimen, limit:
       and question_at(keys, source) is some(question)
       and any answer in question.answers {
         specimen.fits(source, answer.text)
-          and identifies(keys, spot_of(keys, source.key, answer.to), specimen, limit - 1)
+          and not is_cut(cut, source.key, answer.to)
+          and identifies(keys, cut, spot_of(keys, source.key, answer.to), specimen, limit - 1)
       }
   }
 }
 
-// Whether true answers lead from the start of this key to the specimen's name.
-pub spec fn keys_out(keys: [LinkedKey], start: Text, specimen: Specimen) -> Bool {
-  any limit: Int { identifies(keys, start_of(keys, start), specimen, limit) }
+// Whether true answers lead from the start of this key to the specimen's name, by no link in `cut`.
+pub spec fn keys_out(keys: [LinkedKey], cut: [Link], start: Text, specimen: Specimen) -> Bool {
+  any limit: Int {
+    identifies(keys, cut, start_of(keys, start), specimen, limit)
+  }
 }
 
 // No question has two answers that are both true of the specimen.

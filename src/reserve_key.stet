@@ -27,13 +27,14 @@ spec fn reads_as(question: Question, written: original.Question) -> Bool {
 
 spec fn is_rightly_named(
   keys: [LinkedKey],
+  cut: [Link],
   start: Text,
   local: [Text],
   specimen: Specimen,
 ) -> Bool {
   keying.has_each_once(local)
     and local.has(specimen.species)
-    and keying.keys_out(keys, start, specimen)
+    and keying.keys_out(keys, cut, start, specimen)
 }
 
 // ## Making one
@@ -54,9 +55,9 @@ pub fn of(
 
   claim every species in result.short.unreachable { local.has(species) }
 
-  // Unless links were cut, a specimen of a local species keeps its name.
+  // A specimen of a local species keeps its name, unless its own route needs a link that was cut.
   claim every specimen: Specimen {
-    if result.cut_links.is_empty() and is_rightly_named(keys, start, local, specimen) {
+    if is_rightly_named(keys, result.cut_links, start, local, specimen) {
       result.short.names(specimen)
     }
   }
@@ -64,8 +65,7 @@ pub fn of(
   // It isn't given another name too, unless two answers of an original question are true of it.
   claim every specimen: Specimen {
     every mistaken: Specimen {
-      if result.cut_links.is_empty()
-          and is_rightly_named(keys, start, local, specimen)
+      if is_rightly_named(keys, result.cut_links, start, local, specimen)
           and keying.has_one_true_answer(keys, specimen)
           and mistaken.false_answers == specimen.false_answers
           and result.short.names(mistaken) {

@@ -3,13 +3,31 @@
 part of follow
 
 // ## Routes that stay out of some keys
-spec fn is_barred(keys: [LinkedKey], to: Destination, barred: [Int]) -> Bool {
-  to is :key(id) and keying.position_of(keys, id) is some(key) and barred.has(key)
+spec fn names_none_of(key: LinkedKey, local_spelling: Map<Text, Text>) -> Bool {
+  every question in key.questions {
+    every answer in question.answers {
+      if answer.to is :species(name) and name.size <= Size.max_items() {
+        not local_spelling.has(names.species_id(name))
+      }
+    }
+  }
 }
 
-// Like keying.identifies, but it follows no link to a key whose position is in `barred`.
+// No reader needs a link to such a key.
+spec fn Atlas.is_dead_end(self, key: Int) -> Bool {
+  key == @first or (0 <= key < @keys.size and @is_barren[key])
+}
+
+spec fn is_barred(atlas: Atlas, to: Destination, barred: [Int]) -> Bool {
+  to is :key(id)
+    and keying.position_of(atlas.keys, id) is some(key)
+    and (barred.has(key) or atlas.is_dead_end(key))
+}
+
+// Like keying.identifies, but it follows no link to a dead end, or to a key that's in `barred`.
 spec fn identifies_without(
-  keys: [LinkedKey],
+  atlas: Atlas,
+  cut: [Link],
   barred: [Int],
   spot: Spot,
   specimen: Specimen,
@@ -21,25 +39,26 @@ spec fn identifies_without(
     :lost => false
     :species(name) => keying.is_same_species(name, specimen.species)
     :question(source) => limit > 0
-      and keying.question_at(keys, source) is some(question)
+      and keying.question_at(atlas.keys, source) is some(question)
       and any answer in question.answers {
-        next = keying.spot_of(keys, source.key, answer.to)
+        next = keying.spot_of(atlas.keys, source.key, answer.to)
         specimen.fits(source, answer.text)
-          and not is_barred(keys, answer.to, barred)
-          and identifies_without(keys, barred, next, specimen, limit - 1)
+          and not keying.is_cut(cut, source.key, answer.to)
+          and not is_barred(atlas, answer.to, barred)
+          and identifies_without(atlas, cut, barred, next, specimen, limit - 1)
       }
   }
 }
 
-// The last fork names each local specimen that its question does without those keys.
-spec fn is_complete(atlas: Atlas, forks: [Fork], barred: [Int]) -> Bool {
+// The last fork names each local specimen that its question does without those links and keys.
+spec fn is_complete(atlas: Atlas, cut: [Link], forks: [Fork], barred: [Int]) -> Bool {
   opaque
 
   0 < forks.size <= Size.max_items() and every specimen: Specimen {
     every limit: Int {
       start = Spot.question(forks[forks.size - 1].source)
       if atlas.lists(specimen.species)
-          and identifies_without(atlas.keys, barred, start, specimen, limit) {
+          and identifies_without(atlas, cut, barred, start, specimen, limit) {
         chart.identifies(forks, :fork(forks.size - 1), specimen)
       }
     }
@@ -65,127 +84,195 @@ spec fn is_barring(atlas: Atlas, is_on_path: [Bool], key: Int) -> Bool {
     and not atlas.tangled.has(atlas.levels[key])
 }
 
-spec fn are_complete(atlas: Atlas, forks: [Fork], copies: Map<Int, Map<List<Int>, Size>>) -> Bool {
+spec fn are_complete(
+  atlas: Atlas,
+  cut: [Link],
+  forks: [Fork],
+  copies: Map<Int, Map<List<Int>, Size>>,
+) -> Bool {
   every _, of_key in copies {
     every in_the_way, at in of_key {
-      at < forks.size and is_complete(atlas, forks[..at + 1], in_the_way)
+      at < forks.size and is_complete(atlas, cut, forks[..at + 1], in_the_way)
     }
   }
 }
 
-// The link to this key is barred, or leads to a complete copy of it.
+// The link from `key` to `linked` is barred or cut, or leads to a complete copy.
 spec fn is_served(
   atlas: Atlas,
+  cut: [Link],
   forks: [Fork],
   starts: Map<Text, Place>,
   barred: [Int],
+  key: Int,
   linked: Int,
 ) -> Bool {
-  barred.has(linked)
-    or (0 <= linked < atlas.keys.size
-      and starts.get(atlas.keys[linked].id) is some(:fork(at))
-      and is_start(atlas, forks, at, linked)
-      and is_complete(atlas, forks[..at + 1], barred))
+  0 <= key < atlas.keys.size
+    and 0 <= linked < atlas.keys.size
+    and (barred.has(linked)
+      or any link in cut {
+        link.from == atlas.keys[key].id and link.to == atlas.keys[linked].id
+      }
+      or (starts.get(atlas.keys[linked].id) is some(:fork(at))
+        and is_start(atlas, forks, at, linked)
+        and is_complete(atlas, cut, forks[..at + 1], barred)))
 }
 
-// ## Barring fewer keys
+// ## Cutting more links, and barring more keys
 proof fn route_stays_open(
-  keys: [LinkedKey],
-  few: [Int],
-  many: [Int],
+  atlas: Atlas,
+  cut: [Link],
+  more_cut: [Link],
+  barred: [Int],
+  more_barred: [Int],
   spot: Spot,
   specimen: Specimen,
   limit: Int,
 ) {
-  require every key in few { many.has(key) }
+  require every link in cut { more_cut.has(link) }, every key in barred { more_barred.has(key) }
   decreases max(limit, 0)
-  claim if identifies_without(keys, many, spot, specimen, limit) {
-    identifies_without(keys, few, spot, specimen, limit)
+  claim if identifies_without(atlas, more_cut, more_barred, spot, specimen, limit) {
+    identifies_without(atlas, cut, barred, spot, specimen, limit)
   }
 
   if limit > 0
       and spot is :question(source)
-      and keying.question_at(keys, source) is some(question) {
+      and keying.question_at(atlas.keys, source) is some(question) {
     prove every answer in question.answers {
-      next = keying.spot_of(keys, source.key, answer.to)
-      if identifies_without(keys, many, next, specimen, limit - 1) {
-        identifies_without(keys, few, next, specimen, limit - 1)
+      next = keying.spot_of(atlas.keys, source.key, answer.to)
+      if identifies_without(atlas, more_cut, more_barred, next, specimen, limit - 1) {
+        identifies_without(atlas, cut, barred, next, specimen, limit - 1)
       }
     } by {
-      route_stays_open(
-        keys,
-        few,
-        many,
-        keying.spot_of(keys, source.key, answer.to),
-        specimen,
-        limit - 1,
-      )
+      onward = keying.spot_of(atlas.keys, source.key, answer.to)
+      route_stays_open(atlas, cut, more_cut, barred, more_barred, onward, specimen, limit - 1)
     }
   }
 }
 
-proof fn copy_can_be_shared(atlas: Atlas, forks: [Fork], few: [Int], many: [Int]) {
-  require is_complete(atlas, forks, few), every key in few { many.has(key) }
-  claim is_complete(atlas, forks, many)
+proof fn stays_complete(
+  atlas: Atlas,
+  forks: [Fork],
+  cut: [Link],
+  more_cut: [Link],
+  barred: [Int],
+  more_barred: [Int],
+) {
+  require is_complete(atlas, cut, forks, barred)
+  require every link in cut { more_cut.has(link) }, every key in barred { more_barred.has(key) }
+  claim is_complete(atlas, more_cut, forks, more_barred)
 
   start = Spot.question(forks[forks.size - 1].source)
   prove every specimen: Specimen {
     every limit: Int {
-      if identifies_without(atlas.keys, many, start, specimen, limit) {
-        identifies_without(atlas.keys, few, start, specimen, limit)
+      if identifies_without(atlas, more_cut, more_barred, start, specimen, limit) {
+        identifies_without(atlas, cut, barred, start, specimen, limit)
       }
     }
   } by {
-    route_stays_open(atlas.keys, few, many, start, specimen, limit)
+    route_stays_open(atlas, cut, more_cut, barred, more_barred, start, specimen, limit)
   }
 }
 
-proof fn nothing_is_barred(
-  keys: [LinkedKey],
+proof fn cutting_more_loses_nothing(
+  atlas: Atlas,
+  walk: Walk,
+  more_cut: [Link],
+  starts: Map<Text, Place>,
   barred: [Int],
+  key: Int,
+) {
+  require are_complete(atlas, walk.cut_links, walk.forks, walk.copies)
+  require every link in walk.cut_links { more_cut.has(link) }
+  claim are_complete(atlas, more_cut, walk.forks, walk.copies)
+  claim every linked in 0..atlas.keys.size {
+    if is_served(atlas, walk.cut_links, walk.forks, starts, barred, key, linked) {
+      is_served(atlas, more_cut, walk.forks, starts, barred, key, linked)
+    }
+  }
+
+  (cut, forks) = (walk.cut_links, walk.forks)
+  prove every _, of_key in walk.copies {
+    every in_the_way, at in of_key {
+      at < forks.size and is_complete(atlas, more_cut, forks[..at + 1], in_the_way)
+    }
+  } by {
+    stays_complete(atlas, forks[..at + 1], cut, more_cut, in_the_way, in_the_way)
+  }
+
+  prove every at in 0..forks.size {
+    if is_complete(atlas, cut, forks[..at + 1], barred) {
+      is_complete(atlas, more_cut, forks[..at + 1], barred)
+    }
+  } by {
+    stays_complete(atlas, forks[..at + 1], cut, more_cut, barred, barred)
+  }
+}
+
+// ## Dead ends
+spec fn is_in_barren_key(atlas: Atlas, spot: Spot) -> Bool {
+  spot is :question(source)
+    and keying.position_of(atlas.keys, source.key) is some(key)
+    and atlas.is_barren[key]
+}
+
+// A route that comes back to the first key could have begun there, and there's no other way from a
+// barren key to a local species.
+proof fn dead_ends_are_needless(
+  atlas: Atlas,
+  cut: [Link],
+  forks: [Fork],
   spot: Spot,
   specimen: Specimen,
   limit: Int,
 ) {
-  require barred.is_empty()
+  require is_start(atlas, forks, forks.size - 1, atlas.first), is_complete(atlas, cut, forks, [])
+  require atlas.lists(specimen.species), limit <= Int.max_value()
   decreases max(limit, 0)
-  claim if keying.identifies(keys, spot, specimen, limit) {
-    identifies_without(keys, barred, spot, specimen, limit)
+  claim if keying.identifies(atlas.keys, cut, spot, specimen, limit) {
+    (identifies_without(atlas, cut, [], spot, specimen, limit)
+        and not is_in_barren_key(atlas, spot))
+      or chart.identifies(forks, :fork(forks.size - 1), specimen)
   }
 
+  keys = atlas.keys
   if limit > 0
       and spot is :question(source)
       and keying.question_at(keys, source) is some(question) {
+    link_is_listed(atlas, source, question)
     prove every answer in question.answers {
       next = keying.spot_of(keys, source.key, answer.to)
-      if keying.identifies(keys, next, specimen, limit - 1) {
-        identifies_without(keys, barred, next, specimen, limit - 1)
+      if keying.identifies(keys, cut, next, specimen, limit - 1) {
+        (identifies_without(atlas, cut, [], next, specimen, limit - 1)
+            and not is_barred(atlas, answer.to, [])
+            and not is_in_barren_key(atlas, spot))
+          or chart.identifies(forks, :fork(forks.size - 1), specimen)
       }
     } by {
-      nothing_is_barred(
-        keys,
-        barred,
-        keying.spot_of(keys, source.key, answer.to),
-        specimen,
-        limit - 1,
-      )
+      onward = keying.spot_of(keys, source.key, answer.to)
+      dead_ends_are_needless(atlas, cut, forks, onward, specimen, limit - 1)
+      complete_copy_names(atlas, cut, forks, [], specimen, limit - 1)
     }
   }
 }
 
-proof fn keeps_its_name(atlas: Atlas, whole: Chart, start: Text, specimen: Specimen) {
-  require stands_for(atlas, whole.forks, whole.start, keying.start_of(atlas.keys, start))
-  require whole.start is :fork(at) and is_complete(atlas, whole.forks[..at + 1], [])
-  require atlas.lists(specimen.species), keying.keys_out(atlas.keys, start, specimen)
+proof fn keeps_its_name(atlas: Atlas, cut: [Link], whole: Chart, start: Text, specimen: Specimen) {
+  require keying.position_of(atlas.keys, start) == some(atlas.first)
+  require whole.start is :fork(at)
+    and is_start(atlas, whole.forks, at, atlas.first)
+    and is_complete(atlas, cut, whole.forks[..at + 1], [])
+  require atlas.lists(specimen.species), keying.keys_out(atlas.keys, cut, start, specimen)
   claim chart.identifies(whole.forks, whole.start, specimen)
 
   spot = keying.start_of(atlas.keys, start)
   prove every limit: Int {
-    if keying.identifies(atlas.keys, spot, specimen, limit) {
+    if keying.identifies(atlas.keys, cut, spot, specimen, limit) {
       chart.identifies(whole.forks, whole.start, specimen)
     }
   } by {
-    nothing_is_barred(atlas.keys, [], spot, specimen, limit)
+    if whole.start is :fork(last) {
+      dead_ends_are_needless(atlas, cut, whole.forks[..last + 1], spot, specimen, limit)
+    }
   }
 }
 
@@ -202,6 +289,7 @@ proof fn link_is_listed(atlas: Atlas, source: Source, question: Question) {
 
 proof fn drawing_names_specimen(
   atlas: Atlas,
+  cut: [Link],
   key: Int,
   starts: Map<Text, Place>,
   barred: [Int],
@@ -212,10 +300,13 @@ proof fn drawing_names_specimen(
   limit: Int,
 ) {
   require before.is_prefix_of(forks), is_drawing(atlas, key, starts, before.size, forks)
-  require every linked in atlas.links[key] { is_served(atlas, before, starts, barred, linked) }
+  require every linked in atlas.links[key] {
+    is_served(atlas, cut, before, starts, barred, key, linked)
+  }
+
   require atlas.lists(specimen.species), before.size <= at < forks.size, limit <= Int.max_value()
   decreases max(limit, 0)
-  claim if identifies_without(atlas.keys, barred, :question(forks[at].source), specimen, limit) {
+  claim if identifies_without(atlas, cut, barred, :question(forks[at].source), specimen, limit) {
     chart.identifies(forks, :fork(at), specimen)
   }
 
@@ -225,8 +316,9 @@ proof fn drawing_names_specimen(
     link_is_listed(atlas, fork.source, question)
     prove every i, answer in question.answers {
       next = keying.spot_of(keys, fork.source.key, answer.to)
-      if not is_barred(keys, answer.to, barred)
-          and identifies_without(keys, barred, next, specimen, limit - 1) {
+      if not keying.is_cut(cut, fork.source.key, answer.to)
+          and not is_barred(atlas, answer.to, barred)
+          and identifies_without(atlas, cut, barred, next, specimen, limit - 1) {
         chart.identifies(forks[..at], fork.branches[i].to, specimen)
       }
     } by {
@@ -235,6 +327,7 @@ proof fn drawing_names_specimen(
         :question(_) => if fork.branches[i].to is :fork(onward) {
           drawing_names_specimen(
             atlas,
+            cut,
             key,
             starts,
             barred,
@@ -246,9 +339,11 @@ proof fn drawing_names_specimen(
           )
         }
         :key(id) => if keying.position_of(keys, id) is some(linked) {
-          prove is_served(atlas, before, starts, barred, linked)
-          if not barred.has(linked) and starts.get(id) is some(:fork(start)) {
-            complete_copy_names(atlas, before[..start + 1], barred, specimen, limit - 1)
+          prove is_served(atlas, cut, before, starts, barred, key, linked)
+          if starts.get(id) is some(:fork(start))
+              and start < before.size
+              and is_complete(atlas, cut, before[..start + 1], barred) {
+            complete_copy_names(atlas, cut, before[..start + 1], barred, specimen, limit - 1)
             prove forks[..at][..start] == before[..start + 1][..start]
           }
         }
@@ -259,16 +354,18 @@ proof fn drawing_names_specimen(
 
 proof fn complete_copy_names(
   atlas: Atlas,
+  cut: [Link],
   forks: [Fork],
   barred: [Int],
   specimen: Specimen,
   limit: Int,
 ) {
-  require is_complete(atlas, forks, barred),
+  require is_complete(atlas, cut, forks, barred),
     atlas.lists(specimen.species),
     0 <= limit <= Int.max_value()
   claim if identifies_without(
-    atlas.keys,
+    atlas,
+    cut,
     barred,
     :question(forks[forks.size - 1].source),
     specimen,
@@ -281,6 +378,7 @@ proof fn complete_copy_names(
 // A route that comes back to the key could have begun there, so it doesn't need that link.
 proof fn circle_is_needless(
   atlas: Atlas,
+  cut: [Link],
   key: Int,
   forks: [Fork],
   without_key: [Int],
@@ -289,12 +387,12 @@ proof fn circle_is_needless(
   specimen: Specimen,
   limit: Int,
 ) {
-  require is_start(atlas, forks, forks.size - 1, key), is_complete(atlas, forks, with_key)
+  require is_start(atlas, forks, forks.size - 1, key), is_complete(atlas, cut, forks, with_key)
   require every other in with_key { other == key or without_key.has(other) }
   require atlas.lists(specimen.species), limit <= Int.max_value()
   decreases max(limit, 0)
-  claim if identifies_without(atlas.keys, without_key, spot, specimen, limit) {
-    identifies_without(atlas.keys, with_key, spot, specimen, limit)
+  claim if identifies_without(atlas, cut, without_key, spot, specimen, limit) {
+    identifies_without(atlas, cut, with_key, spot, specimen, limit)
       or chart.identifies(forks, :fork(forks.size - 1), specimen)
   }
 
@@ -304,19 +402,20 @@ proof fn circle_is_needless(
       and keying.question_at(keys, source) is some(question) {
     prove every answer in question.answers {
       next = keying.spot_of(keys, source.key, answer.to)
-      if identifies_without(keys, without_key, next, specimen, limit - 1) {
-        identifies_without(keys, with_key, next, specimen, limit - 1)
+      if identifies_without(atlas, cut, without_key, next, specimen, limit - 1) {
+        identifies_without(atlas, cut, with_key, next, specimen, limit - 1)
           or chart.identifies(forks, :fork(forks.size - 1), specimen)
       }
     } by {
       onward = keying.spot_of(keys, source.key, answer.to)
-      circle_is_needless(atlas, key, forks, without_key, with_key, onward, specimen, limit - 1)
+      circle_is_needless(atlas, cut, key, forks, without_key, with_key, onward, specimen, limit - 1)
     }
   }
 }
 
 proof fn drawing_is_complete(
   atlas: Atlas,
+  cut: [Link],
   key: Int,
   starts: Map<Text, Place>,
   before: [Fork],
@@ -326,33 +425,36 @@ proof fn drawing_is_complete(
 ) {
   require before.is_prefix_of(forks), is_drawing(atlas, key, starts, before.size, forks)
   require forks.size <= Size.max_items()
-  require every linked in atlas.links[key] { is_served(atlas, before, starts, with_key, linked) }
+  require every linked in atlas.links[key] {
+    is_served(atlas, cut, before, starts, with_key, key, linked)
+  }
+
   require every other in with_key { other == key or without_key.has(other) }
-  claim is_complete(atlas, forks, without_key)
+  claim is_complete(atlas, cut, forks, without_key)
 
   last = forks.size - 1
   start = Spot.question(forks[last].source)
   prove every specimen: Specimen {
     every limit: Int {
       if atlas.lists(specimen.species)
-          and identifies_without(atlas.keys, with_key, start, specimen, limit) {
+          and identifies_without(atlas, cut, with_key, start, specimen, limit) {
         chart.identifies(forks, :fork(last), specimen)
       }
     }
   } by {
-    drawing_names_specimen(atlas, key, starts, with_key, before, forks, last, specimen, limit)
+    drawing_names_specimen(atlas, cut, key, starts, with_key, before, forks, last, specimen, limit)
   }
 
-  prove is_complete(atlas, forks, with_key)
+  prove is_complete(atlas, cut, forks, with_key)
   prove every specimen: Specimen {
     every limit: Int {
       if atlas.lists(specimen.species)
-          and identifies_without(atlas.keys, without_key, start, specimen, limit) {
+          and identifies_without(atlas, cut, without_key, start, specimen, limit) {
         chart.identifies(forks, :fork(last), specimen)
       }
     }
   } by {
-    circle_is_needless(atlas, key, forks, without_key, with_key, start, specimen, limit)
+    circle_is_needless(atlas, cut, key, forks, without_key, with_key, start, specimen, limit)
   }
 }
 
@@ -361,11 +463,13 @@ proof fn drawing_is_complete(
 spec fn is_fence(atlas: Atlas, key: Int, in_the_way: [Int], barred: [Int]) -> Bool {
   opaque
 
-  0 <= key < atlas.keys.size and every specimen: Specimen {
-    every limit: Int {
-      start = Spot.question(keying.first_question(atlas.keys[key]))
-      if identifies_without(atlas.keys, in_the_way, start, specimen, limit) {
-        identifies_without(atlas.keys, barred, start, specimen, limit)
+  0 <= key < atlas.keys.size and every cut: List<Link> {
+    every specimen: Specimen {
+      every limit: Int {
+        start = Spot.question(keying.first_question(atlas.keys[key]))
+        if identifies_without(atlas, cut, in_the_way, start, specimen, limit) {
+          identifies_without(atlas, cut, barred, start, specimen, limit)
+        }
       }
     }
   }
@@ -377,8 +481,9 @@ spec fn is_ahead(atlas: Atlas, level: Int, seen: [Int], key: Int) -> Bool {
 }
 
 spec fn is_searched(atlas: Atlas, level: Int, seen: [Int], key: Int) -> Bool {
-  0 <= key < atlas.keys.size
-    and every linked in atlas.links[key] { is_ahead(atlas, level, seen, linked) }
+  0 <= key < atlas.keys.size and every linked in atlas.links[key] {
+    atlas.is_dead_end(linked) or is_ahead(atlas, level, seen, linked)
+  }
 }
 
 spec fn is_enclosure(
@@ -396,6 +501,7 @@ spec fn is_enclosure(
 
 proof fn route_stays_enclosed(
   atlas: Atlas,
+  cut: [Link],
   level: Int,
   seen: [Int],
   in_the_way: [Int],
@@ -410,8 +516,8 @@ proof fn route_stays_enclosed(
   }
 
   decreases max(limit, 0)
-  claim if identifies_without(atlas.keys, in_the_way, spot, specimen, limit) {
-    identifies_without(atlas.keys, barred, spot, specimen, limit)
+  claim if identifies_without(atlas, cut, in_the_way, spot, specimen, limit) {
+    identifies_without(atlas, cut, barred, spot, specimen, limit)
   }
 
   keys = atlas.keys
@@ -422,58 +528,96 @@ proof fn route_stays_enclosed(
 
     prove every answer in question.answers {
       next = keying.spot_of(keys, source.key, answer.to)
-      if not is_barred(keys, answer.to, in_the_way)
-          and identifies_without(keys, in_the_way, next, specimen, limit - 1) {
-        not is_barred(keys, answer.to, barred)
-          and identifies_without(keys, barred, next, specimen, limit - 1)
+      if not is_barred(atlas, answer.to, in_the_way)
+          and identifies_without(atlas, cut, in_the_way, next, specimen, limit - 1) {
+        not is_barred(atlas, answer.to, barred)
+          and identifies_without(atlas, cut, barred, next, specimen, limit - 1)
       }
     } by {
       onward = keying.spot_of(keys, source.key, answer.to)
-      if not is_barred(keys, answer.to, in_the_way) {
-        route_stays_enclosed(atlas, level, seen, in_the_way, barred, onward, specimen, limit - 1)
+      if not is_barred(atlas, answer.to, in_the_way) {
+        route_stays_enclosed(
+          atlas,
+          cut,
+          level,
+          seen,
+          in_the_way,
+          barred,
+          onward,
+          specimen,
+          limit - 1,
+        )
       }
     }
   }
 }
 
-proof fn enclosure_is_fence(atlas: Atlas, key: Int, seen: [Int], in_the_way: [Int], barred: [Int]) {
-  require 0 <= key < atlas.keys.size, seen.has(key), not in_the_way.has(key)
-  require is_enclosure(atlas, atlas.levels[key], seen, in_the_way, barred)
+proof fn enclosure_is_fence(
+  atlas: Atlas,
+  key: Int,
+  level: Int,
+  seen: [Int],
+  in_the_way: [Int],
+  barred: [Int],
+) {
+  require is_ahead(atlas, level, seen, key), not in_the_way.has(key)
+  require is_enclosure(atlas, level, seen, in_the_way, barred)
   claim is_fence(atlas, key, in_the_way, barred)
 
   start = Spot.question(keying.first_question(atlas.keys[key]))
-  prove every specimen: Specimen {
-    every limit: Int {
-      if identifies_without(atlas.keys, in_the_way, start, specimen, limit) {
-        identifies_without(atlas.keys, barred, start, specimen, limit)
+  prove every cut: List<Link> {
+    every specimen: Specimen {
+      every limit: Int {
+        if identifies_without(atlas, cut, in_the_way, start, specimen, limit) {
+          identifies_without(atlas, cut, barred, start, specimen, limit)
+        }
       }
     }
   } by {
-    route_stays_enclosed(atlas, atlas.levels[key], seen, in_the_way, barred, start, specimen, limit)
+    route_stays_enclosed(atlas, cut, level, seen, in_the_way, barred, start, specimen, limit)
   }
 }
 
-proof fn copy_is_fenced(atlas: Atlas, key: Int, forks: [Fork], in_the_way: [Int], barred: [Int]) {
-  require is_start(atlas, forks, forks.size - 1, key), is_complete(atlas, forks, barred)
+proof fn copy_is_fenced(
+  atlas: Atlas,
+  cut: List<Link>,
+  key: Int,
+  forks: [Fork],
+  in_the_way: [Int],
+  barred: [Int],
+) {
+  require cut.size <= Size.max_items()
+  require is_start(atlas, forks, forks.size - 1, key), is_complete(atlas, cut, forks, barred)
   require is_fence(atlas, key, in_the_way, barred)
-  claim is_complete(atlas, forks, in_the_way)
+  claim is_complete(atlas, cut, forks, in_the_way)
 }
 
-// The key isn't on the path, and each one that is has a level at least as high.
-spec fn can_enter(atlas: Atlas, is_on_path: [Bool], key: Int) -> Bool {
+// The key isn't on the path, and each one that is has a higher level, unless it's in the same
+// circle.
+spec fn can_enter(atlas: Atlas, is_on_path: [Bool], key: Int, is_entry: Bool) -> Bool {
   0 <= key < atlas.keys.size
     and is_on_path.size == atlas.keys.size
     and not is_on_path[key]
-    and every other, is_on in is_on_path { not is_on or atlas.levels[other] >= atlas.levels[key] }
+    and every other, is_on in is_on_path {
+      not is_on
+        or atlas.levels[other] > atlas.levels[key]
+        or (atlas.levels[other] == atlas.levels[key] and not is_entry)
+    }
 }
 
-proof fn nothing_is_in_the_way(atlas: Atlas, key: Int, barred: [Int]) {
-  require 0 <= key < atlas.keys.size, not barred.has(key)
-  require every other in barred {
-    0 <= other < atlas.keys.size and atlas.levels[other] >= atlas.levels[key]
+proof fn nothing_is_in_the_way(atlas: Atlas, key: Int, is_entry: Bool, is_on_path: [Bool]) {
+  require 0 <= key < atlas.keys.size
+  require is_entry or atlas.is_barren[key] or atlas.tangled.has(atlas.levels[key])
+  claim if can_enter(atlas, is_on_path, key, is_entry) {
+    is_fence(atlas, key, [], barred_by(atlas, is_on_path))
   }
 
-  claim is_fence(atlas, key, [], barred)
-
-  if barred.size > 0 { enclosure_is_fence(atlas, key, [key], [], barred) }
+  (level, barred) = (atlas.levels[key], barred_by(atlas, is_on_path))
+  if can_enter(atlas, is_on_path, key, is_entry) {
+    if atlas.is_barren[key] {
+      enclosure_is_fence(atlas, key, level, [key], [], barred)
+    } else {
+      enclosure_is_fence(atlas, key, level + 1, [], [], barred)
+    }
+  }
 }
