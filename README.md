@@ -90,7 +90,7 @@ The proofs start from the keys and the list once they've been read from the data
 
 **Proved** of the short key, for every set of original keys and every list (src/reserve_key.stet):
 - Each species on the list that the original keys reach is reached from the start of the short key, however the keys spell it and however tangled they are. Just the others are called unreachable, and no species from elsewhere is named.
-- If `cut_links` is empty, and a specimen's true answers lead through the original keys to its name, and it's a local species, they lead to that name in the short key too. If it has at most one true answer to each question, they lead to no other name.
+- If a specimen of a local species has true answers that lead through the original keys to its name, by no link that's in `cut_links`, they lead to that name in the short key too. If it has at most one true answer to each question, they lead to no other name.
 - No route is made up. Each is a route through the original keys to the same species, with some questions left out.
 - Each question has the text of the original that it names as its `source`, and some of that one's answers, in their order and unchanged. It has at least two, which don't all lead to one place.
 - The reader starts at question 1, and can get to every other. The numbers have no gaps, and each answer leads to a local species or to a higher number, so none is dead and none leads back to an earlier number. An original question may have several numbers, and that no route meets it twice is only tested.
@@ -105,14 +105,16 @@ The first two suppose that the list has each species once, which its table's pri
 **Proved** of callers (src/access.stet): a route that asks for a specialist admits just specialists and the admin, and `species_kept_by` only gives a list to the admin or to someone among that reserve's rangers. Which rows a statement then changes is only tested.
 
 These are **checked on every call**, and the proofs rely on them. A request that failed one would get a 500:
-- The graph library has put a key's questions, and the circles of keys, in a sound order.
+- The graph library has put a key's questions, and the circles of keys, in a sound order. A key that it finds to lead to no local species really leads to none.
 - The keys have different ids, and none has a flaw. The chart that they're joined into has no loop.
 
 The rest is **only tested**:
 - Which names are one species and which answers read the same. The proofs take both from src/names.stet, which is tried on generated spellings.
 - That a request ends, and gets a key. The proofs are about the calls that return.
-- Against a model that lists every route through made-up libraries of up to nine keys: that `cut_links` is empty unless the budget runs out and lists each link that was cut for everyone, that `missing_keys` is right, that no route asks a question twice, that copies of a question which end up alike are merged, and that the lowest number wins among equally near questions.
+- Against a model that lists every route through made-up libraries of up to nine keys: that `cut_links` is empty unless the budget runs out, lists each link that was cut for everyone, and only has links within a circle that leads to a local species, that `missing_keys` is right, that no route asks a question twice, that copies of a question which end up alike are merged, and that the lowest number wins among equally near questions.
+- On generated circles and by examples: which circles give way, by the rule above and in whatever order the keys are read, and that the others keep their links.
 - Against a model of what's been saved, on the real server: storage, fetching the linked keys, JSON, and that both replies have the same warnings.
 - On every route, including any that's added: that nobody but the admin changes a key, a list, a reserve or an account that isn't theirs. The test makes up its requests, and prints a note if it can't get a route to work.
-- By examples, on a simulated network: refusing flawed keys, migrating an older list, tokens, callers who act at once, a crowd at one address, crashes and outages.
+- On generated blank text, in each field that's written: that it's refused, naming the field and changing nothing.
+- By examples, on a simulated network: refusing flawed keys, migrating an older list, serving blank text that's already saved, tokens, callers who act at once, a crowd at one address, crashes and outages.
 - By test/largest.py, on the built program: the largest library and list, the longest wording and names, the longest chain of keys, single tangles, and 400 at once.
