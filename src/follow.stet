@@ -503,8 +503,8 @@ fn branches_of(
 
   var branches = List<Branch>()
   for done, answer in question.answers {
-    invariant branches.size == done
-    invariant every i in 0..done {
+    // Each answer so far has its branch.
+    invariant branches.size == done and every i in 0..done {
       branches[i].text == question.answers[i].text
         and is_looked_up(atlas, fork_of, starts, question.answers[i].to, branches[i].to)
     }

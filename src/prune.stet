@@ -87,11 +87,12 @@ pub fn to_local(whole: Chart, local: Set<Text>) -> Chart {
       }
     }
 
-    // So far no route has been made up, and each kept fork can still be reached from the start.
+    // So far no route has been made up.
     invariant every i in 0..at {
       invents_nothing(kept.forks, stand_ins[i], whole.forks, :fork(i))
     }
 
+    // Each kept fork can still be reached from the start.
     invariant is_none_stranded(whole, stand_ins, kept.forks)
 
     live = live_branches(fork.branches, stand_ins, local)
