@@ -4,12 +4,12 @@
 None.
 
 ## Rules that must always hold
-1. Every species on my reserve's list that the original keys reach is in the short key, however
-   tangled they are, and each other species on the list is reported as unreachable. No species from
-   elsewhere is in it.
-2. If the original keys name my specimen as a local species, the same answers give it the same name
-   in the short key, unless its own route needs a link that's listed in `cut_links`. The short key
-   makes up no route.
+1. Every species on my reserve's list that the original keys reach, under any name that stands for
+   it, is in the short key, however tangled they are, and each other species on the list is reported
+   as unreachable. No species from elsewhere is in it.
+2. If the original keys give my specimen a name that stands for a local species, the same answers
+   name it as that species in the short key, unless its own route needs a link that's listed in
+   `cut_links`. The short key makes up no route.
 3. Every question that I'm asked has at least two answers that lead to local species, and they don't
    all lead to the same place.
 4. Questions and answers read exactly as the specialist wrote them.
@@ -22,6 +22,9 @@ None.
 8. A crowd at another address doesn't keep me waiting behind all of its requests.
 9. A link is cut for everybody only within a circle that leads to a local species. README.md says
    what a circle is, and which ones are cut.
+10. A name never stands for two species at one reserve, even when rangers act at once. README.md
+    says which species a name stands for.
+11. A species is `unreachable` just when no entry of `names` stands for it.
 
 ## Other rules
 - A key starts at the first question in its list, and a link to a key always leads to that start.
@@ -52,12 +55,19 @@ None.
   answer leads to no local species, so it's removed. A specimen that needed it, or whose species is
   unreachable, may therefore key out as another. So a short key should be handed out with its
   `unreachable` and `missing_keys`.
-- Names match whatever their case, spacing and invisible characters, such as soft hyphens. Synonyms,
-  authors' names and subspecies don't match. A short key spells a species as the reserve's list
-  does, which is as it was last added.
+- Names match whatever their case, spacing and invisible characters, such as soft hyphens. A short key
+  spells a species as the reserve's list does, which is as it was last added.
+- Other names are checked and compared as listed names are, and belong to one reserve. They go when
+  their species is removed, and stay when it's added again in a new spelling. Adding a pair again
+  replaces the name's spelling.
+- A change to a list is all or nothing. Its removals come first, and it's judged by the list that
+  results. If it has several faults, `not_local` comes before `name_taken`, and that before
+  `list_full`.
+- To move an other name to another species, a request has to remove it too.
 - A short key has a key's questions before those of the keys that it links to.
-- Removing a species that isn't listed does nothing. One request can't both add and remove a
-  species.
+- Removing a species or an other name that isn't there does nothing. So `remove` never takes away
+  an other name that it's given, nor `remove_names` a species. One request can't both add and remove
+  a species.
 - Saving a key replaces all of it, and the last save wins. It keeps its specialist.
 - An account's role never changes. To shut someone out, replace their token. That's also how to get
   a token if the reply that had it was lost.
