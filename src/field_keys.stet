@@ -7,6 +7,7 @@ import server/http
 import server/slots
 import server/verbs { Verbs }
 import ./access { Reader }
+import ./checklist { Checklist }
 import ./follow { Link }
 import ./library { SavedKey }
 import ./names { Name, Slug }
@@ -46,8 +47,10 @@ fn read_sources(reserve: Str, key: Str) -> Sources {
   })
 }
 
-fn Sources.reserve_key(self) -> ReserveKey {
-  reserve_key.of(@keys.map(key => key.decoded()), @start, @local)
+fn Sources.checklist(self) -> Checklist { Checklist.of(@local) }
+
+fn Sources.reserve_key(self, list: Checklist) -> ReserveKey {
+  reserve_key.of(@keys.map(key => key.decoded()), @start, list)
 }
 
 data FieldKey is Json {
@@ -57,7 +60,7 @@ data FieldKey is Json {
 }
 
 fn Sources.field_key(self) -> FieldKey {
-  ReserveKey { short, missing_keys, cut_links } = take @reserve_key()
+  ReserveKey { short, missing_keys, cut_links } = take @reserve_key(@checklist())
   FieldKey { short: format.Flat(short), missing_keys, cut_links }
 }
 
@@ -90,10 +93,12 @@ fn show_separation(
 }
 
 fn Sources.advice(self, confused: Confused) -> Advice {
-  (first, second) = (@as_listed(confused.first, "first"), @as_listed(confused.second, "second"))
+  list = @checklist()
+  first = as_listed(list, confused.first, "first")
+  second = as_listed(list, confused.second, "second")
   error.check(first != second, "those are the same species", code: "same_species")
 
-  key = @reserve_key()
+  key = @reserve_key(list)
   short = key.short
   if short.unreachable.has(first) { fail unreachable("first") }
   if short.unreachable.has(second) { fail unreachable("second") }
@@ -108,9 +113,8 @@ fn Sources.advice(self, confused: Confused) -> Advice {
   }
 }
 
-fn Sources.as_listed(self, name: Str, which: Literal) -> Text {
-  wanted = names.species_id(name)
-  @local.first_where(listed => names.species_id(listed) == wanted)
+fn as_listed(list: Checklist, name: Text, which: Literal) -> Text {
+  list.species_for(name)
     else fail error.new(422, "the {which} species isn't on the reserve's list", code: "not_local")
 }
 

@@ -12,8 +12,8 @@ part tangles, proofs/follow, proofs/circles
 import graph { Graph }
 import json { Json }
 import ./chart { Branch, Chart, Choice, Fork, Place, Source, Specimen }
+import ./checklist { Checklist }
 import ./keying { Spot }
-import ./names
 import ./original { Destination, Question, Questions }
 
 // It has no flaw, since the library refuses those.
@@ -31,11 +31,11 @@ pub data Followed {
   cut_links: List<Link>,
 }
 
-// A species that's in `local` is spelled in the chart as it is there.
+// A name that stands for a local species is spelled in the chart as that's listed.
 pub fn from_key(
   keys: [LinkedKey],
   start: Text,
-  local: [Text],
+  list: Checklist,
   budget: Size = default_budget,
 ) -> Followed {
   // Each fork is one of the keys' questions, with all of its answers, and reads as it does.
@@ -50,16 +50,15 @@ pub fn from_key(
 
   // A specimen of a local species keeps its name, unless its own route needs a link that was cut.
   claim every specimen: Specimen {
-    if keying.has_each_once(local)
-        and local.has(specimen.species)
-        and keying.keys_out(keys, result.cut_links, start, specimen) {
+    if list.species.has(specimen.species)
+        and keying.keys_out(keys, list, result.cut_links, start, specimen) {
       chart.identifies(result.chart.forks, result.chart.start, specimen)
     }
   }
 
   // Each local species that the keys reach is reached, even if links were cut.
-  claim every species in local {
-    if keying.has_each_once(local) and keying.reaches(keys, start, species) {
+  claim every species in list.species {
+    if keying.reaches(keys, list, start, species) {
       chart.identifies(result.chart.forks, result.chart.start, Specimen {
         species,
         false_answers: [],
@@ -73,6 +72,7 @@ pub fn from_key(
       if chart.has_route(result.chart.forks, result.chart.start, choices, species) {
         keying.has_route(
           keys,
+          list,
           keying.start_of(keys, start),
           choices,
           species,
@@ -82,22 +82,21 @@ pub fn from_key(
     }
   }
 
-  var atlas = Atlas.of(keys, start, local)
+  var atlas = Atlas.of(keys, start, list)
   atlas.tangled = too_tangled(atlas, budget)
   followed = walk_through(atlas)
   proof routes_are_real(atlas, followed.chart, keying.start_of(keys, start))
   prove every specimen: Specimen {
-    if keying.has_each_once(local)
-        and local.has(specimen.species)
-        and keying.keys_out(keys, followed.cut_links, start, specimen) {
+    if list.species.has(specimen.species)
+        and keying.keys_out(keys, list, followed.cut_links, start, specimen) {
       chart.identifies(followed.chart.forks, followed.chart.start, specimen)
     }
   } by {
     keeps_its_name(atlas, followed.cut_links, followed.chart, start, specimen)
   }
 
-  prove every species in local {
-    if keying.has_each_once(local) and keying.reaches(keys, start, species) {
+  prove every species in list.species {
+    if keying.reaches(keys, list, start, species) {
       chart.identifies(followed.chart.forks, followed.chart.start, Specimen {
         species,
         false_answers: [],
@@ -141,7 +140,7 @@ type Atlas {
 
   // A barren key leads to no local species. It will all be pruned, so one copy is enough.
   is_barren: List<Bool>,
-  local_spelling: Map<Text, Text>,  // By species_id.
+  list: read Checklist,
 }
   claim every id: Text { @position_of.get(id) == keying.position_of(@keys, id) }
   claim every at, key in @keys { keying.position_of(@keys, key.id) == some(at) }
@@ -154,28 +153,23 @@ type Atlas {
 
   claim every at, key in @keys {
     if @is_barren[at] {
-      names_none_of(key, @local_spelling)
+      names_none_of(key, @list)
         and every linked in @links[at] { linked == @first or @is_barren[linked] }
     }
   }
 
-  claim every id, name in @local_spelling { names.species_id(name) == id }
-
-fn Atlas.of(keys: [LinkedKey], start: Text, local: [Text]) -> Atlas {
+fn Atlas.of(keys: [LinkedKey], start: Text, list: Checklist) -> Atlas {
   claim result.keys == keys and keying.position_of(keys, start) == some(result.first)
-  claim if keying.has_each_once(local) {
-    every name in local { result.lists(name) }
-  }
+  claim identical(result.list, list)
 
   position_of = positions_of(keys)
   first = position_of.get(start) else panic("the start is one of the keys")
   links = keys.map(key => links_of(key, keys, position_of))
-  local_spelling = Map.of(local, name => (names.species_id(name), copy name))
 
   onward = links.map(of_key => of_key.filter(linked => linked != first))
   levels = levels_of(onward)
-  is_barren = barren_keys(keys, onward, levels, local_spelling)
-  Atlas { keys, position_of, first, links, levels, is_barren, local_spelling }
+  is_barren = barren_keys(keys, onward, levels, list)
+  Atlas { keys, position_of, first, links, levels, is_barren, list }
 }
 
 fn levels_of(links: [List<Int>]) -> List<u32> {
@@ -202,13 +196,13 @@ fn barren_keys(
   keys: [LinkedKey],
   links: [List<Int>],
   levels: [u32],
-  local_spelling: Map<Text, Text>,
+  list: Checklist,
 ) -> List<Bool> {
   proved require links.size == keys.size
   claim result.size == keys.size
   claim every at, key in keys {
     if result[at] {
-      names_none_of(key, local_spelling)
+      names_none_of(key, list)
         and every linked in links[at] { 0 <= linked < keys.size and result[linked] }
     }
   }
@@ -217,9 +211,8 @@ fn barren_keys(
   is_in_circle =
     List.filled_by(keys.size, at => links[at].any(linked => levels[linked] == levels[at]))
   is_looked_at = network.descendants(is_in_circle)
-  is_needed = List.filled_by(keys.size, at => {
-    not is_looked_at[at] or names_local_species(keys[at], local_spelling)
-  })
+  is_needed =
+    List.filled_by(keys.size, at => { not is_looked_at[at] or names_local_species(keys[at], list) })
 
   is_barren = network.ancestors(is_needed).map(leads_to_needed => not leads_to_needed)
 
@@ -233,11 +226,11 @@ fn barren_keys(
   is_barren
 }
 
-fn names_local_species(key: LinkedKey, local_spelling: Map<Text, Text>) -> Bool {
-  claim result or names_none_of(key, local_spelling)
+fn names_local_species(key: LinkedKey, list: Checklist) -> Bool {
+  claim result or names_none_of(key, list)
 
   key.questions.any(question => question.answers.any(answer => {
-    answer.to is :species(name) and local_spelling.has(names.species_id(name))
+    answer.to is :species(name) and list.species_for(name) is not none
   }))
 }
 
@@ -275,7 +268,7 @@ fn links_of(key: LinkedKey, keys: [LinkedKey], position_of: Map<Text, Int>) -> L
 fn Atlas.spelling_of(self, species: Text) -> Text {
   claim @spells(species, result)
 
-  @local_spelling.get(names.species_id(species)) else species
+  @list.species_for(species) else species
 }
 
 type Walk {

@@ -1,7 +1,9 @@
 import random
 import ./samples { keys_of, outline, questions_of }
 
-fn from_a(lines: [Str], local: [Text] = []) -> Followed { from_key(keys_of(lines), "a", local) }
+fn from_a(lines: [Str], local: [Text] = []) -> Followed {
+  from_key(keys_of(lines), "a", Checklist.of(local))
+}
 
 test "an answer that names a key leads to that key's first question" {
   followed = from_a(["b = 5: Hyla | 2; 2: Rana | Bufo", "a = 1: @b | Boa", "c = 1: Atta | Inga"])
@@ -45,14 +47,15 @@ test "links back to the first key need no copies" {
 }
 
 test "past the budget, a circle's keys are drawn once and the links that were cut are reported" {
-  followed = from_key(keys_of(mutual), "a", ["Boa"], budget: 100)
+  followed = from_key(keys_of(mutual), "a", Checklist.of(["Boa"]), budget: 100)
   expect outline(followed.chart) == "a1(b1(Boa, -), c1(Hyla, b1(Boa, -)))"
   expect followed.cut_links == [Link { from: "b", to: "c" }]
 }
 
 test "keys with no circle need no budget" {
   keys = keys_of(["a = 1: @b | @c", "b = 1: @c | Boa", "c = 1: Hyla | Rana"])
-  expect from_key(keys, "a", ["Hyla"], budget: 0) == from_key(keys, "a", ["Hyla"])
+  expect from_key(keys, "a", Checklist.of(["Hyla"]), budget: 0)
+    == from_key(keys, "a", Checklist.of(["Hyla"]))
 }
 
 test "a circle that only leads to a local species by way of the first key is drawn once" {
@@ -62,7 +65,7 @@ test "a circle that only leads to a local species by way of the first key is dra
 
 test "a circle that no reader comes to takes none of the budget" {
   keys = keys_of(mutual + ["x = 1: @y | @z", "y = 1: Boa | @z", "z = 1: Boa | @y"])
-  expect from_key(keys, "a", ["Boa"], budget: 700).cut_links.is_empty()
+  expect from_key(keys, "a", Checklist.of(["Boa"]), budget: 700).cut_links.is_empty()
 }
 
 // Two keys that link to each other, and are both entered. So each is searched once, over its one
@@ -94,7 +97,8 @@ test "circles give way by README's rule, in whatever order the keys come" (seed:
   for at, pair in pairs {
     needed = pairs[..=at].sum(each => each.cost()) + pair.cost() * pairs[at + 1..].size / 4
     for (budget, kept) in [(needed, at + 1), (needed - 1, at)] {
-      cut = from_key(keys, "a", ["Boa"], budget).cut_links.map(link => copy link.from[..2])
+      cut = from_key(keys, "a", Checklist.of(["Boa"]), budget).cut_links
+        .map(link => copy link.from[..2])
       expect cut.sorted() == pairs[kept..].map(each => copy each.id).sorted()
     }
   }

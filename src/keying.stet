@@ -1,7 +1,7 @@
 // Terms for claims: how a reader gets through the original keys, by following their links.
 import ./chart { Choice, Source, Specimen, begins_with }
 import ./follow { Link, LinkedKey }
-import ./names
+import ./checklist { Checklist }
 import ./original { Destination, Question }
 
 // Where a reader is: at a question, at a species, or at a link to a key that isn't there.
@@ -33,24 +33,17 @@ pub spec fn spot_of(keys: [LinkedKey], from: Text, to: Destination) -> Spot {
   }
 }
 
-// A proof's texts have no limit on their size, but real ones do.
-pub spec fn is_same_species(one: Text, other: Text) -> Bool {
-  max(one.size, other.size) <= Size.max_items() and names.species_id(one) == names.species_id(other)
-}
-
-// A reserve's list is like this, since its rows are stored by species_id.
-pub spec fn has_each_once(local: [Text]) -> Bool {
-  every one in local {
-    every other in local {
-      if is_same_species(one, other) { one == other }
-    }
-  }
+// Whether an answer with this name leads to that species. One that isn't on the list has no other
+// names.
+pub spec fn is_name_of(list: Checklist, name: Text, species: Text) -> Bool {
+  if list.species.has(species) { list.stands_for(name, species) } else { name == species }
 }
 
 // Whether some route from here to the species makes these choices in this order, and asks at most
 // `limit` questions. It may make other choices between them.
 pub spec fn has_route(
   keys: [LinkedKey],
+  list: Checklist,
   spot: Spot,
   choices: [Choice],
   species: Text,
@@ -60,21 +53,23 @@ pub spec fn has_route(
 
   match spot {
     :lost => false
-    :species(name) => choices.is_empty() and is_same_species(name, species)
+    :species(name) => choices.is_empty() and is_name_of(list, name, species)
     :question(source) => limit > 0
       and question_at(keys, source) is some(question)
       and any answer in question.answers {
         next = spot_of(keys, source.key, answer.to)
-        has_route(keys, next, choices, species, limit - 1)
+        has_route(keys, list, next, choices, species, limit - 1)
           or (begins_with(choices, source, answer.text)
-            and has_route(keys, next, choices[1..], species, limit - 1))
+            and has_route(keys, list, next, choices[1..], species, limit - 1))
       }
   }
 }
 
 // Whether any answers lead from the start of this key to the species.
-pub spec fn reaches(keys: [LinkedKey], start: Text, species: Text) -> Bool {
-  any limit: Int { has_route(keys, start_of(keys, start), [], species, limit) }
+pub spec fn reaches(keys: [LinkedKey], list: Checklist, start: Text, species: Text) -> Bool {
+  any limit: Int {
+    has_route(keys, list, start_of(keys, start), [], species, limit)
+  }
 }
 
 // Whether an answer of the key `from` follows one of these links.
@@ -86,6 +81,7 @@ pub spec fn is_cut(cut: [Link], from: Text, to: Destination) -> Bool {
 // questions and no link in `cut`. They may go round a circle of keys on the way.
 pub spec fn identifies(
   keys: [LinkedKey],
+  list: Checklist,
   cut: [Link],
   spot: Spot,
   specimen: Specimen,
@@ -95,21 +91,27 @@ pub spec fn identifies(
 
   match spot {
     :lost => false
-    :species(name) => is_same_species(name, specimen.species)
+    :species(name) => is_name_of(list, name, specimen.species)
     :question(source) => limit > 0
       and question_at(keys, source) is some(question)
       and any answer in question.answers {
         specimen.fits(source, answer.text)
           and not is_cut(cut, source.key, answer.to)
-          and identifies(keys, cut, spot_of(keys, source.key, answer.to), specimen, limit - 1)
+          and identifies(keys, list, cut, spot_of(keys, source.key, answer.to), specimen, limit - 1)
       }
   }
 }
 
 // Whether true answers lead from the start of this key to the specimen's name, by no link in `cut`.
-pub spec fn keys_out(keys: [LinkedKey], cut: [Link], start: Text, specimen: Specimen) -> Bool {
+pub spec fn keys_out(
+  keys: [LinkedKey],
+  list: Checklist,
+  cut: [Link],
+  start: Text,
+  specimen: Specimen,
+) -> Bool {
   any limit: Int {
-    identifies(keys, cut, start_of(keys, start), specimen, limit)
+    identifies(keys, list, cut, start_of(keys, start), specimen, limit)
   }
 }
 

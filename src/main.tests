@@ -11,6 +11,7 @@ import server/scenarios {
   Reply, TestClient, anonymous, as_user, becomes_true, kill, set_peer, start, wait,
 }
 import server/test_db
+import ./checklist { Checklist }
 import ./follow { LinkedKey }
 import ./names
 import ./samples { questions_of }
@@ -449,6 +450,29 @@ test "an older key with the same words for two species is served, but doesn't se
   })
 }
 
+// ## The names that keys use
+test "a subspecies stands for its species until it's listed, but a species never for its genus" {
+  with_server(() => {
+    snakes =
+      "1: Imantodes cenchoa cenchoa | Imantodes cenchoa semifasciatus Cope | Imantodes cenchoana"
+    _ = put_key(admin(), "snakes", snakes)
+    _ = put_reserve(admin(), "selva", [])
+    _ = change_list(admin(), "selva", add: ["Imantodes", "Imantodes cenchoa"])
+    before = anonymous().get("/reserves/selva/keys/snakes")
+    expect before.json_at("start") == `{"species":"Imantodes cenchoa"}`
+    expect before.json_at("unreachable") == `["Imantodes"]`
+
+    _ = change_list(admin(), "selva", add: ["Imantodes cenchoa semifasciatus"])
+    after = anonymous().get("/reserves/selva/keys/snakes")
+    expect after.int_at("questions.size") == 1
+    expect after.json_at("questions.0.answers")
+      == `[{"text":"snakes1a","to":{"species":"Imantodes cenchoa"}},`
+        + `{"text":"snakes1b","to":{"species":"Imantodes cenchoa semifasciatus"}}]`
+    expect anonymous().get("/keys/snakes").json_at("questions")
+      == json.encode(questions_of("snakes", snakes))
+  })
+}
+
 // ## Blank text
 test "text that nobody can see is refused, and changes nothing" {
   with_server(() => {
@@ -761,7 +785,7 @@ fn Saved.expect_short_key(self, reserve: Text, start: Text) {
   }
 
   local = @lists[reserve].values().sorted_by(name => name.lower_ascii())
-  made = reserve_key.of(@keys.values(), start, local)
+  made = reserve_key.of(@keys.values(), start, Checklist.of(local))
   expect json.decode<ShortKey>(reply.body) == made.short
   expect reply.json_at("missing_keys") == json.encode(made.missing_keys)
   if local.size < 2 { return }

@@ -1,6 +1,7 @@
 // Tries the whole of following, pruning and numbering on made-up libraries, against a slow model
 // that lists every route a reader could take.
 import random { Rng }
+import ./checklist { Checklist }
 import ./follow { Link, LinkedKey }
 import ./original { Answer }
 import ./samples { keys_of }
@@ -13,12 +14,16 @@ import ./reserve_key
 // common. A library with more keys has smaller ones, so that its routes can still be listed.
 const key_ids: List<Text> = ["a", "b", "c", "d", "e", "f", "g", "h", "i"]
 
-// Each row has the ways to spell one species. Some rows differ only by a space or an accent.
+// Each row has the ways to spell one name. Some rows differ only by a space or an accent, and some
+// begin with another.
 const spellings: List<List<Text>> = [
   ["Atta", "ATTA", " atta "],
   ["Inga alba", "inga  ALBA", "Inga\u{a0}alba"],
   ["Ingaalba", "IngaAlba"],
   ["Inga alba minor", "INGA alba  Minor"],
+  ["Inga alba minor L.", "inga alba\u{2003}minor l."],
+  ["Inga albana", "INGA ALBANA"],
+  ["Atta sexdens", "atta Sexdens"],
   ["Isoëtes", "Isoe\u{308}tes", "ISOËTES"],
   ["Isoetes", "isoetes"],
 ]
@@ -75,11 +80,24 @@ fn make_questions(edit rng: Rng, ids: [Text]) -> Text {
   questions.join("; ")
 }
 
-// How the reserve's list spells a species, if it has it. The shorthand trims a key's names.
+fn World.checklist(self) -> Checklist { Checklist.of(@local) }
+
+// The shorthand trims a key's names.
+fn words_of(name: Str) -> List<Text> {
+  row = spellings.first_where(ways => ways.any(way => way.trim() == name.trim()))
+    else panic("no such species")
+  row[0].split(' ').map(word => copy word)
+}
+
+// The species that a name stands for, as the reserve's list spells it.
 fn World.listed(self, name: Str) -> Text? {
-  ways =
-    spellings.first_where(row => row.any(way => way.trim() == name)) else panic("no such species")
-  @local.first_where(listed => ways.has(listed))
+  words = words_of(name)
+  if @local.first_where(known => words_of(known) == words) is some(same) { return same }
+
+  @local
+    .filter(known => words_of(known).size >= 2)
+    .filter(known => words.first_items(words_of(known).size) == words_of(known))
+    .max_by(known => words_of(known).size)
 }
 
 // ## Routes
@@ -197,7 +215,7 @@ test "a short key agrees with the routes through the original keys" (seed: u64) 
   var rng = random.new(seed)
   for budget in [1_000_000, 1_000_000, 1_000_000, 3_000, 1_000, 0] {
     world = make_world(edit rng)
-    made = reserve_key.of(world.keys, "a", world.local, budget)
+    made = reserve_key.of(world.keys, "a", world.checklist(), budget)
     key = made.short
     (originals, shorts) = (original_routes(world, "a", none, []), short_routes(key, key.start))
 
@@ -232,7 +250,7 @@ test "a tangle costs no other circle a link, wherever it is" (seed: u64) {
   var rng = random.new(seed)
   var world = make_world(edit rng)
   world.add_tangle(edit rng)
-  cut_links = reserve_key.of(world.keys, "a", world.local, budget: 1_250_000).cut_links
+  cut_links = reserve_key.of(world.keys, "a", world.checklist(), budget: 1_250_000).cut_links
 
   tangle = world.circle_of("t0")
   expect cut_links.all(link => tangle.has(link.from) and tangle.has(link.to))
@@ -285,7 +303,7 @@ test "two species get the nearest question that tells them apart" (seed: u64, is
   var rng = random.new(seed)
   var world = make_world(edit rng)
   if is_ambiguous { repeat_wording(edit world.keys, edit rng) }
-  key = reserve_key.of(world.keys, "a", world.local).short
+  key = reserve_key.of(world.keys, "a", world.checklist()).short
 
   for first in world.local {
     for second in world.local {

@@ -3,6 +3,7 @@
 part proofs/reserve_key
 
 import ./chart { Choice, Specimen }
+import ./checklist { Checklist }
 import ./follow { Link, LinkedKey }
 import ./keying
 import ./original
@@ -29,35 +30,31 @@ spec fn is_rightly_named(
   keys: [LinkedKey],
   cut: [Link],
   start: Text,
-  local: [Text],
+  list: Checklist,
   specimen: Specimen,
 ) -> Bool {
-  keying.has_each_once(local)
-    and local.has(specimen.species)
-    and keying.keys_out(keys, cut, start, specimen)
+  list.species.has(specimen.species) and keying.keys_out(keys, list, cut, start, specimen)
 }
 
 // ## Making one
 pub fn of(
   keys: [LinkedKey],
   start: Text,
-  local: [Text],
+  list: Checklist,
   budget: Size = follow.default_budget,
 ) -> ReserveKey {
-  // A local species is called unreachable just if the original keys don't reach it. Otherwise the
-  // short key reaches it, even if links were cut.
-  claim every species in local {
-    if keying.has_each_once(local) {
-      result.short.unreachable.has(species) != keying.reaches(keys, start, species)
-        and result.short.unreachable.has(species) != result.short.reaches(species)
-    }
+  // A local species is called unreachable just if the original keys reach no name that stands for
+  // it. Otherwise the short key reaches it, even if links were cut.
+  claim every species in list.species {
+    result.short.unreachable.has(species) != keying.reaches(keys, list, start, species)
+      and result.short.unreachable.has(species) != result.short.reaches(species)
   }
 
-  claim every species in result.short.unreachable { local.has(species) }
+  claim every species in result.short.unreachable { list.species.has(species) }
 
   // A specimen of a local species keeps its name, unless its own route needs a link that was cut.
   claim every specimen: Specimen {
-    if is_rightly_named(keys, result.cut_links, start, local, specimen) {
+    if is_rightly_named(keys, result.cut_links, start, list, specimen) {
       result.short.names(specimen)
     }
   }
@@ -65,7 +62,7 @@ pub fn of(
   // It isn't given another name too, unless two answers of an original question are true of it.
   claim every specimen: Specimen {
     every mistaken: Specimen {
-      if is_rightly_named(keys, result.cut_links, start, local, specimen)
+      if is_rightly_named(keys, result.cut_links, start, list, specimen)
           and keying.has_one_true_answer(keys, specimen)
           and mistaken.false_answers == specimen.false_answers
           and result.short.names(mistaken) {
@@ -80,7 +77,7 @@ pub fn of(
       if result.short.start is some(first)
           and short_key.has_route(result.short.questions, first, choices, species) {
         any limit: Int {
-          keying.has_route(keys, keying.start_of(keys, start), choices, species, limit)
+          keying.has_route(keys, list, keying.start_of(keys, start), choices, species, limit)
         }
       }
     }
@@ -91,10 +88,10 @@ pub fn of(
     keying.question_at(keys, question.source) is some(written) and reads_as(question, written)
   }
 
-  claim result.short.is_well_formed(local)
+  claim result.short.is_well_formed(list.species)
 
-  followed = follow.from_key(keys, start, local, budget)
-  short = short_key.of(followed.chart, local)
+  followed = follow.from_key(keys, start, list, budget)
+  short = short_key.of(followed.chart, list.species)
   prove every question in short.questions {
     keying.question_at(keys, question.source) is some(written) and reads_as(question, written)
   }

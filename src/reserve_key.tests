@@ -45,7 +45,11 @@ fn expect_frog_questions(short: ShortKey, at: Next) {
 
 test "tangled keys with no local species change nothing, but for the keys that they miss" {
   (count, sedge) = each((12, ""), (20, " | @sedges"))
-  made = of(library("@frogs | @grass-1", count, id => only_at_grass_7(id, sedge)), "life", frogs)
+  made = of(
+    library("@frogs | @grass-1", count, id => only_at_grass_7(id, sedge)),
+    "life",
+    Checklist.of(frogs),
+  )
 
   expect made.short.questions.size == 3
   expect_frog_questions(made.short, :question(1))
@@ -60,7 +64,7 @@ test "tangled keys with no local species change nothing, but for the keys that t
 fn expect_only_grasses_cut(is_animal_first: Bool, also: fn(Str) -> Text) -> ShortKey {
   life = if is_animal_first { "@frogs | @grass-1" } else { "@grass-1 | @frogs" }
   local = frogs + List.filled_by(20, i => "Grass sp{i + 1}")
-  made = of(library(life, 20, also), "life", local)
+  made = of(library(life, 20, also), "life", Checklist.of(local))
 
   first = made.short.questions[0]
   expect first.source.key == "life" and made.short.unreachable.is_empty()

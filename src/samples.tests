@@ -1,5 +1,6 @@
 // A shorthand for writing keys in tests.
 import ./chart { Chart, Place }
+import ./checklist { Checklist }
 import ./follow { LinkedKey }
 import ./original { Answer, Destination, Question, Questions }
 import ./short_key { ShortKey }
@@ -52,5 +53,5 @@ fn outline_from(chart: Chart, place: Place) -> Text {
 
 // The short key that starts from the key "a".
 pub fn short_key_of(lines: [Str], local: [Text]) -> ShortKey {
-  reserve_key.of(keys_of(lines), "a", local).short
+  reserve_key.of(keys_of(lines), "a", Checklist.of(local)).short
 }

@@ -3,11 +3,11 @@
 part of follow
 
 // ## Routes that stay out of some keys
-spec fn names_none_of(key: LinkedKey, local_spelling: Map<Text, Text>) -> Bool {
+spec fn names_none_of(key: LinkedKey, list: Checklist) -> Bool {
   every question in key.questions {
     every answer in question.answers {
-      if answer.to is :species(name) and name.size <= Size.max_items() {
-        not local_spelling.has(names.species_id(name))
+      if answer.to is :species(name) {
+        every species in list.species { not list.stands_for(name, species) }
       }
     }
   }
@@ -37,7 +37,7 @@ spec fn identifies_without(
 
   match spot {
     :lost => false
-    :species(name) => keying.is_same_species(name, specimen.species)
+    :species(name) => keying.is_name_of(atlas.list, name, specimen.species)
     :question(source) => limit > 0
       and keying.question_at(atlas.keys, source) is some(question)
       and any answer in question.answers {
@@ -229,7 +229,7 @@ proof fn dead_ends_are_needless(
   require is_start(atlas, forks, forks.size - 1, atlas.first), is_complete(atlas, cut, forks, [])
   require atlas.lists(specimen.species), limit <= Int.max_value()
   decreases max(limit, 0)
-  claim if keying.identifies(atlas.keys, cut, spot, specimen, limit) {
+  claim if keying.identifies(atlas.keys, atlas.list, cut, spot, specimen, limit) {
     (identifies_without(atlas, cut, [], spot, specimen, limit)
         and not is_in_barren_key(atlas, spot))
       or chart.identifies(forks, :fork(forks.size - 1), specimen)
@@ -242,7 +242,7 @@ proof fn dead_ends_are_needless(
     link_is_listed(atlas, source, question)
     prove every answer in question.answers {
       next = keying.spot_of(keys, source.key, answer.to)
-      if keying.identifies(keys, cut, next, specimen, limit - 1) {
+      if keying.identifies(keys, atlas.list, cut, next, specimen, limit - 1) {
         (identifies_without(atlas, cut, [], next, specimen, limit - 1)
             and not is_barred(atlas, answer.to, [])
             and not is_in_barren_key(atlas, spot))
@@ -261,12 +261,13 @@ proof fn keeps_its_name(atlas: Atlas, cut: [Link], whole: Chart, start: Text, sp
   require whole.start is :fork(at)
     and is_start(atlas, whole.forks, at, atlas.first)
     and is_complete(atlas, cut, whole.forks[..at + 1], [])
-  require atlas.lists(specimen.species), keying.keys_out(atlas.keys, cut, start, specimen)
+  require atlas.lists(specimen.species),
+    keying.keys_out(atlas.keys, atlas.list, cut, start, specimen)
   claim chart.identifies(whole.forks, whole.start, specimen)
 
   spot = keying.start_of(atlas.keys, start)
   prove every limit: Int {
-    if keying.identifies(atlas.keys, cut, spot, specimen, limit) {
+    if keying.identifies(atlas.keys, atlas.list, cut, spot, specimen, limit) {
       chart.identifies(whole.forks, whole.start, specimen)
     }
   } by {

@@ -2,10 +2,11 @@
 part of follow
 
 // ## Each fork is a copy of a question
-// A species that's on the list is spelled as it is there.
+// A name that stands for a local species is spelled as that's listed.
 spec fn Atlas.spells(self, written: Text, spelled: Text) -> Bool {
-  keying.is_same_species(written, spelled)
-    and (@local_spelling.get(names.species_id(written)) is not some(listed) or spelled == listed)
+  keying.is_name_of(@list, written, spelled) and every species in @list.species {
+    if @list.stands_for(written, species) { spelled == species }
+  }
 }
 
 // Whether this place in the chart is that spot in the keys.
@@ -126,7 +127,7 @@ proof fn routes_are_real(atlas: Atlas, whole: Chart, start: Spot) {
   claim every choices: List<Choice> {
     every species: Text {
       if chart.has_route(whole.forks, whole.start, choices, species) {
-        keying.has_route(atlas.keys, start, choices, species, whole.forks.size)
+        keying.has_route(atlas.keys, atlas.list, start, choices, species, whole.forks.size)
       }
     }
   } by {
@@ -146,7 +147,7 @@ proof fn route_is_real(
   require are_copies(atlas, forks), stands_for(atlas, forks, place, spot), forks.size <= limit
   decreases forks.size
   claim if chart.has_route(forks, place, choices, species) {
-    keying.has_route(atlas.keys, spot, choices, species, limit)
+    keying.has_route(atlas.keys, atlas.list, spot, choices, species, limit)
   }
 
   if place is :fork(at) and keying.question_at(atlas.keys, forks[at].source) is some(question) {
@@ -154,10 +155,10 @@ proof fn route_is_real(
     prove every i, branch in forks[at].branches {
       next = keying.spot_of(atlas.keys, forks[at].source.key, question.answers[i].to)
       (not chart.has_route(earlier, branch.to, choices, species)
-          or keying.has_route(atlas.keys, next, choices, species, limit - 1))
+          or keying.has_route(atlas.keys, atlas.list, next, choices, species, limit - 1))
         and (choices.is_empty()
           or not chart.has_route(earlier, branch.to, choices[1..], species)
-          or keying.has_route(atlas.keys, next, choices[1..], species, limit - 1))
+          or keying.has_route(atlas.keys, atlas.list, next, choices[1..], species, limit - 1))
     } by {
       onward = keying.spot_of(atlas.keys, forks[at].source.key, question.answers[i].to)
       if branch.to is not :nowhere {
@@ -247,9 +248,7 @@ proof fn drawing_has_no_stray(
 }
 
 // ## Each species is reached
-spec fn Atlas.lists(self, name: Text) -> Bool {
-  keying.is_same_species(name, name) and @local_spelling.get(names.species_id(name)) == some(name)
-}
+spec fn Atlas.lists(self, name: Text) -> Bool { @list.species.has(name) }
 
 spec fn has_start(atlas: Atlas, forks: [Fork], key: Int) -> Bool {
   any at in 0..forks.size { is_start(atlas, forks, at, key) }
@@ -298,12 +297,13 @@ proof fn stays_reached(atlas: Atlas, whole: Chart, start: Text, specimen: Specim
   require are_copies(atlas, whole.forks), has_linked_keys(atlas, whole.forks), whole.has_no_stray()
   require stands_for(atlas, whole.forks, whole.start, keying.start_of(atlas.keys, start))
   require atlas.lists(specimen.species), specimen.false_answers.is_empty()
-  require keying.reaches(atlas.keys, start, specimen.species)
+  require keying.reaches(atlas.keys, atlas.list, start, specimen.species)
   claim chart.identifies(whole.forks, whole.start, specimen)
 
   prove every limit: Int {
     if keying.has_route(
       atlas.keys,
+      atlas.list,
       keying.start_of(atlas.keys, start),
       [],
       specimen.species,
@@ -324,6 +324,7 @@ proof fn species_is_reached(atlas: Atlas, whole: Chart, at: Size, specimen: Spec
   decreases max(limit, 0)
   claim if keying.has_route(
     atlas.keys,
+    atlas.list,
     :question(whole.forks[at].source),
     [],
     specimen.species,
@@ -337,6 +338,7 @@ proof fn species_is_reached(atlas: Atlas, whole: Chart, at: Size, specimen: Spec
     prove every i, answer in question.answers {
       if keying.has_route(
         keys,
+        atlas.list,
         keying.spot_of(keys, fork.source.key, answer.to),
         [],
         species,

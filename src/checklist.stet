@@ -1,0 +1,47 @@
+// A reserve's list of species, and which of them a name in a key stands for.
+import ./names
+
+pub type Checklist {
+  pub readonly species: List<Text>,
+  known: Map<Text, Text>,  // For the species_id of each known name, its species as it's listed.
+}
+
+pub fn Checklist.of(species: [Text]) -> Checklist {
+  Checklist { species, known: Map.of(species, name => (names.species_id(name), copy name)) }
+}
+
+// ## Terms for claims
+// Whether a name matches a known one, or its first whole words match one of two words or more. Both
+// are ids, so they have one space between words.
+spec fn goes_by(id: Text, known: Text) -> Bool {
+  id == known
+    or (known.bytes.has(' ')
+      and known.size < id.size
+      and id.bytes[..known.size] == known.bytes
+      and id[known.size] == ' ')
+}
+
+// A name stands for the species of the longest known name that it goes by. A proof's texts have no
+// limit on their size, but real ones do.
+pub spec fn Checklist.stands_for(self, name: Text, species: Text) -> Bool {
+  opaque
+
+  name.size <= Size.max_items() and any known, listed in @known {
+    listed == species and goes_by(names.species_id(name), known) and every other, _ in @known {
+      if goes_by(names.species_id(name), other) { other.size <= known.size }
+    }
+  }
+}
+
+// ## Matching
+// The listed species that a name stands for, or none if it isn't local.
+pub fn Checklist.species_for(self, name: Text) -> Text? {
+  id = names.species_id(name)
+  var words = id[..]
+  loop {
+    if @known.get(words) is some(species) { return species }
+
+    words = words[..try words.find_last(' ')]
+    if not words.has(' ') { return none }
+  }
+}

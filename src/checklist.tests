@@ -1,0 +1,25 @@
+test "a name with an author or a subspecies stands for the longest listed name that it begins with" {
+  list = Checklist.of(["Bufo marinus", "Bufo marinus horribilis"])
+  expect list.species_for("bufo  MARINUS") == "Bufo marinus"
+  expect list.species_for("Bufo marinus (Linnaeus, 1758)") == "Bufo marinus"
+  expect list.species_for("Bufo marinus\u{a0}marinus") == "Bufo marinus"
+  expect list.species_for("Bufo marinus horribilis Wiegmann") == "Bufo marinus horribilis"
+}
+
+test "only whole words count, and only from the first" {
+  name = each("Bufo marinusii", "Bufo marinus, 1758", "Bufo marinus\u{200b}ii", "cf. Bufo marinus")
+  expect Checklist.of(["Bufo marinus"]).species_for(name) is none
+}
+
+test "a name of one word only stands for itself" {
+  list = Checklist.of(["Bufo", "Hyla loquax"])
+  expect list.species_for("BUFO ") == "Bufo"
+  expect list.species_for(each("Bufo marinus", "Bufo marinus L.", "Hyla", "\u{ad}")) is none
+}
+
+// README.md gives this as a limit.
+test "a hybrid is taken for its first parent, unless it's listed" {
+  hybrid = "Inga alba × Inga vera"
+  expect Checklist.of(["Inga alba", "Inga vera"]).species_for(hybrid) == "Inga alba"
+  expect Checklist.of(["Inga alba", hybrid]).species_for(hybrid) == hybrid
+}
