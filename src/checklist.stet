@@ -1,5 +1,9 @@
 // A reserve's list of species, and which of them a name in a key stands for.
+import json { Json }
 import ./names
+
+// Its species is spelled as it's listed.
+pub data OtherName is Json { name: Text, species: Text }
 
 pub type Checklist {
   pub readonly species: List<Text>,

@@ -42,7 +42,7 @@ data Sources { start: Text, keys: List<SavedKey>, local: List<Text> }
 fn read_sources(reserve: Str, key: Str) -> Sources {
   db.snapshot(tx => Sources {
     start: key,
-    local: reserves.species_of(edit tx, reserve),
+    local: reserves.list_of(edit tx, reserve).species,
     keys: library.keys_reached_from(edit tx, key),
   })
 }

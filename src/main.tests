@@ -11,7 +11,7 @@ import server/scenarios {
   Reply, TestClient, anonymous, as_user, becomes_true, kill, set_peer, start, wait,
 }
 import server/test_db
-import ./checklist { Checklist }
+import ./checklist { Checklist, OtherName }
 import ./follow { LinkedKey }
 import ./names
 import ./samples { questions_of }
@@ -186,11 +186,18 @@ fn change_list(
   id: Str,
   add: List<Text> = [],
   remove: List<Text> = [],
+  add_names: List<(Text, Text)> = [],
+  remove_names: List<Text> = [],
 ) -> Reply {
-  client.patch(
-    "/reserves/{id}/species",
-    json.object().put("add", add).put("remove", remove).finish(),
-  )
+  var body = json.object().put("add", add).put("remove", remove)
+  if add_names.size > 0 { body = body.put("add_names", other_names(add_names)) }
+  if remove_names.size > 0 { body = body.put("remove_names", remove_names) }
+  client.patch("/reserves/{id}/species", body.finish())
+}
+
+// Each pair has a name and then its species.
+fn other_names(pairs: [(Text, Text)]) -> List<OtherName> {
+  pairs.map(((name, species)) => OtherName { name, species })
 }
 
 fn list_at(id: Str) -> Text { anonymous().get("/reserves/{id}/species").json_at("species") }
@@ -291,6 +298,189 @@ test "rangers who add species at once lose none of them" {
       tasks.map_index(2, i => change_list(rangers[i], "selva", add: ["Boa", "Inga {i}"]).status())
     expect statuses == [200, 200]
     expect list_at("selva") == `["Boa","Inga 0","Inga 1"]`
+  })
+}
+
+// ## Other names
+const listed_frogs: List<Text> = [
+  "Dendrobates auratus",
+  "Incilius coniferus",
+  "Oophaga pumilio",
+  "Rhinella horribilis",
+]
+
+const older_names: List<(Text, Text)> = [
+  ("Bufo marinus", "rhinella horribilis"),
+  ("Bufo coniferus", "Incilius coniferus"),
+  ("Dendrobates pumilio", "Oophaga pumilio"),
+]
+
+// Two reserves with the same list. Returns the ranger of la-selva, and that of tirimbina.
+fn set_up_frog_lists() -> (TestClient, TestClient) {
+  rangers = (add_account("rafa", "ranger"), add_account("tina", "ranger"))
+  for (reserve, ranger) in [("la-selva", "rafa"), ("tirimbina", "tina")] {
+    _ = put_reserve(admin(), reserve, [ranger])
+    _ = change_list(admin(), reserve, add: listed_frogs)
+  }
+
+  rangers
+}
+
+fn other_names_at(id: Str) -> List<(Text, Text)> {
+  pairs = anonymous().get("/reserves/{id}/species").json_at("other_names")
+  json.decode<List<OtherName>>(pairs).map(pair => (copy pair.name, copy pair.species))
+}
+
+test "a ranger gives species other names, for their own reserve alone" {
+  with_server(() => {
+    (rafa, _) = set_up_frog_lists()
+    expect change_list(rafa, "la-selva", add_names: older_names).body == `{"species_count":4}`
+    expect list_at("la-selva") == json.encode(listed_frogs)
+    expect other_names_at("la-selva") == [
+      ("Bufo coniferus", "Incilius coniferus"),
+      ("Bufo marinus", "Rhinella horribilis"),
+      ("Dendrobates pumilio", "Oophaga pumilio"),
+    ]
+    expect other_names_at("tirimbina").is_empty()
+
+    _ = admin().delete("/reserves/la-selva")
+    _ = put_reserve(admin(), "la-selva", [])
+    expect anonymous().get("/reserves/la-selva/species").body == `{"species":[],"other_names":[]}`
+  })
+}
+
+test "a refusal says which name is at fault, and changes nothing" {
+  with_server(() => {
+    (rafa, tina) = set_up_frog_lists()
+    _ = change_list(rafa, "la-selva", add_names: older_names)
+    before = anonymous().get("/reserves/la-selva/species").body
+    puma: List<Text> = ["Smilisca puma"]
+
+    for pair in [
+      ("BUFO marinus", "Incilius coniferus"),
+      ("Oophaga pumilio", "Oophaga pumilio"),
+      ("Oophaga pumilio", "Smilisca puma"),
+      ("smilisca puma", "Oophaga pumilio"),
+      ("HYLA puma", "Oophaga pumilio"),
+    ] {
+      taken = change_list(rafa, "la-selva", add: puma, add_names: [("Hyla puma", puma[0]), pair])
+      expect taken.status() == 409 and taken.text_at("code") == "name_taken"
+      expect taken.text_at("error") == "{pair.0} already stands for a species"
+      expect taken.text_at("field") == "add_names[1].name"
+    }
+
+    listed = change_list(rafa, "la-selva", add: puma + ["Bufo coniferus"])
+    expect listed.status() == 409
+      and listed.body
+        == `{"error":"Bufo coniferus already stands for a species","code":"name_taken","field":"add[1]"}`
+
+    for species in ["Bufo marinus", "Rhinella horribilis", "Oophaga pumilio L.", `{name}`] {
+      absent = change_list(
+        rafa,
+        "la-selva",
+        add: puma,
+        remove: ["Rhinella horribilis"],
+        add_names: [("Rana marina", species)],
+      )
+      expect absent.status() == 422 and absent.text_at("code") == "not_local"
+      expect absent.text_at("error")
+        == "{species} isn't a listed species, so Rana marina can't stand for it"
+      expect absent.text_at("field") == "add_names[0].species"
+    }
+
+    chained = change_list(rafa, "la-selva", add: puma, add_names: [("Rana marina", "Bufo marinus")])
+    expect chained.status() == 422 and chained.text_at("code") == "not_local"
+
+    blank = change_list(rafa, "la-selva", add: puma, add_names: [("\u{200b}", "Oophaga pumilio")])
+    expect blank.status() == 400 and blank.text_at("field") == "add_names[0].name"
+
+    for client in [tina, add_account("sara", "specialist")] {
+      expect change_list(client, "la-selva", add: puma, add_names: [("Hyla puma", puma[0])])
+          .status()
+        == 403
+      expect change_list(client, "la-selva", remove_names: ["Bufo marinus"]).status() == 403
+    }
+
+    expect anonymous().get("/reserves/la-selva/species").body == before
+  })
+}
+
+test "one request can move a name, respell one, or swap it with its species" {
+  with_server(() => {
+    (rafa, _) = set_up_frog_lists()
+    _ = change_list(rafa, "la-selva", add_names: older_names)
+    _ = change_list(
+      rafa,
+      "la-selva",
+      add: ["Dendrobates pumilio"],
+      remove: ["Oophaga pumilio", "Bufo coniferus"],
+      add_names: [
+        ("Bufo marinus", "Incilius coniferus"),
+        ("bufo CONIFERUS", "Incilius coniferus"),
+        ("Oophaga pumilio", "Dendrobates pumilio"),
+      ],
+      remove_names: ["BUFO marinus", "Rhinella horribilis", "Rana marina"],
+    )
+
+    expect list_at("la-selva")
+      == `["Dendrobates auratus","Dendrobates pumilio","Incilius coniferus","Rhinella horribilis"]`
+    expect other_names_at("la-selva") == [
+      ("bufo CONIFERUS", "Incilius coniferus"),
+      ("Bufo marinus", "Incilius coniferus"),
+      ("Oophaga pumilio", "Dendrobates pumilio"),
+    ]
+  })
+}
+
+test "when two rangers give one name to different species at once, only one of them does" {
+  is_listed = each(false, true)
+  with_server(() => {
+    (rafa, tina) = set_up_frog_lists()
+    _ = put_reserve(admin(), "la-selva", ["rafa", "tina"])
+    statuses = tasks.map_index(2, i => {
+      if i == 1 and is_listed {
+        return change_list(tina, "la-selva", add: ["Bufo marinus"]).status()
+      }
+
+      change_list([rafa, tina][i], "la-selva", add_names: [("Bufo marinus", listed_frogs[i])])
+        .status()
+    })
+
+    expect statuses.sorted() == [200, 409]
+    winner = if statuses[0] == 200 { 0 } else { 1 }
+    is_species = is_listed and winner == 1
+    expect list_at("la-selva").contains("Bufo marinus") == is_species
+    expect other_names_at("la-selva").map(pair => copy pair.1)
+      == if is_species { [] } else { [listed_frogs[winner]] }
+  })
+}
+
+test "a name that's added while its species is removed isn't left behind" {
+  remover = each(0, 1)
+  with_server(() => {
+    (rafa, tina) = set_up_frog_lists()
+    _ = put_reserve(admin(), "la-selva", ["rafa", "tina"])
+    statuses = tasks.map_index(2, i => {
+      if i == remover {
+        return change_list(tina, "la-selva", remove: ["Oophaga pumilio"]).status()
+      }
+
+      change_list(rafa, "la-selva", add_names: [("Dendrobates pumilio", "Oophaga pumilio")])
+        .status()
+    })
+
+    expect statuses[remover] == 200 and statuses[1 - remover] is 200 | 422
+    expect other_names_at("la-selva").is_empty()
+  })
+}
+
+test "an older list has no other names" {
+  older: Sql = """
+    insert into reserve values ('selva', 'Selva', array[]::text[]);
+    insert into local_species values ('selva', 'boa', 'Boa')
+    """
+  test_db.run(main, database.Migrations.steps[..5], inserts: [older], () => {
+    expect anonymous().get("/reserves/selva/species").body == `{"species":["Boa"],"other_names":[]}`
   })
 }
 
@@ -498,6 +688,7 @@ test "text that nobody can see is refused, and changes nothing" {
 const worded_writes: List<(Text, Text, Text)> = [
   ("PUT", "/reserves/selva", `{"name":"Name","rangers":[]}`),
   ("PATCH", "/reserves/selva/species", `{"add":["First","Second"]}`),
+  ("PATCH", "/reserves/selva/species", `{"add_names":[{"name":"Other","species":"boa"}]}`),
   (
     "PUT",
     "/keys/animals",
@@ -536,7 +727,9 @@ test "each text is refused just as a space is, unless some of it can be seen" (s
         refused = admin().call(method, path, body.replace(word, blank))
         expect refused.status() == 400 and refused.body == as_space.body
         expect refused.text_at("field") != "" and all_that_is_saved() == before
-        expect admin().call(method, path, body.replace(word, "{blank}x{blank}")).status() == 200
+
+        one_letter = "{blank}{word[..1]}{blank}"
+        expect admin().call(method, path, body.replace(word, one_letter)).status() == 200
       }
     }
   })
@@ -666,6 +859,7 @@ fn set_up_reserve(name: Str) -> Customer {
   _ = put_reserve(admin(), "{name}-cahuita", ["{name}-visitor"])
   _ = change_list(keeper, reserve, add: ["Atta", "Hyla", "Rana"])
   _ = change_list(keeper, reserve, add: ["Boa"], remove: ["Atta"])
+  _ = change_list(keeper, reserve, add_names: [("Lithobates", "Rana")], remove_names: ["Hylella"])
   _ = anonymous().get("/reserves/{reserve}/keys/{key}/separate?first=Hyla&second=Rana")
 
   Customer {

@@ -8,9 +8,12 @@ import server/owned
 import server/row
 import server/verbs { Verbs }
 import ./access { Reader, Reserve }
+import ./checklist { OtherName }
+import ./known { Fault, Known }
 import ./names { Name, NewName, Slug }
 
 const max_species = 50_000
+const max_other_names = 50_000
 
 pub fn add_routes(edit router: http.Router<Text>) {
   router.read("GET /reserves", list_reserves)
@@ -18,7 +21,9 @@ pub fn add_routes(edit router: http.Router<Text>) {
   router.change("DELETE /reserves/:id", delete_reserve)
   router.query("GET /reserves/:id/species", list_species)
   router.with(http.Options { max_body: 2_000_000, cpu: 1s }, group => {
-    group.change("PATCH /reserves/:id/species", change_species)
+    group.with_errors(quote_names, quoting => {
+      quoting.change("PATCH /reserves/:id/species", change_species)
+    })
   })
 }
 
@@ -52,45 +57,129 @@ fn delete_reserve(admin: Staff<Text>, edit tx: Tx, id: Slug) {
   tx.must_change("delete from {access.reserves_for_admin(admin)} where id = {id}")
 }
 
-// A reserve's species in alphabetical order. It fails with 404 if there's no such reserve.
-pub fn species_of(edit tx: Tx, reserve_id: Str) -> List<Text> {
+pub data SpeciesList is Json { species: List<Text>, other_names: List<OtherName> }
+
+// A reserve's names in alphabetical order. It fails with 404 if there's no such reserve.
+pub fn list_of(edit tx: Tx, reserve_id: Str) -> SpeciesList {
   if tx.find<Reserve>(access.all_reserves(), reserve_id) is none {
     fail error.not_found("there's no such reserve")
   }
 
-  tx.all<Text>("select name from {access.species_at(reserve_id)} order by id collate \"C\"")
+  rows = tx.all<Known>("select * from {access.species_at(reserve_id)} order by id collate \"C\"")
+  var listed = Map<Text, Text>()
+  for saved in rows {
+    if saved.other_name_of is none { listed[saved.id] = saved.name }
+  }
+
+  other_names = rows.filter_map(saved => OtherName {
+    name: saved.name,
+    species: listed.get(try saved.other_name_of) else panic("other names go with their species"),
+  })
+
+  SpeciesList { species: listed.values(), other_names }
 }
 
-data SpeciesList is Json { species: List<Text> }
+fn list_species(_: Reader, edit tx: Tx, id: Slug) -> SpeciesList { list_of(edit tx, id) }
 
-fn list_species(_: Reader, edit tx: Tx, id: Slug) -> SpeciesList {
-  SpeciesList { species: species_of(edit tx, id) }
+data NewOtherName { name: NewName, species: Name }
+
+data ListChange is Json {
+  add: List<NewName> = [],
+  remove: List<Name> = [],
+  add_names: List<NewOtherName> = [],
+  remove_names: List<Name> = [],
 }
 
-data ListChange is Json { add: List<NewName> = [], remove: List<Name> = [] }
 data ListSize is Json { species_count: Int }
-data Listed is Row { reserve_id: Text, id: Text, name: Text }
+data Counts is Row { species: Int, other_names: Int }
 
 // A ranger sends what has changed, and not the whole list, so as not to undo a colleague's work.
-// Adding a species that's there already replaces its spelling.
+// Adding a name that's there already replaces its spelling.
 fn change_species(caller: SignedIn<Text>, edit tx: Tx, id: Slug, change: ListChange) -> ListSize {
   list = access.species_kept_by(caller, edit tx, id)
 
-  added = Map.of(change.add, name => (names.species_id(name), copy name))
+  added = change.added_to(id)
   removed = change.remove.map(name => names.species_id(name))
-  error.check(not removed.any(gone => added.has(gone)), "a species can't be both added and removed")
+  removed_names = change.remove_names.map(name => names.species_id(name))
+  new_species = Set.of(added[..change.add.size].map(new => copy new.id))
+  error.check(
+    not removed.any(gone => new_species.has(gone)),
+    "a species can't be both added and removed",
+  )
 
-  tx.execute("delete from {list} where id = any({removed + added.keys()})")
-  _ = tx.insert_all(list, added.map((species_id, name) => Listed {
-    reserve_id: id,
-    id: species_id,
-    name,
-  }))
+  // Postgres hashes these subqueries, where `= any` might search a whole array for each row.
+  tx.execute("""
+    delete from {list}
+    where coalesce(other_name_of, id) in (select unnest({removed}::text[]))
+      or (other_name_of is not null and id in (select unnest({removed_names}::text[])))
+    """)
 
-  species_count = row.required(tx.one<Int>("select count(*) from {list}"))
-  if species_count > max_species {
+  rows = Map.of(added, new => (copy new.id, copy new))
+  mentioned = rows.keys() + added.filter_map(new => copy new.other_name_of)
+  saved = tx.all<Known>("select * from {list} where id = any({mentioned})")
+  if known.fault_in(added, saved) is some(fault) { fail change.refusal_of(fault) }
+
+  tx.execute("delete from {list} where id = any({rows.keys()})")
+  _ = tx.insert_all(list, rows.values())
+
+  counts = row.required(tx.one<Counts>("""
+    select count(*) - count(other_name_of) as species, count(other_name_of) as other_names
+    from {list}
+    """))
+  if counts.species > max_species {
     fail error.conflict("a list holds up to {max_species} species", code: "list_full")
   }
 
-  ListSize { species_count }
+  if counts.other_names > max_other_names {
+    fail error.conflict("a list holds up to {max_other_names} other names", code: "list_full")
+  }
+
+  ListSize { species_count: counts.species }
+}
+
+// Its species, and then its other names.
+fn ListChange.added_to(self, reserve_id: Text) -> List<Known> {
+  species =
+    @add.map(name => Known { reserve_id, id: names.species_id(name), name, other_name_of: none })
+  species + @add_names.map(pair => Known {
+    reserve_id,
+    id: names.species_id(pair.name),
+    name: pair.name,
+    other_name_of: names.species_id(pair.species),
+  })
+}
+
+fn ListChange.refusal_of(self, fault: Fault) -> error.Error {
+  match fault {
+    :name_taken(at) if at < @add.size => name_taken("add[{at}]", @add[at])
+    :name_taken(at) =>
+      name_taken("add_names[{at - @add.size}].name", @add_names[at - @add.size].name)
+    :not_local(at) => not_local("add_names[{at - @add.size}].species", @add_names[at - @add.size])
+  }
+}
+
+fn name_taken(field: Str, name: Text) -> error.Error {
+  refusal = error.with_field(error.conflict("a name is taken", code: "name_taken"), field)
+  error.with_sentence(refusal, `{name} already stands for a species`, [("name", name)])
+}
+
+fn not_local(field: Str, pair: NewOtherName) -> error.Error {
+  refusal = error.with_field(error.new(422, "a species isn't listed", code: "not_local"), field)
+  error.with_sentence(refusal, `{species} isn't a listed species, so {name} can't stand for it`, [
+    ("species", pair.species),
+    ("name", pair.name),
+  ])
+}
+
+data Refusal is Json { error: Text, code: Text, field: Text }
+
+// An error's own message is logged, so it can't quote a ranger. This replies with its sentence.
+fn quote_names(_: http.Request, e: error.Error) -> http.Response {
+  (sentence, values) = e.sentence() else fail e
+  words = sentence.split(' ').map(word => {
+    values.first_where(value => word == "\{{value.0}}")?.1 else word
+  })
+
+  refusal = Refusal { error: words.join(" "), code: e.client_code(), field: error.field_of(e) }
+  http.json(e.status, json.encode(refusal))
 }
