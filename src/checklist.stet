@@ -7,11 +7,15 @@ pub data OtherName is Json { name: Text, species: Text }
 
 pub type Checklist {
   pub readonly species: List<Text>,
-  known: Map<Text, Text>,  // For the species_id of each known name, its species as it's listed.
+
+  // Listed names and other names are known. For the id of each, this has its species as listed.
+  known: Map<Text, Text>,
 }
 
-pub fn Checklist.of(species: [Text]) -> Checklist {
-  Checklist { species, known: Map.of(species, name => (names.species_id(name), copy name)) }
+pub fn Checklist.of(species: [Text], other_names: [OtherName] = []) -> Checklist {
+  var known = Map.of(species, name => (names.species_id(name), copy name))
+  for other in other_names { known[names.species_id(other.name)] = other.species }
+  Checklist { species, known }
 }
 
 // ## Terms for claims

@@ -23,3 +23,20 @@ test "a hybrid is taken for its first parent, unless it's listed" {
   expect Checklist.of(["Inga alba", "Inga vera"]).species_for(hybrid) == "Inga alba"
   expect Checklist.of(["Inga alba", hybrid]).species_for(hybrid) == hybrid
 }
+
+test "the longest known name wins, whether it's listed or an other name" {
+  list = Checklist.of(
+    ["Bufo marinus", "Rhinella horribilis"],
+    [
+      OtherName { name: "Bufo marinus horribilis", species: "Rhinella horribilis" },
+      OtherName { name: "Rhinella horribilis auct.", species: "Bufo marinus" },
+      OtherName { name: "Sapo", species: "Bufo marinus" },
+    ],
+  )
+
+  expect list.species_for("Bufo marinus horribilis Wiegmann") == "Rhinella horribilis"
+  expect list.species_for("Bufo marinus L.") == "Bufo marinus"
+  expect list.species_for("Rhinella horribilis auct.") == "Bufo marinus"
+  expect list.species_for("sapo") == "Bufo marinus"
+  expect list.species_for("Sapo grande") is none
+}

@@ -12,7 +12,7 @@ import ./follow { Link }
 import ./library { SavedKey }
 import ./names { Name, Slug }
 import ./reserve_key { ReserveKey }
-import ./reserves
+import ./reserves { SpeciesList }
 import ./separate { Separation }
 import ./short_key { ShortKey }
 
@@ -37,17 +37,17 @@ fn in_turn<R>(work: fn() -> R fails error.Error) -> R {
 }
 
 // The keys and the list as they were at one moment.
-data Sources { start: Text, keys: List<SavedKey>, local: List<Text> }
+data Sources { start: Text, keys: List<SavedKey>, local: SpeciesList }
 
 fn read_sources(reserve: Str, key: Str) -> Sources {
   db.snapshot(tx => Sources {
     start: key,
-    local: reserves.list_of(edit tx, reserve).species,
+    local: reserves.list_of(edit tx, reserve),
     keys: library.keys_reached_from(edit tx, key),
   })
 }
 
-fn Sources.checklist(self) -> Checklist { Checklist.of(@local) }
+fn Sources.checklist(self) -> Checklist { Checklist.of(@local.species, @local.other_names) }
 
 fn Sources.reserve_key(self, list: Checklist) -> ReserveKey {
   reserve_key.of(@keys.map(key => key.decoded()), @start, list)

@@ -663,6 +663,88 @@ test "a subspecies stands for its species until it's listed, but a species never
   })
 }
 
+const older_frogs: Str = "1: 2 | 3; 2: Bufo marinus (Linnaeus, 1758) | Bufo coniferus; 3: Dendrobates pumilio | Dendrobates auratus (Girard, 1855)"
+
+fn frogs_at(reserve: Str, rest: Str = "") -> Reply {
+  anonymous().get("/reserves/{reserve}/keys/frogs{rest}")
+}
+
+test "a key with older names reaches the species that a reserve has given those names" {
+  with_server(() => {
+    (rafa, _) = set_up_frog_lists()
+    _ = put_key(admin(), "frogs", older_frogs)
+    before = frogs_at("la-selva")
+    expect before.json_at("start") == `{"species":"Dendrobates auratus"}`
+    expect before.json_at("unreachable") == json.encode(listed_frogs[1..])
+
+    _ = change_list(rafa, "la-selva", add_names: older_names)
+    after = frogs_at("la-selva")
+    expect after.int_at("questions.size") == 3 and after.json_at("unreachable") == "[]"
+    expect after.text_at("questions.1.answers.0.to.species") == "Rhinella horribilis"
+    expect frogs_at("tirimbina").body == before.body
+
+    found = frogs_at("la-selva", "/separate?first=bufo+marinus+L.&second=Incilius+coniferus")
+    expect found.text_at("question.text") == "frogs2?"
+    expect found.json_at("route") == `[{"question":1,"answer":"frogs1a"}]`
+
+    same = frogs_at("la-selva", "/separate?first=Bufo+marinus&second=Rhinella+horribilis")
+    expect same.status() == 400 and same.text_at("code") == "same_species"
+  })
+}
+
+test "other names follow a species that's respelled or renamed, and go when it's removed" {
+  with_server(() => {
+    (rafa, _) = set_up_frog_lists()
+    _ = put_key(admin(), "frogs", older_frogs)
+    _ = change_list(rafa, "la-selva", add_names: older_names)
+
+    _ = change_list(rafa, "la-selva", add: ["OOPHAGA pumilio"])
+    expect other_names_at("la-selva")[2] == ("Dendrobates pumilio", "OOPHAGA pumilio")
+    expect frogs_at("la-selva").text_at("questions.2.answers.0.to.species") == "OOPHAGA pumilio"
+
+    _ = change_list(
+      rafa,
+      "la-selva",
+      add: ["Rhinella marina"],
+      remove: ["Rhinella horribilis"],
+      add_names: [("Bufo marinus", "Rhinella marina"), ("Rhinella horribilis", "Rhinella marina")],
+    )
+    expect frogs_at("la-selva").text_at("questions.1.answers.0.to.species") == "Rhinella marina"
+
+    _ = change_list(rafa, "la-selva", remove: ["Incilius coniferus"])
+    expect other_names_at("la-selva").map(pair => copy pair.0)
+      == ["Bufo marinus", "Dendrobates pumilio", "Rhinella horribilis"]
+    expect frogs_at("la-selva").int_at("questions.size") == 2
+    expect frogs_at("la-selva").text_at("questions.0.answers.0.to.species") == "Rhinella marina"
+
+    _ = change_list(rafa, "la-selva", add: ["Incilius coniferus"])
+    expect frogs_at("la-selva").json_at("unreachable") == `["Incilius coniferus"]`
+  })
+}
+
+// A circle of two keys, whose species the list has under newer names.
+fn set_up_anura(loquax: Str, loquax_again: Str, mimus: Str) {
+  _ = put_key(admin(), "anura", "1: @tree | @ground")
+  _ = put_key(admin(), "tree", "1: {loquax} | @ground")
+  _ = put_key(admin(), "ground", "1: {mimus} | @tree | {loquax_again}")
+  _ = put_reserve(admin(), "selva", [])
+  _ = change_list(admin(), "selva", add: ["Tlalocohyla loquax", "Craugastor mimus"], add_names: [
+    ("Hyla loquax", "Tlalocohyla loquax"),
+    ("Eleutherodactylus mimus", "Craugastor mimus"),
+  ])
+}
+
+test "a circle that only has other names is followed as if it had the listed ones" {
+  with_server(() => {
+    set_up_anura("Tlalocohyla loquax", "Tlalocohyla loquax", "Craugastor mimus")
+    as_listed = anonymous().get("/reserves/selva/keys/anura")
+    expect as_listed.int_at("questions.size") == 4 and as_listed.json_at("cut_links") == "[]"
+
+    set_up_anura("Hyla loquax", "hyla LOQUAX", "Eleutherodactylus mimus")
+    expect anonymous().get("/reserves/selva/keys/anura").body == as_listed.body
+  })
+}
+
 // ## Blank text
 test "text that nobody can see is refused, and changes nothing" {
   with_server(() => {

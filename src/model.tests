@@ -1,7 +1,7 @@
 // Tries the whole of following, pruning and numbering on made-up libraries, against a slow model
 // that lists every route a reader could take.
 import random { Rng }
-import ./checklist { Checklist }
+import ./checklist { Checklist, OtherName }
 import ./follow { Link, LinkedKey }
 import ./original { Answer }
 import ./samples { keys_of }
@@ -28,7 +28,7 @@ const spellings: List<List<Text>> = [
   ["Isoetes", "isoetes"],
 ]
 
-data World { keys: List<LinkedKey>, local: List<Text> }
+data World { keys: List<LinkedKey>, local: List<Text>, other_names: List<OtherName> }
 
 fn make_world(edit rng: Rng) -> World {
   ids = key_ids[..2 + rng.below(key_ids.size - 1)]
@@ -39,12 +39,20 @@ fn make_world(edit rng: Rng) -> World {
 
   rng.shuffle(edit lines)
 
-  var local = List<Text>()
+  var local = List<Text>(), unlisted = List<Text>()
   for ways in spellings {
-    if rng.below(2) == 0 { local.push(ways[rng.below(ways.size)]) }
+    name = ways[rng.below(ways.size)]
+    if rng.below(2) == 0 { local.push(name) } else { unlisted.push(name) }
   }
 
-  World { keys: keys_of(lines.map(line => line[..])), local }
+  var other_names = List<OtherName>()
+  for name in unlisted {
+    if local.size > 0 and rng.below(3) == 0 {
+      other_names.push(OtherName { name, species: local[rng.below(local.size)] })
+    }
+  }
+
+  World { keys: keys_of(lines.map(line => line[..])), local, other_names }
 }
 
 // The numbers have gaps and are in no order, and nor are the questions after the first.
@@ -80,7 +88,7 @@ fn make_questions(edit rng: Rng, ids: [Text]) -> Text {
   questions.join("; ")
 }
 
-fn World.checklist(self) -> Checklist { Checklist.of(@local) }
+fn World.checklist(self) -> Checklist { Checklist.of(@local, @other_names) }
 
 // The shorthand trims a key's names.
 fn words_of(name: Str) -> List<Text> {
@@ -92,12 +100,15 @@ fn words_of(name: Str) -> List<Text> {
 // The species that a name stands for, as the reserve's list spells it.
 fn World.listed(self, name: Str) -> Text? {
   words = words_of(name)
-  if @local.first_where(known => words_of(known) == words) is some(same) { return same }
+  known = @local.map(species => OtherName { name: species, species }) + @other_names
+  if known.first_where(each => words_of(each.name) == words) is some(same) { return same.species }
 
-  @local
-    .filter(known => words_of(known).size >= 2)
-    .filter(known => words.first_items(words_of(known).size) == words_of(known))
-    .max_by(known => words_of(known).size)
+  beginnings = known.filter(each => {
+    own = words_of(each.name)
+    own.size >= 2 and words.first_items(own.size) == own
+  })
+
+  beginnings.max_by(each => words_of(each.name).size)?.species
 }
 
 // ## Routes
