@@ -1,4 +1,5 @@
-// The routes for students. A short key is worked out for each request, so it's never out of date.
+// The routes that follow keys for a reserve. A short key is worked out for each request, so it's
+// never out of date.
 import error
 import format
 import json { Json }
@@ -8,7 +9,8 @@ import server/slots
 import server/verbs { Verbs }
 import ./access { Reader }
 import ./checklist { Checklist }
-import ./follow { Link }
+import ./follow { Link, LinkedKey }
+import ./key_names
 import ./library { SavedKey }
 import ./names { Name, Slug }
 import ./reserve_key { ReserveKey }
@@ -22,6 +24,7 @@ pub fn add_routes(edit router: http.Router<Text>) {
   router.with(http.Options { cpu: 30s, memory: 1 << 30 }, group => {
     group.read("GET /reserves/:reserve/keys/:key", show_short_key)
     group.read("GET /reserves/:reserve/keys/:key/separate", show_separation)
+    group.read("GET /reserves/:reserve/keys/:key/names", show_names)
   })
 }
 
@@ -47,10 +50,11 @@ fn read_sources(reserve: Str, key: Str) -> Sources {
   })
 }
 
+fn Sources.linked_keys(self) -> List<LinkedKey> { @keys.map(key => key.decoded()) }
 fn Sources.checklist(self) -> Checklist { Checklist.of(@local.species, @local.other_names) }
 
 fn Sources.reserve_key(self, list: Checklist) -> ReserveKey {
-  reserve_key.of(@keys.map(key => key.decoded()), @start, list)
+  reserve_key.of(@linked_keys(), @start, list)
 }
 
 data FieldKey is Json {
@@ -68,6 +72,15 @@ fn show_short_key(_: Reader, request: http.Request, reserve: Slug, key: Slug) ->
   in_turn(() => {
     sources = read_sources(reserve, key)
     http.json(200, request.compute(() => json.encode(sources.field_key())))
+  })
+}
+
+fn show_names(_: Reader, request: http.Request, reserve: Slug, key: Slug) -> http.Response {
+  in_turn(() => {
+    sources = read_sources(reserve, key)
+    http.json(200, request.compute(() => {
+      json.encode(key_names.of(sources.linked_keys(), key, sources.checklist()))
+    }))
   })
 }
 

@@ -745,6 +745,49 @@ test "a circle that only has other names is followed as if it had the listed one
   })
 }
 
+test "anyone can see which names matched, and which species the others may be" {
+  with_server(() => {
+    (rafa, _) = set_up_frog_lists()
+    _ = put_key(admin(), "frogs", older_frogs)
+    before = frogs_at("la-selva", "/names").body
+    expect before
+      == [
+        `{"names":[`,
+        `{"name":"Bufo coniferus","keys":["frogs"],"species":null,"perhaps":["Incilius coniferus"]},`,
+        `{"name":"Bufo marinus (Linnaeus, 1758)","keys":["frogs"],"species":null,"perhaps":[]},`,
+        `{"name":"Dendrobates auratus (Girard, 1855)","keys":["frogs"],`,
+        `"species":"Dendrobates auratus","perhaps":[]},`,
+        `{"name":"Dendrobates pumilio","keys":["frogs"],"species":null,"perhaps":["Oophaga pumilio"]}`,
+        `],"missing_keys":[]}`,
+      ].join("")
+
+    _ = change_list(rafa, "la-selva", add_names: older_names)
+    expect frogs_at("la-selva", "/names").text_at("names.1.species") == "Rhinella horribilis"
+    expect frogs_at("tirimbina", "/names").body == before
+
+    for path in ["/reserves/mars/keys/frogs", "/reserves/la-selva/keys/toads"] {
+      refused = anonymous().get("{path}/names")
+      expect refused.status() == 404 and refused.body == anonymous().get(path).body
+    }
+  })
+}
+
+test "a name that several linked keys use has one entry" {
+  with_server(() => {
+    set_up_anura("Hyla loquax", "hyla LOQUAX", "Eleutherodactylus mimus")
+    found = anonymous().get("/reserves/selva/keys/anura/names")
+    expect found.json_at("names")
+      == [
+        `[{"name":"Eleutherodactylus mimus","keys":["ground"],`,
+        `"species":"Craugastor mimus","perhaps":[]},`,
+        `{"name":"hyla LOQUAX","keys":["ground","tree"],"species":"Tlalocohyla loquax","perhaps":[]}]`,
+      ].join("")
+
+    _ = admin().delete("/keys/tree")
+    expect anonymous().get("/reserves/selva/keys/anura/names").json_at("missing_keys") == `["tree"]`
+  })
+}
+
 // ## Blank text
 test "text that nobody can see is refused, and changes nothing" {
   with_server(() => {
@@ -906,6 +949,7 @@ const public_reads: List<Text> = [
   "/reserves/selva/species",
   "/reserves/selva/keys/animals",
   "/reserves/selva/keys/animals/separate?first=Hyla&second=Rana",
+  "/reserves/selva/keys/animals/names",
 ]
 
 // Computing takes none of a scene's time, so a slow database stands in for a large library.
