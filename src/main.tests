@@ -13,9 +13,11 @@ import server/scenarios {
 import server/test_db
 import ./checklist { Checklist, OtherName }
 import ./follow { LinkedKey }
+import ./key_names
 import ./names
 import ./samples { questions_of }
 import ./reserve_key
+import ./reserves { SpeciesList }
 import ./separate { Separation }
 import ./short_key { ShortKey }
 
@@ -919,6 +921,26 @@ test "a change to a list is saved whole or not at all, and is safe to send again
   })
 }
 
+test "a species is renamed whole or not at all, and that's safe to send again" {
+  set_time_limit(120s)
+  with_server(() => {
+    _ = put_reserve(admin(), "selva", [])
+    _ = change_list(admin(), "selva", add: ["Bufo"], add_names: [("Rhinella", "Bufo")])
+
+    reply = simulate(() => swap_bufo_and_rhinella())
+    saved = (list_at("selva"), other_names_at("selva"))
+    expect saved == (`["Rhinella"]`, [("Bufo", "Rhinella")])
+      or (saved == (`["Bufo"]`, [("Rhinella", "Bufo")]) and reply.end is not :status(200))
+
+    expect swap_bufo_and_rhinella().status() == 200
+    expect (list_at("selva"), other_names_at("selva")) == (`["Rhinella"]`, [("Bufo", "Rhinella")])
+  })
+}
+
+fn swap_bufo_and_rhinella() -> Reply {
+  change_list(admin(), "selva", ["Rhinella"], remove: ["Bufo"], add_names: [("Bufo", "Rhinella")])
+}
+
 test "short keys come back after the database has been down" {
   with_server(() => {
     set_up_selva()
@@ -1024,13 +1046,19 @@ test "no route lets anyone change a key, a list, a reserve or an account that is
 data Saved {
   specialist_of: Map<Text, Text> = Map(),  // By key.
   keys: Map<Text, LinkedKey> = Map(),
-  ranger_at: Map<Text, Text> = Map(),         // By reserve.
-  lists: Map<Text, Map<Text, Text>> = Map(),  // By reserve, and then by the name in lower case.
+  ranger_at: Map<Text, Text> = Map(),   // By reserve.
+  lists: Map<Text, ModelList> = Map(),  // By reserve.
 }
+
+// Both are by the name in lower case.
+data ModelList { species: Map<Text, Text> = Map(), other_names: Map<Text, OtherName> = Map() }
 
 const model_keys: List<Text> = ["a", "b", "c", "d"]
 const model_reserves: List<Text> = ["selva", "cahuita"]
-const model_species: List<Text> = ["Atta", "ATTA", "Boa", "boa", "Hyla", "Inga alba", "Inga Alba"]
+
+const model_species: List<Text> = [
+  "Atta", "ATTA", "Boa", "boa", "Hyla", "Inga alba", "Inga Alba", "Inga alba L.",
+]
 
 fn pick(edit rng: Rng, choices: [Text]) -> Text { choices[rng.below(choices.size)] }
 
@@ -1072,28 +1100,83 @@ fn Saved.delete_key(edit self, edit rng: Rng, who: Str, client: TestClient) {
   _ = (@keys.swap_remove(id), @specialist_of.swap_remove(id))
 }
 
-fn Saved.change_species(edit self, edit rng: Rng, who: Str, client: TestClient) {
-  (reserve, name) = (pick(edit rng, model_reserves), pick(edit rng, model_species))
-  is_added = rng.below(4) > 0
-  reply = if is_added {
-    change_list(client, reserve, add: [name])
-  } else {
-    change_list(client, reserve, remove: [name])
+data ModelChange {
+  add: List<Text>,
+  remove: List<Text>,
+  add_names: List<(Text, Text)>,
+  remove_names: List<Text>,
+}
+
+// Returns the reply's status. Unless that's 200, the list may be half changed.
+fn ModelList.apply(edit self, change: ModelChange) -> Int {
+  if change.add.any(name => change.remove.any(gone => gone.equals_no_case_ascii(name))) {
+    return 400
   }
 
-  is_allowed = who == "admin" or @ranger_at[reserve] == who
-  expect reply.status() == if is_allowed { 200 } else { 403 }
-  if not is_allowed { return }
+  for name in change.remove_names { _ = @other_names.swap_remove(name.lower_ascii()) }
+  for name in change.remove {
+    _ = @species.swap_remove(name.lower_ascii())
+    @other_names.retain((_, pair) => not pair.species.equals_no_case_ascii(name))
+  }
 
-  edit list = @lists[reserve]
-  if is_added { list[name.lower_ascii()] = name } else { _ = list.swap_remove(name.lower_ascii()) }
+  for name in change.add { @species[name.lower_ascii()] = name }
+  pairs = @other_names.values() + other_names(change.add_names)
+  if pairs.any(pair => not @species.has(pair.species.lower_ascii())) { return 422 }
+
+  for pair in pairs {
+    same = pairs.filter(other => other.name.equals_no_case_ascii(pair.name))
+    if @species.has(pair.name.lower_ascii())
+        or same.any(other => not other.species.equals_no_case_ascii(pair.species)) {
+      return 409
+    }
+
+    species = @species[pair.species.lower_ascii()]
+    @other_names[pair.name.lower_ascii()] = OtherName { name: pair.name, species }
+  }
+
+  200
+}
+
+fn ModelList.served(self) -> SpeciesList {
+  SpeciesList {
+    species: @species.values().sorted_by(name => name.lower_ascii()),
+    other_names: @other_names.values().sorted_by(pair => pair.name.lower_ascii()),
+  }
+}
+
+// Usually none or one.
+fn some_names(edit rng: Rng, one_in: Int) -> List<Text> {
+  var picked = List<Text>()
+  while picked.size < 2 and rng.below(one_in) == 0 { picked.push(pick(edit rng, model_species)) }
+  picked
+}
+
+fn Saved.change_species(edit self, edit rng: Rng, who: Str, client: TestClient) {
+  reserve = pick(edit rng, model_reserves)
+  var list = @lists[reserve]
+  add = some_names(edit rng, one_in: 2)
+  likely = list.species.values() + add + [pick(edit rng, model_species)]
+  change = ModelChange {
+    add,
+    remove: some_names(edit rng, one_in: 4),
+    add_names: some_names(edit rng, one_in: 2).map(name => (copy name, pick(edit rng, likely))),
+    remove_names: some_names(edit rng, one_in: 3),
+  }
+
+  reply =
+    change_list(client, reserve, change.add, change.remove, change.add_names, change.remove_names)
+  is_allowed = who == "admin" or @ranger_at[reserve] == who
+  expect reply.status() == if is_allowed { list.apply(change) } else { 403 }
+  if reply.status() == 200 { @lists[reserve] = list }
+  expect anonymous().get("/reserves/{reserve}/species").body
+    == json.encode(@lists[reserve].served())
 }
 
 fn Saved.post_ranger(edit self, reserve: Text, ranger: Text) {
   expect put_reserve(admin(), reserve, [ranger]).status()
     == if @lists.has(reserve) { 200 } else { 201 }
   @ranger_at[reserve] = ranger
-  _ = @lists.get_or_insert(reserve, Map())
+  _ = @lists.get_or_insert(reserve, ModelList {})
 }
 
 fn Saved.expect_short_key(self, reserve: Text, start: Text) {
@@ -1104,8 +1187,12 @@ fn Saved.expect_short_key(self, reserve: Text, start: Text) {
     return
   }
 
-  local = @lists[reserve].values().sorted_by(name => name.lower_ascii())
-  made = reserve_key.of(@keys.values(), start, Checklist.of(local))
+  SpeciesList { species: local, other_names: pairs } = @lists[reserve].served()
+  list = Checklist.of(local, pairs)
+  expect anonymous().get("{path}/names").body
+    == json.encode(key_names.of(@keys.values(), start, list))
+
+  made = reserve_key.of(@keys.values(), start, list)
   expect json.decode<ShortKey>(reply.body) == made.short
   expect reply.json_at("missing_keys") == json.encode(made.missing_keys)
   if local.size < 2 { return }
@@ -1146,6 +1233,23 @@ test "each short key is made from what those with the right have saved" (seed: u
 
       if step % 4 == 0 {
         saved.expect_short_key(pick(edit rng, model_reserves), pick(edit rng, model_keys))
+      }
+    }
+  })
+}
+
+test "a list and its other names follow each change, or else stay as they were" (seed: u64) {
+  set_time_limit(120s)
+  with_server(() => {
+    var rng = random.new(seed), saved = Saved {}
+    _ = add_account("rafa", "ranger")
+    for reserve in model_reserves { saved.post_ranger(reserve, "rafa") }
+    for _ in 0..3 { saved.save_key(edit rng, "admin", admin()) }
+
+    for step in 1..=40 {
+      saved.change_species(edit rng, "admin", admin())
+      if step % 10 == 0 {
+        saved.expect_short_key(pick(edit rng, model_reserves), pick(edit rng, saved.keys.keys()))
       }
     }
   })

@@ -3,6 +3,7 @@
 import random { Rng }
 import ./checklist { Checklist, OtherName }
 import ./follow { Link, LinkedKey }
+import ./key_names { Entry }
 import ./original { Answer }
 import ./samples { keys_of }
 import ./separate
@@ -24,6 +25,7 @@ const spellings: List<List<Text>> = [
   ["Inga alba minor L.", "inga alba\u{2003}minor l."],
   ["Inga albana", "INGA ALBANA"],
   ["Atta sexdens", "atta Sexdens"],
+  ["Atta alba", "Atta Alba"],
   ["Isoëtes", "Isoe\u{308}tes", "ISOËTES"],
   ["Isoetes", "isoetes"],
 ]
@@ -243,6 +245,46 @@ test "a short key agrees with the routes through the original keys" (seed: u64) 
     expect uncut.all(long => shorts.any(short => is_shortcut(short, long)))
     expect_cut_within_live_circles(world, made.cut_links)
   }
+}
+
+// ## The names that matched
+// Each name in the keys that a reader can come to, with its key, in the order of the keys' ids.
+fn World.uses(self) -> List<(Text, Text)> {
+  var uses = List<(Text, Text)>()
+  for id in @reached_from("a").sorted() {
+    key = @keys.first_where(each => each.id == id) else continue
+    for answer in key.questions.flat_map(question => copy question.answers) {
+      if answer.to is :species(name) { uses.push((name, id)) }
+    }
+  }
+
+  uses
+}
+
+test "the names that matched agree with the original keys, and with the short key" (seed: u64) {
+  var rng = random.new(seed)
+  world = make_world(edit rng)
+  found = key_names.of(world.keys, "a", world.checklist())
+  unreachable = reserve_key.of(world.keys, "a", world.checklist()).short.unreachable
+  expect found.missing_keys == missing_keys(world)
+  expect unreachable
+    == world.local.filter(species => not found.names.any(entry => entry.species == species))
+
+  var expected = List<Entry>()
+  for ways in spellings.sorted_by(row => row[0].lower_ascii()) {
+    words = words_of(ways[0])
+    uses = world.uses().filter(use => words_of(use.0) == words)
+    name = uses.first()?.0 else continue
+    species = world.listed(name)
+    perhaps = unreachable.filter(other => {
+      species is none and words.size > 1 and words_of(other).get(1) == words[1]
+    })
+
+    keys = Set.of(uses.map(use => copy use.1)).keys()
+    expected.push(Entry { name, keys, species, perhaps: perhaps.first_items(5) })
+  }
+
+  expect found.names == expected
 }
 
 // Adds ten keys that all link to each other. A link to them and one from them go anywhere, so they
