@@ -74,12 +74,18 @@ pub Migrations is db.Schema {
     // A row that has `other_name_of` is an other name for the species with that id. Other names
     // share the table, so its primary key keeps any name from standing for two species. An older
     // build would take them for species.
-    //
-    // There's no foreign key. Postgres keeps the plan that it made for one while the table was
-    // small, and then scans the table for each name: 14 s for 5,000 names after a large import.
     db.step(
       "add_other_names",
       "alter table local_species add column other_name_of text check (other_name_of <> id)",
     ).block_rollback(),
+    db.step(
+      "remove_other_names_with_their_species",
+      """
+        create index other_name_by_species on local_species (reserve_id, other_name_of)
+          where other_name_of is not null;
+        alter table local_species
+          add foreign key (reserve_id, other_name_of) references local_species on delete cascade
+        """,
+    ),
   ]
 }

@@ -73,7 +73,7 @@ pub fn list_of(edit tx: Tx, reserve_id: Str) -> SpeciesList {
 
   other_names = rows.filter_map(saved => OtherName {
     name: saved.name,
-    species: listed.get(try saved.other_name_of) else panic("other names go with their species"),
+    species: listed.get(try saved.other_name_of) else panic("a foreign key keeps its species"),
   })
 
   SpeciesList { species: listed.values(), other_names }
@@ -107,11 +107,11 @@ fn change_species(caller: SignedIn<Text>, edit tx: Tx, id: Slug, change: ListCha
     "a species can't be both added and removed",
   )
 
-  // Postgres hashes these subqueries, where `= any` might search a whole array for each row.
+  // A species' other names go with it.
   tx.execute("""
     delete from {list}
-    where coalesce(other_name_of, id) in (select unnest({removed}::text[]))
-      or (other_name_of is not null and id in (select unnest({removed_names}::text[])))
+    where (other_name_of is null and id = any({removed}))
+      or (other_name_of is not null and id = any({removed_names}))
     """)
 
   rows = Map.of(added, new => (copy new.id, copy new))
@@ -119,8 +119,7 @@ fn change_species(caller: SignedIn<Text>, edit tx: Tx, id: Slug, change: ListCha
   saved = tx.all<Known>("select * from {list} where id = any({mentioned})")
   if known.fault_in(added, saved) is some(fault) { fail change.refusal_of(fault) }
 
-  tx.execute("delete from {list} where id = any({rows.keys()})")
-  _ = tx.insert_all(list, rows.values())
+  _ = tx.insert_all(list, rows.values(), "(reserve_id, id) do update set name = excluded.name")
 
   counts = row.required(tx.one<Counts>("""
     select count(*) - count(other_name_of) as species, count(other_name_of) as other_names
