@@ -19,7 +19,12 @@ pub fn add_routes(edit router: http.Router<Text>) {
   router.read("GET /reserves", list_reserves)
   router.change("PUT /reserves/:id", save_reserve)
   router.change("DELETE /reserves/:id", delete_reserve)
-  router.query("GET /reserves/:id/species", list_species)
+
+  // The fullest list is a reply of 45 MB.
+  router.with(http.Options { cpu: 5s, memory: 1 << 30 }, group => {
+    group.query("GET /reserves/:id/species", list_species)
+  })
+
   router.with(http.Options { max_body: 2_000_000, cpu: 1s }, group => {
     group.with_errors(quote_names, quoting => {
       quoting.change("PATCH /reserves/:id/species", change_species)
