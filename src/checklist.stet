@@ -11,6 +11,7 @@ pub type Checklist {
   // Listed names and other names are known. For the id of each, this has its species as listed.
   known: Map<Text, Text>,
 }
+  claim every name in @species { @known.has(names.species_id(name)) }
 
 pub fn Checklist.of(species: [Text], other_names: [OtherName] = []) -> Checklist {
   var known = Map.of(species, name => (names.species_id(name), copy name))
@@ -44,9 +45,16 @@ pub spec fn Checklist.stands_for(self, name: Text, species: Text) -> Bool {
 // ## Matching
 // The listed species that a name stands for, or none if it isn't local.
 pub fn Checklist.species_for(self, name: Text) -> Text? {
+  // So a name never stands for two species.
+  claim every species: Text { @stands_for(name, species) == (result == some(species)) }
+  claim result is not none or not @species.has(name)
+
   id = names.species_id(name)
   var words = id[..]
   loop {
+    invariant goes_by(id, words)
+    invariant every other, _ in @known { not goes_by(id, other) or other.size <= words.size }
+
     if @known.get(words) is some(species) { return species }
 
     words = words[..try words.find_last(' ')]
