@@ -14,12 +14,37 @@ pub type Checklist {
   claim every name in @species { @known.has(names.species_id(name)) }
 
 pub fn Checklist.of(species: [Text], other_names: [OtherName] = []) -> Checklist {
+  claim result.species == species
+
+  // Just the listed names and the other names are known.
+  claim every other in other_names { result.known.has(names.species_id(other.name)) }
+  claim every id, listed in result.known {
+    (species.has(listed) and names.species_id(listed) == id) or any other in other_names {
+      other.species == listed and names.species_id(other.name) == id
+    }
+  }
+
+  // No longer or shorter name takes a species' own name from it, or one that a ranger gave it.
+  claim if has_each_once(species, other_names) {
+    every name in species { result.stands_for(name, name) }
+      and every other in other_names { result.stands_for(other.name, other.species) }
+  }
+
   var known = Map.of(species, name => (names.species_id(name), copy name))
   for other in other_names { known[names.species_id(other.name)] = other.species }
   Checklist { species, known }
 }
 
 // ## Terms for claims
+// A reserve's names are like this, since its rows are stored by species_id.
+spec fn has_each_once(species: [Text], other_names: [OtherName]) -> Bool {
+  species.all_distinct(name => names.species_id(name))
+    and other_names.all_distinct(other => names.species_id(other.name))
+    and every other in other_names {
+      every name in species { names.species_id(name) != names.species_id(other.name) }
+    }
+}
+
 // Whether a name matches a known one, or its first whole words match one of two words or more. Both
 // are ids, so they have one space between words.
 spec fn goes_by(id: Text, known: Text) -> Bool {
@@ -35,10 +60,19 @@ spec fn goes_by(id: Text, known: Text) -> Bool {
 pub spec fn Checklist.stands_for(self, name: Text, species: Text) -> Bool {
   opaque
 
+  claim not result or name.size <= Size.max_items()
+
   name.size <= Size.max_items() and any known, listed in @known {
     listed == species and goes_by(names.species_id(name), known) and every other, _ in @known {
       if goes_by(names.species_id(name), other) { other.size <= known.size }
     }
+  }
+}
+
+pub proof fn spelling_is_ignored(list: Checklist, one: Text, other: Text, species: Text) {
+  require max(one.size, other.size) <= Size.max_items()
+  claim if names.species_id(one) == names.species_id(other) {
+    list.stands_for(one, species) == list.stands_for(other, species)
   }
 }
 

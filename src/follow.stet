@@ -46,6 +46,7 @@ pub fn from_key(
       and every i, answer in written.answers { fork.branches[i].text == answer.text }
   }
 
+  claim every fork in result.chart.forks { keying.is_only_question(keys, fork.source) }
   claim result.chart.has_no_stray()
 
   // A specimen of a local species keeps its name, unless its own route needs a link that was cut.
@@ -64,6 +65,12 @@ pub fn from_key(
         false_answers: [],
       })
     }
+  }
+
+  // The keys reach a local species just if one of the chart's questions has a name for it.
+  claim every species in list.species {
+    keying.reaches(keys, list, start, species)
+      == any fork in result.chart.forks { keying.names_species(keys, list, fork.source, species) }
   }
 
   // No route is made up.
@@ -104,6 +111,13 @@ pub fn from_key(
     }
   } by {
     stays_reached(atlas, followed.chart, start, Specimen { species, false_answers: [] })
+  }
+
+  prove every species in list.species {
+    keying.reaches(keys, list, start, species)
+      == any fork in followed.chart.forks { keying.names_species(keys, list, fork.source, species) }
+  } by {
+    reached_is_named(atlas, followed.chart, start, species)
   }
 
   followed

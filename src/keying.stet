@@ -16,6 +16,17 @@ pub spec fn question_at(keys: [LinkedKey], source: Source) -> Question? {
   keys[at].questions.first_where(question => question.number == source.question)
 }
 
+// No other question has the same key and number.
+pub spec fn is_only_question(keys: [LinkedKey], source: Source) -> Bool {
+  every key in keys {
+    every question in key.questions {
+      if key.id == source.key and question.number == source.question {
+        question_at(keys, source) == some(question)
+      }
+    }
+  }
+}
+
 pub spec fn first_question(key: LinkedKey) -> Source {
   Source { key: key.id, question: key.questions[0].number }
 }
@@ -69,6 +80,18 @@ pub spec fn has_route(
 pub spec fn reaches(keys: [LinkedKey], list: Checklist, start: Text, species: Text) -> Bool {
   any limit: Int {
     has_route(keys, list, start_of(keys, start), [], species, limit)
+  }
+}
+
+// Whether an answer of this question has a name that stands for the species.
+pub spec fn names_species(
+  keys: [LinkedKey],
+  list: Checklist,
+  source: Source,
+  species: Text,
+) -> Bool {
+  question_at(keys, source) is some(question) and any answer in question.answers {
+    answer.to is :species(name) and list.stands_for(name, species)
   }
 }
 

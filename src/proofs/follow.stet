@@ -21,6 +21,7 @@ spec fn stands_for(atlas: Atlas, forks: [Fork], place: Place, spot: Spot) -> Boo
 // Each branch leads where its answer does, unless it's a link that has been cut.
 spec fn is_copy(atlas: Atlas, earlier: [Fork], fork: Fork) -> Bool {
   keying.question_at(atlas.keys, fork.source) is some(question)
+    and keying.is_only_question(atlas.keys, fork.source)
     and fork.text == question.text
     and fork.branches.size == question.answers.size
     and every i, answer in question.answers {
@@ -77,6 +78,7 @@ spec fn is_drawn(
   fork: Fork,
 ) -> Bool {
   keying.question_at(atlas.keys, fork.source) is some(question)
+    and keying.is_only_question(atlas.keys, fork.source)
     and fork.text == question.text
     and fork.branches.size == question.answers.size
     and every i, answer in question.answers {
@@ -391,5 +393,60 @@ proof fn route_goes_back_to_start(whole: Chart, at: Size, specimen: Specimen) {
 
   if whole.forks.find_where(fork => fork.leads_to(at)) is some(from) {
     route_goes_back_to_start(whole, from, specimen)
+  }
+}
+
+// ## The chart's questions name just the species that are reached
+spec fn is_named(atlas: Atlas, forks: [Fork], species: Text) -> Bool {
+  any fork in forks {
+    keying.names_species(atlas.keys, atlas.list, fork.source, species)
+  }
+}
+
+proof fn reached_is_named(atlas: Atlas, whole: Chart, start: Text, species: Text) {
+  require are_copies(atlas, whole.forks), has_linked_keys(atlas, whole.forks), whole.has_no_stray()
+  require whole.start is :fork(_), atlas.lists(species)
+  require stands_for(atlas, whole.forks, whole.start, keying.start_of(atlas.keys, start))
+  claim keying.reaches(atlas.keys, atlas.list, start, species)
+    == is_named(atlas, whole.forks, species)
+
+  specimen = Specimen { species, false_answers: [] }
+  if keying.reaches(atlas.keys, atlas.list, start, species) {
+    stays_reached(atlas, whole, start, specimen)
+    if whole.start is :fork(first) { last_fork_names(atlas, whole.forks, first, specimen) }
+  }
+
+  if whole.forks.find_where(
+    fork => keying.names_species(atlas.keys, atlas.list, fork.source, species)
+  ) is some(at) {
+    route_goes_back_to_start(whole, at, specimen)
+    identified_has_route(whole.forks, whole.start, specimen)
+    routes_are_real(atlas, whole, keying.start_of(atlas.keys, start))
+  }
+}
+
+proof fn last_fork_names(atlas: Atlas, forks: [Fork], at: Size, specimen: Specimen) {
+  require are_copies(atlas, forks), atlas.lists(specimen.species)
+  require chart.identifies(forks, :fork(at), specimen)
+  decreases forks.size
+  claim is_named(atlas, forks, specimen.species)
+
+  if forks[at].branches.first_where(branch => chart.identifies(forks[..at], branch.to, specimen))
+        is some(branch)
+      and branch.to is :fork(next) {
+    last_fork_names(atlas, forks[..at], next, specimen)
+  }
+}
+
+proof fn identified_has_route(forks: [Fork], place: Place, specimen: Specimen) {
+  require chart.identifies(forks, place, specimen)
+  decreases forks.size
+  claim chart.has_route(forks, place, [], specimen.species)
+
+  if place is :fork(at)
+      and forks[at].branches.first_where(
+        branch => chart.identifies(forks[..at], branch.to, specimen)
+      ) is some(branch) {
+    identified_has_route(forks[..at], branch.to, specimen)
   }
 }
