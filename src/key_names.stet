@@ -78,13 +78,11 @@ fn entries_by_id(keys: [LinkedKey], asked: Set<Source>, list: Checklist) -> Map<
   var entries = Map<Text, Entry>()
   order = List.filled_by(keys.size, at => at).sorted_by(at => keys[at].id[..])
   for done, at in order {
-    invariant are_right(entries, list) and are_asked(entries, keys, asked, list)
     invariant every i in 0..done { has_key(entries, asked, keys[order[i]], list) }
 
     key = keys[at]
     spec before = entries
     for seen, question in key.questions {
-      invariant are_right(entries, list) and are_asked(entries, keys, asked, list)
       invariant keeps_species(before, entries, list)
       invariant every i in 0..seen {
         not asked.has(Source { key: key.id, question: key.questions[i].number })
