@@ -60,9 +60,8 @@ None.
 - Other names are checked and compared as listed names are, and belong to one reserve. They go when
   their species is removed, and stay when it's added again in a new spelling. Adding a pair again
   replaces the name's spelling.
-- A change to a list is all or nothing. Its removals come first, and it's judged by the list that
-  results. If it has several faults, `not_local` comes before `name_taken`, and that before
-  `list_full`.
+- A change to a list is all or nothing. If it has several faults, `not_local` comes before
+  `name_taken`, and that before `list_full`. Its reply's `species_count` leaves out other names.
 - To move an other name to another species, a request has to remove it too.
 - A short key has a key's questions before those of the keys that it links to.
 - Removing a species or an other name that isn't there does nothing. So `remove` never takes away

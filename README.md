@@ -10,6 +10,8 @@ Build it with `stet build`, which writes tmp/main. It needs Postgres 14 or later
 
 To try it on a development database, run `sh kit/bin/with-database tmp/main` instead. It listens on 127.0.0.1:8080, unless you set `HOST` and `PORT`. Set `HOSTS` to the names that it's served under. Behind a proxy, set `STET_BEHIND_PROXY=https` (or `http`), or all readers count as one address.
 
+When you upgrade from a build that has no other names, stop its copies before rangers add any. It would take them for species, so it won't start again on the upgraded database.
+
 ## An example
 The admin adds a specialist, a ranger and a reserve. The specialist adds two linked keys, and the ranger lists what lives there.
 
@@ -57,6 +59,28 @@ curl -s '127.0.0.1:8080/reserves/la-selva/keys/frogs/separate?first=Oophaga+pumi
 
 The second reply has question 2, with `answers_for_first`, `answers_for_second`, the shortest `route` of answers that leads to it, and the same `missing_keys` and `cut_links`.
 
+## The names that keys use
+Keys use older names, and add authors and subspecies. So a reserve's rangers can give a listed species *other names*, for that reserve alone, and anyone can see what matched:
+
+```sh
+send "$RAFA" PATCH /reserves/la-selva/species '{"add_names":
+  [{"name": "Bufo marinus", "species": "Rhinella horribilis"}]}'
+curl -s 127.0.0.1:8080/reserves/la-selva/keys/frogs/names
+```
+
+Listed names and other names are *known*. One rule serves the short key, `names`, and `first` and `second`:
+
+> A name stands for the species of the known name that it matches. Failing that, it stands for the species of the longest known name, of two words or more, that its first whole words match. Failing that, it isn't local. Words end at spaces.
+
+So "Bufo marinus (Linnaeus, 1758)" and "Bufo marinus horribilis" both go by "Bufo marinus", unless a longer name is known. **This is a guess, which takes a hybrid for its first parent:** "Inga alba × Inga vera" keys out as *Inga alba*, unless the hybrid's own name is known.
+
+`names` has an entry for each different name in the key and those that it leads to, sorted as species are. The reply has the short key's `missing_keys` too.
+- `name` is spelled as it first appears in the key with the lowest id, and `keys` has the sorted ids of those that use it.
+- `species` is the listed species that it stands for, or null.
+- If that's null, `perhaps` has the first five `unreachable` species with the same second word, as after a change of genus.
+
+A change to a list is judged by the list that results, with its removals first. So one request can move a name or rename a species. It gets 422 `not_local` if a pair's `species` isn't then listed under that very name, and 409 `name_taken` if a name would be both a species and an other name, or belong to two species. The reply's `error` quotes the name, and its `field` says where the request has it.
+
 ## Circles and tangles
 A *circle* is a largest group of keys that can each reach the others by links. Links to the key that the short key starts from don't count, since no reader follows one. Within a circle, a link is only removed for the readers who have already been through the key that it leads to. That takes extra copies of its keys, and their number can double with each key.
 
@@ -73,29 +97,34 @@ Each key of such a circle is drawn once. The links within it that would then lea
 |-|-|-|
 | `GET /reserves/:reserve/keys/:key` | Anyone | The reserve's short key, starting from that key |
 | `GET /reserves/:reserve/keys/:key/separate?first=…&second=…` | Anyone | Its question that best separates two species, or 422 if one is `not_local` or `unreachable`, or an older key has the `same_wording` for both |
+| `GET /reserves/:reserve/keys/:key/names` | Anyone | The names that those keys use, and what each stands for |
 | `GET /keys`, `GET /reserves` | Anyone | A page of `items`. Pass its `next` as `?after=` |
-| `GET /keys/:id`, `GET /reserves/:id/species` | Anyone | An original key, or a reserve's list |
+| `GET /keys/:id`, `GET /reserves/:id/species` | Anyone | An original key, or a reserve's `species` and `other_names` |
 | `PUT /keys/:id`, `DELETE /keys/:id` | A specialist | Adds a key, or replaces or deletes one of their own |
-| `PATCH /reserves/:id/species` | Its rangers | Takes names to `add` and to `remove` |
+| `PATCH /reserves/:id/species` | Its rangers | Takes species to `add` and to `remove`, pairs in `add_names`, and other names in `remove_names` |
 | `PUT /reserves/:id`, `DELETE /reserves/:id` | The admin | Sets a reserve's `name` and `rangers`, or deletes it with its list |
 | `POST /accounts`, `POST /accounts/:id/token` | The admin | Adds an account, or replaces its token. Each replies with the `token` |
 | `GET /healthz` | Anyone | Whether the server is up |
 
 The admin may also change any key or list. An id is 1 to 80 lower-case letters, digits or hyphens.
 
-The library holds up to 10,000 keys and 32 MB, a key up to 2 MB, and a list up to 50,000 species. An address may make 600 reads a minute. Eight short keys are made at once, and at most six of them for one address. A short key from 12,000 questions takes about 0.1 s. One from a full library takes about 1 s, and 60 of those at once took 2 GB of memory. A request may use up to 1 GB, so eight of the very worst could take 8 GB.
+The library holds up to 10,000 keys and 32 MB, a key up to 2 MB, and a list up to 50,000 species and 50,000 other names. One change to a list may be 2 MB. An address may make 600 reads a minute. Eight short keys are made at once, and at most six of them for one address. A request for `names` counts as one. A short key from 12,000 questions takes about 0.1 s. One from a full library takes about 1 s, and 60 of those at once took 2 GB of memory. A request may use up to 1 GB, so eight of the very worst could take 8 GB.
 
 ## What's proved, and what's tested
 The proofs start from the keys and the list once they've been read from the database, and end at the short key before it's written as JSON.
 
+**Proved** of a name (src/checklist.stet): it stands for the species that the rule above gives, and never for two. A listed name stands for itself, and an other name for its species. That supposes that the list has each name once, which its table's primary key sees to as long as the saved ids are those that src/names.stet gives.
+
 **Proved** of the short key, for every set of original keys and every list (src/reserve_key.stet):
-- Each species on the list that the original keys reach is reached from the start of the short key, however the keys spell it and however tangled they are. Just the others are called unreachable, and no species from elsewhere is named.
-- If a specimen of a local species has true answers that lead through the original keys to its name, by no link that's in `cut_links`, they lead to that name in the short key too. If it has at most one true answer to each question, they lead to no other name.
+- Each species on the list that the original keys reach, under any name that stands for it, is reached from the start of the short key, however tangled they are. Just the others are called unreachable, and no species from elsewhere is named.
+- If a specimen of a local species has true answers that lead through the original keys to a name that stands for it, by no link that's in `cut_links`, they lead to its listed name in the short key. If it has at most one true answer to each question, they lead to no other name.
 - No route is made up. Each is a route through the original keys to the same species, with some questions left out.
 - Each question has the text of the original that it names as its `source`, and some of that one's answers, in their order and unchanged. It has at least two, which don't all lead to one place.
 - The reader starts at question 1, and can get to every other. The numbers have no gaps, and each answer leads to a local species or to a higher number, so none is dead and none leads back to an earlier number. An original question may have several numbers, and that no route meets it twice is only tested.
 
-The first two suppose that the list has each species once, which its table's primary key sees to as long as the saved ids are those that src/names.stet gives.
+**Proved** of `names` (src/key_names.stet): each entry has the species that its name stands for. A listed species has an entry just if the original keys reach it, and so just if it isn't `unreachable`.
+
+**Proved** of the names that a request adds (src/known.stet), given the saved names that they mention: they're refused just if one's species isn't listed or one would have two meanings, and the name that's blamed has that fault. Fetching those saved names is only tested.
 
 **Proved** of the question for two species (src/separate.stet):
 - It has an answer that leads to each, and none that leads to both. The answers given for a species are just those that lead to it, and none for one reads the same as one for the other.
@@ -109,12 +138,13 @@ These are **checked on every call**, and the proofs rely on them. A request that
 - The keys have different ids, and none has a flaw. The chart that they're joined into has no loop.
 
 The rest is **only tested**:
-- Which names are one species and which answers read the same. The proofs take both from src/names.stet, which is tried on generated spellings.
+- Which spellings are one name, where its words end, and which answers read the same. The proofs take those from src/names.stet, which is tried on generated spellings.
 - That a request ends, and gets a key. The proofs are about the calls that return.
 - Against a model that lists every route through made-up libraries of up to nine keys: that `cut_links` is empty unless the budget runs out, lists each link that was cut for everyone, and only has links within a circle that leads to a local species, that `missing_keys` is right, that no route asks a question twice, that copies of a question which end up alike are merged, and that the lowest number wins among equally near questions.
+- Against the same model and by examples: that `names` has each name once and in order, with the right spelling, `keys`, `perhaps` and `missing_keys`.
 - On generated circles and by examples: which circles give way, by the rule above and in whatever order the keys are read, and that the others keep their links.
-- Against a model of what's been saved, on the real server: storage, fetching the linked keys, JSON, and that both replies have the same warnings.
+- Against a model of what's been saved, on the real server: storage, adding and removing species and other names, fetching the linked keys, JSON, and that both replies have the same warnings.
 - On every route, including any that's added: that nobody but the admin changes a key, a list, a reserve or an account that isn't theirs. The test makes up its requests, and prints a note if it can't get a route to work.
 - On generated blank text, in each field that's written: that it's refused, naming the field and changing nothing.
 - By examples, on a simulated network: refusing flawed keys, migrating an older list, serving blank text that's already saved, tokens, callers who act at once, a crowd at one address, crashes and outages.
-- By test/largest.py, on the built program: the largest library and list, the longest wording and names, the longest chain of keys, single tangles, and 400 at once.
+- By the scripts in test/, on the built program: the largest library and list, the most other names and the most names in keys, the longest wording and names, the longest chain of keys, single tangles, and 400 at once.
