@@ -55,8 +55,8 @@ None.
   answer leads to no local species, so it's removed. A specimen that needed it, or whose species is
   unreachable, may therefore key out as another. So a short key should be handed out with its
   `unreachable` and `missing_keys`.
-- Names match whatever their case, spacing and invisible characters, such as soft hyphens. A short key
-  spells a species as the reserve's list does, which is as it was last added.
+- Names match whatever their case, spacing and invisible characters, such as soft hyphens. A short
+  key spells a species as the reserve's list does, which is as it was last added.
 - Other names are checked and compared as listed names are, and belong to one reserve. They go when
   their species is removed, and stay when it's added again in a new spelling. Adding a pair again
   replaces the name's spelling.
