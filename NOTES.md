@@ -1,7 +1,12 @@
 # Notes
 
 ## Open questions
-None.
+- **Should a chosen species take over the names of one that isn't chosen?** Say that a reserve lists
+  both *Inga alba* and *Inga alba minor*, and `only` chooses the first. A reserve that listed just
+  that one would take a key's "Inga alba minor" for it, and the ticket for `only` asks for that
+  reserve's reply. But the name would then stand for two species here, and *Inga alba* could be in
+  the key with no entry of `names` for it, against rules 10 and 11. So for now the name keeps its own
+  species, and its answer is removed. Choosing both species keeps both answers.
 
 ## Rules that must always hold
 1. Every species on my reserve's list that the original keys reach, under any name that stands for
@@ -25,6 +30,10 @@ None.
 10. A name never stands for two species at one reserve, even when rangers act at once. README.md
     says which species a name stands for.
 11. A species is `unreachable` just when no entry of `names` stands for it.
+12. If I choose species with `only`, each of them that the original keys reach is in the key, and no
+    other species is. Rules 1, 2, 3, 9 and 11 are then about the chosen species, and each name stands
+    for what it does without `only`.
+13. Choosing saves nothing, and changes no reply to a request without `only`.
 
 ## Other rules
 - A key starts at the first question in its list, and a link to a key always leads to that start.
@@ -63,6 +72,9 @@ None.
 - A change to a list is all or nothing. If it has several faults, `not_local` comes before
   `name_taken`, and that before `list_full`. Its reply's `species_count` leaves out other names.
 - To move an other name to another species, a request has to remove it too.
+- If a request with `only` has several faults, a value's 400 comes first, then 404, and then a value
+  that's `not_local`. After those, `separate` checks that `first` and `second` are local and chosen,
+  before it checks that they differ.
 - A short key has a key's questions before those of the keys that it links to.
 - Removing a species or an other name that isn't there does nothing. So `remove` never takes away
   an other name that it's given, nor `remove_names` a species. One request can't both add and remove
