@@ -10,11 +10,17 @@ pub type Checklist {
 
   // Listed names and other names are known. For the id of each, this has its species as listed.
   known: Map<Text, Text>,
+
+  // The reserve's species that a reader didn't choose. They aren't in `species`, but their names
+  // are still known, so that none is taken for a chosen species whose name it begins with.
+  pub readonly left_out: Set<Text> = Set(),
 }
-  claim every name in @species { @known.has(names.species_id(name)) }
+  claim every name in @species {
+    @known.has(names.species_id(name)) and not @left_out.has(name)
+  }
 
 pub fn Checklist.of(species: [Text], other_names: [OtherName] = []) -> Checklist {
-  claim result.species == species
+  claim result.species == species and result.left_out.is_empty()
 
   // Just the listed names and the other names are known.
   claim every other in other_names { result.known.has(names.species_id(other.name)) }
@@ -33,6 +39,12 @@ pub fn Checklist.of(species: [Text], other_names: [OtherName] = []) -> Checklist
   var known = Map.of(species, name => (names.species_id(name), copy name))
   for other in other_names { known[names.species_id(other.name)] = other.species }
   Checklist { species, known }
+}
+
+pub fn Checklist.narrowed_to(take self, chosen: Set<Text>) -> Checklist {
+  @left_out.extend(@species.filter(name => not chosen.has(name)))
+  @species.retain(name => chosen.has(name))
+  self
 }
 
 // ## Terms for claims

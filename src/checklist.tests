@@ -40,3 +40,16 @@ test "the longest known name wins, whether it's listed or an other name" {
   expect list.species_for("sapo") == "Bufo marinus"
   expect list.species_for("Sapo grande") is none
 }
+
+test "a species that isn't chosen keeps its names" {
+  whole = Checklist.of(
+    ["Bufo marinus", "Bufo marinus minor", "Rhinella horribilis"],
+    [OtherName { name: "Bufo marinus horribilis", species: "Rhinella horribilis" }],
+  )
+
+  list = whole.narrowed_to(Set.of([copy "Bufo marinus"]))
+  expect list.species == ["Bufo marinus"]
+  expect list.species_for("Bufo marinus L.") == "Bufo marinus"
+  expect list.species_for("Bufo marinus minor L.") == "Bufo marinus minor"
+  expect list.species_for("Bufo marinus horribilis") == "Rhinella horribilis"
+}

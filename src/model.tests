@@ -247,6 +247,51 @@ test "a short key agrees with the routes through the original keys" (seed: u64) 
   }
 }
 
+// ## Chosen species
+// A second reserve, with a copy of part of the list.
+fn World.with_only(self, chosen: Set<Text>) -> World {
+  World {
+    keys: @keys,
+    local: @local.filter(species => chosen.has(species)),
+    other_names: @other_names.filter(pair => chosen.has(pair.species)),
+  }
+}
+
+// Its keys, with a stranger in place of each name that the other reserve takes for another species.
+fn World.keys_agreed_with(self, other: World) -> List<LinkedKey> {
+  var keys = copy @keys
+  for edit key in keys {
+    for edit question in key.questions {
+      for edit answer in question.answers {
+        if answer.to is :species(name)
+            and other.listed(name) is some(species)
+            and @listed(name) != species {
+          answer.to = :species("Stranger")
+        }
+      }
+    }
+  }
+
+  keys
+}
+
+test "chosen species get the key of a reserve with just those, but no other's names" (seed: u64) {
+  var rng = random.new(seed)
+  for budget in [1_000_000, 1_000_000, 3_000, 1_000, 0] {
+    world = make_world(edit rng)
+    chosen = Set.of(world.local.filter(_ => rng.below(2) == 0))
+    made = reserve_key.of(world.keys, "a", world.checklist().narrowed_to(chosen), budget)
+
+    second = world.with_only(chosen)
+    expect made == reserve_key.of(world.keys_agreed_with(second), "a", second.checklist(), budget)
+
+    originals = original_routes(world, "a", none, []).filter(route => chosen.has(route.species))
+    expect_species_accounted_for(second, made.short, originals)
+    expect short_routes(made.short, made.short.start)
+      .all(short => originals.any(long => is_shortcut(short, long)))
+  }
+}
+
 // ## The names that matched
 // Each name in the keys that a reader can come to, with its key, in the order of the keys' ids.
 fn World.uses(self) -> List<(Text, Text)> {

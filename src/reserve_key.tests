@@ -60,6 +60,15 @@ test "tangled keys with no local species change nothing, but for the keys that t
   expect found.question.number == 2 and found.route == [Step { question: 1, answer: "frogs1a" }]
 }
 
+test "a tangle whose species aren't chosen loses no links" {
+  keys = library("@frogs | @grass-1", 13, _ => "")
+  list = Checklist.of(frogs + List.filled_by(13, i => "Grass sp{i + 1}"))
+  expect of(keys, "life", list).cut_links.size > 0
+
+  made = of(keys, "life", list.narrowed_to(Set.of(frogs)))
+  expect made.cut_links.is_empty() and made == of(keys, "life", Checklist.of(frogs))
+}
+
 // With 20 grasses, all local, only they lose links. Returns the short key.
 fn expect_only_grasses_cut(is_animal_first: Bool, also: fn(Str) -> Text) -> ShortKey {
   life = if is_animal_first { "@frogs | @grass-1" } else { "@grass-1 | @frogs" }
