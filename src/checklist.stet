@@ -107,3 +107,13 @@ pub fn Checklist.species_for(self, name: Text) -> Text? {
     if not words.has(' ') { return none }
   }
 }
+
+// The position of the first name that stands for no species.
+pub data NotLocal { at: Int }
+
+// The species that a reader's names stand for.
+pub fn Checklist.chosen_by(self, wanted: [Text]) -> Set<Text> {
+  var chosen = Set<Text>()
+  for at, name in wanted { _ = chosen.add(@species_for(name) else fail NotLocal { at }) }
+  chosen
+}

@@ -22,7 +22,10 @@ pub fn add_routes(edit router: http.Router<Text>) {
   // A request that holds a turn can't run past `cpu`, so that's as long as its time limit. The long
   // work is in `compute`, and doesn't hold up its core.
   router.with(http.Options { cpu: 30s, memory: 1 << 30 }, group => {
-    group.read("GET /reserves/:reserve/keys/:key", show_short_key)
+    group.with_errors(reserves.quote_names, quoting => {
+      quoting.read("GET /reserves/:reserve/keys/:key", show_short_key)
+    })
+
     group.read("GET /reserves/:reserve/keys/:key/separate", show_separation)
     group.read("GET /reserves/:reserve/keys/:key/names", show_names)
   })
@@ -53,6 +56,26 @@ fn read_sources(reserve: Str, key: Str) -> Sources {
 fn Sources.linked_keys(self) -> List<LinkedKey> { @keys.map(key => key.decoded()) }
 fn Sources.checklist(self) -> Checklist { Checklist.of(@local.species, @local.other_names) }
 
+// The species that the key is for. With none, it's for the whole list.
+data Wanted is http.Query { only: List<Name> = [] }
+
+fn Sources.checklist_for(self, wanted: Wanted) -> Checklist {
+  list = @checklist()
+  if wanted.only.is_empty() { return list }
+
+  chosen = list.chosen_by(wanted.only) catch e { fail not_local(wanted, e.at) }
+  list.narrowed_to(chosen)
+}
+
+fn not_local(wanted: Wanted, at: Int) -> error.Error {
+  refusal = error.new(422, "a chosen species isn't on the reserve's list", code: "not_local")
+  error.with_sentence(
+    error.with_field(refusal, "only[{at}]"),
+    `{name} isn't on the reserve's list`,
+    [("name", wanted.only[at])],
+  )
+}
+
 fn Sources.reserve_key(self, list: Checklist) -> ReserveKey {
   reserve_key.of(@linked_keys(), @start, list)
 }
@@ -63,15 +86,21 @@ data FieldKey is Json {
   cut_links: List<Link>,
 }
 
-fn Sources.field_key(self) -> FieldKey {
-  ReserveKey { short, missing_keys, cut_links } = take @reserve_key(@checklist())
+fn Sources.field_key(self, wanted: Wanted) -> FieldKey {
+  ReserveKey { short, missing_keys, cut_links } = take @reserve_key(@checklist_for(wanted))
   FieldKey { short: format.Flat(short), missing_keys, cut_links }
 }
 
-fn show_short_key(_: Reader, request: http.Request, reserve: Slug, key: Slug) -> http.Response {
+fn show_short_key(
+  _: Reader,
+  request: http.Request,
+  reserve: Slug,
+  key: Slug,
+  wanted: Wanted,
+) -> http.Response {
   in_turn(() => {
     sources = read_sources(reserve, key)
-    http.json(200, request.compute(() => json.encode(sources.field_key())))
+    http.json(200, request.compute(() => json.encode(sources.field_key(wanted))))
   })
 }
 

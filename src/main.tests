@@ -790,6 +790,158 @@ test "a name that several linked keys use has one entry" {
   })
 }
 
+// ## Chosen species
+const warty_frogs: Str = "1: 2 | 3; 2: Bufo marinus (Linnaeus, 1758) | Incilius coniferus; 3: Oophaga pumilio | Dendrobates auratus | @glass-frogs"
+
+// No key reaches Smilisca puma, and there's no key to glass frogs.
+fn set_up_walk() {
+  _ = put_key(admin(), "frogs", warty_frogs)
+  _ = put_reserve(admin(), "la-selva", [])
+  _ = change_list(admin(), "la-selva", add: listed_frogs + ["Smilisca puma"], add_names: [
+    ("Bufo marinus", "Rhinella horribilis"),
+  ])
+}
+
+const on_the_trail: List<Text> = ["Rhinella horribilis", "Oophaga pumilio", "Dendrobates auratus"]
+
+fn only(chosen: [Text]) -> Text { chosen.map(name => "only={name.percent_encode()}").join("&") }
+fn handout(chosen: [Text]) -> Reply { frogs_at("la-selva", "?{only(chosen)}") }
+
+test "anyone gets a key to just the species that they choose, in any order, and nothing is saved" {
+  with_server(() => {
+    set_up_walk()
+    (whole, list) = (frogs_at("la-selva").body, anonymous().get("/reserves/la-selva/species").body)
+
+    for order in [[0, 1, 2], [0, 2, 1], [1, 0, 2], [1, 2, 0], [2, 0, 1], [2, 1, 0]] {
+      expect handout(order.map(at => copy on_the_trail[at])).body
+        == [
+          `{"start":{"question":1},"questions":[`,
+          `{"number":1,"text":"frogs1?","source":{"key":"frogs","question":1},"answers":[`,
+          `{"text":"frogs1a","to":{"species":"Rhinella horribilis"}},`,
+          `{"text":"frogs1b","to":{"question":2}}]},`,
+          `{"number":2,"text":"frogs3?","source":{"key":"frogs","question":3},"answers":[`,
+          `{"text":"frogs3a","to":{"species":"Oophaga pumilio"}},`,
+          `{"text":"frogs3b","to":{"species":"Dendrobates auratus"}}]}],`,
+          `"unreachable":[],"missing_keys":["glass-frogs"],"cut_links":[]}`,
+        ].join("")
+    }
+
+    after = frogs_at("la-selva")
+    expect after.int_at("questions.size") == 3
+    expect after.json_at("unreachable") == `["Smilisca puma"]`
+    expect after.body == whole and handout(listed_frogs + ["Smilisca puma"]).body == whole
+    expect anonymous().get("/reserves/la-selva/species").body == list
+  })
+}
+
+test "a species is chosen by any name that stands for it, and counts once" {
+  with_server(() => {
+    set_up_walk()
+    key = handout(["bufo marinus L.", "RHINELLA horribilis", "Incilius coniferus (Cope, 1862)"])
+    expect key.int_at("questions.size") == 1
+    expect key.json_at("questions.0.answers")
+      == `[{"text":"frogs2a","to":{"species":"Rhinella horribilis"}},`
+        + `{"text":"frogs2b","to":{"species":"Incilius coniferus"}}]`
+    expect handout(["Smilisca puma", "smilisca PUMA"]).json_at("unreachable") == `["Smilisca puma"]`
+  })
+}
+
+test "a key to one reachable species, or to none, has no questions" {
+  with_server(() => {
+    set_up_walk()
+    rest = `"questions":[],"unreachable":["Smilisca puma"],"missing_keys":["glass-frogs"],"cut_links":[]}`
+    expect handout(["Smilisca puma", "Oophaga pumilio"]).body
+      == `{"start":{"species":"Oophaga pumilio"},` + rest
+    expect handout(["Smilisca puma"]).body == `{"start":null,` + rest
+  })
+}
+
+test "a choice that isn't local is refused, and the reply quotes the first" {
+  with_server(() => {
+    set_up_walk()
+    chosen: List<Text> = ["Oophaga pumilio", "Oophaga granulifera", "Atta cephalotes"]
+    refused = handout(chosen)
+    expect refused.status() == 422
+    expect refused.body
+      == `{"error":"Oophaga granulifera isn't on the reserve's list","code":"not_local","field":"only[1]"}`
+    expect handout([`"{name}"  &ñ`]).text_at("error") == `"{name}"  &ñ isn't on the reserve's list`
+
+    for path in ["/reserves/la-selva/keys/toads", "/reserves/mars/keys/frogs"] {
+      expect anonymous().get("{path}?{only(chosen)}").status() == 404
+    }
+  })
+}
+
+test "a choice gets 400 just as `first` would, even after one that isn't local" {
+  with_server(() => {
+    set_up_walk()
+    for value in ["", "+", "%C2%A0", "Oophaga%0Apumilio", "%00", "%FF", "%zz", "x".repeat(301)] {
+      expect frogs_at("la-selva", "/separate?first={value}&second=Smilisca+puma").status() == 400
+      expect frogs_at("la-selva", "?only={value}").status() == 400
+      expect frogs_at("la-selva", "?only=Atta&only={value}&only=Smilisca+puma").status() == 400
+    }
+
+    expect frogs_at("la-selva", "?only").status() == 400
+    expect handout(["Oophaga pumilio ".pad_end(300, 'x')]).status() == 200
+  })
+}
+
+test "`names` ignores a choice, and a short key ignores the rest of its query" {
+  with_server(() => {
+    set_up_walk()
+    for query in ["only=Oophaga+pumilio", "only=Atta", "only="] {
+      expect frogs_at("la-selva", "/names?{query}").body == frogs_at("la-selva", "/names").body
+    }
+
+    for query in [
+      "", "&", "=", "from=poster", "a=1&a=2", "first=", "a=%zz", "a=%FF", "%zz=1", "%FF",
+    ] {
+      expect frogs_at("la-selva", "?{query}").body == frogs_at("la-selva").body
+    }
+  })
+}
+
+// NOTES.md has an open question about this.
+test "a listed subspecies that isn't chosen is never taken for its species" {
+  with_server(() => {
+    set_up_walk()
+    _ = put_key(admin(), "frogs", "1: Oophaga pumilio typographa | Dendrobates auratus")
+    _ = change_list(admin(), "la-selva", add: ["Oophaga pumilio typographa"])
+
+    key = handout(["Oophaga pumilio", "Dendrobates auratus"])
+    expect key.json_at("start") == `{"species":"Dendrobates auratus"}`
+    expect key.json_at("unreachable") == `["Oophaga pumilio"]`
+    expect frogs_at("la-selva", "/names").text_at("names.1.species") == "Oophaga pumilio typographa"
+  })
+}
+
+test "a tangle of grasses costs a key to frogs no links" {
+  with_server(() => {
+    set_up_walk()
+    _ = put_key(admin(), "life", "1: @frogs | @grass-1")
+    for n in 1..=13 {
+      links = List.filled_by(13, i => "@grass-{i + 1}").filter(link => link != "@grass-{n}")
+      _ = put_key(admin(), "grass-{n}", "1: Grass sp{n} | {links.join(" | ")}")
+      _ = change_list(admin(), "la-selva", add: ["Grass sp{n}"])
+    }
+
+    expect anonymous().get("/reserves/la-selva/keys/life").int_at("cut_links.size") > 0
+    expect anonymous().get("/reserves/la-selva/keys/life?{only(on_the_trail)}").body
+      == handout(on_the_trail).body
+  })
+}
+
+test "classes that choose at once each get their own key" {
+  with_server(() => {
+    set_up_walk()
+    alone = List.filled_by(5, count => handout(listed_frogs[..count]).body)
+    expect Set.of(alone).size == 5
+    expect tasks
+      .map_index(20, i => handout(listed_frogs[..i % 5]).body == alone[i % 5])
+      .all(is_own => is_own)
+  })
+}
+
 // ## Blank text
 test "text that nobody can see is refused, and changes nothing" {
   with_server(() => {
@@ -1008,6 +1160,7 @@ fn set_up_reserve(name: Str) -> Customer {
   _ = change_list(keeper, reserve, add: ["Atta", "Hyla", "Rana"])
   _ = change_list(keeper, reserve, add: ["Boa"], remove: ["Atta"])
   _ = change_list(keeper, reserve, add_names: [("Lithobates", "Rana")], remove_names: ["Hylella"])
+  _ = anonymous().get("/reserves/{reserve}/keys/{key}?only=Hyla")
   _ = anonymous().get("/reserves/{reserve}/keys/{key}/separate?first=Hyla&second=Rana")
 
   Customer {

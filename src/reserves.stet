@@ -177,8 +177,8 @@ fn not_local(field: Str, pair: NewOtherName) -> error.Error {
 
 data Refusal is Json { error: Text, code: Text, field: Text }
 
-// An error's own message is logged, so it can't quote a ranger. This replies with its sentence.
-fn quote_names(_: http.Request, e: error.Error) -> http.Response {
+// An error's own message is logged, so it can't quote a caller. This replies with its sentence.
+pub fn quote_names(_: http.Request, e: error.Error) -> http.Response {
   (sentence, values) = e.sentence() else fail e
   words = sentence.split(' ').map(word => {
     values.first_where(value => word == "\{{value.0}}")?.1 else word
