@@ -24,9 +24,9 @@ pub fn add_routes(edit router: http.Router<Text>) {
   router.with(http.Options { cpu: 30s, memory: 1 << 30 }, group => {
     group.with_errors(reserves.quote_names, quoting => {
       quoting.read("GET /reserves/:reserve/keys/:key", show_short_key)
+      quoting.read("GET /reserves/:reserve/keys/:key/separate", show_separation)
     })
 
-    group.read("GET /reserves/:reserve/keys/:key/separate", show_separation)
     group.read("GET /reserves/:reserve/keys/:key/names", show_names)
   })
 }
@@ -127,15 +127,16 @@ fn show_separation(
   reserve: Slug,
   key: Slug,
   confused: Confused,
+  wanted: Wanted,
 ) -> Advice {
   in_turn(() => {
     sources = read_sources(reserve, key)
-    request.compute(() => sources.advice(confused))
+    request.compute(() => sources.advice(confused, wanted))
   })
 }
 
-fn Sources.advice(self, confused: Confused) -> Advice {
-  list = @checklist()
+fn Sources.advice(self, confused: Confused, wanted: Wanted) -> Advice {
+  list = @checklist_for(wanted)
   first = as_listed(list, confused.first, "first")
   second = as_listed(list, confused.second, "second")
   error.check(first != second, "those are the same species", code: "same_species")
@@ -156,8 +157,13 @@ fn Sources.advice(self, confused: Confused) -> Advice {
 }
 
 fn as_listed(list: Checklist, name: Text, which: Literal) -> Text {
-  list.species_for(name)
+  species = list.species_for(name)
     else fail error.new(422, "the {which} species isn't on the reserve's list", code: "not_local")
+  if list.left_out.has(species) {
+    fail error.new(422, "the {which} species isn't among those chosen", code: "not_local")
+  }
+
+  species
 }
 
 fn unreachable(which: Literal) -> error.Error {

@@ -931,6 +931,53 @@ test "a tangle of grasses costs a key to frogs no links" {
   })
 }
 
+fn separate_among(chosen: [Text], first: Str, second: Str) -> Reply {
+  confused = "first={first.percent_encode()}&second={second.percent_encode()}"
+  frogs_at("la-selva", "/separate?{confused}&{only(chosen)}")
+}
+
+test "the question for two chosen species is numbered as in their key" {
+  with_server(() => {
+    set_up_walk()
+    found = separate_among(on_the_trail, "Oophaga pumilio", "Dendrobates auratus")
+    expect found.int_at("question.number") == 2
+    expect found.json_at("question") == handout(on_the_trail).json_at("questions.1")
+    expect found.json_at("route") == `[{"question":1,"answer":"frogs1b"}]`
+    expect separate_among([], "Oophaga pumilio", "Dendrobates auratus").int_at("question.number")
+      == 3
+
+    by_older_name = separate_among(on_the_trail, "Bufo marinus L.", "Oophaga pumilio")
+    expect by_older_name.json_at("answers_for_first") == `["frogs1a"]`
+  })
+}
+
+test "two species are only separated if both are chosen and reached" {
+  with_server(() => {
+    set_up_walk()
+    _ = change_list(admin(), "la-selva", add: ["Oophaga pumilio typographa"])
+    for (first, second, which) in [
+      ("Oophaga pumilio", "Incilius coniferus", "second"),
+      ("Smilisca puma", "Oophaga pumilio", "first"),
+      ("Incilius coniferus", "Incilius coniferus", "first"),
+      ("Oophaga pumilio typographa", "Dendrobates auratus", "first"),
+    ] {
+      refused = separate_among(on_the_trail, first, second)
+      expect refused.status() == 422 and refused.text_at("code") == "not_local"
+      expect refused.text_at("error") == "the {which} species isn't among those chosen"
+    }
+
+    unreached = separate_among(on_the_trail + ["Smilisca puma"], "Smilisca puma", "Oophaga pumilio")
+    expect unreached.status() == 422 and unreached.text_at("code") == "unreachable"
+
+    expect separate_among(["Atta"], "Boa", "Hyla").body == handout(["Atta"]).body
+    expect separate_among([""], "Oophaga pumilio", "Dendrobates auratus").status() == 400
+    expect anonymous()
+        .get("/reserves/la-selva/keys/toads/separate?first=a&second=b&only=c")
+        .status()
+      == 404
+  })
+}
+
 test "classes that choose at once each get their own key" {
   with_server(() => {
     set_up_walk()
