@@ -17,7 +17,7 @@ def call(method, path, body=None, expect=200):
     reply = connection.getresponse()
     data = reply.read()
     connection.close()
-    print(f"{time.monotonic() - began:5.2f} s  {method} {path}: {reply.status}, {len(data)} bytes")
+    print(f"{time.monotonic() - began:5.2f} s  {method} {path[:80]}: {reply.status}, {len(data)} bytes")
     assert reply.status == expect, data[:300]
     return json.loads(data or "null")
 
