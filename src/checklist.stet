@@ -42,6 +42,12 @@ pub fn Checklist.of(species: [Text], other_names: [OtherName] = []) -> Checklist
 }
 
 pub fn Checklist.narrowed_to(take self, chosen: Set<Text>) -> Checklist {
+  claim result.species == (old @species).filter(name => chosen.has(name))
+  claim every name in old @species { result.left_out.has(name) != chosen.has(name) }
+
+  // Choosing changes no name's meaning.
+  claim result.reads_names_as(old self)
+
   @left_out.extend(@species.filter(name => not chosen.has(name)))
   @species.retain(name => chosen.has(name))
   self
@@ -81,6 +87,18 @@ pub spec fn Checklist.stands_for(self, name: Text, species: Text) -> Bool {
   }
 }
 
+spec fn Checklist.is_local(self, name: Text) -> Bool {
+  any species: Text { @stands_for(name, species) }
+}
+
+pub spec fn Checklist.reads_names_as(self, other: Checklist) -> Bool {
+  every name: Text {
+    every species: Text {
+      @stands_for(name, species) == other.stands_for(name, species)
+    }
+  }
+}
+
 pub proof fn spelling_is_ignored(list: Checklist, one: Text, other: Text, species: Text) {
   require max(one.size, other.size) <= Size.max_items()
   claim if names.species_id(one) == names.species_id(other) {
@@ -113,6 +131,20 @@ pub data NotLocal { at: Int }
 
 // The species that a reader's names stand for.
 pub fn Checklist.chosen_by(self, wanted: [Text]) -> Set<Text> {
+  // So their order doesn't matter, and nor does a repeat.
+  claim if succeeds {
+    every species: Text {
+      result.has(species) == any name in wanted { @stands_for(name, species) }
+    }
+  }
+
+  claim succeeds == every name in wanted { @is_local(name) }
+  claim if fails NotLocal { at } {
+    0 <= at < wanted.size
+      and not @is_local(wanted[at])
+      and every name in wanted[..at] { @is_local(name) }
+  }
+
   var chosen = Set<Text>()
   for at, name in wanted { _ = chosen.add(@species_for(name) else fail NotLocal { at }) }
   chosen

@@ -113,3 +113,26 @@ pub fn of(
 
   ReserveKey { short, missing_keys: followed.missing_keys, cut_links: followed.cut_links }
 }
+
+// The key has each chosen species that the original keys reach, going by the whole reserve's names,
+// and no other. The rest of the chosen species are called unreachable, and nothing else is.
+pub proof fn has_just_the_chosen(
+  keys: [LinkedKey],
+  start: Text,
+  whole: Checklist,
+  chosen: Set<Text>,
+) {
+  spec wanted = whole.species.filter(species => chosen.has(species))
+  claim if whole.narrowed_to(chosen) returns list {
+    if of(keys, start, list) returns made {
+      made.short.is_well_formed(wanted)
+        and every species in made.short.unreachable { wanted.has(species) }
+        and every species in wanted {
+          made.short.reaches(species) == keying.reaches(keys, whole, start, species)
+            and made.short.unreachable.has(species) != made.short.reaches(species)
+        }
+    }
+  }
+
+  if whole.narrowed_to(chosen) returns list { reaches_the_same(keys, start, list, whole) }
+}

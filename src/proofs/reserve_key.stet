@@ -1,4 +1,5 @@
-// Why a specimen that has one true answer to each question has one name.
+// Why a specimen that has one true answer to each question has one name, and why choosing changes
+// no route to a chosen species.
 part of reserve_key
 
 proof fn has_one_name(
@@ -24,6 +25,57 @@ proof fn has_one_name(
     if question.answers.first_where(each => specimen.fits(question.source, each.text))
         is some(answer) {
       has_one_name(keys, questions, answer.to, specimen, mistaken)
+    }
+  }
+}
+
+proof fn reaches_the_same(keys: [LinkedKey], start: Text, narrowed: Checklist, whole: Checklist) {
+  require narrowed.reads_names_as(whole),
+    every species in narrowed.species { whole.species.has(species) }
+  claim every species in narrowed.species {
+    keying.reaches(keys, narrowed, start, species) == keying.reaches(keys, whole, start, species)
+  }
+
+  spec first = keying.start_of(keys, start)
+  prove every species in narrowed.species {
+    every limit: Int {
+      keying.has_route(keys, narrowed, first, [], species, limit)
+        == keying.has_route(keys, whole, first, [], species, limit)
+    }
+  } by {
+    has_same_routes(keys, narrowed, whole, first, species, limit)
+  }
+}
+
+proof fn has_same_routes(
+  keys: [LinkedKey],
+  narrowed: Checklist,
+  whole: Checklist,
+  spot: keying.Spot,
+  species: Text,
+  limit: Int,
+) {
+  require narrowed.reads_names_as(whole), narrowed.species.has(species), whole.species.has(species)
+  decreases max(limit, 0)
+  claim keying.has_route(keys, narrowed, spot, [], species, limit)
+    == keying.has_route(keys, whole, spot, [], species, limit)
+
+  if limit > 0
+      and spot is :question(source)
+      and keying.question_at(keys, source) is some(question) {
+    prove every answer in question.answers {
+      next = keying.spot_of(keys, source.key, answer.to)
+      keying.has_route(keys, narrowed, next, [], species, limit - 1)
+        == keying.has_route(keys, whole, next, [], species, limit - 1)
+    } by {
+      has_same_routes(
+        keys,
+        narrowed,
+        whole,
+        keying.spot_of(keys, source.key, answer.to),
+        species,
+        limit - 1,
+      )
     }
   }
 }
