@@ -114,6 +114,8 @@ fn add_names(edit entries: Map<Text, Entry>, key: Text, answers: [Answer], list:
       entries.get_or_insert_by(id, () => Entry { name, keys: [], species: list.species_for(name) })
 
     if entry.keys.last() != key { entry.keys.push(key) }
+
+    // An entry that was made for another spelling has the right species for this one too.
     prove every species in list.species {
       if list.stands_for(name, species) { entries[id].species == some(species) }
     } by {

@@ -75,6 +75,8 @@ pub fn to_local(whole: Chart, local: Set<Text>) -> Chart {
     invariant every place in stand_ins { place.is_below(kept.forks.size) }
     invariant every place in stand_ins { place is :nowhere or is_live(place, local) }
     invariant every each in kept.forks { is_useful(each, local) }
+
+    // Pruning changes no wording.
     invariant every each in kept.forks {
       any written in whole.forks { is_worded_as(each, written) }
     }

@@ -251,7 +251,6 @@ proof fn dead_ends_are_needless(
     } by {
       onward = keying.spot_of(keys, source.key, answer.to)
       dead_ends_are_needless(atlas, cut, forks, onward, specimen, limit - 1)
-      complete_copy_names(atlas, cut, forks, [], specimen, limit - 1)
     }
   }
 }
@@ -446,7 +445,6 @@ proof fn drawing_is_complete(
     drawing_names_specimen(atlas, cut, key, starts, with_key, before, forks, last, specimen, limit)
   }
 
-  prove is_complete(atlas, cut, forks, with_key)
   prove every specimen: Specimen {
     every limit: Int {
       if atlas.lists(specimen.species)
