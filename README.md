@@ -59,6 +59,32 @@ curl -s '127.0.0.1:8080/reserves/la-selva/keys/frogs/separate?first=Oophaga+pumi
 
 The second reply has question 2, with `answers_for_first`, `answers_for_second`, the shortest `route` of answers that leads to it, and the same `missing_keys` and `cut_links`.
 
+## A key to just some species
+For a class on one trail, give `only` once for each species that's wanted. Anyone may, and nothing is saved.
+
+```sh
+walk='only=Oophaga+pumilio&only=Dendrobates+auratus'
+curl -s "127.0.0.1:8080/reserves/la-selva/keys/frogs?$walk"
+curl -s "127.0.0.1:8080/reserves/la-selva/keys/frogs/separate?first=Oophaga+pumilio&second=Dendrobates+auratus&$walk"
+```
+
+The key is made as if the list had only those species, with their other names. So the question about pupils goes, the next is number 1, and *Rhinella horribilis* is no longer `unreachable`:
+
+```json
+{"start": {"question": 1},
+ "questions": [
+   {"number": 1, "source": {"key": "poison-frogs", "question": 1}, "answers": [
+     {"text": "Back red", "to": {"species": "Oophaga pumilio"}},
+     {"text": "Back green and black", "to": {"species": "Dendrobates auratus"}}]}],
+ "unreachable": [], "missing_keys": [], "cut_links": []}
+```
+
+- Each value chooses the species that it stands for (see below), so an older name will do. Order and repeats don't matter, and you can choose as many as fit in the 32 KB that a request's URL and headers share.
+- A value that isn't local gets 422 `not_local`. The reply's `error` quotes the first of those, and its `field` says which it is. A value that's empty, or isn't one line of up to 300 bytes, gets 400.
+- With the same `only`, `separate` numbers its question and `route` as that key does. A `first` or `second` that isn't chosen gets 422 `not_local`. `names` ignores `only`.
+- **Choosing doesn't change what a name stands for.** If the reserve lists both a species and its subspecies, choosing the species leaves out the answers for the subspecies. A reserve that listed only the species would keep them.
+- A specimen of a species that wasn't chosen may key out as one that was.
+
 ## The names that keys use
 Keys use older names, and add authors and subspecies. So a reserve's rangers can give a listed species *other names*, for that reserve alone, and anyone can see what matched:
 
@@ -68,7 +94,7 @@ send "$RAFA" PATCH /reserves/la-selva/species '{"add_names":
 curl -s 127.0.0.1:8080/reserves/la-selva/keys/frogs/names
 ```
 
-Listed names and other names are *known*. One rule serves the short key, `names`, and `first` and `second`:
+Listed names and other names are *known*. One rule serves the short key, `names`, `only`, `first` and `second`:
 
 > A name stands for the species of the known name that it matches. Failing that, it stands for the species of the longest known name, of two words or more, that its first whole words match. Failing that, it isn't local. Words end at spaces.
 
@@ -90,13 +116,13 @@ A circle's *cost* is roughly the bytes that go into finding and making those cop
 
 The quarter pays for finding out that the others cost more, which bounds a request's time however many circles there are. On its own, a circle of 12 keys that all link to each other is too tangled, and one of 40 keys that each link to two or three others can be.
 
-Each key of such a circle is drawn once. The links within it that would then lead back are cut for every reader, and are the `cut_links`. Every other circle keeps its links, whether it's before a tangle, after it or beside it. A circle that leads to no local species costs nothing and is never in `cut_links`, though absent keys that it links to are in `missing_keys`.
+Each key of such a circle is drawn once. The links within it that would then lead back are cut for every reader, and are the `cut_links`. Every other circle keeps its links, whether it's before a tangle, after it or beside it. A circle that leads to no local species costs nothing and is never in `cut_links`, though absent keys that it links to are in `missing_keys`. With `only`, just the chosen species count as local here.
 
 ## Routes
 | Route | Who | What |
 |-|-|-|
-| `GET /reserves/:reserve/keys/:key` | Anyone | The reserve's short key, starting from that key |
-| `GET /reserves/:reserve/keys/:key/separate?first=…&second=…` | Anyone | Its question that best separates two species, or 422 if one is `not_local` or `unreachable`, or an older key has the `same_wording` for both |
+| `GET /reserves/:reserve/keys/:key` | Anyone | The reserve's short key, starting from that key. Takes `only` |
+| `GET /reserves/:reserve/keys/:key/separate?first=…&second=…` | Anyone | Its question that best separates two species, or 422 if one is `not_local` or `unreachable`, or an older key has the `same_wording` for both. Takes `only` |
 | `GET /reserves/:reserve/keys/:key/names` | Anyone | The names that those keys use, and what each stands for |
 | `GET /keys`, `GET /reserves` | Anyone | A page of `items`. Pass its `next` as `?after=` |
 | `GET /keys/:id`, `GET /reserves/:id/species` | Anyone | An original key, or a reserve's `species` and `other_names` |
@@ -122,6 +148,11 @@ The proofs start from the keys and the list once they've been read from the data
 - Each question has the text of the original that it names as its `source`, and some of that one's answers, in their order and unchanged. It has at least two, which don't all lead to one place.
 - The reader starts at question 1, and can get to every other. The numbers have no gaps, and each answer leads to a local species or to a higher number, so none is dead and none leads back to an earlier number. An original question may have several numbers, and that no route meets it twice is only tested.
 
+**Proved** of `only` (src/checklist.stet and src/reserve_key.stet):
+- The values choose just the species that they stand for. They're refused just if one isn't local, and the first of those is blamed.
+- Choosing changes no name's meaning. The key reaches each chosen species that the original keys reach, and names no other species. Just the rest of the chosen species are called unreachable.
+- All that's proved of the short key holds with the chosen species as the list.
+
 **Proved** of `names` (src/key_names.stet): each entry has the species that its name stands for. A listed species has an entry just if the original keys reach it, and so just if it isn't `unreachable`.
 
 **Proved** of the names that a request adds (src/known.stet), given the saved names that they mention: they're refused just if one's species isn't listed or one would have two meanings, and the name that's blamed has that fault. Fetching those saved names is only tested.
@@ -142,9 +173,11 @@ The rest is **only tested**:
 - That a request ends, and gets a key. The proofs are about the calls that return.
 - Against a model that lists every route through made-up libraries of up to nine keys: that `cut_links` is empty unless the budget runs out, lists each link that was cut for everyone, and only has links within a circle that leads to a local species, that `missing_keys` is right, that no route asks a question twice, that copies of a question which end up alike are merged, and that the lowest number wins among equally near questions.
 - Against the same model and by examples: that `names` has each name once and in order, with the right spelling, `keys`, `perhaps` and `missing_keys`.
+- Against the same model: that a key to chosen species is the one that a reserve with just those would get, with the same `cut_links`, apart from the names that stand for other species.
+- By examples: reading `only` from the URL, its refusals, that `separate` keeps to the choice, and that choosing changes no other reply.
 - On generated circles and by examples: which circles give way, by the rule above and in whatever order the keys are read, and that the others keep their links.
 - Against a model of what's been saved, on the real server: storage, adding and removing species and other names, fetching the linked keys, JSON, and that both replies have the same warnings.
 - On every route, including any that's added: that nobody but the admin changes a key, a list, a reserve or an account that isn't theirs. The test makes up its requests, and prints a note if it can't get a route to work.
 - On generated blank text, in each field that's written: that it's refused, naming the field and changing nothing.
 - By examples, on a simulated network: refusing flawed keys, migrating an older list, serving blank text that's already saved, tokens, callers who act at once, a crowd at one address, crashes and outages.
-- By the scripts in test/, on the built program: the largest library and list, the most other names and the most names in keys, the longest wording and names, the longest chain of keys, single tangles, and 400 at once.
+- By the scripts in test/, on the built program: the largest library and list, the most other names and the most names in keys, the longest wording and names, the longest chain of keys, single tangles, 400 at once, and as many chosen species as fit in a URL.
