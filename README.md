@@ -137,44 +137,46 @@ The admin may also change any key or list. An id is 1 to 80 lower-case letters, 
 The library holds up to 10,000 keys and 32 MB, a key up to 2 MB, and a list up to 50,000 species and 50,000 other names. One change to a list may be 2 MB. An address may make 600 reads a minute. Eight short keys are made at once, and at most six of them for one address. A request for `names` counts as one. A short key from 12,000 questions takes about 0.1 s. One from a full library takes about 1 s, and 60 of those at once took 2 GB of memory. A request may use up to 1 GB, so eight of the very worst could take 8 GB.
 
 ## What's proved, and what's tested
-The proofs start from the keys and the list once they've been read from the database, and end at the short key before it's written as JSON.
+The proofs start from the keys and the list once they've been read from the database, and end before the reply is written as JSON. They take on trust which spellings are one name and which answers read the same.
 
-**Proved** of a name (src/checklist.stet): it stands for the species that the rule above gives, and never for two. A listed name stands for itself, and an other name for its species. That supposes that the list has each name once, which its table's primary key sees to as long as the saved ids are those that src/names.stet gives.
+They don't promise that every specimen gets the right name. It may key out as another species if its own route needs a missing key, a link in `cut_links`, or a name that doesn't stand for its species. The short key warns of the first two. It doesn't warn of the third if the keys also reach that species by another name, so check `names`.
+
+**Proved** of a name (src/checklist.stet): it stands for the species that the rule in "The names that keys use" gives, and never for two. A listed name stands for itself, and an other name for its species, as long as the saved list has each name once. The database sees to that, which is only tested.
 
 **Proved** of the short key, for every set of original keys and every list (src/reserve_key.stet):
-- Each species on the list that the original keys reach, under any name that stands for it, is reached from the start of the short key, however tangled they are. Just the others are called unreachable, and no species from elsewhere is named.
-- If a specimen of a local species has true answers that lead through the original keys to a name that stands for it, by no link that's in `cut_links`, they lead to its listed name in the short key. If it has at most one true answer to each question, they lead to no other name.
+- It reaches each listed species that the original keys reach, under any name that stands for it, however tangled they are. The other listed species are `unreachable`, and it names no species that isn't listed.
+- If the answers that are true of a specimen lead to a listed species in the original keys, by no link in `cut_links`, they lead to that species in the short key. If no question has two answers that are true of it, they lead to no other. Which links are cut is only tested.
 - No route is made up. Each is a route through the original keys to the same species, with some questions left out.
-- Each question has the text of the original that it names as its `source`, and some of that one's answers, in their order and unchanged. It has at least two, which don't all lead to one place.
-- The reader starts at question 1, and can get to every other. The numbers have no gaps, and each answer leads to a local species or to a higher number, so none is dead and none leads back to an earlier number. An original question may have several numbers, and that no route meets it twice is only tested.
+- Each question has the text of its `source`, and some of that one's answers, in their order and unchanged. It has at least two, which don't all lead to one place.
+- The reader starts at question 1, and can get to every other. The numbers have no gaps, and each answer leads to a listed species or to a higher number. An original question may have several numbers, and it's only tested that no route asks it twice.
 
 **Proved** of `only` (src/checklist.stet and src/reserve_key.stet):
-- The values choose just the species that they stand for. They're refused just if one isn't local, and the first of those is blamed.
-- Choosing changes no name's meaning. The key reaches each chosen species that the original keys reach, and names no other species. Just the rest of the chosen species are called unreachable.
+- The values choose just the species that they stand for. If any isn't local the choice is refused, and the first of those is blamed.
+- Choosing changes no name's meaning. The key reaches each chosen species that the original keys reach, and names no other. `unreachable` has just the rest of the chosen species.
 - All that's proved of the short key holds with the chosen species as the list.
 
-**Proved** of `names` (src/key_names.stet): each entry has the species that its name stands for. A listed species has an entry just if the original keys reach it, and so just if it isn't `unreachable`.
+**Proved** of `names` (src/key_names.stet): each entry has the species that its name stands for. A listed species is in some entry if the original keys reach it, and is otherwise `unreachable`.
 
-**Proved** of the names that a request adds (src/known.stet), given the saved names that they mention: they're refused just if one's species isn't listed or one would have two meanings, and the name that's blamed has that fault. Fetching those saved names is only tested.
+**Proved** of the names that a ranger adds (src/known.stet): the check finds a fault if an other name's species isn't listed or a name would have two meanings, and not otherwise. The name that it blames has that fault. Fetching the saved names for it, the other refusals, such as `list_full`, and saving the change are only tested.
 
-**Proved** of the question for two species (src/separate.stet):
+**Proved** of the question for two species (src/separate.stet). This is all about the short key, so it leaves out any answer that was removed from the originals:
 - It has an answer that leads to each, and none that leads to both. The answers given for a species are just those that lead to it, and none for one reads the same as one for the other.
 - Its `route` leads to it from question 1, and no question that tells the two apart has a shorter one.
-- If any question tells them apart, one is found. There is one for any two different species that the short key reaches, unless a question has two answers that read the same. The check that keeps such a key out of the library is proved to find them all, and nothing else.
+- If any question tells them apart, one is found. There is one for any two different species that the short key reaches, unless a question has two answers that read the same. The check on a new key finds every such question (src/original.stet).
 
-**Proved** of callers (src/access.stet): a route that asks for a specialist admits just specialists and the admin, and `species_kept_by` only gives a list to the admin or to someone among that reserve's rangers. Which rows a statement then changes is only tested.
+**Proved** of who may make a change (src/access.stet): the check for changing a key admits just specialists and the admin. The check for changing a list admits nobody but that reserve's rangers and the admin. The rest is only tested: whose a token is, that each route makes its check, that a specialist changes only their own keys, and that a ranger's change stays within that list.
 
 These are **checked on every call**, and the proofs rely on them. A request that failed one would get a 500:
-- The graph library has put a key's questions, and the circles of keys, in a sound order. A key that it finds to lead to no local species really leads to none.
-- The keys have different ids, and none has a flaw. The chart that they're joined into has no loop.
+- A key's questions, and the circles of keys, have been sorted so that each comes after those that it leads to. A key that was found to lead to no local species really leads to none.
+- The saved keys have different ids, and none has a flaw, such as a repeated number or a loop within itself. No loop is left once they're joined.
 
 The rest is **only tested**:
-- Which spellings are one name, where its words end, and which answers read the same. The proofs take those from src/names.stet, which is tried on generated spellings.
-- That a request ends, and gets a key. The proofs are about the calls that return.
+- On generated spellings: which are one name, where its words end, and which answers read the same (src/names.stet).
+- That a request gets a key at all. The proofs are about the keys that are made, and not about time or memory.
 - Against a model that lists every route through made-up libraries of up to nine keys: that `cut_links` is empty unless the budget runs out, lists each link that was cut for everyone, and only has links within a circle that leads to a local species, that `missing_keys` is right, that no route asks a question twice, that copies of a question which end up alike are merged, and that the lowest number wins among equally near questions.
 - Against the same model and by examples: that `names` has each name once and in order, with the right spelling, `keys`, `perhaps` and `missing_keys`.
 - Against the same model: that a key to chosen species is the one that a reserve with just those would get, with the same `cut_links`, apart from the names that stand for other species.
-- By examples: reading `only` from the URL, its refusals, that `separate` keeps to the choice, and that choosing changes no other reply.
+- By examples: reading `only` from the URL, its refusals, that `separate` looks up `first` and `second` and keeps to the choice, and that choosing changes no other reply.
 - On generated circles and by examples: which circles give way, by the rule above and in whatever order the keys are read, and that the others keep their links.
 - Against a model of what's been saved, on the real server: storage, adding and removing species and other names, fetching the linked keys, JSON, and that both replies have the same warnings.
 - On every route, including any that's added: that nobody but the admin changes a key, a list, a reserve or an account that isn't theirs. The test makes up its requests, and prints a note if it can't get a route to work.
