@@ -989,6 +989,59 @@ test "classes that choose at once each get their own key" {
   })
 }
 
+// ## Where a key can't tell
+const two_oophaga: List<Text> = ["Oophaga pumilio", "Oophaga granulifera"]
+
+// The key only tells males apart, by their throats. The rest are females, tadpoles and eggs.
+fn set_up_throats() {
+  _ = put_key(
+    admin(),
+    "frogs",
+    "1: 2 | Oophaga spp. | Dendrobates | Atelopus sp.; 2: {two_oophaga.join(" | ")}",
+  )
+  _ = put_reserve(admin(), "la-selva", [])
+  _ = change_list(admin(), "la-selva", add: two_oophaga + ["Smilisca puma"])
+}
+
+fn name_dendrobates() {
+  _ = change_list(admin(), "la-selva", add_names: [("Dendrobates pumilio", "Oophaga pumilio")])
+}
+
+test "a short key warns of each removed answer that only gives a local species' genus" {
+  with_server(() => {
+    set_up_throats()
+    key = handout([])
+    expect key.int_at("questions.size") == 1 and key.text_at("questions.0.text") == "frogs2?"
+    expect key.json_at("undecided") == `["Oophaga spp."]`
+    expect separate_among([], two_oophaga[0], two_oophaga[1]).json_at("undecided")
+      == `["Oophaga spp."]`
+
+    name_dendrobates()
+    expect handout([]).json_at("undecided") == `["Dendrobates","Oophaga spp."]`
+    expect handout(["Oophaga granulifera"]).json_at("undecided") == `["Oophaga spp."]`
+    expect handout(["Smilisca puma"]).json_at("undecided") == "[]"
+  })
+}
+
+test "an answer that only gives a genus is kept if its name is listed, and chosen too" {
+  with_server(() => {
+    set_up_throats()
+    name_dendrobates()
+    _ = change_list(admin(), "la-selva", add: ["Oophaga spp."])
+    key = handout([])
+    expect key.int_at("questions.size") == 2
+    expect key.json_at("questions.0.answers.1")
+      == `{"text":"frogs1b","to":{"species":"Oophaga spp."}}`
+    expect key.json_at("undecided") == `["Dendrobates"]`
+    expect separate_among([], two_oophaga[0], two_oophaga[1]).json_at("route")
+      == `[{"question":1,"answer":"frogs1a"}]`
+
+    expect handout(two_oophaga).int_at("questions.size") == 1
+    expect handout(two_oophaga).json_at("undecided") == `["Dendrobates","Oophaga spp."]`
+    expect handout(two_oophaga + ["Oophaga spp."]).json_at("questions") == key.json_at("questions")
+  })
+}
+
 // ## Blank text
 test "text that nobody can see is refused, and changes nothing" {
   with_server(() => {
