@@ -1042,6 +1042,79 @@ test "an answer that only gives a genus is kept if its name is listed, and chose
   })
 }
 
+// One of a few genera, alone or with more words, in any case and spacing.
+fn name_in_a_genus(edit rng: Rng) -> Text {
+  genus =
+    pick(edit rng, ["Inga", "INGA", "In\u{ad}ga", "Ingas", "Isoëtes", "isoe\u{308}tes", "Sp."])
+  space = pick(edit rng, [" ", "  ", "\u{a0}", " \u{200b} "])
+  rest = [
+    "",
+    "",
+    "sp.",
+    "SP.",
+    "spp.",
+    "s\u{ad}pp.",
+    "sp",
+    "sppp.",
+    "sp. B",
+    "alba",
+    "alba sp.",
+    "L.",
+  ]
+  genus + space + rest[rng.below(rest.size)]
+}
+
+fn words_in(name: Str) -> List<Text> { names.reading(name).split(' ').map(word => copy word) }
+
+// The entries of `names` that a short key has to warn of, in the words of README.md.
+fn expected_undecided(key: Reply) -> List<Text> {
+  saved = json.decode<SpeciesList>(anonymous().get("/reserves/la-selva/species").body)
+  local = saved.species.filter(species => key.body.contains("\{\"species\":{json.quote(species)}}"))
+    + json.decode<List<Text>>(key.json_at("unreachable"))
+  known =
+    local + saved.other_names.filter(pair => local.has(pair.species)).map(pair => copy pair.name)
+
+  json.decode<key_names.KeyNames>(frogs_at("la-selva", "/names").body).names
+    .filter(entry => {
+      words = words_in(entry.name)
+      words[1..].join(" ") is "" | "sp." | "spp."
+        and known.any(name => words_in(name)[0] == words[0])
+        and not local.any(species => entry.species == species)
+    })
+    .map(entry => copy entry.name)
+}
+
+test "each name that may be a local species, but gives no more than its genus, is undecided" (
+  seed: u64,
+) {
+  set_time_limit(120s)
+  with_server(() => {
+    var rng = random.new(seed)
+    _ = put_reserve(admin(), "la-selva", [])
+    for id in ["frogs", "a", "z", "unlinked"] {
+      var places = List.filled_by(6, _ => name_in_a_genus(edit rng))
+      for _ in 0..2 {
+        places.push(pick(edit rng, ["@frogs", "@a", "@z", "@absent"]))
+      }
+
+      _ = put_key(admin(), id, "1: 2 | {places[..3].join(" | ")}; 2: {places[3..].join(" | ")}")
+    }
+
+    var listed = List<Text>()
+    for _ in 0..4 {
+      species = name_in_a_genus(edit rng)
+      if change_list(admin(), "la-selva", add: [species]).status() != 200 { continue }
+      listed.push(species)
+      if rng.below(2) == 0 {
+        _ = change_list(admin(), "la-selva", add_names: [(name_in_a_genus(edit rng), species)])
+      }
+
+      key = handout(listed.filter(_ => rng.below(2) == 0))
+      expect key.json_at("undecided") == json.encode(expected_undecided(key))
+    }
+  })
+}
+
 // ## Blank text
 test "text that nobody can see is refused, and changes nothing" {
   with_server(() => {
