@@ -34,6 +34,8 @@
     other species is. Rules 1, 2, 3, 9 and 11 are then about the chosen species, and each name stands
     for what it does without `only`.
 13. Choosing saves nothing, and changes no reply to a request without `only`.
+14. If an answer is removed because it only gives the genus of a local species, as "Oophaga spp."
+    does, the short key and `separate` both have its name in `undecided`.
 
 ## Other rules
 - A key starts at the first question in its list, and a link to a key always leads to that start.
@@ -63,7 +65,7 @@
 - A key may link to one that isn't there yet, and may be deleted while others link to it. Such an
   answer leads to no local species, so it's removed. A specimen that needed it, or whose species is
   unreachable, may therefore key out as another. So a short key should be handed out with its
-  `unreachable` and `missing_keys`.
+  `unreachable`, `undecided` and `missing_keys`.
 - Names match whatever their case, spacing and invisible characters, such as soft hyphens. A short
   key spells a species as the reserve's list does, which is as it was last added.
 - Other names are checked and compared as listed names are, and belong to one reserve. They go when

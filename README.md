@@ -50,14 +50,15 @@ curl -s '127.0.0.1:8080/reserves/la-selva/keys/frogs/separate?first=Oophaga+pumi
    {"number": 2, "source": {"key": "poison-frogs", "question": 1}, "answers": [
      {"text": "Back red", "to": {"species": "Oophaga pumilio"}},
      {"text": "Back green and black", "to": {"species": "Dendrobates auratus"}}]}],
- "unreachable": ["Rhinella horribilis"], "missing_keys": [], "cut_links": []}
+ "unreachable": ["Rhinella horribilis"], "undecided": [], "missing_keys": [], "cut_links": []}
 ```
 
 - `start` is question 1. If only one local species is reached it's that species, and if none is it's null.
+- `undecided` has the names where a key can't tell which species of a local genus it has, such as "Oophaga spp." (see below). Their answers were removed, so a specimen that needed one may get the wrong name.
 - `missing_keys` are linked to, but aren't in the library. A specimen that needed one may get the wrong name, even if its species isn't `unreachable`.
 - `cut_links` is empty unless a circle of keys is too tangled (see below). All species are still reached, but a specimen whose own route needs one of those links may get the wrong name.
 
-The second reply has question 2, with `answers_for_first`, `answers_for_second`, the shortest `route` of answers that leads to it, and the same `missing_keys` and `cut_links`.
+The second reply has question 2, with `answers_for_first`, `answers_for_second`, the shortest `route` of answers that leads to it, and the same `undecided`, `missing_keys` and `cut_links`.
 
 ## A key to just some species
 For a class on one trail, give `only` once for each species that's wanted. Anyone may, and nothing is saved.
@@ -76,7 +77,7 @@ The key is made as if the list had only those species, with their other names. S
    {"number": 1, "source": {"key": "poison-frogs", "question": 1}, "answers": [
      {"text": "Back red", "to": {"species": "Oophaga pumilio"}},
      {"text": "Back green and black", "to": {"species": "Dendrobates auratus"}}]}],
- "unreachable": [], "missing_keys": [], "cut_links": []}
+ "unreachable": [], "undecided": [], "missing_keys": [], "cut_links": []}
 ```
 
 - Each value chooses the species that it stands for (see below), so an older name will do. Order and repeats don't matter, and you can choose as many as fit in the 32 KB that a request's URL and headers share.
@@ -106,6 +107,14 @@ So "Bufo marinus (Linnaeus, 1758)" and "Bufo marinus horribilis" both go by "Buf
 - If that's null, `perhaps` has the first five `unreachable` species with the same second word, as after a change of genus.
 
 A change to a list is judged by the list that results, with its removals first. So one request can move a name or rename a species. It gets 422 `not_local` if a pair's `species` isn't then listed under that very name, and 409 `name_taken` if a name would be both a species and an other name, or belong to two species. The reply's `error` quotes the name, and its `field` says where the request has it.
+
+## Where a key can't tell
+Say that a key sends "Female" to "Oophaga spp.", and parts the males by their throats. That name isn't local, so its answer is removed, and the short key asks every frog about its throat. `undecided` warns of this. It has each name in `names`, spelled and ordered as there, that meets all three of these:
+- It's one word, alone or followed by just "sp." or "spp.".
+- That word is the first word of a local species' listed name, or of one of its other names.
+- It stands for no local species.
+
+With `only`, just the chosen species count as local here. **To keep such a name's answers, list it as a species,** and choose it too if you use `only`. "Female" then leads to "Oophaga spp.".
 
 ## Circles and tangles
 A *circle* is a largest group of keys that can each reach the others by links. Links to the key that the short key starts from don't count, since no reader follows one. Within a circle, a link is only removed for the readers who have already been through the key that it leads to. That takes extra copies of its keys, and their number can double with each key.
@@ -139,7 +148,7 @@ The library holds up to 10,000 keys and 32 MB, a key up to 2 MB, and a list up t
 ## What's proved, and what's tested
 The proofs start from the keys and the list once they've been read from the database, and end before the reply is written as JSON. They take on trust which spellings are one name and which answers read the same.
 
-They don't promise that every specimen gets the right name. It may key out as another species if its own route needs a missing key, a link in `cut_links`, or a name that doesn't stand for its species. The short key warns of the first two. It doesn't warn of the third if the keys also reach that species by another name, so check `names`.
+They don't promise that every specimen gets the right name. It may key out as another species if its own route needs a missing key, a link in `cut_links`, or a name that doesn't stand for its species. The short key warns of the first two. If the keys also reach that species by another name, it only warns of the third where the name is `undecided`, so check `names`.
 
 **Proved** of a name (src/checklist.stet): it stands for the species that the rule in "The names that keys use" gives, and never for two. A listed name stands for itself, and an other name for its species, as long as the saved list has each name once. The database sees to that, which is only tested.
 
@@ -157,6 +166,8 @@ They don't promise that every specimen gets the right name. It may key out as an
 
 **Proved** of `names` (src/key_names.stet): each entry has the species that its name stands for. A listed species is in some entry if the original keys reach it, and is otherwise `unreachable`.
 
+**Proved** of `undecided` (src/undecided.stet): of the names in the keys that a reader can come to, it has just those that give only a local species' genus and stand for no local species. Finding those keys, which names give only a genus, and the list's spelling and order are only tested.
+
 **Proved** of the names that a ranger adds (src/known.stet): the check finds a fault if an other name's species isn't listed or a name would have two meanings, and not otherwise. The name that it blames has that fault. Fetching the saved names for it, the other refusals, such as `list_full`, and saving the change are only tested.
 
 **Proved** of the question for two species (src/separate.stet). This is all about the short key, so it leaves out any answer that was removed from the originals:
@@ -171,10 +182,11 @@ These are **checked on every call**, and the proofs rely on them. A request that
 - The saved keys have different ids, and none has a flaw, such as a repeated number or a loop within itself. No loop is left once they're joined.
 
 The rest is **only tested**:
-- On generated spellings: which are one name, where its words end, and which answers read the same (src/names.stet).
+- On generated spellings: which are one name, where its words end, which give only a genus, and which answers read the same (src/names.stet).
 - That a request gets a key at all. The proofs are about the keys that are made, and not about time or memory.
 - Against a model that lists every route through made-up libraries of up to nine keys: that `cut_links` is empty unless the budget runs out, lists each link that was cut for everyone, and only has links within a circle that leads to a local species, that `missing_keys` is right, that no route asks a question twice, that copies of a question which end up alike are merged, and that the lowest number wins among equally near questions.
 - Against the same model and by examples: that `names` has each name once and in order, with the right spelling, `keys`, `perhaps` and `missing_keys`.
+- On drawn keys, lists and choices, on the real server: that `undecided` has just the entries of `names` that it should, in their spelling and order.
 - Against the same model: that a key to chosen species is the one that a reserve with just those would get, with the same `cut_links`, apart from the names that stand for other species.
 - By examples: reading `only` from the URL, its refusals, that `separate` looks up `first` and `second` and keeps to the choice, and that choosing changes no other reply.
 - On generated circles and by examples: which circles give way, by the rule above and in whatever order the keys are read, and that the others keep their links.

@@ -99,6 +99,11 @@ pub spec fn Checklist.reads_names_as(self, other: Checklist) -> Bool {
   }
 }
 
+// Whether it's the first word of a name that's known for a species that wasn't left out.
+pub spec fn Checklist.has_genus(self, genus: Text) -> Bool {
+  any known, listed in @known { known.cut(' ').0 == genus and not @left_out.has(listed) }
+}
+
 pub proof fn spelling_is_ignored(list: Checklist, one: Text, other: Text, species: Text) {
   require max(one.size, other.size) <= Size.max_items()
   claim if names.species_id(one) == names.species_id(other) {
@@ -124,6 +129,22 @@ pub fn Checklist.species_for(self, name: Text) -> Text? {
     words = words[..try words.find_last(' ')]
     if not words.has(' ') { return none }
   }
+}
+
+// Whether a name stands for a species that wasn't left out.
+pub fn Checklist.has_species_for(self, name: Text) -> Bool {
+  @species_for(name) is some(species) and not @left_out.has(species)
+}
+
+pub fn Checklist.genera(self) -> Set<Text> {
+  claim every genus: Text { result.has(genus) == @has_genus(genus) }
+
+  var genera = Set<Text>()
+  for known, listed in @known {
+    if not @left_out.has(listed) { _ = genera.add(known.cut(' ').0) }
+  }
+
+  genera
 }
 
 // The position of the first name that stands for no species.

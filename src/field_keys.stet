@@ -82,13 +82,15 @@ fn Sources.reserve_key(self, list: Checklist) -> ReserveKey {
 
 data FieldKey is Json {
   short: format.Flat<ShortKey>,
+  undecided: List<Text>,
   missing_keys: List<Text>,
   cut_links: List<Link>,
 }
 
 fn Sources.field_key(self, wanted: Wanted) -> FieldKey {
-  ReserveKey { short, missing_keys, cut_links } = take @reserve_key(@checklist_for(wanted))
-  FieldKey { short: format.Flat(short), missing_keys, cut_links }
+  ReserveKey { short, undecided, missing_keys, cut_links } =
+    take @reserve_key(@checklist_for(wanted))
+  FieldKey { short: format.Flat(short), undecided, missing_keys, cut_links }
 }
 
 fn show_short_key(
@@ -117,6 +119,7 @@ data Confused is http.Query { first: Name, second: Name }
 
 data Advice is Json {
   separation: format.Flat<Separation>,
+  undecided: List<Text>,
   missing_keys: List<Text>,
   cut_links: List<Link>,
 }
@@ -151,6 +154,7 @@ fn Sources.advice(self, confused: Confused, wanted: Wanted) -> Advice {
     else fail error.new(422, "this key has the same words for both", code: "same_wording")
   Advice {
     separation: format.Flat(found),
+    undecided: key.undecided,
     missing_keys: key.missing_keys,
     cut_links: key.cut_links,
   }

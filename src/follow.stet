@@ -244,9 +244,7 @@ fn names_local_species(key: LinkedKey, list: Checklist) -> Bool {
   claim result or names_none_of(key, list)
 
   key.questions.any(question => question.answers.any(answer => {
-    answer.to is :species(name)
-      and list.species_for(name) is some(species)
-      and not list.left_out.has(species)
+    answer.to is :species(name) and list.has_species_for(name)
   }))
 }
 

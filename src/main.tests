@@ -507,7 +507,7 @@ test "anyone gets a reserve's short key" {
         `{"text":"animals1a","to":{"question":2}},{"text":"animals1b","to":{"species":"Boa"}}]},`,
         `{"number":2,"text":"frogs2?","source":{"key":"frogs","question":2},"answers":[`,
         `{"text":"frogs2a","to":{"species":"Hyla"}},{"text":"frogs2b","to":{"species":"Rana"}}]}],`,
-        `"unreachable":["Bufo"],"missing_keys":["toads"],"cut_links":[]}`,
+        `"unreachable":["Bufo"],"undecided":[],"missing_keys":["toads"],"cut_links":[]}`,
       ].join("")
 
     expect anonymous().get("/reserves/selva/keys/toads").text_at("error") == "there's no such key"
@@ -822,7 +822,7 @@ test "anyone gets a key to just the species that they choose, in any order, and 
           `{"number":2,"text":"frogs3?","source":{"key":"frogs","question":3},"answers":[`,
           `{"text":"frogs3a","to":{"species":"Oophaga pumilio"}},`,
           `{"text":"frogs3b","to":{"species":"Dendrobates auratus"}}]}],`,
-          `"unreachable":[],"missing_keys":["glass-frogs"],"cut_links":[]}`,
+          `"unreachable":[],"undecided":[],"missing_keys":["glass-frogs"],"cut_links":[]}`,
         ].join("")
     }
 
@@ -849,7 +849,7 @@ test "a species is chosen by any name that stands for it, and counts once" {
 test "a key to one reachable species, or to none, has no questions" {
   with_server(() => {
     set_up_walk()
-    rest = `"questions":[],"unreachable":["Smilisca puma"],"missing_keys":["glass-frogs"],"cut_links":[]}`
+    rest = `"questions":[],"unreachable":["Smilisca puma"],"undecided":[],"missing_keys":["glass-frogs"],"cut_links":[]}`
     expect handout(["Smilisca puma", "Oophaga pumilio"]).body
       == `{"start":{"species":"Oophaga pumilio"},` + rest
     expect handout(["Smilisca puma"]).body == `{"start":null,` + rest
@@ -1038,6 +1038,8 @@ test "an answer that only gives a genus is kept if its name is listed, and chose
 
     expect handout(two_oophaga).int_at("questions.size") == 1
     expect handout(two_oophaga).json_at("undecided") == `["Dendrobates","Oophaga spp."]`
+    expect separate_among(two_oophaga, two_oophaga[0], two_oophaga[1]).json_at("undecided")
+      == `["Dendrobates","Oophaga spp."]`
     expect handout(two_oophaga + ["Oophaga spp."]).json_at("questions") == key.json_at("questions")
   })
 }

@@ -43,3 +43,15 @@ pub fn species_id(name: Str) -> Text { reading(name) }
 expect species_id("  Atta\u{a0} CEPHALOTES ") == "atta cephalotes"
 expect species_id("Isoe\u{308}tes storkii") == species_id("Isoëtes storkii")
 expect species_id("Inga alba") != species_id("Ingaalba")
+
+// The id of a name's first word, if it has no other but "sp." or "spp.".
+pub fn genus_alone(name: Str) -> Text? {
+  // An id is slow to work out, and this rules out most names without one.
+  if name.words().filter(word => is_visible(word)).get(1) is some(second) and not second.has('.') {
+    return none
+  }
+
+  id = species_id(name)
+  (genus, rest) = id.cut(' ')
+  if genus != "" and rest is none | some("sp." | "spp.") { genus } else { none }
+}

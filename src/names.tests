@@ -44,3 +44,15 @@ test "a name ignores each invisible character wherever it is, and extra spaces, 
     expect (species_id("Isoe{char}\u{308}tes") == "isoëtes") == is_invisible
   }
 }
+
+test "a name only gives a genus if it's one word, alone or with sp. or spp." (words: Words) {
+  genus = if words.size == 1 { some(species_id(typed(words))) } else { none }
+  expect genus_alone(typed(words)) == genus
+
+  space = sim.one_of([" ", "\u{a0}", " \u{200b} "])
+  expect genus_alone("\u{200b} {typed(words)}{space}{sim.one_of(["sp.", "SPP. ", "s\u{ad}p."])}")
+    == genus
+  expect genus_alone("{typed(words)}{space}{sim.one_of(["sp", "L.", "sp. B", "sp. sp."])}") is none
+}
+
+expect genus_alone("\u{ad}") is none

@@ -8,8 +8,14 @@ import ./follow { Link, LinkedKey }
 import ./keying
 import ./original
 import ./short_key { Question, ShortKey }
+import ./undecided
 
-pub data ReserveKey { short: ShortKey, missing_keys: List<Text>, cut_links: List<Link> }
+pub data ReserveKey {
+  short: ShortKey,
+  undecided: List<Text>,
+  missing_keys: List<Text>,
+  cut_links: List<Link>,
+}
 
 // ## Terms for claims
 // It has the text of the question that it came from, and some of that one's answers, in their
@@ -111,7 +117,13 @@ pub fn of(
     }
   }
 
-  ReserveKey { short, missing_keys: followed.missing_keys, cut_links: followed.cut_links }
+  reached = Set.of(followed.chart.forks.map(fork => copy fork.source.key))
+  ReserveKey {
+    short,
+    undecided: undecided.names_in(keys, reached, list),
+    missing_keys: followed.missing_keys,
+    cut_links: followed.cut_links,
+  }
 }
 
 // The key has each chosen species that the original keys reach, going by the whole reserve's names,
