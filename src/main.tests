@@ -434,6 +434,83 @@ test "one request can move a name, respell one, or swap it with its species" {
   })
 }
 
+// Rhinella marina has two other names. Returns the ranger.
+fn set_up_toads() -> TestClient {
+  rafa = add_account("rafa", "ranger")
+  _ = put_reserve(admin(), "la-selva", ["rafa"])
+  _ = change_list(rafa, "la-selva", add: ["Incilius coniferus", "Rhinella marina"], add_names: [
+    ("Bufo agua", "Rhinella marina"),
+    ("Bufo marinus", "Rhinella marina"),
+  ])
+  rafa
+}
+
+// Renames Rhinella marina and keeps its old name. The request may change other names too.
+fn rename_marina(
+  client: TestClient,
+  to: Text,
+  add_names: List<(Text, Text)> = [],
+  remove_names: List<Text> = [],
+) -> Reply {
+  kept: (Text, Text) = ("Rhinella marina", to)
+  change_list(client, "la-selva", [to], ["Rhinella marina"], [kept] + add_names, remove_names)
+}
+
+fn names_of(species: Text) -> List<Text> {
+  other_names_at("la-selva").filter(pair => pair.1 == species).map(pair => copy pair.0)
+}
+
+test "a species that's renamed and keeps its old name keeps its other names too" {
+  with_server(() => {
+    rafa = set_up_toads()
+    _ = put_key(admin(), "frogs", "1: Bufo marinus | Incilius coniferus")
+
+    // The second time, it's a retry.
+    for _ in 0..2 {
+      renamed = rename_marina(rafa, "Rhinella horribilis")
+      expect renamed.status() == 200 and renamed.int_at("species_count") == 2
+      expect names_of("Rhinella horribilis") == ["Bufo agua", "Bufo marinus", "Rhinella marina"]
+      expect frogs_at("la-selva").json_at("questions.0.answers.0.to")
+        == `{"species":"Rhinella horribilis"}`
+    }
+  })
+}
+
+test "a name that's removed while its species is renamed doesn't pass on" {
+  with_server(() => {
+    expect rename_marina(set_up_toads(), "Rhinella horribilis", remove_names: ["Bufo agua"])
+        .status()
+      == 200
+    expect other_names_at("la-selva")
+      == [("Bufo marinus", "Rhinella horribilis"), ("Rhinella marina", "Rhinella horribilis")]
+  })
+}
+
+test "a name that's given to another species while its own is renamed goes to the other" {
+  with_server(() => {
+    moved: (Text, Text) = ("Bufo agua", "Incilius coniferus")
+    expect rename_marina(set_up_toads(), "Rhinella horribilis", add_names: [moved]).status() == 200
+    expect names_of("Incilius coniferus") == ["Bufo agua"]
+    expect names_of("Rhinella horribilis") == ["Bufo marinus", "Rhinella marina"]
+  })
+}
+
+test "a species that's renamed to one of its other names keeps the rest" {
+  with_server(() => {
+    expect rename_marina(set_up_toads(), "Bufo marinus").status() == 200
+    expect other_names_at("la-selva")
+      == [("Bufo agua", "Bufo marinus"), ("Rhinella marina", "Bufo marinus")]
+  })
+}
+
+test "a species that's replaced without keeping its old name loses its other names" {
+  with_server(() => {
+    replaced =
+      change_list(set_up_toads(), "la-selva", ["Rhinella horribilis"], remove: ["Rhinella marina"])
+    expect replaced.status() == 200 and other_names_at("la-selva").is_empty()
+  })
+}
+
 test "when two rangers give one name to different species at once, only one of them does" {
   is_listed = each(false, true)
   with_server(() => {
