@@ -553,6 +553,22 @@ test "a name that's added while its species is removed isn't left behind" {
   })
 }
 
+test "a name that's added while its species is renamed is refused, or else passes on" {
+  renamer = each(0, 1)
+  with_server(() => {
+    rafa = set_up_toads()
+    statuses = tasks.map_index(2, i => {
+      if i == renamer { return rename_marina(rafa, "Rhinella horribilis").status() }
+      change_list(admin(), "la-selva", add_names: [("Rana marina", "Rhinella marina")]).status()
+    })
+
+    expect statuses[renamer] == 200 and statuses[1 - renamer] is 200 | 422
+    added: List<Text> = if statuses[1 - renamer] == 200 { ["Rana marina"] } else { [] }
+    expect names_of("Rhinella horribilis")
+      == ["Bufo agua", "Bufo marinus"] + added + ["Rhinella marina"]
+  })
+}
+
 test "an older list has no other names" {
   older: Sql = """
     insert into reserve values ('selva', 'Selva', array[]::text[]);
@@ -1512,6 +1528,12 @@ data ModelChange {
   remove_names: List<Text>,
 }
 
+// Whether it says what becomes of this other name.
+fn ModelChange.mentions(self, name: Str) -> Bool {
+  said = @add + @remove_names + @add_names.map(pair => copy pair.0)
+  said.any(each => each.equals_no_case_ascii(name))
+}
+
 // Returns the reply's status. Unless that's 200, the list may be half changed.
 fn ModelList.apply(edit self, change: ModelChange) -> Int {
   if change.add.any(name => change.remove.any(gone => gone.equals_no_case_ascii(name))) {
@@ -1521,7 +1543,13 @@ fn ModelList.apply(edit self, change: ModelChange) -> Int {
   for name in change.remove_names { _ = @other_names.swap_remove(name.lower_ascii()) }
   for name in change.remove {
     _ = @species.swap_remove(name.lower_ascii())
-    @other_names.retain((_, pair) => not pair.species.equals_no_case_ascii(name))
+    heir = change.add_names.first_where(pair => pair.0.equals_no_case_ascii(name))?.1
+    for pair in @other_names.values().filter(each => each.species.equals_no_case_ascii(name)) {
+      _ = @other_names.swap_remove(pair.name.lower_ascii())
+      if heir is some(species) and not change.mentions(pair.name) {
+        @other_names[pair.name.lower_ascii()] = OtherName { name: pair.name, species }
+      }
+    }
   }
 
   for name in change.add { @species[name.lower_ascii()] = name }
@@ -1556,20 +1584,45 @@ fn some_names(edit rng: Rng, one_in: Int) -> List<Text> {
   picked
 }
 
+// Each name that a reserve knows, and its species, in lower case.
+fn meanings_at(reserve: Str) -> Map<Text, Text> {
+  saved = json.decode<SpeciesList>(anonymous().get("/reserves/{reserve}/species").body)
+  known = saved.species.map(species => OtherName { name: species, species }) + saved.other_names
+  Map.of(known, pair => (pair.name.lower_ascii(), pair.species.lower_ascii()))
+}
+
+// This doesn't ask the model. A name that the change doesn't mention means what its species' old
+// name now does, and so is only lost if that one is.
+fn expect_no_name_lost(before: Map<Text, Text>, after: Map<Text, Text>, change: ModelChange) {
+  for name, species in before {
+    if not change.mentions(name) { expect after.get(name) == after.get(species) }
+  }
+}
+
 fn Saved.change_species(edit self, edit rng: Rng, who: Str, client: TestClient) {
   reserve = pick(edit rng, model_reserves)
   var list = @lists[reserve]
   add = some_names(edit rng, one_in: 2)
   likely = list.species.values() + add + [pick(edit rng, model_species)]
-  change = ModelChange {
+  var change = ModelChange {
     add,
     remove: some_names(edit rng, one_in: 4),
     add_names: some_names(edit rng, one_in: 2).map(name => (copy name, pick(edit rng, likely))),
     remove_names: some_names(edit rng, one_in: 3),
   }
 
+  // It may also rename a species that has other names, or merge it with another.
+  for pair in list.other_names.values() {
+    if rng.below(4) > 0 { continue }
+    change.remove.push(pair.species)
+    change.add_names.push((pair.species.upper_ascii(), pick(edit rng, likely)))
+  }
+
+  before = meanings_at(reserve)
   reply =
     change_list(client, reserve, change.add, change.remove, change.add_names, change.remove_names)
+  expect_no_name_lost(before, meanings_at(reserve), change)
+
   is_allowed = who == "admin" or @ranger_at[reserve] == who
   expect reply.status() == if is_allowed { list.apply(change) } else { 403 }
   if reply.status() == 200 { @lists[reserve] = list }
