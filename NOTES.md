@@ -36,6 +36,7 @@
 13. Choosing saves nothing, and changes no reply to a request without `only`.
 14. If an answer is removed because it only gives the genus of a local species, as "Oophaga spp."
     does, the short key and `separate` both have its name in `undecided`.
+15. If I rename a species and keep its old name, none of its other names is lost unless I remove it.
 
 ## Other rules
 - A key starts at the first question in its list, and a link to a key always leads to that start.
@@ -69,11 +70,11 @@
 - Names match whatever their case, spacing and invisible characters, such as soft hyphens. A short
   key spells a species as the reserve's list does, which is as it was last added.
 - Other names are checked and compared as listed names are, and belong to one reserve. They go when
-  their species is removed, and stay when it's added again in a new spelling. Adding a pair again
-  replaces the name's spelling.
+  their species is removed, unless it's renamed (rule 15), and stay when it's added again in a new
+  spelling. Adding a pair again replaces the name's spelling.
 - A change to a list is all or nothing. If it has several faults, `not_local` comes before
   `name_taken`, and that before `list_full`. Its reply's `species_count` leaves out other names.
-- To move an other name to another species, a request has to remove it too.
+- To move an other name to another species, a request has to remove it too, or remove its species.
 - If a request with `only` has several faults, a value's 400 comes first, then 404, and then a value
   that's `not_local`. After those, `separate` checks that `first` and `second` are local and chosen,
   before it checks that they differ.

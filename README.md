@@ -108,6 +108,8 @@ So "Bufo marinus (Linnaeus, 1758)" and "Bufo marinus horribilis" both go by "Buf
 
 A change to a list is judged by the list that results, with its removals first. So one request can move a name or rename a species. It gets 422 `not_local` if a pair's `species` isn't then listed under that very name, and 409 `name_taken` if a name would be both a species and an other name, or belong to two species. The reply's `error` quotes the name, and its `field` says where the request has it.
 
+**To rename a species,** remove it and make its old name an other name of the new one, in one request. Its other names then pass to that species, and count toward the list's limit. Any that the request itself lists, gives to a species or has in `remove_names` goes as the request says. Any other removal takes a species' other names with it.
+
 ## Where a key can't tell
 Say that a key sends "Female" to "Oophaga spp.", and parts the males by their throats. That name isn't local, so its answer is removed, and the short key asks every frog about its throat. `undecided` warns of this. It has each name in `names`, spelled and ordered as there, that meets all three of these:
 - It's one word, alone or followed by just "sp." or "spp.".
@@ -190,8 +192,8 @@ The rest is **only tested**:
 - Against the same model: that a key to chosen species is the one that a reserve with just those would get, with the same `cut_links`, apart from the names that stand for other species.
 - By examples: reading `only` from the URL, its refusals, that `separate` looks up `first` and `second` and keeps to the choice, and that choosing changes no other reply.
 - On generated circles and by examples: which circles give way, by the rule above and in whatever order the keys are read, and that the others keep their links.
-- Against a model of what's been saved, on the real server: storage, adding and removing species and other names, fetching the linked keys, JSON, and that both replies have the same warnings.
+- Against a model of what's been saved, on the real server: storage, adding and removing species and other names, that a renamed species loses none of its names, fetching the linked keys, JSON, and that both replies have the same warnings.
 - On every route, including any that's added: that nobody but the admin changes a key, a list, a reserve or an account that isn't theirs. The test makes up its requests, and prints a note if it can't get a route to work.
 - On generated blank text, in each field that's written: that it's refused, naming the field and changing nothing.
 - By examples, on a simulated network: refusing flawed keys, migrating an older list, serving blank text that's already saved, tokens, callers who act at once, a crowd at one address, crashes and outages.
-- By the scripts in test/, on the built program: the largest library and list, the most other names and the most names in keys, the longest wording and names, the longest chain of keys, single tangles, 400 at once, and as many chosen species as fit in a URL.
+- By the scripts in test/, on the built program: the largest library and list, the most other names, renamed species and names in keys, the longest wording and names, the longest chain of keys, single tangles, 400 at once, and as many chosen species as fit in a URL.

@@ -112,19 +112,40 @@ fn change_species(caller: SignedIn<Text>, edit tx: Tx, id: Slug, change: ListCha
     "a species can't be both added and removed",
   )
 
-  // A species' other names go with it.
+  // A removed species is renamed if its name becomes an other name. That name's species is its
+  // heir.
+  rows = Map.of(added, new => (copy new.id, copy new))
+  heirs = Map.of_pairs(removed.filter_map(gone => (copy gone, try rows.get(gone)?.other_name_of)))
+  dropped = removed.filter(gone => not heirs.has(gone))
+
+  // A dropped species' other names go with it.
   tx.execute("""
     delete from {list}
-    where (other_name_of is null and id = any({removed}))
+    where (other_name_of is null and id = any({dropped}))
       or (other_name_of is not null and id = any({removed_names}))
     """)
 
-  rows = Map.of(added, new => (copy new.id, copy new))
+  // A renamed species' rows are still there, but the change is free to give them new meanings.
   mentioned = rows.keys() + added.filter_map(new => copy new.other_name_of)
   saved = tx.all<Known>("select * from {list} where id = any({mentioned})")
+    .filter(kept => not heirs.has(kept.other_name_of else kept.id))
   if known.fault_in(added, saved) is some(fault) { fail change.refusal_of(fault) }
 
-  _ = tx.insert_all(list, rows.values(), "(reserve_id, id) do update set name = excluded.name")
+  _ = tx.insert_all(
+    list,
+    rows.values(),
+    "(reserve_id, id) do update set name = excluded.name, other_name_of = excluded.other_name_of",
+  )
+
+  // The rest of its names pass to its heir. With `= any`, Postgres may compare each row with each
+  // renamed species.
+  if not heirs.is_empty() {
+    heir_of = json.AsText(heirs)
+    tx.execute("""
+      update {list} set other_name_of = {heir_of}::jsonb ->> other_name_of
+      where {heir_of}::jsonb ? other_name_of
+      """)
+  }
 
   counts = row.required(tx.one<Counts>("""
     select count(*) - count(other_name_of) as species, count(other_name_of) as other_names

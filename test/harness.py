@@ -3,6 +3,7 @@ import http.client, json, os, subprocess, time
 
 ADMIN_TOKEN = "the admin's token for this script"
 MAX_KEYS, MAX_LIBRARY_BYTES, MAX_SPECIES, MAX_BODY = 10_000, 32_000_000, 50_000, 2_000_000
+MAX_OTHER_NAMES = 50_000
 
 
 def encode(value):
@@ -20,6 +21,13 @@ def call(method, path, body=None, expect=200):
     print(f"{time.monotonic() - began:5.2f} s  {method} {path[:80]}: {reply.status}, {len(data)} bytes")
     assert reply.status == expect, data[:300]
     return json.loads(data or "null")
+
+
+def change(reserve, field, items):
+    """Sends the items in as few requests as the limit on a body allows."""
+    step = (MAX_BODY - 100) // (len(encode(items[0]).encode()) + 1)
+    for first in range(0, len(items), step):
+        call("PATCH", f"/reserves/{reserve}/species", {field: items[first : first + step]})
 
 
 def psql(statement, rows=""):

@@ -1,16 +1,7 @@
 #!/usr/bin/env python3
 """Runs the built server on the most other names, and the most names in keys, that its limits allow."""
 import time
-from harness import MAX_BODY, MAX_SPECIES, call, encode, load, psql, question, run
-
-MAX_OTHER_NAMES = 50_000
-
-
-def change(reserve, field, items):
-    """Sends the items in as few requests as the limit on a body allows."""
-    step = (MAX_BODY - 100) // (len(encode(items[0]).encode()) + 1)
-    for first in range(0, len(items), step):
-        call("PATCH", f"/reserves/{reserve}/species", {field: items[first : first + step]})
+from harness import MAX_OTHER_NAMES, MAX_SPECIES, call, change, load, psql, question, run
 
 
 def load_names(names, count):
