@@ -1,7 +1,7 @@
 #!/usr/bin/env python3
 """Runs the built server on the renamings that pass on the most other names."""
 import time
-from harness import MAX_OTHER_NAMES, call, change, run
+from harness import MAX_OTHER_NAMES, call, change, psql, run
 
 
 def rename(reserve, pairs, expect=200):
@@ -17,14 +17,24 @@ def other_names(reserve):
     return {pair["name"]: pair["species"] for pair in pairs}
 
 
+def small_list():
+    """Postgres makes its plans while the table is small, as it would in a new service, and keeps them."""
+    call("PUT", "/reserves/cahuita", {"name": "Cahuita", "rangers": []}, 201)
+    psql("alter table local_species set (autovacuum_enabled = false)")
+    change("cahuita", "add", ["Inga 0"])
+    psql("analyze local_species")
+    for n in range(100):
+        rename("cahuita", [(f"Inga {n}", f"Inga {n + 1}")])
+    assert other_names("cahuita") == {f"Inga {n}": "Inga 100" for n in range(100)}
+
+
 def most_species():
     """Each has an other name, and the old names fill the list."""
     call("PUT", "/reserves/selva", {"name": "La Selva", "rangers": []}, 201)
     ids = [f"{n:05}" for n in range(MAX_OTHER_NAMES // 2)]
+    began = time.monotonic()
     change("selva", "add", [f"Old {n}" for n in ids])
     change("selva", "add_names", [{"name": f"Other {n}", "species": f"Old {n}"} for n in ids])
-
-    began = time.monotonic()
     assert rename("selva", [(f"Old {n}", f"New {n}") for n in ids]) == {"species_count": len(ids)}
     assert time.monotonic() - began < 20
 
@@ -44,4 +54,4 @@ def most_names():
     assert other_names("osa") == {name: new for name in names + [old]}
 
 
-run(most_species, most_names)
+run(small_list, most_species, most_names)
