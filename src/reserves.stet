@@ -121,13 +121,13 @@ fn change_species(caller: SignedIn<Text>, edit tx: Tx, id: Slug, change: ListCha
   // A dropped species' other names go with it.
   tx.execute("""
     delete from {list}
-    where (other_name_of is null and id = any({dropped}))
-      or (other_name_of is not null and id = any({removed_names}))
+    where (other_name_of is null and {id_is_among(dropped)})
+      or (other_name_of is not null and {id_is_among(removed_names)})
     """)
 
   // A renamed species' rows are still there, but the change is free to give them new meanings.
   mentioned = rows.keys() + added.filter_map(new => copy new.other_name_of)
-  saved = tx.all<Known>("select * from {list} where id = any({mentioned})")
+  saved = tx.all<Known>("select * from {list} where {id_is_among(mentioned)}")
     .filter(kept => not heirs.has(kept.other_name_of else kept.id))
   if known.fault_in(added, saved) is some(fault) { fail change.refusal_of(fault) }
 
@@ -137,8 +137,7 @@ fn change_species(caller: SignedIn<Text>, edit tx: Tx, id: Slug, change: ListCha
     "(reserve_id, id) do update set name = excluded.name, other_name_of = excluded.other_name_of",
   )
 
-  // The rest of its names pass to its heir. With `= any`, Postgres may compare each row with each
-  // renamed species.
+  // The rest of its names pass to its heir.
   if not heirs.is_empty() {
     heir_of = json.AsText(heirs)
     tx.execute("""
@@ -160,6 +159,14 @@ fn change_species(caller: SignedIn<Text>, edit tx: Tx, id: Slug, change: ListCha
   }
 
   ListSize { species_count: counts.species }
+}
+
+// `= any` can use the index, but a plan that Postgres made while the table was small compares each
+// row with each id. So many ids are sent as an object's keys, which are quick to search in any
+// plan.
+fn id_is_among(ids: [Text]) -> sql.Fragment<Known> {
+  if ids.size <= 100 { return "id = any({ids})" }
+  "{json.AsText(Map.of(ids, id => (copy id, true)))}::jsonb ? id"
 }
 
 // Its species, and then its other names.
