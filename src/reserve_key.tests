@@ -99,3 +99,65 @@ test "a circle after a tangle keeps its links" {
     else panic("it separates a grass from the frogs")
   expect_frog_questions(short, grass.answers[grass.answers.size - 1].to)
 }
+
+const families: List<Text> = ["f1", "f2", "f3", "f4"]
+
+fn genera_of(family: Text) -> List<Text> { List.filled_by(4, i => "{family}-g{i + 1}") }
+fn links_to(ids: [Text]) -> Text { ids.map(id => "@{id}").join(" | ") }
+
+// Each family links back to the grasses, and each genus to its family and to every other genus.
+fn cross_referenced_grasses() -> List<LinkedKey> {
+  genera = families.flat_map(genera_of)
+  var lines: List<Text> = ["plants = 1: Inga alba | @grasses", "grasses = 1: {links_to(families)}"]
+  for family in families {
+    lines.push("{family} = 1: {links_to(genera_of(family))} | @grasses")
+    for genus in genera_of(family) {
+      others = links_to(genera.filter(other => other != genus))
+      lines.push("{genus} = 1: {genus} a | {genus} b | @{family} | {others}")
+    }
+  }
+
+  keys_of(lines.map(line => line[..]))
+}
+
+// Where these answers lead from question 1, if each is there to be given.
+fn end_of(short: ShortKey, answers: [Text]) -> Next? {
+  var next = try short.start
+  for text in answers {
+    :question(number) = next else return none
+    next = try short.questions[number - 1].answers.first_where(answer => answer.text == text)?.to
+  }
+
+  next
+}
+
+test "in a tangle of cross-references, each grass keys out through its own family and genus" {
+  genera = families.flat_map(genera_of)
+  local = genera.flat_map(genus => [copy "{genus} a", copy "{genus} b"]) + ["Inga alba"]
+  made = of(cross_referenced_grasses(), "plants", Checklist.of(local))
+
+  letters = ["a", "b", "c", "d"]
+  for f, family in families {
+    for g, genus in genera_of(family) {
+      for s in letters[..2] {
+        answers: List<Text> = [
+          "plants1b",
+          "grasses1{letters[f]}",
+          "{family}1{letters[g]}",
+          "{genus}1{s}",
+        ]
+        expect end_of(made.short, answers) == some(:species("{genus} {s}"))
+      }
+    }
+  }
+
+  expect made.short.questions.size == 22 and made.short.unreachable.is_empty()
+
+  var cut = families.map(family => Link { from: family, to: "grasses" })
+  for at, genus in genera {
+    cut.push(Link { from: genus, to: genus[..2] })
+    cut += genera[..at].map(lower => Link { from: genus, to: lower })
+  }
+
+  expect made.cut_links.size == 140 and Set.of(made.cut_links) == Set.of(cut)
+}
