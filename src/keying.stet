@@ -95,6 +95,22 @@ pub spec fn names_species(
   }
 }
 
+// Whether at most this many links lead from the key `start` to the key `id`.
+pub spec fn is_within(keys: [LinkedKey], start: Text, id: Text, limit: Int) -> Bool {
+  decreases max(limit + 1, 0)
+
+  limit >= 0 and (id == start or any key in keys {
+    original.links_to(key.questions, id) and is_within(keys, start, key.id, limit - 1)
+  })
+}
+
+// Whether it takes more links to get to where this one leads than to where it's from.
+pub spec fn leads_further(keys: [LinkedKey], start: Text, link: Link) -> Bool {
+  any limit: Int {
+    is_within(keys, start, link.from, limit) and not is_within(keys, start, link.to, limit)
+  }
+}
+
 // Whether an answer of the key `from` follows one of these links.
 pub spec fn is_cut(cut: [Link], from: Text, to: Destination) -> Bool {
   to is :key(id) and any link in cut { link.from == from and link.to == id }

@@ -223,6 +223,51 @@ fn expect_cut_within_live_circles(world: World, cut_links: [Link]) {
   }
 }
 
+// Each link between keys that a reader can come to, once.
+fn World.links(self) -> List<Link> {
+  reached = @reached_from("a")
+  var links = List<Link>()
+  for key in @keys.filter(each => reached.has(each.id)) {
+    for answer in key.questions.flat_map(question => copy question.answers) {
+      if answer.to is :key(to) { _ = links.push_unique(Link { from: key.id, to }) }
+    }
+  }
+
+  links
+}
+
+// The fewest links from "a" to each key.
+fn World.distances(self) -> Map<Text, Int> {
+  links = @links()
+  var distances = Map.of_pairs([(copy "a", 0)])
+  for distance in 0..@keys.size {
+    for link in links {
+      if distances.get(link.from) == distance { _ = distances.get_or_insert(link.to, distance + 1) }
+    }
+  }
+
+  distances
+}
+
+// A circle that loses any link loses just those that don't lead to a later key.
+fn expect_cut_in_order(world: World, cut_links: [Link]) {
+  distances = world.distances()
+  tangles = Set.of(cut_links.map(link => copy link.from)).map(id => world.circle_of(id))
+  expected = world.links().filter(link => {
+    tangles.any(tangle => tangle.has(link.from) and tangle.has(link.to))
+      and (distances[link.to], link.to[..]) <= (distances[link.from], link.from[..])
+  })
+
+  expect cut_links.size == expected.size and Set.of(cut_links) == Set.of(expected)
+}
+
+// The routes whose every link leads further from the start.
+fn outward_routes(world: World) -> List<Route> {
+  distances = world.distances()
+  others = world.links().filter(link => distances[link.to] <= distances[link.from])
+  original_routes(world.without(others), "a", none, [])
+}
+
 // The budget is usually ample. When it isn't, only the rule about specimens may give way.
 test "a short key agrees with the routes through the original keys" (seed: u64) {
   var rng = random.new(seed)
@@ -243,7 +288,9 @@ test "a short key agrees with the routes through the original keys" (seed: u64) 
     expect budget < 1_000_000 or made.cut_links.is_empty()
     uncut = original_routes(world.without(made.cut_links), "a", none, [])
     expect uncut.all(long => shorts.any(short => is_shortcut(short, long)))
+    expect outward_routes(world).all(long => shorts.any(short => is_shortcut(short, long)))
     expect_cut_within_live_circles(world, made.cut_links)
+    expect_cut_in_order(world, made.cut_links)
   }
 }
 
@@ -354,6 +401,7 @@ test "a tangle costs no other circle a link, wherever it is" (seed: u64) {
   expect cut_links.all(link => tangle.has(link.from) and tangle.has(link.to))
   expect (cut_links.size > 0)
     == (world.reached_from("a").has("t0") and world.leads_to_local_species("t0"))
+  expect_cut_in_order(world, cut_links)
 }
 
 fn World.without(self, links: [Link]) -> World {

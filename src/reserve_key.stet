@@ -65,6 +65,10 @@ pub fn of(
     }
   }
 
+  // So it keeps its name, however tangled the keys are, if each link on its route leads further
+  // from the start.
+  claim every link in result.cut_links { not keying.leads_further(keys, start, link) }
+
   // It isn't given another name too, unless two answers of an original question are true of it.
   claim every specimen: Specimen {
     every mistaken: Specimen {
