@@ -37,6 +37,8 @@
 14. If an answer is removed because it only gives the genus of a local species, as "Oophaga spp."
     does, the short key and `separate` both have its name in `undecided`.
 15. If I rename a species and keep its old name, none of its other names is lost unless I remove it.
+16. However tangled the keys are, a route to a local species is kept if each of its links leads
+    further from the starting key.
 
 ## Other rules
 - A key starts at the first question in its list, and a link to a key always leads to that start.

@@ -127,7 +127,7 @@ A circle's *cost* is roughly the bytes that go into finding and making those cop
 
 The quarter pays for finding out that the others cost more, which bounds a request's time however many circles there are. On its own, a circle of 12 keys that all link to each other is too tangled, and one of 40 keys that each link to two or three others can be.
 
-Each key of such a circle is drawn once. The links within it that would then lead back are cut for every reader, and are the `cut_links`. Every other circle keeps its links, whether it's before a tangle, after it or beside it. A circle that leads to no local species costs nothing and is never in `cut_links`, though absent keys that it links to are in `missing_keys`. With `only`, just the chosen species count as local here.
+Each key of such a circle is drawn once. Its keys are ordered by the fewest links from the starting key in the original keys, with ties going to the lowest id. The links within it that don't lead to a later key are cut for every reader, and are the `cut_links`. So a route is kept if each of its links leads further from the starting key, as from a family to its own genus. Every other circle keeps its links, whether it's before a tangle, after it or beside it. A circle that leads to no local species costs nothing and is never in `cut_links`, though absent keys that it links to are in `missing_keys`. With `only`, just the chosen species count as local here.
 
 ## Routes
 | Route | Who | What |
@@ -156,7 +156,8 @@ They don't promise that every specimen gets the right name. It may key out as an
 
 **Proved** of the short key, for every set of original keys and every list (src/reserve_key.stet):
 - It reaches each listed species that the original keys reach, under any name that stands for it, however tangled they are. The other listed species are `unreachable`, and it names no species that isn't listed.
-- If the answers that are true of a specimen lead to a listed species in the original keys, by no link in `cut_links`, they lead to that species in the short key. If no question has two answers that are true of it, they lead to no other. Which links are cut is only tested.
+- If the answers that are true of a specimen lead to a listed species in the original keys, by no link in `cut_links`, they lead to that species in the short key. If no question has two answers that are true of it, they lead to no other.
+- No link in `cut_links` leads further from the starting key, so a route whose links all do is kept, however tangled the keys are. Which of the other links are cut is only tested.
 - No route is made up. Each is a route through the original keys to the same species, with some questions left out.
 - Each question has the text of its `source`, and some of that one's answers, in their order and unchanged. It has at least two, which don't all lead to one place.
 - The reader starts at question 1, and can get to every other. The numbers have no gaps, and each answer leads to a listed species or to a higher number. An original question may have several numbers, and it's only tested that no route asks it twice.
@@ -186,7 +187,7 @@ These are **checked on every call**, and the proofs rely on them. A request that
 The rest is **only tested**:
 - On generated spellings: which are one name, where its words end, which give only a genus, and which answers read the same (src/names.stet).
 - That a request gets a key at all. The proofs are about the keys that are made, and not about time or memory.
-- Against a model that lists every route through made-up libraries of up to nine keys: that `cut_links` is empty unless the budget runs out, lists each link that was cut for everyone, and only has links within a circle that leads to a local species, that `missing_keys` is right, that no route asks a question twice, that copies of a question which end up alike are merged, and that the lowest number wins among equally near questions.
+- Against a model that lists every route through made-up libraries of up to nine keys: that `cut_links` is empty unless the budget runs out, lists each link that was cut for everyone, and only has links within a circle that leads to a local species, that a tangle loses just those that don't lead to a later key, that `missing_keys` is right, that no route asks a question twice, that copies of a question which end up alike are merged, and that the lowest number wins among equally near questions.
 - Against the same model and by examples: that `names` has each name once and in order, with the right spelling, `keys`, `perhaps` and `missing_keys`.
 - On drawn keys, lists and choices, on the real server: that `undecided` has just the entries of `names` that it should, in their spelling and order.
 - Against the same model: that a key to chosen species is the one that a reserve with just those would get, with the same `cut_links`, apart from the names that stand for other species.

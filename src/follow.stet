@@ -7,7 +7,7 @@
 //
 // A circle is a largest group of keys that can each reach the others. No reader follows a link to
 // the key that they started from, so those don't count.
-part tangles, proofs/follow, proofs/circles
+part tangles, proofs/follow, proofs/circles, proofs/tangles
 
 import graph { Graph }
 import json { Json }
@@ -26,8 +26,8 @@ pub data Followed {
   missing_keys: List<Text>,  // An answer leads to each of these, but nobody has added it.
 
   // Usually empty. If a circle is too tangled to draw for each route, each of its keys is drawn
-  // once, and these links within it are cut for every reader. All species are still reached, but
-  // not by all of their routes.
+  // once, and these links within it are cut for every reader. None leads further from the start, so
+  // all species are still reached, but not by all of their routes.
   cut_links: List<Link>,
 }
 
@@ -56,6 +56,8 @@ pub fn from_key(
       chart.identifies(result.chart.forks, result.chart.start, specimen)
     }
   }
+
+  claim every link in result.cut_links { not keying.leads_further(keys, start, link) }
 
   // Each local species that the keys reach is reached, even if links were cut.
   claim every species in list.species {
@@ -92,6 +94,7 @@ pub fn from_key(
   var atlas = Atlas.of(keys, start, list)
   atlas.tangled = too_tangled(atlas, budget)
   followed = walk_through(atlas)
+  proof cut_links_lead_no_further(atlas, start, followed.cut_links)
   proof routes_are_real(atlas, followed.chart, keying.start_of(keys, start))
   prove every specimen: Specimen {
     if list.species.has(specimen.species)
@@ -130,10 +133,12 @@ fn walk_through(atlas: Atlas) -> Followed {
     and result.chart.start is :fork(at)
     and is_start(atlas, result.chart.forks, at, atlas.first)
     and is_complete(atlas, result.cut_links, result.chart.forks[..at + 1], [])
+  claim are_no_further(atlas, result.cut_links)
 
   var walk = Walk { is_on_path: List.filled(atlas.keys.size, false) }
   prove barred_by(atlas, walk.is_on_path).size == 0
   start = Place.fork(walk.visit(atlas, atlas.first, is_entry: true))
+  proof linked_keys_are_drawn(atlas, walk.forks, walk.is_on_path)
   Followed {
     chart: Chart { forks: take walk.forks, start },
     missing_keys: walk.missing_keys.keys().sorted(),
@@ -147,6 +152,7 @@ type Atlas {
   position_of: Map<Text, Int>,
   first: Int,  // The key that every reader starts from.
   links: List<List<Int>>,
+  distances: Map<Int, Int>,  // The fewest links to each key that a reader can come to.
 
   // Each circle has a level of its own, and only a link to the first key leads to a higher one.
   levels: List<u32>,
@@ -161,6 +167,7 @@ type Atlas {
   claim 0 <= @first < @keys.size
   claim @links.size == @keys.size and @levels.size == @keys.size and @is_barren.size == @keys.size
   claim every at, key in @keys { are_links(@keys, key, @links[at]) }
+  claim are_distances(@links, @first, @distances)
   claim every at, links in @links {
     every linked in links { linked == @first or @levels[linked] <= @levels[at] }
   }
@@ -183,7 +190,8 @@ fn Atlas.of(keys: [LinkedKey], start: Text, list: Checklist) -> Atlas {
   onward = links.map(of_key => of_key.filter(linked => linked != first))
   levels = levels_of(onward)
   is_barren = barren_keys(keys, onward, levels, list)
-  Atlas { keys, position_of, first, links, levels, is_barren, list }
+  distances = distances_from(first, links)
+  Atlas { keys, position_of, first, links, distances, levels, is_barren, list }
 }
 
 fn levels_of(links: [List<Int>]) -> List<u32> {
@@ -304,7 +312,9 @@ fn Walk.visit(edit self, atlas: Atlas, key: Int, is_entry: Bool) -> Size {
   proved require key == atlas.first or @is_on_path[atlas.first]
   proved require @is_faithful(atlas), is_closed(atlas, @forks, @is_on_path)
   proved require are_complete(atlas, @cut_links, @forks, @copies)
+  proved require is_furthest(atlas, @is_on_path, key), are_no_further(atlas, @cut_links)
   claim every link in old @cut_links { @cut_links.has(link) }
+  claim are_no_further(atlas, @cut_links)
 
   // It only adds forks, and each is a copy of a question.
   claim @is_faithful(atlas)
@@ -314,7 +324,7 @@ fn Walk.visit(edit self, atlas: Atlas, key: Int, is_entry: Bool) -> Size {
   // Each of those but the start has a branch that leads to it.
   claim every at in (old @forks).size..@forks.size { at == result or chart.is_led_to(@forks, at) }
 
-  // Each key that they link to has been drawn, or is still on the path.
+  // Each further key that they link to has been drawn, or is still on the path.
   claim @is_on_path == old @is_on_path and is_closed(atlas, @forks, @is_on_path)
 
   // The copy names each specimen that the key does without a cut link or going back to the path.
@@ -332,6 +342,7 @@ fn Walk.visit(edit self, atlas: Atlas, key: Int, is_entry: Bool) -> Size {
     }
   }
 
+  proof links_have_distances(atlas, key)
   var starts = Map<Text, Place>()
   @is_on_path[key] = true
   spec path = @is_on_path
@@ -348,6 +359,7 @@ fn Walk.visit(edit self, atlas: Atlas, key: Int, is_entry: Bool) -> Size {
     invariant @is_faithful(atlas) and (old @forks).is_prefix_of(@forks)
     invariant are_starts(atlas, @forks, starts)
     invariant every link in old @cut_links { @cut_links.has(link) }
+    invariant are_no_further(atlas, @cut_links)
     invariant are_complete(atlas, @cut_links, @forks, @copies)
     invariant every i in left..atlas.links[key].size {
       is_served(atlas, @cut_links, @forks, starts, with_key, key, atlas.links[key][i])
@@ -356,12 +368,13 @@ fn Walk.visit(edit self, atlas: Atlas, key: Int, is_entry: Bool) -> Size {
     invariant @is_on_path == path and is_closed(atlas, @forks, path)
     invariant every i in left..atlas.links[key].size {
       is_begun(atlas, @forks, path, atlas.links[key][i])
+        or atlas.is_no_further(key, atlas.links[key][i])
     }
 
     spec earlier = self
     spec earlier_starts = starts
     (id, level) = (atlas.keys[linked].id, atlas.levels[linked])
-    if @is_on_path[linked] {
+    if @is_on_path[linked] or atlas.cuts(key, linked) {
       if atlas.tangled.has(level) { @cut_links.push(Link { from: atlas.keys[key].id, to: id }) }
       starts[id] = :nowhere
     } else {

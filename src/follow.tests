@@ -48,8 +48,8 @@ test "links back to the first key need no copies" {
 
 test "past the budget, a circle's keys are drawn once and the links that were cut are reported" {
   followed = from_key(keys_of(mutual), "a", Checklist.of(["Boa"]), budget: 100)
-  expect outline(followed.chart) == "a1(b1(Boa, -), c1(Hyla, b1(Boa, -)))"
-  expect followed.cut_links == [Link { from: "b", to: "c" }]
+  expect outline(followed.chart) == "a1(b1(Boa, c1(Hyla, -)), c1(Hyla, -))"
+  expect followed.cut_links == [Link { from: "c", to: "b" }]
 }
 
 test "keys with no circle need no budget" {

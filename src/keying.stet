@@ -99,9 +99,10 @@ pub spec fn names_species(
 pub spec fn is_within(keys: [LinkedKey], start: Text, id: Text, limit: Int) -> Bool {
   decreases max(limit + 1, 0)
 
-  limit >= 0 and (id == start or any key in keys {
-    original.links_to(key.questions, id) and is_within(keys, start, key.id, limit - 1)
-  })
+  limit >= 0
+    and (id == start or any key in keys {
+      original.links_to(key.questions, id) and is_within(keys, start, key.id, limit - 1)
+    })
 }
 
 // Whether it takes more links to get to where this one leads than to where it's from.

@@ -1,4 +1,5 @@
-// Decides which circles are too tangled to draw for each route. README.md gives the rule.
+// Decides which circles are too tangled to draw for each route, and which links those lose.
+// README.md gives the rules.
 part of follow
 
 // The copies that a circle needs can double with each key in it. This is roughly the bytes that may
@@ -50,10 +51,9 @@ fn is_cheaper(one: Tally, other: Tally) -> Bool {
 
 // One for each circle that a reader can come to, and that leads to a local species.
 fn new_tallies(atlas: Atlas) -> List<Tally> {
-  reached = graph.reachable([atlas.first], key => atlas.links[key])
   var is_entry = List.filled(atlas.keys.size, false), circles = Map<u32, List<Int>>()
   for key, links in atlas.links {
-    if not reached.has(key) or atlas.is_barren[key] { continue }
+    if not atlas.distances.has(key) or atlas.is_barren[key] { continue }
 
     circles.get_or_insert(atlas.levels[key], []).push(key)
     for linked in links {
@@ -98,4 +98,65 @@ fn cost_of_a_copy(key: LinkedKey) -> Int {
     answers = question.answers.sum(answer => cost_of_a_line + answer.text.size)
     cost_of_a_line + (question.text?.size else 0) + answers
   })
+}
+
+// Whether a link is within a tangle, and doesn't lead to a later key. A tangle's keys are in order
+// of their distance from the start, and then of their ids.
+fn Atlas.cuts(self, from: Int, to: Int) -> Bool {
+  @tangled.has(@levels[from])
+    and @levels[to] == @levels[from]
+    and (@distances[to], @keys[to].id[..]) <= (@distances[from], @keys[from].id[..])
+}
+
+fn distances_from(first: Int, links: [List<Int>]) -> Map<Int, Int> {
+  proved require 0 <= first < links.size
+  proved require every of_key in links {
+    every linked in of_key { 0 <= linked < links.size }
+  }
+
+  claim are_distances(links, first, result)
+
+  var distances = Map.of_pairs([(first, 0)])
+  var furthest: List<Int> = [first], distance = 0
+  while not furthest.is_empty() {
+    invariant distance >= 0 and have_routes(links, first, distances)
+    invariant every key in furthest { distances.get(key) == some(distance) }
+    invariant every key, found in distances {
+      found <= distance and (furthest.has(key) or has_no_shortcut(links, distances, key))
+    }
+
+    var next = List<Int>()
+    for done, from in furthest {
+      invariant have_routes(links, first, distances)
+      invariant every key in furthest { distances.get(key) == some(distance) }
+      invariant every key in next { distances.get(key) == some(distance + 1) }
+      invariant every key, found in distances {
+        found <= distance + 1
+          and (furthest[done..].has(key) or next.has(key) or has_no_shortcut(links, distances, key))
+      }
+
+      for seen, linked in links[from] {
+        invariant have_routes(links, first, distances)
+        invariant every key in furthest { distances.get(key) == some(distance) }
+        invariant every key in next { distances.get(key) == some(distance + 1) }
+        invariant every key, found in distances {
+          found <= distance + 1
+            and (furthest[done..].has(key)
+              or next.has(key)
+              or has_no_shortcut(links, distances, key))
+        }
+
+        invariant every i in 0..seen { distances.has(links[from][i]) }
+
+        if distances.has(linked) { continue }
+        distances[linked] = distance + 1
+        next.push(linked)
+      }
+    }
+
+    furthest = next
+    distance += 1
+  }
+
+  distances
 }

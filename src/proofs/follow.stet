@@ -261,16 +261,19 @@ spec fn is_begun(atlas: Atlas, forks: [Fork], is_on_path: [Bool], key: Int) -> B
   (0 <= key < is_on_path.size and is_on_path[key]) or has_start(atlas, forks, key)
 }
 
-// So has each key that a drawn one links to, even by a link that was cut.
+// So has each key that a drawn one links to, if it's further from the start.
 spec fn is_closed(atlas: Atlas, forks: [Fork], is_on_path: [Bool]) -> Bool {
   every fork in forks {
     if keying.position_of(atlas.keys, fork.source.key) is some(key) {
-      every linked in atlas.links[key] { is_begun(atlas, forks, is_on_path, linked) }
+      every linked in atlas.links[key] {
+        is_begun(atlas, forks, is_on_path, linked) or atlas.is_no_further(key, linked)
+      }
     }
   }
 }
 
-// The same, once the walk is over.
+// Once the walk is over, each key that a drawn one links to has been drawn, even if that link was
+// cut.
 spec fn has_linked_keys(atlas: Atlas, forks: [Fork]) -> Bool {
   every fork in forks {
     if keying.position_of(atlas.keys, fork.source.key) is some(key) {
@@ -291,7 +294,10 @@ proof fn drawing_stays_closed(
   require before.is_prefix_of(forks), is_drawing(atlas, key, starts, before.size, forks)
   require with_key.size == atlas.keys.size, without_key == with_key.with_item_at(key, false)
   require is_closed(atlas, before, with_key)
-  require every linked in atlas.links[key] { is_begun(atlas, before, with_key, linked) }
+  require every linked in atlas.links[key] {
+    is_begun(atlas, before, with_key, linked) or atlas.is_no_further(key, linked)
+  }
+
   claim is_closed(atlas, forks, without_key)
 }
 
