@@ -1071,6 +1071,46 @@ test "two species are only separated if both are chosen and reached" {
   })
 }
 
+const two_ingas: List<Text> = ["Inga alba", "Inga vera"]
+
+// The key parts plants in flower by their spikes, and those in fruit by their pods.
+fn set_up_ingas() {
+  _ = put_key(
+    admin(),
+    "ingas",
+    "1: 2 | 3; 2: Inga alba | Inga vera; 3: Inga alba minor | Inga vera",
+  )
+  _ = put_reserve(admin(), "la-selva", [])
+  others: List<Text> = ["Inga alba minor", "Inga alba (Sw.) Willd.", "Inga albatrina"]
+  _ = change_list(admin(), "la-selva", add: two_ingas + others)
+}
+
+fn ingas(rest: Str) -> Reply { anonymous().get("/reserves/la-selva/keys/ingas{rest}") }
+
+test "choosing a species chooses its listed subspecies too, each under its own name" {
+  with_server(() => {
+    set_up_ingas()
+    key = ingas("?{only(two_ingas)}")
+    expect key.int_at("questions.size") == 3
+    expect key.json_at("questions.2.answers.0")
+      == `{"text":"ingas3a","to":{"species":"Inga alba minor"}}`
+    expect key.json_at("unreachable") == `["Inga alba (Sw.) Willd."]`
+
+    found = ingas("/separate?first=Inga+alba+minor&second=Inga+vera&{only(two_ingas)}")
+    expect found.int_at("question.number") == 3
+    expect found.json_at("question") == key.json_at("questions.2")
+  })
+}
+
+test "choosing a subspecies doesn't choose its species" {
+  with_server(() => {
+    set_up_ingas()
+    key = ingas("?only=Inga+alba+minor&only=Inga+vera")
+    expect key.int_at("questions.size") == 2 and key.json_at("unreachable") == "[]"
+    expect key.json_at("questions.0.answers.0") == `{"text":"ingas1a","to":{"species":"Inga vera"}}`
+  })
+}
+
 test "classes that choose at once each get their own key" {
   with_server(() => {
     set_up_walk()
