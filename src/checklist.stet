@@ -91,6 +91,16 @@ spec fn Checklist.is_local(self, name: Text) -> Bool {
   any species: Text { @stands_for(name, species) }
 }
 
+// A name chooses the species that it stands for, and each listed one whose name goes by that one's.
+spec fn Checklist.chooses(self, name: Text, species: Text) -> Bool {
+  any _, named in @known {
+    @stands_for(name, named)
+      and (species == named or any listed in @species {
+        listed == species and goes_by(names.species_id(listed), names.species_id(named))
+      })
+  }
+}
+
 pub spec fn Checklist.reads_names_as(self, other: Checklist) -> Bool {
   every name: Text {
     every species: Text {
@@ -155,7 +165,7 @@ pub fn Checklist.chosen_by(self, wanted: [Text]) -> Set<Text> {
   // So their order doesn't matter, and nor does a repeat.
   claim if succeeds {
     every species: Text {
-      result.has(species) == any name in wanted { @stands_for(name, species) }
+      result.has(species) == any name in wanted { @chooses(name, species) }
     }
   }
 

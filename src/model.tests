@@ -339,6 +339,27 @@ test "chosen species get the key of a reserve with just those, but no other's na
   }
 }
 
+// A reader who chooses a species means whatever a reserve with only that one would take for it.
+test "a specimen keeps its name if a chosen species' name covers it, and no other is chosen" (
+  seed: u64,
+) {
+  var rng = random.new(seed)
+  world = make_world(edit rng)
+  wanted = spellings
+    .map(ways => copy ways[rng.below(ways.size)])
+    .filter(name => world.listed(name) is not none and rng.below(3) == 0)
+  named = World { keys: [], local: wanted.filter_map(name => world.listed(name)), other_names: [] }
+  meant = world.local.filter(species => named.listed(species) is not none)
+
+  whole = world.checklist()
+  list = whole.narrowed_to(whole.chosen_by(wanted))
+  key = reserve_key.of(world.keys, "a", list).short
+  shorts = short_routes(key, key.start)
+  originals = original_routes(world, "a", none, []).filter(route => meant.has(route.species))
+  expect originals.all(long => shorts.any(short => is_shortcut(short, long)))
+  expect list.species == meant
+}
+
 // ## The names that matched
 // Each name in the keys that a reader can come to, with its key, in the order of the keys' ids.
 fn World.uses(self) -> List<(Text, Text)> {
