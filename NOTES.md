@@ -1,13 +1,5 @@
 # Notes
 
-## Open questions
-- **Should a chosen species take over the names of one that isn't chosen?** Say that a reserve lists
-  both *Inga alba* and *Inga alba minor*, and `only` chooses the first. A reserve that listed just
-  that one would take a key's "Inga alba minor" for it, and the ticket for `only` asks for that
-  reserve's reply. But the name would then stand for two species here, and *Inga alba* could be in
-  the key with no entry of `names` for it, against rules 10 and 11. So for now the name keeps its own
-  species, and its answer is removed. Choosing both species keeps both answers.
-
 ## Rules that must always hold
 1. Every species on my reserve's list that the original keys reach, under any name that stands for
    it, is in the short key, however tangled they are, and each other species on the list is reported
@@ -31,8 +23,8 @@
     says which species a name stands for.
 11. A species is `unreachable` just when no entry of `names` stands for it.
 12. If I choose species with `only`, each of them that the original keys reach is in the key, and no
-    other species is. Rules 1, 2, 3, 9 and 11 are then about the chosen species, and each name stands
-    for what it does without `only`.
+    other species is. Choosing a species chooses its listed subspecies too. Rules 1, 2, 3, 9, 11, 14
+    and 16 are then about the chosen species, and each name stands for what it does without `only`.
 13. Choosing saves nothing, and changes no reply to a request without `only`.
 14. If an answer is removed because it only gives the genus of a local species, as "Oophaga spp."
     does, the short key and `separate` both have its name in `undecided`.

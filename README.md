@@ -81,9 +81,10 @@ The key is made as if the list had only those species, with their other names. S
 ```
 
 - Each value chooses the species that it stands for (see below), so an older name will do. Order and repeats don't matter, and you can choose as many as fit in the 32 KB that a request's URL and headers share.
+- **Choosing a species chooses its listed subspecies too.** If its listed name has two words or more, each listed species whose name begins with those whole words is chosen, under its own name. So *Inga alba* brings in *Inga alba minor* and "Inga alba (Sw.) Willd.". Choosing a subspecies doesn't choose its species.
 - A value that isn't local gets 422 `not_local`. The reply's `error` quotes the first of those, and its `field` says which it is. A value that's empty, or isn't one line of up to 300 bytes, gets 400.
 - With the same `only`, `separate` numbers its question and `route` as that key does. A `first` or `second` that isn't chosen gets 422 `not_local`. `names` ignores `only`.
-- **Choosing doesn't change what a name stands for.** If the reserve lists both a species and its subspecies, choosing the species leaves out the answers for the subspecies. A reserve that listed only the species would keep them.
+- **Choosing doesn't change what a name stands for.** The answers for a species that isn't chosen are left out, even under an other name that begins with a chosen one's.
 - A specimen of a species that wasn't chosen may key out as one that was.
 
 ## The names that keys use
@@ -163,7 +164,7 @@ They don't promise that every specimen gets the right name. It may key out as an
 - The reader starts at question 1, and can get to every other. The numbers have no gaps, and each answer leads to a listed species or to a higher number. An original question may have several numbers, and it's only tested that no route asks it twice.
 
 **Proved** of `only` (src/checklist.stet and src/reserve_key.stet):
-- The values choose just the species that they stand for. If any isn't local the choice is refused, and the first of those is blamed.
+- The values choose just the species that they stand for, and the listed species whose names begin with the whole of one of those, if it has two words or more. If any value isn't local the choice is refused, and the first of those is blamed.
 - Choosing changes no name's meaning. The key reaches each chosen species that the original keys reach, and names no other. `unreachable` has just the rest of the chosen species.
 - All that's proved of the short key holds with the chosen species as the list.
 
@@ -190,7 +191,7 @@ The rest is **only tested**:
 - Against a model that lists every route through made-up libraries of up to nine keys: that `cut_links` is empty unless the budget runs out, lists each link that was cut for everyone, and only has links within a circle that leads to a local species, that a tangle loses just those that don't lead to a later key, that `missing_keys` is right, that no route asks a question twice, that copies of a question which end up alike are merged, and that the lowest number wins among equally near questions.
 - Against the same model and by examples: that `names` has each name once and in order, with the right spelling, `keys`, `perhaps` and `missing_keys`.
 - On drawn keys, lists and choices, on the real server: that `undecided` has just the entries of `names` that it should, in their spelling and order.
-- Against the same model: that a key to chosen species is the one that a reserve with just those would get, with the same `cut_links`, apart from the names that stand for other species.
+- Against the same model: that a key to chosen species is the one that a reserve with just those would get, with the same `cut_links`, apart from the names that stand for other species, and that a specimen of a chosen species' subspecies keeps its name.
 - By examples: reading `only` from the URL, its refusals, that `separate` looks up `first` and `second` and keeps to the choice, and that choosing changes no other reply.
 - On generated circles and by examples: which circles give way, by the rule above and in whatever order the keys are read, and that the others keep their links.
 - Against a model of what's been saved, on the real server: storage, adding and removing species and other names, that a renamed species loses none of its names, fetching the linked keys, JSON, and that both replies have the same warnings.

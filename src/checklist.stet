@@ -73,6 +73,13 @@ spec fn goes_by(id: Text, known: Text) -> Bool {
       and id[known.size] == ' ')
 }
 
+spec fn name_goes_by(name: Text, other: Text) -> Bool {
+  opaque
+
+  max(name.size, other.size) <= Size.max_items()
+    and goes_by(names.species_id(name), names.species_id(other))
+}
+
 // A name stands for the species of the longest known name that it goes by. A proof's texts have no
 // limit on their size, but real ones do.
 pub spec fn Checklist.stands_for(self, name: Text, species: Text) -> Bool {
@@ -93,11 +100,9 @@ spec fn Checklist.is_local(self, name: Text) -> Bool {
 
 // A name chooses the species that it stands for, and each listed one whose name goes by that one's.
 spec fn Checklist.chooses(self, name: Text, species: Text) -> Bool {
-  any _, named in @known {
+  any named: Text {
     @stands_for(name, named)
-      and (species == named or any listed in @species {
-        listed == species and goes_by(names.species_id(listed), names.species_id(named))
-      })
+      and (species == named or (@species.has(species) and name_goes_by(species, named)))
   }
 }
 
@@ -126,6 +131,7 @@ pub proof fn spelling_is_ignored(list: Checklist, one: Text, other: Text, specie
 pub fn Checklist.species_for(self, name: Text) -> Text? {
   // So a name never stands for two species.
   claim every species: Text { @stands_for(name, species) == (result == some(species)) }
+  claim (result is none) == every known, _ in @known { not goes_by(names.species_id(name), known) }
   claim result is not none or not @species.has(name)
 
   id = names.species_id(name)
@@ -160,7 +166,7 @@ pub fn Checklist.genera(self) -> Set<Text> {
 // The position of the first name that stands for no species.
 pub data NotLocal { at: Int }
 
-// The species that a reader's names stand for.
+// The species that a reader's names stand for, with their listed subspecies.
 pub fn Checklist.chosen_by(self, wanted: [Text]) -> Set<Text> {
   // So their order doesn't matter, and nor does a repeat.
   claim if succeeds {
@@ -177,6 +183,30 @@ pub fn Checklist.chosen_by(self, wanted: [Text]) -> Set<Text> {
   }
 
   var chosen = Set<Text>()
-  for at, name in wanted { _ = chosen.add(@species_for(name) else fail NotLocal { at }) }
+  for at, name in wanted {
+    invariant every species: Text {
+      chosen.has(species) == any earlier in wanted[..at] { @stands_for(earlier, species) }
+    }
+
+    _ = chosen.add(@species_for(name) else fail NotLocal { at })
+  }
+
+  subspecies = @going_by(chosen.keys())
+  prove every species in @species {
+    every named in chosen { not name_goes_by(species, named) or subspecies.has(species) }
+  }
+
+  chosen.extend(subspecies)
   chosen
+}
+
+// The listed species that a reserve with just `named` would take for one of those.
+fn Checklist.going_by(self, named: [Text]) -> List<Text> {
+  claim every species in result { @species.has(species) }
+  claim every species in @species {
+    result.has(species) == any name in named { name_goes_by(species, name) }
+  }
+
+  just_those = Checklist.of(named)
+  @species.filter(species => just_those.species_for(species) is not none)
 }

@@ -53,3 +53,14 @@ test "a species that isn't chosen keeps its names" {
   expect list.species_for("Bufo marinus minor L.") == "Bufo marinus minor"
   expect list.species_for("Bufo marinus horribilis") == "Rhinella horribilis"
 }
+
+test "a choice takes in subspecies by the listed name, and only if that has two words or more" {
+  whole = Checklist.of(
+    ["Bufo", "Bufo marinus minor", "Rhinella marina", "RHINELLA  marina minor", "Rhinella marinae"],
+    [OtherName { name: "Bufo marinus", species: "Rhinella marina" }],
+  )
+
+  expect whole.chosen_by(["Bufo"]).keys() == ["Bufo"]
+  expect whole.chosen_by(["Bufo marinus L."]).keys()
+    == ["Rhinella marina", "RHINELLA  marina minor"]
+}

@@ -994,15 +994,14 @@ test "`names` ignores a choice, and a short key ignores the rest of its query" {
   })
 }
 
-// NOTES.md has an open question about this.
-test "a listed subspecies that isn't chosen is never taken for its species" {
+test "a listed subspecies is never taken for its chosen species" {
   with_server(() => {
     set_up_walk()
     _ = put_key(admin(), "frogs", "1: Oophaga pumilio typographa | Dendrobates auratus")
     _ = change_list(admin(), "la-selva", add: ["Oophaga pumilio typographa"])
 
     key = handout(["Oophaga pumilio", "Dendrobates auratus"])
-    expect key.json_at("start") == `{"species":"Dendrobates auratus"}`
+    expect key.text_at("questions.0.answers.0.to.species") == "Oophaga pumilio typographa"
     expect key.json_at("unreachable") == `["Oophaga pumilio"]`
     expect frogs_at("la-selva", "/names").text_at("names.1.species") == "Oophaga pumilio typographa"
   })
@@ -1047,12 +1046,12 @@ test "the question for two chosen species is numbered as in their key" {
 test "two species are only separated if both are chosen and reached" {
   with_server(() => {
     set_up_walk()
-    _ = change_list(admin(), "la-selva", add: ["Oophaga pumilio typographa"])
+    _ = change_list(admin(), "la-selva", add_names: [("Oophaga pumilio auct.", "Smilisca puma")])
     for (first, second, which) in [
       ("Oophaga pumilio", "Incilius coniferus", "second"),
       ("Smilisca puma", "Oophaga pumilio", "first"),
       ("Incilius coniferus", "Incilius coniferus", "first"),
-      ("Oophaga pumilio typographa", "Dendrobates auratus", "first"),
+      ("Oophaga pumilio auct.", "Dendrobates auratus", "first"),
     ] {
       refused = separate_among(on_the_trail, first, second)
       expect refused.status() == 422 and refused.text_at("code") == "not_local"
