@@ -1110,6 +1110,26 @@ test "choosing a subspecies doesn't choose its species" {
   })
 }
 
+const repeat_only: Str = "repeat `only` for each species, with no brackets"
+
+test "a choice that's sent with brackets is refused, and doesn't get the whole reserve's key" {
+  with_server(() => {
+    set_up_ingas()
+    for rest in [
+      "?only[]=Inga+alba",
+      "?only%5B0%5D=Inga+alba&only=Inga+vera",
+      "/separate?first=Inga+alba&second=Inga+vera&only[]=Inga+alba",
+    ] {
+      refused = ingas(rest)
+      expect refused.status() == 400
+      expect refused.text_at("error") == repeat_only
+    }
+
+    expect ingas("/names?only[]=x").body == ingas("/names").body
+    expect ingas("?utm_source=x").body == ingas("").body
+  })
+}
+
 test "classes that choose at once each get their own key" {
   with_server(() => {
     set_up_walk()
