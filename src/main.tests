@@ -1130,6 +1130,44 @@ test "a choice that's sent with brackets is refused, and doesn't get the whole r
   })
 }
 
+fn partly_escaped(text: Str, edit rng: Rng) -> Text {
+  text.bytes
+    .map(byte => match rng.below(4) {
+      0 => "%{Int(byte).hex(2).upper_ascii()}"
+      1 => "%{Int(byte).hex(2).lower_ascii()}"
+      else => "{Char(byte)}"
+    })
+    .join("")
+}
+
+test "a parameter is refused just if its name begins with only[, however it's sent" (seed: u64) {
+  set_time_limit(120s)
+  with_server(() => {
+    var rng = random.new(seed)
+    set_up_ingas()
+    for start in [
+      "only[", "only[", "only[", "only]", "only_[", "Only[", "lonly[", "a=only[", "a?only[",
+    ] {
+      parameter = partly_escaped(start, edit rng)
+        + pick(edit rng, ["", "]", "0]", "%5D", "a][b]", "%zz", "%FF]"])
+        + pick(edit rng, ["", "=", "=Inga+alba", "=%zz"])
+
+      for path in [
+        "?a=1", "?only=Inga+vera", "/separate?first=Inga+alba&second=Inga+vera", "/names?",
+      ] {
+        (route, query) = path.cut('?')
+        reply = ingas(pick(edit rng, ["{path}&{parameter}", "{route}?{parameter}&{query else ""}"]))
+        if start == "only[" and route != "/names" {
+          expect reply.status() == 400
+          expect reply.text_at("error") == repeat_only
+        } else {
+          expect reply.status() == 200 and reply.body == ingas(path).body
+        }
+      }
+    }
+  })
+}
+
 test "classes that choose at once each get their own key" {
   with_server(() => {
     set_up_walk()
