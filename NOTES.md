@@ -69,9 +69,9 @@
 - A change to a list is all or nothing. If it has several faults, `not_local` comes before
   `name_taken`, and that before `list_full`. Its reply's `species_count` leaves out other names.
 - To move an other name to another species, a request has to remove it too, or remove its species.
-- If a request with `only` has several faults, a value's 400 comes first, then 404, and then a value
-  that's `not_local`. After those, `separate` checks that `first` and `second` are local and chosen,
-  before it checks that they differ.
+- If a request with `only` has several faults, a value's 400 comes first, then the 400 for `only[`,
+  then 404, and then a value that's `not_local`. After those, `separate` checks that `first` and
+  `second` are local and chosen, before it checks that they differ.
 - A short key has a key's questions before those of the keys that it links to.
 - Removing a species or an other name that isn't there does nothing. So `remove` never takes away
   an other name that it's given, nor `remove_names` a species. One request can't both add and remove

@@ -82,8 +82,8 @@ The key is made as if the list had only those species, with their other names. S
 
 - Each value chooses the species that it stands for (see below), so an older name will do. Order and repeats don't matter, and you can choose as many as fit in the 32 KB that a request's URL and headers share.
 - **Choosing a species chooses its listed subspecies too.** If its listed name has two words or more, each listed species whose name begins with those whole words is chosen, under its own name. So *Inga alba* brings in *Inga alba minor* and "Inga alba (Sw.) Willd.". Choosing a subspecies doesn't choose its species.
-- A value that isn't local gets 422 `not_local`. The reply's `error` quotes the first of those, and its `field` says which it is. A value that's empty, or isn't one line of up to 300 bytes, gets 400.
-- With the same `only`, `separate` numbers its question and `route` as that key does. A `first` or `second` that isn't chosen gets 422 `not_local`. `names` ignores `only`.
+- A value that isn't local gets 422 `not_local`. The reply's `error` quotes the first of those, and its `field` says which it is. A value that's empty, or isn't one line of up to 300 bytes, gets 400. So does any parameter whose name begins with `only[`, such as `only[]`. Other unknown parameters are ignored.
+- With the same `only`, `separate` numbers its question and `route` as that key does. A `first` or `second` that isn't chosen gets 422 `not_local`. `names` ignores `only`, with or without brackets.
 - **Choosing doesn't change what a name stands for.** The answers for a species that isn't chosen are left out, even under an other name that begins with a chosen one's.
 - A specimen of a species that wasn't chosen may key out as one that was.
 
@@ -193,6 +193,7 @@ The rest is **only tested**:
 - On drawn keys, lists and choices, on the real server: that `undecided` has just the entries of `names` that it should, in their spelling and order.
 - Against the same model: that a key to chosen species is the one that a reserve with just those would get, with the same `cut_links`, apart from the names that stand for other species, and that a specimen of a chosen species' subspecies keeps its name.
 - By examples: reading `only` from the URL, its refusals, that `separate` looks up `first` and `second` and keeps to the choice, and that choosing changes no other reply.
+- On drawn parameters: that just those whose names begin with `only[` are refused, however they're escaped.
 - On generated circles and by examples: which circles give way, by the rule above and in whatever order the keys are read, and that the others keep their links.
 - Against a model of what's been saved, on the real server: storage, adding and removing species and other names, that a renamed species loses none of its names, fetching the linked keys, JSON, and that both replies have the same warnings.
 - On every route, including any that's added: that nobody but the admin changes a key, a list, a reserve or an account that isn't theirs. The test makes up its requests, and prints a note if it can't get a route to work.

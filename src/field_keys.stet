@@ -3,6 +3,7 @@
 import error
 import format
 import json { Json }
+import url
 import server/db
 import server/http
 import server/slots
@@ -59,6 +60,16 @@ fn Sources.checklist(self) -> Checklist { Checklist.of(@local.species, @local.ot
 // The species that the key is for. With none, it's for the whole list.
 data Wanted is http.Query { only: List<Name> = [] }
 
+// Some clients send a list as `only[]=` or `only[0]=`. If that were ignored, as other unknown
+// parameters are, they'd get the whole reserve's key.
+fn refuse_brackets(request: http.Request) {
+  query = request.target().cut('?').1 else return
+  error.check(
+    not url.parse_query(query).any(parameter => parameter.name.starts_with("only[")),
+    "repeat `only` for each species, with no brackets",
+  )
+}
+
 fn Sources.checklist_for(self, wanted: Wanted) -> Checklist {
   list = @checklist()
   if wanted.only.is_empty() { return list }
@@ -100,6 +111,7 @@ fn show_short_key(
   key: Slug,
   wanted: Wanted,
 ) -> http.Response {
+  refuse_brackets(request)
   in_turn(() => {
     sources = read_sources(reserve, key)
     http.json(200, request.compute(() => json.encode(sources.field_key(wanted))))
@@ -132,6 +144,7 @@ fn show_separation(
   confused: Confused,
   wanted: Wanted,
 ) -> Advice {
+  refuse_brackets(request)
   in_turn(() => {
     sources = read_sources(reserve, key)
     request.compute(() => sources.advice(confused, wanted))
