@@ -199,4 +199,4 @@ The rest is **only tested**:
 - On every route, including any that's added: that nobody but the admin changes a key, a list, a reserve or an account that isn't theirs. The test makes up its requests, and prints a note if it can't get a route to work.
 - On generated blank text, in each field that's written: that it's refused, naming the field and changing nothing.
 - By examples, on a simulated network: refusing flawed keys, migrating an older list, serving blank text that's already saved, tokens, callers who act at once, a crowd at one address, crashes and outages.
-- By the scripts in test/, on the built program: the largest library and list, the most other names, renamed species and names in keys, the longest wording and names, the longest chain of keys, single tangles, 400 at once, and as many chosen species as fit in a URL.
+- By the scripts in test/, on the built program: the largest library and list, the most other names, renamed species, names in keys and `undecided` names, a large change after many small ones, the longest wording and names, the longest chain of keys, single tangles, 400 at once, as many chosen species as fit in a URL, and the most subspecies of one.

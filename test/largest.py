@@ -112,6 +112,21 @@ def tangles():
         assert separate("k0", 1, 2)["cut_links"] == key["cut_links"]
 
 
+def longest_tangle():
+    """Each key links to the two before it and the two after it, so most are far from the start."""
+    def near(n):
+        return [{"key": f"k{other}"} for other in [n - 2, n - 1, n + 1, n + 2] if 0 <= other < MAX_KEYS]
+
+    load({f"k{n}": [question(1, species(n), *near(n))] for n in range(MAX_KEYS)})
+    key, named = short_key("k0")
+    assert len(named) == MAX_KEYS and key["cut_links"]
+
+    def distance(key_id):
+        return (int(key_id[1:]) + 1) // 2
+
+    assert all(distance(cut["to"]) <= distance(cut["from"]) for cut in key["cut_links"])
+
+
 def many_tangles():
     """A circle of two frog keys beside 400 tangles, each of 20 keys with species of their own."""
     def link(key):
@@ -147,5 +162,5 @@ def many_tangles():
 
 run(
     fullest_list, fullest_library, longest_wording, slowest_names, longest_chain, most_routes,
-    tangles, many_tangles,
+    tangles, longest_tangle, many_tangles,
 )

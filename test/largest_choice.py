@@ -2,7 +2,7 @@
 """Runs the built server on choices from a large list, up to the longest URL that it takes."""
 import time
 from urllib.parse import urlencode
-from harness import MAX_SPECIES, call, load, question, run
+from harness import MAX_SPECIES, call, change, load, question, run
 
 MAX_URL = 32_000
 
@@ -64,6 +64,19 @@ def longest_url():
     refused = call("GET", f"/reserves/osa/keys/all?{only(repeated + ['z'])}", expect=422)
     assert refused["field"] == f"only[{len(repeated)}]"
     call("GET", f"/reserves/osa/keys/all?{only([''] * (MAX_URL // len('only=&')))}", expect=400)
+    call("GET", f"/reserves/osa/keys/all?{'a&' * (MAX_URL // len('a&'))}only[]", expect=400)
 
 
-run(five_hundred, longest_url)
+def most_subspecies():
+    """One value chooses the fullest list, whose names have the most words to take off."""
+    species = ["Inga alba"] + [f"Inga alba {n:05}" + " x" * 142 for n in range(1, MAX_SPECIES)]
+    call("PUT", "/reserves/cahuita", {"name": "Cahuita", "rangers": []}, 201)
+    change("cahuita", "add", species[:1])
+    change("cahuita", "add", species[1:])
+    load_tree(species[:10_000])
+
+    key = call("GET", f"/reserves/cahuita/keys/all?{only(species[:1])}")
+    assert len(key["questions"]) == 9_999 and key["unreachable"] == species[10_000:]
+
+
+run(five_hundred, longest_url, most_subspecies)

@@ -55,6 +55,15 @@ def most_names():
     assert len(entries) == len(used) and len(entries[-1]["perhaps"]) == 5
 
 
+def most_undecided():
+    """Each of the fullest list's genera, in each way that a key can give it."""
+    genera = [f"{start}{n:05}" for start in ["G", "Old"] for n in range(2, MAX_SPECIES + 1)]
+    used = [genus + rest for genus in genera for rest in ["", " sp.", " spp."]]
+    load_names(used, 18)
+    undecided = call("GET", "/reserves/selva/keys/k0")["undecided"]
+    assert undecided == [name for name in used if not (name[0] == "G" and name.endswith(" sp."))]
+
+
 def emptied_list():
     """A body may have far more names to remove than a list holds."""
     change("selva", "remove_names", [f"{n:05x}" for n in range(249_000)])
@@ -81,4 +90,4 @@ def most_words():
     assert len(entries) == 95_000 and all(entry["species"] == species[0] for entry in entries)
 
 
-run(fullest_list, most_names, emptied_list, most_words)
+run(fullest_list, most_names, most_undecided, emptied_list, most_words)
