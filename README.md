@@ -102,6 +102,8 @@ Listed names and other names are *known*. One rule serves the short key, `names`
 
 So "Bufo marinus (Linnaeus, 1758)" and "Bufo marinus horribilis" both go by "Bufo marinus", unless a longer name is known. **This is a guess, which takes a hybrid for its first parent:** "Inga alba × Inga vera" keys out as *Inga alba*, unless the hybrid's own name is known.
 
+**Rangers should list each species once, without its author.** A key's "Inga vera Willd." goes by a listed "Inga vera", but not the other way round. A list with both has two species, which a short key may ask the reader to tell apart.
+
 `names` has an entry for each different name in the key and those that it leads to, sorted as species are. The reply has the short key's `missing_keys` too.
 - `name` is spelled as it first appears in the key with the lowest id, and `keys` has the sorted ids of those that use it.
 - `species` is the listed species that it stands for, or null.
@@ -129,6 +131,10 @@ A circle's *cost* is roughly the bytes that go into finding and making those cop
 The quarter pays for finding out that the others cost more, which bounds a request's time however many circles there are. On its own, a circle of 12 keys that all link to each other is too tangled, and one of 40 keys that each link to two or three others can be.
 
 Each key of such a circle is drawn once. Its keys are ordered by the fewest links from the starting key in the original keys, with ties going to the lowest id. The links within it that don't lead to a later key are cut for every reader, and are the `cut_links`. So a route is kept if each of its links leads further from the starting key, as from a family to its own genus. Every other circle keeps its links, whether it's before a tangle, after it or beside it. A circle that leads to no local species costs nothing and is never in `cut_links`, though absent keys that it links to are in `missing_keys`. With `only`, just the chosen species count as local here.
+
+Cross-references between keys have two more limits:
+- They can make a short key far longer than the originals, since a circle that isn't too tangled has copies of its questions for different routes.
+- They can make `separate` pass over the question where two species' usual routes part. If a cross-reference lets one of its answers lead to both, it doesn't tell them apart, so another question is given.
 
 ## Routes
 | Route | Who | What |

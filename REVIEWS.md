@@ -1,4 +1,5 @@
 # Reviews
+Each describes the program as it was then. The owner has since decided cases 2, 5 and 10, parts of 8, 9 and 13, and that the rest stay as they are. README.md says what holds today.
 
 ## 2027-01-09, at ff15b4a
 **No bug found.** Everything below was tried on the running server, with Postgres.
