@@ -19,15 +19,17 @@ spec fn uses_name(key: LinkedKey, name: Text) -> Bool {
   }
 }
 
+spec fn is_used(keys: [LinkedKey], reached: Set<Text>, name: Text) -> Bool {
+  any key in keys { reached.has(key.id) and uses_name(key, name) }
+}
+
 // Looks in the keys whose ids are in `reached`. The names are spelled and ordered as key_names has
 // them.
 pub fn names_in(keys: [LinkedKey], reached: Set<Text>, list: Checklist) -> List<Text> {
-  claim every name in result { is_undecided(name, list) }
-  claim every key in keys {
-    every name: Text {
-      if reached.has(key.id) and uses_name(key, name) and is_undecided(name, list) {
-        any found in result { names.species_id(found) == names.species_id(name) }
-      }
+  claim every name in result { is_undecided(name, list) and is_used(keys, reached, name) }
+  claim every name: Text {
+    if is_undecided(name, list) and is_used(keys, reached, name) {
+      any found in result { names.species_id(found) == names.species_id(name) }
     }
   }
 
@@ -35,7 +37,7 @@ pub fn names_in(keys: [LinkedKey], reached: Set<Text>, list: Checklist) -> List<
   var found = List<Text>()
   order = List.filled_by(keys.size, at => at).sorted_by(at => keys[at].id[..])
   for done, at in order {
-    invariant every name in found { is_undecided(name, list) }
+    invariant every name in found { is_undecided(name, list) and is_used(keys, reached, name) }
     invariant every i in 0..done {
       every name: Text {
         if reached.has(keys[order[i]].id)
