@@ -119,33 +119,15 @@ fn distances_from(first: Int, links: [List<Int>]) -> Map<Int, Int> {
   var distances = Map.of_pairs([(first, 0)])
   var furthest: List<Int> = [first], distance = 0
   while not furthest.is_empty() {
-    invariant distance >= 0 and have_routes(links, first, distances)
-    invariant every key in furthest { distances.get(key) == some(distance) }
-    invariant every key, found in distances {
-      found <= distance and (furthest.has(key) or has_no_shortcut(links, distances, key))
-    }
+    invariant is_searching(links, first, distances, distance, furthest, [])
+    invariant every _, found in distances { found <= distance }
 
     var next = List<Int>()
     for done, from in furthest {
-      invariant have_routes(links, first, distances)
-      invariant every key in furthest { distances.get(key) == some(distance) }
-      invariant every key in next { distances.get(key) == some(distance + 1) }
-      invariant every key, found in distances {
-        found <= distance + 1
-          and (furthest[done..].has(key) or next.has(key) or has_no_shortcut(links, distances, key))
-      }
+      invariant is_searching(links, first, distances, distance, furthest[done..], next)
 
       for seen, linked in links[from] {
-        invariant have_routes(links, first, distances)
-        invariant every key in furthest { distances.get(key) == some(distance) }
-        invariant every key in next { distances.get(key) == some(distance + 1) }
-        invariant every key, found in distances {
-          found <= distance + 1
-            and (furthest[done..].has(key)
-              or next.has(key)
-              or has_no_shortcut(links, distances, key))
-        }
-
+        invariant is_searching(links, first, distances, distance, furthest[done..], next)
         invariant every i in 0..seen { distances.has(links[from][i]) }
 
         if distances.has(linked) { continue }
