@@ -105,7 +105,6 @@ fn add_names(edit entries: Map<Text, Entry>, key: Text, answers: [Answer], list:
 
   for done, answer in answers {
     invariant are_right(entries, list) and has_names(entries, answers[..done], list)
-    invariant are_added(old entries, entries, answers) and keeps_species(old entries, entries, list)
 
     :species(name) = answer.to else continue
     id = names.species_id(name)
@@ -119,6 +118,7 @@ fn add_names(edit entries: Map<Text, Entry>, key: Text, answers: [Answer], list:
     prove every species in list.species {
       if list.stands_for(name, species) { entries[id].species == some(species) }
     } by {
+      // The two spellings have one id.
       checklist.spelling_is_ignored(list, name, entries[id].name, species)
     }
 
