@@ -196,8 +196,8 @@ The rest is **only tested**:
 - That a request gets a key at all. The proofs are about the keys that are made, and not about time or memory.
 - Against a model that lists every route through made-up libraries of up to nine keys: that `cut_links` is empty unless the budget runs out, lists each link that was cut for everyone, and only has links within a circle that leads to a local species, that a tangle loses just those that don't lead to a later key, that `missing_keys` is right, that no route asks a question twice, that copies of a question which end up alike are merged, and that the lowest number wins among equally near questions.
 - Against the same model and by examples: that `names` has each name once and in order, with the right spelling, `keys`, `perhaps` and `missing_keys`.
-- On drawn keys, lists and choices, on the real server: that `undecided` has just the entries of `names` that it should, in their spelling and order.
 - Against the same model: that a key to chosen species is the one that a reserve with just those would get, with the same `cut_links`, apart from the names that stand for other species, and that a specimen of a chosen species' subspecies keeps its name.
+- On drawn keys, lists and choices, on the real server: that `undecided` has just the entries of `names` that it should, in their spelling and order.
 - By examples: reading `only` from the URL, its refusals, that `separate` looks up `first` and `second` and keeps to the choice, and that choosing changes no other reply.
 - On drawn parameters: that just those whose names begin with `only[` are refused, however they're escaped.
 - On generated circles and by examples: which circles give way, by the rule above and in whatever order the keys are read, and that the others keep their links.
