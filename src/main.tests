@@ -1549,7 +1549,7 @@ fn set_up_reserve(name: Str) -> Customer {
 test "no route lets anyone change a key, a list, a reserve or an account that isn't theirs" {
   set_time_limit(5m)
 
-  // Everyone uses one library, and anyone may read the keys and the lists (NOTES.md).
+  // Everyone uses one library, and anyone may read the keys and the lists.
   access_test.run(
     with_server,
     set_up_reserve,
