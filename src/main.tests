@@ -456,8 +456,8 @@ fn rename_marina(
   change_list(client, "la-selva", [to], ["Rhinella marina"], [kept] + add_names, remove_names)
 }
 
-fn names_of(species: Text) -> List<Text> {
-  other_names_at("la-selva").filter(pair => pair.1 == species).map(pair => copy pair.0)
+fn other_names_for(reserve: Str, species: Text) -> List<Text> {
+  other_names_at(reserve).filter(pair => pair.1 == species).map(pair => copy pair.0)
 }
 
 test "a species that's renamed and keeps its old name keeps its other names too" {
@@ -469,8 +469,9 @@ test "a species that's renamed and keeps its old name keeps its other names too"
     for _ in 0..2 {
       renamed = rename_marina(rafa, "Rhinella horribilis")
       expect renamed.status() == 200 and renamed.int_at("species_count") == 2
-      expect names_of("Rhinella horribilis") == ["Bufo agua", "Bufo marinus", "Rhinella marina"]
-      expect frogs_at("la-selva").json_at("questions.0.answers.0.to")
+      expect other_names_for("la-selva", "Rhinella horribilis")
+        == ["Bufo agua", "Bufo marinus", "Rhinella marina"]
+      expect short_key_at("la-selva", "frogs").json_at("questions.0.answers.0.to")
         == `{"species":"Rhinella horribilis"}`
     }
   })
@@ -490,8 +491,8 @@ test "a name that's given to another species while its own is renamed goes to th
   with_server(() => {
     moved: (Text, Text) = ("Bufo agua", "Incilius coniferus")
     expect rename_marina(set_up_toads(), "Rhinella horribilis", add_names: [moved]).status() == 200
-    expect names_of("Incilius coniferus") == ["Bufo agua"]
-    expect names_of("Rhinella horribilis") == ["Bufo marinus", "Rhinella marina"]
+    expect other_names_for("la-selva", "Incilius coniferus") == ["Bufo agua"]
+    expect other_names_for("la-selva", "Rhinella horribilis") == ["Bufo marinus", "Rhinella marina"]
   })
 }
 
@@ -564,7 +565,7 @@ test "a name that's added while its species is renamed is refused, or else passe
 
     expect statuses[renamer] == 200 and statuses[1 - renamer] is 200 | 422
     added: List<Text> = if statuses[1 - renamer] == 200 { ["Rana marina"] } else { [] }
-    expect names_of("Rhinella horribilis")
+    expect other_names_for("la-selva", "Rhinella horribilis")
       == ["Bufo agua", "Bufo marinus"] + added + ["Rhinella marina"]
   })
 }
@@ -580,6 +581,30 @@ test "an older list has no other names" {
 }
 
 // ## Short keys
+// Asks about a key at a reserve. `rest` goes after the key's id in the URL, just as it is.
+fn ask_at(reserve: Str, key: Str, rest: Str) -> Reply {
+  anonymous().get("/reserves/{reserve}/keys/{key}{rest}")
+}
+
+fn short_key_at(reserve: Str, key: Str, only: [Text] = []) -> Reply {
+  ask_at(reserve, key, query_of(parameters("only", only)))
+}
+
+fn separate_at(reserve: Str, key: Str, first: Text, second: Text, only: [Text] = []) -> Reply {
+  confused = parameters("first", [first]) + parameters("second", [second])
+  ask_at(reserve, key, "/separate" + query_of(confused + parameters("only", only)))
+}
+
+fn names_at(reserve: Str, key: Str) -> Reply { ask_at(reserve, key, "/names") }
+
+fn parameters(name: Str, values: [Text]) -> List<Text> {
+  values.map(value => "{name}={value.percent_encode()}")
+}
+
+fn query_of(parts: [Text]) -> Text {
+  if parts.is_empty() { "" } else { "?{parts.join("&")}" }
+}
+
 // The key to toads isn't there, and the key to frogs links back to the start.
 fn set_up_selva() {
   _ = put_key(admin(), "animals", "1: @frogs | 2; 2: Atta | Boa")
@@ -588,12 +613,10 @@ fn set_up_selva() {
   _ = change_list(admin(), "selva", add: ["Boa", "Bufo", "Hyla", "Rana"])
 }
 
-fn animals_at_selva() -> Reply { anonymous().get("/reserves/selva/keys/animals") }
-
 test "anyone gets a reserve's short key" {
   with_server(() => {
     set_up_selva()
-    expect animals_at_selva().body
+    expect short_key_at("selva", "animals").body
       == [
         `{"start":{"question":1},"questions":[`,
         `{"number":1,"text":"animals1?","source":{"key":"animals","question":1},"answers":[`,
@@ -603,9 +626,8 @@ test "anyone gets a reserve's short key" {
         `"unreachable":["Bufo"],"undecided":[],"missing_keys":["toads"],"cut_links":[]}`,
       ].join("")
 
-    expect anonymous().get("/reserves/selva/keys/toads").text_at("error") == "there's no such key"
-    expect anonymous().get("/reserves/mars/keys/frogs").text_at("error")
-      == "there's no such reserve"
+    expect short_key_at("selva", "toads").text_at("error") == "there's no such key"
+    expect short_key_at("mars", "frogs").text_at("error") == "there's no such reserve"
   })
 }
 
@@ -615,31 +637,31 @@ test "a short key follows each change to the keys and the list, and outlasts a r
     _ = put_key(admin(), "toads", "1: Bufo | Rhinella")
     kill()
     start([])
-    expect animals_at_selva().json_at("unreachable") == "[]"
-    expect animals_at_selva().int_at("questions.size") == 3
+    expect short_key_at("selva", "animals").json_at("unreachable") == "[]"
+    expect short_key_at("selva", "animals").int_at("questions.size") == 3
 
     _ = admin().delete("/keys/frogs")
-    expect animals_at_selva().json_at("start") == `{"species":"Boa"}`
-    expect animals_at_selva().json_at("missing_keys") == `["frogs"]`
+    expect short_key_at("selva", "animals").json_at("start") == `{"species":"Boa"}`
+    expect short_key_at("selva", "animals").json_at("missing_keys") == `["frogs"]`
 
     _ = change_list(admin(), "selva", remove: ["Boa"])
-    expect animals_at_selva().json_at("start") == "null"
+    expect short_key_at("selva", "animals").json_at("start") == "null"
   })
 }
 
 test "a class that asks while a ranger changes the list gets whole keys, from before or after" {
   with_server(() => {
     set_up_selva()
-    before = animals_at_selva().body
+    before = short_key_at("selva", "animals").body
     replies = tasks.map_index(20, i => {
       if i == 10 {
         _ = change_list(admin(), "selva", add: ["Atta"], remove: ["Rana"])
       }
 
-      animals_at_selva().body
+      short_key_at("selva", "animals").body
     })
 
-    after = animals_at_selva().body
+    after = short_key_at("selva", "animals").body
     expect before != after and replies.all(body => body == before or body == after)
   })
 }
@@ -654,8 +676,8 @@ test "wording comes back exactly as it was written" {
     set_up_selva()
     body = json.object().put("title", "Animales").put("questions", questions).finish()
     expect admin().put("/keys/animals", body).status() == 200
-    expect animals_at_selva().text_at("questions.0.text") == wording
-    expect animals_at_selva().text_at("questions.0.answers.1.text") == wording
+    expect short_key_at("selva", "animals").text_at("questions.0.text") == wording
+    expect short_key_at("selva", "animals").text_at("questions.0.answers.1.text") == wording
 
     refused = admin().put("/keys/animals", body.replace(`\u0001`, `\u0000`))
     expect refused.status() == 400 and refused.contains("NUL character")
@@ -668,20 +690,16 @@ test "a species stays in the short key if its name has a character that nobody c
     _ = put_key(admin(), "animals", "1: Boa | Hy\u{ad}la | Rana")
     _ = put_reserve(admin(), "selva", [])
     _ = change_list(admin(), "selva", add: ["\u{feff}Boa", "Hyla", "Rana"])
-    expect animals_at_selva().json_at("unreachable") == "[]"
-    expect animals_at_selva().int_at("questions.0.answers.size") == 3
+    expect short_key_at("selva", "animals").json_at("unreachable") == "[]"
+    expect short_key_at("selva", "animals").int_at("questions.0.answers.size") == 3
   })
-}
-
-fn separate_at_selva(query: Str) -> Reply {
-  anonymous().get("/reserves/selva/keys/animals/separate?{query}")
 }
 
 test "anyone gets the question that separates two species, numbered as in the short key" {
   with_server(() => {
     set_up_selva()
-    found = separate_at_selva("first=RANA&second=hyla")
-    expect found.json_at("question") == animals_at_selva().json_at("questions.1")
+    found = separate_at("selva", "animals", "RANA", "hyla")
+    expect found.json_at("question") == short_key_at("selva", "animals").json_at("questions.1")
     expect found.json_at("answers_for_first") == `["frogs2b"]`
     expect found.json_at("answers_for_second") == `["frogs2a"]`
     expect found.json_at("route") == `[{"question":1,"answer":"animals1a"}]`
@@ -695,10 +713,10 @@ test "the question for two species warns of a missing key, which could lead to e
     set_up_selva()
     _ = put_key(admin(), "animals", "1: 2 | Boa; 2: Hyla | @snakes")
     _ = put_key(admin(), "snakes", "1: Boa | Bothrops")
-    expect separate_at_selva("first=Hyla&second=Boa").int_at("question.source.question") == 2
+    expect separate_at("selva", "animals", "Hyla", "Boa").int_at("question.source.question") == 2
 
     _ = admin().delete("/keys/snakes")
-    found = separate_at_selva("first=Hyla&second=Boa")
+    found = separate_at("selva", "animals", "Hyla", "Boa")
     expect found.json_at("answers_for_first") == `["animals1a"]`
     expect found.json_at("missing_keys") == `["snakes"]`
   })
@@ -707,11 +725,11 @@ test "the question for two species warns of a missing key, which could lead to e
 test "when no question separates two species, the reply says why" {
   with_server(() => {
     set_up_selva()
-    expect separate_at_selva("first=Boa").status() == 400
-    expect separate_at_selva("first=Boa&second=boa").text_at("code") == "same_species"
-    expect separate_at_selva("first=Atta&second=Boa").text_at("error")
+    expect ask_at("selva", "animals", "/separate?first=Boa").status() == 400
+    expect separate_at("selva", "animals", "Boa", "boa").text_at("code") == "same_species"
+    expect separate_at("selva", "animals", "Atta", "Boa").text_at("error")
       == "the first species isn't on the reserve's list"
-    expect separate_at_selva("first=Boa&second=Bufo").text_at("error")
+    expect separate_at("selva", "animals", "Boa", "Bufo").text_at("error")
       == "this key doesn't reach the second species"
   })
 }
@@ -727,11 +745,12 @@ test "an older key with the same words for two species is served, but doesn't se
   test_db.run(main, database.Migrations.steps, inserts: [older], () => {
     _ = put_reserve(admin(), "selva", [])
     _ = change_list(admin(), "selva", add: ["Bufo", "Hyla", "Rana"])
-    expect animals_at_selva().int_at("questions.0.answers.size") == 3
+    expect short_key_at("selva", "animals").int_at("questions.0.answers.size") == 3
 
-    refused = separate_at_selva("first=Hyla&second=Rana")
+    refused = separate_at("selva", "animals", "Hyla", "Rana")
     expect refused.status() == 422 and refused.text_at("code") == "same_wording"
-    expect separate_at_selva("first=Hyla&second=Bufo").json_at("answers_for_first") == `["Green"]`
+    expect separate_at("selva", "animals", "Hyla", "Bufo").json_at("answers_for_first")
+      == `["Green"]`
   })
 }
 
@@ -743,12 +762,12 @@ test "a subspecies stands for its species until it's listed, but a species never
     _ = put_key(admin(), "snakes", snakes)
     _ = put_reserve(admin(), "selva", [])
     _ = change_list(admin(), "selva", add: ["Imantodes", "Imantodes cenchoa"])
-    before = anonymous().get("/reserves/selva/keys/snakes")
+    before = short_key_at("selva", "snakes")
     expect before.json_at("start") == `{"species":"Imantodes cenchoa"}`
     expect before.json_at("unreachable") == `["Imantodes"]`
 
     _ = change_list(admin(), "selva", add: ["Imantodes cenchoa semifasciatus"])
-    after = anonymous().get("/reserves/selva/keys/snakes")
+    after = short_key_at("selva", "snakes")
     expect after.int_at("questions.size") == 1
     expect after.json_at("questions.0.answers")
       == `[{"text":"snakes1a","to":{"species":"Imantodes cenchoa"}},`
@@ -760,29 +779,25 @@ test "a subspecies stands for its species until it's listed, but a species never
 
 const older_frogs: Str = "1: 2 | 3; 2: Bufo marinus (Linnaeus, 1758) | Bufo coniferus; 3: Dendrobates pumilio | Dendrobates auratus (Girard, 1855)"
 
-fn frogs_at(reserve: Str, rest: Str = "") -> Reply {
-  anonymous().get("/reserves/{reserve}/keys/frogs{rest}")
-}
-
 test "a key with older names reaches the species that a reserve has given those names" {
   with_server(() => {
     (rafa, _) = set_up_frog_lists()
     _ = put_key(admin(), "frogs", older_frogs)
-    before = frogs_at("la-selva")
+    before = short_key_at("la-selva", "frogs")
     expect before.json_at("start") == `{"species":"Dendrobates auratus"}`
     expect before.json_at("unreachable") == json.encode(listed_frogs[1..])
 
     _ = change_list(rafa, "la-selva", add_names: older_names)
-    after = frogs_at("la-selva")
+    after = short_key_at("la-selva", "frogs")
     expect after.int_at("questions.size") == 3 and after.json_at("unreachable") == "[]"
     expect after.text_at("questions.1.answers.0.to.species") == "Rhinella horribilis"
-    expect frogs_at("tirimbina").body == before.body
+    expect short_key_at("tirimbina", "frogs").body == before.body
 
-    found = frogs_at("la-selva", "/separate?first=bufo+marinus+L.&second=Incilius+coniferus")
+    found = separate_at("la-selva", "frogs", "bufo marinus L.", "Incilius coniferus")
     expect found.text_at("question.text") == "frogs2?"
     expect found.json_at("route") == `[{"question":1,"answer":"frogs1a"}]`
 
-    same = frogs_at("la-selva", "/separate?first=Bufo+marinus&second=Rhinella+horribilis")
+    same = separate_at("la-selva", "frogs", "Bufo marinus", "Rhinella horribilis")
     expect same.status() == 400 and same.text_at("code") == "same_species"
   })
 }
@@ -795,7 +810,8 @@ test "other names follow a species that's respelled or renamed, and go when it's
 
     _ = change_list(rafa, "la-selva", add: ["OOPHAGA pumilio"])
     expect other_names_at("la-selva")[2] == ("Dendrobates pumilio", "OOPHAGA pumilio")
-    expect frogs_at("la-selva").text_at("questions.2.answers.0.to.species") == "OOPHAGA pumilio"
+    expect short_key_at("la-selva", "frogs").text_at("questions.2.answers.0.to.species")
+      == "OOPHAGA pumilio"
 
     _ = change_list(
       rafa,
@@ -804,16 +820,18 @@ test "other names follow a species that's respelled or renamed, and go when it's
       remove: ["Rhinella horribilis"],
       add_names: [("Bufo marinus", "Rhinella marina"), ("Rhinella horribilis", "Rhinella marina")],
     )
-    expect frogs_at("la-selva").text_at("questions.1.answers.0.to.species") == "Rhinella marina"
+    expect short_key_at("la-selva", "frogs").text_at("questions.1.answers.0.to.species")
+      == "Rhinella marina"
 
     _ = change_list(rafa, "la-selva", remove: ["Incilius coniferus"])
     expect other_names_at("la-selva").map(pair => copy pair.0)
       == ["Bufo marinus", "Dendrobates pumilio", "Rhinella horribilis"]
-    expect frogs_at("la-selva").int_at("questions.size") == 2
-    expect frogs_at("la-selva").text_at("questions.0.answers.0.to.species") == "Rhinella marina"
+    expect short_key_at("la-selva", "frogs").int_at("questions.size") == 2
+    expect short_key_at("la-selva", "frogs").text_at("questions.0.answers.0.to.species")
+      == "Rhinella marina"
 
     _ = change_list(rafa, "la-selva", add: ["Incilius coniferus"])
-    expect frogs_at("la-selva").json_at("unreachable") == `["Incilius coniferus"]`
+    expect short_key_at("la-selva", "frogs").json_at("unreachable") == `["Incilius coniferus"]`
   })
 }
 
@@ -832,11 +850,11 @@ fn set_up_anura(loquax: Str, loquax_again: Str, mimus: Str) {
 test "a circle that only has other names is followed as if it had the listed ones" {
   with_server(() => {
     set_up_anura("Tlalocohyla loquax", "Tlalocohyla loquax", "Craugastor mimus")
-    as_listed = anonymous().get("/reserves/selva/keys/anura")
+    as_listed = short_key_at("selva", "anura")
     expect as_listed.int_at("questions.size") == 4 and as_listed.json_at("cut_links") == "[]"
 
     set_up_anura("Hyla loquax", "hyla LOQUAX", "Eleutherodactylus mimus")
-    expect anonymous().get("/reserves/selva/keys/anura").body == as_listed.body
+    expect short_key_at("selva", "anura").body == as_listed.body
   })
 }
 
@@ -844,7 +862,7 @@ test "anyone can see which names matched, and which species the others may be" {
   with_server(() => {
     (rafa, _) = set_up_frog_lists()
     _ = put_key(admin(), "frogs", older_frogs)
-    before = frogs_at("la-selva", "/names").body
+    before = names_at("la-selva", "frogs").body
     expect before
       == [
         `{"names":[`,
@@ -857,12 +875,12 @@ test "anyone can see which names matched, and which species the others may be" {
       ].join("")
 
     _ = change_list(rafa, "la-selva", add_names: older_names)
-    expect frogs_at("la-selva", "/names").text_at("names.1.species") == "Rhinella horribilis"
-    expect frogs_at("tirimbina", "/names").body == before
+    expect names_at("la-selva", "frogs").text_at("names.1.species") == "Rhinella horribilis"
+    expect names_at("tirimbina", "frogs").body == before
 
-    for path in ["/reserves/mars/keys/frogs", "/reserves/la-selva/keys/toads"] {
-      refused = anonymous().get("{path}/names")
-      expect refused.status() == 404 and refused.body == anonymous().get(path).body
+    for (reserve, key) in [("mars", "frogs"), ("la-selva", "toads")] {
+      refused = names_at(reserve, key)
+      expect refused.status() == 404 and refused.body == short_key_at(reserve, key).body
     }
   })
 }
@@ -870,7 +888,7 @@ test "anyone can see which names matched, and which species the others may be" {
 test "a name that several linked keys use has one entry" {
   with_server(() => {
     set_up_anura("Hyla loquax", "hyla LOQUAX", "Eleutherodactylus mimus")
-    found = anonymous().get("/reserves/selva/keys/anura/names")
+    found = names_at("selva", "anura")
     expect found.json_at("names")
       == [
         `[{"name":"Eleutherodactylus mimus","keys":["ground"],`,
@@ -879,7 +897,7 @@ test "a name that several linked keys use has one entry" {
       ].join("")
 
     _ = admin().delete("/keys/tree")
-    expect anonymous().get("/reserves/selva/keys/anura/names").json_at("missing_keys") == `["tree"]`
+    expect names_at("selva", "anura").json_at("missing_keys") == `["tree"]`
   })
 }
 
@@ -897,16 +915,14 @@ fn set_up_walk() {
 
 const on_the_trail: List<Text> = ["Rhinella horribilis", "Oophaga pumilio", "Dendrobates auratus"]
 
-fn only(chosen: [Text]) -> Text { chosen.map(name => "only={name.percent_encode()}").join("&") }
-fn handout(chosen: [Text]) -> Reply { frogs_at("la-selva", "?{only(chosen)}") }
-
 test "anyone gets a key to just the species that they choose, in any order, and nothing is saved" {
   with_server(() => {
     set_up_walk()
-    (whole, list) = (frogs_at("la-selva").body, anonymous().get("/reserves/la-selva/species").body)
+    (whole, list) =
+      (short_key_at("la-selva", "frogs").body, anonymous().get("/reserves/la-selva/species").body)
 
     for order in [[0, 1, 2], [0, 2, 1], [1, 0, 2], [1, 2, 0], [2, 0, 1], [2, 1, 0]] {
-      expect handout(order.map(at => copy on_the_trail[at])).body
+      expect short_key_at("la-selva", "frogs", only: order.map(at => copy on_the_trail[at])).body
         == [
           `{"start":{"question":1},"questions":[`,
           `{"number":1,"text":"frogs1?","source":{"key":"frogs","question":1},"answers":[`,
@@ -919,10 +935,11 @@ test "anyone gets a key to just the species that they choose, in any order, and 
         ].join("")
     }
 
-    after = frogs_at("la-selva")
+    after = short_key_at("la-selva", "frogs")
     expect after.int_at("questions.size") == 3
     expect after.json_at("unreachable") == `["Smilisca puma"]`
-    expect after.body == whole and handout(listed_frogs + ["Smilisca puma"]).body == whole
+    expect after.body == whole
+      and short_key_at("la-selva", "frogs", only: listed_frogs + ["Smilisca puma"]).body == whole
     expect anonymous().get("/reserves/la-selva/species").body == list
   })
 }
@@ -930,12 +947,18 @@ test "anyone gets a key to just the species that they choose, in any order, and 
 test "a species is chosen by any name that stands for it, and counts once" {
   with_server(() => {
     set_up_walk()
-    key = handout(["bufo marinus L.", "RHINELLA horribilis", "Incilius coniferus (Cope, 1862)"])
+    key = short_key_at("la-selva", "frogs", only: [
+      "bufo marinus L.",
+      "RHINELLA horribilis",
+      "Incilius coniferus (Cope, 1862)",
+    ])
     expect key.int_at("questions.size") == 1
     expect key.json_at("questions.0.answers")
       == `[{"text":"frogs2a","to":{"species":"Rhinella horribilis"}},`
         + `{"text":"frogs2b","to":{"species":"Incilius coniferus"}}]`
-    expect handout(["Smilisca puma", "smilisca PUMA"]).json_at("unreachable") == `["Smilisca puma"]`
+    expect short_key_at("la-selva", "frogs", only: ["Smilisca puma", "smilisca PUMA"])
+        .json_at("unreachable")
+      == `["Smilisca puma"]`
   })
 }
 
@@ -943,9 +966,10 @@ test "a key to one reachable species, or to none, has no questions" {
   with_server(() => {
     set_up_walk()
     rest = `"questions":[],"unreachable":["Smilisca puma"],"undecided":[],"missing_keys":["glass-frogs"],"cut_links":[]}`
-    expect handout(["Smilisca puma", "Oophaga pumilio"]).body
+    expect short_key_at("la-selva", "frogs", only: ["Smilisca puma", "Oophaga pumilio"]).body
       == `{"start":{"species":"Oophaga pumilio"},` + rest
-    expect handout(["Smilisca puma"]).body == `{"start":null,` + rest
+    expect short_key_at("la-selva", "frogs", only: ["Smilisca puma"]).body
+      == `{"start":null,` + rest
   })
 }
 
@@ -953,14 +977,15 @@ test "a choice that isn't local is refused, and the reply quotes the first" {
   with_server(() => {
     set_up_walk()
     chosen: List<Text> = ["Oophaga pumilio", "Oophaga granulifera", "Atta cephalotes"]
-    refused = handout(chosen)
+    refused = short_key_at("la-selva", "frogs", only: chosen)
     expect refused.status() == 422
     expect refused.body
       == `{"error":"Oophaga granulifera isn't on the reserve's list","code":"not_local","field":"only[1]"}`
-    expect handout([`"{name}"  &ñ`]).text_at("error") == `"{name}"  &ñ isn't on the reserve's list`
+    expect short_key_at("la-selva", "frogs", only: [`"{name}"  &ñ`]).text_at("error")
+      == `"{name}"  &ñ isn't on the reserve's list`
 
-    for path in ["/reserves/la-selva/keys/toads", "/reserves/mars/keys/frogs"] {
-      expect anonymous().get("{path}?{only(chosen)}").status() == 404
+    for (reserve, key) in [("la-selva", "toads"), ("mars", "frogs")] {
+      expect short_key_at(reserve, key, only: chosen).status() == 404
     }
   })
 }
@@ -969,13 +994,16 @@ test "a choice gets 400 just as `first` would, even after one that isn't local" 
   with_server(() => {
     set_up_walk()
     for value in ["", "+", "%C2%A0", "Oophaga%0Apumilio", "%00", "%FF", "%zz", "x".repeat(301)] {
-      expect frogs_at("la-selva", "/separate?first={value}&second=Smilisca+puma").status() == 400
-      expect frogs_at("la-selva", "?only={value}").status() == 400
-      expect frogs_at("la-selva", "?only=Atta&only={value}&only=Smilisca+puma").status() == 400
+      expect ask_at("la-selva", "frogs", "/separate?first={value}&second=Smilisca+puma").status()
+        == 400
+      expect ask_at("la-selva", "frogs", "?only={value}").status() == 400
+      expect ask_at("la-selva", "frogs", "?only=Atta&only={value}&only=Smilisca+puma").status()
+        == 400
     }
 
-    expect frogs_at("la-selva", "?only").status() == 400
-    expect handout(["Oophaga pumilio ".pad_end(300, 'x')]).status() == 200
+    expect ask_at("la-selva", "frogs", "?only").status() == 400
+    expect short_key_at("la-selva", "frogs", only: ["Oophaga pumilio ".pad_end(300, 'x')]).status()
+      == 200
   })
 }
 
@@ -983,13 +1011,14 @@ test "`names` ignores a choice, and a short key ignores the rest of its query" {
   with_server(() => {
     set_up_walk()
     for query in ["only=Oophaga+pumilio", "only=Atta", "only="] {
-      expect frogs_at("la-selva", "/names?{query}").body == frogs_at("la-selva", "/names").body
+      expect ask_at("la-selva", "frogs", "/names?{query}").body
+        == names_at("la-selva", "frogs").body
     }
 
     for query in [
       "", "&", "=", "from=poster", "a=1&a=2", "first=", "a=%zz", "a=%FF", "%zz=1", "%FF",
     ] {
-      expect frogs_at("la-selva", "?{query}").body == frogs_at("la-selva").body
+      expect ask_at("la-selva", "frogs", "?{query}").body == short_key_at("la-selva", "frogs").body
     }
   })
 }
@@ -1000,10 +1029,10 @@ test "a listed subspecies is never taken for its chosen species" {
     _ = put_key(admin(), "frogs", "1: Oophaga pumilio typographa | Dendrobates auratus")
     _ = change_list(admin(), "la-selva", add: ["Oophaga pumilio typographa"])
 
-    key = handout(["Oophaga pumilio", "Dendrobates auratus"])
+    key = short_key_at("la-selva", "frogs", only: ["Oophaga pumilio", "Dendrobates auratus"])
     expect key.text_at("questions.0.answers.0.to.species") == "Oophaga pumilio typographa"
     expect key.json_at("unreachable") == `["Oophaga pumilio"]`
-    expect frogs_at("la-selva", "/names").text_at("names.1.species") == "Oophaga pumilio typographa"
+    expect names_at("la-selva", "frogs").text_at("names.1.species") == "Oophaga pumilio typographa"
   })
 }
 
@@ -1017,28 +1046,27 @@ test "a tangle of grasses costs a key to frogs no links" {
       _ = change_list(admin(), "la-selva", add: ["Grass sp{n}"])
     }
 
-    expect anonymous().get("/reserves/la-selva/keys/life").int_at("cut_links.size") > 0
-    expect anonymous().get("/reserves/la-selva/keys/life?{only(on_the_trail)}").body
-      == handout(on_the_trail).body
+    expect short_key_at("la-selva", "life").int_at("cut_links.size") > 0
+    expect short_key_at("la-selva", "life", only: on_the_trail).body
+      == short_key_at("la-selva", "frogs", only: on_the_trail).body
   })
-}
-
-fn separate_among(chosen: [Text], first: Str, second: Str) -> Reply {
-  confused = "first={first.percent_encode()}&second={second.percent_encode()}"
-  frogs_at("la-selva", "/separate?{confused}&{only(chosen)}")
 }
 
 test "the question for two chosen species is numbered as in their key" {
   with_server(() => {
     set_up_walk()
-    found = separate_among(on_the_trail, "Oophaga pumilio", "Dendrobates auratus")
+    found =
+      separate_at("la-selva", "frogs", "Oophaga pumilio", "Dendrobates auratus", only: on_the_trail)
     expect found.int_at("question.number") == 2
-    expect found.json_at("question") == handout(on_the_trail).json_at("questions.1")
+    expect found.json_at("question")
+      == short_key_at("la-selva", "frogs", only: on_the_trail).json_at("questions.1")
     expect found.json_at("route") == `[{"question":1,"answer":"frogs1b"}]`
-    expect separate_among([], "Oophaga pumilio", "Dendrobates auratus").int_at("question.number")
+    expect separate_at("la-selva", "frogs", "Oophaga pumilio", "Dendrobates auratus")
+        .int_at("question.number")
       == 3
 
-    by_older_name = separate_among(on_the_trail, "Bufo marinus L.", "Oophaga pumilio")
+    by_older_name =
+      separate_at("la-selva", "frogs", "Bufo marinus L.", "Oophaga pumilio", only: on_the_trail)
     expect by_older_name.json_at("answers_for_first") == `["frogs1a"]`
   })
 }
@@ -1053,20 +1081,26 @@ test "two species are only separated if both are chosen and reached" {
       ("Incilius coniferus", "Incilius coniferus", "first"),
       ("Oophaga pumilio auct.", "Dendrobates auratus", "first"),
     ] {
-      refused = separate_among(on_the_trail, first, second)
+      refused = separate_at("la-selva", "frogs", first, second, only: on_the_trail)
       expect refused.status() == 422 and refused.text_at("code") == "not_local"
       expect refused.text_at("error") == "the {which} species isn't among those chosen"
     }
 
-    unreached = separate_among(on_the_trail + ["Smilisca puma"], "Smilisca puma", "Oophaga pumilio")
+    unreached = separate_at(
+      "la-selva",
+      "frogs",
+      "Smilisca puma",
+      "Oophaga pumilio",
+      only: on_the_trail + ["Smilisca puma"],
+    )
     expect unreached.status() == 422 and unreached.text_at("code") == "unreachable"
 
-    expect separate_among(["Atta"], "Boa", "Hyla").body == handout(["Atta"]).body
-    expect separate_among([""], "Oophaga pumilio", "Dendrobates auratus").status() == 400
-    expect anonymous()
-        .get("/reserves/la-selva/keys/toads/separate?first=a&second=b&only=c")
+    expect separate_at("la-selva", "frogs", "Boa", "Hyla", only: ["Atta"]).body
+      == short_key_at("la-selva", "frogs", only: ["Atta"]).body
+    expect separate_at("la-selva", "frogs", "Oophaga pumilio", "Dendrobates auratus", only: [""])
         .status()
-      == 404
+      == 400
+    expect ask_at("la-selva", "toads", "/separate?first=a&second=b&only=c").status() == 404
   })
 }
 
@@ -1084,18 +1118,16 @@ fn set_up_ingas() {
   _ = change_list(admin(), "la-selva", add: two_ingas + others)
 }
 
-fn ingas(rest: Str) -> Reply { anonymous().get("/reserves/la-selva/keys/ingas{rest}") }
-
 test "choosing a species chooses its listed subspecies too, each under its own name" {
   with_server(() => {
     set_up_ingas()
-    key = ingas("?{only(two_ingas)}")
+    key = short_key_at("la-selva", "ingas", only: two_ingas)
     expect key.int_at("questions.size") == 3
     expect key.json_at("questions.2.answers.0")
       == `{"text":"ingas3a","to":{"species":"Inga alba minor"}}`
     expect key.json_at("unreachable") == `["Inga alba (Sw.) Willd."]`
 
-    found = ingas("/separate?first=Inga+alba+minor&second=Inga+vera&{only(two_ingas)}")
+    found = separate_at("la-selva", "ingas", "Inga alba minor", "Inga vera", only: two_ingas)
     expect found.int_at("question.number") == 3
     expect found.json_at("question") == key.json_at("questions.2")
   })
@@ -1104,7 +1136,7 @@ test "choosing a species chooses its listed subspecies too, each under its own n
 test "choosing a subspecies doesn't choose its species" {
   with_server(() => {
     set_up_ingas()
-    key = ingas("?only=Inga+alba+minor&only=Inga+vera")
+    key = ask_at("la-selva", "ingas", "?only=Inga+alba+minor&only=Inga+vera")
     expect key.int_at("questions.size") == 2 and key.json_at("unreachable") == "[]"
     expect key.json_at("questions.0.answers.0") == `{"text":"ingas1a","to":{"species":"Inga vera"}}`
   })
@@ -1120,13 +1152,14 @@ test "a choice that's sent with brackets is refused, and doesn't get the whole r
       "?only%5B0%5D=Inga+alba&only=Inga+vera",
       "/separate?first=Inga+alba&second=Inga+vera&only[]=Inga+alba",
     ] {
-      refused = ingas(rest)
+      refused = ask_at("la-selva", "ingas", rest)
       expect refused.status() == 400
       expect refused.text_at("error") == repeat_only
     }
 
-    expect ingas("/names?only[]=x").body == ingas("/names").body
-    expect ingas("?utm_source=x").body == ingas("").body
+    expect ask_at("la-selva", "ingas", "/names?only[]=x").body == names_at("la-selva", "ingas").body
+    expect ask_at("la-selva", "ingas", "?utm_source=x").body
+      == short_key_at("la-selva", "ingas").body
   })
 }
 
@@ -1156,12 +1189,15 @@ test "a parameter is refused just if its name begins with only[, however it's se
         "?a=1", "?only=Inga+vera", "/separate?first=Inga+alba&second=Inga+vera", "/names?",
       ] {
         (route, query) = path.cut('?')
-        reply = ingas(pick(edit rng, ["{path}&{parameter}", "{route}?{parameter}&{query else ""}"]))
+        reply = ask_at("la-selva", "ingas", pick(edit rng, [
+          "{path}&{parameter}",
+          "{route}?{parameter}&{query else ""}",
+        ]))
         if start == "only[" and route != "/names" {
           expect reply.status() == 400
           expect reply.text_at("error") == repeat_only
         } else {
-          expect reply.status() == 200 and reply.body == ingas(path).body
+          expect reply.status() == 200 and reply.body == ask_at("la-selva", "ingas", path).body
         }
       }
     }
@@ -1171,10 +1207,16 @@ test "a parameter is refused just if its name begins with only[, however it's se
 test "classes that choose at once each get their own key" {
   with_server(() => {
     set_up_walk()
-    alone = List.filled_by(5, count => handout(listed_frogs[..count]).body)
+    alone = List.filled_by(
+      5,
+      count => short_key_at("la-selva", "frogs", only: listed_frogs[..count]).body,
+    )
     expect Set.of(alone).size == 5
     expect tasks
-      .map_index(20, i => handout(listed_frogs[..i % 5]).body == alone[i % 5])
+      .map_index(
+        20,
+        i => short_key_at("la-selva", "frogs", only: listed_frogs[..i % 5]).body == alone[i % 5],
+      )
       .all(is_own => is_own)
   })
 }
@@ -1200,16 +1242,18 @@ fn name_dendrobates() {
 test "a short key warns of each removed answer that only gives a local species' genus" {
   with_server(() => {
     set_up_throats()
-    key = handout([])
+    key = short_key_at("la-selva", "frogs")
     expect key.int_at("questions.size") == 1 and key.text_at("questions.0.text") == "frogs2?"
     expect key.json_at("undecided") == `["Oophaga spp."]`
-    expect separate_among([], two_oophaga[0], two_oophaga[1]).json_at("undecided")
+    expect separate_at("la-selva", "frogs", two_oophaga[0], two_oophaga[1]).json_at("undecided")
       == `["Oophaga spp."]`
 
     name_dendrobates()
-    expect handout([]).json_at("undecided") == `["Dendrobates","Oophaga spp."]`
-    expect handout(["Oophaga granulifera"]).json_at("undecided") == `["Oophaga spp."]`
-    expect handout(["Smilisca puma"]).json_at("undecided") == "[]"
+    expect short_key_at("la-selva", "frogs").json_at("undecided")
+      == `["Dendrobates","Oophaga spp."]`
+    expect short_key_at("la-selva", "frogs", only: ["Oophaga granulifera"]).json_at("undecided")
+      == `["Oophaga spp."]`
+    expect short_key_at("la-selva", "frogs", only: ["Smilisca puma"]).json_at("undecided") == "[]"
   })
 }
 
@@ -1218,19 +1262,23 @@ test "an answer that only gives a genus is kept if its name is listed, and chose
     set_up_throats()
     name_dendrobates()
     _ = change_list(admin(), "la-selva", add: ["Oophaga spp."])
-    key = handout([])
+    key = short_key_at("la-selva", "frogs")
     expect key.int_at("questions.size") == 2
     expect key.json_at("questions.0.answers.1")
       == `{"text":"frogs1b","to":{"species":"Oophaga spp."}}`
     expect key.json_at("undecided") == `["Dendrobates"]`
-    expect separate_among([], two_oophaga[0], two_oophaga[1]).json_at("route")
+    expect separate_at("la-selva", "frogs", two_oophaga[0], two_oophaga[1]).json_at("route")
       == `[{"question":1,"answer":"frogs1a"}]`
 
-    expect handout(two_oophaga).int_at("questions.size") == 1
-    expect handout(two_oophaga).json_at("undecided") == `["Dendrobates","Oophaga spp."]`
-    expect separate_among(two_oophaga, two_oophaga[0], two_oophaga[1]).json_at("undecided")
+    expect short_key_at("la-selva", "frogs", only: two_oophaga).int_at("questions.size") == 1
+    expect short_key_at("la-selva", "frogs", only: two_oophaga).json_at("undecided")
       == `["Dendrobates","Oophaga spp."]`
-    expect handout(two_oophaga + ["Oophaga spp."]).json_at("questions") == key.json_at("questions")
+    expect separate_at("la-selva", "frogs", two_oophaga[0], two_oophaga[1], only: two_oophaga)
+        .json_at("undecided")
+      == `["Dendrobates","Oophaga spp."]`
+    expect short_key_at("la-selva", "frogs", only: two_oophaga + ["Oophaga spp."])
+        .json_at("questions")
+      == key.json_at("questions")
   })
 }
 
@@ -1259,14 +1307,14 @@ fn name_in_a_genus(edit rng: Rng) -> Text {
 fn words_in(name: Str) -> List<Text> { names.reading(name).split(' ').map(word => copy word) }
 
 // The entries of `names` that a short key has to warn of, in the words of README.md.
-fn expected_undecided(key: Reply) -> List<Text> {
-  saved = json.decode<SpeciesList>(anonymous().get("/reserves/la-selva/species").body)
+fn expected_undecided(reserve: Str, start: Str, key: Reply) -> List<Text> {
+  saved = json.decode<SpeciesList>(anonymous().get("/reserves/{reserve}/species").body)
   local = saved.species.filter(species => key.body.contains("\{\"species\":{json.quote(species)}}"))
     + json.decode<List<Text>>(key.json_at("unreachable"))
   known =
     local + saved.other_names.filter(pair => local.has(pair.species)).map(pair => copy pair.name)
 
-  json.decode<key_names.KeyNames>(frogs_at("la-selva", "/names").body).names
+  json.decode<key_names.KeyNames>(names_at(reserve, start).body).names
     .filter(entry => {
       words = words_in(entry.name)
       words[1..].join(" ") is "" | "sp." | "spp."
@@ -1301,8 +1349,8 @@ test "each name that may be a local species, but gives no more than its genus, i
         _ = change_list(admin(), "la-selva", add_names: [(name_in_a_genus(edit rng), species)])
       }
 
-      key = handout(listed.filter(_ => rng.below(2) == 0))
-      expect key.json_at("undecided") == json.encode(expected_undecided(key))
+      key = short_key_at("la-selva", "frogs", only: listed.filter(_ => rng.below(2) == 0))
+      expect key.json_at("undecided") == json.encode(expected_undecided("la-selva", "frogs", key))
     }
   })
 }
@@ -1398,12 +1446,12 @@ test "blank text that was saved earlier is still served, and a ranger can remove
     expect anonymous().get("/keys/inga").text_at("title") == "\u{ad}"
     expect anonymous().get("/keys/inga").text_at("questions.0.answers.0.text") == "\u{200b}"
 
-    short = anonymous().get("/reserves/selva/keys/inga")
+    short = short_key_at("selva", "inga")
     expect short.text_at("questions.0.text") == "\u{2060}"
     expect short.text_at("questions.0.answers.0.text") == "\u{200b}"
     expect short.text_at("questions.0.answers.0.to.species") == "Inga alba"
     expect short.text_at("questions.0.answers.2.to.species") == "\u{feff}"
-    found = anonymous().get("/reserves/selva/keys/inga/separate?first=%EF%BB%BF&second=Inga+alba")
+    found = ask_at("selva", "inga", "/separate?first=%EF%BB%BF&second=Inga+alba")
     expect found.text_at("answers_for_second.0") == "\u{200b}"
 
     rafa = add_account("rafa", "ranger")
@@ -1418,7 +1466,7 @@ test "a name may have one of Unicode's own line breaks, which matches as a space
     _ = put_reserve(admin(), "selva", [])
     expect put_key(admin(), "inga", "1: {name} | Inga vera").status() == 201
     expect change_list(admin(), "selva", add: ["Inga alba", name]).int_at("species_count") == 1
-    expect anonymous().get("/reserves/selva/keys/inga").text_at("start.species") == name
+    expect short_key_at("selva", "inga").text_at("start.species") == name
   })
 }
 
@@ -1461,13 +1509,15 @@ fn swap_bufo_and_rhinella() -> Reply {
 test "short keys come back after the database has been down" {
   with_server(() => {
     set_up_selva()
-    before = animals_at_selva().body
+    before = short_key_at("selva", "animals").body
 
     // That's more requests than there are turns, so none may keep its turn when it fails.
     set_peer("sql", :down)
-    expect tasks.map_index(8, _ => animals_at_selva().status()).all(status => status == 503)
+    expect tasks
+      .map_index(8, _ => short_key_at("selva", "animals").status())
+      .all(status => status == 503)
     set_peer("sql", :ok)
-    expect becomes_true(1m, () => animals_at_selva().body == before)
+    expect becomes_true(1m, () => short_key_at("selva", "animals").body == before)
   })
 }
 
@@ -1525,8 +1575,8 @@ fn set_up_reserve(name: Str) -> Customer {
   _ = change_list(keeper, reserve, add: ["Atta", "Hyla", "Rana"])
   _ = change_list(keeper, reserve, add: ["Boa"], remove: ["Atta"])
   _ = change_list(keeper, reserve, add_names: [("Lithobates", "Rana")], remove_names: ["Hylella"])
-  _ = anonymous().get("/reserves/{reserve}/keys/{key}?only=Hyla")
-  _ = anonymous().get("/reserves/{reserve}/keys/{key}/separate?first=Hyla&second=Rana")
+  _ = short_key_at(reserve, key, only: ["Hyla"])
+  _ = separate_at(reserve, key, "Hyla", "Rana")
 
   Customer {
     people: [author, keeper, rival, visitor],
@@ -1735,8 +1785,7 @@ fn Saved.post_ranger(edit self, reserve: Text, ranger: Text) {
 }
 
 fn Saved.expect_short_key(self, reserve: Text, start: Text) {
-  path = "/reserves/{reserve}/keys/{start}"
-  reply = anonymous().get(path)
+  reply = short_key_at(reserve, start)
   if not @keys.has(start) {
     expect reply.status() == 404
     return
@@ -1744,8 +1793,7 @@ fn Saved.expect_short_key(self, reserve: Text, start: Text) {
 
   SpeciesList { species: local, other_names: pairs } = @lists[reserve].served()
   list = Checklist.of(local, pairs)
-  expect anonymous().get("{path}/names").body
-    == json.encode(key_names.of(@keys.values(), start, list))
+  expect names_at(reserve, start).body == json.encode(key_names.of(@keys.values(), start, list))
 
   made = reserve_key.of(@keys.values(), start, list)
   expect json.decode<ShortKey>(reply.body) == made.short
@@ -1753,8 +1801,7 @@ fn Saved.expect_short_key(self, reserve: Text, start: Text) {
   if local.size < 2 { return }
 
   (first, second) = (local[0], local[local.size - 1])
-  query = "first={first.upper_ascii().percent_encode()}&second={second.percent_encode()}"
-  advice = anonymous().get("{path}/separate?{query}")
+  advice = separate_at(reserve, start, first.upper_ascii(), second)
   if separate.best(made.short, first, second) is some(found) {
     expect json.decode<Separation>(advice.body) == found
 
