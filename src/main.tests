@@ -1,83 +1,29 @@
 // These tests run the real server beside an empty database, on a simulated network and clock.
 import json
-import keys { FakeKeys }
 import random { Rng }
 import sql
 import tasks
 import unicode
 import server/access_test { Customer }
-import server/db { Schema }
-import server/scenarios {
-  Reply, TestClient, anonymous, as_user, becomes_true, kill, set_peer, start, wait,
-}
+import server/scenarios { Reply, TestClient, anonymous, becomes_true, kill, set_peer, start, wait }
 import server/test_db
 import ./checklist { Checklist, OtherName }
 import ./follow { LinkedKey }
 import ./key_names
 import ./names
-import ./samples { questions_of }
 import ./reserve_key
 import ./reserves { SpeciesList }
+import ./samples { pick, questions_of }
 import ./separate { Separation }
 import ./short_key { ShortKey }
-
-with scenarios
-
-const admin_token: Str = "the admin's token for tests"
-
-// The test database accepts any client, so its password is empty.
-with Keys, KeyChecks =
-  FakeKeys.with_keys([("DATABASE_URL", "".bytes), ("ADMIN_TOKEN", admin_token.bytes)])
-
-fn with_server(scene: fn()) { test_db.run(main, database.Migrations.steps, scene) }
-
-fn with_token(id: Str, token: Str) -> TestClient {
-  as_user(id).with_header("authorization", "Bearer {token}")
+import ./scenes/client {
+  add_account, admin, ask_at, change_list, list_at, names_at, other_names, other_names_at, put_key,
+  put_reserve, separate_at, short_key_at,
 }
 
-fn admin() -> TestClient { with_token("admin", admin_token) }
-
-// ## Accounts
-fn account_json(id: Str, role: Str) -> Text {
-  json.object().put("id", id).put("role", role).finish()
-}
-
-fn add_account(id: Str, role: Str) -> TestClient {
-  with_token(id, admin().post("/accounts", account_json(id, role)).text_at("token"))
-}
-
-test "only the admin adds accounts" {
-  with_server(() => {
-    new = account_json("cleo", "ranger")
-    expect anonymous().post("/accounts", new).status() == 401
-    expect add_account("sara", "specialist").post("/accounts", new).status() == 403
-    expect add_account("rafa", "ranger").post("/accounts", new).status() == 403
-    expect admin().post("/accounts", new).status() == 201
-    expect admin().post("/accounts", new).status() == 409
-    expect admin().post("/accounts", account_json("boss", "admin")).status() == 400
-    expect admin().post("/accounts", account_json("Not A Slug", "ranger")).status() == 400
-  })
-}
-
-test "a new token ends the last one" {
-  with_server(() => {
-    sara = add_account("sara", "specialist")
-    expect sara.post("/accounts/sara/token", "").status() == 403
-
-    token = admin().post("/accounts/sara/token", "").text_at("token")
-    expect sara.post("/accounts/sara/token", "").status() == 401
-    expect with_token("sara", token).post("/accounts/sara/token", "").status() == 403
-    expect admin().post("/accounts/nobody/token", "").status() == 404
-    expect admin().post("/accounts/admin/token", "").status() == 404
-  })
-}
+with main
 
 // ## Keys
-fn put_key(client: TestClient, id: Str, shorthand: Str) -> Reply {
-  body = json.object().put("title", "Key to {id}").put("questions", questions_of(id, shorthand))
-  client.put("/keys/{id}", body.finish())
-}
-
 test "a specialist adds, replaces and deletes a key, and anyone reads it" {
   with_server(() => {
     sara = add_account("sara", "specialist")
@@ -168,7 +114,7 @@ test "a full library takes no more keys, but its keys can still be mended" {
     insert into original_key (id, title, specialist, questions, links)
     select 'k' || n, 'K', 'admin', '[]', array[]::text[] from generate_series(1, 10000) n
     """
-  test_db.run(main, database.Migrations.steps, inserts: [full], () => {
+  with_saved(full, () => {
     expect put_key(admin(), "frogs", "1: Rana | Hyla").text_at("code") == "library_full"
     expect anonymous().get("/keys/frogs").status() == 404
     expect put_key(admin(), "k1", "1: Rana | Hyla").status() == 200
@@ -176,34 +122,6 @@ test "a full library takes no more keys, but its keys can still be mended" {
 }
 
 // ## Reserves
-fn put_reserve(client: TestClient, id: Str, rangers: List<Text>) -> Reply {
-  client.put(
-    "/reserves/{id}",
-    json.object().put("name", "The {id}").put("rangers", rangers).finish(),
-  )
-}
-
-fn change_list(
-  client: TestClient,
-  id: Str,
-  add: List<Text> = [],
-  remove: List<Text> = [],
-  add_names: List<(Text, Text)> = [],
-  remove_names: List<Text> = [],
-) -> Reply {
-  var body = json.object().put("add", add).put("remove", remove)
-  if add_names.size > 0 { body = body.put("add_names", other_names(add_names)) }
-  if remove_names.size > 0 { body = body.put("remove_names", remove_names) }
-  client.patch("/reserves/{id}/species", body.finish())
-}
-
-// Each pair has a name and then its species.
-fn other_names(pairs: [(Text, Text)]) -> List<OtherName> {
-  pairs.map(((name, species)) => OtherName { name, species })
-}
-
-fn list_at(id: Str) -> Text { anonymous().get("/reserves/{id}/species").json_at("species") }
-
 test "only the admin sets up a reserve, and its rangers have to be rangers" {
   with_server(() => {
     (rafa, _) = (add_account("rafa", "ranger"), add_account("sara", "specialist"))
@@ -251,7 +169,7 @@ test "an older list's species get the ids that they'd have now, and each is list
       ('selva', '\u{200b} inga \u{200b} alba', '\u{200b} Inga \u{200b} alba'),
       ('selva', 'isoe\u{ad}\u{308}tes', 'Isoe\u{ad}\u{308}tes')
     """
-  test_db.run(main, database.Migrations.steps[..4], inserts: [older], () => {
+  with_saved(older, migrations: 4, () => {
     for row in test_db.rows("select id, name from local_species") {
       expect row[0] == row[1].map(name => names.species_id(name))
     }
@@ -326,11 +244,6 @@ fn set_up_frog_lists() -> (TestClient, TestClient) {
   }
 
   rangers
-}
-
-fn other_names_at(id: Str) -> List<(Text, Text)> {
-  pairs = anonymous().get("/reserves/{id}/species").json_at("other_names")
-  json.decode<List<OtherName>>(pairs).map(pair => (copy pair.name, copy pair.species))
 }
 
 test "a ranger gives species other names, for their own reserve alone" {
@@ -575,36 +488,12 @@ test "an older list has no other names" {
     insert into reserve values ('selva', 'Selva', array[]::text[]);
     insert into local_species values ('selva', 'boa', 'Boa')
     """
-  test_db.run(main, database.Migrations.steps[..5], inserts: [older], () => {
+  with_saved(older, migrations: 5, () => {
     expect anonymous().get("/reserves/selva/species").body == `{"species":["Boa"],"other_names":[]}`
   })
 }
 
 // ## Short keys
-// Asks about a key at a reserve. `rest` goes after the key's id in the URL, just as it is.
-fn ask_at(reserve: Str, key: Str, rest: Str) -> Reply {
-  anonymous().get("/reserves/{reserve}/keys/{key}{rest}")
-}
-
-fn short_key_at(reserve: Str, key: Str, only: [Text] = []) -> Reply {
-  ask_at(reserve, key, query_of(parameters("only", only)))
-}
-
-fn separate_at(reserve: Str, key: Str, first: Text, second: Text, only: [Text] = []) -> Reply {
-  confused = parameters("first", [first]) + parameters("second", [second])
-  ask_at(reserve, key, "/separate" + query_of(confused + parameters("only", only)))
-}
-
-fn names_at(reserve: Str, key: Str) -> Reply { ask_at(reserve, key, "/names") }
-
-fn parameters(name: Str, values: [Text]) -> List<Text> {
-  values.map(value => "{name}={value.percent_encode()}")
-}
-
-fn query_of(parts: [Text]) -> Text {
-  if parts.is_empty() { "" } else { "?{parts.join("&")}" }
-}
-
 // The key to toads isn't there, and the key to frogs links back to the start.
 fn set_up_selva() {
   _ = put_key(admin(), "animals", "1: @frogs | 2; 2: Atta | Boa")
@@ -742,7 +631,7 @@ test "an older key with the same words for two species is served, but doesn't se
       \{"text":"Green","to":\{"species":"Rana"}},
       \{"text":"Brown","to":\{"species":"Bufo"}}]}]')
     """
-  test_db.run(main, database.Migrations.steps, inserts: [older], () => {
+  with_saved(older, () => {
     _ = put_reserve(admin(), "selva", [])
     _ = change_list(admin(), "selva", add: ["Bufo", "Hyla", "Rana"])
     expect short_key_at("selva", "animals").int_at("questions.0.answers.size") == 3
@@ -1440,7 +1329,7 @@ test "blank text that was saved earlier is still served, and a ranger can remove
       \{"text":"Hairy","to":\{"species":"Inga vera"}},
       \{"text":"Winged","to":\{"species":"\u{ad}"}}]}]')
     """
-  test_db.run(main, database.Migrations.steps, inserts: [older], () => {
+  with_saved(older, () => {
     expect anonymous().get("/reserves").text_at("items.0.name") == "\u{200b}"
     expect list_at("selva") == json.encode(["\u{feff}", "Inga alba", "Inga vera"])
     expect anonymous().get("/keys/inga").text_at("title") == "\u{ad}"
@@ -1545,7 +1434,7 @@ const public_reads: List<Text> = [
 test "a crowd at one address is served, and doesn't hold up another, whatever either reads" {
   set_time_limit(120s)
   (crowded, wanted) = (each(public_reads), each(public_reads))
-  test_db.run(main, database.Migrations.steps, behind_proxy: true, () => {
+  with_server(behind_proxy: true, () => {
     set_up_selva()
     set_peer("sql", :slow(100ms))
     alone = time_to_get(wanted)
@@ -1601,7 +1490,7 @@ test "no route lets anyone change a key, a list, a reserve or an account that is
 
   // Everyone uses one library, and anyone may read the keys and the lists.
   access_test.run(
-    with_server,
+    scene => with_server(scene),
     set_up_reserve,
     [:shared("/*"), :shared_reply("GET /keys/*"), :shared_reply("GET /reserves/*")],
     read_rows: test_db.rows,
@@ -1627,8 +1516,6 @@ const model_reserves: List<Text> = ["selva", "cahuita"]
 const model_species: List<Text> = [
   "Atta", "ATTA", "Boa", "boa", "Hyla", "Inga alba", "Inga Alba", "Inga alba L.",
 ]
-
-fn pick(edit rng: Rng, choices: [Text]) -> Text { choices[rng.below(choices.size)] }
 
 fn Saved.save_key(edit self, edit rng: Rng, who: Str, client: TestClient) {
   id = pick(edit rng, model_keys)

@@ -1,4 +1,5 @@
-// A shorthand for writing keys in tests.
+// A shorthand for writing keys in tests, and what else several tests make their inputs with.
+import random { Rng }
 import ./chart { Chart, Place }
 import ./checklist { Checklist }
 import ./follow { LinkedKey }
@@ -55,3 +56,5 @@ fn outline_from(chart: Chart, place: Place) -> Text {
 pub fn short_key_of(lines: [Str], local: [Text]) -> ShortKey {
   reserve_key.of(keys_of(lines), "a", Checklist.of(local)).short
 }
+
+pub fn pick(edit rng: Rng, choices: [Text]) -> Text { choices[rng.below(choices.size)] }
