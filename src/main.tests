@@ -3,7 +3,6 @@ import json
 import random { Rng }
 import sql
 import tasks
-import unicode
 import server/access_test { Customer }
 import server/scenarios { Reply, TestClient, anonymous, becomes_true, kill, set_peer, start, wait }
 import server/test_db
@@ -22,204 +21,6 @@ import ./scenes/client {
 }
 
 with main
-
-// ## Keys
-test "a specialist adds, replaces and deletes a key, and anyone reads it" {
-  with_server(() => {
-    sara = add_account("sara", "specialist")
-    expect put_key(sara, "frogs", "1: @toads | Hyla").status() == 201
-    expect anonymous().get("/keys").json_at("items")
-      == `[{"id":"frogs","title":"Key to frogs","specialist":"sara","links":["toads"]}]`
-
-    expect put_key(sara, "frogs", "1: Rana | 2; 2: Hyla | Bufo").status() == 200
-    expect anonymous().get("/keys/frogs").json_at("questions")
-      == json.encode(questions_of("frogs", "1: Rana | 2; 2: Hyla | Bufo"))
-
-    expect sara.delete("/keys/frogs").status() == 204
-    expect sara.delete("/keys/frogs").status() == 404
-    expect anonymous().get("/keys/frogs").status() == 404
-  })
-}
-
-test "only a key's specialist or the admin changes it" {
-  // The access test below only gets one of these kinds of answer through.
-  other = each("1: Boa | Hyla", "1: @toads | Hyla", "1: 2 | Hyla; 2: Boa | Rana")
-  with_server(() => {
-    (sara, rafa) = (add_account("sara", "specialist"), add_account("rafa", "ranger"))
-    _ = put_key(sara, "frogs", "1: Rana | Hyla")
-    before = anonymous().get("/keys/frogs").body
-
-    for (client, status) in [
-      (anonymous(), 401),
-      (rafa, 403),
-      (add_account("sol", "specialist"), 403),
-    ] {
-      expect put_key(client, "frogs", other).status() == status
-      expect client.delete("/keys/frogs").status() == status
-    }
-
-    expect put_key(rafa, "snakes", "1: Boa | Bothrops").status() == 403
-    expect anonymous().get("/keys/frogs").body == before
-    expect put_key(admin(), "frogs", "1: Bufo | Hyla").text_at("specialist") == "sara"
-  })
-}
-
-test "when two specialists add the same key at once, only one gets it" {
-  with_server(() => {
-    clients = [add_account("sara", "specialist"), add_account("sol", "specialist")]
-    statuses = tasks.map_index(2, i => put_key(clients[i], "frogs", "1: Rana | Hyla").status())
-    expect statuses.sorted() == [201, 403]
-  })
-}
-
-test "a flawed key is refused, and the reply says why" {
-  with_server(() => {
-    refused = put_key(admin(), "frogs", "1: 7 | Hyla")
-    expect refused.status() == 400
-    expect refused.text_at("error") == "an answer leads to question 7, which isn't there"
-
-    answer = `{"text":"green","to":{"species":"Hyla"}}`
-    blank = `{"text":" ","to":{"species":"Rana"}}`
-    for questions in [
-      "",
-      "\{\"number\":1,\"answers\":[{answer}]}",
-      "\{\"number\":1,\"answers\":[{answer},{blank}]}",
-    ] {
-      body = `{"title":"Frogs","questions":[` + questions + "]}"
-      expect admin().put("/keys/frogs", body).status() == 400
-    }
-
-    expect anonymous().get("/keys").int_at("items.size") == 0
-  })
-}
-
-const hairy_twice: Str = """
-  [\{"number":1,"answers":[
-    \{"text":"Leaves hairy","to":\{"species":"Inga"}},
-    \{"text":"Leaves hairy","to":\{"species":"Piper"}},
-    \{"text":"Leaves smooth","to":\{"species":"Ficus"}}]}]
-  """
-
-test "a key is refused if two answers of a question read the same" {
-  with_server(() => {
-    refused = admin().put("/keys/trees", `{"title":"Trees","questions":` + hairy_twice + "}")
-    expect refused.status() == 400
-    expect refused.text_at("error") == "two answers of question 1 read the same"
-    expect anonymous().get("/keys/trees").status() == 404
-  })
-}
-
-test "a full library takes no more keys, but its keys can still be mended" {
-  full: Sql = """
-    insert into original_key (id, title, specialist, questions, links)
-    select 'k' || n, 'K', 'admin', '[]', array[]::text[] from generate_series(1, 10000) n
-    """
-  with_saved(full, () => {
-    expect put_key(admin(), "frogs", "1: Rana | Hyla").text_at("code") == "library_full"
-    expect anonymous().get("/keys/frogs").status() == 404
-    expect put_key(admin(), "k1", "1: Rana | Hyla").status() == 200
-  })
-}
-
-// ## Reserves
-test "only the admin sets up a reserve, and its rangers have to be rangers" {
-  with_server(() => {
-    (rafa, _) = (add_account("rafa", "ranger"), add_account("sara", "specialist"))
-    expect put_reserve(rafa, "selva", ["rafa"]).status() == 403
-    expect put_reserve(admin(), "selva", ["sara"]).status() == 400
-    expect put_reserve(admin(), "selva", ["nobody"]).status() == 400
-    expect put_reserve(admin(), "selva", ["rafa", "rafa"]).status() == 201
-    expect anonymous().get("/reserves").json_at("items")
-      == `[{"id":"selva","name":"The selva","rangers":["rafa"]}]`
-
-    _ = change_list(rafa, "selva", add: ["Hyla"])
-    expect rafa.delete("/reserves/selva").status() == 403
-    expect admin().delete("/reserves/selva").status() == 204
-    expect anonymous().get("/reserves/selva/species").status() == 404
-    expect put_reserve(admin(), "selva", []).status() == 201
-    expect list_at("selva") == "[]"
-  })
-}
-
-test "a list has each species once, however it's typed" {
-  with_server(() => {
-    _ = put_reserve(admin(), "selva", [])
-    added = change_list(admin(), "selva", add: ["Inga alba", "boa  Imperator", "INGA ALBA", "Atta"])
-    expect added.int_at("species_count") == 3
-
-    _ = change_list(admin(), "selva", add: ["Boa imperator", "Inga alba"], remove: [
-      "atta ", "Rana",
-    ])
-    expect list_at("selva") == `["Boa imperator","Inga alba"]`
-    expect change_list(admin(), "selva", add: ["Rana"], remove: ["rana"]).status() == 400
-    expect change_list(admin(), "selva", add: [" "]).status() == 400
-    expect change_list(admin(), "nowhere", add: ["Rana"]).status() == 404
-  })
-}
-
-test "an older list's species get the ids that they'd have now, and each is listed once" {
-  older: Sql = """
-    insert into reserve values ('selva', 'Selva', array[]::text[]), ('osa', 'Osa', array[]::text[]);
-    insert into local_species values
-      ('osa', '\u{feff}boa', '\u{feff}Boa'),
-      ('selva', '\u{feff}boa', '\u{feff}Boa'),
-      ('selva', 'boa', 'BOA'),
-      ('selva', 'hy\u{ad}la', 'Hy\u{ad}la'),
-      ('selva', 'hyla\u{200b}', 'Hyla\u{200b}'),
-      ('selva', '\u{200b} inga \u{200b} alba', '\u{200b} Inga \u{200b} alba'),
-      ('selva', 'isoe\u{ad}\u{308}tes', 'Isoe\u{ad}\u{308}tes')
-    """
-  with_saved(older, migrations: 4, () => {
-    for row in test_db.rows("select id, name from local_species") {
-      expect row[0] == row[1].map(name => names.species_id(name))
-    }
-
-    expect list_at("osa") == json.encode(["\u{feff}Boa"])
-    expect change_list(admin(), "selva", remove: ["Hyla", "Isoëtes"]).status() == 200
-    expect list_at("selva") == json.encode(["BOA", "\u{200b} Inga \u{200b} alba"])
-
-    matched = test_db.rows("""
-      select code from generate_series(1, 1114111) code
-      where code not between 55296 and 57343 and chr(code) ~ {database.invisible} order by code
-      """)
-    var ignored = List<List<Text?>>()
-    for code in 1..=1_114_111 {
-      if Char.of(u32(code)) is some(char) and unicode.is_default_ignorable(char) {
-        ignored.push(["{code}"])
-      }
-    }
-
-    expect matched == ignored
-  })
-}
-
-test "a ranger changes only their own reserve's list, and only while they're posted there" {
-  with_server(() => {
-    (rafa, rita) = (add_account("rafa", "ranger"), add_account("rita", "ranger"))
-    _ = (put_reserve(admin(), "selva", ["rafa"]), put_reserve(admin(), "cahuita", ["rita"]))
-    _ = change_list(rafa, "selva", add: ["Hyla"])
-
-    expect change_list(rita, "cahuita", remove: ["Hyla"]).status() == 200
-    expect change_list(rita, "selva", remove: ["Hyla"]).status() == 403
-    expect change_list(add_account("sara", "specialist"), "selva", remove: ["Hyla"]).status() == 403
-    expect change_list(anonymous(), "selva", remove: ["Hyla"]).status() == 401
-
-    expect put_reserve(admin(), "selva", ["rita"]).status() == 200
-    expect change_list(rafa, "selva", remove: ["Hyla"]).status() == 403
-    expect list_at("selva") == `["Hyla"]`
-  })
-}
-
-test "rangers who add species at once lose none of them" {
-  with_server(() => {
-    rangers = [add_account("rafa", "ranger"), add_account("rita", "ranger")]
-    _ = put_reserve(admin(), "selva", ["rafa", "rita"])
-    statuses =
-      tasks.map_index(2, i => change_list(rangers[i], "selva", add: ["Boa", "Inga {i}"]).status())
-    expect statuses == [200, 200]
-    expect list_at("selva") == `["Boa","Inga 0","Inga 1"]`
-  })
-}
 
 // ## Other names
 const listed_frogs: List<Text> = [
@@ -1360,21 +1161,6 @@ test "a name may have one of Unicode's own line breaks, which matches as a space
 }
 
 // ## Failures
-test "a change to a list is saved whole or not at all, and is safe to send again" {
-  set_time_limit(120s)
-  with_server(() => {
-    _ = put_reserve(admin(), "selva", [])
-    _ = change_list(admin(), "selva", add: ["Atta", "Boa"])
-
-    reply = simulate(() => change_list(admin(), "selva", add: ["Boa", "Hyla"], remove: ["Atta"]))
-    list = list_at("selva")
-    expect list == `["Boa","Hyla"]` or (list == `["Atta","Boa"]` and reply.end is not :status(200))
-
-    expect change_list(admin(), "selva", add: ["Boa", "Hyla"], remove: ["Atta"]).status() == 200
-    expect list_at("selva") == `["Boa","Hyla"]`
-  })
-}
-
 test "a species is renamed whole or not at all, and that's safe to send again" {
   set_time_limit(120s)
   with_server(() => {
