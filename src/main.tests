@@ -16,293 +16,14 @@ import ./samples { pick, questions_of }
 import ./separate { Separation }
 import ./short_key { ShortKey }
 import ./scenes/client {
-  add_account, admin, ask_at, change_list, list_at, names_at, other_names, other_names_at, put_key,
-  put_reserve, separate_at, short_key_at,
+  add_account, admin, ask_at, change_list, list_at, names_at, other_names, put_key, put_reserve,
+  separate_at, short_key_at,
 }
+import ./scenes/set_up { listed_frogs, older_frogs, older_names, set_up_frog_lists, set_up_selva }
 
 with main
 
-// ## Other names
-const listed_frogs: List<Text> = [
-  "Dendrobates auratus",
-  "Incilius coniferus",
-  "Oophaga pumilio",
-  "Rhinella horribilis",
-]
-
-const older_names: List<(Text, Text)> = [
-  ("Bufo marinus", "rhinella horribilis"),
-  ("Bufo coniferus", "Incilius coniferus"),
-  ("Dendrobates pumilio", "Oophaga pumilio"),
-]
-
-// Two reserves with the same list. Returns the ranger of la-selva, and that of tirimbina.
-fn set_up_frog_lists() -> (TestClient, TestClient) {
-  rangers = (add_account("rafa", "ranger"), add_account("tina", "ranger"))
-  for (reserve, ranger) in [("la-selva", "rafa"), ("tirimbina", "tina")] {
-    _ = put_reserve(admin(), reserve, [ranger])
-    _ = change_list(admin(), reserve, add: listed_frogs)
-  }
-
-  rangers
-}
-
-test "a ranger gives species other names, for their own reserve alone" {
-  with_server(() => {
-    (rafa, _) = set_up_frog_lists()
-    expect change_list(rafa, "la-selva", add_names: older_names).body == `{"species_count":4}`
-    expect list_at("la-selva") == json.encode(listed_frogs)
-    expect other_names_at("la-selva") == [
-      ("Bufo coniferus", "Incilius coniferus"),
-      ("Bufo marinus", "Rhinella horribilis"),
-      ("Dendrobates pumilio", "Oophaga pumilio"),
-    ]
-    expect other_names_at("tirimbina").is_empty()
-
-    _ = admin().delete("/reserves/la-selva")
-    _ = put_reserve(admin(), "la-selva", [])
-    expect anonymous().get("/reserves/la-selva/species").body == `{"species":[],"other_names":[]}`
-  })
-}
-
-test "a refusal says which name is at fault, and changes nothing" {
-  with_server(() => {
-    (rafa, tina) = set_up_frog_lists()
-    _ = change_list(rafa, "la-selva", add_names: older_names)
-    before = anonymous().get("/reserves/la-selva/species").body
-    puma: List<Text> = ["Smilisca puma"]
-
-    for pair in [
-      ("BUFO marinus", "Incilius coniferus"),
-      ("Oophaga pumilio", "Oophaga pumilio"),
-      ("Oophaga pumilio", "Smilisca puma"),
-      ("smilisca puma", "Oophaga pumilio"),
-      ("HYLA puma", "Oophaga pumilio"),
-    ] {
-      taken = change_list(rafa, "la-selva", add: puma, add_names: [("Hyla puma", puma[0]), pair])
-      expect taken.status() == 409 and taken.text_at("code") == "name_taken"
-      expect taken.text_at("error") == "{pair.0} already stands for a species"
-      expect taken.text_at("field") == "add_names[1].name"
-    }
-
-    listed = change_list(rafa, "la-selva", add: puma + ["Bufo coniferus"])
-    expect listed.status() == 409
-      and listed.body
-        == `{"error":"Bufo coniferus already stands for a species","code":"name_taken","field":"add[1]"}`
-
-    for species in ["Bufo marinus", "Rhinella horribilis", "Oophaga pumilio L.", `{name}`] {
-      absent = change_list(
-        rafa,
-        "la-selva",
-        add: puma,
-        remove: ["Rhinella horribilis"],
-        add_names: [("Rana marina", species)],
-      )
-      expect absent.status() == 422 and absent.text_at("code") == "not_local"
-      expect absent.text_at("error")
-        == "{species} isn't a listed species, so Rana marina can't stand for it"
-      expect absent.text_at("field") == "add_names[0].species"
-    }
-
-    chained = change_list(rafa, "la-selva", add: puma, add_names: [("Rana marina", "Bufo marinus")])
-    expect chained.status() == 422 and chained.text_at("code") == "not_local"
-
-    blank = change_list(rafa, "la-selva", add: puma, add_names: [("\u{200b}", "Oophaga pumilio")])
-    expect blank.status() == 400 and blank.text_at("field") == "add_names[0].name"
-
-    for client in [tina, add_account("sara", "specialist")] {
-      expect change_list(client, "la-selva", add: puma, add_names: [("Hyla puma", puma[0])])
-          .status()
-        == 403
-      expect change_list(client, "la-selva", remove_names: ["Bufo marinus"]).status() == 403
-    }
-
-    expect anonymous().get("/reserves/la-selva/species").body == before
-  })
-}
-
-test "one request can move a name, respell one, or swap it with its species" {
-  with_server(() => {
-    (rafa, _) = set_up_frog_lists()
-    _ = change_list(rafa, "la-selva", add_names: older_names)
-    _ = change_list(
-      rafa,
-      "la-selva",
-      add: ["Dendrobates pumilio"],
-      remove: ["Oophaga pumilio", "Bufo coniferus"],
-      add_names: [
-        ("Bufo marinus", "Incilius coniferus"),
-        ("bufo CONIFERUS", "Incilius coniferus"),
-        ("Oophaga pumilio", "Dendrobates pumilio"),
-      ],
-      remove_names: ["BUFO marinus", "Rhinella horribilis", "Rana marina"],
-    )
-
-    expect list_at("la-selva")
-      == `["Dendrobates auratus","Dendrobates pumilio","Incilius coniferus","Rhinella horribilis"]`
-    expect other_names_at("la-selva") == [
-      ("bufo CONIFERUS", "Incilius coniferus"),
-      ("Bufo marinus", "Incilius coniferus"),
-      ("Oophaga pumilio", "Dendrobates pumilio"),
-    ]
-  })
-}
-
-// Rhinella marina has two other names. Returns the ranger.
-fn set_up_toads() -> TestClient {
-  rafa = add_account("rafa", "ranger")
-  _ = put_reserve(admin(), "la-selva", ["rafa"])
-  _ = change_list(rafa, "la-selva", add: ["Incilius coniferus", "Rhinella marina"], add_names: [
-    ("Bufo agua", "Rhinella marina"),
-    ("Bufo marinus", "Rhinella marina"),
-  ])
-  rafa
-}
-
-// Renames Rhinella marina and keeps its old name. The request may change other names too.
-fn rename_marina(
-  client: TestClient,
-  to: Text,
-  add_names: List<(Text, Text)> = [],
-  remove_names: List<Text> = [],
-) -> Reply {
-  kept: (Text, Text) = ("Rhinella marina", to)
-  change_list(client, "la-selva", [to], ["Rhinella marina"], [kept] + add_names, remove_names)
-}
-
-fn other_names_for(reserve: Str, species: Text) -> List<Text> {
-  other_names_at(reserve).filter(pair => pair.1 == species).map(pair => copy pair.0)
-}
-
-test "a species that's renamed and keeps its old name keeps its other names too" {
-  with_server(() => {
-    rafa = set_up_toads()
-    _ = put_key(admin(), "frogs", "1: Bufo marinus | Incilius coniferus")
-
-    // The second time, it's a retry.
-    for _ in 0..2 {
-      renamed = rename_marina(rafa, "Rhinella horribilis")
-      expect renamed.status() == 200 and renamed.int_at("species_count") == 2
-      expect other_names_for("la-selva", "Rhinella horribilis")
-        == ["Bufo agua", "Bufo marinus", "Rhinella marina"]
-      expect short_key_at("la-selva", "frogs").json_at("questions.0.answers.0.to")
-        == `{"species":"Rhinella horribilis"}`
-    }
-  })
-}
-
-test "a name that's removed while its species is renamed doesn't pass on" {
-  with_server(() => {
-    expect rename_marina(set_up_toads(), "Rhinella horribilis", remove_names: ["Bufo agua"])
-        .status()
-      == 200
-    expect other_names_at("la-selva")
-      == [("Bufo marinus", "Rhinella horribilis"), ("Rhinella marina", "Rhinella horribilis")]
-  })
-}
-
-test "a name that's given to another species while its own is renamed goes to the other" {
-  with_server(() => {
-    moved: (Text, Text) = ("Bufo agua", "Incilius coniferus")
-    expect rename_marina(set_up_toads(), "Rhinella horribilis", add_names: [moved]).status() == 200
-    expect other_names_for("la-selva", "Incilius coniferus") == ["Bufo agua"]
-    expect other_names_for("la-selva", "Rhinella horribilis") == ["Bufo marinus", "Rhinella marina"]
-  })
-}
-
-test "a species that's renamed to one of its other names keeps the rest" {
-  with_server(() => {
-    expect rename_marina(set_up_toads(), "Bufo marinus").status() == 200
-    expect other_names_at("la-selva")
-      == [("Bufo agua", "Bufo marinus"), ("Rhinella marina", "Bufo marinus")]
-  })
-}
-
-test "a species that's replaced without keeping its old name loses its other names" {
-  with_server(() => {
-    replaced =
-      change_list(set_up_toads(), "la-selva", ["Rhinella horribilis"], remove: ["Rhinella marina"])
-    expect replaced.status() == 200 and other_names_at("la-selva").is_empty()
-  })
-}
-
-test "when two rangers give one name to different species at once, only one of them does" {
-  is_listed = each(false, true)
-  with_server(() => {
-    (rafa, tina) = set_up_frog_lists()
-    _ = put_reserve(admin(), "la-selva", ["rafa", "tina"])
-    statuses = tasks.map_index(2, i => {
-      if i == 1 and is_listed {
-        return change_list(tina, "la-selva", add: ["Bufo marinus"]).status()
-      }
-
-      change_list([rafa, tina][i], "la-selva", add_names: [("Bufo marinus", listed_frogs[i])])
-        .status()
-    })
-
-    expect statuses.sorted() == [200, 409]
-    winner = if statuses[0] == 200 { 0 } else { 1 }
-    is_species = is_listed and winner == 1
-    expect list_at("la-selva").contains("Bufo marinus") == is_species
-    expect other_names_at("la-selva").map(pair => copy pair.1)
-      == if is_species { [] } else { [listed_frogs[winner]] }
-  })
-}
-
-test "a name that's added while its species is removed isn't left behind" {
-  remover = each(0, 1)
-  with_server(() => {
-    (rafa, tina) = set_up_frog_lists()
-    _ = put_reserve(admin(), "la-selva", ["rafa", "tina"])
-    statuses = tasks.map_index(2, i => {
-      if i == remover {
-        return change_list(tina, "la-selva", remove: ["Oophaga pumilio"]).status()
-      }
-
-      change_list(rafa, "la-selva", add_names: [("Dendrobates pumilio", "Oophaga pumilio")])
-        .status()
-    })
-
-    expect statuses[remover] == 200 and statuses[1 - remover] is 200 | 422
-    expect other_names_at("la-selva").is_empty()
-  })
-}
-
-test "a name that's added while its species is renamed is refused, or else passes on" {
-  renamer = each(0, 1)
-  with_server(() => {
-    rafa = set_up_toads()
-    statuses = tasks.map_index(2, i => {
-      if i == renamer { return rename_marina(rafa, "Rhinella horribilis").status() }
-      change_list(admin(), "la-selva", add_names: [("Rana marina", "Rhinella marina")]).status()
-    })
-
-    expect statuses[renamer] == 200 and statuses[1 - renamer] is 200 | 422
-    added: List<Text> = if statuses[1 - renamer] == 200 { ["Rana marina"] } else { [] }
-    expect other_names_for("la-selva", "Rhinella horribilis")
-      == ["Bufo agua", "Bufo marinus"] + added + ["Rhinella marina"]
-  })
-}
-
-test "an older list has no other names" {
-  older: Sql = """
-    insert into reserve values ('selva', 'Selva', array[]::text[]);
-    insert into local_species values ('selva', 'boa', 'Boa')
-    """
-  with_saved(older, migrations: 5, () => {
-    expect anonymous().get("/reserves/selva/species").body == `{"species":["Boa"],"other_names":[]}`
-  })
-}
-
 // ## Short keys
-// The key to toads isn't there, and the key to frogs links back to the start.
-fn set_up_selva() {
-  _ = put_key(admin(), "animals", "1: @frogs | 2; 2: Atta | Boa")
-  _ = put_key(admin(), "frogs", "1: 2 | @toads | @animals; 2: hyla | Rana")
-  _ = put_reserve(admin(), "selva", [])
-  _ = change_list(admin(), "selva", add: ["Boa", "Bufo", "Hyla", "Rana"])
-}
-
 test "anyone gets a reserve's short key" {
   with_server(() => {
     set_up_selva()
@@ -467,8 +188,6 @@ test "a subspecies stands for its species until it's listed, but a species never
   })
 }
 
-const older_frogs: Str = "1: 2 | 3; 2: Bufo marinus (Linnaeus, 1758) | Bufo coniferus; 3: Dendrobates pumilio | Dendrobates auratus (Girard, 1855)"
-
 test "a key with older names reaches the species that a reserve has given those names" {
   with_server(() => {
     (rafa, _) = set_up_frog_lists()
@@ -489,39 +208,6 @@ test "a key with older names reaches the species that a reserve has given those 
 
     same = separate_at("la-selva", "frogs", "Bufo marinus", "Rhinella horribilis")
     expect same.status() == 400 and same.text_at("code") == "same_species"
-  })
-}
-
-test "other names follow a species that's respelled or renamed, and go when it's removed" {
-  with_server(() => {
-    (rafa, _) = set_up_frog_lists()
-    _ = put_key(admin(), "frogs", older_frogs)
-    _ = change_list(rafa, "la-selva", add_names: older_names)
-
-    _ = change_list(rafa, "la-selva", add: ["OOPHAGA pumilio"])
-    expect other_names_at("la-selva")[2] == ("Dendrobates pumilio", "OOPHAGA pumilio")
-    expect short_key_at("la-selva", "frogs").text_at("questions.2.answers.0.to.species")
-      == "OOPHAGA pumilio"
-
-    _ = change_list(
-      rafa,
-      "la-selva",
-      add: ["Rhinella marina"],
-      remove: ["Rhinella horribilis"],
-      add_names: [("Bufo marinus", "Rhinella marina"), ("Rhinella horribilis", "Rhinella marina")],
-    )
-    expect short_key_at("la-selva", "frogs").text_at("questions.1.answers.0.to.species")
-      == "Rhinella marina"
-
-    _ = change_list(rafa, "la-selva", remove: ["Incilius coniferus"])
-    expect other_names_at("la-selva").map(pair => copy pair.0)
-      == ["Bufo marinus", "Dendrobates pumilio", "Rhinella horribilis"]
-    expect short_key_at("la-selva", "frogs").int_at("questions.size") == 2
-    expect short_key_at("la-selva", "frogs").text_at("questions.0.answers.0.to.species")
-      == "Rhinella marina"
-
-    _ = change_list(rafa, "la-selva", add: ["Incilius coniferus"])
-    expect short_key_at("la-selva", "frogs").json_at("unreachable") == `["Incilius coniferus"]`
   })
 }
 
@@ -1161,26 +847,6 @@ test "a name may have one of Unicode's own line breaks, which matches as a space
 }
 
 // ## Failures
-test "a species is renamed whole or not at all, and that's safe to send again" {
-  set_time_limit(120s)
-  with_server(() => {
-    _ = put_reserve(admin(), "selva", [])
-    _ = change_list(admin(), "selva", add: ["Bufo"], add_names: [("Rhinella", "Bufo")])
-
-    reply = simulate(() => swap_bufo_and_rhinella())
-    saved = (list_at("selva"), other_names_at("selva"))
-    expect saved == (`["Rhinella"]`, [("Bufo", "Rhinella")])
-      or (saved == (`["Bufo"]`, [("Rhinella", "Bufo")]) and reply.end is not :status(200))
-
-    expect swap_bufo_and_rhinella().status() == 200
-    expect (list_at("selva"), other_names_at("selva")) == (`["Rhinella"]`, [("Bufo", "Rhinella")])
-  })
-}
-
-fn swap_bufo_and_rhinella() -> Reply {
-  change_list(admin(), "selva", ["Rhinella"], remove: ["Bufo"], add_names: [("Bufo", "Rhinella")])
-}
-
 test "short keys come back after the database has been down" {
   with_server(() => {
     set_up_selva()
