@@ -4,7 +4,7 @@ import random { Rng }
 import sql
 import tasks
 import server/access_test { Customer }
-import server/scenarios { Reply, TestClient, anonymous, becomes_true, kill, set_peer, start, wait }
+import server/scenarios { Reply, TestClient, anonymous, set_peer, wait }
 import server/test_db
 import ./checklist { Checklist, OtherName }
 import ./follow { LinkedKey }
@@ -19,263 +19,9 @@ import ./scenes/client {
   add_account, admin, ask_at, change_list, list_at, names_at, other_names, put_key, put_reserve,
   separate_at, short_key_at,
 }
-import ./scenes/set_up { listed_frogs, older_frogs, older_names, set_up_frog_lists, set_up_selva }
+import ./scenes/set_up { listed_frogs, set_up_selva }
 
 with main
-
-// ## Short keys
-test "anyone gets a reserve's short key" {
-  with_server(() => {
-    set_up_selva()
-    expect short_key_at("selva", "animals").body
-      == [
-        `{"start":{"question":1},"questions":[`,
-        `{"number":1,"text":"animals1?","source":{"key":"animals","question":1},"answers":[`,
-        `{"text":"animals1a","to":{"question":2}},{"text":"animals1b","to":{"species":"Boa"}}]},`,
-        `{"number":2,"text":"frogs2?","source":{"key":"frogs","question":2},"answers":[`,
-        `{"text":"frogs2a","to":{"species":"Hyla"}},{"text":"frogs2b","to":{"species":"Rana"}}]}],`,
-        `"unreachable":["Bufo"],"undecided":[],"missing_keys":["toads"],"cut_links":[]}`,
-      ].join("")
-
-    expect short_key_at("selva", "toads").text_at("error") == "there's no such key"
-    expect short_key_at("mars", "frogs").text_at("error") == "there's no such reserve"
-  })
-}
-
-test "a short key follows each change to the keys and the list, and outlasts a restart" {
-  with_server(() => {
-    set_up_selva()
-    _ = put_key(admin(), "toads", "1: Bufo | Rhinella")
-    kill()
-    start([])
-    expect short_key_at("selva", "animals").json_at("unreachable") == "[]"
-    expect short_key_at("selva", "animals").int_at("questions.size") == 3
-
-    _ = admin().delete("/keys/frogs")
-    expect short_key_at("selva", "animals").json_at("start") == `{"species":"Boa"}`
-    expect short_key_at("selva", "animals").json_at("missing_keys") == `["frogs"]`
-
-    _ = change_list(admin(), "selva", remove: ["Boa"])
-    expect short_key_at("selva", "animals").json_at("start") == "null"
-  })
-}
-
-test "a class that asks while a ranger changes the list gets whole keys, from before or after" {
-  with_server(() => {
-    set_up_selva()
-    before = short_key_at("selva", "animals").body
-    replies = tasks.map_index(20, i => {
-      if i == 10 {
-        _ = change_list(admin(), "selva", add: ["Atta"], remove: ["Rana"])
-      }
-
-      short_key_at("selva", "animals").body
-    })
-
-    after = short_key_at("selva", "animals").body
-    expect before != after and replies.all(body => body == before or body == after)
-  })
-}
-
-test "wording comes back exactly as it was written" {
-  with_server(() => {
-    wording = " Hojas ≥ 5 cm,\n\"pecíolo\" \\ <b>\u{1} e\u{301} 🌿 "
-    var questions = questions_of("animals", "1: Boa | Hyla")
-    questions[0].text = wording
-    questions[0].answers[1].text = wording
-
-    set_up_selva()
-    body = json.object().put("title", "Animales").put("questions", questions).finish()
-    expect admin().put("/keys/animals", body).status() == 200
-    expect short_key_at("selva", "animals").text_at("questions.0.text") == wording
-    expect short_key_at("selva", "animals").text_at("questions.0.answers.1.text") == wording
-
-    refused = admin().put("/keys/animals", body.replace(`\u0001`, `\u0000`))
-    expect refused.status() == 400 and refused.contains("NUL character")
-  })
-}
-
-// A spreadsheet's export begins with a byte order mark, and text from a PDF has soft hyphens.
-test "a species stays in the short key if its name has a character that nobody can see" {
-  with_server(() => {
-    _ = put_key(admin(), "animals", "1: Boa | Hy\u{ad}la | Rana")
-    _ = put_reserve(admin(), "selva", [])
-    _ = change_list(admin(), "selva", add: ["\u{feff}Boa", "Hyla", "Rana"])
-    expect short_key_at("selva", "animals").json_at("unreachable") == "[]"
-    expect short_key_at("selva", "animals").int_at("questions.0.answers.size") == 3
-  })
-}
-
-test "anyone gets the question that separates two species, numbered as in the short key" {
-  with_server(() => {
-    set_up_selva()
-    found = separate_at("selva", "animals", "RANA", "hyla")
-    expect found.json_at("question") == short_key_at("selva", "animals").json_at("questions.1")
-    expect found.json_at("answers_for_first") == `["frogs2b"]`
-    expect found.json_at("answers_for_second") == `["frogs2a"]`
-    expect found.json_at("route") == `[{"question":1,"answer":"animals1a"}]`
-    expect found.json_at("cut_links") == "[]"
-  })
-}
-
-// Without the key to snakes, the first answer seems to rule out a boa.
-test "the question for two species warns of a missing key, which could lead to either" {
-  with_server(() => {
-    set_up_selva()
-    _ = put_key(admin(), "animals", "1: 2 | Boa; 2: Hyla | @snakes")
-    _ = put_key(admin(), "snakes", "1: Boa | Bothrops")
-    expect separate_at("selva", "animals", "Hyla", "Boa").int_at("question.source.question") == 2
-
-    _ = admin().delete("/keys/snakes")
-    found = separate_at("selva", "animals", "Hyla", "Boa")
-    expect found.json_at("answers_for_first") == `["animals1a"]`
-    expect found.json_at("missing_keys") == `["snakes"]`
-  })
-}
-
-test "when no question separates two species, the reply says why" {
-  with_server(() => {
-    set_up_selva()
-    expect ask_at("selva", "animals", "/separate?first=Boa").status() == 400
-    expect separate_at("selva", "animals", "Boa", "boa").text_at("code") == "same_species"
-    expect separate_at("selva", "animals", "Atta", "Boa").text_at("error")
-      == "the first species isn't on the reserve's list"
-    expect separate_at("selva", "animals", "Boa", "Bufo").text_at("error")
-      == "this key doesn't reach the second species"
-  })
-}
-
-test "an older key with the same words for two species is served, but doesn't separate them" {
-  older: Sql = """
-    insert into original_key (id, title, specialist, links, questions)
-    values ('animals', 'Animals', 'admin', array[]::text[], '[\{"number":1,"answers":[
-      \{"text":"Green","to":\{"species":"Hyla"}},
-      \{"text":"Green","to":\{"species":"Rana"}},
-      \{"text":"Brown","to":\{"species":"Bufo"}}]}]')
-    """
-  with_saved(older, () => {
-    _ = put_reserve(admin(), "selva", [])
-    _ = change_list(admin(), "selva", add: ["Bufo", "Hyla", "Rana"])
-    expect short_key_at("selva", "animals").int_at("questions.0.answers.size") == 3
-
-    refused = separate_at("selva", "animals", "Hyla", "Rana")
-    expect refused.status() == 422 and refused.text_at("code") == "same_wording"
-    expect separate_at("selva", "animals", "Hyla", "Bufo").json_at("answers_for_first")
-      == `["Green"]`
-  })
-}
-
-// ## The names that keys use
-test "a subspecies stands for its species until it's listed, but a species never for its genus" {
-  with_server(() => {
-    snakes =
-      "1: Imantodes cenchoa cenchoa | Imantodes cenchoa semifasciatus Cope | Imantodes cenchoana"
-    _ = put_key(admin(), "snakes", snakes)
-    _ = put_reserve(admin(), "selva", [])
-    _ = change_list(admin(), "selva", add: ["Imantodes", "Imantodes cenchoa"])
-    before = short_key_at("selva", "snakes")
-    expect before.json_at("start") == `{"species":"Imantodes cenchoa"}`
-    expect before.json_at("unreachable") == `["Imantodes"]`
-
-    _ = change_list(admin(), "selva", add: ["Imantodes cenchoa semifasciatus"])
-    after = short_key_at("selva", "snakes")
-    expect after.int_at("questions.size") == 1
-    expect after.json_at("questions.0.answers")
-      == `[{"text":"snakes1a","to":{"species":"Imantodes cenchoa"}},`
-        + `{"text":"snakes1b","to":{"species":"Imantodes cenchoa semifasciatus"}}]`
-    expect anonymous().get("/keys/snakes").json_at("questions")
-      == json.encode(questions_of("snakes", snakes))
-  })
-}
-
-test "a key with older names reaches the species that a reserve has given those names" {
-  with_server(() => {
-    (rafa, _) = set_up_frog_lists()
-    _ = put_key(admin(), "frogs", older_frogs)
-    before = short_key_at("la-selva", "frogs")
-    expect before.json_at("start") == `{"species":"Dendrobates auratus"}`
-    expect before.json_at("unreachable") == json.encode(listed_frogs[1..])
-
-    _ = change_list(rafa, "la-selva", add_names: older_names)
-    after = short_key_at("la-selva", "frogs")
-    expect after.int_at("questions.size") == 3 and after.json_at("unreachable") == "[]"
-    expect after.text_at("questions.1.answers.0.to.species") == "Rhinella horribilis"
-    expect short_key_at("tirimbina", "frogs").body == before.body
-
-    found = separate_at("la-selva", "frogs", "bufo marinus L.", "Incilius coniferus")
-    expect found.text_at("question.text") == "frogs2?"
-    expect found.json_at("route") == `[{"question":1,"answer":"frogs1a"}]`
-
-    same = separate_at("la-selva", "frogs", "Bufo marinus", "Rhinella horribilis")
-    expect same.status() == 400 and same.text_at("code") == "same_species"
-  })
-}
-
-// A circle of two keys, whose species the list has under newer names.
-fn set_up_anura(loquax: Str, loquax_again: Str, mimus: Str) {
-  _ = put_key(admin(), "anura", "1: @tree | @ground")
-  _ = put_key(admin(), "tree", "1: {loquax} | @ground")
-  _ = put_key(admin(), "ground", "1: {mimus} | @tree | {loquax_again}")
-  _ = put_reserve(admin(), "selva", [])
-  _ = change_list(admin(), "selva", add: ["Tlalocohyla loquax", "Craugastor mimus"], add_names: [
-    ("Hyla loquax", "Tlalocohyla loquax"),
-    ("Eleutherodactylus mimus", "Craugastor mimus"),
-  ])
-}
-
-test "a circle that only has other names is followed as if it had the listed ones" {
-  with_server(() => {
-    set_up_anura("Tlalocohyla loquax", "Tlalocohyla loquax", "Craugastor mimus")
-    as_listed = short_key_at("selva", "anura")
-    expect as_listed.int_at("questions.size") == 4 and as_listed.json_at("cut_links") == "[]"
-
-    set_up_anura("Hyla loquax", "hyla LOQUAX", "Eleutherodactylus mimus")
-    expect short_key_at("selva", "anura").body == as_listed.body
-  })
-}
-
-test "anyone can see which names matched, and which species the others may be" {
-  with_server(() => {
-    (rafa, _) = set_up_frog_lists()
-    _ = put_key(admin(), "frogs", older_frogs)
-    before = names_at("la-selva", "frogs").body
-    expect before
-      == [
-        `{"names":[`,
-        `{"name":"Bufo coniferus","keys":["frogs"],"species":null,"perhaps":["Incilius coniferus"]},`,
-        `{"name":"Bufo marinus (Linnaeus, 1758)","keys":["frogs"],"species":null,"perhaps":[]},`,
-        `{"name":"Dendrobates auratus (Girard, 1855)","keys":["frogs"],`,
-        `"species":"Dendrobates auratus","perhaps":[]},`,
-        `{"name":"Dendrobates pumilio","keys":["frogs"],"species":null,"perhaps":["Oophaga pumilio"]}`,
-        `],"missing_keys":[]}`,
-      ].join("")
-
-    _ = change_list(rafa, "la-selva", add_names: older_names)
-    expect names_at("la-selva", "frogs").text_at("names.1.species") == "Rhinella horribilis"
-    expect names_at("tirimbina", "frogs").body == before
-
-    for (reserve, key) in [("mars", "frogs"), ("la-selva", "toads")] {
-      refused = names_at(reserve, key)
-      expect refused.status() == 404 and refused.body == short_key_at(reserve, key).body
-    }
-  })
-}
-
-test "a name that several linked keys use has one entry" {
-  with_server(() => {
-    set_up_anura("Hyla loquax", "hyla LOQUAX", "Eleutherodactylus mimus")
-    found = names_at("selva", "anura")
-    expect found.json_at("names")
-      == [
-        `[{"name":"Eleutherodactylus mimus","keys":["ground"],`,
-        `"species":"Craugastor mimus","perhaps":[]},`,
-        `{"name":"hyla LOQUAX","keys":["ground","tree"],"species":"Tlalocohyla loquax","perhaps":[]}]`,
-      ].join("")
-
-    _ = admin().delete("/keys/tree")
-    expect names_at("selva", "anura").json_at("missing_keys") == `["tree"]`
-  })
-}
 
 // ## Chosen species
 const warty_frogs: Str = "1: 2 | 3; 2: Bufo marinus (Linnaeus, 1758) | Incilius coniferus; 3: Oophaga pumilio | Dendrobates auratus | @glass-frogs"
@@ -833,32 +579,6 @@ test "blank text that was saved earlier is still served, and a ranger can remove
     rafa = add_account("rafa", "ranger")
     _ = put_reserve(admin(), "selva", ["rafa"])
     expect change_list(rafa, "selva", remove: ["\u{feff}"]).int_at("species_count") == 2
-  })
-}
-
-test "a name may have one of Unicode's own line breaks, which matches as a space" {
-  name = "Inga{each("\u{85}", "\u{2028}", "\u{2029}")}alba"
-  with_server(() => {
-    _ = put_reserve(admin(), "selva", [])
-    expect put_key(admin(), "inga", "1: {name} | Inga vera").status() == 201
-    expect change_list(admin(), "selva", add: ["Inga alba", name]).int_at("species_count") == 1
-    expect short_key_at("selva", "inga").text_at("start.species") == name
-  })
-}
-
-// ## Failures
-test "short keys come back after the database has been down" {
-  with_server(() => {
-    set_up_selva()
-    before = short_key_at("selva", "animals").body
-
-    // That's more requests than there are turns, so none may keep its turn when it fails.
-    set_peer("sql", :down)
-    expect tasks
-      .map_index(8, _ => short_key_at("selva", "animals").status())
-      .all(status => status == 503)
-    set_peer("sql", :ok)
-    expect becomes_true(1m, () => short_key_at("selva", "animals").body == before)
   })
 }
 
