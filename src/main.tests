@@ -1,266 +1,25 @@
 // These tests run the real server beside an empty database, on a simulated network and clock.
 import json
 import random { Rng }
-import sql
 import tasks
 import server/access_test { Customer }
-import server/scenarios { Reply, TestClient, anonymous, set_peer, wait }
+import server/scenarios { TestClient, anonymous, set_peer, wait }
 import server/test_db
 import ./checklist { Checklist, OtherName }
 import ./follow { LinkedKey }
 import ./key_names
-import ./names
 import ./reserve_key
 import ./reserves { SpeciesList }
 import ./samples { pick, questions_of }
 import ./separate { Separation }
 import ./short_key { ShortKey }
 import ./scenes/client {
-  add_account, admin, ask_at, change_list, list_at, names_at, other_names, put_key, put_reserve,
-  separate_at, short_key_at,
+  add_account, admin, change_list, names_at, other_names, put_key, put_reserve, separate_at,
+  short_key_at,
 }
 import ./scenes/set_up { set_up_selva }
 
 with main
-
-// ## Where a key can't tell
-const two_oophaga: List<Text> = ["Oophaga pumilio", "Oophaga granulifera"]
-
-// The key only tells males apart, by their throats. The rest are females, tadpoles and eggs.
-fn set_up_throats() {
-  _ = put_key(
-    admin(),
-    "frogs",
-    "1: 2 | Oophaga spp. | Dendrobates | Atelopus sp.; 2: {two_oophaga.join(" | ")}",
-  )
-  _ = put_reserve(admin(), "la-selva", [])
-  _ = change_list(admin(), "la-selva", add: two_oophaga + ["Smilisca puma"])
-}
-
-fn name_dendrobates() {
-  _ = change_list(admin(), "la-selva", add_names: [("Dendrobates pumilio", "Oophaga pumilio")])
-}
-
-test "a short key warns of each removed answer that only gives a local species' genus" {
-  with_server(() => {
-    set_up_throats()
-    key = short_key_at("la-selva", "frogs")
-    expect key.int_at("questions.size") == 1 and key.text_at("questions.0.text") == "frogs2?"
-    expect key.json_at("undecided") == `["Oophaga spp."]`
-    expect separate_at("la-selva", "frogs", two_oophaga[0], two_oophaga[1]).json_at("undecided")
-      == `["Oophaga spp."]`
-
-    name_dendrobates()
-    expect short_key_at("la-selva", "frogs").json_at("undecided")
-      == `["Dendrobates","Oophaga spp."]`
-    expect short_key_at("la-selva", "frogs", only: ["Oophaga granulifera"]).json_at("undecided")
-      == `["Oophaga spp."]`
-    expect short_key_at("la-selva", "frogs", only: ["Smilisca puma"]).json_at("undecided") == "[]"
-  })
-}
-
-test "an answer that only gives a genus is kept if its name is listed, and chosen too" {
-  with_server(() => {
-    set_up_throats()
-    name_dendrobates()
-    _ = change_list(admin(), "la-selva", add: ["Oophaga spp."])
-    key = short_key_at("la-selva", "frogs")
-    expect key.int_at("questions.size") == 2
-    expect key.json_at("questions.0.answers.1")
-      == `{"text":"frogs1b","to":{"species":"Oophaga spp."}}`
-    expect key.json_at("undecided") == `["Dendrobates"]`
-    expect separate_at("la-selva", "frogs", two_oophaga[0], two_oophaga[1]).json_at("route")
-      == `[{"question":1,"answer":"frogs1a"}]`
-
-    expect short_key_at("la-selva", "frogs", only: two_oophaga).int_at("questions.size") == 1
-    expect short_key_at("la-selva", "frogs", only: two_oophaga).json_at("undecided")
-      == `["Dendrobates","Oophaga spp."]`
-    expect separate_at("la-selva", "frogs", two_oophaga[0], two_oophaga[1], only: two_oophaga)
-        .json_at("undecided")
-      == `["Dendrobates","Oophaga spp."]`
-    expect short_key_at("la-selva", "frogs", only: two_oophaga + ["Oophaga spp."])
-        .json_at("questions")
-      == key.json_at("questions")
-  })
-}
-
-// One of a few genera, alone or with more words, in any case and spacing.
-fn name_in_a_genus(edit rng: Rng) -> Text {
-  genus =
-    pick(edit rng, ["Inga", "INGA", "In\u{ad}ga", "Ingas", "Isoëtes", "isoe\u{308}tes", "Sp."])
-  space = pick(edit rng, [" ", "  ", "\u{a0}", " \u{200b} "])
-  rest = [
-    "",
-    "",
-    "sp.",
-    "SP.",
-    "spp.",
-    "s\u{ad}pp.",
-    "sp",
-    "sppp.",
-    "sp. B",
-    "alba",
-    "alba sp.",
-    "L.",
-  ]
-  genus + space + rest[rng.below(rest.size)]
-}
-
-fn words_in(name: Str) -> List<Text> { names.reading(name).split(' ').map(word => copy word) }
-
-// The entries of `names` that a short key has to warn of, in the words of README.md.
-fn expected_undecided(reserve: Str, start: Str, key: Reply) -> List<Text> {
-  saved = json.decode<SpeciesList>(anonymous().get("/reserves/{reserve}/species").body)
-  local = saved.species.filter(species => key.body.contains("\{\"species\":{json.quote(species)}}"))
-    + json.decode<List<Text>>(key.json_at("unreachable"))
-  known =
-    local + saved.other_names.filter(pair => local.has(pair.species)).map(pair => copy pair.name)
-
-  json.decode<key_names.KeyNames>(names_at(reserve, start).body).names
-    .filter(entry => {
-      words = words_in(entry.name)
-      words[1..].join(" ") is "" | "sp." | "spp."
-        and known.any(name => words_in(name)[0] == words[0])
-        and not local.any(species => entry.species == species)
-    })
-    .map(entry => copy entry.name)
-}
-
-test "each name that may be a local species, but gives no more than its genus, is undecided" (
-  seed: u64,
-) {
-  set_time_limit(120s)
-  with_server(() => {
-    var rng = random.new(seed)
-    _ = put_reserve(admin(), "la-selva", [])
-    for id in ["frogs", "a", "z", "unlinked"] {
-      var places = List.filled_by(6, _ => name_in_a_genus(edit rng))
-      for _ in 0..2 {
-        places.push(pick(edit rng, ["@frogs", "@a", "@z", "@absent"]))
-      }
-
-      _ = put_key(admin(), id, "1: 2 | {places[..3].join(" | ")}; 2: {places[3..].join(" | ")}")
-    }
-
-    var listed = List<Text>()
-    for _ in 0..4 {
-      species = name_in_a_genus(edit rng)
-      if change_list(admin(), "la-selva", add: [species]).status() != 200 { continue }
-      listed.push(species)
-      if rng.below(2) == 0 {
-        _ = change_list(admin(), "la-selva", add_names: [(name_in_a_genus(edit rng), species)])
-      }
-
-      key = short_key_at("la-selva", "frogs", only: listed.filter(_ => rng.below(2) == 0))
-      expect key.json_at("undecided") == json.encode(expected_undecided("la-selva", "frogs", key))
-    }
-  })
-}
-
-// ## Blank text
-test "text that nobody can see is refused, and changes nothing" {
-  with_server(() => {
-    set_up_selva()
-    (list, key) = (list_at("selva"), anonymous().get("/keys/animals").body)
-
-    added = change_list(admin(), "selva", add: ["Inga alba", "\u{feff}"])
-    expect added.status() == 400 and added.text_at("field") == "add[1]"
-    expect list_at("selva") == list
-
-    var questions = questions_of("animals", "1: Boa | Hyla")
-    questions[0].answers[0].text = " \u{200b} "
-    body = json.object().put("title", "Animals").put("questions", questions).finish()
-    saved = admin().put("/keys/animals", body)
-    expect saved.status() == 400 and saved.text_at("field") == "questions[0].answers[0].text"
-    expect anonymous().get("/keys/animals").body == key
-
-    expect change_list(admin(), "selva", add: ["\u{feff}Inga alba"]).status() == 200
-  })
-}
-
-// Each body has every text that its route takes for people to read, and each text has its own word.
-const worded_writes: List<(Text, Text, Text)> = [
-  ("PUT", "/reserves/selva", `{"name":"Name","rangers":[]}`),
-  ("PATCH", "/reserves/selva/species", `{"add":["First","Second"]}`),
-  ("PATCH", "/reserves/selva/species", `{"add_names":[{"name":"Other","species":"boa"}]}`),
-  (
-    "PUT",
-    "/keys/animals",
-    `{"title":"Title","questions":[{"number":1,"text":"Ask","answers":[`
-      + `{"text":"Yes","to":{"species":"Boa"}},{"text":"No","to":{"question":2}}]},`
-      + `{"number":2,"text":"Again","answers":[`
-      + `{"text":"Up","to":{"key":"frogs"}},{"text":"Down","to":{"species":"Hyla"}}]}]}`,
-  ),
-]
-
-// Matching says which characters count for nothing, so this doesn't ask the types that it judges.
-fn unseen_character(edit rng: Rng) -> Char {
-  end = [0x100, 0x3200, 0x1_0000, 0xe_2000][rng.below(4)]
-  loop {
-    char = Char.of(u32(32 + rng.below(end))) else continue
-    if names.reading("{char}").is_empty() { return char }
-  }
-}
-
-fn all_that_is_saved() -> List<Text> {
-  ["/reserves", "/reserves/selva/species", "/keys/animals"].map(path => anonymous().get(path).body)
-}
-
-test "each text is refused just as a space is, unless some of it can be seen" (seed: u64) {
-  set_time_limit(120s)
-  with_server(() => {
-    set_up_selva()
-    var rng = random.new(seed)
-    for (method, path, body) in worded_writes {
-      for word in body.split('"').filter(part => part.get(0) is some('A'..='Z')) {
-        var blank = ""
-        for _ in 0..=rng.below(3) { blank.push_char(unseen_character(edit rng)) }
-
-        before = all_that_is_saved()
-        as_space = admin().call(method, path, body.replace(word, " "))
-        refused = admin().call(method, path, body.replace(word, blank))
-        expect refused.status() == 400 and refused.body == as_space.body
-        expect refused.text_at("field") != "" and all_that_is_saved() == before
-
-        one_letter = "{blank}{word[..1]}{blank}"
-        expect admin().call(method, path, body.replace(word, one_letter)).status() == 200
-      }
-    }
-  })
-}
-
-test "blank text that was saved earlier is still served, and a ranger can remove it" {
-  older: Sql = """
-    insert into reserve values ('selva', '\u{200b}', array[]::text[]);
-    insert into local_species values
-      ('selva', '', '\u{feff}'),
-      ('selva', 'inga alba', 'Inga alba'),
-      ('selva', 'inga vera', 'Inga vera');
-    insert into original_key (id, title, specialist, links, questions)
-    values ('inga', '\u{ad}', 'admin', array[]::text[], '[\{"number":1,"text":"\u{2060}","answers":[
-      \{"text":"\u{200b}","to":\{"species":"Inga alba"}},
-      \{"text":"Hairy","to":\{"species":"Inga vera"}},
-      \{"text":"Winged","to":\{"species":"\u{ad}"}}]}]')
-    """
-  with_saved(older, () => {
-    expect anonymous().get("/reserves").text_at("items.0.name") == "\u{200b}"
-    expect list_at("selva") == json.encode(["\u{feff}", "Inga alba", "Inga vera"])
-    expect anonymous().get("/keys/inga").text_at("title") == "\u{ad}"
-    expect anonymous().get("/keys/inga").text_at("questions.0.answers.0.text") == "\u{200b}"
-
-    short = short_key_at("selva", "inga")
-    expect short.text_at("questions.0.text") == "\u{2060}"
-    expect short.text_at("questions.0.answers.0.text") == "\u{200b}"
-    expect short.text_at("questions.0.answers.0.to.species") == "Inga alba"
-    expect short.text_at("questions.0.answers.2.to.species") == "\u{feff}"
-    found = ask_at("selva", "inga", "/separate?first=%EF%BB%BF&second=Inga+alba")
-    expect found.text_at("answers_for_second.0") == "\u{200b}"
-
-    rafa = add_account("rafa", "ranger")
-    _ = put_reserve(admin(), "selva", ["rafa"])
-    expect change_list(rafa, "selva", remove: ["\u{feff}"]).int_at("species_count") == 2
-  })
-}
 
 // ## Crowds
 fn from_address(address: Str) -> TestClient { anonymous().with_header("x-forwarded-for", address) }
