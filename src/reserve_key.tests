@@ -1,12 +1,11 @@
 // A circle of two frog keys, in a library that also has tangled keys to grasses.
-import ./samples { keys_of }
+import ./samples { grass_species, grass_tangle, keys_of }
 import ./separate { Step }
 import ./short_key { Next }
 
 const frogs: List<Text> = ["Craugastor mimus", "Smilisca baudinii"]
 
-// Each grass key names one species and links to all the others. `also` has any more answers, by
-// key.
+// `life` has the answers of the first key, and `also` any more answers of the others, by key.
 fn library(life: Str, grass_count: Int, also: fn(Str) -> Text) -> List<LinkedKey> {
   var lines: List<Text> = [
     "life = 1: {life}",
@@ -15,15 +14,7 @@ fn library(life: Str, grass_count: Int, also: fn(Str) -> Text) -> List<LinkedKey
     "ground-frogs = 1: Craugastor mimus | @tree-frogs{also("ground-frogs")}",
   ]
 
-  for i in 1..=grass_count {
-    var line = "grass-{i} = 1: Grass sp{i}"
-    for j in 1..=grass_count {
-      if j != i { line.add(" | @grass-{j}") }
-    }
-
-    lines.push(line + also("grass-{i}"))
-  }
-
+  for (id, shorthand) in grass_tangle(grass_count) { lines.push("{id} = {shorthand}{also(id)}") }
   keys_of(lines.map(line => line[..]))
 }
 
@@ -62,7 +53,7 @@ test "tangled keys with no local species change nothing, but for the keys that t
 
 test "a tangle whose species aren't chosen loses no links" {
   keys = library("@frogs | @grass-1", 13, _ => "")
-  list = Checklist.of(frogs + List.filled_by(13, i => "Grass sp{i + 1}"))
+  list = Checklist.of(frogs + grass_species(13))
   expect of(keys, "life", list).cut_links.size > 0
 
   made = of(keys, "life", list.narrowed_to(Set.of(frogs)))
@@ -72,7 +63,7 @@ test "a tangle whose species aren't chosen loses no links" {
 // With 20 grasses, all local, only they lose links. Returns the short key.
 fn expect_only_grasses_cut(is_animal_first: Bool, also: fn(Str) -> Text) -> ShortKey {
   life = if is_animal_first { "@frogs | @grass-1" } else { "@grass-1 | @frogs" }
-  local = frogs + List.filled_by(20, i => "Grass sp{i + 1}")
+  local = frogs + grass_species(20)
   made = of(library(life, 20, also), "life", Checklist.of(local))
 
   first = made.short.questions[0]

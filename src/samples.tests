@@ -57,4 +57,17 @@ pub fn short_key_of(lines: [Str], local: [Text]) -> ShortKey {
   reserve_key.of(keys_of(lines), "a", Checklist.of(local)).short
 }
 
+pub fn grass_species(count: Int) -> List<Text> { List.filled_by(count, i => "Grass sp{i + 1}") }
+
+// The id and shorthand of each key from "grass-1" on. Each names one of grass_species, and links to
+// all the others.
+pub fn grass_tangle(count: Int) -> List<(Text, Text)> {
+  ids: List<Text> = List.filled_by(count, i => "grass-{i + 1}")
+  species = grass_species(count)
+  List.filled_by(count, i => {
+    links = ids.filter(id => id != ids[i]).map(id => "@{id}")
+    (copy ids[i], "1: {species[i]} | {links.join(" | ")}")
+  })
+}
+
 pub fn pick(edit rng: Rng, choices: [Text]) -> Text { choices[rng.below(choices.size)] }

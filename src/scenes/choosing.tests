@@ -3,7 +3,7 @@ import random { Rng }
 import tasks
 import server/scenarios { anonymous }
 import /src/main { with_server }
-import /src/samples { pick }
+import /src/samples { grass_species, grass_tangle, pick }
 import ./client {
   admin, ask_at, change_list, names_at, put_key, put_reserve, separate_at, short_key_at,
 }
@@ -149,11 +149,8 @@ test "a tangle of grasses costs a key to frogs no links" {
   with_server(() => {
     set_up_walk()
     _ = put_key(admin(), "life", "1: @frogs | @grass-1")
-    for n in 1..=13 {
-      links = List.filled_by(13, i => "@grass-{i + 1}").filter(link => link != "@grass-{n}")
-      _ = put_key(admin(), "grass-{n}", "1: Grass sp{n} | {links.join(" | ")}")
-      _ = change_list(admin(), "la-selva", add: ["Grass sp{n}"])
-    }
+    for (id, shorthand) in grass_tangle(13) { _ = put_key(admin(), id, shorthand) }
+    _ = change_list(admin(), "la-selva", add: grass_species(13))
 
     expect short_key_at("la-selva", "life").int_at("cut_links.size") > 0
     expect short_key_at("la-selva", "life", only: on_the_trail).body
