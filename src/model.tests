@@ -156,6 +156,22 @@ fn is_shortcut(short: Route, long: Route) -> Bool {
     and long.answers.filter(answer => short.answers.has(answer)) == short.answers
 }
 
+// Each of these links leads to a key that isn't there instead.
+fn World.without(self, links: [Link]) -> World {
+  var world = copy self
+  for edit key in world.keys {
+    for edit question in key.questions {
+      for edit answer in question.answers {
+        if answer.to is :key(to) and links.has(Link { from: key.id, to }) {
+          answer.to = :key("cut")
+        }
+      }
+    }
+  }
+
+  world
+}
+
 // ## The spec's rules
 fn expect_species_accounted_for(world: World, key: ShortKey, originals: [Route]) {
   reached = Set.of(originals.map(route => copy route.species))
@@ -294,6 +310,32 @@ test "a short key agrees with the routes through the original keys" (seed: u64) 
   }
 }
 
+// ## Tangles
+// Adds ten keys that all link to each other. A link to them and one from them go anywhere, so they
+// may come before other circles, after them or beside them, or be joined with some.
+fn World.add_tangle(edit self, edit rng: Rng) {
+  entry = rng.below(@keys.size)
+  @keys[entry].questions[0].answers.push(Answer { text: "tangle", to: :key("t0") })
+
+  links = List.filled_by(10, i => "@t{i}").join(" | ")
+  (species, exit) = (spellings[rng.below(spellings.size)][0], key_ids[rng.below(key_ids.size)])
+  lines = List.filled_by(10, i => "t{i} = 1: {links} | {species} | @{exit}")
+  @keys += keys_of(lines.map(line => line[..]))
+}
+
+test "a tangle costs no other circle a link, wherever it is" (seed: u64) {
+  var rng = random.new(seed)
+  var world = make_world(edit rng)
+  world.add_tangle(edit rng)
+  cut_links = reserve_key.of(world.keys, "a", world.checklist(), budget: 1_250_000).cut_links
+
+  tangle = world.circle_of("t0")
+  expect cut_links.all(link => tangle.has(link.from) and tangle.has(link.to))
+  expect (cut_links.size > 0)
+    == (world.reached_from("a").has("t0") and world.leads_to_local_species("t0"))
+  expect_cut_in_order(world, cut_links)
+}
+
 // ## Chosen species
 // A second reserve, with a copy of part of the list.
 fn World.with_only(self, chosen: Set<Text>) -> World {
@@ -400,46 +442,7 @@ test "the names that matched agree with the original keys, and with the short ke
   expect found.names == expected
 }
 
-// Adds ten keys that all link to each other. A link to them and one from them go anywhere, so they
-// may come before other circles, after them or beside them, or be joined with some.
-fn World.add_tangle(edit self, edit rng: Rng) {
-  entry = rng.below(@keys.size)
-  @keys[entry].questions[0].answers.push(Answer { text: "tangle", to: :key("t0") })
-
-  links = List.filled_by(10, i => "@t{i}").join(" | ")
-  (species, exit) = (spellings[rng.below(spellings.size)][0], key_ids[rng.below(key_ids.size)])
-  lines = List.filled_by(10, i => "t{i} = 1: {links} | {species} | @{exit}")
-  @keys += keys_of(lines.map(line => line[..]))
-}
-
-test "a tangle costs no other circle a link, wherever it is" (seed: u64) {
-  var rng = random.new(seed)
-  var world = make_world(edit rng)
-  world.add_tangle(edit rng)
-  cut_links = reserve_key.of(world.keys, "a", world.checklist(), budget: 1_250_000).cut_links
-
-  tangle = world.circle_of("t0")
-  expect cut_links.all(link => tangle.has(link.from) and tangle.has(link.to))
-  expect (cut_links.size > 0)
-    == (world.reached_from("a").has("t0") and world.leads_to_local_species("t0"))
-  expect_cut_in_order(world, cut_links)
-}
-
-fn World.without(self, links: [Link]) -> World {
-  var world = copy self
-  for edit key in world.keys {
-    for edit question in key.questions {
-      for edit answer in question.answers {
-        if answer.to is :key(to) and links.has(Link { from: key.id, to }) {
-          answer.to = :key("cut")
-        }
-      }
-    }
-  }
-
-  world
-}
-
+// ## Two species
 // The answers of a question that are on some route to this species.
 fn answers_toward(name: Str, key: ShortKey, number: Int) -> List<Text> {
   key.questions[number - 1].answers
