@@ -1,4 +1,4 @@
-"""What the scripts share: starting the built server, calling it, and filling its library."""
+"""What the scripts share: starting the built server, calling it, and filling its library and lists."""
 import http.client, json, os, subprocess, time
 
 ADMIN_TOKEN = "the admin's token for this script"
@@ -21,6 +21,10 @@ def call(method, path, body=None, expect=200):
     print(f"{time.monotonic() - began:5.2f} s  {method} {path[:80]}: {reply.status}, {len(data)} bytes")
     assert reply.status == expect, data[:300]
     return json.loads(data or "null")
+
+
+def add_reserve(reserve):
+    call("PUT", f"/reserves/{reserve}", {"name": reserve.title(), "rangers": []}, 201)
 
 
 def change(reserve, field, items):

@@ -1,6 +1,7 @@
 #!/usr/bin/env python3
 """Runs the built server on the largest and most awkward libraries that its limits allow."""
-from harness import MAX_BODY, MAX_KEYS, MAX_LIBRARY_BYTES, MAX_SPECIES, call, encode, load, question, run
+from harness import MAX_BODY, MAX_KEYS, MAX_LIBRARY_BYTES, MAX_SPECIES
+from harness import add_reserve, call, change, encode, load, question, run
 
 
 def species(n):
@@ -35,7 +36,7 @@ def separate(start, first, second):
 
 
 def fullest_list():
-    call("PUT", "/reserves/selva", {"name": "La Selva", "rangers": []}, 201)
+    add_reserve("selva")
     everything = {"add": [species(n)["species"] for n in range(MAX_SPECIES)]}
     call("PATCH", "/reserves/selva/species", everything)
     assert call("PATCH", "/reserves/selva/species", everything) == {"species_count": MAX_SPECIES}
@@ -74,9 +75,8 @@ def longest_wording():
 def slowest_names():
     """The longest names, all accents, in a tangle that's copied until the budget is nearly spent."""
     names = [f"{n:05}" + "\u0301\u0316" * 73 for n in range(MAX_SPECIES + 8_000)]
-    call("PUT", "/reserves/accents", {"name": "Accents", "rangers": []}, 201)
-    for first in range(8_000, len(names), 6_250):
-        call("PATCH", "/reserves/accents/species", {"add": names[first : first + 6_250]})
+    add_reserve("accents")
+    change("accents", "add", names[8_000:])
 
     links = [{"key": f"k{n}"} for n in range(6)]
     own = [[{"species": name} for name in names[n:9_000:6]] for n in range(6)]

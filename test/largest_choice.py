@@ -2,7 +2,7 @@
 """Runs the built server on choices from a large list, up to the longest URL that it takes."""
 import time
 from urllib.parse import urlencode
-from harness import MAX_SPECIES, call, change, load, question, run
+from harness import MAX_SPECIES, add_reserve, call, change, load, question, run
 
 MAX_URL = 32_000
 
@@ -37,8 +37,8 @@ def expect_key_to(reserve, chosen):
 
 def five_hundred():
     species = [f"G{n:05} sp." for n in range(1, 10_001)]
-    call("PUT", "/reserves/selva", {"name": "La Selva", "rangers": []}, 201)
-    call("PATCH", "/reserves/selva/species", {"add": species})
+    add_reserve("selva")
+    change("selva", "add", species)
     load_tree(species)
 
     began = time.monotonic()
@@ -49,8 +49,8 @@ def five_hundred():
 def longest_url():
     """The most species that fit, from the fullest list."""
     species = [f"{n:x}" for n in range(MAX_SPECIES)]
-    call("PUT", "/reserves/osa", {"name": "Osa", "rangers": []}, 201)
-    call("PATCH", "/reserves/osa/species", {"add": species})
+    add_reserve("osa")
+    change("osa", "add", species)
     load_tree(species[:10_000])
 
     chosen = species[:3_580]
@@ -70,7 +70,7 @@ def longest_url():
 def most_subspecies():
     """One value chooses the fullest list, whose names have the most words to take off."""
     species = ["Inga alba"] + [f"Inga alba {n:05}" + " x" * 142 for n in range(1, MAX_SPECIES)]
-    call("PUT", "/reserves/cahuita", {"name": "Cahuita", "rangers": []}, 201)
+    add_reserve("cahuita")
     change("cahuita", "add", species[:1])
     change("cahuita", "add", species[1:])
     load_tree(species[:10_000])

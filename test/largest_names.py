@@ -1,7 +1,7 @@
 #!/usr/bin/env python3
 """Runs the built server on the most other names, and the most names in keys, that its limits allow."""
 import time
-from harness import MAX_OTHER_NAMES, MAX_SPECIES, call, change, load, psql, question, run
+from harness import MAX_OTHER_NAMES, MAX_SPECIES, add_reserve, call, change, load, psql, question, run
 
 
 def load_names(names, count):
@@ -14,7 +14,7 @@ def load_names(names, count):
 
 def fullest_list():
     """Postgres makes its plans while the table is small, as it would in a new service."""
-    call("PUT", "/reserves/selva", {"name": "La Selva", "rangers": []}, 201)
+    add_reserve("selva")
     species = [f"G{n:05} sp." for n in range(1, MAX_SPECIES + 1)]
     pairs = [{"name": f"Old{n:05} x", "species": name} for n, name in enumerate(species, 1)]
     change("selva", "add", species[:60])

@@ -1,7 +1,7 @@
 #!/usr/bin/env python3
 """Runs the built server on the renamings that pass on the most other names."""
 import time
-from harness import MAX_OTHER_NAMES, call, change, psql, run
+from harness import MAX_OTHER_NAMES, add_reserve, call, change, psql, run
 
 
 def rename(reserve, pairs, expect=200):
@@ -19,7 +19,7 @@ def other_names(reserve):
 
 def small_list():
     """Postgres makes its plans while the table is small, as it would in a new service, and keeps them."""
-    call("PUT", "/reserves/cahuita", {"name": "Cahuita", "rangers": []}, 201)
+    add_reserve("cahuita")
     psql("alter table local_species set (autovacuum_enabled = false)")
     change("cahuita", "add", ["Inga 0"])
     psql("analyze local_species")
@@ -30,7 +30,7 @@ def small_list():
 
 def most_species():
     """Each has an other name, and the old names fill the list."""
-    call("PUT", "/reserves/selva", {"name": "La Selva", "rangers": []}, 201)
+    add_reserve("selva")
     ids = [f"{n:05}" for n in range(MAX_OTHER_NAMES // 2)]
     began = time.monotonic()
     change("selva", "add", [f"Old {n}" for n in ids])
@@ -45,7 +45,7 @@ def most_species():
 
 def most_names():
     """One species has all the other names, and each is as long as it can be."""
-    call("PUT", "/reserves/osa", {"name": "Osa", "rangers": []}, 201)
+    add_reserve("osa")
     old, new = "A" * 300, "B" * 300
     names = [f"{n:05}".ljust(300, "x") for n in range(MAX_OTHER_NAMES - 1)]
     change("osa", "add", [old])
