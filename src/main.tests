@@ -1,4 +1,6 @@
 // What has to hold across the server's routes. The tests of each subject are in scenes/.
+import json { Json }
+import sql
 import tasks
 import server/access_test { Customer }
 import server/scenarios { TestClient, anonymous, set_peer, wait }
@@ -9,6 +11,34 @@ import ./scenes/client {
 import ./scenes/set_up { set_up_selva }
 
 with main
+
+// ## Health and pages
+test "anyone can see that the server is up" {
+  with_server(() => { expect anonymous().get("/healthz").status() == 200 })
+}
+
+data Item is Json { id: Text }
+data Page is Json { items: List<Item>, next: Text? }
+
+test "the keys and the reserves come 100 to a page" {
+  (path, letter) = each(("/keys", "k"), ("/reserves", "r"))
+  rows: Sql = """
+    insert into original_key (id, title, specialist, questions, links)
+    select to_char(n, '"k"FM000'), 'K', 'admin', '[]', array[]::text[]
+    from generate_series(1, 101) n;
+    insert into reserve
+    select to_char(n, '"r"FM000'), 'R', array[]::text[] from generate_series(1, 101) n
+    """
+  with_saved(rows, () => {
+    items = List.filled_by(101, i => Item { id: "{letter}{(i + 1).zero_pad(3)}" })
+    first = json.decode<Page>(anonymous().get(path).body)
+    expect first.items == items[..100]
+
+    after = first.next else panic("there's another page")
+    last = json.decode<Page>(anonymous().get("{path}?after={after.percent_encode()}").body)
+    expect last.items == items[100..] and last.next is none
+  })
+}
 
 // ## Crowds
 fn from_address(address: Str) -> TestClient { anonymous().with_header("x-forwarded-for", address) }

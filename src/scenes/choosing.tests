@@ -269,6 +269,19 @@ test "a choice that's sent with brackets is refused, and doesn't get the whole r
   })
 }
 
+test "brackets are blamed after a bad value, but before a stranger or a key that isn't there" {
+  with_server(() => {
+    set_up_ingas()
+    empty = ask_at("la-selva", "ingas", "?only[]=x&only=")
+    expect empty.status() == 400 and empty.text_at("field") == "only"
+
+    for (key, query) in [("ingas", "?only[]=x&only=Atta"), ("toads", "?only[]=x")] {
+      refused = ask_at("la-selva", key, query)
+      expect refused.status() == 400 and refused.text_at("error") == repeat_only
+    }
+  })
+}
+
 fn partly_escaped(text: Str, edit rng: Rng) -> Text {
   text.bytes
     .map(byte => match rng.below(4) {

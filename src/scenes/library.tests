@@ -59,9 +59,16 @@ test "when two specialists add the same key at once, only one gets it" {
 
 test "a flawed key is refused, and the reply says why" {
   with_server(() => {
-    refused = put_key(admin(), "frogs", "1: 7 | Hyla")
-    expect refused.status() == 400
-    expect refused.text_at("error") == "an answer leads to question 7, which isn't there"
+    for (shorthand, reason) in [
+      ("1: 7 | Hyla", "an answer leads to question 7, which isn't there"),
+      ("1: Boa | Hyla; 1: Bufo | Rana", "two questions have the number 1"),
+      ("1: Boa | Hyla; 2: Bufo | Rana", "question 2 can't be reached from the first"),
+      ("1: 2 | Hyla; 2: 1 | Rana", "question 1 leads back to itself"),
+    ] {
+      refused = put_key(admin(), "frogs", shorthand)
+      expect refused.status() == 400 and refused.text_at("code") == "flawed_key"
+      expect refused.text_at("error") == reason
+    }
 
     answer = `{"text":"green","to":{"species":"Hyla"}}`
     blank = `{"text":" ","to":{"species":"Rana"}}`

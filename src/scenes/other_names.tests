@@ -7,7 +7,7 @@ import /src/main { with_saved, with_server }
 import ./client {
   add_account, admin, change_list, list_at, other_names, other_names_at, put_reserve,
 }
-import ./set_up { listed_frogs, older_names, set_up_frog_lists }
+import ./set_up { listed_frogs, older_names, set_up_frog_lists, set_up_two_toads }
 
 with main
 
@@ -81,6 +81,24 @@ test "a refusal says which name is at fault, and changes nothing" {
       expect change_list(client, "la-selva", remove_names: ["Bufo marinus"]).status() == 403
     }
 
+    expect anonymous().get("/reserves/la-selva/species").body == before
+  })
+}
+
+test "a species that isn't listed is blamed before a name that's taken" {
+  with_server(() => {
+    set_up_two_toads()
+    before = anonymous().get("/reserves/la-selva/species").body
+
+    both = change_list(admin(), "la-selva", add: ["Bufo marinus"], add_names: [
+      ("Hyla puma", "Smilisca puma"),
+    ])
+    expect both.status() == 422 and both.text_at("code") == "not_local"
+    expect both.text_at("field") == "add_names[0].species"
+
+    taken = change_list(admin(), "la-selva", add: ["Bufo marinus"])
+    expect taken.status() == 409 and taken.text_at("code") == "name_taken"
+    expect taken.text_at("field") == "add[0]"
     expect anonymous().get("/reserves/la-selva/species").body == before
   })
 }

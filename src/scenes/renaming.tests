@@ -5,7 +5,7 @@ import /src/main { with_server }
 import ./client {
   add_account, admin, change_list, list_at, other_names_at, put_key, put_reserve, short_key_at,
 }
-import ./set_up { older_frogs, older_names, set_up_frog_lists }
+import ./set_up { older_frogs, older_names, set_up_frog_lists, set_up_two_toads }
 
 with main
 
@@ -76,6 +76,27 @@ test "a species that's renamed to one of its other names keeps the rest" {
     expect rename_marina(set_up_toads(), "Bufo marinus").status() == 200
     expect other_names_at("la-selva")
       == [("Bufo agua", "Bufo marinus"), ("Rhinella marina", "Bufo marinus")]
+  })
+}
+
+test "a species that's merged with another passes on its names, even one that's in `remove`" {
+  also_removed: List<Text> = if each(false, true) { ["Bufo marinus"] } else { [] }
+  with_server(() => {
+    set_up_two_toads()
+    merged = change_list(
+      admin(),
+      "la-selva",
+      remove: also_removed + ["Rhinella marina"],
+      add_names: [("Rhinella marina", "Rhinella horribilis")],
+    )
+
+    expect merged.status() == 200 and merged.body == `{"species_count":1}`
+    expect list_at("la-selva") == `["Rhinella horribilis"]`
+    expect other_names_at("la-selva") == [
+      ("Bufo horribilis", "Rhinella horribilis"),
+      ("Bufo marinus", "Rhinella horribilis"),
+      ("Rhinella marina", "Rhinella horribilis"),
+    ]
   })
 }
 

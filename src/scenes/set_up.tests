@@ -37,3 +37,12 @@ pub fn set_up_frog_lists() -> (TestClient, TestClient) {
 
   rangers
 }
+
+// ## Two toads at la-selva
+pub fn set_up_two_toads() {
+  _ = put_reserve(admin(), "la-selva", [])
+  _ = change_list(admin(), "la-selva", add: ["Rhinella horribilis", "Rhinella marina"], add_names: [
+    ("Bufo horribilis", "Rhinella horribilis"),
+    ("Bufo marinus", "Rhinella marina"),
+  ])
+}

@@ -71,6 +71,31 @@ test "an answer that only gives a genus is kept if its name is listed, and chose
   })
 }
 
+test "undecided names from several keys are spelled and ordered as `names` has them" {
+  with_server(() => {
+    _ = put_key(admin(), "frogs", "1: @adults | Oophaga spp. | Oophaga sp.")
+    _ = put_key(admin(), "adults", "1: Oophaga pumilio | Oophaga granulifera | OOPHAGA SPP.")
+    _ = put_reserve(admin(), "la-selva", [])
+    _ = change_list(admin(), "la-selva", add: two_oophaga)
+
+    both = `["Oophaga sp.","OOPHAGA SPP."]`
+    before = short_key_at("la-selva", "frogs")
+    expect before.int_at("questions.size") == 1 and before.json_at("undecided") == both
+    entries = json.decode<key_names.KeyNames>(names_at("la-selva", "frogs").body).names
+    expect json.encode(entries[2..].map(entry => copy entry.name)) == both
+
+    _ = change_list(admin(), "la-selva", add_names: [("Oophaga sp.", "Oophaga pumilio")])
+    after = short_key_at("la-selva", "frogs")
+    expect after.int_at("questions.size") == 2 and after.json_at("undecided") == `["OOPHAGA SPP."]`
+    expect after.json_at("questions.0.answers.1")
+      == `{"text":"frogs1c","to":{"species":"Oophaga pumilio"}}`
+
+    chosen = short_key_at("la-selva", "frogs", only: ["Oophaga granulifera"])
+    expect chosen.json_at("start") == `{"species":"Oophaga granulifera"}`
+    expect chosen.json_at("undecided") == both
+  })
+}
+
 // One of a few genera, alone or with more words, in any case and spacing.
 fn name_in_a_genus(edit rng: Rng) -> Text {
   genus =
