@@ -14,6 +14,7 @@ import ./follow { Link, LinkedKey }
 import ./key_names
 import ./library { SavedKey }
 import ./names { Name, Slug }
+import ./refusals
 import ./reserve_key { ReserveKey }
 import ./reserves { SpeciesList }
 import ./separate { Separation }
@@ -23,7 +24,7 @@ pub fn add_routes(edit router: http.Router<Text>) {
   // A request that holds a turn can't run past `cpu`, so that's as long as its time limit. The long
   // work is in `compute`, and doesn't hold up its core.
   router.with(http.Options { cpu: 30s, memory: 1 << 30 }, group => {
-    group.with_errors(reserves.quote_names, quoting => {
+    group.with_errors(refusals.quote_names, quoting => {
       quoting.read("GET /reserves/:reserve/keys/:key", show_short_key)
       quoting.read("GET /reserves/:reserve/keys/:key/separate", show_separation)
     })
@@ -74,17 +75,16 @@ fn Sources.checklist_for(self, wanted: Wanted) -> Checklist {
   list = @checklist()
   if wanted.only.is_empty() { return list }
 
-  chosen = list.chosen_by(wanted.only) catch e { fail not_local(wanted, e.at) }
-  list.narrowed_to(chosen)
-}
+  chosen = list.chosen_by(wanted.only) catch e {
+    fail refusals.blaming(
+      refusals.not_local("a chosen species isn't on the reserve's list"),
+      "only[{e.at}]",
+      `{name} isn't on the reserve's list`,
+      [("name", wanted.only[e.at])],
+    )
+  }
 
-fn not_local(wanted: Wanted, at: Int) -> error.Error {
-  refusal = error.new(422, "a chosen species isn't on the reserve's list", code: "not_local")
-  error.with_sentence(
-    error.with_field(refusal, "only[{at}]"),
-    `{name} isn't on the reserve's list`,
-    [("name", wanted.only[at])],
-  )
+  list.narrowed_to(chosen)
 }
 
 fn Sources.reserve_key(self, list: Checklist) -> ReserveKey {
@@ -175,9 +175,9 @@ fn Sources.advice(self, confused: Confused, wanted: Wanted) -> Advice {
 
 fn as_listed(list: Checklist, name: Text, which: Literal) -> Text {
   species = list.species_for(name)
-    else fail error.new(422, "the {which} species isn't on the reserve's list", code: "not_local")
+    else fail refusals.not_local("the {which} species isn't on the reserve's list")
   if list.left_out.has(species) {
-    fail error.new(422, "the {which} species isn't among those chosen", code: "not_local")
+    fail refusals.not_local("the {which} species isn't among those chosen")
   }
 
   species

@@ -11,6 +11,7 @@ import ./access { Reader, Reserve }
 import ./checklist { OtherName }
 import ./known { Fault, Known }
 import ./names { Name, NewName, Slug }
+import ./refusals
 
 const max_species = 50_000
 const max_other_names = 50_000
@@ -26,7 +27,7 @@ pub fn add_routes(edit router: http.Router<Text>) {
   })
 
   router.with(http.Options { max_body: 2_000_000, cpu: 1s }, group => {
-    group.with_errors(quote_names, quoting => {
+    group.with_errors(refusals.quote_names, quoting => {
       quoting.change("PATCH /reserves/:id/species", change_species)
     })
   })
@@ -186,32 +187,20 @@ fn ListChange.refusal_of(self, fault: Fault) -> error.Error {
     :name_taken(at) if at < @add.size => name_taken("add[{at}]", @add[at])
     :name_taken(at) =>
       name_taken("add_names[{at - @add.size}].name", @add_names[at - @add.size].name)
-    :not_local(at) => not_local("add_names[{at - @add.size}].species", @add_names[at - @add.size])
+    :not_local(at) => not_listed("add_names[{at - @add.size}].species", @add_names[at - @add.size])
   }
 }
 
 fn name_taken(field: Str, name: Text) -> error.Error {
-  refusal = error.with_field(error.conflict("a name is taken", code: "name_taken"), field)
-  error.with_sentence(refusal, `{name} already stands for a species`, [("name", name)])
+  refusal = error.conflict("a name is taken", code: "name_taken")
+  refusals.blaming(refusal, field, `{name} already stands for a species`, [("name", name)])
 }
 
-fn not_local(field: Str, pair: NewOtherName) -> error.Error {
-  refusal = error.with_field(error.new(422, "a species isn't listed", code: "not_local"), field)
-  error.with_sentence(refusal, `{species} isn't a listed species, so {name} can't stand for it`, [
-    ("species", pair.species),
-    ("name", pair.name),
-  ])
-}
-
-data Refusal is Json { error: Text, code: Text, field: Text }
-
-// An error's own message is logged, so it can't quote a caller. This replies with its sentence.
-pub fn quote_names(_: http.Request, e: error.Error) -> http.Response {
-  (sentence, values) = e.sentence() else fail e
-  words = sentence.split(' ').map(word => {
-    values.first_where(value => word == "\{{value.0}}")?.1 else word
-  })
-
-  refusal = Refusal { error: words.join(" "), code: e.client_code(), field: error.field_of(e) }
-  http.json(e.status, json.encode(refusal))
+fn not_listed(field: Str, pair: NewOtherName) -> error.Error {
+  refusals.blaming(
+    refusals.not_local("a species isn't listed"),
+    field,
+    `{species} isn't a listed species, so {name} can't stand for it`,
+    [("species", pair.species), ("name", pair.name)],
+  )
 }
