@@ -6,25 +6,27 @@ import ./names
 pub data OtherName is Json { name: Text, species: Text }
 
 pub type Checklist {
-  pub readonly species: List<Text>,
+  // The species that a key is made for, in the list's order. That's the whole list, unless
+  // `narrowed_to` has left out those that a reader didn't choose.
+  pub readonly included: List<Text>,
 
   // Listed names and other names are known. For the id of each, this has its species as listed.
-  known: Map<Text, Text>,
+  meanings: Map<Text, Text>,
 
-  // The reserve's species that a reader didn't choose. They aren't in `species`, but their names
+  // The reserve's species that a reader didn't choose. They aren't `included`, but their names
   // are still known, so that none is taken for a chosen species whose name it begins with.
   pub readonly left_out: Set<Text> = Set(),
 }
-  claim every name in @species {
-    @known.has(names.species_id(name)) and not @left_out.has(name)
+  claim every name in @included {
+    @meanings.has(names.species_id(name)) and not @left_out.has(name)
   }
 
 pub fn Checklist.of(species: [Text], other_names: [OtherName] = []) -> Checklist {
-  claim result.species == species and result.left_out.is_empty()
+  claim result.included == species and result.left_out.is_empty()
 
   // Just the listed names and the other names are known.
-  claim every other in other_names { result.known.has(names.species_id(other.name)) }
-  claim every id, listed in result.known {
+  claim every other in other_names { result.meanings.has(names.species_id(other.name)) }
+  claim every id, listed in result.meanings {
     (species.has(listed) and names.species_id(listed) == id) or any other in other_names {
       other.species == listed and names.species_id(other.name) == id
     }
@@ -36,20 +38,20 @@ pub fn Checklist.of(species: [Text], other_names: [OtherName] = []) -> Checklist
       and every other in other_names { result.stands_for(other.name, other.species) }
   }
 
-  var known = Map.of(species, name => (names.species_id(name), copy name))
-  for other in other_names { known[names.species_id(other.name)] = other.species }
-  Checklist { species, known }
+  var meanings = Map.of(species, name => (names.species_id(name), copy name))
+  for other in other_names { meanings[names.species_id(other.name)] = other.species }
+  Checklist { included: species, meanings }
 }
 
 pub fn Checklist.narrowed_to(take self, chosen: Set<Text>) -> Checklist {
-  claim result.species == (old @species).filter(name => chosen.has(name))
-  claim every name in old @species { result.left_out.has(name) != chosen.has(name) }
+  claim result.included == (old @included).filter(name => chosen.has(name))
+  claim every name in old @included { result.left_out.has(name) != chosen.has(name) }
 
   // Choosing changes no name's meaning.
   claim result.reads_names_as(old self)
 
-  @left_out.extend(@species.filter(name => not chosen.has(name)))
-  @species.retain(name => chosen.has(name))
+  @left_out.extend(@included.filter(name => not chosen.has(name)))
+  @included.retain(name => chosen.has(name))
   self
 }
 
@@ -87,8 +89,8 @@ pub spec fn Checklist.stands_for(self, name: Text, species: Text) -> Bool {
 
   claim not result or name.size <= Size.max_items()
 
-  name.size <= Size.max_items() and any known, listed in @known {
-    listed == species and goes_by(names.species_id(name), known) and every other, _ in @known {
+  name.size <= Size.max_items() and any known, listed in @meanings {
+    listed == species and goes_by(names.species_id(name), known) and every other, _ in @meanings {
       if goes_by(names.species_id(name), other) { other.size <= known.size }
     }
   }
@@ -102,7 +104,7 @@ spec fn Checklist.is_local(self, name: Text) -> Bool {
 spec fn Checklist.chooses(self, name: Text, species: Text) -> Bool {
   any named: Text {
     @stands_for(name, named)
-      and (species == named or (@species.has(species) and name_goes_by(species, named)))
+      and (species == named or (@included.has(species) and name_goes_by(species, named)))
   }
 }
 
@@ -116,7 +118,7 @@ pub spec fn Checklist.reads_names_as(self, other: Checklist) -> Bool {
 
 // Whether it's the first word of a name that's known for a species that wasn't left out.
 pub spec fn Checklist.has_genus(self, genus: Text) -> Bool {
-  any known, listed in @known { known.cut(' ').0 == genus and not @left_out.has(listed) }
+  any known, listed in @meanings { known.cut(' ').0 == genus and not @left_out.has(listed) }
 }
 
 pub proof fn spelling_is_ignored(list: Checklist, one: Text, other: Text, species: Text) {
@@ -131,16 +133,17 @@ pub proof fn spelling_is_ignored(list: Checklist, one: Text, other: Text, specie
 pub fn Checklist.species_for(self, name: Text) -> Text? {
   // So a name never stands for two species.
   claim every species: Text { @stands_for(name, species) == (result == some(species)) }
-  claim (result is none) == every known, _ in @known { not goes_by(names.species_id(name), known) }
-  claim result is not none or not @species.has(name)
+  claim (result is none)
+    == every known, _ in @meanings { not goes_by(names.species_id(name), known) }
+  claim result is not none or not @included.has(name)
 
   id = names.species_id(name)
   var words = id[..]
   loop {
     invariant goes_by(id, words)
-    invariant every other, _ in @known { not goes_by(id, other) or other.size <= words.size }
+    invariant every other, _ in @meanings { not goes_by(id, other) or other.size <= words.size }
 
-    if @known.get(words) is some(species) { return species }
+    if @meanings.get(words) is some(species) { return species }
 
     words = words[..try words.find_last(' ')]
     if not words.has(' ') { return none }
@@ -156,7 +159,7 @@ pub fn Checklist.genera(self) -> Set<Text> {
   claim every genus: Text { result.has(genus) == @has_genus(genus) }
 
   var genera = Set<Text>()
-  for known, listed in @known {
+  for known, listed in @meanings {
     if not @left_out.has(listed) { _ = genera.add(known.cut(' ').0) }
   }
 
@@ -192,7 +195,7 @@ pub fn Checklist.chosen_by(self, wanted: [Text]) -> Set<Text> {
   }
 
   subspecies = @going_by(chosen.keys())
-  prove every species in @species {
+  prove every species in @included {
     every named in chosen { not name_goes_by(species, named) or subspecies.has(species) }
   }
 
@@ -202,11 +205,11 @@ pub fn Checklist.chosen_by(self, wanted: [Text]) -> Set<Text> {
 
 // The listed species that a reserve with just `named` would take for one of those.
 fn Checklist.going_by(self, named: [Text]) -> List<Text> {
-  claim every species in result { @species.has(species) }
-  claim every species in @species {
+  claim every species in result { @included.has(species) }
+  claim every species in @included {
     result.has(species) == any name in named { name_goes_by(species, name) }
   }
 
   just_those = Checklist.of(named)
-  @species.filter(species => just_those.species_for(species) is not none)
+  @included.filter(species => just_those.species_for(species) is not none)
 }

@@ -48,7 +48,7 @@ test "a species that isn't chosen keeps its names" {
   )
 
   list = whole.narrowed_to(Set.of([copy "Bufo marinus"]))
-  expect list.species == ["Bufo marinus"]
+  expect list.included == ["Bufo marinus"]
   expect list.species_for("Bufo marinus L.") == "Bufo marinus"
   expect list.species_for("Bufo marinus minor L.") == "Bufo marinus minor"
   expect list.species_for("Bufo marinus horribilis") == "Rhinella horribilis"

@@ -51,7 +51,7 @@ pub fn from_key(
 
   // A specimen of a local species keeps its name, unless its own route needs a link that was cut.
   claim every specimen: Specimen {
-    if list.species.has(specimen.species)
+    if list.included.has(specimen.species)
         and keying.keys_out(keys, list, result.cut_links, start, specimen) {
       chart.identifies(result.chart.forks, result.chart.start, specimen)
     }
@@ -60,7 +60,7 @@ pub fn from_key(
   claim every link in result.cut_links { not keying.leads_further(keys, start, link) }
 
   // Each local species that the keys reach is reached, even if links were cut.
-  claim every species in list.species {
+  claim every species in list.included {
     if keying.reaches(keys, list, start, species) {
       chart.identifies(result.chart.forks, result.chart.start, Specimen {
         species,
@@ -70,7 +70,7 @@ pub fn from_key(
   }
 
   // The keys reach a local species just if one of the chart's questions has a name for it.
-  claim every species in list.species {
+  claim every species in list.included {
     keying.reaches(keys, list, start, species)
       == any fork in result.chart.forks { keying.names_species(keys, list, fork.source, species) }
   }
@@ -97,7 +97,7 @@ pub fn from_key(
   proof cut_links_lead_no_further(atlas, start, followed.cut_links)
   proof routes_are_real(atlas, followed.chart, keying.start_of(keys, start))
   prove every specimen: Specimen {
-    if list.species.has(specimen.species)
+    if list.included.has(specimen.species)
         and keying.keys_out(keys, list, followed.cut_links, start, specimen) {
       chart.identifies(followed.chart.forks, followed.chart.start, specimen)
     }
@@ -105,7 +105,7 @@ pub fn from_key(
     keeps_its_name(atlas, followed.cut_links, followed.chart, start, specimen)
   }
 
-  prove every species in list.species {
+  prove every species in list.included {
     if keying.reaches(keys, list, start, species) {
       chart.identifies(followed.chart.forks, followed.chart.start, Specimen {
         species,
@@ -116,7 +116,7 @@ pub fn from_key(
     stays_reached(atlas, followed.chart, start, Specimen { species, false_answers: [] })
   }
 
-  prove every species in list.species {
+  prove every species in list.included {
     keying.reaches(keys, list, start, species)
       == any fork in followed.chart.forks { keying.names_species(keys, list, fork.source, species) }
   } by {

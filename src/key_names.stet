@@ -34,7 +34,7 @@ pub fn of(keys: [LinkedKey], start: Text, list: Checklist) -> KeyNames {
 
   // A short key's `unreachable` is proved of the same term, so it has just the species that no
   // entry stands for.
-  claim every species in list.species {
+  claim every species in list.included {
     keying.reaches(keys, list, start, species)
       == any entry in result.names { entry.species == some(species) }
   }
@@ -115,7 +115,7 @@ fn add_names(edit entries: Map<Text, Entry>, key: Text, answers: [Answer], list:
     if entry.keys.last() != key { entry.keys.push(key) }
 
     // An entry that was made for another spelling has the right species for this one too.
-    prove every species in list.species {
+    prove every species in list.included {
       if list.stands_for(name, species) { entries[id].species == some(species) }
     } by {
       // The two spellings have one id.
@@ -135,7 +135,7 @@ fn add_names(edit entries: Map<Text, Entry>, key: Text, answers: [Answer], list:
 fn unreachable_by_second_word(entries: Map<Text, Entry>, list: Checklist) -> Map<Text, List<Text>> {
   reached = Set.of(entries.filter_map((_, entry) => copy entry.species))
   var guesses = Map<Text, List<Text>>()
-  for species in list.species {
+  for species in list.included {
     if reached.has(species) { continue }
 
     id = names.species_id(species)

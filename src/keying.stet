@@ -47,7 +47,7 @@ pub spec fn spot_of(keys: [LinkedKey], from: Text, to: Destination) -> Spot {
 // Whether an answer with this name leads to that species. One that isn't on the list has no other
 // names.
 pub spec fn is_name_of(list: Checklist, name: Text, species: Text) -> Bool {
-  list.stands_for(name, species) or (name == species and not list.species.has(name))
+  list.stands_for(name, species) or (name == species and not list.included.has(name))
 }
 
 // Whether some route from here to the species makes these choices in this order, and asks at most

@@ -2,34 +2,34 @@
 import sql { Row }
 
 // A listed species, or an other name for one. `id` and `other_name_of` are from names.species_id.
-pub data Known is Row { reserve_id: Text, id: Text, name: Text, other_name_of: Text? }
+pub data SavedName is Row { reserve_id: Text, id: Text, name: Text, other_name_of: Text? }
 
 // Each has the position of the name that's at fault.
 pub type Fault = not_local(Int) | name_taken(Int)
 
-spec fn lists(rows: [Known], species: Text) -> Bool {
+spec fn lists(rows: [SavedName], species: Text) -> Bool {
   any known in rows { known.id == species and known.other_name_of is none }
 }
 
-spec fn lacks_species(added: [Known], saved: [Known], at: Int) -> Bool {
+spec fn lacks_species(added: [SavedName], saved: [SavedName], at: Int) -> Bool {
   added[at].other_name_of is some(species)
     and not lists(saved, species)
     and not lists(added, species)
 }
 
-spec fn clashes(new: Known, rows: [Known]) -> Bool {
+spec fn clashes(new: SavedName, rows: [SavedName]) -> Bool {
   any known in rows {
     known.id == new.id and known.other_name_of != new.other_name_of
   }
 }
 
-spec fn is_taken(added: [Known], saved: [Known], at: Int) -> Bool {
+spec fn is_taken(added: [SavedName], saved: [SavedName], at: Int) -> Bool {
   clashes(added[at], saved) or clashes(added[at], added[..at])
 }
 
 // Judges the list that adding these names would give. `saved` has to have any saved name that they
 // mention.
-pub fn fault_in(added: [Known], saved: [Known]) -> Fault? {
+pub fn fault_in(added: [SavedName], saved: [SavedName]) -> Fault? {
   // They're accepted just if each one's species is listed, and none then has two meanings.
   claim if saved.all_distinct(known => known.id) {
     (result is none) == every at in 0..added.size {

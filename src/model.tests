@@ -399,7 +399,7 @@ test "a specimen keeps its name if a chosen species' name covers it, and no othe
   shorts = short_routes(key, key.start)
   originals = original_routes(world, "a", none, []).filter(route => meant.has(route.species))
   expect originals.all(long => shorts.any(short => is_shortcut(short, long)))
-  expect list.species == meant
+  expect list.included == meant
 }
 
 // ## The names that matched

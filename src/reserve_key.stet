@@ -39,7 +39,7 @@ spec fn is_rightly_named(
   list: Checklist,
   specimen: Specimen,
 ) -> Bool {
-  list.species.has(specimen.species) and keying.keys_out(keys, list, cut, start, specimen)
+  list.included.has(specimen.species) and keying.keys_out(keys, list, cut, start, specimen)
 }
 
 // ## Making one
@@ -51,12 +51,12 @@ pub fn of(
 ) -> ReserveKey {
   // A local species is called unreachable just if the original keys reach no name that stands for
   // it. Otherwise the short key reaches it, even if links were cut.
-  claim every species in list.species {
+  claim every species in list.included {
     result.short.unreachable.has(species) != keying.reaches(keys, list, start, species)
       and result.short.unreachable.has(species) != result.short.reaches(species)
   }
 
-  claim every species in result.short.unreachable { list.species.has(species) }
+  claim every species in result.short.unreachable { list.included.has(species) }
 
   // A specimen of a local species keeps its name, unless its own route needs a link that was cut.
   claim every specimen: Specimen {
@@ -98,10 +98,10 @@ pub fn of(
     keying.question_at(keys, question.source) is some(written) and reads_as(question, written)
   }
 
-  claim result.short.is_well_formed(list.species)
+  claim result.short.is_well_formed(list.included)
 
   followed = follow.from_key(keys, start, list, budget)
-  short = short_key.of(followed.chart, list.species)
+  short = short_key.of(followed.chart, list.included)
   prove every question in short.questions {
     keying.question_at(keys, question.source) is some(written) and reads_as(question, written)
   }
@@ -138,7 +138,7 @@ pub proof fn has_just_the_chosen(
   whole: Checklist,
   chosen: Set<Text>,
 ) {
-  spec wanted = whole.species.filter(species => chosen.has(species))
+  spec wanted = whole.included.filter(species => chosen.has(species))
   claim if whole.narrowed_to(chosen) returns list {
     if of(keys, start, list) returns made {
       made.short.is_well_formed(wanted)

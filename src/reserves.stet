@@ -9,7 +9,7 @@ import server/row
 import server/verbs { Verbs }
 import ./access { Reader, Reserve }
 import ./checklist { OtherName }
-import ./known { Fault, Known }
+import ./known { Fault, SavedName }
 import ./names { Name, NewName, Slug }
 import ./refusals
 
@@ -71,7 +71,8 @@ pub fn list_of(edit tx: Tx, reserve_id: Str) -> SpeciesList {
     fail error.not_found("there's no such reserve")
   }
 
-  rows = tx.all<Known>("select * from {access.species_at(reserve_id)} order by id collate \"C\"")
+  rows =
+    tx.all<SavedName>("select * from {access.species_at(reserve_id)} order by id collate \"C\"")
   var listed = Map<Text, Text>()
   for saved in rows {
     if saved.other_name_of is none { listed[saved.id] = saved.name }
@@ -128,7 +129,7 @@ fn change_species(caller: SignedIn<Text>, edit tx: Tx, id: Slug, change: ListCha
 
   // A renamed species' rows are still there, but the change is free to give them new meanings.
   mentioned = rows.keys() + added.filter_map(new => copy new.other_name_of)
-  saved = tx.all<Known>("select * from {list} where {id_is_among(mentioned)}")
+  saved = tx.all<SavedName>("select * from {list} where {id_is_among(mentioned)}")
     .filter(kept => not heirs.has(kept.other_name_of else kept.id))
   if known.fault_in(added, saved) is some(fault) { fail change.refusal_of(fault) }
 
@@ -165,16 +166,21 @@ fn change_species(caller: SignedIn<Text>, edit tx: Tx, id: Slug, change: ListCha
 // `= any` can use the index, but a plan that Postgres made while the table was small compares each
 // row with each id. So many ids are sent as an object's keys, which are quick to search in any
 // plan.
-fn id_is_among(ids: [Text]) -> sql.Fragment<Known> {
+fn id_is_among(ids: [Text]) -> sql.Fragment<SavedName> {
   if ids.size <= 100 { return "id = any({ids})" }
   "{json.AsText(Map.of(ids, id => (copy id, true)))}::jsonb ? id"
 }
 
 // Its species, and then its other names.
-fn ListChange.added_to(self, reserve_id: Text) -> List<Known> {
-  species =
-    @add.map(name => Known { reserve_id, id: names.species_id(name), name, other_name_of: none })
-  species + @add_names.map(pair => Known {
+fn ListChange.added_to(self, reserve_id: Text) -> List<SavedName> {
+  species = @add.map(name => SavedName {
+    reserve_id,
+    id: names.species_id(name),
+    name,
+    other_name_of: none,
+  })
+
+  species + @add_names.map(pair => SavedName {
     reserve_id,
     id: names.species_id(pair.name),
     name: pair.name,

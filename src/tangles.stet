@@ -22,8 +22,8 @@ fn too_tangled(atlas: Atlas, budget: Int) -> Set<u32> {
   while tallies.peek()?.cost is some(cost)
       and cost + cost * (tallies.size - 1) / counting_discount <= left {
     var tally = tallies.pop(is_cheaper) else panic("it was just seen")
-    if tally.steps.pop() is some(step) {
-      tally.count(step, atlas, edit is_on_path)
+    if tally.moves.pop() is some(move) {
+      tally.count(move, atlas, edit is_on_path)
       tallies.push(tally, is_cheaper)
     } else {
       left -= cost
@@ -33,16 +33,17 @@ fn too_tangled(atlas: Atlas, budget: Int) -> Set<u32> {
   Set.of(tallies.unordered().map(tally => tally.level))
 }
 
-// A walk through one circle that counts its copies without drawing them, and can stop at any step.
+// A walk through one circle that counts its copies without drawing them, and can stop after any
+// move.
 type Tally {
   level: u32,
   lowest_id: Text,
-  steps: List<Step>,                         // The next is last.
+  moves: List<Move>,                         // The next is last.
   copies: Map<Int, Set<List<Int>>> = Map(),  // For each key, the keys in the way of each copy.
   cost: Int = 0,
 }
 
-type Step = enter(Int) | go_on_to(Int) | leave(Int)
+type Move = enter(Int) | go_on_to(Int) | leave(Int)
 
 // The keys come from the database in any order, so their positions mustn't break a tie.
 fn is_cheaper(one: Tally, other: Tally) -> Bool {
@@ -65,13 +66,13 @@ fn new_tallies(atlas: Atlas) -> List<Tally> {
     if keys.size == 1 { return none }
 
     lowest_id = keys.map(key => copy atlas.keys[key].id).min() else panic("it has keys")
-    Tally { level, lowest_id, steps: keys.filter(key => is_entry[key]).map(key => Step.enter(key)) }
+    Tally { level, lowest_id, moves: keys.filter(key => is_entry[key]).map(key => Move.enter(key)) }
   })
 }
 
 // This goes where Walk.visit would. A key's first copy is free, since even a tangle has that one.
-fn Tally.count(edit self, step: Step, atlas: Atlas, edit is_on_path: List<Bool>) {
-  key = match step {
+fn Tally.count(edit self, move: Move, atlas: Atlas, edit is_on_path: List<Bool>) {
+  key = match move {
     :enter(key) | :go_on_to(key) => key
     :leave(key) => {
       is_on_path[key] = false
@@ -79,7 +80,7 @@ fn Tally.count(edit self, step: Step, atlas: Atlas, edit is_on_path: List<Bool>)
     }
   }
 
-  (in_the_way, links_searched) = keys_in_the_way(atlas, key, step is :enter(_), is_on_path)
+  (in_the_way, links_searched) = keys_in_the_way(atlas, key, move is :enter(_), is_on_path)
   @cost += links_searched * cost_of_a_link
 
   edit copies = @copies.get_or_insert(key, Set())
@@ -87,9 +88,9 @@ fn Tally.count(edit self, step: Step, atlas: Atlas, edit is_on_path: List<Bool>)
   if copies.size > 1 { @cost += cost_of_a_copy(atlas.keys[key]) }
 
   is_on_path[key] = true
-  @steps.push(:leave(key))
+  @moves.push(:leave(key))
   for linked in atlas.links[key] {
-    if atlas.levels[linked] == @level and not is_on_path[linked] { @steps.push(:go_on_to(linked)) }
+    if atlas.levels[linked] == @level and not is_on_path[linked] { @moves.push(:go_on_to(linked)) }
   }
 }
 

@@ -7,7 +7,7 @@ spec fn names_none_of(key: LinkedKey, list: Checklist) -> Bool {
   every question in key.questions {
     every answer in question.answers {
       if answer.to is :species(name) {
-        every species in list.species { not list.stands_for(name, species) }
+        every species in list.included { not list.stands_for(name, species) }
       }
     }
   }

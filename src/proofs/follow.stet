@@ -4,13 +4,13 @@ part of follow
 // ## Each fork is a copy of a question
 // A name that stands for a local species is spelled as that's listed.
 spec fn Atlas.spells(self, written: Text, spelled: Text) -> Bool {
-  keying.is_name_of(@list, written, spelled) and every species in @list.species {
+  keying.is_name_of(@list, written, spelled) and every species in @list.included {
     if @list.stands_for(written, species) { spelled == species }
   }
 }
 
 // Whether this place in the chart is that spot in the keys.
-spec fn stands_for(atlas: Atlas, forks: [Fork], place: Place, spot: Spot) -> Bool {
+spec fn is_place_of(atlas: Atlas, forks: [Fork], place: Place, spot: Spot) -> Bool {
   match spot {
     :question(source) => place is :fork(at) and at < forks.size and forks[at].source == source
     :species(written) => place is :species(spelled) and atlas.spells(written, spelled)
@@ -27,7 +27,7 @@ spec fn is_copy(atlas: Atlas, earlier: [Fork], fork: Fork) -> Bool {
     and every i, answer in question.answers {
       to = fork.branches[i].to
       fork.branches[i].text == answer.text
-        and (stands_for(atlas, earlier, to, keying.spot_of(atlas.keys, fork.source.key, answer.to))
+        and (is_place_of(atlas, earlier, to, keying.spot_of(atlas.keys, fork.source.key, answer.to))
           or (answer.to is :key(_) and to is :nowhere))
     }
 }
@@ -39,7 +39,7 @@ spec fn are_copies(atlas: Atlas, forks: [Fork]) -> Bool {
 // Each link leads to the start of a copy of its key, or has been cut.
 spec fn are_starts(atlas: Atlas, forks: [Fork], starts: Map<Text, Place>) -> Bool {
   every id, place in starts {
-    place is :nowhere or stands_for(atlas, forks, place, keying.start_of(atlas.keys, id))
+    place is :nowhere or is_place_of(atlas, forks, place, keying.start_of(atlas.keys, id))
   }
 }
 
@@ -125,7 +125,7 @@ proof fn drawing_makes_copies(
 
 // ## No route is made up
 proof fn routes_are_real(atlas: Atlas, whole: Chart, start: Spot) {
-  require are_copies(atlas, whole.forks), stands_for(atlas, whole.forks, whole.start, start)
+  require are_copies(atlas, whole.forks), is_place_of(atlas, whole.forks, whole.start, start)
   claim every choices: List<Choice> {
     every species: Text {
       if chart.has_route(whole.forks, whole.start, choices, species) {
@@ -146,7 +146,7 @@ proof fn route_is_real(
   species: Text,
   limit: Int,
 ) {
-  require are_copies(atlas, forks), stands_for(atlas, forks, place, spot), forks.size <= limit
+  require are_copies(atlas, forks), is_place_of(atlas, forks, place, spot), forks.size <= limit
   decreases forks.size
   claim if chart.has_route(forks, place, choices, species) {
     keying.has_route(atlas.keys, atlas.list, spot, choices, species, limit)
@@ -250,7 +250,7 @@ proof fn drawing_has_no_stray(
 }
 
 // ## Each species is reached
-spec fn Atlas.lists(self, name: Text) -> Bool { @list.species.has(name) }
+spec fn Atlas.lists(self, name: Text) -> Bool { @list.included.has(name) }
 
 spec fn has_start(atlas: Atlas, forks: [Fork], key: Int) -> Bool {
   any at in 0..forks.size { is_start(atlas, forks, at, key) }
@@ -303,7 +303,7 @@ proof fn drawing_stays_closed(
 
 proof fn stays_reached(atlas: Atlas, whole: Chart, start: Text, specimen: Specimen) {
   require are_copies(atlas, whole.forks), has_linked_keys(atlas, whole.forks), whole.has_no_stray()
-  require stands_for(atlas, whole.forks, whole.start, keying.start_of(atlas.keys, start))
+  require is_place_of(atlas, whole.forks, whole.start, keying.start_of(atlas.keys, start))
   require atlas.lists(specimen.species), specimen.false_answers.is_empty()
   require keying.reaches(atlas.keys, atlas.list, start, specimen.species)
   claim chart.identifies(whole.forks, whole.start, specimen)
@@ -412,7 +412,7 @@ spec fn is_named(atlas: Atlas, forks: [Fork], species: Text) -> Bool {
 proof fn reached_is_named(atlas: Atlas, whole: Chart, start: Text, species: Text) {
   require are_copies(atlas, whole.forks), has_linked_keys(atlas, whole.forks), whole.has_no_stray()
   require whole.start is :fork(_), atlas.lists(species)
-  require stands_for(atlas, whole.forks, whole.start, keying.start_of(atlas.keys, start))
+  require is_place_of(atlas, whole.forks, whole.start, keying.start_of(atlas.keys, start))
   claim keying.reaches(atlas.keys, atlas.list, start, species)
     == is_named(atlas, whole.forks, species)
 

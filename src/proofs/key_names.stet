@@ -12,7 +12,7 @@ spec fn has_species(entries: Map<Text, Entry>, species: Text) -> Bool {
 
 spec fn has_names(entries: Map<Text, Entry>, answers: [Answer], list: Checklist) -> Bool {
   every answer in answers {
-    every species in list.species {
+    every species in list.included {
       if answer.to is :species(name) and list.stands_for(name, species) {
         has_species(entries, species)
       }
@@ -37,7 +37,7 @@ spec fn keeps_species(
   entries: Map<Text, Entry>,
   list: Checklist,
 ) -> Bool {
-  every species in list.species {
+  every species in list.included {
     not has_species(before, species) or has_species(entries, species)
   }
 }
@@ -50,7 +50,7 @@ proof fn entries_are_complete(
 ) {
   require every key in keys { has_key(entries, asked, key, list) }
   claim every source in asked {
-    every species in list.species {
+    every species in list.included {
       if keying.names_species(keys, list, source, species) { has_species(entries, species) }
     }
   }

@@ -31,13 +31,13 @@ proof fn has_one_name(
 
 proof fn reaches_the_same(keys: [LinkedKey], start: Text, narrowed: Checklist, whole: Checklist) {
   require narrowed.reads_names_as(whole),
-    every species in narrowed.species { whole.species.has(species) }
-  claim every species in narrowed.species {
+    every species in narrowed.included { whole.included.has(species) }
+  claim every species in narrowed.included {
     keying.reaches(keys, narrowed, start, species) == keying.reaches(keys, whole, start, species)
   }
 
   spec first = keying.start_of(keys, start)
-  prove every species in narrowed.species {
+  prove every species in narrowed.included {
     every limit: Int {
       keying.has_route(keys, narrowed, first, [], species, limit)
         == keying.has_route(keys, whole, first, [], species, limit)
@@ -55,7 +55,9 @@ proof fn has_same_routes(
   species: Text,
   limit: Int,
 ) {
-  require narrowed.reads_names_as(whole), narrowed.species.has(species), whole.species.has(species)
+  require narrowed.reads_names_as(whole),
+    narrowed.included.has(species),
+    whole.included.has(species)
   decreases max(limit, 0)
   claim keying.has_route(keys, narrowed, spot, [], species, limit)
     == keying.has_route(keys, whole, spot, [], species, limit)
