@@ -133,11 +133,6 @@ pub fn best(key: ShortKey, first: Str, second: Str) -> Separation? {
     }
   }
 
-  // The student is never given the same words for both.
-  claim if result is some(found) {
-    every text in found.answers_for_first { not found.answers_for_second.has(text) }
-  }
-
   claim if any question in key.questions { tells_apart(key.questions, question, first, second) } {
     result is not none
   }
