@@ -9,8 +9,9 @@ import server/row
 import server/verbs { Verbs }
 import ./access { Reader, Reserve }
 import ./checklist { OtherName }
-import ./known { Fault, SavedName }
-import ./names { Name, NewName, Slug }
+import ./known { SavedName }
+import ./list_change { ListChange, Removals }
+import ./names { NewName, Slug }
 import ./refusals
 
 const max_species = 50_000
@@ -33,6 +34,7 @@ pub fn add_routes(edit router: http.Router<Text>) {
   })
 }
 
+// ## Reserves
 fn list_reserves(_: Reader, paging: owned.Wanted<100>) -> Page<Reserve> {
   db.page<Reserve>(access.all_reserves(), "id", paging.page())
 }
@@ -63,6 +65,7 @@ fn delete_reserve(admin: Staff<Text>, edit tx: Tx, id: Slug) {
   tx.must_change("delete from {access.reserves_for_admin(admin)} where id = {id}")
 }
 
+// ## Reading a list
 pub data SpeciesList is Json { species: List<Text>, other_names: List<OtherName> }
 
 // A reserve's names in alphabetical order. It fails with 404 if there's no such reserve.
@@ -88,66 +91,63 @@ pub fn list_of(edit tx: Tx, reserve_id: Str) -> SpeciesList {
 
 fn list_species(_: Reader, edit tx: Tx, id: Slug) -> SpeciesList { list_of(edit tx, id) }
 
-data NewOtherName { name: NewName, species: Name }
-
-data ListChange is Json {
-  add: List<NewName> = [],
-  remove: List<Name> = [],
-  add_names: List<NewOtherName> = [],
-  remove_names: List<Name> = [],
-}
+// ## Changing a list
+// One reserve's rows, from access.species_kept_by.
+type KeptList = sql.Writable<access.LocalSpecies, sql.Everyone>
 
 data ListSize is Json { species_count: Int }
-data Counts is Row { species: Int, other_names: Int }
 
-// A ranger sends what has changed, and not the whole list, so as not to undo a colleague's work.
-// Adding a name that's there already replaces its spelling.
+// A refusal at any step rolls back those before it.
 fn change_species(caller: SignedIn<Text>, edit tx: Tx, id: Slug, change: ListChange) -> ListSize {
   list = access.species_kept_by(caller, edit tx, id)
+  added = change.additions()
+  removed = change.removals(added)
 
-  added = change.added_to(id)
-  removed = change.remove.map(name => names.species_id(name))
-  removed_names = change.remove_names.map(name => names.species_id(name))
-  new_species = Set.of(added[..change.add.size].map(new => copy new.id))
-  error.check(
-    not removed.any(gone => new_species.has(gone)),
-    "a species can't be both added and removed",
-  )
+  delete_names(edit tx, list, removed)
+  kept = names_among(edit tx, list, added.mentioned_ids()).filter(name => not removed.frees(name))
+  if known.fault_in(added, kept) is some(fault) { fail change.refusal_of(fault) }
 
-  // A removed species is renamed if its name becomes an other name. That name's species is its
-  // heir.
-  rows = Map.of(added, new => (copy new.id, copy new))
-  heirs = Map.of_pairs(removed.filter_map(gone => (copy gone, try rows.get(gone)?.other_name_of)))
-  dropped = removed.filter(gone => not heirs.has(gone))
+  save_names(edit tx, list, added.rows_for(id))
+  pass_on_names(edit tx, list, removed.heirs)
+  ListSize { species_count: checked_counts(edit tx, list).species }
+}
 
-  // A dropped species' other names go with it.
+// A foreign key deletes a dropped species' other names with it.
+fn delete_names(edit tx: Tx, list: KeptList, removed: Removals) {
   tx.execute("""
     delete from {list}
-    where (other_name_of is null and {id_is_among(dropped)})
-      or (other_name_of is not null and {id_is_among(removed_names)})
+    where (other_name_of is null and {id_is_among(removed.dropped_species)})
+      or (other_name_of is not null and {id_is_among(removed.other_names)})
     """)
+}
 
-  // A renamed species' rows are still there, but the change is free to give them new meanings.
-  mentioned = rows.keys() + added.filter_map(new => copy new.other_name_of)
-  saved = tx.all<SavedName>("select * from {list} where {id_is_among(mentioned)}")
-    .filter(kept => not heirs.has(kept.other_name_of else kept.id))
-  if known.fault_in(added, saved) is some(fault) { fail change.refusal_of(fault) }
+fn names_among(edit tx: Tx, list: KeptList, ids: [Text]) -> List<SavedName> {
+  tx.all<SavedName>("select * from {list} where {id_is_among(ids)}")
+}
 
+fn save_names(edit tx: Tx, list: KeptList, rows: [SavedName]) {
   _ = tx.insert_all(
     list,
-    rows.values(),
+    rows,
     "(reserve_id, id) do update set name = excluded.name, other_name_of = excluded.other_name_of",
   )
+}
 
-  // The rest of its names pass to its heir.
-  if not heirs.is_empty() {
-    heir_of = json.AsText(heirs)
-    tx.execute("""
-      update {list} set other_name_of = {heir_of}::jsonb ->> other_name_of
-      where {heir_of}::jsonb ? other_name_of
-      """)
-  }
+// Gives each renamed species' heir the other names that the species still has.
+fn pass_on_names(edit tx: Tx, list: KeptList, heirs: Map<Text, Text>) {
+  if heirs.is_empty() { return }
 
+  heir_of = json.AsText(heirs)
+  tx.execute("""
+    update {list} set other_name_of = {heir_of}::jsonb ->> other_name_of
+    where {heir_of}::jsonb ? other_name_of
+    """)
+}
+
+data Counts is Row { species: Int, other_names: Int }
+
+// Fails if the list is over either limit.
+fn checked_counts(edit tx: Tx, list: KeptList) -> Counts {
   counts = row.required(tx.one<Counts>("""
     select count(*) - count(other_name_of) as species, count(other_name_of) as other_names
     from {list}
@@ -160,53 +160,15 @@ fn change_species(caller: SignedIn<Text>, edit tx: Tx, id: Slug, change: ListCha
     fail error.conflict("a list holds up to {max_other_names} other names", code: "list_full")
   }
 
-  ListSize { species_count: counts.species }
+  counts
 }
 
 // `= any` can use the index, but a plan that Postgres made while the table was small compares each
-// row with each id. So many ids are sent as an object's keys, which are quick to search in any
-// plan.
+// row with each id. So more ids than this are sent as an object's keys, which are quick to search
+// in any plan.
+const max_ids_in_an_array = 100
+
 fn id_is_among(ids: [Text]) -> sql.Fragment<SavedName> {
-  if ids.size <= 100 { return "id = any({ids})" }
+  if ids.size <= max_ids_in_an_array { return "id = any({ids})" }
   "{json.AsText(Map.of(ids, id => (copy id, true)))}::jsonb ? id"
-}
-
-// Its species, and then its other names.
-fn ListChange.added_to(self, reserve_id: Text) -> List<SavedName> {
-  species = @add.map(name => SavedName {
-    reserve_id,
-    id: names.species_id(name),
-    name,
-    other_name_of: none,
-  })
-
-  species + @add_names.map(pair => SavedName {
-    reserve_id,
-    id: names.species_id(pair.name),
-    name: pair.name,
-    other_name_of: names.species_id(pair.species),
-  })
-}
-
-fn ListChange.refusal_of(self, fault: Fault) -> error.Error {
-  match fault {
-    :name_taken(at) if at < @add.size => name_taken("add[{at}]", @add[at])
-    :name_taken(at) =>
-      name_taken("add_names[{at - @add.size}].name", @add_names[at - @add.size].name)
-    :not_local(at) => not_listed("add_names[{at - @add.size}].species", @add_names[at - @add.size])
-  }
-}
-
-fn name_taken(field: Str, name: Text) -> error.Error {
-  refusal = error.conflict("a name is taken", code: "name_taken")
-  refusals.blaming(refusal, field, `{name} already stands for a species`, [("name", name)])
-}
-
-fn not_listed(field: Str, pair: NewOtherName) -> error.Error {
-  refusals.blaming(
-    refusals.not_local("a species isn't listed"),
-    field,
-    `{species} isn't a listed species, so {name} can't stand for it`,
-    [("species", pair.species), ("name", pair.name)],
-  )
 }
