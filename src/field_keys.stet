@@ -10,12 +10,12 @@ import server/slots
 import server/verbs { Verbs }
 import ./access { Reader }
 import ./checklist { Checklist }
-import ./follow { Link, LinkedKey }
+import ./follow { LinkedKey }
 import ./key_names
 import ./library { SavedKey }
 import ./names { Name, Slug }
 import ./refusals
-import ./reserve_key { ReserveKey }
+import ./reserve_key { ReserveKey, Warnings }
 import ./reserves { SpeciesList }
 import ./separate { Separation }
 import ./short_key { ShortKey }
@@ -91,17 +91,17 @@ fn Sources.reserve_key(self, list: Checklist) -> ReserveKey {
   reserve_key.of(@linked_keys(), @start, list)
 }
 
-data FieldKey is Json {
-  short: format.Flat<ShortKey>,
-  undecided: List<Text>,
-  missing_keys: List<Text>,
-  cut_links: List<Link>,
+// A reply that's taken from a short key, with that key's warnings after its own fields.
+data Warned<T> { reply: format.Flat<T>, warnings: format.Flat<Warnings> }
+Warned<T: Json> is Json
+
+fn with_warnings<T>(take reply: T, take warnings: Warnings) -> Warned<T> {
+  Warned { reply: format.Flat(reply), warnings: format.Flat(warnings) }
 }
 
-fn Sources.field_key(self, wanted: Wanted) -> FieldKey {
-  ReserveKey { short, undecided, missing_keys, cut_links } =
-    take @reserve_key(@checklist_for(wanted))
-  FieldKey { short: format.Flat(short), undecided, missing_keys, cut_links }
+fn Sources.field_key(self, wanted: Wanted) -> Warned<ShortKey> {
+  ReserveKey { short, warnings } = take @reserve_key(@checklist_for(wanted))
+  with_warnings(short, warnings)
 }
 
 fn show_short_key(
@@ -129,13 +129,6 @@ fn show_names(_: Reader, request: http.Request, reserve: Slug, key: Slug) -> htt
 
 data Confused is http.Query { first: Name, second: Name }
 
-data Advice is Json {
-  separation: format.Flat<Separation>,
-  undecided: List<Text>,
-  missing_keys: List<Text>,
-  cut_links: List<Link>,
-}
-
 fn show_separation(
   _: Reader,
   request: http.Request,
@@ -143,7 +136,7 @@ fn show_separation(
   key: Slug,
   confused: Confused,
   wanted: Wanted,
-) -> Advice {
+) -> Warned<Separation> {
   refuse_brackets(request)
   in_turn(() => {
     sources = read_sources(reserve, key)
@@ -151,26 +144,20 @@ fn show_separation(
   })
 }
 
-fn Sources.advice(self, confused: Confused, wanted: Wanted) -> Advice {
+fn Sources.advice(self, confused: Confused, wanted: Wanted) -> Warned<Separation> {
   list = @checklist_for(wanted)
   first = as_listed(list, confused.first, "first")
   second = as_listed(list, confused.second, "second")
   error.check(first != second, "those are the same species", code: "same_species")
 
-  key = @reserve_key(list)
-  short = key.short
+  ReserveKey { short, warnings } = take @reserve_key(list)
   if short.unreachable.has(first) { fail unreachable("first") }
   if short.unreachable.has(second) { fail unreachable("second") }
 
   // The library refuses answers that read the same, but may have older keys with them.
   found = separate.best(short, first, second)
     else fail error.new(422, "this key has the same words for both", code: "same_wording")
-  Advice {
-    separation: format.Flat(found),
-    undecided: key.undecided,
-    missing_keys: key.missing_keys,
-    cut_links: key.cut_links,
-  }
+  with_warnings(found, warnings)
 }
 
 fn as_listed(list: Checklist, name: Text, which: Literal) -> Text {

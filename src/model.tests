@@ -295,18 +295,18 @@ test "a short key agrees with the routes through the original keys" (seed: u64) 
 
     expect_well_formed(world, key)
     expect_species_accounted_for(world, key, originals)
-    expect made.missing_keys == missing_keys(world)
+    expect made.warnings.missing_keys == missing_keys(world)
 
     // It makes up no route, and so asks no question twice.
     expect shorts.all(short => originals.any(long => is_shortcut(short, long)))
 
     // Each specimen keeps its name, unless it needs a link that's reported as cut.
-    expect budget < 1_000_000 or made.cut_links.is_empty()
-    uncut = original_routes(world.without(made.cut_links), "a", none, [])
+    expect budget < 1_000_000 or made.warnings.cut_links.is_empty()
+    uncut = original_routes(world.without(made.warnings.cut_links), "a", none, [])
     expect uncut.all(long => shorts.any(short => is_shortcut(short, long)))
     expect outward_routes(world).all(long => shorts.any(short => is_shortcut(short, long)))
-    expect_cut_within_live_circles(world, made.cut_links)
-    expect_cut_in_order(world, made.cut_links)
+    expect_cut_within_live_circles(world, made.warnings.cut_links)
+    expect_cut_in_order(world, made.warnings.cut_links)
   }
 }
 
@@ -327,7 +327,8 @@ test "a tangle costs no other circle a link, wherever it is" (seed: u64) {
   var rng = random.new(seed)
   var world = make_world(edit rng)
   world.add_tangle(edit rng)
-  cut_links = reserve_key.of(world.keys, "a", world.checklist(), budget: 1_250_000).cut_links
+  cut_links =
+    reserve_key.of(world.keys, "a", world.checklist(), budget: 1_250_000).warnings.cut_links
 
   tangle = world.circle_of("t0")
   expect cut_links.all(link => tangle.has(link.from) and tangle.has(link.to))

@@ -2,6 +2,7 @@
 // promises, and don't mention the chart that's made on the way.
 part proofs/reserve_key
 
+import json { Json }
 import ./chart { Choice, Specimen }
 import ./checklist { Checklist }
 import ./follow { Link, LinkedKey }
@@ -10,12 +11,11 @@ import ./original
 import ./short_key { Question, ShortKey }
 import ./undecided
 
-pub data ReserveKey {
-  short: ShortKey,
-  undecided: List<Text>,
-  missing_keys: List<Text>,
-  cut_links: List<Link>,
-}
+pub data ReserveKey { short: ShortKey, warnings: Warnings }
+
+// Why a specimen may get the wrong name. Every reply that's taken from a short key has all of
+// these.
+pub data Warnings is Json { undecided: List<Text>, missing_keys: List<Text>, cut_links: List<Link> }
 
 // ## Terms for claims
 // It has the text of the question that it came from, and some of that one's answers, in their
@@ -60,19 +60,19 @@ pub fn of(
 
   // A specimen of a local species keeps its name, unless its own route needs a link that was cut.
   claim every specimen: Specimen {
-    if is_rightly_named(keys, result.cut_links, start, list, specimen) {
+    if is_rightly_named(keys, result.warnings.cut_links, start, list, specimen) {
       result.short.names(specimen)
     }
   }
 
   // So it keeps its name, however tangled the keys are, if each link on its route leads further
   // from the start.
-  claim every link in result.cut_links { not keying.leads_further(keys, start, link) }
+  claim every link in result.warnings.cut_links { not keying.leads_further(keys, start, link) }
 
   // It isn't given another name too, unless two answers of an original question are true of it.
   claim every specimen: Specimen {
     every mistaken: Specimen {
-      if is_rightly_named(keys, result.cut_links, start, list, specimen)
+      if is_rightly_named(keys, result.warnings.cut_links, start, list, specimen)
           and keying.has_one_true_answer(keys, specimen)
           and mistaken.false_answers == specimen.false_answers
           and result.short.names(mistaken) {
@@ -122,12 +122,13 @@ pub fn of(
   }
 
   reached = Set.of(followed.chart.forks.map(fork => copy fork.source.key))
-  ReserveKey {
-    short,
+  warnings = Warnings {
     undecided: undecided.names_in(keys, reached, list),
     missing_keys: followed.missing_keys,
     cut_links: followed.cut_links,
   }
+
+  ReserveKey { short, warnings }
 }
 
 // The key has each chosen species that the original keys reach, going by the whole reserve's names,

@@ -44,8 +44,8 @@ test "tangled keys with no local species change nothing, but for the keys that t
 
   expect made.short.questions.size == 3
   expect_frog_questions(made.short, :question(1))
-  expect made.short.unreachable.is_empty() and made.cut_links.is_empty()
-  expect made.missing_keys.join(" ") == if sedge == "" { "" } else { "sedges" }
+  expect made.short.unreachable.is_empty() and made.warnings.cut_links.is_empty()
+  expect made.warnings.missing_keys.join(" ") == if sedge == "" { "" } else { "sedges" }
 
   found = separate.best(made.short, frogs[0], frogs[1]) else panic("a question separates them")
   expect found.question.number == 2 and found.route == [Step { question: 1, answer: "frogs1a" }]
@@ -54,10 +54,10 @@ test "tangled keys with no local species change nothing, but for the keys that t
 test "a tangle whose species aren't chosen loses no links" {
   keys = library("@frogs | @grass-1", 13, _ => "")
   list = Checklist.of(frogs + grass_species(13))
-  expect of(keys, "life", list).cut_links.size > 0
+  expect of(keys, "life", list).warnings.cut_links.size > 0
 
   made = of(keys, "life", list.narrowed_to(Set.of(frogs)))
-  expect made.cut_links.is_empty() and made == of(keys, "life", Checklist.of(frogs))
+  expect made.warnings.cut_links.is_empty() and made == of(keys, "life", Checklist.of(frogs))
 }
 
 // With 20 grasses, all local, only they lose links. Returns the short key.
@@ -69,8 +69,10 @@ fn expect_only_grasses_cut(is_animal_first: Bool, also: fn(Str) -> Text) -> Shor
   first = made.short.questions[0]
   expect first.source.key == "life" and made.short.unreachable.is_empty()
   expect_frog_questions(made.short, first.answers[if is_animal_first { 0 } else { 1 }].to)
-  expect made.cut_links.size > 0
-  expect made.cut_links.all(link => link.from.starts_with("grass") and link.to.starts_with("grass"))
+  expect made.warnings.cut_links.size > 0
+  expect made.warnings.cut_links.all(
+    link => link.from.starts_with("grass") and link.to.starts_with("grass")
+  )
   made.short
 }
 
@@ -150,5 +152,5 @@ test "in a tangle of cross-references, each grass keys out through its own famil
     cut += genera[..at].map(lower => Link { from: genus, to: lower })
   }
 
-  expect made.cut_links.size == 140 and Set.of(made.cut_links) == Set.of(cut)
+  expect made.warnings.cut_links.size == 140 and Set.of(made.warnings.cut_links) == Set.of(cut)
 }

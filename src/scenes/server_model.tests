@@ -145,7 +145,7 @@ fn Saved.expect_short_key(self, reserve: Text, start: Text) {
 
   made = reserve_key.of(@keys.values(), start, list)
   expect json.decode<ShortKey>(reply.body) == made.short
-  expect reply.json_at("missing_keys") == json.encode(made.missing_keys)
+  expect reply.json_at("missing_keys") == json.encode(made.warnings.missing_keys)
   if local.size < 2 { return }
 
   (first, second) = (local[0], local[local.size - 1])
