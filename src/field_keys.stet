@@ -3,7 +3,6 @@
 import error
 import format
 import json { Json }
-import url
 import server/db
 import server/http
 import server/slots
@@ -14,11 +13,11 @@ import ./follow { LinkedKey }
 import ./key_names
 import ./library { SavedKey }
 import ./names { Name, Slug }
+import ./only { OnlyQuery, Wanted }
 import ./refusals
 import ./reserve_key { ReserveKey, Warnings }
 import ./reserves { SpeciesList }
 import ./separate { Separation }
-import ./short_key { ShortKey }
 
 pub fn add_routes(edit router: http.Router<Text>) {
   // A request that holds a turn can't run past `cpu`, so that's as long as its time limit. The long
@@ -33,19 +32,37 @@ pub fn add_routes(edit router: http.Router<Text>) {
   })
 }
 
+// ## What each route works from
+// The keys and the list as they were at one moment.
+data Sources { start: Text, keys: List<SavedKey>, local: SpeciesList }
+
+fn Sources.linked_keys(self) -> List<LinkedKey> { @keys.map(key => key.decoded()) }
+fn Sources.checklist(self) -> Checklist { Checklist.of(@local.species, @local.other_names) }
+
+fn Sources.reserve_key(self, list: Checklist) -> ReserveKey {
+  reserve_key.of(@linked_keys(), @start, list)
+}
+
 // A request holds all of its keys in memory, so a crowd has to take turns before it reads them. One
 // address can't have every turn, so its crowd doesn't keep the others waiting.
 const max_turns = 8
 const max_turns_per_address = 6
 
-// The wait ends at the request's own time limit.
-fn in_turn<R>(work: fn() -> R fails error.Error) -> R {
-  slots.run_when_free("short_keys", () => max_turns, forever, max_turns_per_address, work)
-    else fail error.unavailable("too many short keys are waiting")
-}
+// Waits for a turn, until the request's own time limit. Then it reads the sources, and replies with
+// what `work` makes of them.
+fn reply_with<T: Json>(
+  request: http.Request,
+  reserve: Str,
+  key: Str,
+  work: pure fn(Sources) -> T fails error.Error,
+) -> http.Response {
+  body = slots.run_when_free("short_keys", () => max_turns, forever, max_turns_per_address, () => {
+    sources = read_sources(reserve, key)
+    request.compute(() => json.encode(work(sources)))
+  })
 
-// The keys and the list as they were at one moment.
-data Sources { start: Text, keys: List<SavedKey>, local: SpeciesList }
+  http.json(200, body else fail error.unavailable("too many short keys are waiting"))
+}
 
 fn read_sources(reserve: Str, key: Str) -> Sources {
   db.snapshot(tx => Sources {
@@ -53,42 +70,6 @@ fn read_sources(reserve: Str, key: Str) -> Sources {
     local: reserves.list_of(edit tx, reserve),
     keys: library.keys_reached_from(edit tx, key),
   })
-}
-
-fn Sources.linked_keys(self) -> List<LinkedKey> { @keys.map(key => key.decoded()) }
-fn Sources.checklist(self) -> Checklist { Checklist.of(@local.species, @local.other_names) }
-
-// The species that the key is for. With none, it's for the whole list.
-data Wanted is http.Query { only: List<Name> = [] }
-
-// Some clients send a list as `only[]=` or `only[0]=`. If that were ignored, as other unknown
-// parameters are, they'd get the whole reserve's key.
-fn refuse_brackets(request: http.Request) {
-  query = request.target().cut('?').1 else return
-  error.check(
-    not url.parse_query(query).any(parameter => parameter.name.starts_with("only[")),
-    "repeat `only` for each species, with no brackets",
-  )
-}
-
-fn Sources.checklist_for(self, wanted: Wanted) -> Checklist {
-  list = @checklist()
-  if wanted.only.is_empty() { return list }
-
-  chosen = list.chosen_by(wanted.only) catch e {
-    fail refusals.blaming(
-      refusals.not_local("a chosen species isn't on the reserve's list"),
-      "only[{e.at}]",
-      `{name} isn't on the reserve's list`,
-      [("name", wanted.only[e.at])],
-    )
-  }
-
-  list.narrowed_to(chosen)
-}
-
-fn Sources.reserve_key(self, list: Checklist) -> ReserveKey {
-  reserve_key.of(@linked_keys(), @start, list)
 }
 
 // A reply that's taken from a short key, with that key's warnings after its own fields.
@@ -99,31 +80,24 @@ fn with_warnings<T>(take reply: T, take warnings: Warnings) -> Warned<T> {
   Warned { reply: format.Flat(reply), warnings: format.Flat(warnings) }
 }
 
-fn Sources.field_key(self, wanted: Wanted) -> Warned<ShortKey> {
-  ReserveKey { short, warnings } = take @reserve_key(@checklist_for(wanted))
-  with_warnings(short, warnings)
-}
-
+// ## The routes
 fn show_short_key(
   _: Reader,
   request: http.Request,
   reserve: Slug,
   key: Slug,
-  wanted: Wanted,
+  only: OnlyQuery,
 ) -> http.Response {
-  refuse_brackets(request)
-  in_turn(() => {
-    sources = read_sources(reserve, key)
-    http.json(200, request.compute(() => json.encode(sources.field_key(wanted))))
+  wanted = only.checked(request)
+  reply_with(request, reserve, key, sources => {
+    ReserveKey { short, warnings } = take sources.reserve_key(wanted.narrow(sources.checklist()))
+    with_warnings(short, warnings)
   })
 }
 
 fn show_names(_: Reader, request: http.Request, reserve: Slug, key: Slug) -> http.Response {
-  in_turn(() => {
-    sources = read_sources(reserve, key)
-    http.json(200, request.compute(() => {
-      json.encode(key_names.of(sources.linked_keys(), key, sources.checklist()))
-    }))
+  reply_with(request, reserve, key, sources => {
+    key_names.of(sources.linked_keys(), key, sources.checklist())
   })
 }
 
@@ -135,17 +109,14 @@ fn show_separation(
   reserve: Slug,
   key: Slug,
   confused: Confused,
-  wanted: Wanted,
-) -> Warned<Separation> {
-  refuse_brackets(request)
-  in_turn(() => {
-    sources = read_sources(reserve, key)
-    request.compute(() => sources.advice(confused, wanted))
-  })
+  only: OnlyQuery,
+) -> http.Response {
+  wanted = only.checked(request)
+  reply_with(request, reserve, key, sources => sources.separation(confused, wanted))
 }
 
-fn Sources.advice(self, confused: Confused, wanted: Wanted) -> Warned<Separation> {
-  list = @checklist_for(wanted)
+fn Sources.separation(self, confused: Confused, wanted: Wanted) -> Warned<Separation> {
+  list = wanted.narrow(@checklist())
   first = as_listed(list, confused.first, "first")
   second = as_listed(list, confused.second, "second")
   error.check(first != second, "those are the same species", code: "same_species")
