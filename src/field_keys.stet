@@ -9,11 +9,11 @@ import server/slots
 import server/verbs { Verbs }
 import ./access { Reader }
 import ./checklist { Checklist }
-import ./follow { LinkedKey }
 import ./key_names
 import ./library { SavedKey }
 import ./names { Name, Slug }
 import ./only { OnlyQuery, Wanted }
+import ./original { LinkedKey }
 import ./refusals
 import ./reserve_key { ReserveKey, Warnings }
 import ./reserves { SpeciesList }

@@ -10,16 +10,10 @@
 part tangles, proofs/follow, proofs/circles, proofs/tangles
 
 import graph { Graph }
-import json { Json }
 import ./chart { Branch, Chart, Choice, Fork, Place, Source, Specimen }
 import ./checklist { Checklist }
 import ./keying { Spot }
-import ./original { Destination, Question, Questions }
-
-// It has no flaw, since the library refuses those.
-pub data LinkedKey { id: Text, questions: Questions }
-
-pub data Link is Json { from: Text, to: Text }
+import ./original { Destination, Link, LinkedKey, Question, Questions }
 
 pub data Followed {
   chart: Chart,

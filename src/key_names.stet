@@ -4,10 +4,10 @@ part proofs/key_names
 import json { Json }
 import ./chart { Source }
 import ./checklist { Checklist }
-import ./follow { LinkedKey }
+import ./follow
 import ./keying
 import ./names
-import ./original { Answer }
+import ./original { Answer, LinkedKey }
 
 pub data Entry {
   name: Text,        // As it first appears in the key with the lowest id.

@@ -1,8 +1,7 @@
 // Terms for claims: how a reader gets through the original keys, by following their links.
 import ./chart { Choice, Source, Specimen, begins_with }
-import ./follow { Link, LinkedKey }
 import ./checklist { Checklist }
-import ./original { Destination, Question }
+import ./original { Destination, Link, LinkedKey, Question }
 
 // Where a reader is: at a question, at a species, or at a link to a key that isn't there.
 pub spec type Spot = question(Source) | species(Text) | lost

@@ -8,9 +8,8 @@ import server/owned
 import server/row
 import server/verbs { Verbs }
 import ./access { Reader, Specialist }
-import ./follow { LinkedKey }
 import ./names { NewName, Slug }
-import ./original { Flaw, NewQuestions, Questions }
+import ./original { Flaw, LinkedKey, NewQuestions, Questions }
 
 // One request for a short key may have to read the whole library, so these bound its work.
 const max_keys = 10_000

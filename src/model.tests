@@ -2,9 +2,8 @@
 // that lists every route a reader could take.
 import random { Rng }
 import ./checklist { Checklist, OtherName }
-import ./follow { Link, LinkedKey }
 import ./key_names { Entry }
-import ./original { Answer }
+import ./original { Answer, Link, LinkedKey }
 import ./samples { keys_of }
 import ./separate
 import ./short_key { Next, ShortKey }

@@ -23,8 +23,14 @@ pub Question is Json
 // The reader starts at the first of them.
 pub type Questions = List<Question> where it.size >= 1, "must have at least one question"
 
-// The same again, for a key that's about to be saved. Older keys may have text that nobody can see,
-// and are read with the types above, so those can't refuse it.
+// A key from the library. It has no flaw, since the library refuses those.
+pub data LinkedKey { id: Text, questions: Questions }
+
+// The ids of a key, and of one that an answer of its leads to.
+pub data Link is Json { from: Text, to: Text }
+
+// The types of questions again, for a key that's about to be saved. Older keys may have text that
+// nobody can see, and are read with the types above, so those can't refuse it.
 pub type NewWording = Wording where names.is_visible(it), "can't be blank or have a NUL character"
 pub type NewDestination = question(Number) | key(Slug) | species(NewName)
 pub data NewAnswer { text: NewWording, to: NewDestination }

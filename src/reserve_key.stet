@@ -5,9 +5,9 @@ part proofs/reserve_key
 import json { Json }
 import ./chart { Choice, Specimen }
 import ./checklist { Checklist }
-import ./follow { Link, LinkedKey }
+import ./follow
 import ./keying
-import ./original
+import ./original { Link, LinkedKey }
 import ./short_key { Question, ShortKey }
 import ./undecided
 

@@ -2,8 +2,7 @@
 import random { Rng }
 import ./chart { Chart, Place }
 import ./checklist { Checklist }
-import ./follow { LinkedKey }
-import ./original { Answer, Destination, Question, Questions }
+import ./original { Answer, Destination, LinkedKey, Question, Questions }
 import ./short_key { ShortKey }
 import ./reserve_key
 

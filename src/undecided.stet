@@ -1,8 +1,8 @@
 // Finds the answers where a key can't tell which species of a local genus a specimen is. They're
 // pruned like any stranger's, so the reader has to be warned.
 import ./checklist { Checklist }
-import ./follow { LinkedKey }
 import ./names
+import ./original { LinkedKey }
 
 // The name may mean one of the list's species, but stands for none of them.
 spec fn is_undecided(name: Text, list: Checklist) -> Bool {

@@ -3,9 +3,9 @@ import json
 import random { Rng }
 import server/scenarios { TestClient, anonymous }
 import /src/checklist { Checklist, OtherName }
-import /src/follow { LinkedKey }
 import /src/key_names
 import /src/main { with_server }
+import /src/original { LinkedKey }
 import /src/reserve_key
 import /src/reserves { SpeciesList }
 import /src/samples { pick, questions_of }
