@@ -108,38 +108,3 @@ fn Atlas.cuts(self, from: Int, to: Int) -> Bool {
     and @levels[to] == @levels[from]
     and (@distances[to], @keys[to].id[..]) <= (@distances[from], @keys[from].id[..])
 }
-
-fn distances_from(first: Int, links: [List<Int>]) -> Map<Int, Int> {
-  proved require 0 <= first < links.size
-  proved require every of_key in links {
-    every linked in of_key { 0 <= linked < links.size }
-  }
-
-  claim are_distances(links, first, result)
-
-  var distances = Map.of_pairs([(first, 0)])
-  var furthest: List<Int> = [first], distance = 0
-  while not furthest.is_empty() {
-    invariant is_searching(links, first, distances, distance, furthest, [])
-    invariant every _, found in distances { found <= distance }
-
-    var next = List<Int>()
-    for done, from in furthest {
-      invariant is_searching(links, first, distances, distance, furthest[done..], next)
-
-      for seen, linked in links[from] {
-        invariant is_searching(links, first, distances, distance, furthest[done..], next)
-        invariant every i in 0..seen { distances.has(links[from][i]) }
-
-        if distances.has(linked) { continue }
-        distances[linked] = distance + 1
-        next.push(linked)
-      }
-    }
-
-    furthest = next
-    distance += 1
-  }
-
-  distances
-}
