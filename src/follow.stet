@@ -86,8 +86,7 @@ pub fn from_key(
     }
   }
 
-  var atlas = Atlas.of(keys, start, list)
-  atlas.tangled = too_tangled(atlas, budget)
+  atlas = Atlas.of(keys, start, list, budget)
   followed = walk_through(atlas)
   proof cut_links_lead_no_further(atlas, start, followed.cut_links)
   proof routes_are_real(atlas, followed.chart, keying.start_of(keys, start))

@@ -11,7 +11,7 @@ type Atlas {
 
   // Each circle has a level of its own, and only a link to the first key leads to a higher one.
   levels: List<u32>,
-  tangled: Set<u32> = Set(),  // The levels of the circles that are too tangled.
+  tangled: Set<u32>,  // The levels of the circles that are too tangled.
 
   // A barren key leads to no local species. It will all be pruned, so one copy is enough.
   is_barren: List<Bool>,
@@ -34,7 +34,7 @@ type Atlas {
     }
   }
 
-fn Atlas.of(keys: [LinkedKey], start: Text, list: Checklist) -> Atlas {
+fn Atlas.of(keys: [LinkedKey], start: Text, list: Checklist, budget: Int) -> Atlas {
   claim result.keys == keys and keying.position_of(keys, start) == some(result.first)
   claim identical(result.list, list)
 
@@ -46,7 +46,22 @@ fn Atlas.of(keys: [LinkedKey], start: Text, list: Checklist) -> Atlas {
   levels = levels_of(onward)
   is_barren = barren_keys(keys, onward, levels, list)
   distances = distances_from(first, links)
-  Atlas { keys, position_of, first, links, distances, levels, is_barren, list }
+
+  // A circle's cost is what its copies would take if no circle were too tangled.
+  untangled = Atlas {
+    keys,
+    position_of,
+    first,
+    links,
+    distances,
+    levels,
+    tangled: Set(),
+    is_barren,
+    list,
+  }
+
+  tangled = too_tangled(untangled, budget)
+  Atlas { ..untangled, tangled }
 }
 
 fn levels_of(links: [List<Int>]) -> List<u32> {

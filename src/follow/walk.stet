@@ -40,7 +40,7 @@ fn Walk.visit(edit self, atlas: Atlas, key: Int, is_entry: Bool) -> Size {
   proved require key == atlas.first or @is_on_path[atlas.first]
   proved require @is_faithful(atlas), is_closed(atlas, @forks, @is_on_path)
   proved require are_complete(atlas, @cut_links, @forks, @copies)
-  proved require is_furthest(atlas, @is_on_path, key), are_no_further(atlas, @cut_links)
+  proved require is_latest(atlas, @is_on_path, key), are_no_further(atlas, @cut_links)
   claim every link in old @cut_links { @cut_links.has(link) }
   claim are_no_further(atlas, @cut_links)
 
@@ -101,12 +101,17 @@ fn Walk.visit(edit self, atlas: Atlas, key: Int, is_entry: Bool) -> Size {
 
     spec earlier = self
     spec earlier_starts = starts
-    (id, level) = (atlas.keys[linked].id, atlas.levels[linked])
-    if @is_on_path[linked] or atlas.cuts(key, linked) {
-      if atlas.tangled.has(level) { @cut_links.push(Link { from: atlas.keys[key].id, to: id }) }
+    id = atlas.keys[linked].id
+    if atlas.cuts(key, linked) {
+      // A tangle's keys are drawn once, so every reader loses this link, and has to be warned.
+      @cut_links.push(Link { from: atlas.keys[key].id, to: id })
+      starts[id] = :nowhere
+    } else if @is_on_path[linked] {
+      // Only the readers who have been through that key lose this one, and they don't need it.
       starts[id] = :nowhere
     } else {
-      starts[id] = :fork(@visit(atlas, linked, is_entry: level != atlas.levels[key]))
+      is_new_circle = atlas.levels[linked] != atlas.levels[key]
+      starts[id] = :fork(@visit(atlas, linked, is_entry: is_new_circle))
     }
 
     proof cutting_more_loses_nothing(atlas, earlier, @cut_links, earlier_starts, with_key, key)

@@ -97,7 +97,7 @@ spec fn are_complete(
   }
 }
 
-// The link from `key` to `linked` is barred or cut, or leads to a complete copy.
+// The link from `key` to `linked` is barred or cut, or leads to the first key or a complete copy.
 spec fn is_served(
   atlas: Atlas,
   cut: [Link],
@@ -110,6 +110,7 @@ spec fn is_served(
   0 <= key < atlas.keys.size
     and 0 <= linked < atlas.keys.size
     and (barred.has(linked)
+      or linked == atlas.first
       or any link in cut {
         link.from == atlas.keys[key].id and link.to == atlas.keys[linked].id
       }

@@ -65,6 +65,12 @@ spec fn Atlas.is_no_further(self, from: Int, to: Int) -> Bool {
   @distances.get(from) is some(here) and @distances.get(to) is some(there) and there <= here
 }
 
+// A tangle's keys are in order of their distances, and then of their ids.
+spec fn Atlas.is_no_later(self, from: Int, to: Int) -> Bool {
+  @is_no_further(from, to)
+    and (@distances.get(to) != @distances.get(from) or @keys[to].id <= @keys[from].id)
+}
+
 spec fn are_no_further(atlas: Atlas, cut: [Link]) -> Bool {
   every link in cut {
     keying.position_of(atlas.keys, link.from) is some(from)
@@ -73,11 +79,11 @@ spec fn are_no_further(atlas: Atlas, cut: [Link]) -> Bool {
   }
 }
 
-// A reader can come to the key. If it's in a tangle, they've been through no further key of that.
-spec fn is_furthest(atlas: Atlas, is_on_path: [Bool], key: Int) -> Bool {
+// A reader can come to the key. If it's in a tangle, they've been through no later key of that.
+spec fn is_latest(atlas: Atlas, is_on_path: [Bool], key: Int) -> Bool {
   0 <= key < atlas.keys.size and atlas.distances.has(key) and every other in 0..atlas.keys.size {
     if other < is_on_path.size and is_on_path[other] and atlas.levels[other] == atlas.levels[key] {
-      not atlas.tangled.has(atlas.levels[key]) or atlas.is_no_further(key, other)
+      not atlas.tangled.has(atlas.levels[key]) or atlas.is_no_later(key, other)
     }
   }
 }
