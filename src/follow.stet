@@ -15,10 +15,10 @@ import ./chart { Branch, Chart, Choice, Fork, Place, Source, Specimen }
 import ./checklist { Checklist }
 import ./keying { Spot }
 import ./original { Destination, Link, LinkedKey, Question, Questions }
+import ./reach { Reach }
 
 pub data Followed {
   chart: Chart,
-  missing_keys: List<Text>,  // An answer leads to each of these, but nobody has added it.
 
   // Usually empty. If a circle is too tangled to draw for each route, each of its keys is drawn
   // once, and these links within it are cut for every reader. None leads further from the start, so
@@ -27,12 +27,10 @@ pub data Followed {
 }
 
 // A name that stands for a local species is spelled in the chart as that's listed.
-pub fn from_key(
-  keys: [LinkedKey],
-  start: Text,
-  list: Checklist,
-  budget: Size = default_budget,
-) -> Followed {
+pub fn through(reached: Reach, list: Checklist, budget: Size = default_budget) -> Followed {
+  spec keys = reached.keys
+  spec start = reached.start
+
   // Each fork is one of the keys' questions, with all of its answers, and reads as it does.
   claim every fork in result.chart.forks {
     keying.question_at(keys, fork.source) is some(written)
@@ -86,7 +84,7 @@ pub fn from_key(
     }
   }
 
-  atlas = Atlas.of(keys, start, list, budget)
+  atlas = Atlas.of(reached, list, budget)
   followed = walk_through(atlas)
   proof cut_links_lead_no_further(atlas, start, followed.cut_links)
   proof routes_are_real(atlas, followed.chart, keying.start_of(keys, start))

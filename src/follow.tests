@@ -2,7 +2,7 @@ import random
 import ./samples { keys_of, outline, questions_of }
 
 fn from_a(lines: [Str], local: [Text] = []) -> Followed {
-  from_key(keys_of(lines), "a", Checklist.of(local))
+  through(Reach.of(keys_of(lines), "a"), Checklist.of(local))
 }
 
 test "an answer that names a key leads to that key's first question" {
@@ -18,9 +18,10 @@ test "a key that two answers lead to is drawn once" {
 }
 
 test "a link to a key that nobody has added leads nowhere, and is reported" {
-  followed = from_a(["a = 1: @y | @x | Boa | @y"])
-  expect outline(followed.chart) == "a1(-, -, Boa, -)"
-  expect followed.missing_keys == ["x", "y"]
+  keys = keys_of(["a = 1: @y | @x | Boa | @y"])
+  reached = Reach.of(keys, "a")
+  expect outline(through(reached, Checklist.of([])).chart) == "a1(-, -, Boa, -)"
+  expect reached.missing_keys == ["x", "y"]
 }
 
 test "a local species is spelled as its reserve's list has it" {
@@ -47,15 +48,15 @@ test "links back to the first key need no copies" {
 }
 
 test "past the budget, a circle's keys are drawn once and the links that were cut are reported" {
-  followed = from_key(keys_of(mutual), "a", Checklist.of(["Boa"]), budget: 100)
+  followed = through(Reach.of(keys_of(mutual), "a"), Checklist.of(["Boa"]), budget: 100)
   expect outline(followed.chart) == "a1(b1(Boa, c1(Hyla, -)), c1(Hyla, -))"
   expect followed.cut_links == [Link { from: "c", to: "b" }]
 }
 
 test "keys with no circle need no budget" {
   keys = keys_of(["a = 1: @b | @c", "b = 1: @c | Boa", "c = 1: Hyla | Rana"])
-  expect from_key(keys, "a", Checklist.of(["Hyla"]), budget: 0)
-    == from_key(keys, "a", Checklist.of(["Hyla"]))
+  expect through(Reach.of(keys, "a"), Checklist.of(["Hyla"]), budget: 0)
+    == through(Reach.of(keys, "a"), Checklist.of(["Hyla"]))
 }
 
 test "a circle that only leads to a local species by way of the first key is drawn once" {
@@ -65,7 +66,7 @@ test "a circle that only leads to a local species by way of the first key is dra
 
 test "a circle that no reader comes to takes none of the budget" {
   keys = keys_of(mutual + ["x = 1: @y | @z", "y = 1: Boa | @z", "z = 1: Boa | @y"])
-  expect from_key(keys, "a", Checklist.of(["Boa"]), budget: 700).cut_links.is_empty()
+  expect through(Reach.of(keys, "a"), Checklist.of(["Boa"]), budget: 700).cut_links.is_empty()
 }
 
 // Two keys that link to each other, and are both entered. So each is searched once, over its one
@@ -97,7 +98,7 @@ test "circles give way by README's rule, in whatever order the keys come" (seed:
   for at, pair in pairs {
     needed = pairs[..=at].sum(each => each.cost()) + pair.cost() * pairs[at + 1..].size / 4
     for (budget, kept) in [(needed, at + 1), (needed - 1, at)] {
-      cut = from_key(keys, "a", Checklist.of(["Boa"]), budget).cut_links
+      cut = through(Reach.of(keys, "a"), Checklist.of(["Boa"]), budget).cut_links
         .map(link => copy link.from[..2])
       expect cut.sorted() == pairs[kept..].map(each => copy each.id).sorted()
     }

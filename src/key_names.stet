@@ -8,6 +8,7 @@ import ./follow
 import ./keying
 import ./names
 import ./original { Answer, LinkedKey }
+import ./reach { Reach }
 
 pub data Entry {
   name: Text,        // As it first appears in the key with the lowest id.
@@ -40,13 +41,14 @@ pub fn of(keys: [LinkedKey], start: Text, list: Checklist) -> KeyNames {
   }
 
   // Every question is drawn whatever the budget, so this needs no copies.
-  followed = follow.from_key(keys, start, list, budget: 0)
+  reached = Reach.of(keys, start)
+  followed = follow.through(reached, list, budget: 0)
   asked = Set.of(followed.chart.forks.map(fork => copy fork.source))
 
   entries = entries_by_id(keys, asked, list)
   proof entries_are_complete(entries, keys, asked, list)
   sorted = with_guesses(entries, unreachable_by_second_word(entries, list))
-  KeyNames { names: sorted, missing_keys: followed.missing_keys }
+  KeyNames { names: sorted, missing_keys: reached.missing_keys }
 }
 
 // Returns the entries in order of their ids.

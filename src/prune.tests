@@ -1,9 +1,11 @@
 import ./checklist { Checklist }
 import ./follow
+import ./reach { Reach }
 import ./samples { keys_of, outline }
 
 fn pruned(lines: [Str], local: [Text]) -> Text {
-  outline(to_local(follow.from_key(keys_of(lines), "a", Checklist.of(local)).chart, Set.of(local)))
+  followed = follow.through(Reach.of(keys_of(lines), "a"), Checklist.of(local))
+  outline(to_local(followed.chart, Set.of(local)))
 }
 
 test "a branch with no local species goes, and so does a question with one answer left" {

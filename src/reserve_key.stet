@@ -8,6 +8,7 @@ import ./checklist { Checklist }
 import ./follow
 import ./keying
 import ./original { Link, LinkedKey }
+import ./reach { Reach }
 import ./short_key { Question, ShortKey }
 import ./undecided
 
@@ -100,7 +101,8 @@ pub fn of(
 
   claim result.short.is_well_formed(list.included)
 
-  followed = follow.from_key(keys, start, list, budget)
+  reached = Reach.of(keys, start)
+  followed = follow.through(reached, list, budget)
   short = short_key.of(followed.chart, list.included)
   prove every question in short.questions {
     keying.question_at(keys, question.source) is some(written) and reads_as(question, written)
@@ -121,10 +123,9 @@ pub fn of(
     }
   }
 
-  reached = Set.of(followed.chart.forks.map(fork => copy fork.source.key))
   warnings = Warnings {
-    undecided: undecided.names_in(keys, reached, list),
-    missing_keys: followed.missing_keys,
+    undecided: undecided.names_in(reached, list),
+    missing_keys: reached.missing_keys,
     cut_links: followed.cut_links,
   }
 

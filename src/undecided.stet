@@ -3,6 +3,7 @@
 import ./checklist { Checklist }
 import ./names
 import ./original { LinkedKey }
+import ./reach { Reach }
 
 // The name may mean one of the list's species, but stands for none of them.
 spec fn is_undecided(name: Text, list: Checklist) -> Bool {
@@ -19,28 +20,27 @@ spec fn uses_name(key: LinkedKey, name: Text) -> Bool {
   }
 }
 
-spec fn is_used(keys: [LinkedKey], reached: Set<Text>, name: Text) -> Bool {
-  any key in keys { reached.has(key.id) and uses_name(key, name) }
+spec fn is_used(reached: Reach, name: Text) -> Bool {
+  any at, key in reached.keys { reached.distances.has(at) and uses_name(key, name) }
 }
 
-// Looks in the keys whose ids are in `reached`. The names are spelled and ordered as key_names has
-// them.
-pub fn names_in(keys: [LinkedKey], reached: Set<Text>, list: Checklist) -> List<Text> {
-  claim every name in result { is_undecided(name, list) and is_used(keys, reached, name) }
+// The names are spelled and ordered as key_names has them.
+pub fn names_in(reached: Reach, list: Checklist) -> List<Text> {
+  claim every name in result { is_undecided(name, list) and is_used(reached, name) }
   claim every name: Text {
-    if is_undecided(name, list) and is_used(keys, reached, name) {
+    if is_undecided(name, list) and is_used(reached, name) {
       any found in result { names.species_id(found) == names.species_id(name) }
     }
   }
 
-  genera = list.genera()
+  (keys, genera) = (reached.keys, list.genera())
   var found = List<Text>()
   order = List.filled_by(keys.size, at => at).sorted_by(at => keys[at].id[..])
   for done, at in order {
-    invariant every name in found { is_undecided(name, list) and is_used(keys, reached, name) }
+    invariant every name in found { is_undecided(name, list) and is_used(reached, name) }
     invariant every i in 0..done {
       every name: Text {
-        if reached.has(keys[order[i]].id)
+        if reached.distances.has(order[i])
             and uses_name(keys[order[i]], name)
             and is_undecided(name, list) {
           found.has(name)
@@ -48,7 +48,7 @@ pub fn names_in(keys: [LinkedKey], reached: Set<Text>, list: Checklist) -> List<
       }
     }
 
-    if reached.has(keys[at].id) { found += names_in_key(keys[at], genera, list) }
+    if reached.distances.has(at) { found += names_in_key(keys[at], genera, list) }
   }
 
   first_spellings(found)

@@ -1,13 +1,13 @@
-// What's worked out about the keys and their links before the walk begins.
+// What's worked out about the circles of keys before the walk begins.
 part of follow
 
 // What a walk looks things up in. Its lists go by a key's position in `keys`.
 type Atlas {
+  // These four are the Reach's.
   keys: [LinkedKey],
-  position_of: Map<Text, Int>,
-  first: Int,  // The key that every reader starts from.
-  links: List<List<Int>>,
-  distances: Map<Int, Int>,  // The fewest links to each key that a reader can come to.
+  first: Int,
+  links: [List<Int>],
+  distances: read Map<Int, Int>,
 
   // Each circle has a level of its own, and only a link to the first key leads to a higher one.
   levels: List<u32>,
@@ -17,12 +17,11 @@ type Atlas {
   is_barren: List<Bool>,
   list: read Checklist,
 }
-  claim every id: Text { @position_of.get(id) == keying.position_of(@keys, id) }
   claim every at, key in @keys { keying.position_of(@keys, key.id) == some(at) }
   claim 0 <= @first < @keys.size
   claim @links.size == @keys.size and @levels.size == @keys.size and @is_barren.size == @keys.size
-  claim every at, key in @keys { are_links(@keys, key, @links[at]) }
-  claim are_distances(@links, @first, @distances)
+  claim every at, key in @keys { reach.are_links(@keys, key, @links[at]) }
+  claim reach.are_distances(@links, @first, @distances)
   claim every at, links in @links {
     every linked in links { linked == @first or @levels[linked] <= @levels[at] }
   }
@@ -34,32 +33,17 @@ type Atlas {
     }
   }
 
-fn Atlas.of(keys: [LinkedKey], start: Text, list: Checklist, budget: Int) -> Atlas {
-  claim result.keys == keys and keying.position_of(keys, start) == some(result.first)
+fn Atlas.of(reached: Reach, list: Checklist, budget: Int) -> Atlas {
+  claim result.keys == reached.keys and result.first == reached.first
   claim identical(result.list, list)
 
-  position_of = positions_of(keys)
-  first = position_of.get(start) else panic("the start is one of the keys")
-  links = keys.map(key => links_of(key, keys, position_of))
-
+  Reach { keys, first, links, distances, .. } = reached
   onward = links.map(of_key => of_key.filter(linked => linked != first))
   levels = levels_of(onward)
   is_barren = barren_keys(keys, onward, levels, list)
-  distances = distances_from(first, links)
 
   // A circle's cost is what its copies would take if no circle were too tangled.
-  untangled = Atlas {
-    keys,
-    position_of,
-    first,
-    links,
-    distances,
-    levels,
-    tangled: Set(),
-    is_barren,
-    list,
-  }
-
+  untangled = Atlas { keys, first, links, distances, levels, tangled: Set(), is_barren, list }
   tangled = too_tangled(untangled, budget)
   Atlas { ..untangled, tangled }
 }
@@ -124,70 +108,4 @@ fn names_local_species(key: LinkedKey, list: Checklist) -> Bool {
   key.questions.any(question => question.answers.any(answer => {
     answer.to is :species(name) and list.has_species_for(name)
   }))
-}
-
-fn positions_of(keys: [LinkedKey]) -> Map<Text, Int> {
-  claim every id: Text { result.get(id) == keying.position_of(keys, id) }
-  claim every at, key in keys { keying.position_of(keys, key.id) == some(at) }
-
-  var position_of = Map<Text, Int>()
-  for position, key in keys {
-    if position_of.has(key.id) { panic("no two keys have the same id") }
-    position_of[key.id] = position
-  }
-
-  position_of
-}
-
-fn links_of(key: LinkedKey, keys: [LinkedKey], position_of: Map<Text, Int>) -> List<Int> {
-  proved require every id: Text { position_of.get(id) == keying.position_of(keys, id) }
-  claim are_links(keys, key, result)
-
-  ids = original.linked_keys(key.questions)
-  var links = List<Int>()
-  for done, id in ids {
-    invariant every linked in links { 0 <= linked < keys.size and ids[..done].has(keys[linked].id) }
-    invariant every i in 0..done {
-      position_of.get(ids[i]) is not some(linked) or links.has(linked)
-    }
-
-    if position_of.get(id) is some(linked) { links.push(linked) }
-  }
-
-  links
-}
-
-fn distances_from(first: Int, links: [List<Int>]) -> Map<Int, Int> {
-  proved require 0 <= first < links.size
-  proved require every of_key in links {
-    every linked in of_key { 0 <= linked < links.size }
-  }
-
-  claim are_distances(links, first, result)
-
-  var distances = Map.of_pairs([(first, 0)])
-  var furthest: List<Int> = [first], distance = 0
-  while not furthest.is_empty() {
-    invariant is_searching(links, first, distances, distance, furthest, [])
-    invariant every _, found in distances { found <= distance }
-
-    var next = List<Int>()
-    for done, from in furthest {
-      invariant is_searching(links, first, distances, distance, furthest[done..], next)
-
-      for seen, linked in links[from] {
-        invariant is_searching(links, first, distances, distance, furthest[done..], next)
-        invariant every i in 0..seen { distances.has(links[from][i]) }
-
-        if distances.has(linked) { continue }
-        distances[linked] = distance + 1
-        next.push(linked)
-      }
-    }
-
-    furthest = next
-    distance += 1
-  }
-
-  distances
 }

@@ -2,13 +2,7 @@
 part of follow
 
 // Adds a key's own questions, given where each key that it links to starts. Its start comes last.
-fn draw(
-  atlas: Atlas,
-  key: Int,
-  starts: Map<Text, Place>,
-  edit forks: List<Fork>,
-  edit missing_keys: Set<Text>,
-) {
+fn draw(atlas: Atlas, key: Int, starts: Map<Text, Place>, edit forks: List<Fork>) {
   claim (old forks).is_prefix_of(forks) and is_drawing(atlas, key, starts, (old forks).size, forks)
   claim is_whole_key(atlas.keys[key], (old forks).size, forks)
 
@@ -36,7 +30,7 @@ fn draw(
     }
 
     question = questions[position]
-    branches = branches_of(question, atlas, fork_of, starts, edit missing_keys)
+    branches = branches_of(question, atlas, fork_of, starts)
     fork = Fork {
       source: Source { key: id, question: question.number },
       text: question.text,
@@ -54,7 +48,6 @@ fn branches_of(
   atlas: Atlas,
   fork_of: Map<Int, Size>,
   starts: Map<Text, Place>,
-  edit missing_keys: Set<Text>,
 ) -> List<Branch> {
   claim result.size == question.answers.size
   claim every i, answer in question.answers {
@@ -72,10 +65,7 @@ fn branches_of(
     to: Place = match answer.to {
       :question(number) => :fork(fork_of.get(number) else panic("it was drawn before this one"))
       :species(name) => :species(atlas.spelling_of(name))
-      :key(id) => starts.get(id) else {
-        _ = missing_keys.add(id)
-        :nowhere
-      }
+      :key(id) => starts.get(id) else :nowhere  // Nobody has added that key.
     }
 
     branches.push(Branch { text: answer.text, to })

@@ -14,11 +14,7 @@ fn walk_through(atlas: Atlas) -> Followed {
   prove barred_by(atlas, walk.is_on_path).size == 0
   start = Place.fork(walk.visit(atlas, atlas.first, is_entry: true))
   proof linked_keys_are_drawn(atlas, walk.forks, walk.is_on_path)
-  Followed {
-    chart: Chart { forks: take walk.forks, start },
-    missing_keys: walk.missing_keys.keys().sorted(),
-    cut_links: walk.cut_links,
-  }
+  Followed { chart: Chart { forks: take walk.forks, start }, cut_links: walk.cut_links }
 }
 
 type Walk {
@@ -27,7 +23,6 @@ type Walk {
   // For each key, where each of its copies starts in `forks`, by the keys that were in its way.
   copies: Map<Int, Map<List<Int>, Size>> = Map(),
   forks: List<Fork> = [],
-  missing_keys: Set<Text> = Set(),
   cut_links: List<Link> = [],
 }
 
@@ -120,7 +115,7 @@ fn Walk.visit(edit self, atlas: Atlas, key: Int, is_entry: Bool) -> Size {
   @is_on_path[key] = false
 
   spec before = @forks
-  draw(atlas, key, starts, edit @forks, edit @missing_keys)
+  draw(atlas, key, starts, edit @forks)
   proof drawing_makes_copies(atlas, key, starts, before, @forks)
   proof drawing_has_no_stray(atlas, key, starts, before, @forks)
   proof drawing_stays_closed(atlas, key, starts, before, @forks, path, @is_on_path)

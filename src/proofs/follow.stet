@@ -174,21 +174,6 @@ proof fn route_is_real(
 }
 
 // ## No fork is a stray
-// These are the positions of the keys that it links to, each once.
-spec fn are_links(keys: [LinkedKey], key: LinkedKey, links: [Int]) -> Bool {
-  links.all_distinct(linked => linked)
-    and every linked in links {
-      0 <= linked < keys.size and original.links_to(key.questions, keys[linked].id)
-    }
-    and every question in key.questions {
-      every answer in question.answers {
-        if answer.to is :key(id) and keying.position_of(keys, id) is some(linked) {
-          links.has(linked)
-        }
-      }
-    }
-}
-
 // One of the key's links will lead to this fork.
 spec fn is_linked_start(key: LinkedKey, starts: Map<Text, Place>, at: Int) -> Bool {
   any id, place in starts {

@@ -2,53 +2,6 @@
 part of follow
 
 // ## Distances
-// Each key but the first has a link from one that's a step nearer.
-spec fn have_routes(links: [List<Int>], first: Int, distances: Map<Int, Int>) -> Bool {
-  distances.get(first) == some(0) and every key, distance in distances {
-    0 <= key < links.size
-      and distance >= 0
-      and (key == first or any from, nearer in distances {
-        nearer == distance - 1 and 0 <= from < links.size and links[from].has(key)
-      })
-  }
-}
-
-// None of the key's links leads more than a step further.
-spec fn has_no_shortcut(links: [List<Int>], distances: Map<Int, Int>, key: Int) -> Bool {
-  0 <= key < links.size
-    and distances.get(key) is some(distance)
-    and every linked in links[key] { distances.get(linked) is some(next) and next <= distance + 1 }
-}
-
-// The search has been through each key that it found, but for some that are at this distance and
-// those that are a step further.
-spec fn is_searching(
-  links: [List<Int>],
-  first: Int,
-  distances: Map<Int, Int>,
-  distance: Int,
-  waiting: [Int],
-  next: [Int],
-) -> Bool {
-  have_routes(links, first, distances)
-    and every key in waiting { distances.get(key) == some(distance) }
-    and every key in next { distances.get(key) is some(found) and found == distance + 1 }
-    and every key, found in distances {
-      found <= distance + 1
-        and (waiting.has(key) or next.has(key) or has_no_shortcut(links, distances, key))
-    }
-}
-
-spec fn are_distances(links: [List<Int>], first: Int, distances: Map<Int, Int>) -> Bool {
-  opaque
-
-  claim not result or distances.get(first) == some(0)
-  claim not result or every _, distance in distances { distance >= 0 }
-
-  have_routes(links, first, distances)
-    and every key, _ in distances { has_no_shortcut(links, distances, key) }
-}
-
 proof fn distance_is_fewest_links(atlas: Atlas, start: Text, limit: Int) {
   require keying.position_of(atlas.keys, start) == some(atlas.first)
   decreases max(limit + 1, 0)

@@ -1,0 +1,157 @@
+// Which keys a reader can come to from the one that they start at, by following links.
+part proofs/reach
+
+import ./keying
+import ./original { LinkedKey }
+
+// A key goes by its position in `keys`.
+pub type Reach {
+  pub readonly keys: [LinkedKey],
+  pub readonly start: Str,
+  pub readonly first: Int,  // The position of `start`.
+  pub readonly links: List<List<Int>>,
+  pub readonly distances: Map<Int, Int>,  // The fewest links to each key that a reader can come to.
+
+  // Sorted. An answer of one of those keys leads to each of these, but nobody has added it.
+  pub readonly missing_keys: List<Text>,
+}
+  claim every at, key in @keys { keying.position_of(@keys, key.id) == some(at) }
+  claim 0 <= @first < @keys.size and keying.position_of(@keys, @start) == some(@first)
+  claim @links.size == @keys.size
+  claim every at, key in @keys { are_links(@keys, key, @links[at]) }
+  claim are_distances(@links, @first, @distances)
+
+// ## Terms for claims
+// These are the positions of the keys that it links to, each once.
+pub spec fn are_links(keys: [LinkedKey], key: LinkedKey, links: [Int]) -> Bool {
+  links.all_distinct(linked => linked)
+    and every linked in links {
+      0 <= linked < keys.size and original.links_to(key.questions, keys[linked].id)
+    }
+    and every question in key.questions {
+      every answer in question.answers {
+        if answer.to is :key(id) and keying.position_of(keys, id) is some(linked) {
+          links.has(linked)
+        }
+      }
+    }
+}
+
+// Each key but the first has a link from one that's a step nearer.
+spec fn have_routes(links: [List<Int>], first: Int, distances: Map<Int, Int>) -> Bool {
+  distances.get(first) == some(0) and every key, distance in distances {
+    0 <= key < links.size
+      and distance >= 0
+      and (key == first or any from, nearer in distances {
+        nearer == distance - 1 and 0 <= from < links.size and links[from].has(key)
+      })
+  }
+}
+
+// None of the key's links leads more than a step further.
+spec fn has_no_shortcut(links: [List<Int>], distances: Map<Int, Int>, key: Int) -> Bool {
+  0 <= key < links.size
+    and distances.get(key) is some(distance)
+    and every linked in links[key] { distances.get(linked) is some(next) and next <= distance + 1 }
+}
+
+pub spec fn are_distances(links: [List<Int>], first: Int, distances: Map<Int, Int>) -> Bool {
+  opaque
+
+  claim not result or distances.get(first) == some(0)
+  claim not result or every _, distance in distances { distance >= 0 }
+
+  have_routes(links, first, distances)
+    and every key, _ in distances { has_no_shortcut(links, distances, key) }
+}
+
+// ## Finding the keys
+pub fn Reach.of(keys: [LinkedKey], start: Str) -> Reach {
+  claim result.keys == keys and result.start == start
+
+  position_of = positions_of(keys)
+  first = position_of.get(start) else panic("the start is one of the keys")
+  links = keys.map(key => links_of(key, keys, position_of))
+  distances = distances_from(first, links)
+  missing_keys = missing_from(distances.keys(), keys, position_of)
+  Reach { keys, start, first, links, distances, missing_keys }
+}
+
+fn positions_of(keys: [LinkedKey]) -> Map<Text, Int> {
+  claim every id: Text { result.get(id) == keying.position_of(keys, id) }
+  claim every at, key in keys { keying.position_of(keys, key.id) == some(at) }
+
+  var position_of = Map<Text, Int>()
+  for position, key in keys {
+    if position_of.has(key.id) { panic("no two keys have the same id") }
+    position_of[key.id] = position
+  }
+
+  position_of
+}
+
+fn links_of(key: LinkedKey, keys: [LinkedKey], position_of: Map<Text, Int>) -> List<Int> {
+  proved require every id: Text { position_of.get(id) == keying.position_of(keys, id) }
+  claim are_links(keys, key, result)
+
+  ids = original.linked_keys(key.questions)
+  var links = List<Int>()
+  for done, id in ids {
+    invariant every linked in links { 0 <= linked < keys.size and ids[..done].has(keys[linked].id) }
+    invariant every i in 0..done {
+      position_of.get(ids[i]) is not some(linked) or links.has(linked)
+    }
+
+    if position_of.get(id) is some(linked) { links.push(linked) }
+  }
+
+  links
+}
+
+fn distances_from(first: Int, links: [List<Int>]) -> Map<Int, Int> {
+  proved require 0 <= first < links.size
+  proved require every of_key in links {
+    every linked in of_key { 0 <= linked < links.size }
+  }
+
+  claim are_distances(links, first, result)
+
+  var distances = Map.of_pairs([(first, 0)])
+  var furthest: List<Int> = [first], distance = 0
+  while not furthest.is_empty() {
+    invariant is_searching(links, first, distances, distance, furthest, [])
+    invariant every _, found in distances { found <= distance }
+
+    var next = List<Int>()
+    for done, from in furthest {
+      invariant is_searching(links, first, distances, distance, furthest[done..], next)
+
+      for seen, linked in links[from] {
+        invariant is_searching(links, first, distances, distance, furthest[done..], next)
+        invariant every i in 0..seen { distances.has(links[from][i]) }
+
+        if distances.has(linked) { continue }
+        distances[linked] = distance + 1
+        next.push(linked)
+      }
+    }
+
+    furthest = next
+    distance += 1
+  }
+
+  distances
+}
+
+fn missing_from(reached: [Int], keys: [LinkedKey], position_of: Map<Text, Int>) -> List<Text> {
+  var missing = Set<Text>()
+  for at in reached {
+    for question in keys[at].questions {
+      for answer in question.answers {
+        if answer.to is :key(id) and not position_of.has(id) { _ = missing.add(id) }
+      }
+    }
+  }
+
+  missing.keys().sorted()
+}
