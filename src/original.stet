@@ -150,6 +150,12 @@ pub fn ambiguous_question(questions: [Question]) -> Number? {
   none
 }
 
+pub spec fn LinkedKey.uses_name(self, name: Text) -> Bool {
+  any question in @questions {
+    any answer in question.answers { answer.to is :species(used) and used == name }
+  }
+}
+
 pub spec fn links_to(questions: [Question], id: Text) -> Bool {
   any question in questions {
     any answer in question.answers { answer.to is :key(to) and to == id }

@@ -65,6 +65,10 @@ pub spec fn are_distances(links: [List<Int>], first: Int, distances: Map<Int, In
     and every key, _ in distances { has_no_shortcut(links, distances, key) }
 }
 
+pub spec fn Reach.uses_name(self, name: Text) -> Bool {
+  any at, key in @keys { @distances.has(at) and key.uses_name(name) }
+}
+
 // ## Finding the keys
 pub fn Reach.of(keys: [LinkedKey], start: Str) -> Reach {
   claim result.keys == keys and result.start == start
