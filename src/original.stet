@@ -78,6 +78,7 @@ pub fn bottom_up(questions: Questions) -> List<Int> {
     every position in 0..questions.size { result.has(position) }
   }
 
+  claim if succeeds { are_led_to(questions, result) }
   claim if succeeds {
     every position in 1..questions.size {
       has_answer_to(questions, :question(questions[position].number))
@@ -100,11 +101,7 @@ pub fn bottom_up(questions: Questions) -> List<Int> {
 
   var steps = List<(Int, Int)>()
   for position, question in questions {
-    invariant every step in steps { is_step(questions, step.1) }
-
     for answer in reverse question.answers {
-      invariant every step in steps { is_step(questions, step.1) }
-
       :question(number) = answer.to else continue
       steps.push((position, position_of.get(number) else fail Flaw.missing_question(number)))
     }
@@ -123,16 +120,41 @@ pub fn bottom_up(questions: Questions) -> List<Int> {
   // The graph library's sort isn't proved, so what the proofs need of it is checked.
   if order.last() != some(0) { panic("the start comes last") }
   if reached.size != order.size { panic("no question comes twice") }
-  led_to = Set.of(steps.map(step => step.1))
-  for position in 1..questions.size {
-    if not led_to.has(position) { panic("an answer leads to each question that was reached") }
-  }
+  check_each_is_led_to(questions, order)
 
   order
 }
 
-spec fn is_step(questions: [Question], to: Int) -> Bool {
-  0 <= to < questions.size and has_answer_to(questions, :question(questions[to].number))
+// An answer of a question that's later in the order leads to each but the last.
+pub spec fn are_led_to(questions: [Question], order: [Int]) -> Bool {
+  every position in order { 0 <= position < questions.size } and every i in 0..order.size - 1 {
+    any later in i + 1..order.size { questions[order[later]].leads_to(questions[order[i]].number) }
+  }
+}
+
+pub spec fn Question.leads_to(self, number: Int) -> Bool {
+  any answer in @answers { answer.to is :question(next) and next == number }
+}
+
+fn check_each_is_led_to(questions: [Question], order: [Int]) {
+  claim are_led_to(questions, order)
+
+  var led_to = Set<Int>()
+  for i, position in reverse order {
+    invariant are_led_to(questions, order[i..])
+    invariant every number in led_to {
+      any later in i..order.size { questions[order[later]].leads_to(number) }
+    }
+
+    question = questions[position]
+    if i < order.size - 1 and not led_to.has(question.number) {
+      panic("an answer leads to each question that was reached")
+    }
+
+    for answer in question.answers {
+      if answer.to is :question(number) { _ = led_to.add(number) }
+    }
+  }
 }
 
 // Finds a question that has two answers which read the same, so that a reader couldn't choose

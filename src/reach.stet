@@ -1,8 +1,10 @@
 // Which keys a reader can come to from the one that they start at, by following links.
 part proofs/reach
 
-import ./keying
-import ./original { LinkedKey }
+import ./chart { Source }
+import ./checklist { Checklist }
+import ./keying { Spot }
+import ./original { LinkedKey, Question }
 
 // A key goes by its position in `keys`.
 pub type Reach {
@@ -20,6 +22,7 @@ pub type Reach {
   claim @links.size == @keys.size
   claim every at, key in @keys { are_links(@keys, key, @links[at]) }
   claim are_distances(@links, @first, @distances)
+  claim every _, distance in @distances { distance <= u32.max_value() }
 
 // ## Terms for claims
 // These are the positions of the keys that it links to, each once.
@@ -67,6 +70,19 @@ pub spec fn are_distances(links: [List<Int>], first: Int, distances: Map<Int, In
 
 pub spec fn Reach.uses_name(self, name: Text) -> Bool {
   any at, key in @keys { @distances.has(at) and key.uses_name(name) }
+}
+
+pub spec fn Reach.names_species(self, list: Checklist, species: Text) -> Bool {
+  any name: Text { @uses_name(name) and list.stands_for(name, species) }
+}
+
+pub spec fn Reach.has_no_flaw(self) -> Bool {
+  every at, key in @keys { not @distances.has(at) or is_flawless(key) }
+}
+
+spec fn is_flawless(key: LinkedKey) -> Bool {
+  key.questions.all_distinct(question => question.number)
+    and any order: List<Int> { is_order_of(key, order) }
 }
 
 // ## Finding the keys
@@ -119,9 +135,10 @@ fn distances_from(first: Int, links: [List<Int>]) -> Map<Int, Int> {
   }
 
   claim are_distances(links, first, result)
+  claim every _, distance in result { distance <= u32.max_value() }
 
   var distances = Map.of_pairs([(first, 0)])
-  var furthest: List<Int> = [first], distance = 0
+  var furthest: List<Int> = [first], distance: u32 = 0
   while not furthest.is_empty() {
     invariant is_searching(links, first, distances, distance, furthest, [])
     invariant every _, found in distances { found <= distance }
@@ -158,4 +175,46 @@ fn missing_from(reached: [Int], keys: [LinkedKey], position_of: Map<Text, Int>) 
   }
 
   missing.keys().sorted()
+}
+
+// ## The species that they name
+// A key's flaw could keep a reader from some of its answers. The library refuses such keys.
+pub fn Reach.check_for_flaws(self) {
+  claim @has_no_flaw()
+
+  for at, key in @keys {
+    invariant every before in 0..at { not @distances.has(before) or is_flawless(@keys[before]) }
+
+    if not @distances.has(at) { continue }
+    order = original.bottom_up(key.questions) catch _ { panic("a saved key has no flaw") }
+    prove is_order_of(key, order)
+  }
+}
+
+// Some route leads to a local species just if one of these keys has a name for it.
+pub proof fn reaches_just_the_named(reached: Reach, list: Checklist, species: Text) {
+  require reached.has_no_flaw(), list.included.has(species)
+  claim keying.reaches(reached.keys, list, reached.start, species)
+    == reached.names_species(list, species)
+
+  start = keying.first_question(reached.keys[reached.first])
+  prove every limit: Int {
+    if leads_to(reached, list, start, species, limit) { reached.names_species(list, species) }
+  } by {
+    route_ends_at_a_name(reached, list, start, species, limit)
+  }
+
+  prove every at, key in reached.keys {
+    every question in key.questions {
+      every answer in question.answers {
+        if reached.distances.has(at)
+            and answer.to is :species(name)
+            and list.stands_for(name, species) {
+          keying.reaches(reached.keys, list, reached.start, species)
+        }
+      }
+    }
+  } by {
+    named_is_reached(reached, list, at, question, species)
+  }
 }
