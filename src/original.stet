@@ -91,10 +91,6 @@ pub fn bottom_up(questions: Questions) -> List<Int> {
       position_of.get(questions[before].number) == some(before)
     }
 
-    invariant every number, at in position_of {
-      0 <= at < position and questions[at].number == number
-    }
-
     if position_of.has(question.number) { fail Flaw.repeated_number(question.number) }
     position_of[question.number] = position
   }

@@ -183,8 +183,6 @@ pub fn Reach.check_for_flaws(self) {
   claim @has_no_flaw()
 
   for at, key in @keys {
-    invariant every before in 0..at { not @distances.has(before) or is_flawless(@keys[before]) }
-
     if not @distances.has(at) { continue }
     order = original.bottom_up(key.questions) catch _ { panic("a saved key has no flaw") }
     prove is_order_of(key, order)

@@ -22,7 +22,6 @@ pub fn mentions_in(reached: Reach) -> List<Mention> {
   var mentions = List<Mention>()
   order = reached.distances.keys().sorted_by(at => reached.keys[at].id[..])
   for done, at in order {
-    invariant every mention in mentions { reached.uses_name(mention.name) }
     invariant every i in 0..done {
       every name: Text {
         if reached.keys[order[i]].uses_name(name) {

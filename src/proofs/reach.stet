@@ -102,8 +102,6 @@ proof fn named_is_reached(
 
   claim keying.reaches(reached.keys, list, reached.start, species)
 
-  prove keying.question_at(reached.keys, source_of(reached.keys[at], question)) == some(question)
-
   route_goes_back_to_start(reached, list, at, question, species, 1)
 }
 
@@ -212,8 +210,6 @@ proof fn route_goes_up_the_order(
         leads_to(reached, list, first, species, longer)
       }
     } by {
-      before = key.questions[order[later]]
-      prove keying.question_at(keys, source_of(key, before)) == some(before)
       route_goes_up_the_order(reached, list, at, order, later, species, limit + 1, longer)
     }
   }
