@@ -7,6 +7,9 @@
 //
 // A circle is a largest group of keys that can each reach the others. No reader follows a link to
 // the key that they started from, so those don't count.
+//
+// In follow/, the atlas finds the circles, tangles picks those that are too costly to draw for each
+// route, the walk goes from key to key, and the drawing turns each copy of a key into forks.
 part follow/atlas, follow/tangles, follow/walk, follow/drawing
 part proofs/follow, proofs/circles, proofs/tangles
 

@@ -1,4 +1,6 @@
 // The names that some keys use, and what each stands for at one reserve, for its rangers to check.
+part proofs/key_names
+
 import json { Json }
 import ./checklist { Checklist }
 import ./keying
@@ -40,26 +42,11 @@ pub fn of(keys: [LinkedKey], start: Text, list: Checklist) -> KeyNames {
   reached = Reach.of(keys, start)
   reached.check_for_flaws()
   used = used_names.gather(used_names.mentions_in(reached))
+  proof used_names_stand_for_the_reached(reached, used, list)
+
   species = used.map(each => list.species_for(each.name))
   guesses = unreachable_by_second_word(species, list)
   entries = List.filled_by(used.size, at => entry_for(used[at], species[at], guesses))
-
-  prove every listed in list.included {
-    keying.reaches(keys, list, start, listed)
-      == any entry in entries { entry.species == some(listed) }
-  } by {
-    reach.reaches_just_the_named(reached, list, listed)
-    prove every name: Text {
-      every each in used {
-        if list.stands_for(name, listed) and names.species_id(each.name) == names.species_id(name) {
-          list.stands_for(each.name, listed)
-        }
-      }
-    } by {
-      checklist.spelling_is_ignored(list, name, each.name, listed)
-    }
-  }
-
   KeyNames { names: entries, missing_keys: reached.missing_keys }
 }
 

@@ -121,7 +121,7 @@ pub fn bottom_up(questions: Questions) -> List<Int> {
   order
 }
 
-// An answer of a question that's later in the order leads to each but the last.
+// Each question in the order but the last is led to by one that comes later in it.
 pub spec fn are_led_to(questions: [Question], order: [Int]) -> Bool {
   every position in order { 0 <= position < questions.size } and every i in 0..order.size - 1 {
     any later in i + 1..order.size { questions[order[later]].leads_to(questions[order[i]].number) }

@@ -22,6 +22,8 @@ pub type Reach {
   claim @links.size == @keys.size
   claim every at, key in @keys { are_links(@keys, key, @links[at]) }
   claim are_distances(@links, @first, @distances)
+
+  // This bounds the length of a route in the proofs.
   claim every _, distance in @distances { distance <= u32.max_value() }
 
 // ## Terms for claims

@@ -7,7 +7,7 @@ import ./reach { Reach }
 // The name that one answer leads to, and the id of that answer's key.
 pub data Mention { name: Str, key: Str }
 
-// Every mention of one name, however it's spelled.
+// One name, however it's spelled, and the keys that mention it.
 pub data UsedName { id: Text, name: Text, keys: List<Text> }
 
 // In order of their keys' ids, and then as each key has them.
