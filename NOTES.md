@@ -59,19 +59,43 @@ With `only`, the local species in these rules are the chosen ones.
 - Removing a species or an other name that isn't there does nothing. So `remove_names` never takes
   away a species, nor `remove` an other name, which still passes on in a renaming. One request can't
   both add and remove a species.
-- A change to a list is all or nothing. If it has several faults, `not_local` comes before
-  `name_taken`, and that before `list_full`. Its reply's `species_count` leaves out other names.
+- A name that a renaming's own request lists, gives to a species or has in `remove_names` goes as
+  the request says. The names that pass on count toward the list's limit.
+- A change is all or nothing, and is judged by the list that results, with its removals first. It
+  gets 422 `not_local` if a pair's `species` isn't then listed under that very name, or else 409
+  `name_taken` if a name would be both a species and an other name, or belong to two species. Those
+  replies quote the name in `error`, and say where it was in `field`. `list_full` comes last.
+- The reply's `species_count` leaves out other names.
 
 ### Short keys
 - A short key has a key's questions before those of the keys that it links to.
 - The question that best separates two species has an answer for each, and no answer that could
   still be either. Of several, it's the one that's fewest answers from question 1, and then the one
   with the lowest number.
-- Subspecies are chosen by a species' listed name alone, and not by its other names.
-- If a request with `only` has several faults, a value's 400 comes first, then the 400 for `only[`,
-  then 404, and then a value that's `not_local`. After those, `separate` checks that `first` and
-  `second` are local and chosen, before it checks that they differ.
+- `separate` gets 422 if a species is `not_local` or `unreachable`, or if an older key has the
+  `same_wording` for both wherever they part. It gets 400 `same_species` for one species twice.
+- `missing_keys` has every absent key that a reached key links to, even if that one is all pruned.
 - A request that needs over 1 GB gets 507, even if the library and the list are within their limits.
+
+### `names` and `undecided`
+- `names` has each different name once, sorted as species are, and spelled as it first appears in
+  the key with the lowest id. Its `keys` are sorted, and `perhaps` has the first five that fit. The
+  reply has the short key's `missing_keys` too.
+- A name is `undecided` if it's one word, alone or followed by just "sp." or "spp.", that word is
+  the first of a local species' listed name or other name, and it stands for no local species. These
+  are spelled and ordered as in `names`.
+
+### Choosing with `only`
+- Each value chooses the species that it stands for, and their order and repeats don't matter. If
+  that species' listed name has two words or more, each listed species whose name begins with those
+  whole words is chosen too, under its own name. Its other names bring in no subspecies.
+- The answers for a species that isn't chosen are left out, even under an other name that begins
+  with a chosen one's. With the same `only`, `separate` numbers its questions as the short key does.
+- A value that's empty, or isn't one line of up to 300 bytes, gets 400. Next, so does any parameter
+  whose name begins with `only[`. Then comes 404, and then 422 `not_local` for the first value that
+  stands for no species, which `error` quotes and `field` points to. After those, `separate` gives
+  `not_local` unless `first` and `second` are chosen, before it checks that they differ.
+- `names` ignores `only`, with or without brackets. Other unknown parameters are ignored.
 
 ### Accounts
 - An account's role never changes. To shut someone out, replace their token. That's also how to get
