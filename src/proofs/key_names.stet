@@ -22,6 +22,7 @@ proof fn used_names_stand_for_the_reached(reached: Reach, used: [UsedName], list
         }
       }
     } by {
+      // The two spellings have one id.
       checklist.spelling_is_ignored(list, name, each.name, species)
     }
   }
